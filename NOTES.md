@@ -1,0 +1,46 @@
+# Notes
+
+## Open questions
+The brief is silent on these. Each says what the app does today.
+
+- **Is a farm's average the mean of its plots' yields, or its total weight over its total area?** It's the mean of the yields, so that a variety with a larger plot doesn't count for more.
+- **May a breeder correct a report?** Only on a farm that's assigned to them. They can assign one to themselves, and the farm's history then shows who made the change.
+- **May officers see the results?** Yes, for a trial in which they have a farm. That shows other farms' names, states and yields, but not their farmers, notes or history.
+- **Where do "the poorer farms" end?** There's no fixed cut. The leader on poorer farms has the highest line at the poorest farm in the chart, and the app says how far that lead lasts and how many farms it covers. The same goes for richer farms.
+- **Is a plot that was stolen, or harvested before it was weighed, a failure?** No. Its yield isn't known, so officers are told to leave it unreported, and that farm stays out of the chart.
+
+## Rules that always hold
+
+### Who may see and do what
+- A visitor sees only the sign-in form.
+- Anyone can join, and becomes a field officer. They see no trial until a breeder assigns them a farm.
+- A field officer sees the farms that are assigned to them, and the results of those farms' trials.
+- A breeder starts trials, sees every trial and farm, and invites officers.
+- Only a trial's own breeder, or an admin, changes the trial and its farms.
+- An admin is a breeder who also gives out roles.
+- Nobody reports on a farm that isn't assigned to them, not even a breeder or an admin.
+- A farmer's name and phone number, and a farm's notes and history, are seen only by breeders and the farm's officer.
+
+### Reports
+- A report is in the name of whoever made it, with the time that it was saved.
+- No report is changed or erased. A correction is a new report, and the newest one counts. Only a sample trial can be deleted with its reports.
+- Every report is for a farm and a variety of its trial. So a farm or a variety that has a report can't be removed.
+- Nobody's report is replaced by someone who hasn't seen it.
+- Nothing in a closed trial changes until it's reopened.
+
+### The chart
+- A failed plot counts as zero yield.
+- An unreported plot is missing, and never counts as zero.
+- A farm is in the chart exactly when every variety there has been reported.
+- The variety that's named as leading has the highest line there. If several tie, all are named.
+- No line goes beyond the poorest and the richest farm in the chart.
+
+## Other rules that you'd notice
+- A trial has 2 to 8 varieties, with different names.
+- Adding a variety takes every farm out of the chart until that plot is reported too.
+- No two farms of a trial have the same name.
+- A plot's area is from 1 to 10,000 m², and areas and weights have up to two decimals.
+- A harvest that comes to over 200 t/ha is refused as a slip, and one over 60 t/ha gets a warning.
+- A report can be withdrawn, which makes the plot missing again.
+- Yields are worked out to the nearest kg/ha, and shown in t/ha of fresh roots.
+- Lines are fitted by least squares, once two farms' averages differ by at least 0.1 t/ha.

@@ -19,10 +19,10 @@ export query list(user: User, db: State) -> List<ListedTrial> {
 }
 
 // Returns the new trial's id.
-export mutation start(breeder: Staff, edit db: State, edit tx: Tx, plan: Plan) -> Text {
+export mutation start(_: Staff, edit db: State, edit tx: Tx, plan: Plan) -> Text {
   check_names_differ(plan.varieties)
   id = tx.new_id()
-  db.trials.insert(id, Trial { breeder_id: breeder.id, plan })
+  db.trials.insert(id, Trial { breeder_id: tx.user_id, plan })
   id
 }
 

@@ -1,13 +1,79 @@
 // Who may see and do what. Queries and mutations get their rows from these functions, and don't
 // test the user themselves.
-import server/backend { User }
+import calls
+import server/backend { Tx, User }
+import server/private_rows
 import ./roles { Role }
-import ./state { State, Trial }
+import ./state { Author, Contact, Farm, State, Trial }
 
 pub fn is_breeder(user: User) -> Bool { user.role >= Role.breeder.rank() }
 pub fn is_admin(user: User) -> Bool { user.role >= Role.admin.rank() }
 
+// ## Trials
+
+// These are the same whether a row is hidden or gone, so that a stranger can't tell what exists.
+const no_such_trial = "That trial doesn't exist, or you don't have a farm in it."
+const no_such_farm = "That farm doesn't exist, or it isn't assigned to you."
+
+fn may_see_trial(db: State, user: User, trial_id: Str) -> Bool {
+  is_breeder(user)
+    or db.farms
+      .all_with_key(it => it.officer, user.id)
+      .values()
+      .any(farm => farm.trial_id == trial_id)
+}
+
 // The trials that the user may see, with their ids, newest first.
 pub fn trials(db: State, user: User) -> List<(Text, Trial)> {
-  if is_breeder(user) { db.trials.all().reversed().to_list() } else { [] }
+  db.trials.all().reversed().to_list().filter(((id, _)) => may_see_trial(db, user, id))
+}
+
+pub fn trial(db: State, user: User, id: Str) -> Trial {
+  if not may_see_trial(db, user, id) { fail calls.not_found(no_such_trial) }
+  db.trials.get(id) else fail calls.not_found(no_such_trial)
+}
+
+pub fn runs(user: User, saved: Trial) -> Bool {
+  Author { id: user.id, rank: user.role }.runs(saved)
+}
+
+// The mutations that call this take `Staff`, and a breeder may know that any trial exists.
+pub fn trial_to_change(db: State, tx: Tx, id: Str) -> Trial {
+  saved = db.trials.get(id) else fail calls.not_found("That trial has been deleted.")
+  if not (Author { id: tx.user_id, rank: tx.role }).runs(saved) {
+    fail calls.forbidden("Only this trial's breeder or an admin can change it.")
+  }
+
+  saved
+}
+
+// ## Farms
+
+fn may_see_farm(user: User, saved: Farm) -> Bool { is_breeder(user) or saved.officer_id == user.id }
+
+pub fn farm(db: State, user: User, id: Str) -> Farm {
+  if db.farms.get(id) is some(saved) and may_see_farm(user, saved) { return saved }
+  fail calls.not_found(no_such_farm)
+}
+
+// Those of a trial's farms that the user may see, with their ids.
+pub fn farms_in(db: State, user: User, trial_id: Str) -> List<(Text, Farm)> {
+  farms = db.farms.all_with_key(it => it.trial, trial_id).to_list()
+  farms.filter(((_, saved)) => may_see_farm(user, saved))
+}
+
+pub fn contact(db: State, user: User, farm_id: Str) -> Contact {
+  claim if succeeds {
+    user.role >= Role.breeder.rank() or db.farms.row(farm_id)?.officer_id == user.id
+  }
+
+  _ = farm(db, user, farm_id)
+  stored = db.contacts.get(farm_id) else return Contact {}
+  stored.read(private_rows.read_as(farm_id)) else panic("a contact's owner is its farm")
+}
+
+pub fn farm_to_change(db: State, tx: Tx, id: Str) -> Farm {
+  saved = db.farms.get(id) else fail calls.not_found("That farm has been removed.")
+  _ = trial_to_change(db, tx, saved.trial_id)
+  saved
 }

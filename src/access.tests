@@ -1,9 +1,12 @@
 import server/access_test { Customer }
 import server/scenarios { anonymous }
 import server/two_worlds
+import ../share/plan { Plan }
 import ./account { joined, signed_in }
+import ./farms { Details, farm_named }
 import ./main { play }
 import ./people { invited }
+import ./trials { plan_of }
 
 // This fails if a user can see or change what's another's, or use what's only for staff. It finds
 // each export by itself.
@@ -39,15 +42,24 @@ const only_for_admins = """
 // This is called for each of two users, on one server. If the test can't make an export work, it
 // prints a line to add here, and a release waits for that.
 fn set_up_users(name: Str) -> Customer {
-  (user, signed_out, admin) = (joined(name), joined("old-{name}"), signed_in("admin"))
+  ((officer, officer_id), signed_out, admin) =
+    (invited(name), joined("old-{name}"), signed_in("admin"))
   expect signed_out.post("/_calls/sign_out", "").status() == 204
-  ((clerk, _), (leaver, leaver_id)) =
-    (invited("clerk-{name}", :breeder), invited("left-{name}", :breeder))
+  ((breeder, _), (leaver, leaver_id)) =
+    (invited("breeder-{name}", :breeder), invited("left-{name}", :breeder))
+  plan = Plan { ..plan_of(["Hardy {name}", "Bounty {name}"]), name: "Trial of {name}" }
+  trial_id = breeder.send(Server.trials.start(plan))
+  details = Details { ..farm_named("Farm of {name}", officer_id), farmer: "Farmer {name}" }
+  _ = breeder.send(Server.farms.add(trial_id, details))
+  _ = breeder.send(Server.farms.add(trial_id, farm_named("Left by {name}", leaver_id)))
   Customer {
-    people: [user],
-    staff: [copy admin, copy clerk],  // They may see every user's data.
-    staff_only: ["/_calls/people/*", "/_calls/trials/start"],
-    refused: [(signed_out, "/_calls/account/me"), (clerk, only_for_admins)],
+    people: [officer],
+    staff: [copy admin, copy breeder],  // They may see every user's data.
+    staff_only: [
+      "/_calls/people/*", "/_calls/trials/start", "/_calls/farms/add", "/_calls/farms/update",
+      "/_calls/farms/remove",
+    ],
+    refused: [(signed_out, "/_calls/account/me"), (breeder, only_for_admins)],
     leavers: [(leaver, admin.new_call(Server.people.set_disabled(leaver_id, true)))],
   }
 }

@@ -1,8 +1,11 @@
 // What the server saves, and the rules that it follows. Rows are held in memory, and each change is
 // synced to a log on disk before the reply is sent.
+import unicode
 import server/members
+import server/private_rows { Private }
 import server/saved_state
 import server/store
+import ../share/nigeria { Region }
 import ../share/plan { Plan }
 import ./roles { Role }
 
@@ -10,12 +13,41 @@ import ./roles { Role }
 pub type UserName = Text
   where not it.is_blank() and it.char_count() <= 100, "Enter a name of up to 100 characters."
 
+pub type FarmName = Text
+  where not it.is_blank() and it.char_count() <= 60, "Enter a name of up to 60 characters."
+
+pub type FarmerName = Text where it.char_count() <= 100, "Keep the name to 100 characters."
+pub type Phone = Text where it.char_count() <= 30, "Keep the number to 30 characters."
+
 pub data Trial { breeder_id: Text, plan: Plan }
+
+// A farm belongs to one trial. If the same land is in a later trial too, that's another row.
+pub data Farm { trial_id: Text, name: FarmName, region: Region, officer_id: Text? }
+
+pub data FarmIndexes {
+  trial: store.Index<Text>,
+  officer: store.Index<Text>,
+  name: store.Index<(Text, Text)>,  // by trial and `unicode.name_key`
+}
+
+pub FarmIndexes is store.Indexes<Text, Farm> {
+  fn add_keys(edit self, _id: Text, farm: Farm) {
+    @trial.add(farm.trial_id)
+    if farm.officer_id is some(officer_id) { @officer.add(officer_id) }
+    @name.add_unique((farm.trial_id, unicode.name_key(farm.name)))
+  }
+}
+
+pub data Contact { farmer: FarmerName = "", phone: Phone = "" }
 
 pub type State {
   // By user id. Show these to others, and not email addresses.
   pub names: store.Table<Text, UserName> = store.Table(),
-  pub trials: store.Table<Text, Trial> = store.Table(),  // by id
+  pub trials: store.Table<Text, Trial> = store.Table(),                             // by id
+  pub farms: store.Table<Text, Farm, store.InMemory, FarmIndexes> = store.Table(),  // by id
+
+  // By farm id, which is also the row's owner.
+  pub contacts: store.Table<Text, Private<Contact>> = store.Table(),
 }
 
 pub State is store.Tables
@@ -39,36 +71,59 @@ pub State is saved_state.Stored {
   staff_role = Role.breeder.rank()  // The lowest rank for an export that takes `Staff`.
 
   // This runs after every change, whichever mutation, job or sign-up made it. If a rule is broken,
-  // nothing is saved.
+  // nothing is saved. `stet prove` shows that no mutation can break one that has a `proved` line.
   fn rules(before: State, after: State, edit tx: saved_state.Tx) {
     // A new table won't compile until it's listed here.
-    State { names, trials } = after
+    State { names, trials, farms, contacts } = after
+    author = Author { id: tx.user_id, rank: tx.role }
 
-    only_own_name = names.all_changes(before.names, (member_id, _, _) => member_id == tx.user_id)
+    only_own_name = names.all_changes(before.names, (member_id, _, _) => member_id == author.id)
     tx.guard_rule(
       "only a breeder can set someone else's name",
-      only_own_name or tx.role >= Role.breeder.rank(),
+      only_own_name or author.rank >= Role.breeder.rank(),
     )
 
-    only_own_trials = trials.all_old_rows(
-      before.trials,
-      trial => trial.is_run_by(tx.user_id, tx.role),
-    )
-      and trials.all_new_values(
-        before.trials,
-        trial => trial,
-        trial => trial.is_run_by(tx.user_id, tx.role),
-      )
+    only_own_trials = trials.all_old_rows(before.trials, trial => author.runs(trial))
+      and trials.all_new_values(before.trials, trial => trial, trial => author.runs(trial))
     kept_trials = tx.keeps_rule("only its breeder or an admin changes a trial", only_own_trials)
     proved require kept_trials
+
+    only_own_farms = farms.all_old_rows(before.farms, farm => before.is_run_by(author, farm))
+      and farms.all_new_values(before.farms, farm => farm, farm => after.is_run_by(author, farm))
+    kept_farms =
+      tx.keeps_rule("only a trial's breeder or an admin sets up its farms", only_own_farms)
+    proved require kept_farms
+
+    only_own_contacts = contacts.all_changes(before.contacts, (farm_id, _, _) => {
+      (farms.get(farm_id) is some(farm) and after.is_run_by(author, farm))
+        or (before.farms.get(farm_id) is some(removed) and before.is_run_by(author, removed))
+    })
+
+    kept_contacts =
+      tx.keeps_rule("only a trial's breeder or an admin sets its farmers", only_own_contacts)
+    proved require kept_contacts
+
+    stays_in_trial = farms.all_changes(before.farms, (_, old_farm, new_farm) => {
+      old_farm is none or new_farm is none or old_farm?.trial_id == new_farm?.trial_id
+    })
+
+    kept_in_trial = tx.keeps_rule("a farm never moves to another trial", stays_in_trial)
+    proved require kept_in_trial
   }
 }
 
-// A breeder who has been made an officer no longer runs their trials.
-pub fn Trial.is_run_by(self, user_id: Str, rank: Int) -> Bool {
-  // The rules and the mutations both call this, so only its claims would notice a mistake in it.
-  claim if rank <= Role.officer.rank() { not result }
-  claim if result and user_id != @breeder_id { rank >= Role.admin.rank() }
+// Whoever is making a change.
+pub data Author { id: Text, rank: Int }
 
-  rank >= Role.admin.rank() or (rank >= Role.breeder.rank() and user_id == @breeder_id)
+pub fn Author.runs(self, trial: Trial) -> Bool {
+  // The rules and the mutations both call this, so only these claims would notice a mistake in it.
+  // The first also covers a breeder who has been made an officer.
+  claim if @rank <= Role.officer.rank() { not result }
+  claim if result and @id != trial.breeder_id { @rank >= Role.admin.rank() }
+
+  @rank >= Role.admin.rank() or (@rank >= Role.breeder.rank() and @id == trial.breeder_id)
+}
+
+fn State.is_run_by(self, author: Author, farm: Farm) -> Bool {
+  @trials.get(farm.trial_id) is some(trial) and author.runs(trial)
 }

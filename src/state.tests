@@ -11,10 +11,15 @@ table role_of(user_id: Str) -> Role {
 
 fn trial_of(breeder_id: Str) -> Trial { Trial { breeder_id, plan: plan_of(["Hardy", "Bounty"]) } }
 
-// Bisi runs the trial "t".
+fn farm_of(name: Str, officer_id: Str) -> Farm {
+  Farm { trial_id: "t", name, region: :benue, officer_id }
+}
+
+// Bisi runs the trial "t", and has assigned its farm "f" to Ada.
 fn sample_state() -> State {
   var sample = State {}
   sample.trials.insert("t", trial_of("bisi"))
+  sample.farms.insert("f", farm_of("Otukpo", "ada"))
   sample
 }
 
@@ -41,4 +46,27 @@ test "only its breeder or an admin changes a trial" {
   expect refusal("chidi", db => db.trials.put("new", trial_of("bisi"))) == rule
   expect refusal("chidi", db => db.trials.put("t", trial_of("chidi"))) == rule
   expect refusal("chidi", db => db.trials.remove("t")) == rule
+}
+
+test "only a trial's breeder or an admin sets up its farms" {
+  rule = "only a trial's breeder or an admin sets up its farms"
+  (user_id, expected): (Str, Text?) =
+    each(("bisi", none), ("admin", none), ("chidi", rule), ("ada", rule))
+  expect refusal(user_id, db => db.farms.put("new", farm_of("Uromi", "ada"))) == expected
+  expect refusal(user_id, db => db.farms.put("f", farm_of("Otukpo", user_id + "2"))) == expected
+  expect refusal(user_id, db => db.farms.remove("f")) == expected
+}
+
+test "only a trial's breeder or an admin sets its farmers" {
+  contact = Private("f", Contact { farmer: "Ene" })
+  expect refusal("bisi", db => db.contacts.put("f", contact)) is none
+  expect refusal(each("ada", "chidi"), db => db.contacts.put("f", contact))
+    == "only a trial's breeder or an admin sets its farmers"
+}
+
+test "a farm never moves to another trial" {
+  expect refusal("bisi", db => {
+    db.trials.put("other", trial_of("bisi"))
+    db.farms.put("f", Farm { ..farm_of("Otukpo", "ada"), trial_id: "other" })
+  }) == "a farm never moves to another trial"
 }

@@ -1,0 +1,105 @@
+// A trial's farms, which its breeder sets up and assigns to officers.
+import calls { Edit, Seen }
+import unicode
+import server/backend { Staff, Tx, User }
+import server/private_rows { Private }
+import ../share/nigeria { Region }
+import ./access
+import ./account
+import ./state { Contact, Farm, FarmName, FarmerName, Phone, State }
+
+// What a breeder enters for a farm.
+pub data Details {
+  name: FarmName,
+  region: Region,
+  officer_id: Text? = none,
+  farmer: FarmerName = "",
+  phone: Phone = "",
+}
+
+fn Details.farm_in(self, trial_id: Str) -> Farm {
+  Farm { trial_id, name: @name, region: @region, officer_id: @officer_id }
+}
+
+fn Details.contact(self) -> Contact { Contact { farmer: @farmer, phone: @phone } }
+
+pub data FarmSetup { key id: Text, details: Details }
+
+pub data ListedFarm { key id: Text, name: Text, region: Region, officer: Text? }
+
+// An officer gets only their own.
+export query in_trial(user: User, db: State, trial_id: Text) -> List<ListedFarm> {
+  _ = access.trial(db, user, trial_id)
+  access.farms_in(db, user, trial_id).map(((id, farm)) => ListedFarm {
+    id,
+    name: farm.name,
+    region: farm.region,
+    officer: farm.officer_id.map(officer_id => account.name_of(db, officer_id)),
+  })
+}
+
+export query setup(user: User, db: State, id: Text) -> FarmSetup { setup_of(db, user, id) }
+
+fn setup_of(db: State, user: User, id: Str) -> FarmSetup {
+  Farm { name, region, officer_id, .. } = access.farm(db, user, id)
+  Contact { farmer, phone } = access.contact(db, user, id)
+  FarmSetup { id, details: Details { name, region, officer_id, farmer, phone } }
+}
+
+// Returns the new farm's id.
+export mutation add(
+  _: Staff,
+  edit db: State,
+  edit tx: Tx,
+  trial_id: Text,
+  details: Details,
+) -> Text {
+  _ = access.trial_to_change(db, tx, trial_id)
+  check_officer(tx, details.officer_id)
+  id = tx.new_id()
+  check_name_is_free(db, id, trial_id, details.name)
+  db.farms.insert(id, details.farm_in(trial_id))
+  db.contacts.insert(id, Private(id, details.contact()))
+  id
+}
+
+export mutation update(
+  breeder: Staff,
+  edit db: State,
+  edit tx: Tx,
+  id: Text,
+  change: Edit<Details>,
+) -> Details {
+  saved = access.farm_to_change(db, tx, id)
+  details = change.over(setup_of(db, User.of_staff(breeder), id).details)
+  if details.officer_id != saved.officer_id { check_officer(tx, details.officer_id) }
+  check_name_is_free(db, id, saved.trial_id, details.name)
+  db.farms.put(id, details.farm_in(saved.trial_id))
+  db.contacts.put(id, Private(id, details.contact()))
+  details
+}
+
+export mutation remove(breeder: Staff, edit db: State, edit tx: Tx, seen: Seen<FarmSetup>) {
+  id = seen.value.id
+  _ = access.farm_to_change(db, tx, id)
+  seen.check_unchanged(setup_of(db, User.of_staff(breeder), id))
+  db.farms.remove(id)
+  db.contacts.remove(id)
+}
+
+fn check_officer(tx: Tx, officer_id: Text?) {
+  id = officer_id else return
+  if tx.members.get(id)?.disabled != false {
+    fail calls.invalid(
+      "That person can't sign in any more. Choose someone else.",
+      field: "officer_id",
+    )
+  }
+}
+
+fn check_name_is_free(db: State, id: Str, trial_id: Str, name: Str) {
+  namesake = db.farms.find(it => it.name, (trial_id, unicode.name_key(name)))
+  if namesake is some((other_id, _)) and other_id != id {
+    fail calls.invalid("This trial already has a farm with that name.", field: "name")
+  }
+}

@@ -1,0 +1,98 @@
+import server/scenarios { TestClient }
+import ./account { joined, signed_in }
+import ./main { play }
+import ./people { invited }
+import ./trials { plan_of }
+
+with scenarios
+
+// Bisi's trial of Hardy and Bounty, with the farm Otukpo, which is assigned to Ada.
+pub data Team { bisi: TestClient, ada: TestClient, ada_id: Text, trial_id: Text, farm_id: Text }
+
+pub fn team() -> Team {
+  ((bisi, _), (ada, ada_id)) = (invited("bisi", :breeder), invited("ada"))
+  trial_id = bisi.send(Server.trials.start(plan_of(["Hardy", "Bounty"])))
+  details = Details { ..farm_named("Otukpo", ada_id), farmer: "Ene Ochai", phone: "0803 555 0101" }
+  farm_id = bisi.send(Server.farms.add(trial_id, details))
+  Team { bisi, ada, ada_id, trial_id, farm_id }
+}
+
+pub fn farm_named(name: Str, officer_id: Text? = none) -> Details {
+  Details { name, region: :benue, officer_id }
+}
+
+pub fn assign(breeder: TestClient, farm_id: Str, officer_id: Text?) {
+  was = breeder.send(Server.farms.setup(farm_id)).details
+  _ = breeder.send(Server.farms.update(farm_id, Edit.of(was, Details { ..was, officer_id })))
+}
+
+test "an officer sees only their own farms, and loses one that's reassigned" {
+  play(() => {
+    Team { bisi, ada, trial_id, farm_id, .. } = team()
+    (musa, musa_id) = invited("musa")
+    expect musa.send(Server.trials.list()).is_empty()
+    uromi = bisi.send(Server.farms.add(trial_id, farm_named("Uromi", musa_id)))
+    expect bisi.send(Server.farms.in_trial(trial_id)).size == 2
+    expect ada.send(Server.farms.in_trial(trial_id)).map(farm => farm.name) == ["Otukpo"]
+    expect ada.send(Server.farms.setup(farm_id)).details.phone == "0803 555 0101"
+    expect ada.send(Server.farms.setup(uromi)) fails e and e.kind is :not_found
+
+    assign(bisi, farm_id, musa_id)
+    expect ada.send(Server.farms.setup(farm_id)) fails e and e.kind is :not_found
+    expect ada.send(Server.farms.in_trial(trial_id)) fails e and e.kind is :not_found
+    expect ada.send(Server.trials.list()).is_empty()
+  })
+}
+
+test "an admin can change a breeder's farms, but an officer or another breeder can't" {
+  play(() => {
+    Team { bisi, ada, trial_id, farm_id, .. } = team()
+    seen = bisi.send(Server.farms.setup(farm_id))
+    renaming = Server.farms.update(farm_id, Edit.of(seen.details, farm_named("Mine")))
+    for person in [ada, invited("chidi", :breeder).0] {
+      expect person.send(Server.farms.add(trial_id, farm_named("Uromi"))) fails e
+        and e.kind is :forbidden
+      expect person.send(renaming) fails e and e.kind is :forbidden
+      expect person.send(Server.farms.remove(Seen.of(seen))) fails e and e.kind is :forbidden
+    }
+
+    expect signed_in("admin").send(renaming).name == "Mine"
+    expect bisi.send(Server.farms.remove(Seen.of(seen))) fails e and e.code == "changed_elsewhere"
+  })
+}
+
+test "a farm's name is used once in a trial, but can be used in another" {
+  play(() => {
+    Team { bisi, trial_id, .. } = team()
+    expect bisi.send(Server.farms.add(trial_id, farm_named("OTUKPO "))) fails e
+      and e.message == "This trial already has a farm with that name."
+    other_id = bisi.send(Server.trials.start(plan_of(["A", "B"])))
+    _ = bisi.send(Server.farms.add(other_id, farm_named("Otukpo")))
+  })
+}
+
+test "a farm isn't assigned to someone who can't sign in" {
+  play(() => {
+    Team { bisi, ada_id, trial_id, farm_id, .. } = team()
+    bisi.send(Server.people.set_disabled(ada_id, true))
+    for id in [copy ada_id, "nobody"] {
+      expect bisi.send(Server.farms.add(trial_id, farm_named("Uromi", id))) fails e
+        and e.field == "officer_id"
+    }
+
+    assign(bisi, farm_id, ada_id)  // A farm that they already have can still be edited.
+  })
+}
+
+test "an invitation isn't withdrawn while its officer has farms" {
+  play(() => {
+    Team { bisi, farm_id, .. } = team()
+    bisi.send(Server.people.invite("musa", "musa@example.com", :officer))
+    musa = bisi.send(Server.people.list()).first_where(it => it.is_invited) else panic("not listed")
+    assign(bisi, farm_id, musa.id)
+    expect bisi.send(Server.people.withdraw(musa.id)) fails e
+      and e.message.starts_with("They have farms.")
+    assign(bisi, farm_id, none)
+    bisi.send(Server.people.withdraw(musa.id))
+  })
+}

@@ -3,6 +3,7 @@
 import calls
 import server/backend { Tx, User }
 import server/private_rows
+import ../share/harvest { Finding }
 import ./roles { Role }
 import ./state { Author, Contact, Farm, State, Trial }
 
@@ -76,4 +77,35 @@ pub fn farm_to_change(db: State, tx: Tx, id: Str) -> Farm {
   saved = db.farms.get(id) else fail calls.not_found("That farm has been removed.")
   _ = trial_to_change(db, tx, saved.trial_id)
   saved
+}
+
+// ## Reports
+
+pub fn is_assigned(user: User, saved: Farm) -> Bool { saved.officer_id == user.id }
+
+pub fn farm_to_report_on(db: State, user: User, id: Str) -> Farm {
+  saved = farm(db, user, id)
+  if not is_assigned(user, saved) {
+    fail calls.forbidden("Only the officer who is assigned to this farm can report on it.")
+  }
+
+  saved
+}
+
+pub data OpenReport { id: Text, variety_id: Int, author_id: Text, at: Moment, finding: Finding }
+
+// All that has ever been reported on a farm, newest first.
+pub fn reports(db: State, user: User, farm_id: Str) -> List<OpenReport> {
+  claim if succeeds {
+    user.role >= Role.breeder.rank() or db.farms.row(farm_id)?.officer_id == user.id
+  }
+
+  _ = farm(db, user, farm_id)
+  reader = private_rows.read_as(farm_id)
+  opened = db.reports.all().under(farm_id).to_list().map((((_, variety_id, id), report)) => {
+    finding = report.finding.read(reader) else panic("a finding's owner is its farm")
+    OpenReport { id, variety_id, author_id: report.author_id, at: report.at, finding }
+  })
+
+  opened.sorted_by(report => report.id[..]).reversed()
 }

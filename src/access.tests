@@ -6,6 +6,7 @@ import ./account { joined, signed_in }
 import ./farms { Details, farm_named }
 import ./main { play }
 import ./people { invited }
+import ./plots { report_plot }
 import ./trials { plan_of }
 
 // This fails if a user can see or change what's another's, or use what's only for staff. It finds
@@ -50,7 +51,8 @@ fn set_up_users(name: Str) -> Customer {
   plan = Plan { ..plan_of(["Hardy {name}", "Bounty {name}"]), name: "Trial of {name}" }
   trial_id = breeder.send(Server.trials.start(plan))
   details = Details { ..farm_named("Farm of {name}", officer_id), farmer: "Farmer {name}" }
-  _ = breeder.send(Server.farms.add(trial_id, details))
+  farm_id = breeder.send(Server.farms.add(trial_id, details))
+  report_plot(officer, farm_id, 0, :failed(:drought), note: "Noted by {name}")
   _ = breeder.send(Server.farms.add(trial_id, farm_named("Left by {name}", leaver_id)))
   Customer {
     people: [officer],

@@ -83,6 +83,10 @@ export mutation remove(breeder: Staff, edit db: State, edit tx: Tx, seen: Seen<F
   id = seen.value.id
   _ = access.farm_to_change(db, tx, id)
   seen.check_unchanged(setup_of(db, User.of_staff(breeder), id))
+  if db.has_reports(id) {
+    fail calls.invalid("This farm has reports, so it stays in the trial.")
+  }
+
   db.farms.remove(id)
   db.contacts.remove(id)
 }

@@ -5,6 +5,7 @@ import server/members
 import server/private_rows { Private }
 import server/saved_state
 import server/store
+import ../share/harvest { Finding }
 import ../share/nigeria { Region }
 import ../share/plan { Plan }
 import ./roles { Role }
@@ -40,6 +41,20 @@ pub FarmIndexes is store.Indexes<Text, Farm> {
 
 pub data Contact { farmer: FarmerName = "", phone: Phone = "" }
 
+// A plot is one variety on one farm, and its newest report is the one that counts. The finding's
+// owner is the farm.
+pub data Report { trial_id: Text, author_id: Text, at: Moment, finding: Private<Finding> }
+
+// The ids of the farm, the variety and the report. A later report's id sorts after an earlier
+// one's.
+pub type ReportKey = (Text, Int, Text)
+
+pub data ReportIndexes { variety: store.Index<(Text, Int)> }  // by the ids of trial and variety
+
+pub ReportIndexes is store.Indexes<ReportKey, Report> {
+  fn add_keys(edit self, key: ReportKey, report: Report) { @variety.add((report.trial_id, key.1)) }
+}
+
 pub type State {
   // By user id. Show these to others, and not email addresses.
   pub names: store.Table<Text, UserName> = store.Table(),
@@ -48,6 +63,7 @@ pub type State {
 
   // By farm id, which is also the row's owner.
   pub contacts: store.Table<Text, Private<Contact>> = store.Table(),
+  pub reports: store.Table<ReportKey, Report, store.InMemory, ReportIndexes> = store.Table(),
 }
 
 pub State is store.Tables
@@ -74,7 +90,7 @@ pub State is saved_state.Stored {
   // nothing is saved. `stet prove` shows that no mutation can break one that has a `proved` line.
   fn rules(before: State, after: State, edit tx: saved_state.Tx) {
     // A new table won't compile until it's listed here.
-    State { names, trials, farms, contacts } = after
+    State { names, trials, farms, contacts, reports } = after
     author = Author { id: tx.user_id, rank: tx.role }
 
     only_own_name = names.all_changes(before.names, (member_id, _, _) => member_id == author.id)
@@ -109,6 +125,62 @@ pub State is saved_state.Stored {
 
     kept_in_trial = tx.keeps_rule("a farm never moves to another trial", stays_in_trial)
     proved require kept_in_trial
+
+    only_assigned = reports.all_changes(before.reports, ((farm_id, _, _), _, report) => {
+      report is none or farms.get(farm_id)?.officer_id == author.id
+    })
+
+    kept_assigned = tx.keeps_rule("only a farm's officer reports on it", only_assigned)
+    proved require kept_assigned
+
+    is_signed = reports.all_new_values(
+      before.reports,
+      report => (report.author_id, report.at),
+      signature => signature == (author.id, tx.now),
+    )
+    kept_signed = tx.keeps_rule("a report says who made it, and when", is_signed)
+    proved require kept_signed
+
+    stays_on_record = reports.all_old_rows(before.reports, _ => false)
+    kept_on_record = tx.keeps_rule("a report is never changed or erased", stays_on_record)
+    proved require kept_on_record
+  }
+
+  // A reference can be broken from either end, so each takes two tests.
+  fn invariants(before: State, after: State, edit checks: saved_state.Checks) {
+    State { trials, farms, reports, .. } = after
+
+    farms_have_trials = farms.all_new_values(
+      before.farms,
+      farm => farm.trial_id,
+      id => trials.has(id),
+    )
+      and trials.all_changes(before.trials, (id, _, _) => {
+        trials.has(id) or farms.count_by(it => it.trial, id) == 0
+      })
+
+    checks.guard_rule("a farm's trial exists", farms_have_trials)
+
+    reports_have_farms = reports.all_changes(before.reports, ((farm_id, _, _), _, report) => {
+      report is none or farms.get(farm_id)?.trial_id == report?.trial_id
+    }) and farms.all_changes(before.farms, (id, _, _) => farms.has(id) or not after.has_reports(id))
+
+    checks.guard_rule("a report's farm exists", reports_have_farms)
+
+    reports_have_varieties = reports.all_changes(
+      before.reports,
+      ((_, variety_id, _), _, report) => {
+        report is not some(saved) or after.grows(saved.trial_id, variety_id)
+      },
+    )
+      and trials.all_changes(before.trials, (id, old_trial, _) => {
+        previous = old_trial else return true
+        previous.plan.varieties.all(
+          it => after.grows(id, it.id) or not after.is_reported(id, it.id)
+        )
+      })
+
+    checks.guard_rule("a report's variety is in its trial", reports_have_varieties)
   }
 }
 
@@ -126,4 +198,15 @@ pub fn Author.runs(self, trial: Trial) -> Bool {
 
 fn State.is_run_by(self, author: Author, farm: Farm) -> Bool {
   @trials.get(farm.trial_id) is some(trial) and author.runs(trial)
+}
+
+fn State.grows(self, trial_id: Str, variety_id: Int) -> Bool {
+  @trials.get(trial_id) is some(trial) and trial.plan.varieties.any(it => it.id == variety_id)
+}
+
+// These two count a report even if it has been withdrawn, since it's still in the farm's history.
+pub fn State.has_reports(self, farm_id: Str) -> Bool { @reports.count_under(farm_id) > 0 }
+
+pub fn State.is_reported(self, trial_id: Str, variety_id: Int) -> Bool {
+  @reports.count_by(it => it.variety, (trial_id, variety_id)) > 0
 }

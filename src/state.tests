@@ -1,5 +1,6 @@
 // These tests break each rule on purpose. The mutations never do, so nothing else would notice if
 // a rule were weakened or removed.
+import ../share/plan { Variety }
 import ./trials { plan_of }
 
 // Bisi and Chidi are breeders. Everyone else but the admin is an officer.
@@ -11,6 +12,15 @@ table role_of(user_id: Str) -> Role {
 
 fn trial_of(breeder_id: Str) -> Trial { Trial { breeder_id, plan: plan_of(["Hardy", "Bounty"]) } }
 
+fn report_by(author_id: Str, at: Moment = Moment.epoch()) -> Report {
+  Report {
+    trial_id: "t",
+    author_id,
+    at,
+    finding: Private("f", Finding { outcome: :failed(:pests) }),
+  }
+}
+
 fn farm_of(name: Str, officer_id: Str) -> Farm {
   Farm { trial_id: "t", name, region: :benue, officer_id }
 }
@@ -20,6 +30,13 @@ fn sample_state() -> State {
   var sample = State {}
   sample.trials.insert("t", trial_of("bisi"))
   sample.farms.insert("f", farm_of("Otukpo", "ada"))
+  sample
+}
+
+// The same, once Ada has reported on the first variety.
+fn reported_state() -> State {
+  var sample = sample_state()
+  sample.reports.insert(("f", 1, "r1"), report_by("ada"))
   sample
 }
 
@@ -41,7 +58,11 @@ test "only a breeder can set someone else's name" {
 test "only its breeder or an admin changes a trial" {
   rule = "only its breeder or an admin changes a trial"
   expect refusal("chidi", db => db.trials.put("new", trial_of("chidi"))) is none
-  expect refusal(each("bisi", "admin"), db => db.trials.remove("t")) is none
+  expect refusal(each("bisi", "admin"), db => {
+    db.farms.remove("f")
+    db.trials.remove("t")
+  }) is none
+
   expect refusal("ada", db => db.trials.put("new", trial_of("ada"))) == rule
   expect refusal("chidi", db => db.trials.put("new", trial_of("bisi"))) == rule
   expect refusal("chidi", db => db.trials.put("t", trial_of("chidi"))) == rule
@@ -69,4 +90,38 @@ test "a farm never moves to another trial" {
     db.trials.put("other", trial_of("bisi"))
     db.farms.put("f", Farm { ..farm_of("Otukpo", "ada"), trial_id: "other" })
   }) == "a farm never moves to another trial"
+}
+
+test "only a farm's officer reports on it" {
+  expect refusal("ada", db => db.reports.put(("f", 1, "r1"), report_by("ada"))) is none
+  user_id = each("musa", "bisi", "admin", "")
+  expect refusal(user_id, db => db.reports.put(("f", 1, "r1"), report_by(user_id)))
+    == "only a farm's officer reports on it"
+}
+
+test "a report says who made it, and when" {
+  forged = each(report_by("musa"), report_by("ada", Moment.epoch() + 1h))
+  expect refusal("ada", db => db.reports.put(("f", 1, "r1"), forged))
+    == "a report says who made it, and when"
+}
+
+test "a report is never changed or erased" {
+  rule = "a report is never changed or erased"
+  blank = Report { ..report_by("ada"), finding: Private("f", Finding {}) }
+  expect refusal("ada", reported_state(), db => db.reports.put(("f", 1, "r2"), blank)) is none
+  expect refusal("ada", reported_state(), db => db.reports.put(("f", 1, "r1"), blank)) == rule
+  expect refusal(each("ada", "admin"), reported_state(), db => db.reports.remove(("f", 1, "r1")))
+    == rule
+}
+
+test "nothing is left without its trial, its farm or its variety" {
+  expect refusal("bisi", db => db.trials.remove("t")) == "a farm's trial exists"
+  expect refusal("bisi", reported_state(), db => db.farms.remove("f")) == "a report's farm exists"
+
+  rule = "a report's variety is in its trial"
+  expect refusal("ada", db => db.reports.put(("f", 3, "r1"), report_by("ada"))) == rule
+  var changed = trial_of("bisi")
+  changed.plan.varieties = [Variety { id: 2, name: "Bounty" }, Variety { id: 3, name: "Local" }]
+  expect refusal("bisi", db => db.trials.put("t", changed)) is none
+  expect refusal("bisi", reported_state(), db => db.trials.put("t", changed)) == rule
 }

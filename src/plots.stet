@@ -1,0 +1,71 @@
+// A farm's plots, and its officer's reports on them.
+import calls { Edit }
+import server/backend { Tx, User }
+import server/private_rows { Private }
+import ../share/harvest { Finding }
+import ../share/plan { Variety }
+import ./access { OpenReport }
+import ./account
+import ./state { Report, State }
+
+pub data Plot { variety: Variety, finding: Finding }
+
+// One line of a farm's history.
+pub data Entry { key id: Text, variety: Text, finding: Finding, author: Text, at: Moment }
+
+// The plots are in the trial's order, and the history is newest first.
+pub data FieldBook { plots: List<Plot>, history: List<Entry>, may_report: Bool }
+
+export query field_book(user: User, db: State, farm_id: Text) -> FieldBook {
+  farm = access.farm(db, user, farm_id)
+  varieties = access.trial(db, user, farm.trial_id).plan.varieties
+  reports = access.reports(db, user, farm_id)
+  FieldBook {
+    plots: varieties.map(variety => Plot { variety, finding: current_finding(reports, variety) }),
+    history: reports.map(report => entry_for(db, varieties, report)),
+    may_report: access.is_assigned(user, farm),
+  }
+}
+
+fn current_finding(newest_first: [OpenReport], variety: Variety) -> Finding {
+  newest_first.first_where(report => report.variety_id == variety.id)?.finding else Finding {}
+}
+
+fn entry_for(db: State, varieties: [Variety], report: OpenReport) -> Entry {
+  variety = varieties.first_where(it => it.id == report.variety_id)
+    else panic("a report's variety is in its trial")
+  Entry {
+    id: report.id,
+    variety: variety.name,
+    finding: report.finding,
+    author: account.name_of(db, report.author_id),
+    at: report.at,
+  }
+}
+
+// Reports a plot, corrects its report or withdraws it. This takes the whole variety as the officer
+// saw it, so that a harvest isn't credited to another that has taken its place since.
+export mutation report(
+  user: User,
+  edit db: State,
+  edit tx: Tx,
+  farm_id: Text,
+  variety: Variety,
+  change: Edit<Finding>,
+) -> Finding {
+  trial_id = access.farm_to_report_on(db, user, farm_id).trial_id
+  if not access.trial(db, user, trial_id).plan.varieties.has(variety) {
+    fail calls.invalid(
+      "The breeder has changed this variety. Check the plot's label, and try again."
+    )
+  }
+
+  current = current_finding(access.reports(db, user, farm_id), variety)
+  finding = change.over(current)
+  if finding != current {
+    report = Report { trial_id, author_id: user.id, at: tx.now, finding: Private(farm_id, finding) }
+    db.reports.insert((farm_id, variety.id, tx.new_id()), report)
+  }
+
+  finding
+}

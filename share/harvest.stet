@@ -83,3 +83,17 @@ pub fn average(yields: [Yield]) -> Yield {
 
   (yields.sum(it => Int(it)) + yields.size / 2) / yields.size
 }
+
+pub table Progress | label: Str {
+  not_started      | "Not started"
+  under_way        | "Part reported"
+  complete         | "Complete"
+}
+
+pub fn progress(outcomes: [Outcome]) -> Progress {
+  // A farm is called complete exactly when it's in the chart.
+  claim (result is :complete) == (farm_yields(outcomes) is not none)
+
+  if outcomes.all(outcome => outcome is :missing) { return :not_started }
+  if outcomes.any(outcome => outcome is :missing) { :under_way } else { :complete }
+}

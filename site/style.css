@@ -37,3 +37,9 @@ fieldset[name=code] { display: contents }
 .variety-field input { width: 100% }
 .variety-list { display: flex; flex-wrap: wrap; gap: .25rem 1rem; margin: 0; padding: 0; list-style: none }
 .variety-list > li { margin: 0 }
+.card-link { color: inherit; text-decoration: none }
+.card-link::after { content: ""; position: absolute; inset: 0 }
+.cards > li:has(.card-link):hover { border-color: var(--primary) }
+.field-pair { display: grid; grid-template-columns: repeat(auto-fit, minmax(min(9rem, 100%), 1fr)); gap: 1rem; align-items: start }
+.meter { display: grid; gap: .35rem; min-width: 13rem }
+.meter progress { width: 100% }

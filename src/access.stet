@@ -3,7 +3,7 @@
 import calls
 import server/backend { Tx, User }
 import server/private_rows
-import ../share/harvest { Finding }
+import ../share/harvest { Finding, Outcome }
 import ./roles { Role }
 import ./state { Author, Contact, Farm, State, Trial }
 
@@ -57,12 +57,6 @@ pub fn farm(db: State, user: User, id: Str) -> Farm {
   fail calls.not_found(no_such_farm)
 }
 
-// Those of a trial's farms that the user may see, with their ids.
-pub fn farms_in(db: State, user: User, trial_id: Str) -> List<(Text, Farm)> {
-  farms = db.farms.all_with_key(it => it.trial, trial_id).to_list()
-  farms.filter(((_, saved)) => may_see_farm(user, saved))
-}
-
 pub fn contact(db: State, user: User, farm_id: Str) -> Contact {
   claim if succeeds {
     user.role >= Role.breeder.rank() or db.farms.row(farm_id)?.officer_id == user.id
@@ -108,4 +102,28 @@ pub fn reports(db: State, user: User, farm_id: Str) -> List<OpenReport> {
   })
 
   opened.sorted_by(report => report.id[..]).reversed()
+}
+
+// A farm, and the outcome that counts for each of its plots, in the trial's order.
+pub data FarmOutcomes { id: Text, farm: Farm, outcomes: List<Outcome> }
+
+// Every farm of a trial, for its results. It has no notes, since the other officers get it too.
+pub fn pooled(db: State, user: User, trial_id: Str) -> List<FarmOutcomes> {
+  claim if succeeds { may_see_trial(db, user, trial_id) }
+
+  varieties = trial(db, user, trial_id).plan.varieties
+  db.farms.all_with_key(it => it.trial, trial_id).to_list().map(((id, saved)) => {
+    reader = private_rows.read_as(id)
+    outcomes: List<Outcome> = varieties.map(variety => {
+      newest = db.newest_report(id, variety.id) else return :missing
+      newest.finding.read(reader)?.outcome else panic("a finding's owner is its farm")
+    })
+
+    FarmOutcomes { id, farm: saved, outcomes }
+  })
+}
+
+// Those of a trial's farms that the user may open.
+pub fn farms_in(db: State, user: User, trial_id: Str) -> List<FarmOutcomes> {
+  pooled(db, user, trial_id).filter(row => may_see_farm(user, row.farm))
 }

@@ -3,8 +3,9 @@ import calls { Edit, Seen }
 import unicode
 import server/backend { Staff, Tx, User }
 import server/private_rows { Private }
+import ../share/harvest { Outcome }
 import ../share/nigeria { Region }
-import ./access
+import ./access { FarmOutcomes }
 import ./account
 import ./state { Contact, Farm, FarmName, FarmerName, Phone, State }
 
@@ -25,17 +26,28 @@ fn Details.contact(self) -> Contact { Contact { farmer: @farmer, phone: @phone }
 
 pub data FarmSetup { key id: Text, details: Details }
 
-pub data ListedFarm { key id: Text, name: Text, region: Region, officer: Text? }
+// The outcomes are in the order of the trial's varieties.
+pub data ListedFarm {
+  key id: Text,
+  name: Text,
+  region: Region,
+  officer: Text?,
+  outcomes: List<Outcome>,
+}
 
 // An officer gets only their own.
 export query in_trial(user: User, db: State, trial_id: Text) -> List<ListedFarm> {
-  _ = access.trial(db, user, trial_id)
-  access.farms_in(db, user, trial_id).map(((id, farm)) => ListedFarm {
-    id,
-    name: farm.name,
-    region: farm.region,
-    officer: farm.officer_id.map(officer_id => account.name_of(db, officer_id)),
-  })
+  access.farms_in(db, user, trial_id).map(row => listed(db, row))
+}
+
+fn listed(db: State, row: FarmOutcomes) -> ListedFarm {
+  ListedFarm {
+    id: row.id,
+    name: row.farm.name,
+    region: row.farm.region,
+    officer: row.farm.officer_id.map(officer_id => account.name_of(db, officer_id)),
+    outcomes: row.outcomes,
+  }
 }
 
 export query setup(user: User, db: State, id: Text) -> FarmSetup { setup_of(db, user, id) }

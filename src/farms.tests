@@ -1,7 +1,10 @@
-import server/scenarios { TestClient }
+import test_tabs { css }
+import server/scenarios { TestClient, wait }
+import ../share/harvest { harvested }
 import ./account { joined, signed_in }
 import ./main { play }
 import ./people { invited }
+import ./plots { report_plot }
 import ./trials { plan_of }
 
 with scenarios
@@ -94,5 +97,53 @@ test "an invitation isn't withdrawn while its officer has farms" {
       and e.message.starts_with("They have farms.")
     assign(bisi, farm_id, none)
     bisi.send(Server.people.withdraw(musa.id))
+  })
+}
+
+// ## Through the page
+
+test "a breeder adds farms one after another, and is told of a name that's taken" with test_tabs {
+  play(() => {
+    Team { bisi, ada, ada_id, trial_id, .. } = team()
+    tab = bisi.open_tab("/trials/{trial_id}/farms")
+    tab.click("Add farms")
+    tab.type("Farm name", "otukpo")
+    tab.type("State", "edo")
+    tab.type("Field officer", ada_id)
+    tab.click("Add farm")
+    expect tab.texts(css(".field-error")) == ["This trial already has a farm with that name."]
+
+    tab.type("Farm name", "Uromi")
+    tab.click("Add farm")
+    expect tab.value("Farm name") == ""
+    tab.type("Farm name", "Auchi")  // The state and the officer are still chosen.
+    tab.click("Add farm")
+    tab.click("Done")
+    expect ada.send(Server.farms.in_trial(trial_id)).map(it => "{it.name}, {it.region.label}")
+      == ["Otukpo, Benue", "Uromi, Edo", "Auchi, Edo"]
+  })
+}
+
+test "the table tells a failed plot from a missing one, and averages only complete farms"
+    with test_tabs {
+  play(() => {
+    Team { bisi, ada, ada_id, trial_id, farm_id } = team()
+    uromi = bisi.send(Server.farms.add(trial_id, farm_named("Uromi", ada_id)))
+    _ = bisi.send(Server.farms.add(trial_id, farm_named("Auchi")))
+    tab = bisi.open_tab("/trials/{trial_id}/farms")
+    report_plot(ada, farm_id, 0, harvested(25, 30))
+    report_plot(ada, farm_id, 1, :failed(:drought))
+    report_plot(ada, uromi, 1, harvested(20, 45))
+    wait(5s)
+    expect tab.texts(css("thead th"))
+      == ["Farm", "State", "Officer", "Hardy", "Bounty", "Average", "Status"]
+    expect tab.texts(css("tbody td")).chunks(7).map(row => row.join("|")) == [
+      "Auchi|Benue|Unassigned|–|–|–|Not started",
+      "Otukpo|Benue|ada|12.0|Failed|6.0|Complete",
+      "Uromi|Benue|ada|–|22.5|–|Part reported",
+    ]
+    expect tab.is_visible("1 of 3 farms complete")
+    expect tab.is_visible("Add farms")
+      and not ada.open_tab("/trials/{trial_id}/farms").is_visible("Add farms")
   })
 }

@@ -210,3 +210,7 @@ pub fn State.has_reports(self, farm_id: Str) -> Bool { @reports.count_under(farm
 pub fn State.is_reported(self, trial_id: Str, variety_id: Int) -> Bool {
   @reports.count_by(it => it.variety, (trial_id, variety_id)) > 0
 }
+
+pub fn State.newest_report(self, farm_id: Str, variety_id: Int) -> Report? {
+  @reports.all().under((farm_id, variety_id)).reversed().limit(1).values().first()
+}

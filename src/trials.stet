@@ -2,20 +2,39 @@
 import calls
 import unicode
 import server/backend { Staff, Tx, User }
+import ../share/harvest
 import ../share/plan { Plan, Variety }
 import ./access
 import ./account
 import ./state { State, Trial }
 
-pub data ListedTrial { key id: Text, name: Text, breeder: Text, varieties: List<Variety> }
+pub data Summary {
+  key id: Text,
+  plan: Plan,
+  breeder: Text,
+  farm_count: Int,
+  complete_count: Int,
+  may_change: Bool,
+}
 
-export query list(user: User, db: State) -> List<ListedTrial> {
-  access.trials(db, user).map(((id, trial)) => ListedTrial {
+export query list(user: User, db: State) -> List<Summary> {
+  access.trials(db, user).map(((id, trial)) => summary(db, user, id, trial))
+}
+
+export query one(user: User, db: State, id: Text) -> Summary {
+  summary(db, user, id, access.trial(db, user, id))
+}
+
+fn summary(db: State, user: User, id: Str, trial: Trial) -> Summary {
+  farms = access.pooled(db, user, id)
+  Summary {
     id,
-    name: trial.plan.name,
+    plan: trial.plan,
     breeder: account.name_of(db, trial.breeder_id),
-    varieties: trial.plan.varieties,
-  })
+    farm_count: farms.size,
+    complete_count: farms.count(farm => harvest.progress(farm.outcomes) is :complete),
+    may_change: access.runs(user, trial),
+  }
 }
 
 // Returns the new trial's id.

@@ -1,8 +1,9 @@
 // The first screen, which lists the trials.
 import icons { Icon }
 import ../../src/account
-import ../../src/trials { ListedTrial }
+import ../../src/trials { Summary }
 import ./layout { Shell }
+import ./trial_layout { FarmsComplete }
 
 view HomeScreen() at "/" in Shell {
   live me = await Server.account.me()
@@ -21,14 +22,15 @@ view HomeScreen() at "/" in Shell {
   </ul>
 }
 
-view TrialCard(trial: ListedTrial) {
+view TrialCard(trial: Summary) {
   <li class="card stack">
     <hgroup>
-      <h2>{trial.name}</h2>
+      <h2><a class="card-link" href="/trials/{trial.id}/farms">{trial.plan.name}</a></h2>
       <p>"Led by {trial.breeder}"</p>
     </hgroup>
     <ul class="variety-list">
-      for variety in trial.varieties { <li>{variety.name}</li> }
+      for variety in trial.plan.varieties { <li>{variety.name}</li> }
     </ul>
+    <FarmsComplete trial={trial}/>
   </li>
 }

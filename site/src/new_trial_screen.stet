@@ -21,8 +21,8 @@ view NewTrialScreen() at "/new-trial" in Shell {
     edits={edit @draft}
     key={1}
     on.submit={
-      _ = await Server.trials.start(form)
-      router.push("/")
+      id = await Server.trials.start(form)
+      router.push("/trials/{id}/farms")
     }
   >
     <PlanFields draft={edit @draft}/>

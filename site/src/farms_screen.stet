@@ -1,0 +1,91 @@
+// A trial's farms, with what has been reported on each.
+import fields
+import icons { Icon }
+import extra/data_table { Column, DataTable, FilterOption }
+import ../../share/harvest { Outcome, Progress }
+import ../../share/plan { Variety }
+import ../../src/farms { ListedFarm }
+import ../../src/trials
+import ./farm_forms { NewFarmDialog }
+import ./figures { tonnes }
+import ./plot_parts { PlotYield, ProgressBadge }
+import ./trial_layout { TrialLayout }
+
+data Row { id: Text, name: Text, state: Text, officer: Text, average: Int?, progress: Progress }
+
+Row is fields.Fields
+
+fn Row.new(farm: ListedFarm) -> Row {
+  Row {
+    id: farm.id,
+    name: farm.name,
+    state: farm.region.label,
+    officer: farm.officer else "Unassigned",
+    average: harvest.farm_yields(farm.outcomes)?.average,
+    progress: harvest.progress(farm.outcomes),
+  }
+}
+
+// A variety's column has its position for a field.
+fn columns_for(varieties: [Variety]) -> List<Column> {
+  statuses = Progress.all.map(it => FilterOption { value: it.name, label: it.label })
+  var columns: List<Column> = [
+    data_table.column("name", "Farm"),
+    data_table.column("state", "State", filter: true),
+    data_table.column("officer", "Officer", filter: true),
+  ]
+  for position, variety in varieties {
+    columns.push(data_table.column("{position}", variety.name, numeric: true, has_data: false))
+  }
+
+  columns.push(data_table.column("average", "Average", searchable: false))
+  columns.push(data_table.column("progress", "Status", options: statuses))
+  columns
+}
+
+view FarmsScreen(id: Text) at "/trials/{id}/farms" in TrialLayout {
+  live trial = await Server.trials.one(id)
+  live listed = await Server.farms.in_trial(id)
+  live outcomes = Map.of(@listed, farm => (farm.id, farm.outcomes))
+  live columns = columns_for(@trial.plan.varieties)
+  live table =
+    data_table.table(@listed.map(farm => Row(farm)), row => row.id, @columns, default_sort: "name")
+  var is_adding = false
+
+  <div class="row">
+    <p class="muted">
+      "Yields are in t/ha. A failed plot counts as zero, and a dash is one that isn't reported yet."
+      if @listed.size < @trial.farm_count { " Only the farms that are assigned to you are listed." }
+    </p>
+    if @trial.may_change {
+      <button class="primary end" on.click={@is_adding = true}>
+        <Icon name={icons.plus}/>"Add farms"
+      </button>
+    }
+  </div>
+  <DataTable table={@table} label="Farms" empty="This trial has no farms yet.">
+    view cell(row, field) {
+      <Cell row={row} field={field} outcomes={@outcomes.get(row.id) else []}/>
+    }
+  </DataTable>
+  if @is_adding {
+    <NewFarmDialog trial_id={id} on.close={@is_adding = false}/>
+  }
+}
+
+view Cell(row: Row, field: Str, outcomes: [Outcome]) {
+  match field {
+    "name" => "{row.name}"
+    "state" => "{row.state}"
+    "officer" => "{row.officer}"
+    "average" => if row.average is some(average) {
+      <strong>{tonnes(average)}</strong>
+    } else {
+      <span class="muted">"–"</span>
+    }
+    "progress" => <ProgressBadge progress={row.progress}/>
+    else => if field.to_int() is some(position) and outcomes.get(position) is some(outcome) {
+      <PlotYield outcome={outcome}/>
+    }
+  }
+}

@@ -43,3 +43,15 @@ fieldset[name=code] { display: contents }
 .field-pair { display: grid; grid-template-columns: repeat(auto-fit, minmax(min(9rem, 100%), 1fr)); gap: 1rem; align-items: start }
 .meter { display: grid; gap: .35rem; min-width: 13rem }
 .meter progress { width: 100% }
+
+/* A farm's plots */
+.back { display: inline-flex; align-items: center; gap: .25rem; justify-self: start; text-decoration: none }
+.typed { white-space: pre-line; overflow-wrap: anywhere }
+.figure { font-size: 1.75rem; font-weight: 600; line-height: 1.1; font-variant-numeric: tabular-nums }
+.figure small { font-size: .9rem; font-weight: 400; color: var(--muted-foreground) }
+.plots { align-items: start }
+.plot > header { display: flex; align-items: center; justify-content: space-between; gap: .5rem; min-height: 2rem }
+.choices { display: grid; grid-auto-flow: column; gap: .35rem }
+.choices > label { display: flex; justify-content: center; gap: .35rem; padding: .55rem .4rem; border: 1px solid var(--border); border-radius: var(--radius); white-space: nowrap; cursor: pointer }
+.choices > label:has(:checked) { border-color: var(--primary); background: var(--selected) }
+.plot .field-pair { grid-template-columns: 1fr 1fr }

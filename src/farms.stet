@@ -5,6 +5,7 @@ import server/backend { Staff, Tx, User }
 import server/private_rows { Private }
 import ../share/harvest { Outcome }
 import ../share/nigeria { Region }
+import ../share/plan { Plan }
 import ./access { FarmOutcomes }
 import ./account
 import ./state { Contact, Farm, FarmName, FarmerName, Phone, State }
@@ -45,12 +46,28 @@ fn listed(db: State, row: FarmOutcomes) -> ListedFarm {
     id: row.id,
     name: row.farm.name,
     region: row.farm.region,
-    officer: row.farm.officer_id.map(officer_id => account.name_of(db, officer_id)),
+    officer: officer_name(db, row.farm),
     outcomes: row.outcomes,
   }
 }
 
-export query setup(user: User, db: State, id: Text) -> FarmSetup { setup_of(db, user, id) }
+pub data FarmCard { setup: FarmSetup, trial_id: Text, plan: Plan, officer: Text?, may_change: Bool }
+
+export query one(user: User, db: State, id: Text) -> FarmCard {
+  farm = access.farm(db, user, id)
+  trial = access.trial(db, user, farm.trial_id)
+  FarmCard {
+    setup: setup_of(db, user, id),
+    trial_id: farm.trial_id,
+    plan: trial.plan,
+    officer: officer_name(db, farm),
+    may_change: access.runs(user, trial),
+  }
+}
+
+fn officer_name(db: State, farm: Farm) -> Text? {
+  farm.officer_id.map(id => account.name_of(db, id))
+}
 
 fn setup_of(db: State, user: User, id: Str) -> FarmSetup {
   Farm { name, region, officer_id, .. } = access.farm(db, user, id)

@@ -25,7 +25,7 @@ pub fn farm_named(name: Str, officer_id: Text? = none) -> Details {
 }
 
 pub fn assign(breeder: TestClient, farm_id: Str, officer_id: Text?) {
-  was = breeder.send(Server.farms.setup(farm_id)).details
+  was = breeder.send(Server.farms.one(farm_id)).setup.details
   _ = breeder.send(Server.farms.update(farm_id, Edit.of(was, Details { ..was, officer_id })))
 }
 
@@ -37,11 +37,11 @@ test "an officer sees only their own farms, and loses one that's reassigned" {
     uromi = bisi.send(Server.farms.add(trial_id, farm_named("Uromi", musa_id)))
     expect bisi.send(Server.farms.in_trial(trial_id)).size == 2
     expect ada.send(Server.farms.in_trial(trial_id)).map(farm => farm.name) == ["Otukpo"]
-    expect ada.send(Server.farms.setup(farm_id)).details.phone == "0803 555 0101"
-    expect ada.send(Server.farms.setup(uromi)) fails e and e.kind is :not_found
+    expect ada.send(Server.farms.one(farm_id)).setup.details.phone == "0803 555 0101"
+    expect ada.send(Server.farms.one(uromi)) fails e and e.kind is :not_found
 
     assign(bisi, farm_id, musa_id)
-    expect ada.send(Server.farms.setup(farm_id)) fails e and e.kind is :not_found
+    expect ada.send(Server.farms.one(farm_id)) fails e and e.kind is :not_found
     expect ada.send(Server.farms.in_trial(trial_id)) fails e and e.kind is :not_found
     expect ada.send(Server.trials.list()).is_empty()
   })
@@ -50,7 +50,7 @@ test "an officer sees only their own farms, and loses one that's reassigned" {
 test "an admin can change a breeder's farms, but an officer or another breeder can't" {
   play(() => {
     Team { bisi, ada, trial_id, farm_id, .. } = team()
-    seen = bisi.send(Server.farms.setup(farm_id))
+    seen = bisi.send(Server.farms.one(farm_id)).setup
     renaming = Server.farms.update(farm_id, Edit.of(seen.details, farm_named("Mine")))
     for person in [ada, invited("chidi", :breeder).0] {
       expect person.send(Server.farms.add(trial_id, farm_named("Uromi"))) fails e

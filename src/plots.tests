@@ -1,5 +1,6 @@
 import calls { ExportCall, Seen }
 import tasks
+import test_tabs { BrowserTab, css }
 import server/scenarios { TestClient, anonymous, kill, start, wait }
 import ../share/harvest { Outcome, harvested }
 import ./account { signed_in }
@@ -105,7 +106,7 @@ test "of several reports that are sent at once for one plot, just one is saved" 
 test "a farm is either removed or reported on, if both happen at once" {
   play(() => {
     Team { bisi, ada, trial_id, farm_id, .. } = team()
-    removing = Server.farms.remove(Seen.of(bisi.send(Server.farms.setup(farm_id))))
+    removing = Server.farms.remove(Seen.of(bisi.send(Server.farms.one(farm_id)).setup))
     (removal_delay, report_delay) = each((0s, 0s), (0s, 1s), (1s, 0s))
     statuses = tasks.map_index(2, i => {
       wait(if i == 0 { removal_delay } else { report_delay })
@@ -129,5 +130,122 @@ test "a report is saved once, even if the server crashes or its disk fails" {
     _ = same_call.send(first_report(farm_id, harvested(25, 50)))
     expect outcomes(ada, farm_id) == [harvested(25, 50), :missing]
       and history(ada, farm_id).size == 1
+  })
+}
+
+// ## Through the page
+
+fn enter_harvest(tab: BrowserTab, area: Str, weight: Str) {
+  tab.type("Area (m²)", area)
+  tab.type("Root weight (kg)", weight)
+}
+
+test "an officer reports a harvest and a failure, and then withdraws one" with test_tabs {
+  play(() => {
+    Team { ada, farm_id, .. } = team()
+    tab = ada.open_tab("/farms/{farm_id}")
+    expect tab.texts(css(".whereabouts"))
+      == ["Benue · Officer: ada · Farmer: Ene Ochai · 0803 555 0101"]
+    tab.click("Report Hardy")
+    enter_harvest(tab, "30", "50.5")
+    expect tab.texts(css("output")) == ["That's 16.8 t/ha."]
+    tab.click("Save")
+    expect tab.has_text(css(".standing"), "Still to come: Bounty.")
+
+    tab.click("Report Bounty")
+    tab.click("Failed")
+    tab.type("Main cause", "flooding")
+    tab.type("Note (optional)", "By the stream")
+    tab.click("Save")
+    expect tab.texts(css(".summary p"))
+      == ["16.8 t/ha", "50.5 kg from 30 m²", "0.0 t/ha", "Failed: Flooding", "“By the stream”"]
+    expect tab.texts(css(".standing"))
+      == ["This farm is in the chart, with an average of 8.4 t/ha."]
+
+    tab.click("Correct Hardy")
+    tab.click("Unknown")
+    tab.click("Save")
+    expect tab.has_text(css(".standing"), "Still to come: Hardy.")
+    expect tab.texts(css(".history span"))
+      == ["Hardy · Left unreported", "Bounty · Failed: Flooding", "Hardy · 50.5 kg from 30 m²"]
+  })
+}
+
+test "a slip in a harvest is explained, and isn't saved" with test_tabs {
+  play(() => {
+    Team { ada, farm_id, .. } = team()
+    tab = ada.open_tab("/farms/{farm_id}")
+    tab.click("Report Hardy")
+    for (area, weight, message) in [
+      ("0", "50", "Enter an area from 1 to 10,000 m²."),
+      ("25", "0", "Enter the roots' weight in kg. If there were none, choose Failed."),
+      ("25", "-4", "Enter the roots' weight in kg. If there were none, choose Failed."),
+      (
+        "25",
+        "50000",
+        "That's over 200 t/ha. Check that the area is in m² and the weight is in kg.",
+      ),
+    ] {
+      enter_harvest(tab, area, weight)
+      tab.click("Save")
+      expect tab.has_text(css("form"), message)
+    }
+
+    expect history(ada, farm_id).is_empty()
+    enter_harvest(tab, "25", "200")
+    expect tab.texts(css("output"))
+      == ["That's 80.0 t/ha. It's unusually high, so check both numbers."]
+  })
+}
+
+test "a harvest is saved once, whatever the network does" with test_tabs {
+  play(() => {
+    Team { ada, farm_id, .. } = team()
+    tab = ada.open_tab("/farms/{farm_id}")
+    tab.click("Report Hardy")
+    enter_harvest(tab, "25", "50")
+    tab.set_network(each(:lost_request(1), :lost_reply(1), :repeat(5s)))
+    tab.click("Save")
+    wait(45s)
+    expect history(ada, farm_id) == ["Hardy by ada"] and tab.is_visible("Correct Hardy")
+  })
+}
+
+test "what's typed with no signal stays, and can be saved later" with test_tabs {
+  play(() => {
+    Team { ada, farm_id, .. } = team()
+    tab = ada.open_tab("/farms/{farm_id}")
+    tab.click("Report Hardy")
+    enter_harvest(tab, "25", "50")
+    tab.set_network(:offline)
+    tab.click("Save")
+    wait(2m)
+    expect history(ada, farm_id).is_empty() and tab.value("Root weight (kg)") == "50"
+    tab.set_network(:ok)
+    tab.click("Save")
+    expect outcomes(ada, farm_id) == [harvested(25, 50), :missing]
+  })
+}
+
+test "a report from another phone isn't replaced unseen" with test_tabs {
+  play(() => {
+    Team { ada, farm_id, .. } = team()
+    tab = ada.open_tab("/farms/{farm_id}")
+    tab.click("Report Hardy")
+    enter_harvest(tab, "25", "50")
+    report_plot(ada, farm_id, 0, harvested(25, 44))
+    wait(5s)
+    tab.click("Save")
+    expect outcomes(ada, farm_id) == [harvested(25, 44), :missing]
+    expect tab.has_text(css("form"), "while you were editing")
+  })
+}
+
+test "a breeder sees a farm's plots, but no button to report on them" with test_tabs {
+  play(() => {
+    Team { bisi, farm_id, .. } = team()
+    tab = bisi.open_tab("/farms/{farm_id}")
+    expect tab.texts(css(".summary")) == ["Not reported", "Not reported"]
+    expect tab.count(css(".plot button")) == 0
   })
 }

@@ -4,6 +4,7 @@ import calls { CallError }
 import site
 import ./layout { Doorway }
 import ./account_screen
+import ./farm_screen
 import ./farms_screen
 import ./home_screen
 import ./new_trial_screen

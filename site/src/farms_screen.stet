@@ -75,7 +75,7 @@ view FarmsScreen(id: Text) at "/trials/{id}/farms" in TrialLayout {
 
 view Cell(row: Row, field: Str, outcomes: [Outcome]) {
   match field {
-    "name" => "{row.name}"
+    "name" => <a class="row-link" href="/farms/{row.id}">{row.name}</a>
     "state" => "{row.state}"
     "officer" => "{row.officer}"
     "average" => if row.average is some(average) {

@@ -1,4 +1,5 @@
 // How numbers are written.
+import ../../share/harvest { Measure, Outcome }
 
 // Writes kg/ha as t/ha, to one decimal. Halves round away from zero.
 pub fn tonnes(kg: Int) -> Text {
@@ -8,3 +9,19 @@ pub fn tonnes(kg: Int) -> Text {
 
 expect [0, 49, 50, 16_667, 19_950].map(tonnes) == ["0.0", "0.0", "0.1", "16.7", "20.0"]
 expect [-49, -1_250].map(tonnes) == ["0.0", "−1.3"]
+
+// Writes an area or a weight without the zeros that end its decimals.
+pub fn measure(value: Measure) -> Text {
+  text = "{value}"
+  Text(text.strip_suffix(".00") else text.strip_suffix("0") else text)
+}
+
+expect [Measure(20), 12.5, 0.05].map(measure) == ["20", "12.5", "0.05"]
+
+pub fn describe(outcome: Outcome) -> Text {
+  match outcome {
+    :missing => "Not reported"
+    :harvested(harvest) => "{measure(harvest.weight)} kg from {measure(harvest.area)} m²"
+    :failed(cause) => "Failed: {cause.label}"
+  }
+}

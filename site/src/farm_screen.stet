@@ -1,0 +1,87 @@
+// One farm, where its officer reports each plot.
+import icons { Icon }
+import widgets/relative_time { RelativeTime }
+import ../../share/harvest
+import ../../src/farms { FarmCard }
+import ../../src/plots { Entry, Plot }
+import ./figures { describe, tonnes }
+import ./layout { Shell }
+import ./plot_card { PlotCard }
+
+view FarmScreen(id: Text) at "/farms/{id}" in Shell {
+  live farm = await Server.farms.one(id)
+  live book = await Server.plots.field_book(id)
+  live details = @farm.setup.details
+
+  <title>{@details.name}</title>
+  <header>
+    <hgroup>
+      <a class="back" href="/trials/{@farm.trial_id}/farms">
+        <Icon name={icons.chevron_left}/>{@farm.plan.name}
+      </a>
+      <h1>{@details.name}</h1>
+      <Whereabouts farm={@farm}/>
+    </hgroup>
+  </header>
+  <Standing plots={@book.plots}/>
+  if @book.may_report and not @farm.plan.instructions.is_blank() {
+    <p class="typed"><strong>"From the breeder: "</strong>{@farm.plan.instructions}</p>
+  }
+  <ul class="cards plots">
+    for plot in @book.plots key plot.variety.id {
+      <PlotCard farm_id={id} plot={plot} may_report={@book.may_report}/>
+    }
+  </ul>
+  if not @book.history.is_empty() {
+    <section>
+      <h2>"History"</h2>
+      <ul class="list history">
+        for entry in @book.history { <HistoryRow entry={entry}/> }
+      </ul>
+    </section>
+  }
+}
+
+view Whereabouts(farm: FarmCard) {
+  live details = farm.setup.details
+
+  <p class="whereabouts">
+    "{@details.region.label} · Officer: {farm.officer else "nobody yet"}"
+    if not @details.farmer.is_blank() { " · Farmer: {@details.farmer}" }
+    if not @details.phone.is_blank() {
+      " · " <a href="tel:{@details.phone.replace(" ", "")}">{@details.phone}</a>
+    }
+  </p>
+}
+
+// Says whether the farm is in the chart, or what it's waiting for.
+view Standing(plots: [Plot]) {
+  live outcomes = plots.map(plot => plot.finding.outcome)
+  live missing =
+    plots.filter(plot => plot.finding.outcome is :missing).map(plot => plot.variety.name)
+
+  if harvest.farm_yields(@outcomes) is some(complete) {
+    <p class="alert success standing" role="status">
+      "This farm is in the chart, with an average of {tonnes(complete.average)} t/ha."
+    </p>
+  } else {
+    <p class="alert warning standing" role="status">
+      "This farm enters the chart once every plot is reported. Still to come: {@missing.join(", ")}."
+    </p>
+  }
+}
+
+view HistoryRow(entry: Entry) {
+  live outcome = entry.finding.outcome
+
+  <li>
+    <div>
+      <span>
+        <strong>{entry.variety}</strong>
+        " · {if @outcome is :missing { "Left unreported" } else { describe(@outcome) }}"
+      </span>
+      if not entry.finding.note.is_blank() { <small class="typed">"“{entry.finding.note}”"</small> }
+    </div>
+    <small class="muted">"{entry.author}, " <RelativeTime at={entry.at} is_past={true}/></small>
+  </li>
+}

@@ -1,0 +1,127 @@
+// One plot of a farm, and the form that reports on it.
+import editing { Draft }
+import ../../share/harvest { Cause, Finding, Harvest, Outcome }
+import ../../src/plots { Plot }
+import ./figures { describe, tonnes }
+import ./layout { Field }
+
+// Few farms yield more than this, in kg/ha, so it's worth a second look.
+const unusual_yield = 60_000
+
+pub view PlotCard(farm_id: Text, plot: Plot, may_report: Bool) {
+  var is_open = false
+  live name = plot.variety.name
+  live verb = if plot.finding.outcome is :missing { "Report" } else { "Correct" }
+
+  <li class="card stack plot" tabindex="-1">
+    <header>
+      <h2>{@name}</h2>
+      if may_report and not @is_open {
+        <button
+          class.primary={plot.finding.outcome is :missing}
+          aria-label="{@verb} {@name}"
+          on.click={@is_open = true}
+        >
+          {@verb}
+        </button>
+      }
+    </header>
+    if may_report and @is_open {
+      <PlotForm farm_id={farm_id} plot={plot} on.close={@is_open = false}/>
+    } else {
+      <PlotSummary finding={plot.finding}/>
+    }
+  </li>
+}
+
+view PlotSummary(finding: Finding) {
+  <div class="summary">
+    if finding.outcome.per_hectare() is some(kg) {
+      <p class="figure">"{tonnes(kg)} " <small>"t/ha"</small></p>
+    }
+    <p class={if finding.outcome is :failed(_) { "danger" } else { "muted" }}>
+      {describe(finding.outcome)}
+    </p>
+    if not finding.note.is_blank() { <p class="muted typed">"“{finding.note}”"</p> }
+  </div>
+}
+
+view PlotForm(farm_id: Text, plot: Plot, on.close) {
+  // Most plots are harvested, so an unreported one opens on those fields.
+  var draft = Draft.of(plot.finding).preset((edit new) => {
+    if plot.finding.outcome is :missing { start_harvest(edit new.outcome) }
+  })
+
+  <form
+    edits={edit @draft}
+    key={plot.variety.id}
+    on.submit={
+      await Server.plots.report(farm_id, plot.variety, form)
+      on.close()
+    }
+  >
+    <div class="choices" role="radiogroup" aria-label="What became of {plot.variety.name}">
+      <label>
+        <input type="radio" value="harvested" checked={edit @draft.outcome}/>"Harvested"
+      </label>
+      <label><input type="radio" value="failed" checked={edit @draft.outcome}/>"Failed"</label>
+      <label><input type="radio" value="missing" checked={edit @draft.outcome}/>"Unknown"</label>
+    </div>
+    if @draft.outcome.harvested.is_on() {
+      <HarvestFields draft={edit @draft.outcome.harvested}/>
+    } else if @draft.outcome.failed.is_on() {
+      <CauseField draft={edit @draft.outcome.failed}/>
+    } else {
+      <small class="muted">
+        "The plot counts as missing, and the farm stays out of the chart. Choose this if the roots were stolen or dug up before you could weigh them."
+      </small>
+    }
+    <Field label="Note (optional)" value={edit @draft.note} autocomplete="off"/>
+    <footer>
+      <button
+        type="button"
+        on.click={
+          form.reset()
+          on.close()
+        }
+      >
+        "Cancel"
+      </button>
+      <button class="primary">"Save"</button>
+    </footer>
+  </form>
+}
+
+// Only a whole value can choose a draft's case, so this sets one and then empties its fields.
+fn start_harvest(edit outcome: Draft<Outcome>) {
+  outcome.set(:harvested(Harvest { area: 1, weight: 1 }))
+  editing.enter(edit outcome.harvested.area, "")
+  editing.enter(edit outcome.harvested.weight, "")
+}
+
+view HarvestFields(edit draft: Draft<Harvest>) {
+  <div class="field-pair">
+    <Field label="Area (m²)" inputmode="decimal" value={edit @draft.area} required autofocus/>
+    <Field label="Root weight (kg)" inputmode="decimal" value={edit @draft.weight} required/>
+  </div>
+  if @draft.value() is some(harvest) {
+    kg = harvest.per_hectare()
+    <output class.warning={kg > unusual_yield}>
+      "That's {tonnes(kg)} t/ha."
+      if kg > unusual_yield { " It's unusually high, so check both numbers." }
+    </output>
+  }
+}
+
+view CauseField(edit draft: Draft<Cause>) {
+  <div>
+    <label>
+      "Main cause"
+      <select value={edit @draft} required>
+        <option value="">"Choose…"</option>
+        for cause in Cause.all { <option value={cause.name}>{cause.label}</option> }
+      </select>
+    </label>
+  </div>
+  <small class="muted">"A failed plot gave no usable roots, and counts as zero yield."</small>
+}

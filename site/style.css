@@ -50,8 +50,11 @@ fieldset[name=code] { display: contents }
 .figure { font-size: 1.75rem; font-weight: 600; line-height: 1.1; font-variant-numeric: tabular-nums }
 .figure small { font-size: .9rem; font-weight: 400; color: var(--muted-foreground) }
 .plots { align-items: start }
-.plot > header { display: flex; align-items: center; justify-content: space-between; gap: .5rem; min-height: 2rem }
+.cards > li > header { display: flex; align-items: center; justify-content: space-between; gap: .5rem; min-height: 2rem }
 .choices { display: grid; grid-auto-flow: column; gap: .35rem }
 .choices > label { display: flex; justify-content: center; gap: .35rem; padding: .55rem .4rem; border: 1px solid var(--border); border-radius: var(--radius); white-space: nowrap; cursor: pointer }
 .choices > label:has(:checked) { border-color: var(--primary); background: var(--selected) }
 .plot .field-pair { grid-template-columns: 1fr 1fr }
+.plot-list { display: grid; grid-template-columns: 1fr auto; gap: .2rem 1rem; margin: 0 }
+.plot-list dt { font-weight: 400 }
+.plot-list dd { margin: 0; text-align: end; font-variant-numeric: tabular-nums }

@@ -16,17 +16,22 @@ pub fn is_admin(user: User) -> Bool { user.role >= Role.admin.rank() }
 const no_such_trial = "That trial doesn't exist, or you don't have a farm in it."
 const no_such_farm = "That farm doesn't exist, or it isn't assigned to you."
 
+fn has_farm_in(db: State, user: User, trial_id: Str) -> Bool {
+  own_farms = db.farms.all_with_key(it => it.officer, user.id).values()
+  own_farms.any(own => own.trial_id == trial_id)
+}
+
 fn may_see_trial(db: State, user: User, trial_id: Str) -> Bool {
-  is_breeder(user)
-    or db.farms
-      .all_with_key(it => it.officer, user.id)
-      .values()
-      .any(farm => farm.trial_id == trial_id)
+  is_breeder(user) or has_farm_in(db, user, trial_id)
 }
 
 // The trials that the user may see, with their ids, newest first.
 pub fn trials(db: State, user: User) -> List<(Text, Trial)> {
   db.trials.all().reversed().to_list().filter(((id, _)) => may_see_trial(db, user, id))
+}
+
+pub fn trials_to_report_in(db: State, user: User) -> List<(Text, Trial)> {
+  trials(db, user).filter(((id, _)) => has_farm_in(db, user, id))
 }
 
 pub fn trial(db: State, user: User, id: Str) -> Trial {

@@ -41,6 +41,16 @@ export query in_trial(user: User, db: State, trial_id: Text) -> List<ListedFarm>
   access.farms_in(db, user, trial_id).map(row => listed(db, row))
 }
 
+// The farms that someone has in one trial.
+pub data Assignment { key trial_id: Text, plan: Plan, farms: List<ListedFarm> }
+
+export query mine(user: User, db: State) -> List<Assignment> {
+  access.trials_to_report_in(db, user).map(((trial_id, trial)) => {
+    own = access.farms_in(db, user, trial_id).filter(row => access.is_assigned(user, row.farm))
+    Assignment { trial_id, plan: trial.plan, farms: own.map(row => listed(db, row)) }
+  })
+}
+
 fn listed(db: State, row: FarmOutcomes) -> ListedFarm {
   ListedFarm {
     id: row.id,

@@ -147,3 +147,53 @@ test "the table tells a failed plot from a missing one, and averages only comple
       and not ada.open_tab("/trials/{trial_id}/farms").is_visible("Add farms")
   })
 }
+
+test "an officer's first screen has their farms, with the unfinished ones first" with test_tabs {
+  play(() => {
+    Team { bisi, ada, ada_id, trial_id, farm_id } = team()
+    uromi = bisi.send(Server.farms.add(trial_id, farm_named("Uromi", ada_id)))
+    _ = bisi.send(Server.farms.add(trial_id, farm_named("Zaki Biam", ada_id)))
+    _ = bisi.send(Server.farms.add(trial_id, farm_named("Auchi")))
+    report_plot(ada, farm_id, 0, harvested(25, 30))
+    report_plot(ada, farm_id, 1, :failed(:drought))
+    report_plot(ada, uromi, 1, harvested(20, 45))
+    tab = ada.open_tab("/")
+    expect tab.is_visible("3 plots still to report")
+    expect tab.texts(css("h3")) == ["Uromi", "Zaki Biam", "Otukpo"]
+    expect tab.texts(css(".plot-list dd")) == ["–", "22.5 t/ha", "–", "–", "12.0 t/ha", "Failed"]
+    expect bisi.open_tab("/farms").is_visible("No farms to report on")
+    expect joined("musa").open_tab("/").is_visible("No farms to report on")
+  })
+}
+
+test "a breeder reassigns a farm, which leaves its old officer's screen" with test_tabs {
+  play(() => {
+    Team { bisi, ada, farm_id, .. } = team()
+    (_, musa_id) = invited("musa")
+    (office, field) = (bisi.open_tab("/farms/{farm_id}"), ada.open_tab("/farms/{farm_id}"))
+    expect field.is_visible("Report Hardy") and not field.is_visible("Edit farm")
+    office.click("Edit farm")
+    office.type("Field officer", musa_id)
+    office.click("Save farm")
+    expect office.has_text(css(".whereabouts"), "Officer: musa · Farmer: Ene Ochai")
+    wait(5s)
+    expect field.is_visible("That farm doesn't exist, or it isn't assigned to you.")
+  })
+}
+
+test "a breeder can remove a farm until it has a report" with test_tabs {
+  play(() => {
+    Team { bisi, ada, trial_id, farm_id, .. } = team()
+    tab = bisi.open_tab("/farms/{bisi.send(Server.farms.add(trial_id, farm_named("Auchi")))}")
+    tab.click("Remove farm")
+    tab.click("Remove")
+    expect tab.address() == "/trials/{trial_id}/farms" and tab.texts(css(".row-link")) == ["Otukpo"]
+
+    report_plot(ada, farm_id, 0, :failed(:pests))
+    tab.click("Otukpo")
+    expect tab.is_visible("Edit farm") and not tab.is_visible("Remove farm")
+    seen = Seen.of(bisi.send(Server.farms.one(farm_id)).setup)
+    expect bisi.send(Server.farms.remove(seen)) fails e
+      and e.message == "This farm has reports, so it stays in the trial."
+  })
+}

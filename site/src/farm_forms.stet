@@ -3,8 +3,8 @@ import editing { Draft }
 import widgets/dialog
 import widgets/toasts
 import ../../share/nigeria { Region }
-import ../../src/farms { Details }
-import ../../src/people
+import ../../src/farms { Details, FarmSetup }
+import ../../src/people { Person }
 import ./layout { Field }
 
 // This stays open, and keeps the state and the officer, since neighboring farms are added together.
@@ -40,6 +40,36 @@ pub view NewFarmDialog(trial_id: Text, on.close) {
   </dialog.AlertDialog>
 }
 
+pub view EditFarmDialog(farm: FarmSetup, on.close) {
+  var draft = Draft.of(farm.details)
+
+  <dialog.AlertDialog aria-label="Edit this farm" on.close={on.close()}>
+    <h2>"Edit this farm"</h2>
+    <form
+      edits={edit @draft}
+      key={farm.id}
+      on.submit={
+        await Server.farms.update(farm.id, form)
+        on.close()
+      }
+    >
+      <FarmFields draft={edit @draft}/>
+      <footer>
+        <button
+          type="button"
+          on.click={
+            form.reset()
+            on.close()
+          }
+        >
+          "Cancel"
+        </button>
+        <button class="primary">"Save farm"</button>
+      </footer>
+    </form>
+  </dialog.AlertDialog>
+}
+
 view FarmFields(edit draft: Draft<Details>) {
   live everyone = Server.people.list()
 
@@ -62,21 +92,9 @@ view FarmFields(edit draft: Draft<Details>) {
       </label>
     </div>
   </div>
-  <div>
-    <label>
-      "Field officer"
-      <select value={edit @draft.officer_id}>
-        <option value="">"Nobody yet"</option>
-
-        // Anyone can join under any name, so this shows the address that they've confirmed too.
-        for person in @everyone else [] {
-          <option value={person.id} disabled={person.is_disabled}>
-            "{person.name} ({person.email})"
-          </option>
-        }
-      </select>
-    </label>
-  </div>
+  if @everyone is some(choices) {
+    <OfficerField draft={edit @draft.officer_id} choices={choices}/>
+  }
   <div class="field-pair">
     <Field label="Farmer's name" value={edit @draft.farmer} autocomplete="off"/>
     <Field label="Farmer's phone" type="tel" value={edit @draft.phone} autocomplete="off"/>
@@ -84,4 +102,21 @@ view FarmFields(edit draft: Draft<Details>) {
   <small class="muted">
     "The farmer's details are optional. Only breeders and this farm's officer see them."
   </small>
+}
+
+// Anyone can join under any name, so this also shows the address that each has confirmed.
+view OfficerField(edit draft: Draft<Text?>, choices: [Person]) {
+  <div>
+    <label>
+      "Field officer"
+      <select value={edit @draft}>
+        <option value="">"Nobody yet"</option>
+        for person in choices.sorted_by(it => it.name.lower_ascii()) {
+          <option value={person.id}>
+            "{person.name} ({if person.is_disabled { "disabled" } else { person.email[..] }})"
+          </option>
+        }
+      </select>
+    </label>
+  </div>
 }

@@ -1,9 +1,13 @@
 // One farm, where its officer reports each plot.
+import calls
 import icons { Icon }
+import router
+import widgets/dialog
 import widgets/relative_time { RelativeTime }
 import ../../share/harvest
 import ../../src/farms { FarmCard }
 import ../../src/plots { Entry, Plot }
+import ./farm_forms { EditFarmDialog }
 import ./figures { describe, tonnes }
 import ./layout { Shell }
 import ./plot_card { PlotCard }
@@ -22,6 +26,9 @@ view FarmScreen(id: Text) at "/farms/{id}" in Shell {
       <h1>{@details.name}</h1>
       <Whereabouts farm={@farm}/>
     </hgroup>
+    if @farm.may_change {
+      <FarmButtons farm={@farm} may_remove={@book.history.is_empty()}/>
+    }
   </header>
   <Standing plots={@book.plots}/>
   if @book.may_report and not @farm.plan.instructions.is_blank() {
@@ -39,6 +46,31 @@ view FarmScreen(id: Text) at "/farms/{id}" in Shell {
         for entry in @book.history { <HistoryRow entry={entry}/> }
       </ul>
     </section>
+  }
+}
+
+view FarmButtons(farm: FarmCard, may_remove: Bool) {
+  live decision = calls.deciding_on(farm.setup)
+  var is_editing = false
+
+  action remove() {
+    skip if running
+
+    question = "Remove {farm.setup.details.name} from this trial?"
+    if not await dialog.confirm(question, accept: "Remove", is_destructive: true) { return }
+    trial_id = farm.trial_id
+    await Server.farms.remove(@decision.seen)
+    router.replace("/trials/{trial_id}/farms")
+  }
+
+  <div class="row">
+    if may_remove {
+      <button class="ghost" on.click={remove()}>"Remove farm"</button>
+    }
+    <button on.click={@is_editing = true}><Icon name={icons.pencil}/>"Edit farm"</button>
+  </div>
+  if @is_editing {
+    <EditFarmDialog farm={farm.setup} on.close={@is_editing = false}/>
   }
 }
 

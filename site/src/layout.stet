@@ -38,7 +38,7 @@ pub view Doorway(children: view()) in Layout {
 // Goes around the screens that need an account.
 pub view Shell(children: view()) in Layout {
   live me = await Server.account.me()
-  live section = router.segments().first() else ""
+  live section = router.segments().first() else if @me.is_breeder { "trials" } else { "farms" }
 
   // Shows other people's changes as they're made.
   task live { await Server.follow_changes() }
@@ -47,8 +47,19 @@ pub view Shell(children: view()) in Layout {
     <header>
       <a class="brand" href="/"><Icon name={icons.sprout}/>"Hard Ground"</a>
       <nav>
-        <NavLink href="/" icon={icons.chart_line} is_current={@section is "" | "trials"}>
+        <NavLink
+          href="/trials"
+          icon={icons.chart_line}
+          is_current={@section is "trials" | "new-trial"}
+        >
           "Trials"
+        </NavLink>
+        <NavLink
+          href="/farms"
+          icon={icons.map_pin}
+          is_current={@section == "farms" and router.segments().size < 2}
+        >
+          "My farms"
         </NavLink>
         if @me.is_breeder {
           <NavLink href="/people" icon={icons.users} is_current={@section == "people"}>

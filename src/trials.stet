@@ -14,6 +14,7 @@ pub data Summary {
   breeder: Text,
   farm_count: Int,
   complete_count: Int,
+  is_sample: Bool,
   may_change: Bool,
 }
 
@@ -33,6 +34,7 @@ fn summary(db: State, user: User, id: Str, trial: Trial) -> Summary {
     breeder: account.name_of(db, trial.breeder_id),
     farm_count: farms.size,
     complete_count: farms.count(farm => harvest.progress(farm.outcomes) is :complete),
+    is_sample: trial.is_sample,
     may_change: access.runs(user, trial),
   }
 }

@@ -9,11 +9,18 @@ pub view TrialLayout(id: Text, children: view()) at "/trials/{id}" in Shell {
   <header>
     <hgroup>
       <h1>{@trial.plan.name}</h1>
-      <p>"{@trial.plan.varieties.size} varieties · Led by {@trial.breeder}"</p>
+      <p>
+        "{@trial.plan.varieties.size} varieties · Led by {@trial.breeder} "
+        <TrialBadges trial={@trial}/>
+      </p>
     </hgroup>
     <FarmsComplete trial={@trial}/>
   </header>
   children()
+}
+
+pub view TrialBadges(trial: Summary) {
+  if trial.is_sample { <span class="badge warning">"Made-up data"</span> }
 }
 
 pub view FarmsComplete(trial: Summary) {

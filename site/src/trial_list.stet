@@ -1,9 +1,11 @@
 // The trials that someone may see.
 import icons { Icon }
+import router
 import ../../src/account
+import ../../src/sample
 import ../../src/trials { Summary }
 import ./layout { Shell }
-import ./trial_layout { FarmsComplete }
+import ./trial_layout { FarmsComplete, TrialBadges }
 
 view TrialsScreen() at "/trials" in Shell {
   live me = await Server.account.me()
@@ -17,7 +19,14 @@ pub view TrialList(listed: [Summary], may_start: Bool) {
   <header>
     <h1>"Trials"</h1>
     if may_start {
-      <a class="button primary" href="/new-trial"><Icon name={icons.plus}/>"New trial"</a>
+      <div class="row">
+        if not listed.any(trial => trial.is_sample and trial.may_change) {
+          <button on.click={router.push("/trials/{await Server.sample.load()}/farms")}>
+            "Load a sample trial"
+          </button>
+        }
+        <a class="button primary" href="/new-trial"><Icon name={icons.plus}/>"New trial"</a>
+      </div>
     }
   </header>
   if listed.is_empty() {
@@ -40,10 +49,13 @@ pub view TrialList(listed: [Summary], may_start: Bool) {
 
 view TrialCard(trial: Summary) {
   <li class="card stack">
-    <hgroup>
-      <h2><a class="card-link" href="/trials/{trial.id}/farms">{trial.plan.name}</a></h2>
-      <p>"Led by {trial.breeder}"</p>
-    </hgroup>
+    <header>
+      <hgroup>
+        <h2><a class="card-link" href="/trials/{trial.id}/farms">{trial.plan.name}</a></h2>
+        <p>"Led by {trial.breeder}"</p>
+      </hgroup>
+      <div><TrialBadges trial={trial}/></div>
+    </header>
     <ul class="variety-list">
       for variety in trial.plan.varieties { <li>{variety.name}</li> }
     </ul>

@@ -1,0 +1,61 @@
+const span = Span { poorest: 10_000, richest: 30_000 }
+
+fn line(at_poorest: Int, at_richest: Int) -> Line { Line { at_poorest, at_richest } }
+
+expect line(4_000, 44_000).height(span, 15_000) == 14_000
+expect line(-2_000, 18_000).height(span, 10_500) == -1_500
+
+test "lines that only touch at an end, or never meet, don't cross" {
+  other =
+    each(line(10_000, 35_000), line(5_000, 30_000), line(11_000, 31_000), line(10_000, 30_000))
+  expect crossing(line(10_000, 30_000), other, span) is none
+}
+
+test "a variety can lead in the middle, and a crossing below the leader changes nothing" {
+  lines = [line(4_000, 44_000), line(16_000, 20_000), line(14_000, 34_000), line(6_000, 30_000)]
+  expect crossings(lines, span) == [
+    Crossing { average: 12_500, on_poorer: 1, on_richer: 2 },
+    Crossing { average: 12_500, on_poorer: 3, on_richer: 0 },
+    Crossing { average: 16_666, on_poorer: 1, on_richer: 0 },
+    Crossing { average: 20_000, on_poorer: 1, on_richer: 3 },
+    Crossing { average: 20_000, on_poorer: 2, on_richer: 0 },
+  ]
+  expect stretches(lines, span) == [
+    Stretch { from: 10_000, to: 12_500, leaders: [1] },
+    Stretch { from: 12_500, to: 20_000, leaders: [2] },
+    Stretch { from: 20_000, to: 30_000, leaders: [0] },
+  ]
+}
+
+test "varieties with the same line lead together" {
+  lines = [line(12_000, 32_000), line(6_000, 26_000), line(12_000, 32_000)]
+  expect stretches(lines, span) == [Stretch { from: 10_000, to: 30_000, leaders: [0, 2] }]
+}
+
+test "a line that only reaches the point where two others cross never leads" {
+  lines = [line(15_000, 25_000), line(10_000, 30_000), line(5_000, 35_000)]
+  expect stretches(lines, span).map(it => it.leaders[0]) == [0, 2]
+}
+
+test "the stretches cover the span, and agree with comparing the lines at every point" (
+  first: (i8, i8),
+  others: List<(i8, i8)>,
+) {
+  lines = ([first] + others[..min(others.size, 7)]).map(((poor, rich)) => line(poor, rich))
+  narrow = Span { poorest: 50, richest: 250 }
+  found = stretches(lines, narrow)
+  expect found[0].from == 50 and found[found.size - 1].to == 250
+  for i in 1..found.size {
+    expect found[i].from == found[i - 1].to and found[i].leaders != found[i - 1].leaders
+  }
+
+  // Crossings within 3 kg/ha of each other count as one, so this keeps that far from the ends.
+  for stretch in found {
+    for average in stretch.from + 3..stretch.to - 2 {
+      heights =
+        lines.map(it => it.at_poorest * 200 + (it.at_richest - it.at_poorest) * (average - 50))
+      expect stretch.leaders.size == heights.count(height => height == heights.max())
+      expect stretch.leaders.all(leader => heights[leader] == heights.max())
+    }
+  }
+}

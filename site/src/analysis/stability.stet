@@ -1,0 +1,150 @@
+// Finlay and Wilkinson's analysis, which fits each variety's yield to the average of its farm.
+import ../../../share/harvest { FarmYields }
+import ./lines { Crossing, Height, Line, Span, Stretch }
+import ./regression { Point, Regression }
+
+// Farms that are closer than this, in kg/ha, look the same on the screen, and so give no slope.
+const min_span = 100
+
+// How a variety's line compares with the farm's average, at the two ends.
+pub table Verdict | label: Str {
+  holds_up        | "Holds up on poor land"
+  needs_good_land | "Needs good land"
+  does_well       | "Does well throughout"
+  average         | "Matches the average"
+  trails          | "Trails throughout"
+}
+
+pub data Fit { line: Line, slope: F64, r_squared: F64?, verdict: Verdict }
+
+pub table Certainty | label: Str {
+  clear             | "Clear lead"
+  close             | "Too close to call"
+  few_farms         | "Too few farms to be sure"
+}
+
+// Who leads at one end of the span. `runner_up` is none if all the lines coincide.
+pub data Lead { stretch: Stretch, height: Int, runner_up: Gap?, certainty: Certainty }
+
+// How far a rival's line is below the leader's, with the 95% margin of that.
+pub data Gap { rival: Size, size: Int, margin: Int? }
+
+// `fits` is in the order of the varieties, and every other number for a variety is its position.
+pub data Analysis {
+  span: Span,
+  fits: List<Fit>,
+  crossings: List<Crossing>,
+  stretches: List<Stretch>,
+  on_poorer: Lead,
+  on_richer: Lead,
+}
+
+// Returns none until there are two farms with different averages.
+pub fn analyze(farms: [FarmYields]) -> Analysis? {
+  span = try span_of(farms)
+  fits = List.filled_by(farms[0].yields.size, variety => fit_variety(farms, span, variety))
+  fitted = fits.map(fit => fit.line)
+  stretches = lines.stretches(fitted, span)
+  Analysis {
+    span,
+    crossings: lines.crossings(fitted, span),
+    on_poorer: lead_at(farms, fitted, span, span.poorest, stretches[0]),
+    on_richer: lead_at(farms, fitted, span, span.richest, stretches[stretches.size - 1]),
+    fits,
+    stretches,
+  }
+}
+
+fn span_of(farms: [FarmYields]) -> Span? {
+  // The lines reach every farm, and go no further.
+  claim if result is some(span) {
+    farms.all(farm => span.poorest <= farm.average <= span.richest)
+      and farms.any(farm => farm.average == span.poorest)
+      and farms.any(farm => farm.average == span.richest)
+  }
+
+  claim if result is none {
+    every a in farms {
+      every b in farms { a.average - b.average < 100 }
+    }
+  }
+
+  averages = farms.map(farm => farm.average)
+  (poorest, richest) = (try averages.min(), try averages.max())
+  if richest - poorest < min_span { none } else { Span { poorest, richest } }
+}
+
+fn against_average(farms: [FarmYields], value: fn(FarmYields) -> Int) -> Regression {
+  regression.fit(farms.map(farm => Point { x: F64(farm.average), y: F64(value(farm)) }))
+}
+
+fn nearest(kg: F64) -> Height { Height(kg.round().to_int() else panic("a fit is finite")) }
+
+fn fit_variety(farms: [FarmYields], span: Span, variety: Size) -> Fit {
+  fitted = against_average(farms, farm => farm.yields[variety])
+  line = Line {
+    at_poorest: nearest(fitted.at(F64(span.poorest))),
+    at_richest: nearest(fitted.at(F64(span.richest))),
+  }
+
+  Fit { line, slope: fitted.slope, r_squared: fitted.r_squared(), verdict: verdict(line, span) }
+}
+
+type Side = below | level | above
+
+// A difference that would be shown as 0.0 t/ha counts as level.
+fn side(height: Height, average: Int) -> Side {
+  if height - average >= 50 { :above } else if average - height >= 50 { :below } else { :level }
+}
+
+// A flat line isn't enough to hold up, since a variety that fails everywhere has one.
+fn verdict(line: Line, span: Span) -> Verdict {
+  // Nothing is recommended for poor land if it yields less than the average there, and nothing that
+  // beats the average there is said to need good land.
+  claim if result is :holds_up { line.at_poorest > span.poorest }
+  claim if result is :needs_good_land {
+    line.at_poorest < span.poorest and line.at_richest > span.richest
+  }
+
+  verdict_for(side(line.at_poorest, span.poorest), side(line.at_richest, span.richest))
+}
+
+table verdict_for(on_poorest: Side, on_richest: Side) -> Verdict {
+  :above | :below => :holds_up
+  :below | :above => :needs_good_land
+  :level | :level => :average
+  :below | _      => :trails
+  _      | :below => :trails
+  _      | _      => :does_well
+}
+
+fn lead_at(
+  farms: [FarmYields],
+  fitted: [Line],
+  span: Span,
+  average: Int,
+  stretch: Stretch,
+) -> Lead {
+  leader = stretch.leaders[0]
+  height = fitted[leader].height(span, average)
+  var gaps = List<Gap>()
+  for rival, line in fitted {
+    if stretch.leaders.has(rival) { continue }
+
+    // The plots grew side by side, so it's the scatter of their differences that matters.
+    differences = against_average(farms, farm => farm.yields[leader] - farm.yields[rival])
+    margin = differences.margin_at(F64(average)).map(kg => Int(nearest(kg)))
+    gaps.push(Gap { rival, size: height - line.height(span, average), margin })
+  }
+
+  certainty: Certainty = if farms.size < regression.min_for_margin {
+    :few_farms
+  } else if stretch.leaders.size == 1
+      and gaps.all(gap => gap.margin is some(margin) and gap.size > margin) {
+    :clear
+  } else {
+    :close
+  }
+
+  Lead { stretch, height, runner_up: gaps.min_by(gap => gap.size), certainty }
+}

@@ -1,0 +1,71 @@
+import ../../../share/harvest { Yield }
+
+// Each row has one farm's yields, in t/ha.
+fn farms_with(rows: [List<Int>]) -> List<FarmYields> {
+  rows.map(row => {
+    yields = row.map(tonnes => Yield(tonnes * 1_000))
+    FarmYields { average: harvest.average(yields), yields }
+  })
+}
+
+fn analysis_of(rows: [List<Int>]) -> Analysis { analyze(farms_with(rows)) else panic("no lines") }
+
+// The expected figures were worked out separately, from the textbook's formulas.
+test "six farms, in no order, give the textbook's lines and margins" {
+  found =
+    analysis_of([[12, 15, 12], [19, 33, 20], [8, 2, 5], [16, 29, 18], [11, 8, 8], [15, 21, 12]])
+  expect found.span == Span { poorest: 5_000, richest: 24_000 }
+  expect found.fits.map(fit => (fit.line.at_poorest, fit.line.at_richest))
+    == [(8_278, 18_541), (1_847, 33_596), (4_874, 19_863)]
+  expect found.fits.map(fit => fit.slope.to_fixed(3)) == ["0.540", "1.671", "0.789"]
+  expect found.fits.map(fit => (fit.r_squared else 0.0).to_fixed(3)) == ["0.969", "0.998", "0.979"]
+  expect found.fits.map(fit => fit.verdict) == [:holds_up, :needs_good_land, :trails]
+
+  (poorer, richer) = (found.on_poorer, found.on_richer)
+  expect poorer.stretch == Stretch { from: 5_000, to: 10_686, leaders: [0] }
+  expect richer.stretch == Stretch { from: 10_686, to: 24_000, leaders: [1] }
+  expect poorer.runner_up is some(Gap { rival: 2, size: 3_404, margin: some(3_205..=3_212) })
+  expect richer.runner_up is some(Gap { rival: 2, size: 13_733, margin: some(2_655..=2_661) })
+  expect poorer.certainty is :clear and richer.certainty is :clear
+}
+
+test "there are no lines until two farms' averages differ" {
+  expect analyze([]) is none
+  expect analyze(farms_with([[10, 20]])) is none
+  expect analyze(farms_with([[10, 20], [20, 10], [15, 15]])) is none
+  found = analysis_of([[10, 20], [30, 10]])
+  expect found.on_poorer.certainty is :few_farms and found.fits[0].r_squared is none
+}
+
+test "a variety that fails everywhere has a flat line, but doesn't hold up" {
+  found = analysis_of([[0, 10], [0, 20], [0, 30]])
+  expect found.fits[0].slope == 0.0 and found.fits.map(fit => fit.verdict) == [:trails, :does_well]
+}
+
+test "a lead that's within the farms' scatter is too close to call" {
+  found = analysis_of([[12, 8], [12, 16], [21, 17], [21, 25], [30, 25]])
+  expect found.on_poorer.certainty is :close and found.on_richer.certainty is :close
+}
+
+test "a lead isn't clear while an erratic variety in third place could be ahead" {
+  found = analysis_of([[12, 11, 4], [17, 16, 20], [22, 21, 9], [27, 26, 31], [32, 31, 20]])
+  expect found.on_poorer.runner_up == Gap { rival: 1, size: 1_000, margin: 0 }
+  expect found.on_poorer.certainty is :close
+}
+
+test "varieties with the same harvests share the lead" {
+  found = analysis_of([[5, 5], [10, 10], [15, 15], [20, 20], [25, 25]])
+  expect found.on_poorer.stretch.leaders == [0, 1] and found.on_poorer.runner_up is none
+  expect found.on_poorer.certainty is :close and found.fits.all(fit => fit.verdict is :average)
+}
+
+// A farm's average is the mean of its varieties, so the mean of their lines has to be that average.
+test "whatever is harvested, the lines average out to the farms' own" (
+  rows: List<(Yield, Yield, Yield)>,
+) {
+  farms =
+    rows.map(((a, b, c)) => FarmYields { yields: [a, b, c], average: harvest.average([a, b, c]) })
+  found = analyze(farms) else return
+  expect (found.fits.sum(fit => Int(fit.line.at_poorest)) - 3 * found.span.poorest).abs() <= 6
+  expect (found.fits.sum(fit => Int(fit.line.at_richest)) - 3 * found.span.richest).abs() <= 6
+}

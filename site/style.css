@@ -58,3 +58,23 @@ fieldset[name=code] { display: contents }
 .plot-list { display: grid; grid-template-columns: 1fr auto; gap: .2rem 1rem; margin: 0 }
 .plot-list dt { font-weight: 400 }
 .plot-list dd { margin: 0; text-align: end; font-variant-numeric: tabular-nums }
+
+/* The varieties' colors, by their position in the trial */
+.series-0 { --series: light-dark(#c4510a, #f58b45) }
+.series-1 { --series: light-dark(#1668b5, #62adf2) }
+.series-2 { --series: light-dark(#15805a, #48c99a) }
+.series-3 { --series: light-dark(#8a4fb8, #c497ea) }
+.series-4 { --series: light-dark(#c2346c, #f27fab) }
+.series-5 { --series: light-dark(#8f7300, #dfc243) }
+.series-6 { --series: light-dark(#0b8494, #58d0de) }
+.series-7 { --series: light-dark(#5c554e, #bdb5ab) }
+.mark { fill: var(--series) }
+.variety-tag { display: inline-flex; align-items: center; gap: .35em }
+.variety-tag > svg { flex: none; width: .95em; height: .95em }
+
+/* Results */
+.trial-panel { --gap: 1.25rem }
+.leaders { grid-template-columns: repeat(auto-fit, minmax(min(20rem, 100%), 1fr)) }
+.leaders > li { --gap: .4rem; border-top: 3px solid var(--series) }
+.leaders h2 { font: 500 1rem var(--font-sans); color: var(--muted-foreground) }
+.leaders .figure { display: flex; flex-wrap: wrap; gap: .25rem 1rem; font-family: var(--font-heading) }

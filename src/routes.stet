@@ -7,6 +7,7 @@ import ./farms
 import ./people
 import ./plots
 import ./reset
+import ./results
 import ./sample
 import ./state { database }
 import ./trials
@@ -25,6 +26,7 @@ pub fn add(edit router: backend.Router) {
   people.add_routes(edit router)
   plots.add_routes(edit router)
   reset.add_routes(edit router)
+  results.add_routes(edit router)
   sample.add_routes(edit router)
   trials.add_routes(edit router)
   backend.add_sign_out(edit router, database)

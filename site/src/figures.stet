@@ -10,6 +10,13 @@ pub fn tonnes(kg: Int) -> Text {
 expect [0, 49, 50, 16_667, 19_950].map(tonnes) == ["0.0", "0.0", "0.1", "16.7", "20.0"]
 expect [-49, -1_250].map(tonnes) == ["0.0", "−1.3"]
 
+// A line can dip below zero, but a harvest can't.
+pub fn fitted_tonnes(kg: Int) -> Text {
+  if kg <= -50 { "below 0" } else { tonnes(kg) }
+}
+
+expect [-50, -49, 1_200].map(fitted_tonnes) == ["below 0", "0.0", "1.2"]
+
 // Writes an area or a weight without the zeros that end its decimals.
 pub fn measure(value: Measure) -> Text {
   text = "{value}"

@@ -1,9 +1,17 @@
-// The heading that a trial's screens share.
+// The heading and the tabs that a trial's screens share.
+import router
+import widgets/tabs
 import ../../src/trials { Summary }
 import ./layout { Shell }
 
+table Tab | label: Str {
+  results | "Results"
+  farms   | "Farms"
+}
+
 pub view TrialLayout(id: Text, children: view()) at "/trials/{id}" in Shell {
   live trial = await Server.trials.one(id)
+  live tab = Tab.from_name(router.segments().get(2) else "") else Tab.results
 
   <title>{@trial.plan.name}</title>
   <header>
@@ -16,7 +24,20 @@ pub view TrialLayout(id: Text, children: view()) at "/trials/{id}" in Shell {
     </hgroup>
     <FarmsComplete trial={@trial}/>
   </header>
-  children()
+  <tabs.Tabs
+    id="trial"
+    aria-label="This trial"
+    items={Tab.all}
+    selected={@tab}
+    on.select={open(id, value)}
+  >
+    view label(item) { {item.label} }
+  </tabs.Tabs>
+  <tabs.Panel id="trial" class="stack trial-panel">children()</tabs.Panel>
+}
+
+fn open(id: Str, tab: Tab) {
+  if tab is :results { router.push("/trials/{id}") } else { router.push("/trials/{id}/{tab.name}") }
 }
 
 pub view TrialBadges(trial: Summary) {

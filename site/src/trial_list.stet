@@ -5,6 +5,7 @@ import ../../src/account
 import ../../src/sample
 import ../../src/trials { Summary }
 import ./layout { Shell }
+import ./results/series { VarietyTag }
 import ./trial_layout { FarmsComplete, TrialBadges }
 
 view TrialsScreen() at "/trials" in Shell {
@@ -21,7 +22,7 @@ pub view TrialList(listed: [Summary], may_start: Bool) {
     if may_start {
       <div class="row">
         if not listed.any(trial => trial.is_sample and trial.may_change) {
-          <button on.click={router.push("/trials/{await Server.sample.load()}/farms")}>
+          <button on.click={router.push("/trials/{await Server.sample.load()}")}>
             "Load a sample trial"
           </button>
         }
@@ -51,13 +52,15 @@ view TrialCard(trial: Summary) {
   <li class="card stack">
     <header>
       <hgroup>
-        <h2><a class="card-link" href="/trials/{trial.id}/farms">{trial.plan.name}</a></h2>
+        <h2><a class="card-link" href="/trials/{trial.id}">{trial.plan.name}</a></h2>
         <p>"Led by {trial.breeder}"</p>
       </hgroup>
       <div><TrialBadges trial={trial}/></div>
     </header>
     <ul class="variety-list">
-      for variety in trial.plan.varieties { <li>{variety.name}</li> }
+      for position, variety in trial.plan.varieties {
+        <li><VarietyTag position={position} name={variety.name}/></li>
+      }
     </ul>
     <FarmsComplete trial={trial}/>
   </li>

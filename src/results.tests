@@ -94,3 +94,70 @@ test "a new trial says what its results are waiting for, and is hidden from othe
       and e.kind is :not_found
   })
 }
+
+// ## The chart
+
+fn percent_of(tab: BrowserTab, selector: Str, attribute: Str, text: Str = "") -> F64 {
+  written = tab.attribute(css(selector, text: text), attribute) else panic("no {attribute}")
+  written.strip_suffix("%")?.to_float() else panic("not a percentage")
+}
+
+// Reads a point off the chart as a person would, by the ticks for 10 and 20 t/ha on each axis.
+fn read_point(tab: BrowserTab, selector: Str, x: Str, y: Str) -> Text {
+  readings = [(".x-tick", "x", x), (".y-tick", "y", y)].map(((ticks, direction, attribute)) => {
+    (ten, twenty) =
+      (percent_of(tab, ticks, direction, "10"), percent_of(tab, ticks, direction, "20"))
+    tonnes = 10.0 + 10.0 * (percent_of(tab, selector, attribute) - ten) / (twenty - ten)
+    tonnes.abs().to_fixed(1)
+  })
+
+  readings.join(", ")
+}
+
+fn read_line(tab: BrowserTab, position: Int) -> Text {
+  selector = ".series-{position} .fitted"
+  "{read_point(tab, selector, "x1", "y1")} to {read_point(tab, selector, "x2", "y2")}"
+}
+
+test "the chart has each plot, line and crossing where it belongs" {
+  play(() => {
+    tab = open_results(harvested_trial())
+    expect tab.count(css(".dot")) == 15 and tab.count(css(".dot .failed")) == 1
+    expect read_point(tab, `.dot:has([data-tip^="Bounty failed at Zuru"])`, "x", "y") == "4.0, 0.0"
+    expect read_point(tab, `.dot:has([data-tip^="Hardy gave 15.0 t/ha at Agbor"])`, "x", "y")
+      == "16.0, 15.0"
+
+    expect read_line(tab, 0) == "4.1, 0.0 to 23.0, 32.2"  // Bounty's starts where it leaves zero.
+    expect read_line(tab, 1) == "4.0, 8.3 to 23.0, 17.4"
+    expect read_line(tab, 2) == "4.0, 3.9 to 23.0, 19.4"
+
+    expect tab.count(css(".crossing")) == 3
+    expect read_point(tab, `[data-tip^="Bounty overtakes Hardy"]`, "cx", "cy") == "10.9, 11.6"
+    expect tab.texts(css(".leader-band li > *"))
+      == ["Hardy", "4.0 to 10.9", "Bounty", "10.9 to 23.0"]
+  })
+}
+
+test "picking out a variety fades the others, and leaves only its own crossings" {
+  play(() => {
+    tab = open_results(harvested_trial())
+    tab.click(css(".legend button", text: "Local"))
+    expect tab.count(css(".faded")) == 2 and tab.count(css(".series-2.faded")) == 0
+    expect tab.count(css(".crossing")) == 2
+    tab.click(css(".legend button", text: "Local"))
+    expect tab.count(css(".faded")) == 0
+  })
+}
+
+test "one complete farm has its marks, but no lines" {
+  play(() => {
+    team = farms.team()
+    for position in 0..2 {
+      report_plot(team.ada, team.farm_id, position, :failed(:drought))
+    }
+
+    tab = open_results(team)
+    expect tab.count(css(".dot")) == 2 and tab.count(css(".fitted")) == 0
+    expect tab.texts(css(".coverage")) == ["1 farm is in the chart."]
+  })
+}

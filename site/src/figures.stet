@@ -10,6 +10,10 @@ pub fn tonnes(kg: Int) -> Text {
 expect [0, 49, 50, 16_667, 19_950].map(tonnes) == ["0.0", "0.0", "0.1", "16.7", "20.0"]
 expect [-49, -1_250].map(tonnes) == ["0.0", "−1.3"]
 
+pub fn tick_label(kg: Int) -> Text {
+  if kg % 1_000 == 0 { "{kg / 1_000}" } else { tonnes(kg) }
+}
+
 // A line can dip below zero, but a harvest can't.
 pub fn fitted_tonnes(kg: Int) -> Text {
   if kg <= -50 { "below 0" } else { tonnes(kg) }

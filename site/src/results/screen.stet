@@ -3,6 +3,7 @@ import icons { Icon }
 import ../../../src/results { Results }
 import ../analysis/stability
 import ../trial_layout { TrialLayout }
+import ./chart { Chart }
 import ./leaders { Leaders }
 import ./variety_table { VarietyTable }
 
@@ -13,7 +14,6 @@ view ResultsScreen(id: Text) at "/trials/{id}" in TrialLayout {
   <p class="muted coverage">{coverage(@shown)}</p>
   if @analysis is some(found) {
     <Leaders results={@shown} analysis={found}/>
-    <VarietyTable results={@shown} analysis={found}/>
   } else {
     <div class="empty">
       <Icon name={icons.chart_line}/>
@@ -24,6 +24,16 @@ view ResultsScreen(id: Text) at "/trials/{id}" in TrialLayout {
       <a class="button" href="/trials/{id}/farms">"See the farms"</a>
     </div>
   }
+  if not @shown.farms.is_empty() {
+    <section class="card stack">
+      <h2>"From poor land to good"</h2>
+      <Chart results={@shown} analysis={@analysis}/>
+      <small class="muted">
+        "Each column of marks is one farm, and a hollow mark is a failed plot. Rings show where lines cross, and the strip shows which is highest. A line above the dotted one beats the farm's average."
+      </small>
+    </section>
+  }
+  if @analysis is some(found) { <VarietyTable results={@shown} analysis={found}/> }
 }
 
 fn coverage(shown: Results) -> Text {

@@ -78,3 +78,17 @@ fieldset[name=code] { display: contents }
 .leaders > li { --gap: .4rem; border-top: 3px solid var(--series) }
 .leaders h2 { font: 500 1rem var(--font-sans); color: var(--muted-foreground) }
 .leaders .figure { display: flex; flex-wrap: wrap; gap: .25rem 1rem; font-family: var(--font-heading) }
+.row:has(> .coverage) > select { width: auto }
+.chart-card { display: grid; gap: 1.5rem }
+.chart-card > aside { display: grid; align-content: start; gap: 1.5rem }
+.chart-card h3 { font-size: .95rem }
+.chart-card input { width: 100% }
+.ranking, .crossings { display: grid; gap: .5rem; margin: 0; padding: 0; list-style: none }
+.ranking > li, .crossings > li { display: grid; grid-template-columns: 1fr auto; gap: .15rem .5rem; margin: 0 }
+.ranking .bar { grid-column: 1 / -1; height: .3rem; border-radius: 1rem; background: var(--series) }
+.crossings { gap: .3rem; max-height: 15rem; overflow-y: auto; font-size: .85rem }
+
+@media (width >= 64rem) {
+  .chart-card:has(> aside) { grid-template-columns: minmax(0, 1fr) 19rem }
+  .chart-card > aside { padding-inline-start: 1.5rem; border-inline-start: 1px solid var(--border) }
+}

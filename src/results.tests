@@ -161,3 +161,38 @@ test "one complete farm has its marks, but no lines" {
     expect tab.texts(css(".coverage")) == ["1 farm is in the chart."]
   })
 }
+
+test "the slider ranks the varieties on any farm, and the crossings are listed in order" {
+  play(() => {
+    tab = open_results(harvested_trial())
+    expect tab.texts(css(".ranking-title, .ranking span"))
+      == ["On a farm averaging 4.0 t/ha", "Hardy", "8.3", "Local", "3.9", "Bounty", "below 0"]
+
+    // That's the mean of the farms, where each line has its own mean.
+    tab.type("Farm's average yield", "130")
+    expect tab.texts(css(".ranking-title, .ranking span"))
+      == ["On a farm averaging 13.0 t/ha", "Bounty", "15.2", "Hardy", "12.6", "Local", "11.2"]
+    expect tab.texts(css(".crossings span")).chunks(2).map(row => row.join(" ")) == [
+      "Bounty overtakes Local at 8.5",
+      "Bounty overtakes Hardy at 10.9",
+      "Local overtakes Hardy at 17.2",
+    ]
+  })
+}
+
+test "choosing a zone fits the lines to its farms alone" {
+  play(() => {
+    tab = open_results(harvested_trial())
+    tab.type("Zone", "south_south")  // Agbor and Ikom
+    expect tab.texts(css(".coverage")) == ["2 farms are in the chart."]
+    expect tab.texts(css(".leaders .figure")) == ["Bounty", "Bounty"]
+    expect tab.has_text(css(".leaders"), "Highest from the poorest farm to the richest.")
+    expect tab.texts(css(".leaders .badge"))
+      == ["Too few farms to be sure", "Too few farms to be sure"]
+    expect tab.texts(css(".ranking-title, .ranking span"))
+      == ["On a farm averaging 16.0 t/ha", "Bounty", "21.0", "Hardy", "15.0", "Local", "12.0"]
+
+    tab.type("Zone", "north_east")  // Wukari
+    expect tab.is_visible("No lines yet") and tab.has_text(css(".coverage"), "1 is left out")
+  })
+}

@@ -11,6 +11,7 @@ text { fill: var(--muted-foreground); font-size: .8rem }
 .rule { stroke: var(--border) }
 .baseline { stroke: var(--input) }
 .par { stroke: var(--input); stroke-dasharray: 2 5; stroke-linecap: round }
+.marker { stroke: var(--primary); stroke-width: 10; opacity: .13 }
 .series { transition: opacity .15s }
 .faded { opacity: .13 }
 .fitted { stroke: var(--series); stroke-width: 2.25; stroke-linecap: round }

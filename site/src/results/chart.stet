@@ -20,23 +20,13 @@ fn frame_for(farms: [ChartedFarm], analysis: Analysis?) -> Frame {
   Frame { x: axis(averages.min() else 0, averages.max() else 0), y: axis(0, heights.max() else 0) }
 }
 
-// Without an analysis, there are only the dots.
-pub view Chart(results: Results, analysis: Analysis?) {
+// Without an analysis, there are only the marks. `marker` is a farm average to point out.
+pub view Chart(results: Results, analysis: Analysis?, marker: Int?) {
   live frame = frame_for(results.farms, analysis)
   var chosen_id: Int? = none
   live chosen = results.varieties.find_where(variety => variety.id == @chosen_id)
 
-  <div class="legend" role="group" aria-label="Pick out a variety">
-    for position, variety in results.varieties {
-      <button
-        class="small"
-        aria-pressed={@chosen == position}
-        on.click={@chosen_id = if @chosen == position { none } else { variety.id }}
-      >
-        <VarietyTag position={position} name={variety.name}/>
-      </button>
-    }
-  </div>
+  <Legend varieties={results.varieties} chosen_id={edit @chosen_id}/>
   <div class="chart">
     <small class="y-title">"Variety's yield (t/ha)"</small>
     <div class="canvas">
@@ -45,6 +35,15 @@ pub view Chart(results: Results, analysis: Analysis?) {
         aria-label="Each variety's yield against its farm's average. The table below has the lines' figures."
       >
         <Grid frame={@frame}/>
+        if marker is some(average) {
+          <line
+            class="marker"
+            x1={@frame.left(average)}
+            x2={@frame.left(average)}
+            y1="0"
+            y2="100%"
+          />
+        }
         for position, variety in results.varieties {
           <g
             class="series series-{position}"
@@ -81,6 +80,20 @@ pub view Chart(results: Results, analysis: Analysis?) {
     <small class="x-title">"← Poorer" <span>"Farm's average yield (t/ha)"</span> "Richer →"</small>
     if analysis is some(found) {
       <LeaderBand frame={@frame} analysis={found} varieties={results.varieties}/>
+    }
+  </div>
+}
+
+view Legend(varieties: [Variety], edit chosen_id: Int?) {
+  <div class="legend" role="group" aria-label="Pick out a variety">
+    for position, variety in varieties {
+      <button
+        class="small"
+        aria-pressed={@chosen_id == variety.id}
+        on.click={@chosen_id = if @chosen_id == variety.id { none } else { variety.id }}
+      >
+        <VarietyTag position={position} name={variety.name}/>
+      </button>
     }
   </div>
 }

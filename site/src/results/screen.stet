@@ -1,43 +1,80 @@
 // A trial's results.
 import icons { Icon }
+import ../../../share/nigeria { Zone }
 import ../../../src/results { Results }
-import ../analysis/stability
+import ../analysis/stability { Analysis }
 import ../trial_layout { TrialLayout }
 import ./chart { Chart }
 import ./leaders { Leaders }
+import ./sidebar { CrossingList, Ranking, chosen_average }
 import ./variety_table { VarietyTable }
 
-view ResultsScreen(id: Text) at "/trials/{id}" in TrialLayout {
-  live shown = await Server.results.of_trial(id)
+view ResultsScreen(id: Text, edit zone: Zone? = none) at "/trials/{id}" in TrialLayout {
+  live all = await Server.results.of_trial(id)
+  live shown = if @zone is some(chosen) { within(@all, chosen) } else { @all }
   live analysis = stability.analyze(@shown.farms.map(farm => farm.harvest))
 
-  <p class="muted coverage">{coverage(@shown)}</p>
+  <div class="row">
+    <select aria-label="Zone" value={edit @zone}>
+      <option value="">"All of Nigeria"</option>
+      for choice in Zone.all { <option value={choice.name}>{choice.label}</option> }
+    </select>
+    <p class="muted coverage">{coverage(@shown)}</p>
+  </div>
   if @analysis is some(found) {
     <Leaders results={@shown} analysis={found}/>
   } else {
-    <div class="empty">
-      <Icon name={icons.chart_line}/>
-      <h2>"No lines yet"</h2>
-      <p>
-        "It takes two complete farms with different averages to fit a line, and five to judge a lead."
-      </p>
-      <a class="button" href="/trials/{id}/farms">"See the farms"</a>
-    </div>
+    <NoLines trial_id={id}/>
   }
-  if not @shown.farms.is_empty() {
-    <section class="card stack">
-      <h2>"From poor land to good"</h2>
-      <Chart results={@shown} analysis={@analysis}/>
-      <small class="muted">
-        "Each column of marks is one farm, and a hollow mark is a failed plot. Rings show where lines cross, and the strip shows which is highest. A line above the dotted one beats the farm's average."
-      </small>
-    </section>
-  }
+  if not @shown.farms.is_empty() { <ChartCard shown={@shown} analysis={@analysis}/> }
   if @analysis is some(found) { <VarietyTable results={@shown} analysis={found}/> }
+}
+
+fn within(all: Results, zone: Zone) -> Results {
+  Results {
+    varieties: all.varieties,
+    farms: all.farms.filter(farm => farm.region.zone == zone),
+    waiting: all.waiting.filter(region => region.zone == zone),
+  }
 }
 
 fn coverage(shown: Results) -> Text {
   charted = "{shown.farms.size.with_noun("farm is", "farms are")} in the chart."
   if shown.waiting.is_empty() { return charted }
   "{charted} {shown.waiting.size.with_noun("is", "are")} left out until every plot there is reported."
+}
+
+view NoLines(trial_id: Text) {
+  <div class="empty">
+    <Icon name={icons.chart_line}/>
+    <h2>"No lines yet"</h2>
+    <p>
+      "It takes two complete farms with different averages to fit a line, and five to judge a lead."
+    </p>
+    <a class="button" href="/trials/{trial_id}/farms">"See the farms"</a>
+  </div>
+}
+
+view ChartCard(shown: Results, analysis: Analysis?) {
+  var slider = 0
+
+  <section class="card chart-card">
+    <div class="stack">
+      <h2>"From poor land to good"</h2>
+      <Chart
+        results={shown}
+        analysis={analysis}
+        marker={analysis.map(found => chosen_average(found.span, @slider))}
+      />
+      <small class="muted">
+        "Each column of marks is one farm, and a hollow mark is a failed plot. Rings show where lines cross, and the strip shows which is highest. The dotted line is the farm's average."
+      </small>
+    </div>
+    if analysis is some(found) {
+      <aside>
+        <Ranking varieties={shown.varieties} analysis={found} slider={edit @slider}/>
+        <CrossingList varieties={shown.varieties} analysis={found}/>
+      </aside>
+    }
+  </section>
 }

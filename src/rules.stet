@@ -1,0 +1,132 @@
+// The rules that every change to the State has to follow.
+part of state
+
+pub State is saved_state.Stored {
+  keeps_members = true
+  keeps_jobs = true
+  staff_role = Role.breeder.rank()  // The lowest rank for an export that takes `Staff`.
+
+  // This runs after every change, whichever mutation, job or sign-up made it. If a rule is broken,
+  // nothing is saved. `stet prove` shows that no mutation can break one that has a `proved` line.
+  fn rules(before: State, after: State, edit tx: saved_state.Tx) {
+    // A new table won't compile until it's listed here.
+    State { names, trials, farms, contacts, reports } = after
+    author = Author { id: tx.user_id, rank: tx.role }
+
+    only_own_name = names.all_changes(before.names, (member_id, _, _) => member_id == author.id)
+    tx.guard_rule(
+      "only a breeder can set someone else's name",
+      only_own_name or author.rank >= Role.breeder.rank(),
+    )
+
+    only_own_trials = trials.all_old_rows(before.trials, trial => author.runs(trial))
+      and trials.all_new_values(before.trials, trial => trial, trial => author.runs(trial))
+    kept_trials = tx.keeps_rule("only its breeder or an admin changes a trial", only_own_trials)
+    proved require kept_trials
+
+    only_own_farms = farms.all_old_rows(before.farms, farm => before.is_run_by(author, farm))
+      and farms.all_new_values(before.farms, farm => farm, farm => after.is_run_by(author, farm))
+    kept_farms =
+      tx.keeps_rule("only a trial's breeder or an admin sets up its farms", only_own_farms)
+    proved require kept_farms
+
+    only_own_contacts = contacts.all_changes(before.contacts, (farm_id, _, _) => {
+      (farms.get(farm_id) is some(farm) and after.is_run_by(author, farm))
+        or (before.farms.get(farm_id) is some(removed) and before.is_run_by(author, removed))
+    })
+
+    kept_contacts =
+      tx.keeps_rule("only a trial's breeder or an admin sets its farmers", only_own_contacts)
+    proved require kept_contacts
+
+    stays_in_trial = farms.all_changes(before.farms, (_, old_farm, new_farm) => {
+      old_farm is none or new_farm is none or old_farm?.trial_id == new_farm?.trial_id
+    })
+
+    kept_in_trial = tx.keeps_rule("a farm never moves to another trial", stays_in_trial)
+    proved require kept_in_trial
+
+    only_assigned = reports.all_changes(before.reports, ((farm_id, _, _), _, report) => {
+      report is none or farms.get(farm_id)?.officer_id == author.id
+    })
+
+    kept_assigned = tx.keeps_rule("only a farm's officer reports on it", only_assigned)
+    proved require kept_assigned
+
+    is_signed = reports.all_new_values(
+      before.reports,
+      report => (report.author_id, report.at),
+      signature => signature == (author.id, tx.now),
+    )
+    kept_signed = tx.keeps_rule("a report says who made it, and when", is_signed)
+    proved require kept_signed
+
+    stays_on_record = reports.all_old_rows(before.reports, _ => false)
+    kept_on_record = tx.keeps_rule("a report is never changed or erased", stays_on_record)
+    proved require kept_on_record
+  }
+
+  fn invariants(before: State, after: State, edit checks: saved_state.Checks) {
+    checks.guard_rule("a farm's trial exists", farms_have_trials(before, after))
+    checks.guard_rule("a report's farm exists", reports_have_farms(before, after))
+    checks.guard_rule("a report's variety is in its trial", reports_have_varieties(before, after))
+  }
+}
+
+// Whoever is making a change.
+pub data Author { id: Text, rank: Int }
+
+pub fn Author.runs(self, trial: Trial) -> Bool {
+  // The rules and the mutations both call this, so only these claims would notice a mistake in it.
+  // The first also covers a breeder who has been made an officer.
+  claim if @rank <= Role.officer.rank() { not result }
+  claim if result and @id != trial.breeder_id { @rank >= Role.admin.rank() }
+
+  @rank >= Role.admin.rank() or (@rank >= Role.breeder.rank() and @id == trial.breeder_id)
+}
+
+fn State.is_run_by(self, author: Author, farm: Farm) -> Bool {
+  @trials.get(farm.trial_id) is some(trial) and author.runs(trial)
+}
+
+// ## References
+// Each can be broken from either end, so it takes two tests.
+
+fn farms_have_trials(before: State, after: State) -> Bool {
+  are_found =
+    after.farms.all_new_values(before.farms, farm => farm.trial_id, id => after.trials.has(id))
+  are_kept = after.trials.all_changes(before.trials, (id, _, trial) => {
+    trial is not none or after.farms.count_by(it => it.trial, id) == 0
+  })
+
+  are_found and are_kept
+}
+
+fn reports_have_farms(before: State, after: State) -> Bool {
+  are_found = after.reports.all_changes(before.reports, ((farm_id, _, _), _, report) => {
+    report is none or after.farms.get(farm_id)?.trial_id == report?.trial_id
+  })
+
+  are_kept = after.farms.all_changes(before.farms, (id, _, farm) => {
+    farm is not none or not after.has_reports(id)
+  })
+
+  are_found and are_kept
+}
+
+fn reports_have_varieties(before: State, after: State) -> Bool {
+  are_found = after.reports.all_changes(before.reports, ((_, variety_id, _), _, report) => {
+    report is not some(saved) or grows(after, saved.trial_id, variety_id)
+  })
+
+  are_kept = after.trials.all_changes(before.trials, (id, old_trial, _) => {
+    previous = old_trial else return true
+    previous.plan.varieties.all(it => grows(after, id, it.id) or not after.is_reported(id, it.id))
+  })
+
+  are_found and are_kept
+}
+
+fn grows(db: State, trial_id: Str, variety_id: Int) -> Bool {
+  db.trials.get(trial_id) is some(trial) and trial.plan.varieties.any(it => it.id == variety_id)
+}

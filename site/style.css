@@ -92,3 +92,10 @@ fieldset[name=code] { display: contents }
   .chart-card:has(> aside) { grid-template-columns: minmax(0, 1fr) 19rem }
   .chart-card > aside { padding-inline-start: 1.5rem; border-inline-start: 1px solid var(--border) }
 }
+
+/* A main column, with a narrower one beside it */
+.beside { display: grid; gap: 1.25rem; align-items: start }
+
+@media (width >= 60rem) {
+  .beside { grid-template-columns: minmax(0, 3fr) minmax(0, 2fr) }
+}

@@ -31,7 +31,7 @@ pub fn trials(db: State, user: User) -> List<(Text, Trial)> {
 }
 
 pub fn trials_to_report_in(db: State, user: User) -> List<(Text, Trial)> {
-  trials(db, user).filter(((id, _)) => has_farm_in(db, user, id))
+  trials(db, user).filter(((id, saved)) => not saved.is_closed and has_farm_in(db, user, id))
 }
 
 pub fn trial(db: State, user: User, id: Str) -> Trial {
@@ -44,7 +44,7 @@ pub fn runs(user: User, saved: Trial) -> Bool {
 }
 
 // The mutations that call this take `Staff`, and a breeder may know that any trial exists.
-pub fn trial_to_change(db: State, tx: Tx, id: Str) -> Trial {
+pub fn own_trial(db: State, tx: Tx, id: Str) -> Trial {
   saved = db.trials.get(id) else fail calls.not_found("That trial has been deleted.")
   if not (Author { id: tx.user_id, rank: tx.role }).runs(saved) {
     fail calls.forbidden("Only this trial's breeder or an admin can change it.")
@@ -52,6 +52,17 @@ pub fn trial_to_change(db: State, tx: Tx, id: Str) -> Trial {
 
   saved
 }
+
+pub fn trial_to_change(db: State, tx: Tx, id: Str) -> Trial {
+  saved = own_trial(db, tx, id)
+  if saved.is_closed {
+    fail calls.invalid("This trial is closed. Reopen it to change it.")
+  }
+
+  saved
+}
+
+pub fn may_change(user: User, saved: Trial) -> Bool { runs(user, saved) and not saved.is_closed }
 
 // ## Farms
 
@@ -86,6 +97,10 @@ pub fn farm_to_report_on(db: State, user: User, id: Str) -> Farm {
   saved = farm(db, user, id)
   if not is_assigned(user, saved) {
     fail calls.forbidden("Only the officer who is assigned to this farm can report on it.")
+  }
+
+  if trial(db, user, saved.trial_id).is_closed {
+    fail calls.invalid("This trial has been closed. Ask its breeder to reopen it.")
   }
 
   saved

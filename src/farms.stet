@@ -61,7 +61,14 @@ fn listed(db: State, row: FarmOutcomes) -> ListedFarm {
   }
 }
 
-pub data FarmCard { setup: FarmSetup, trial_id: Text, plan: Plan, officer: Text?, may_change: Bool }
+pub data FarmCard {
+  setup: FarmSetup,
+  trial_id: Text,
+  plan: Plan,
+  officer: Text?,
+  is_closed: Bool,
+  may_change: Bool,
+}
 
 export query one(user: User, db: State, id: Text) -> FarmCard {
   farm = access.farm(db, user, id)
@@ -71,7 +78,8 @@ export query one(user: User, db: State, id: Text) -> FarmCard {
     trial_id: farm.trial_id,
     plan: trial.plan,
     officer: officer_name(db, farm),
-    may_change: access.runs(user, trial),
+    is_closed: trial.is_closed,
+    may_change: access.may_change(user, trial),
   }
 }
 

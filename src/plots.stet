@@ -18,12 +18,13 @@ pub data FieldBook { plots: List<Plot>, history: List<Entry>, may_report: Bool }
 
 export query field_book(user: User, db: State, farm_id: Text) -> FieldBook {
   farm = access.farm(db, user, farm_id)
-  varieties = access.trial(db, user, farm.trial_id).plan.varieties
+  trial = access.trial(db, user, farm.trial_id)
+  varieties = trial.plan.varieties
   reports = access.reports(db, user, farm_id)
   FieldBook {
     plots: varieties.map(variety => Plot { variety, finding: current_finding(reports, variety) }),
     history: reports.map(report => entry_for(db, varieties, report)),
-    may_report: access.is_assigned(user, farm),
+    may_report: access.is_assigned(user, farm) and not trial.is_closed,
   }
 }
 

@@ -64,6 +64,21 @@ pub State is saved_state.Stored {
     stays_on_record = reports.all_old_rows(before.reports, _ => false)
     kept_on_record = tx.keeps_rule("a report is never changed or erased", stays_on_record)
     proved require kept_on_record
+
+    is_only_reopened = trials.all_changes(before.trials, (_, old_trial, new_trial) => {
+      old_trial is not some(closed) or not closed.is_closed or new_trial == closed.reopened()
+    })
+
+    rows_are_open = farms.all_old_rows(before.farms, farm => before.is_open(farm.trial_id))
+      and farms.all_new_values(before.farms, farm => farm.trial_id, id => after.is_open(id))
+      and contacts.all_changes(
+        before.contacts,
+        (id, _, _) => before.farms.get(id) is not some(farm) or before.is_open(farm.trial_id),
+      )
+      and reports.all_new_values(before.reports, report => report.trial_id, id => after.is_open(id))
+    kept_closed =
+      tx.keeps_rule("nothing in a closed trial changes", is_only_reopened and rows_are_open)
+    proved require kept_closed
   }
 
   fn invariants(before: State, after: State, edit checks: saved_state.Checks) {
@@ -87,6 +102,14 @@ pub fn Author.runs(self, trial: Trial) -> Bool {
 
 fn State.is_run_by(self, author: Author, farm: Farm) -> Bool {
   @trials.get(farm.trial_id) is some(trial) and author.runs(trial)
+}
+
+fn State.is_open(self, trial_id: Str) -> Bool { @trials.get(trial_id)?.is_closed == false }
+
+pub fn Trial.reopened(self) -> Trial {
+  claim not result.is_closed and result.plan == @plan and result.breeder_id == @breeder_id
+
+  Trial { ..self, is_closed: false, reopenings: @reopenings + 1 }
 }
 
 // ## References

@@ -22,7 +22,14 @@ pub type FarmName = Text
 pub type FarmerName = Text where it.char_count() <= 100, "Keep the name to 100 characters."
 pub type Phone = Text where it.char_count() <= 30, "Keep the number to 30 characters."
 
-pub data Trial { breeder_id: Text, plan: Plan, is_sample: Bool = false }
+// `reopenings` lets a late request to close a trial be told from a new one.
+pub data Trial {
+  breeder_id: Text,
+  plan: Plan,
+  is_sample: Bool = false,
+  is_closed: Bool = false,
+  reopenings: Int = 0,
+}
 
 // A farm belongs to one trial. If the same land is in a later trial too, that's another row.
 pub data Farm { trial_id: Text, name: FarmName, region: Region, officer_id: Text? }

@@ -125,3 +125,21 @@ test "nothing is left without its trial, its farm or its variety" {
   expect refusal("bisi", db => db.trials.put("t", changed)) is none
   expect refusal("bisi", reported_state(), db => db.trials.put("t", changed)) == rule
 }
+
+test "nothing in a closed trial changes" {
+  rule = "nothing in a closed trial changes"
+  closed = Trial { ..trial_of("bisi"), is_closed: true }
+  var before = sample_state()
+  before.trials.put("t", closed)
+  expect refusal("bisi", before, db => db.trials.put("t", closed.reopened())) is none
+  expect refusal("bisi", before, db => db.trials.put("t", Trial {
+    ..closed,
+    plan: plan_of(["A", "B"]),
+  })) == rule
+
+  expect refusal("admin", before, db => db.farms.put(each("f", "new"), farm_of("Uromi", "musa")))
+    == rule
+  expect refusal("bisi", before, db => db.farms.remove("f")) == rule
+  expect refusal("bisi", before, db => db.contacts.put("f", Private("f", Contact {}))) == rule
+  expect refusal("ada", before, db => db.reports.put(("f", 1, "r1"), report_by("ada"))) == rule
+}

@@ -1,5 +1,5 @@
-// Starting trials, and listing them.
-import calls
+// Starting a trial, changing its plan, and closing it.
+import calls { Edit, Seen }
 import unicode
 import server/backend { Staff, Tx, User }
 import ../share/harvest
@@ -15,6 +15,9 @@ pub data Summary {
   farm_count: Int,
   complete_count: Int,
   is_sample: Bool,
+  is_closed: Bool,
+  reopenings: Int,
+  is_own: Bool,
   may_change: Bool,
 }
 
@@ -35,7 +38,10 @@ fn summary(db: State, user: User, id: Str, trial: Trial) -> Summary {
     farm_count: farms.size,
     complete_count: farms.count(farm => harvest.progress(farm.outcomes) is :complete),
     is_sample: trial.is_sample,
-    may_change: access.runs(user, trial),
+    is_closed: trial.is_closed,
+    reopenings: trial.reopenings,
+    is_own: access.runs(user, trial),
+    may_change: access.may_change(user, trial),
   }
 }
 
@@ -45,6 +51,42 @@ export mutation start(_: Staff, edit db: State, edit tx: Tx, plan: Plan) -> Text
   id = tx.new_id()
   db.trials.insert(id, Trial { breeder_id: tx.user_id, plan })
   id
+}
+
+export mutation change_plan(
+  _: Staff,
+  edit db: State,
+  edit tx: Tx,
+  id: Text,
+  change: Edit<Plan>,
+) -> Plan {
+  saved = access.trial_to_change(db, tx, id)
+  plan = change.over(saved.plan)
+  check_names_differ(plan.varieties)
+  for variety in saved.plan.varieties {
+    if db.is_reported(id, variety.id) and not plan.varieties.any(kept => kept.id == variety.id) {
+      fail calls.invalid(
+        "{variety.name} has reports, so it stays in the trial. Undo your changes to bring it back."
+      )
+    }
+  }
+
+  db.trials.put(id, Trial { ..saved, plan })
+  plan
+}
+
+export mutation close(breeder: Staff, edit db: State, edit tx: Tx, seen: Seen<Summary>) {
+  id = seen.value.id
+  saved = access.own_trial(db, tx, id)
+  seen.check_unchanged(summary(db, User.of_staff(breeder), id, saved))
+  if not saved.is_closed { db.trials.put(id, Trial { ..saved, is_closed: true }) }
+}
+
+export mutation reopen(breeder: Staff, edit db: State, edit tx: Tx, seen: Seen<Summary>) {
+  id = seen.value.id
+  saved = access.own_trial(db, tx, id)
+  seen.check_unchanged(summary(db, User.of_staff(breeder), id, saved))
+  if saved.is_closed { db.trials.put(id, saved.reopened()) }
 }
 
 // An officer tells plots apart by nothing but these names.

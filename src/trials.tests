@@ -1,9 +1,11 @@
 import test_tabs { css }
-import server/scenarios { TestClient, anonymous }
+import server/scenarios { TestClient, anonymous, wait }
 import ../share/plan { Varieties }
-import ./account { joined }
+import ./account { joined, signed_in }
+import ./farms { Team, farm_named, team }
 import ./main { play }
 import ./people { invited }
+import ./plots { first_report, report_plot }
 
 // The varieties' ids count from 1.
 pub fn plan_of(names: [Str]) -> Plan {
@@ -46,4 +48,80 @@ test "a trial has 2 to 8 varieties, each with its own id" {
   varieties = List.filled_by(count, id => Variety { id, name: "V{id}" })
   expect (Varieties.of(varieties) is not none) == (2 <= count <= 8)
   expect Varieties.of([Variety { id: 1, name: "A" }, Variety { id: 1, name: "B" }]) is none
+}
+
+fn as_seen(breeder: TestClient, id: Str) -> Seen<Summary> {
+  Seen.of(breeder.send(Server.trials.one(id)))
+}
+
+test "a variety can be respelled or added at any time, but not removed once it's reported"
+    with scenarios, test_tabs {
+  play(() => {
+    Team { bisi, ada, trial_id, farm_id, .. } = team()
+    for position in 0..2 { report_plot(ada, farm_id, position, :failed(:pests)) }
+    tab = bisi.open_tab("/trials/{trial_id}")
+    expect tab.is_visible("1 of 1 farm complete")
+    tab.click("Settings")
+    tab.type("Variety 1", "Hardy 7")
+    tab.click("Add a variety")
+    tab.type("Variety 3", "Local")
+    tab.click("Save changes")
+    expect tab.is_visible("0 of 1 farm complete")
+    plots = ada.send(Server.plots.field_book(farm_id)).plots
+    expect plots.map(it => (it.variety.name[..], it.finding.outcome))
+      == [("Hardy 7", :failed(:pests)), ("Bounty", :failed(:pests)), ("Local", :missing)]
+
+    tab.click("Remove variety 2")
+    tab.click("Save changes")
+    expect tab.has_text(css("form"), "Bounty has reports, so it stays in the trial.")
+    tab.click("Undo changes")
+    tab.click("Remove variety 3")
+    tab.click("Save changes")
+    expect tab.is_visible("1 of 1 farm complete")
+  })
+}
+
+test "only its own breeder or an admin can change, close or reopen a trial"
+    with scenarios, test_tabs {
+  play(() => {
+    Team { bisi, ada, trial_id, .. } = team()
+    change = Edit.of(plan_of(["Hardy", "Bounty"]), plan_of(["A", "B"]))
+    for person in [ada, invited("chidi", :breeder).0] {
+      tab = person.open_tab("/trials/{trial_id}/settings")
+      expect tab.is_visible("Only this trial's breeder or an admin can change it.")
+      expect person.send(Server.trials.change_plan(trial_id, change)) fails e
+        and e.kind is :forbidden
+      seen = as_seen(person, trial_id)
+      expect person.send(Server.trials.close(seen)) fails e and e.kind is :forbidden
+      expect person.send(Server.trials.reopen(seen)) fails e and e.kind is :forbidden
+    }
+
+    admin = signed_in("admin")
+    admin.send(Server.trials.close(as_seen(admin, trial_id)))
+    expect bisi.send(Server.trials.one(trial_id)).is_closed
+  })
+}
+
+test "a closed trial takes no changes until it's reopened" with scenarios, test_tabs {
+  play(() => {
+    Team { bisi, ada, trial_id, farm_id, .. } = team()
+    (office, field) =
+      (bisi.open_tab("/trials/{trial_id}/settings"), ada.open_tab("/farms/{farm_id}"))
+    late_close = Server.trials.close(as_seen(bisi, trial_id))
+    office.click("Close trial")
+    expect office.has_text(css("dialog"), "1 farm is incomplete")
+    office.click("Close it")
+    wait(5s)
+    expect field.is_visible("This trial is closed, so its reports are final.")
+      and not field.is_visible("Report Hardy")
+    expect ada.send(Server.farms.mine()).is_empty()
+    expect ada.send(first_report(farm_id, :failed(:pests))) fails e
+      and e.message == "This trial has been closed. Ask its breeder to reopen it."
+    expect bisi.send(Server.farms.add(trial_id, farm_named("Uromi"))) fails e
+      and e.message == "This trial is closed. Reopen it to change it."
+
+    office.click("Reopen trial")
+    expect bisi.send(late_close) fails e and e.code == "changed_elsewhere"
+    _ = ada.send(first_report(farm_id, :failed(:pests)))
+  })
 }

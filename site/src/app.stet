@@ -11,6 +11,7 @@ import ./new_trial_screen
 import ./people_screen
 import ./reset_screens
 import ./results/screen
+import ./settings_screen
 import ./sign_in { SignInForm }
 
 // The page's settings, which an ordinary app leaves as they are.

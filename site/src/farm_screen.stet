@@ -30,6 +30,9 @@ view FarmScreen(id: Text) at "/farms/{id}" in Shell {
       <FarmButtons farm={@farm} may_remove={@book.history.is_empty()}/>
     }
   </header>
+  if @farm.is_closed {
+    <p class="alert">"This trial is closed, so its reports are final."</p>
+  }
   <Standing plots={@book.plots}/>
   if @book.may_report and not @farm.plan.instructions.is_blank() {
     <p class="typed"><strong>"From the breeder: "</strong>{@farm.plan.instructions}</p>

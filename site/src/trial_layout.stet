@@ -4,9 +4,10 @@ import widgets/tabs
 import ../../src/trials { Summary }
 import ./layout { Shell }
 
-table Tab | label: Str {
-  results | "Results"
-  farms   | "Farms"
+table Tab  | label: Str {
+  results  | "Results"
+  farms    | "Farms"
+  settings | "Settings"
 }
 
 pub view TrialLayout(id: Text, children: view()) at "/trials/{id}" in Shell {
@@ -27,7 +28,7 @@ pub view TrialLayout(id: Text, children: view()) at "/trials/{id}" in Shell {
   <tabs.Tabs
     id="trial"
     aria-label="This trial"
-    items={Tab.all}
+    items={Tab.all.filter(item => @trial.is_own or item is not :settings)}
     selected={@tab}
     on.select={open(id, value)}
   >
@@ -42,6 +43,7 @@ fn open(id: Str, tab: Tab) {
 
 pub view TrialBadges(trial: Summary) {
   if trial.is_sample { <span class="badge warning">"Made-up data"</span> }
+  if trial.is_closed { <span class="badge">"Closed"</span> }
 }
 
 pub view FarmsComplete(trial: Summary) {

@@ -21,7 +21,7 @@ pub view TrialList(listed: [Summary], may_start: Bool) {
     <h1>"Trials"</h1>
     if may_start {
       <div class="row">
-        if not listed.any(trial => trial.is_sample and trial.may_change) {
+        if not listed.any(trial => trial.is_sample and trial.is_own) {
           <button on.click={router.push("/trials/{await Server.sample.load()}")}>
             "Load a sample trial"
           </button>
@@ -44,7 +44,7 @@ pub view TrialList(listed: [Summary], may_start: Bool) {
     </div>
   }
   <ul class="cards">
-    for trial in listed { <TrialCard trial={trial}/> }
+    for trial in listed.sorted_by(it => it.is_closed) { <TrialCard trial={trial}/> }
   </ul>
 }
 

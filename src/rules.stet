@@ -61,9 +61,19 @@ pub State is saved_state.Stored {
     kept_signed = tx.keeps_rule("a report says who made it, and when", is_signed)
     proved require kept_signed
 
-    stays_on_record = reports.all_old_rows(before.reports, _ => false)
-    kept_on_record = tx.keeps_rule("a report is never changed or erased", stays_on_record)
+    stays_on_record = reports.all_changes(before.reports, (_, old_report, new_report) => {
+      old_report is not some(report) or (new_report is none and before.is_sample(report.trial_id))
+    })
+
+    kept_on_record = tx.keeps_rule("a real report is never changed or erased", stays_on_record)
     proved require kept_on_record
+
+    stays_real = trials.all_changes(before.trials, (_, old_trial, new_trial) => {
+      old_trial?.is_sample != false or new_trial?.is_sample != true
+    })
+
+    kept_real = tx.keeps_rule("a real trial never becomes a sample", stays_real)
+    proved require kept_real
 
     is_only_reopened = trials.all_changes(before.trials, (_, old_trial, new_trial) => {
       old_trial is not some(closed) or not closed.is_closed or new_trial == closed.reopened()
@@ -104,6 +114,7 @@ fn State.is_run_by(self, author: Author, farm: Farm) -> Bool {
   @trials.get(farm.trial_id) is some(trial) and author.runs(trial)
 }
 
+fn State.is_sample(self, trial_id: Str) -> Bool { @trials.get(trial_id)?.is_sample == true }
 fn State.is_open(self, trial_id: Str) -> Bool { @trials.get(trial_id)?.is_closed == false }
 
 pub fn Trial.reopened(self) -> Trial {

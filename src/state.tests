@@ -105,8 +105,8 @@ test "a report says who made it, and when" {
     == "a report says who made it, and when"
 }
 
-test "a report is never changed or erased" {
-  rule = "a report is never changed or erased"
+test "a real report is never changed or erased" {
+  rule = "a real report is never changed or erased"
   blank = Report { ..report_by("ada"), finding: Private("f", Finding {}) }
   expect refusal("ada", reported_state(), db => db.reports.put(("f", 1, "r2"), blank)) is none
   expect refusal("ada", reported_state(), db => db.reports.put(("f", 1, "r1"), blank)) == rule
@@ -142,4 +142,12 @@ test "nothing in a closed trial changes" {
   expect refusal("bisi", before, db => db.farms.remove("f")) == rule
   expect refusal("bisi", before, db => db.contacts.put("f", Private("f", Contact {}))) == rule
   expect refusal("ada", before, db => db.reports.put(("f", 1, "r1"), report_by("ada"))) == rule
+}
+
+test "only a trial that began as a sample can lose its reports" {
+  sample = Trial { ..trial_of("bisi"), is_sample: true }
+  expect refusal("bisi", db => db.trials.put("t", sample)) == "a real trial never becomes a sample"
+  var before = reported_state()
+  before.trials.put("t", sample)
+  expect refusal("bisi", before, db => db.reports.remove(("f", 1, "r1"))) is none
 }

@@ -1,4 +1,4 @@
-// Starting a trial, changing its plan, and closing it.
+// Starting a trial, changing its plan, and closing or deleting it.
 import calls { Edit, Seen }
 import unicode
 import server/backend { Staff, Tx, User }
@@ -19,6 +19,7 @@ pub data Summary {
   reopenings: Int,
   is_own: Bool,
   may_change: Bool,
+  may_delete: Bool,
 }
 
 export query list(user: User, db: State) -> List<Summary> {
@@ -42,6 +43,7 @@ fn summary(db: State, user: User, id: Str, trial: Trial) -> Summary {
     reopenings: trial.reopenings,
     is_own: access.runs(user, trial),
     may_change: access.may_change(user, trial),
+    may_delete: access.may_change(user, trial) and not has_real_reports(db, id, trial),
   }
 }
 
@@ -87,6 +89,35 @@ export mutation reopen(breeder: Staff, edit db: State, edit tx: Tx, seen: Seen<S
   saved = access.own_trial(db, tx, id)
   seen.check_unchanged(summary(db, User.of_staff(breeder), id, saved))
   if saved.is_closed { db.trials.put(id, saved.reopened()) }
+}
+
+export mutation delete(breeder: Staff, edit db: State, edit tx: Tx, seen: Seen<Summary>) {
+  id = seen.value.id
+  saved = access.trial_to_change(db, tx, id)
+  if has_real_reports(db, id, saved) {
+    fail calls.invalid("This trial has reports, so it can't be deleted. You can close it instead.")
+  }
+
+  seen.check_unchanged(summary(db, User.of_staff(breeder), id, saved))
+  if saved.is_sample { remove_reports(edit db, id, saved.plan.varieties) }
+  for farm_id in db.farms.all_with_key(it => it.trial, id).keys() {
+    db.contacts.remove(farm_id)
+    db.farms.remove(farm_id)
+  }
+
+  db.trials.remove(id)
+}
+
+fn has_real_reports(db: State, id: Str, trial: Trial) -> Bool {
+  not trial.is_sample and trial.plan.varieties.any(variety => db.is_reported(id, variety.id))
+}
+
+fn remove_reports(edit db: State, trial_id: Str, varieties: [Variety]) {
+  for variety in varieties {
+    for key in db.reports.all_with_key(it => it.variety, (trial_id, variety.id)).keys() {
+      db.reports.remove(key)
+    }
+  }
 }
 
 // An officer tells plots apart by nothing but these names.

@@ -6,6 +6,7 @@ import ./farms { Team, farm_named, team }
 import ./main { play }
 import ./people { invited }
 import ./plots { first_report, report_plot }
+import ./sample
 
 // The varieties' ids count from 1.
 pub fn plan_of(names: [Str]) -> Plan {
@@ -81,7 +82,7 @@ test "a variety can be respelled or added at any time, but not removed once it's
   })
 }
 
-test "only its own breeder or an admin can change, close or reopen a trial"
+test "only its own breeder or an admin can change, close or delete a trial"
     with scenarios, test_tabs {
   play(() => {
     Team { bisi, ada, trial_id, .. } = team()
@@ -93,6 +94,7 @@ test "only its own breeder or an admin can change, close or reopen a trial"
         and e.kind is :forbidden
       seen = as_seen(person, trial_id)
       expect person.send(Server.trials.close(seen)) fails e and e.kind is :forbidden
+      expect person.send(Server.trials.delete(seen)) fails e and e.kind is :forbidden
       expect person.send(Server.trials.reopen(seen)) fails e and e.kind is :forbidden
     }
 
@@ -123,5 +125,36 @@ test "a closed trial takes no changes until it's reopened" with scenarios, test_
     office.click("Reopen trial")
     expect bisi.send(late_close) fails e and e.code == "changed_elsewhere"
     _ = ada.send(first_report(farm_id, :failed(:pests)))
+  })
+}
+
+test "a trial isn't deleted if a report comes in while the breeder is deciding"
+    with scenarios, test_tabs {
+  play(() => {
+    Team { bisi, ada, trial_id, farm_id, .. } = team()
+    seen = as_seen(bisi, trial_id)
+    tab = bisi.open_tab("/trials/{trial_id}/settings")
+    expect tab.is_visible("Delete trial")
+    report_plot(ada, farm_id, 1, :failed(:pests))
+    expect bisi.send(Server.trials.delete(seen)) fails e
+      and e.message.starts_with("This trial has reports")
+    wait(5s)
+    expect not tab.is_visible("Delete trial")
+  })
+}
+
+test "a sample, or a trial with no reports, is deleted with its farms" with scenarios, test_tabs {
+  play(() => {
+    Team { bisi, ada, trial_id, .. } = team()
+    sample_id = bisi.send(Server.sample.load())
+    tab = bisi.open_tab("/trials/{sample_id}/settings")
+    tab.click("Delete trial")
+    tab.click("Delete")
+    expect tab.texts(css(".card-link")) == ["Middle Belt"]
+      and bisi.send(Server.farms.mine()).is_empty()
+
+    expect ada.send(Server.farms.mine()).size == 1
+    bisi.send(Server.trials.delete(as_seen(bisi, trial_id)))
+    expect ada.send(Server.farms.mine()).is_empty()
   })
 }

@@ -1,6 +1,7 @@
 // Where a trial's breeder changes its plan, or ends it.
 import calls
 import editing { Draft }
+import router
 import widgets/dialog
 import widgets/toasts
 import ../../src/trials { Summary }
@@ -18,6 +19,7 @@ view SettingsScreen(id: Text) at "/trials/{id}/settings" in TrialLayout {
     if @trial.may_change { <PlanForm trial={@trial} key={id}/> }
     <div class="stack">
       <Closing trial={@trial}/>
+      if @trial.may_delete { <Deleting trial={@trial}/> }
     </div>
   </div>
 }
@@ -77,5 +79,30 @@ view Closing(trial: Summary) {
       <p class="muted">"Close the trial to make its results final. You can reopen it later."</p>
       <div><button on.click={close()}>"Close trial"</button></div>
     }
+  </section>
+}
+
+view Deleting(trial: Summary) {
+  live decision = calls.deciding_on(trial)
+  live loss = if trial.is_sample {
+    "Its farms and reports go with it, including any that you've added."
+  } else {
+    "Nothing has been reported yet. Its farms go with it."
+  }
+
+  action delete() {
+    skip if running
+
+    question = "Delete {trial.plan.name} for good?"
+    if await dialog.confirm(question, detail: @loss, accept: "Delete", is_destructive: true) {
+      await Server.trials.delete(@decision.seen)
+      router.replace("/trials")
+    }
+  }
+
+  <section class="card stack">
+    <h2>"If you don't need this trial"</h2>
+    <p class="muted">{@loss}</p>
+    <div><button class="danger" on.click={delete()}>"Delete trial"</button></div>
   </section>
 }

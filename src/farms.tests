@@ -197,3 +197,25 @@ test "a breeder can remove a farm until it has a report" with test_tabs {
       and e.message == "This farm has reports, so it stays in the trial."
   })
 }
+
+test "the download has zero for a failed plot, and a blank for a missing one" with test_tabs {
+  play(() => {
+    Team { bisi, ada, ada_id, trial_id, farm_id } = team()
+    uromi =
+      bisi.send(Server.farms.add(trial_id, Details { ..farm_named("Uromi", ada_id), region: :edo }))
+    report_plot(ada, farm_id, 0, harvested(25, 30.1))
+    report_plot(ada, farm_id, 1, :failed(:drought))
+    report_plot(ada, uromi, 1, harvested(20, 45))
+    tab = bisi.open_tab("/trials/{trial_id}/farms")
+    tab.click("Download CSV")
+    file = copy tab.downloads()[0]
+    expect file.name == "Middle Belt.csv" and file.body.starts_with("\u{feff}")
+    expect file.text().lines() == [
+      "farm,state,zone,variety,outcome,cause,area_m2,weight_kg,yield_t_ha,farm_average_t_ha",
+      "Otukpo,Benue,North Central,Hardy,harvested,,25.00,30.10,12.040,6.020",
+      "Otukpo,Benue,North Central,Bounty,failed,Drought,,,0.000,6.020",
+      "Uromi,Edo,South South,Hardy,missing,,,,,",
+      "Uromi,Edo,South South,Bounty,harvested,,20.00,45.00,22.500,",
+    ]
+  })
+}

@@ -1,4 +1,5 @@
 // A trial's farms, with what has been reported on each.
+import browser
 import fields
 import icons { Icon }
 import extra/data_table { Column, DataTable, FilterOption }
@@ -9,6 +10,7 @@ import ../../src/trials
 import ./farm_forms { NewFarmDialog }
 import ./figures { tonnes }
 import ./plot_parts { PlotYield, ProgressBadge }
+import ./plot_sheet
 import ./trial_layout { TrialLayout }
 
 data Row { id: Text, name: Text, state: Text, officer: Text, average: Int?, progress: Progress }
@@ -52,16 +54,26 @@ view FarmsScreen(id: Text) at "/trials/{id}/farms" in TrialLayout {
     data_table.table(@listed.map(farm => Row(farm)), row => row.id, @columns, default_sort: "name")
   var is_adding = false
 
+  fn download() {
+    sheet = plot_sheet.write(@trial.plan.varieties, @listed)
+    Files.download(File([sheet], "{@trial.plan.name}.csv"))
+  }
+
   <div class="row">
     <p class="muted">
       "Yields are in t/ha. A failed plot counts as zero, and a dash is one that isn't reported yet."
       if @listed.size < @trial.farm_count { " Only the farms that are assigned to you are listed." }
     </p>
-    if @trial.may_change {
-      <button class="primary end" on.click={@is_adding = true}>
-        <Icon name={icons.plus}/>"Add farms"
-      </button>
-    }
+    <div class="row end">
+      if not @listed.is_empty() {
+        <button on.click={download()}><Icon name={icons.download}/>"Download CSV"</button>
+      }
+      if @trial.may_change {
+        <button class="primary" on.click={@is_adding = true}>
+          <Icon name={icons.plus}/>"Add farms"
+        </button>
+      }
+    </div>
   </div>
   <DataTable table={@table} label="Farms" empty="This trial has no farms yet.">
     view cell(row, field) {

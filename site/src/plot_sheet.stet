@@ -1,0 +1,41 @@
+// A trial's plots as a spreadsheet, for analysis elsewhere.
+import csv
+import ../../share/harvest { Outcome }
+import ../../share/plan { Variety }
+import ../../src/farms { ListedFarm }
+
+const header: List<Text> = [
+  "farm", "state", "zone", "variety", "outcome", "cause", "area_m2", "weight_kg", "yield_t_ha",
+  "farm_average_t_ha",
+]
+
+// Excel needs this to read letters outside ASCII.
+const byte_order_mark = "\u{feff}"
+
+// There's a row for each plot. A failed one has a yield of zero, and a missing one has a blank.
+pub fn write(varieties: [Variety], farms: [ListedFarm]) -> Text {
+  var sheet = csv.Writer.for_people(',', [:words, :words, :words, :words])
+  sheet.write_row(header)
+  for farm in farms {
+    average = exact_tonnes(harvest.farm_yields(farm.outcomes)?.average)
+    for position, variety in varieties {
+      outcome = farm.outcomes[position]
+      plot: List<Text> = [farm.name, farm.region.label, farm.region.zone.label, variety.name]
+      sheet.write_row(plot + cells_for(outcome) + [exact_tonnes(outcome.per_hectare()), average])
+    }
+  }
+
+  "{byte_order_mark}{sheet.take_text()}"
+}
+
+fn cells_for(outcome: Outcome) -> List<Text> {
+  match outcome {
+    :missing => ["missing", "", "", ""]
+    :harvested(harvest) => ["harvested", "", "{harvest.area}", "{harvest.weight}"]
+    :failed(cause) => ["failed", cause.label, "", ""]
+  }
+}
+
+fn exact_tonnes(kg: Int?) -> Text {
+  kg.map(it => "{it / 1_000}.{(it % 1_000).zero_pad(3)}") else ""
+}

@@ -99,3 +99,4 @@ fieldset[name=code] { display: contents }
 @media (width >= 60rem) {
   .beside { grid-template-columns: minmax(0, 3fr) minmax(0, 2fr) }
 }
+.person { display: grid; line-height: 1.3 }

@@ -17,7 +17,7 @@ pub data Profile { name: Text, role: Text, is_breeder: Bool, is_admin: Bool }
 export query me(user: User, db: State) -> Profile {
   Profile {
     name: name_of(db, user.id),
-    role: roles.with_rank(user.role).label(),
+    role: roles.with_rank(user.role).label,
     is_breeder: access.is_breeder(user),
     is_admin: access.is_admin(user),
   }

@@ -1,6 +1,7 @@
-import test_tabs { open_tab }
+import test_tabs { css }
 import server/scenarios { TestClient, anonymous, checkpoint }
 import ./account { mailed_code, signed_in }
+import ./farms { team }
 import ./main { play }
 import ./people
 import ./reset
@@ -22,7 +23,7 @@ fn id_of(staff: TestClient, name: Str) -> Text {
 test "an admin invites someone as a breeder, demotes them, and disables them"
     with scenarios, test_tabs {
   play(() => {
-    (office, since) = (signed_in("admin").open_tab("/account"), checkpoint())
+    (office, since) = (signed_in("admin").open_tab("/"), checkpoint())
     office.click("People")
     office.type("Their name", "ann")
     office.type("Their email", "ann@example.com")
@@ -32,9 +33,11 @@ test "an admin invites someone as a breeder, demotes them, and disables them"
 
     ann = signed_in("ann")
     expect ann.send(Server.people.list()).size == 2
-    office.click("Make ann@example.com officer")
+    office.click("Change ann@example.com")
+    office.click("Make field officer")
     expect ann.send(Server.people.list()) fails e and e.kind is :forbidden
-    office.click("Disable ann@example.com")
+    office.click("Change ann@example.com")
+    office.click("Disable")
     expect ann.send(Server.people.list()) fails e and e.kind is :signed_out
   })
 }
@@ -56,5 +59,15 @@ test "an admin can disable another, even the first, but not themselves" with sce
     ann.send(Server.people.set_disabled(id_of(ann, "admin"), true))
     expect first.send(Server.people.list()) fails e and e.kind is :signed_out
     expect ann.send(Server.people.set_disabled(ann_id, true)) fails e and e.kind is :forbidden
+  })
+}
+
+test "the list has each person's role and number of farms" with scenarios, test_tabs {
+  play(() => {
+    tab = team().bisi.open_tab("/people")
+    expect tab.texts(css("tbody td")).chunks(4).map(row => row[1..3].join("|"))
+      == ["Field officer|1", "Admin|0", "Breeder|0"]
+    expect tab.is_visible("Change ada@example.com")
+      and not tab.is_visible("Change admin@example.com")
   })
 }

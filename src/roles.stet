@@ -2,19 +2,17 @@
 // in place of `User` refuses anyone whose rank is below a breeder's.
 import calls
 
-pub type Role = officer | breeder | admin
+pub table Role | label: Str {
+  officer      | "Field officer"
+  breeder      | "Breeder"
+  admin        | "Admin"
+}
 
 // The gap is for roles that you add later, since a saved rank can't change its meaning.
 pub table Role.rank(self) -> Int {
   :officer => 0
   :breeder => 1
   :admin   => 5
-}
-
-pub table Role.label(self) -> Str {
-  :officer => "Field officer"
-  :breeder => "Breeder"
-  :admin   => "Admin"
 }
 
 pub fn with_rank(rank: Int) -> Role {

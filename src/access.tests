@@ -1,13 +1,16 @@
+import calls { Edit, Seen }
 import server/access_test { Customer }
-import server/scenarios { anonymous }
+import server/request_search
+import server/scenarios { TestClient, anonymous }
 import server/two_worlds
+import ../share/harvest { harvested }
 import ../share/plan { Plan }
 import ./account { joined, signed_in }
-import ./farms { Details, farm_named }
+import ./farms { Details, Team, farm_named, team }
 import ./main { play }
 import ./people { invited }
-import ./plots { report_plot }
-import ./trials { plan_of }
+import ./plots { first_report, report_plot }
+import ./trials { Summary, as_seen, plan_of }
 
 // This fails if a user can see or change what's another's, or use what's only for staff. It finds
 // each export by itself.
@@ -19,9 +22,15 @@ test "each route keeps users apart" with scenarios {
   ])
 }
 
-// The test above lets a `:shared` route send anything. This one plays a scene twice, changing only
-// a secret, and fails if any route then sends an outsider something different.
-test "only staff can tell what a member's email address is" with scenarios {
+test "no request breaks a rule or panics" (seed: request_search.Seed) with scenarios {
+  set_time_limit(10m)
+  request_search.run(play, seed, set_up_for_search)
+}
+
+// Each of these plays a scene twice, changing only a secret, and fails if any route then sends an
+// outsider something different.
+
+test "only breeders can tell what someone's email address is" with scenarios {
   set_time_limit(5m)
   two_worlds.run(play, worlds => {
     (admin, (bo, _)) = (signed_in("admin"), invited("bo"))
@@ -31,7 +40,88 @@ test "only staff can tell what a member's email address is" with scenarios {
       () => admin.post_call(Server.people.invite("Ann", "ann@example.com", :officer)),
       () => admin.post_call(Server.people.invite("Ann", "amy@example.com", :officer)),
     )
+    try_breeders_calls([bo, anonymous()], "")
   })
+}
+
+test "another officer in the trial can't tell who a farm's farmer is" with scenarios {
+  set_time_limit(5m)
+  two_worlds.run(play, worlds => {
+    Team { bisi, ada, trial_id, .. } = team()
+    details = farm_named("Uromi")
+    _ = worlds.secretly_either(
+      owner: bisi,
+      outsiders: [ada, anonymous()],
+      () => bisi.post_call(Server.farms.add(trial_id, Details {
+        ..details,
+        farmer: "Osas",
+        phone: "0801",
+      })),
+      () => bisi.post_call(Server.farms.add(trial_id, Details {
+        ..details,
+        farmer: "Efe",
+        phone: "0902",
+      })),
+    )
+    try_breeders_calls([ada, anonymous()], trial_id)
+  })
+}
+
+test "another officer in the trial can't tell what's noted about a plot" with scenarios {
+  set_time_limit(5m)
+  two_worlds.run(play, worlds => {
+    Team { bisi, ada, trial_id, farm_id, .. } = team()
+    (musa, musa_id) = invited("musa")
+    _ = bisi.send(Server.farms.add(trial_id, farm_named("Uromi", musa_id)))
+    report_plot(ada, farm_id, 1, harvested(20, 30))
+    _ = worlds.secretly_either(
+      owner: ada,
+      outsiders: [musa, anonymous()],
+      () => ada.post_call(first_report(farm_id, :failed(:pests), note: "Never weeded")),
+      () => ada.post_call(first_report(farm_id, :failed(:disease), note: "Farmer was ill")),
+    )
+    try_breeders_calls([musa, anonymous()], trial_id)
+  })
+}
+
+test "someone with no farm in a trial can't tell that it has any harvest" with scenarios {
+  set_time_limit(5m)
+  two_worlds.run(play, worlds => {
+    (Team { ada, trial_id, farm_id, .. }, stranger) = (team(), joined("mal"))
+    report_plot(ada, farm_id, 1, harvested(20, 30))
+    _ = worlds.secretly(
+      owner: ada,
+      outsiders: [stranger, anonymous()],
+      () => ada.post_call(first_report(farm_id, harvested(20, 45))),
+    )
+    try_breeders_calls([stranger, anonymous()], trial_id)
+  })
+}
+
+// `two_worlds` makes the other calls by itself, but can't make up a valid plan.
+fn try_breeders_calls(outsiders: [TestClient], trial_id: Str) {
+  plan = plan_of(["Hardy", "Bounty"])
+  seen = Seen.of(Summary {
+    id: trial_id,
+    plan,
+    breeder: "bisi",
+    farm_count: 1,
+    complete_count: 0,
+    is_sample: false,
+    is_closed: false,
+    reopenings: 0,
+    is_own: true,
+    may_change: true,
+    may_delete: true,
+  })
+
+  for outsider in outsiders {
+    expect outsider.send(Server.trials.start(plan)) fails _
+    expect outsider.send(Server.trials.change_plan(trial_id, Edit.of(plan, plan))) fails _
+    expect outsider.send(Server.trials.close(seen)) fails _
+    expect outsider.send(Server.trials.reopen(seen)) fails _
+    expect outsider.send(Server.trials.delete(seen)) fails _
+  }
 }
 
 // List what a lower role may use after `except`, so that a route that's added later is refused too.
@@ -40,8 +130,7 @@ const only_for_admins = """
   /_calls/people/set_disabled
   """
 
-// This is called for each of two users, on one server. If the test can't make an export work, it
-// prints a line to add here, and a release waits for that.
+// This is called for each of two officers, on one server.
 fn set_up_users(name: Str) -> Customer {
   ((officer, officer_id), signed_out, admin) =
     (invited(name), joined("old-{name}"), signed_in("admin"))
@@ -65,4 +154,19 @@ fn set_up_users(name: Str) -> Customer {
     refused: [(signed_out, "/_calls/account/me"), (breeder, only_for_admins)],
     leavers: [(leaver, admin.new_call(Server.people.set_disabled(leaver_id, true)))],
   }
+}
+
+// Also takes a trial from start to end, so that the search has a working request for each step.
+fn set_up_for_search(name: Str) -> Customer {
+  customer = set_up_users(name)
+  breeder = copy customer.staff[1]
+  plan = plan_of(["A", "B", "C"])
+  id = breeder.send(Server.trials.start(plan))
+  farm_id = breeder.send(Server.farms.add(id, farm_named("Spare")))
+  _ = breeder.send(Server.trials.change_plan(id, Edit.of(plan, plan_of(["A", "B"]))))
+  breeder.send(Server.trials.close(as_seen(breeder, id)))
+  breeder.send(Server.trials.reopen(as_seen(breeder, id)))
+  breeder.send(Server.farms.remove(Seen.of(breeder.send(Server.farms.one(farm_id)).setup)))
+  breeder.send(Server.trials.delete(as_seen(breeder, id)))
+  customer
 }

@@ -24,11 +24,11 @@ pub fn report_plot(
 }
 
 // The call from a screen on which Hardy is still unreported.
-pub fn first_report(farm_id: Str, outcome: Outcome) -> ExportCall<Finding> {
+pub fn first_report(farm_id: Str, outcome: Outcome, note: Str = "") -> ExportCall<Finding> {
   Server.plots.report(
     farm_id,
     Variety { id: 1, name: "Hardy" },
-    Edit.of(Finding {}, Finding { outcome }),
+    Edit.of(Finding {}, Finding { outcome, note }),
   )
 }
 

@@ -51,7 +51,7 @@ test "a trial has 2 to 8 varieties, each with its own id" {
   expect Varieties.of([Variety { id: 1, name: "A" }, Variety { id: 1, name: "B" }]) is none
 }
 
-fn as_seen(breeder: TestClient, id: Str) -> Seen<Summary> {
+pub fn as_seen(breeder: TestClient, id: Str) -> Seen<Summary> {
   Seen.of(breeder.send(Server.trials.one(id)))
 }
 

@@ -41,6 +41,7 @@ fieldset[name=code] { display: contents }
 .card-link::after { content: ""; position: absolute; inset: 0 }
 .cards > li:has(.card-link):hover { border-color: var(--primary) }
 .field-pair { display: grid; grid-template-columns: repeat(auto-fit, minmax(min(9rem, 100%), 1fr)); gap: 1rem; align-items: start }
+.officer-field { display: grid; gap: .35rem }
 .meter { display: grid; gap: .35rem; min-width: 13rem }
 .meter progress { width: 100% }
 
@@ -50,13 +51,18 @@ fieldset[name=code] { display: contents }
 .figure { font-size: 1.75rem; font-weight: 600; line-height: 1.1; font-variant-numeric: tabular-nums }
 .figure small { font-size: .9rem; font-weight: 400; color: var(--muted-foreground) }
 .plots { align-items: start }
-.cards > li > header { display: flex; align-items: center; justify-content: space-between; gap: .5rem; min-height: 2rem }
+.cards > li > header { display: flex; align-items: center; justify-content: space-between; gap: .5rem; min-height: 2rem; margin: 0; flex-wrap: nowrap }
+.plot { --gap: .5rem }
+.summary { display: grid; gap: .2rem }
+.summary > p { margin: 0 }
+.standing { max-width: none }
 .choices { display: grid; grid-auto-flow: column; gap: .35rem }
 .choices > label { display: flex; justify-content: center; gap: .35rem; padding: .55rem .4rem; border: 1px solid var(--border); border-radius: var(--radius); white-space: nowrap; cursor: pointer }
 .choices > label:has(:checked) { border-color: var(--primary); background: var(--selected) }
 .plot .field-pair { grid-template-columns: 1fr 1fr }
-.plot-list { display: grid; grid-template-columns: 1fr auto; gap: .2rem 1rem; margin: 0 }
+.plot-list { display: grid; grid-template-columns: 1fr auto; align-items: baseline; gap: .2rem 1rem; margin: 0 }
 .plot-list dt { font-weight: 400 }
+.plot-list small { display: inline }
 .plot-list dd { margin: 0; text-align: end; font-variant-numeric: tabular-nums }
 
 /* The varieties' colors, by their position in the trial */

@@ -104,18 +104,19 @@ test "an invitation isn't withdrawn while its officer has farms" {
 
 test "a breeder adds farms one after another, and is told of a name that's taken" with test_tabs {
   play(() => {
-    Team { bisi, ada, ada_id, trial_id, .. } = team()
+    Team { bisi, ada, trial_id, .. } = team()
     tab = bisi.open_tab("/trials/{trial_id}/farms")
     tab.click("Add farms")
     tab.type("Farm name", "otukpo")
     tab.type("State", "edo")
-    tab.type("Field officer", ada_id)
+    tab.type("Field officer", "AD")
+    tab.click("ada (ada@example.com)")
     tab.click("Add farm")
     expect tab.texts(css(".field-error")) == ["This trial already has a farm with that name."]
 
     tab.type("Farm name", "Uromi")
     tab.click("Add farm")
-    expect tab.value("Farm name") == ""
+    expect tab.value("Farm name") == "" and tab.value("Field officer") == "ada (ada@example.com)"
     tab.type("Farm name", "Auchi")  // The state and the officer are still chosen.
     tab.click("Add farm")
     tab.click("Done")
@@ -169,11 +170,13 @@ test "an officer's first screen has their farms, with the unfinished ones first"
 test "a breeder reassigns a farm, which leaves its old officer's screen" with test_tabs {
   play(() => {
     Team { bisi, ada, farm_id, .. } = team()
-    (_, musa_id) = invited("musa")
+    _ = invited("musa")
     (office, field) = (bisi.open_tab("/farms/{farm_id}"), ada.open_tab("/farms/{farm_id}"))
     expect field.is_visible("Report Hardy") and not field.is_visible("Edit farm")
     office.click("Edit farm")
-    office.type("Field officer", musa_id)
+    expect office.value("Field officer") == "ada (ada@example.com)"
+    office.type("Field officer", "mus")
+    office.click("musa (musa@example.com)")
     office.click("Save farm")
     expect office.has_text(css(".whereabouts"), "Officer: musa · Farmer: Ene Ochai")
     wait(5s)

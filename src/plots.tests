@@ -162,7 +162,7 @@ test "an officer reports a harvest and a failure, and then withdraws one" with t
     expect tab.texts(css(".standing"))
       == ["This farm is in the chart, with an average of 8.4 t/ha."]
 
-    tab.click("Correct Hardy")
+    tab.click("Change Hardy")
     tab.click("Unknown")
     tab.click("Save")
     expect tab.has_text(css(".standing"), "Still to come: Hardy.")
@@ -207,7 +207,7 @@ test "a harvest is saved once, whatever the network does" with test_tabs {
     tab.set_network(each(:lost_request(1), :lost_reply(1), :repeat(5s)))
     tab.click("Save")
     wait(45s)
-    expect history(ada, farm_id) == ["Hardy by ada"] and tab.is_visible("Correct Hardy")
+    expect history(ada, farm_id) == ["Hardy by ada"] and tab.is_visible("Change Hardy")
   })
 }
 

@@ -1,5 +1,7 @@
 // The forms in which a breeder sets up a farm.
 import editing { Draft }
+import text_search
+import widgets/combobox { Option }
 import widgets/dialog
 import widgets/toasts
 import ../../share/nigeria { Region }
@@ -100,23 +102,32 @@ view FarmFields(edit draft: Draft<Details>) {
     <Field label="Farmer's phone" type="tel" value={edit @draft.phone} autocomplete="off"/>
   </div>
   <small class="muted">
-    "The farmer's details are optional. Only breeders and this farm's officer see them."
+    "The farmer's details are optional. Only breeders and this farm's officer see them, but every officer in the trial sees the farm's name."
   </small>
 }
 
 // Anyone can join under any name, so this also shows the address that each has confirmed.
+fn option_for(person: Person) -> Option {
+  Option { value: person.id, label: "{person.name} ({person.email})" }
+}
+
 view OfficerField(edit draft: Draft<Text?>, choices: [Person]) {
-  <div>
-    <label>
-      "Field officer"
-      <select value={edit @draft}>
-        <option value="">"Nobody yet"</option>
-        for person in choices.sorted_by(it => it.name.lower_ascii()) {
-          <option value={person.id}>
-            "{person.name} ({if person.is_disabled { "disabled" } else { person.email[..] }})"
-          </option>
-        }
-      </select>
-    </label>
+  var typed = ""
+  live available = choices.filter(person => not person.is_disabled).map(option_for)
+  live matches = @available.filter(option => text_search.contains(option.label, @typed))
+  live current =
+    choices.first_where(person => person.id == @draft.value()).map(person => option_for(person))
+
+  <div class="officer-field">
+    <label for="officer">"Field officer"</label>
+    <combobox.SelectField
+      id="officer"
+      placeholder="Search by name, or leave it for later"
+      value={edit @draft}
+      options={@matches.sorted_by(option => option.label.lower_ascii())}
+      saved={@current}
+      no_options="Nobody has that name. You can invite them on the People screen."
+      on.search={@typed = value}
+    />
   </div>
 }

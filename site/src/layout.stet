@@ -58,7 +58,7 @@ pub view Shell(children: view()) in Layout {
         <NavLink
           href="/farms"
           icon={icons.map_pin}
-          is_current={@section == "farms" and router.segments().size < 2}
+          is_current={@section == "farms" and (not @me.is_breeder or router.segments().size < 2)}
         >
           "My farms"
         </NavLink>

@@ -11,7 +11,7 @@ const unusual_yield = 60_000
 pub view PlotCard(farm_id: Text, plot: Plot, may_report: Bool) {
   var is_open = false
   live name = plot.variety.name
-  live verb = if plot.finding.outcome is :missing { "Report" } else { "Correct" }
+  live verb = if plot.finding.outcome is :missing { "Report" } else { "Change" }
 
   <li class="card stack plot" tabindex="-1">
     <header>

@@ -28,11 +28,13 @@ fieldset[name=code] { display: contents }
 /* The frame */
 .account { display: flex; align-items: center; gap: .5rem; color: inherit; text-decoration: none; line-height: 1.2 }
 .account small { display: block; color: var(--muted-foreground) }
+.refusal { font-size: 1.25rem }
 
 /* Cards and forms */
 .cards { display: grid; grid-template-columns: repeat(auto-fill, minmax(min(20rem, 100%), 1fr)); gap: 1rem; margin: 0; padding: 0; list-style: none }
 .cards > li { position: relative; margin: 0; align-content: start; overflow-wrap: anywhere }
 .form-page { max-width: 36rem }
+.variety-fields { gap: .5rem }
 .variety-field { display: grid; grid-template-columns: 1fr auto; gap: .5rem; align-items: start }
 .variety-field input { width: 100% }
 .variety-list { display: flex; flex-wrap: wrap; gap: .25rem 1rem; margin: 0; padding: 0; list-style: none }
@@ -42,11 +44,13 @@ fieldset[name=code] { display: contents }
 .cards > li:has(.card-link):hover { border-color: var(--primary) }
 .field-pair { display: grid; grid-template-columns: repeat(auto-fit, minmax(min(9rem, 100%), 1fr)); gap: 1rem; align-items: start }
 .officer-field { display: grid; gap: .35rem }
+.officer-field input { width: 100% }
 .meter { display: grid; gap: .35rem; min-width: 13rem }
 .meter progress { width: 100% }
 
 /* A farm's plots */
 .back { display: inline-flex; align-items: center; gap: .25rem; justify-self: start; text-decoration: none }
+.whereabouts a { white-space: nowrap }
 .typed { white-space: pre-line; overflow-wrap: anywhere }
 .figure { font-size: 1.75rem; font-weight: 600; line-height: 1.1; font-variant-numeric: tabular-nums }
 .figure small { font-size: .9rem; font-weight: 400; color: var(--muted-foreground) }
@@ -79,7 +83,7 @@ fieldset[name=code] { display: contents }
 .variety-tag > svg { flex: none; width: .95em; height: .95em }
 
 /* Results */
-.trial-panel { --gap: 1.25rem }
+.trial-panel { gap: 1.25rem }
 .leaders { grid-template-columns: repeat(auto-fit, minmax(min(20rem, 100%), 1fr)) }
 .leaders > li { --gap: .4rem; border-top: 3px solid var(--series) }
 .leaders h2 { font: 500 1rem var(--font-sans); color: var(--muted-foreground) }

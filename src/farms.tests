@@ -161,7 +161,8 @@ test "an officer's first screen has their farms, with the unfinished ones first"
     tab = ada.open_tab("/")
     expect tab.is_visible("3 plots still to report")
     expect tab.texts(css("h3")) == ["Uromi", "Zaki Biam", "Otukpo"]
-    expect tab.texts(css(".plot-list dd")) == ["–", "22.5 t/ha", "–", "–", "12.0 t/ha", "Failed"]
+    expect tab.texts(css(".plot-list dd"))
+      == ["To report", "22.5 t/ha", "To report", "To report", "12.0 t/ha", "Failed"]
     expect bisi.open_tab("/farms").is_visible("No farms to report on")
     expect joined("musa").open_tab("/").is_visible("No farms to report on")
   })

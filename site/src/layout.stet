@@ -23,7 +23,10 @@ pub view Layout(children: view()) {
 }
 
 // Goes around the screens that a visitor can reach.
-pub view Doorway(children: view()) in Layout {
+pub view VisitorLayout(children: view()) in Layout { <Doorway>children()</Doorway> }
+
+// The sign-in form draws this itself, since it takes the place of a screen in any layout.
+pub view Doorway(children: view()) {
   <div class="doorway">
     <aside>
       <Icon name={icons.sprout}/>

@@ -61,7 +61,11 @@ view FarmTile(farm: ListedFarm, varieties: [Variety]) {
         outcome = farm.outcomes.get(position) else continue
         <dt>{variety.name}</dt>
         <dd>
-          <PlotYield outcome={outcome}/>
+          if outcome is :missing {
+            <span class="warning">"To report"</span>
+          } else {
+            <PlotYield outcome={outcome}/>
+          }
           if outcome is :harvested(_) { <small class="muted">" t/ha"</small> }
         </dd>
       }

@@ -11,7 +11,7 @@ pub view PlanFields(edit draft: Draft<Plan>) {
     placeholder="Such as Middle Belt 2027"
     required
   />
-  <fieldset class="stack">
+  <fieldset class="stack variety-fields">
     <legend>"Varieties"</legend>
     <small class="muted">
       "Every farm grows one plot of each. Choose {min_varieties} to {max_varieties}."

@@ -8,6 +8,7 @@
 /* Signing in */
 .doorway { display: grid; min-height: 100dvh; grid-template-columns: 1fr 1fr }
 .doorway > aside { display: grid; align-content: center; gap: 1rem; padding: clamp(1.5rem, 6vw, 6rem); font-size: 1.15rem; color: #f4f1e4; background: linear-gradient(160deg, #23451a 35%, #6b3d1c) }
+.doorway > aside > p { margin: 0 }
 .doorway > aside > svg { width: 3rem; height: 3rem; color: #bfdc8f }
 .doorway > main { place-self: center; width: 100%; max-width: 27rem; padding: 1.5rem }
 .app-name { font: 600 clamp(1.6rem, 4vw, 3rem) / 1.1 var(--font-heading) }
@@ -47,6 +48,9 @@ fieldset[name=code] { display: contents }
 .officer-field input { width: 100% }
 .meter { display: grid; gap: .35rem; min-width: 13rem }
 .meter progress { width: 100% }
+
+/* The varieties' names are much wider than their figures. */
+.farm-table th, .farm-table th * { white-space: normal }
 
 /* A farm's plots */
 .back { display: inline-flex; align-items: center; gap: .25rem; justify-self: start; text-decoration: none }
@@ -96,7 +100,7 @@ fieldset[name=code] { display: contents }
 .ranking, .crossings { display: grid; gap: .5rem; margin: 0; padding: 0; list-style: none }
 .ranking > li, .crossings > li { display: grid; grid-template-columns: 1fr auto; gap: .15rem .5rem; margin: 0 }
 .ranking .bar { grid-column: 1 / -1; height: .3rem; border-radius: 1rem; background: var(--series) }
-.crossings { gap: .3rem; max-height: 15rem; overflow-y: auto; font-size: .85rem }
+.crossings { gap: .3rem; font-size: .85rem }
 
 @media (width >= 64rem) {
   .chart-card:has(> aside) { grid-template-columns: minmax(0, 1fr) 19rem }

@@ -137,11 +137,11 @@ test "the table tells a failed plot from a missing one, and averages only comple
     report_plot(ada, uromi, 1, harvested(20, 45))
     wait(5s)
     expect tab.texts(css("thead th"))
-      == ["Farm", "State", "Officer", "Hardy", "Bounty", "Average", "Status"]
+      == ["Farm", "State", "Officer", "Status", "Average", "Hardy", "Bounty"]
     expect tab.texts(css("tbody td")).chunks(7).map(row => row.join("|")) == [
-      "Auchi|Benue|Unassigned|–|–|–|Not started",
-      "Otukpo|Benue|ada|12.0|Failed|6.0|Complete",
-      "Uromi|Benue|ada|–|22.5|–|Part reported",
+      "Auchi|Benue|Unassigned|Not started|–|–|–",
+      "Otukpo|Benue|ada|Complete|6.0|12.0|Failed",
+      "Uromi|Benue|ada|Part reported|–|–|22.5",
     ]
     expect tab.is_visible("1 of 3 farms complete")
     expect tab.is_visible("Add farms")

@@ -49,7 +49,7 @@ test "the headline names the leader at each end, and says how far and how surely
       "Too close to call",
       "Hardy",
       "Highest where farms average under 10.9 t/ha: 2 of 5 farms.",
-      "At the poorest farm's average of 4.0 t/ha, its line gives 8.3. That's 4.4 ± 4.5 more than Local.",
+      "At the poorest farm's average of 4.0 t/ha, its line gives 8.3. That's 4.4 ± 4.5 more than Local. With more farms, Local could come out ahead.",
       "Leads on richer farms",
       "Clear lead",
       "Bounty",

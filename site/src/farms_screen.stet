@@ -35,13 +35,13 @@ fn columns_for(varieties: [Variety]) -> List<Column> {
     data_table.column("name", "Farm"),
     data_table.column("state", "State", filter: true),
     data_table.column("officer", "Officer", filter: true),
+    data_table.column("progress", "Status", options: statuses),
+    data_table.column("average", "Average", searchable: false),
   ]
   for position, variety in varieties {
     columns.push(data_table.column("{position}", variety.name, numeric: true, has_data: false))
   }
 
-  columns.push(data_table.column("average", "Average", searchable: false))
-  columns.push(data_table.column("progress", "Status", options: statuses))
   columns
 }
 
@@ -75,7 +75,12 @@ view FarmsScreen(id: Text) at "/trials/{id}/farms" in TrialLayout {
       }
     </div>
   </div>
-  <DataTable table={@table} label="Farms" empty="This trial has no farms yet.">
+  <DataTable
+    table={@table}
+    label="Farms"
+    class="farm-table pin-first"
+    empty="This trial has no farms yet."
+  >
     view cell(row, field) {
       <Cell row={row} field={field} outcomes={@outcomes.get(row.id) else []}/>
     }

@@ -23,8 +23,15 @@ pub table Certainty | label: Str {
   few_farms         | "Too few farms to be sure"
 }
 
-// Who leads at one end of the span. `runner_up` is none if all the lines coincide.
-pub data Lead { stretch: Stretch, height: Int, runner_up: Gap?, certainty: Certainty }
+// Who leads at one end of the span. `runner_up` is none if all the lines coincide, and
+// `within_reach` has the rivals whose gap is no more than its margin.
+pub data Lead {
+  stretch: Stretch,
+  height: Int,
+  runner_up: Gap?,
+  within_reach: List<Size>,
+  certainty: Certainty,
+}
 
 // How far a rival's line is below the leader's, with the 95% margin of that.
 pub data Gap { rival: Size, size: Int, margin: Int? }
@@ -137,14 +144,18 @@ fn lead_at(
     gaps.push(Gap { rival, size: height - line.height(span, average), margin })
   }
 
-  certainty: Certainty = if farms.size < regression.min_for_margin {
-    :few_farms
-  } else if stretch.leaders.size == 1
-      and gaps.all(gap => gap.margin is some(margin) and gap.size > margin) {
-    :clear
-  } else {
-    :close
-  }
+  gaps.sort_by(gap => gap.size)
+  within_reach =
+    gaps.filter(gap => gap.margin is some(margin) and gap.size <= margin).map(gap => gap.rival)
+  certainty = certainty_for(
+    farms.size >= regression.min_for_margin,
+    stretch.leaders.size == 1 and within_reach.is_empty(),
+  )
+  Lead { stretch, height, runner_up: gaps.first(), within_reach, certainty }
+}
 
-  Lead { stretch, height, runner_up: gaps.min_by(gap => gap.size), certainty }
+table certainty_for(has_enough_farms: Bool, is_alone: Bool) -> Certainty {
+  false | _     => :few_farms
+  true  | true  => :clear
+  true  | false => :close
 }

@@ -50,7 +50,7 @@ test "a lead that's within the farms' scatter is too close to call" {
 test "a lead isn't clear while an erratic variety in third place could be ahead" {
   found = analysis_of([[12, 11, 4], [17, 16, 20], [22, 21, 9], [27, 26, 31], [32, 31, 20]])
   expect found.on_poorer.runner_up == Gap { rival: 1, size: 1_000, margin: 0 }
-  expect found.on_poorer.certainty is :close
+  expect found.on_poorer.certainty is :close and found.on_poorer.within_reach == [2]
 }
 
 test "varieties with the same harvests share the lead" {

@@ -3,7 +3,7 @@ import ../../../src/results { Results }
 import ../analysis/lines { Span, Stretch }
 import ../analysis/stability { Analysis, Lead }
 import ../figures { tonnes }
-import ./series { VarietyTag }
+import ./series { VarietyTag, names_of }
 
 pub view Leaders(results: Results, analysis: Analysis) {
   live span = analysis.span
@@ -52,6 +52,9 @@ view LeadCard(title: Str, end: Str, average: Int, lead: Lead, results: Results, 
         " That's {tonnes(gap.size)}"
         if gap.margin is some(margin) { " ± {tonnes(margin)}" }
         " more than {results.varieties[gap.rival].name}."
+      }
+      if not lead.within_reach.is_empty() {
+        " With more farms, {names_of(results.varieties, lead.within_reach, conjunction: "or")} could come out ahead."
       }
     </p>
   </li>

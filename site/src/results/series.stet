@@ -27,6 +27,9 @@ pub view VarietyTag(position: Size, name: Str) {
   </span>
 }
 
-pub fn names_of(varieties: [Variety], positions: [Size]) -> Text {
-  positions.map(position => varieties[position].name).join(" and ")
+// Writes a list such as "A, B and C". There has to be at least one.
+pub fn names_of(varieties: [Variety], positions: [Size], conjunction: Str = "and") -> Text {
+  names = positions.map(position => varieties[position].name)
+  last = names.size - 1
+  if last == 0 { names[0] } else { "{names[..last].join(", ")} {conjunction} {names[last]}" }
 }

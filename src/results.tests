@@ -1,4 +1,5 @@
 // The expected figures were worked out separately, from the textbook's formulas.
+import calls { Edit }
 import test_tabs { BrowserTab, css }
 import server/scenarios { wait }
 import ../share/harvest { Measure, Outcome, harvested }
@@ -194,5 +195,44 @@ test "choosing a zone fits the lines to its farms alone" {
 
     tab.type("Zone", "north_east")  // Wukari
     expect tab.is_visible("No lines yet") and tab.has_text(css(".coverage"), "1 is left out")
+  })
+}
+
+test "an open chart follows a variety being added and taken out again" {
+  play(() => {
+    team = harvested_trial()
+    tab = open_results(team)
+    (three, four) =
+      (plan_of(["Bounty", "Hardy", "Local"]), plan_of(["Bounty", "Hardy", "Local", "New"]))
+    _ = team.bisi.send(Server.trials.change_plan(team.trial_id, Edit.of(three, four)))
+    wait(5s)
+    expect tab.is_visible("No lines yet") and tab.has_text(css(".coverage"), "6 are left out")
+    _ = team.bisi.send(Server.trials.change_plan(team.trial_id, Edit.of(four, three)))
+    wait(5s)
+    expect tab.texts(css(".leaders .figure")) == ["Hardy", "Bounty"]
+  })
+}
+
+test "nothing that a breeder or an officer presses breaks the page" {
+  set_time_limit(5m)
+  play(() => {
+    team = harvested_trial()
+    open_results(team).run_random_steps(60)
+    team.ada.open_tab("/farms/{team.farm_id}").run_random_steps(60)
+  })
+}
+
+test "the screens fit a phone" {
+  set_time_limit(5m)
+  play(() => {
+    team = harvested_trial()
+    tab = team.ada.open_tab("/")
+    tab.resize(360, 740)
+    expect not tab.overflows_horizontally(css("html"))
+    tab.click("Wukari")
+    tab.click("Report Local")
+    expect not tab.overflows_horizontally(css("html"))
+    tab.visit("/trials/{team.trial_id}")
+    expect tab.is_visible("From poor land to good") and not tab.overflows_horizontally(css("html"))
   })
 }

@@ -64,7 +64,8 @@ fieldset[name=code] { display: contents }
 .summary { display: grid; gap: .2rem }
 .summary > p { margin: 0 }
 .standing { max-width: none }
-.choices { display: grid; grid-auto-flow: column; gap: .35rem }
+.choices { display: grid; grid-template-columns: repeat(3, auto); gap: .35rem }
+.choices > :not(label) { grid-column: 1 / -1; order: 1 }
 .choices > label { display: flex; justify-content: center; gap: .35rem; padding: .55rem .4rem; border: 1px solid var(--border); border-radius: var(--radius); white-space: nowrap; cursor: pointer }
 .choices > label:has(:checked) { border-color: var(--primary); background: var(--selected) }
 .plot .field-pair { grid-template-columns: 1fr 1fr }

@@ -227,6 +227,21 @@ test "what's typed with no signal stays, and can be saved later" with test_tabs 
   })
 }
 
+test "a reload brings back the plot that was being reported" with test_tabs {
+  play(() => {
+    Team { ada, farm_id, .. } = team()
+    tab = ada.open_tab("/farms/{farm_id}")
+    tab.click("Report Bounty")
+    enter_harvest(tab, "25", "50")
+    wait(3s)
+    tab.reload()
+    tab.click("Save")
+    expect outcomes(ada, farm_id) == [:missing, harvested(25, 50)]
+    tab.reload()
+    expect tab.is_visible("Change Bounty")
+  })
+}
+
 test "a report from another phone isn't replaced unseen" with test_tabs {
   play(() => {
     Team { ada, farm_id, .. } = team()
@@ -238,6 +253,7 @@ test "a report from another phone isn't replaced unseen" with test_tabs {
     tab.click("Save")
     expect outcomes(ada, farm_id) == [harvested(25, 44), :missing]
     expect tab.has_text(css("form"), "while you were editing")
+    expect tab.texts(css(".on-record")) == ["On record: 44 kg from 25 m²"]
   })
 }
 

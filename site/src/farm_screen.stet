@@ -1,5 +1,6 @@
 // One farm, where its officer reports each plot.
 import calls
+import drafts
 import icons { Icon }
 import router
 import widgets/dialog
@@ -37,6 +38,7 @@ view FarmScreen(id: Text) at "/farms/{id}" in Shell {
   if @book.may_report and not @farm.plan.instructions.is_blank() {
     <p class="typed"><strong>"From the breeder: "</strong>{@farm.plan.instructions}</p>
   }
+  <drafts.UnsavedDrafts/>
   <ul class="cards plots">
     for plot in @book.plots key plot.variety.id {
       <PlotCard farm_id={id} plot={plot} may_report={@book.may_report}/>

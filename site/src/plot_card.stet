@@ -1,4 +1,5 @@
 // One plot of a farm, and the form that reports on it.
+import drafts
 import editing { Draft }
 import ../../share/harvest { Cause, Finding, Harvest, Outcome }
 import ../../src/plots { Plot }
@@ -8,8 +9,10 @@ import ./layout { Field }
 // Few farms yield more than this, in kg/ha, so it's worth a second look.
 const unusual_yield = 60_000
 
+fn draft_name(plot: Plot) -> Text { "plot {plot.variety.id}" }
+
 pub view PlotCard(farm_id: Text, plot: Plot, may_report: Bool) {
-  var is_open = false
+  var is_open = drafts.exists(draft_name(plot))
   live name = plot.variety.name
   live verb = if plot.finding.outcome is :missing { "Report" } else { "Change" }
 
@@ -60,6 +63,9 @@ view PlotForm(farm_id: Text, plot: Plot, on.close) {
       on.close()
     }
   >
+    if plot.finding.outcome is not :missing {
+      <small class="muted on-record">"On record: {describe(plot.finding.outcome)}"</small>
+    }
     <div class="choices" role="radiogroup" aria-label="What became of {plot.variety.name}">
       <label>
         <input type="radio" value="harvested" checked={edit @draft.outcome}/>"Harvested"
@@ -77,6 +83,9 @@ view PlotForm(farm_id: Text, plot: Plot, on.close) {
       </small>
     }
     <Field label="Note (optional)" value={edit @draft.note} autocomplete="off"/>
+
+    // A phone may reload the page while its owner is weighing the next basket.
+    <drafts.Autosave name={draft_name(plot)}/>
     <footer>
       <button
         type="button"

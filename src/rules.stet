@@ -62,7 +62,8 @@ pub State is saved_state.Stored {
     proved require kept_signed
 
     stays_on_record = reports.all_changes(before.reports, (_, old_report, new_report) => {
-      old_report is not some(report) or (new_report is none and before.is_sample(report.trial_id))
+      old_report is not some(report)
+        or (new_report is none and before.is_open_sample(report.trial_id))
     })
 
     kept_on_record = tx.keeps_rule("a real report is never changed or erased", stays_on_record)
@@ -79,6 +80,7 @@ pub State is saved_state.Stored {
       old_trial is not some(closed) or not closed.is_closed or new_trial == closed.reopened()
     })
 
+    // `stays_on_record` covers the reports that a closed trial already has.
     rows_are_open = farms.all_old_rows(before.farms, farm => before.is_open(farm.trial_id))
       and farms.all_new_values(before.farms, farm => farm.trial_id, id => after.is_open(id))
       and contacts.all_changes(
@@ -114,7 +116,10 @@ fn State.is_run_by(self, author: Author, farm: Farm) -> Bool {
   @trials.get(farm.trial_id) is some(trial) and author.runs(trial)
 }
 
-fn State.is_sample(self, trial_id: Str) -> Bool { @trials.get(trial_id)?.is_sample == true }
+fn State.is_open_sample(self, trial_id: Str) -> Bool {
+  @trials.get(trial_id) is some(trial) and trial.is_sample and not trial.is_closed
+}
+
 fn State.is_open(self, trial_id: Str) -> Bool { @trials.get(trial_id)?.is_closed == false }
 
 pub fn Trial.reopened(self) -> Trial {

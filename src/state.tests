@@ -151,3 +151,10 @@ test "only a trial that began as a sample can lose its reports" {
   before.trials.put("t", sample)
   expect refusal("bisi", before, db => db.reports.remove(("f", 1, "r1"))) is none
 }
+
+test "even a sample keeps its reports while it's closed" {
+  var before = reported_state()
+  before.trials.put("t", Trial { ..trial_of("bisi"), is_sample: true, is_closed: true })
+  expect refusal("bisi", before, db => db.reports.remove(("f", 1, "r1")))
+    == "a real report is never changed or erased"
+}

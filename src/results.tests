@@ -236,3 +236,27 @@ test "the screens fit a phone" {
     expect tab.is_visible("From poor land to good") and not tab.overflows_horizontally(css("html"))
   })
 }
+
+// Reads a style such as "width: 25%".
+fn style_percent(tab: BrowserTab, selector: Str, property: Str) -> F64 {
+  style = tab.attribute(css(selector), "style") else panic("no style")
+  rest = style.cut_text("{property}:").1 else panic("no {property}")
+  rest.cut('%').0.trim().to_float() else panic("not a percentage")
+}
+
+test "the labels, the leaders' strip, the marker and the bars line up with their figures" {
+  play(() => {
+    tab = open_results(harvested_trial())
+    tab.type("Farm's average yield", "200")
+    expect percent_of(tab, ".marker", "x1") == percent_of(tab, ".x-tick", "x", "20")
+
+    line_end = percent_of(tab, ".series-0 .fitted", "y2")
+    expect (style_percent(tab, ".line-label.series-0", "top") - line_end).abs() < 0.01
+    crossing = percent_of(tab, `[data-tip^="Bounty overtakes Hardy"]`, "cx")
+    expect (style_percent(tab, ".leader-band .series-0", "left") - crossing).abs() < 0.01
+
+    // The lines give 27.1, 16.0 and 16.9 t/ha there, and the highest of all is 32.2.
+    expect [0, 1, 2].map(i => style_percent(tab, ".ranking .series-{i} .bar", "width"))
+      == [84.0, 49.0, 52.0]
+  })
+}

@@ -12,11 +12,11 @@ The brief is silent on these. Each says what the app does today.
 ## Rules that always hold
 
 ### Who may see and do what
-- A visitor sees only the sign-in form.
+- A visitor sees only the forms for signing in.
 - Anyone can join, and becomes a field officer. They see no trial until a breeder assigns them a farm.
 - A field officer sees the farms that are assigned to them, and the results of those farms' trials.
 - A breeder starts trials, sees every trial and farm, and invites officers.
-- Only a trial's own breeder, or an admin, changes the trial and its farms.
+- Only a trial's own breeder, or an admin, changes the trial and its farms. If its breeder leaves, an admin looks after it.
 - An admin is a breeder who also gives out roles.
 - Nobody reports on a farm that isn't assigned to them, not even a breeder or an admin.
 - A farmer's name and phone number, and a farm's notes and history, are seen only by breeders and the farm's officer.
@@ -36,11 +36,18 @@ The brief is silent on these. Each says what the app does today.
 - No line goes beyond the poorest and the richest farm in the chart.
 
 ## Other rules that you'd notice
-- A trial has 2 to 8 varieties, with different names.
+- A trial has 2 to 8 varieties, with different names. A variety that's renamed keeps its reports.
 - Adding a variety takes every farm out of the chart until that plot is reported too.
 - No two farms of a trial have the same name.
+- A farm has at most one officer. An invitation can't be withdrawn while that person has farms.
+- A trial that has no reports can be deleted. A closed one is left off its officers' own lists of farms.
+- A sample trial's farms are assigned to the breeder who loaded it.
 - A plot's area is from 1 to 10,000 m², and areas and weights have up to two decimals.
 - A harvest that comes to over 200 t/ha is refused as a slip, and one over 60 t/ha gets a warning.
-- A report can be withdrawn, which makes the plot missing again.
+- A failed plot needs a cause, but no area. A harvest of 0 kg has to be reported as a failure.
+- A report can be withdrawn, by choosing Unknown, which makes the plot missing again.
 - Yields are worked out to the nearest kg/ha, and shown in t/ha of fresh roots.
 - Lines are fitted by least squares, once two farms' averages differ by at least 0.1 t/ha.
+- A line that dips below zero is cut off there, and its figure reads "below 0".
+- A variety "holds up on poor land" if its line is above the farm's average at the poorest farm and below it at the richest, and "needs good land" the other way round. Otherwise it does well throughout, trails throughout, or matches the average.
+- A lead is "clear" if there are at least five farms, and it's beyond its 95% margin against every rival.

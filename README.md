@@ -31,7 +31,7 @@ For every change that the server can make:
 For the functions that work out the results:
 - A harvest's yield is its weight over its area, a failed plot's is zero, and an unreported plot has none. A farm's average is the mean of its plots' yields. Both are to the nearest kg/ha.
 - The farms that are sent for the chart are exactly those with every plot reported, each with its own yields. Finding each plot's newest report, and filtering by zone, are only tested.
-- Two lines are said to cross exactly when they change places between the poorest and the richest farm, and the crossing is right to 1 kg/ha. At a given farm average, the leaders are exactly the highest lines. Dividing the farms' range among the leaders is only tested.
+- Two lines are said to cross exactly when they change places between the poorest and the richest farm, and the crossing is right to 1 kg/ha. At a given farm average, the leaders are exactly the highest lines. Listing every pair's crossing, and dividing the farms' range among the leaders, are only tested.
 - A variety is never said to hold up on poor land unless its line beats the poorest farm's average.
 
 A farmer's details and a farm's full reports can be opened by two functions, which are proved to refuse anyone but a breeder or that farm's officer. A third gives a trial's outcomes, without the notes. That only breeders and the trial's officers get those, and that no query passes a secret on, is tested by comparing an outsider's replies with and without it.

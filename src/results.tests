@@ -19,16 +19,23 @@ fn plot_yielding(tonnes: Int) -> Outcome {
 // Five farms are complete, with averages of 4, 9, 13, 16 and 23 t/ha. Wukari, which is the team's
 // `farm_id`, has no report for Local yet, and would upset every figure if it were counted.
 fn harvested_trial() -> Team {
+  trial_with(
+    ["Bounty", "Hardy", "Local"],
+    [
+      ("Gboko", :benue, [15, 12, 12]),
+      ("Ikom", :cross_river, [32, 17, 20]),
+      ("Zuru", :kebbi, [0, 8, 4]),
+      ("Agbor", :delta, [21, 15, 12]),
+      ("Mokwa", :niger, [8, 11, 8]),
+      ("Wukari", :taraba, [60, 0]),
+    ],
+  )
+}
+
+// Each farm has its name, its state and its yields in t/ha.
+fn trial_with(varieties: [Str], farms: List<(Text, Region, List<Int>)>) -> Team {
   ((bisi, _), (ada, ada_id)) = (invited("bisi", :breeder), invited("ada"))
-  trial_id = bisi.send(Server.trials.start(plan_of(["Bounty", "Hardy", "Local"])))
-  farms: List<(Text, Region, List<Int>)> = [
-    ("Gboko", :benue, [15, 12, 12]),
-    ("Ikom", :cross_river, [32, 17, 20]),
-    ("Zuru", :kebbi, [0, 8, 4]),
-    ("Agbor", :delta, [21, 15, 12]),
-    ("Mokwa", :niger, [8, 11, 8]),
-    ("Wukari", :taraba, [60, 0]),
-  ]
+  trial_id = bisi.send(Server.trials.start(plan_of(varieties)))
   var farm_id = ""
   for (name, region, yields) in farms {
     farm_id = bisi.send(Server.farms.add(trial_id, Details { ..farm_named(name, ada_id), region }))
@@ -54,8 +61,41 @@ test "the headline names the leader at each end, and says how far and how surely
       "Leads on richer farms",
       "Clear lead",
       "Bounty",
-      "Highest where farms average 10.9 t/ha or more: 3 of 5 farms.",
+      "Highest where farms average over 10.9 t/ha: 3 of 5 farms.",
       "At the richest farm's average of 23.0 t/ha, its line gives 32.2. That's 12.9 ± 4.1 more than Local.",
+    ]
+  })
+}
+
+test "varieties that tie at the poorest farm are both named there" {
+  play(() => {
+    tab = open_results(
+      trial_with(["A", "B"], [("Zuru", :kebbi, [10, 10]), ("Ikom", :edo, [30, 20])])
+    )
+    expect tab.texts(css(".leaders .variety-tag")) == ["A", "B", "A"]
+    expect tab.texts(css(".leaders p:not(.figure)")) == [
+      "Tied only where farms average 10.0 t/ha: 1 of 2 farms.",
+      "At the poorest farm's average of 10.0 t/ha, their lines give 10.0.",
+      "Highest where farms average over 10.0 t/ha: 1 of 2 farms.",
+      "At the richest farm's average of 25.0 t/ha, its line gives 30.0. That's 10.0 more than B.",
+    ]
+    expect tab.texts(css(".leader-band li > *")) == ["A", "10.0 to 25.0"]
+  })
+}
+
+test "a farm that's right on a crossing counts for neither leader" {
+  play(() => {
+    tab = open_results(
+      trial_with(
+        ["A", "B"],
+        [("Zuru", :kebbi, [15, 5]), ("Gboko", :benue, [20, 20]), ("Ikom", :edo, [25, 35])],
+      )
+    )
+    expect tab.texts(css(".leaders p:not(.muted)")) == [
+      "A",
+      "Highest where farms average under 20.0 t/ha: 1 of 3 farms.",
+      "B",
+      "Highest where farms average over 20.0 t/ha: 1 of 3 farms.",
     ]
   })
 }

@@ -21,6 +21,13 @@ pub fn fitted_tonnes(kg: Int) -> Text {
 
 expect [-50, -49, 1_200].map(fitted_tonnes) == ["below 0", "0.0", "1.2"]
 
+// A lead that would be written as 0.0 could be taken for a tie.
+pub fn gap_tonnes(kg: Int) -> Text {
+  if kg < 50 { "under 0.1" } else { tonnes(kg) }
+}
+
+expect [1, 49, 50].map(gap_tonnes) == ["under 0.1", "under 0.1", "0.1"]
+
 // Writes an area or a weight without the zeros that end its decimals.
 pub fn measure(value: Measure) -> Text {
   text = "{value}"

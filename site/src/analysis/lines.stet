@@ -1,5 +1,7 @@
 // The varieties' fitted lines: where they cross, and which is highest. Everything is in whole
 // kg/ha, so comparisons are exact. A variety is known by its line's position in the list.
+part lines_proofs
+
 import ../../../share/harvest { Yield }
 
 // The averages of the poorest and the richest farm. No line says anything outside them.
@@ -13,10 +15,14 @@ pub data Line { at_poorest: Height, at_richest: Height }
 
 pub fn Span.width(self) -> Int { @richest - @poorest }
 
-// The line's height times the span's width, which needs no rounding.
+// What the claims mean by a line's height. It's times the span's width, and so needs no rounding.
+pub spec fn Line.exact_height(self, span: Span, average: Int) -> Int {
+  @at_poorest * (span.richest - span.poorest)
+    + (@at_richest - @at_poorest) * (average - span.poorest)
+}
+
 fn Line.scaled_height(self, span: Span, average: Int) -> Int {
-  claim result
-    == @at_poorest * span.width() + (@at_richest - @at_poorest) * (average - span.poorest)
+  claim result == @exact_height(span, average)
 
   @at_poorest * (span.richest - average) + @at_richest * (average - span.poorest)
 }
@@ -46,13 +52,23 @@ pub fn crossing(a: Line, b: Line, span: Span) -> Int? {
   span.poorest + span.width() * poor_gap.abs() / (poor_gap.abs() + rich_gap.abs())
 }
 
+pub spec fn is_highest(lines: [Line], span: Span, variety: Int, average: Int) -> Bool {
+  every other in lines {
+    other.exact_height(span, average) <= lines[variety].exact_height(span, average)
+  }
+}
+
+// Whether `named` has every variety whose line is highest at this farm average, and no other.
+pub spec fn are_leaders(named: [Size], lines: [Line], span: Span, average: Int) -> Bool {
+  (every variety in named { variety < lines.size }) and every variety in 0..lines.size {
+    named.has(variety) == is_highest(lines, span, variety, average)
+  }
+}
+
 // The varieties whose lines are highest at this farm average.
 pub fn leaders_at(lines: [Line], span: Span, average: Int) -> List<Size> {
-  claim every i in 0..lines.size {
-    result.has(i) == every other in lines {
-      other.scaled_height(span, average) <= lines[i].scaled_height(span, average)
-    }
-  }
+  claim are_leaders(result, lines, span, average)
+  claim every i in 1..result.size { result[i - 1] < result[i] }
 
   var leaders = List<Size>()
   for i, line in lines {
@@ -80,34 +96,54 @@ pub fn crossings(lines: [Line], span: Span) -> List<Crossing> {
   found.sorted_by(it => it.average)
 }
 
-// A range of farm averages with the same leader. There are several only if their lines coincide.
+// A range of farm averages with the same leaders, which includes both its ends. Lines that meet
+// at just one average tie there, so that's a stretch of its own.
 pub data Stretch { from: Int, to: Int, leaders: List<Size> }
+
+pub spec fn Stretch.is_true_of(self, lines: [Line], span: Span) -> Bool {
+  @from <= @to and every average in @from..=@to { are_leaders(@leaders, lines, span, average) }
+}
 
 // Divides the span by who leads.
 pub fn stretches(lines: [Line], span: Span) -> List<Stretch> {
-  var found = List<Stretch>()
-  ends = piece_ends(lines, span)
-  for i in 1..ends.size {
-    (from, to) = (ends[i - 1], ends[i])
-    leaders = leaders_at(lines, span, (from + to) / 2)
-    if found.last()?.leaders == leaders {
-      found[found.size - 1].to = to
-    } else {
-      found.push(Stretch { from, to, leaders })
-    }
+  claim every stretch in result { stretch.is_true_of(lines, span) }
+
+  // Each farm average is in just one stretch, and a stretch ends only where the leaders change.
+  claim result.first()?.from == span.poorest and result.last()?.to == span.richest
+  claim every i in 1..result.size {
+    result[i].from == result[i - 1].to + 1 and result[i].leaders != result[i - 1].leaders
+  }
+
+  var found = List<Stretch>(), from: Int = span.poorest
+  while from <= span.richest {
+    stretch = stretch_from(lines, span, from)
+    from = stretch.to + 1
+    found.push(stretch)
   }
 
   found
 }
 
-// The order of the lines changes only at a crossing. Those that rounding alone could have set apart
-// count as one, so that the middle of each piece is clear of them.
-fn piece_ends(lines: [Line], span: Span) -> List<Int> {
-  var ends: List<Int> = [span.poorest]
-  for Crossing { average, .. } in crossings(lines, span) {
-    if ends[ends.size - 1] + 2 < average < span.richest - 2 { ends.push(average) }
+// Leaders that have lost the lead never regain it, so a binary search finds where it ends.
+fn stretch_from(lines: [Line], span: Span, from: Int) -> Stretch {
+  require span.poorest <= from <= span.richest
+  claim result.from == from and result.to <= span.richest and result.is_true_of(lines, span)
+  claim result.leaders == leaders_at(lines, span, from)
+  claim result.to == span.richest or leaders_at(lines, span, result.to + 1) != result.leaders
+
+  leaders = leaders_at(lines, span, from)
+  var to = from, beyond: Int = span.richest + 1
+  while to + 1 < beyond {
+    invariant from <= to < beyond <= span.richest + 1 and leaders_at(lines, span, to) == leaders
+    invariant beyond > span.richest or leaders_at(lines, span, beyond) != leaders
+
+    middle = (to + beyond) / 2
+    if leaders_at(lines, span, middle) == leaders { to = middle } else { beyond = middle }
   }
 
-  ends.push(span.richest)
-  ends
+  prove every average in from..=to { are_leaders(leaders, lines, span, average) } by {
+    leaders_last(leaders, lines, span, from, average, to)
+  }
+
+  Stretch { from, to, leaders }
 }

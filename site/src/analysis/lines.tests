@@ -21,9 +21,11 @@ test "a variety can lead in the middle, and a crossing below the leader changes 
     Crossing { average: 20_000, on_poorer: 2, on_richer: 0 },
   ]
   expect stretches(lines, span) == [
-    Stretch { from: 10_000, to: 12_500, leaders: [1] },
-    Stretch { from: 12_500, to: 20_000, leaders: [2] },
-    Stretch { from: 20_000, to: 30_000, leaders: [0] },
+    Stretch { from: 10_000, to: 12_499, leaders: [1] },
+    Stretch { from: 12_500, to: 12_500, leaders: [1, 2] },
+    Stretch { from: 12_501, to: 19_999, leaders: [2] },
+    Stretch { from: 20_000, to: 20_000, leaders: [0, 2] },
+    Stretch { from: 20_001, to: 30_000, leaders: [0] },
   ]
 }
 
@@ -32,9 +34,16 @@ test "varieties with the same line lead together" {
   expect stretches(lines, span) == [Stretch { from: 10_000, to: 30_000, leaders: [0, 2] }]
 }
 
-test "a line that only reaches the point where two others cross never leads" {
+test "a line that only reaches the point where two others cross ties with them there" {
   lines = [line(15_000, 25_000), line(10_000, 30_000), line(5_000, 35_000)]
-  expect stretches(lines, span).map(it => it.leaders[0]) == [0, 2]
+  expect stretches(lines, span).map(it => it.leaders) == [[0], [0, 1, 2], [2]]
+}
+
+test "a line that's highest at the poorest farm alone still leads there" {
+  expect stretches([line(9_999, 50_000), line(10_000, 10_000)], span) == [
+    Stretch { from: 10_000, to: 10_000, leaders: [1] },
+    Stretch { from: 10_001, to: 30_000, leaders: [0] },
+  ]
 }
 
 test "the stretches cover the span, and agree with comparing the lines at every point" (
@@ -46,12 +55,11 @@ test "the stretches cover the span, and agree with comparing the lines at every 
   found = stretches(lines, narrow)
   expect found[0].from == 50 and found[found.size - 1].to == 250
   for i in 1..found.size {
-    expect found[i].from == found[i - 1].to and found[i].leaders != found[i - 1].leaders
+    expect found[i].from == found[i - 1].to + 1 and found[i].leaders != found[i - 1].leaders
   }
 
-  // Crossings within 3 kg/ha of each other count as one, so this keeps that far from the ends.
   for stretch in found {
-    for average in stretch.from + 3..stretch.to - 2 {
+    for average in stretch.from..=stretch.to {
       heights =
         lines.map(it => it.at_poorest * 200 + (it.at_richest - it.at_poorest) * (average - 50))
       expect stretch.leaders.size == heights.count(height => height == heights.max())

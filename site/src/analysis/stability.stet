@@ -46,8 +46,20 @@ pub data Analysis {
   on_richer: Lead,
 }
 
+pub fn Analysis.lines(self) -> List<Line> { @fits.map(fit => fit.line) }
+
 // Returns none until there are two farms with different averages.
 pub fn analyze(farms: [FarmYields]) -> Analysis? {
+  // Each headline names all of the highest lines and no other, from its end of the span for as far
+  // as it says. So does the strip under the chart.
+  claim if result is some(found) {
+    found.on_poorer.stretch.from == found.span.poorest
+      and found.on_poorer.stretch.is_true_of(found.lines(), found.span)
+      and found.on_richer.stretch.to == found.span.richest
+      and found.on_richer.stretch.is_true_of(found.lines(), found.span)
+      and every stretch in found.stretches { stretch.is_true_of(found.lines(), found.span) }
+  }
+
   span = try span_of(farms)
   fits = List.filled_by(farms[0].yields.size, variety => fit_variety(farms, span, variety))
   fitted = fits.map(fit => fit.line)

@@ -23,7 +23,7 @@ test "six farms, in no order, give the textbook's lines and margins" {
 
   (poorer, richer) = (found.on_poorer, found.on_richer)
   expect poorer.stretch == Stretch { from: 5_000, to: 10_686, leaders: [0] }
-  expect richer.stretch == Stretch { from: 10_686, to: 24_000, leaders: [1] }
+  expect richer.stretch == Stretch { from: 10_687, to: 24_000, leaders: [1] }
   expect poorer.runner_up is some(Gap { rival: 2, size: 3_404, margin: some(3_205..=3_212) })
   expect richer.runner_up is some(Gap { rival: 2, size: 13_733, margin: some(2_655..=2_661) })
   expect poorer.certainty is :clear and richer.certainty is :clear
@@ -57,6 +57,17 @@ test "varieties with the same harvests share the lead" {
   found = analysis_of([[5, 5], [10, 10], [15, 15], [20, 20], [25, 25]])
   expect found.on_poorer.stretch.leaders == [0, 1] and found.on_poorer.runner_up is none
   expect found.on_poorer.certainty is :close and found.fits.all(fit => fit.verdict is :average)
+}
+
+test "lines that meet at one end share the lead there, and only there" {
+  at_poorest = analysis_of([[10, 10], [30, 20]])
+  expect at_poorest.on_poorer.stretch == Stretch { from: 10_000, to: 10_000, leaders: [0, 1] }
+  expect at_poorest.on_richer.stretch == Stretch { from: 10_001, to: 25_000, leaders: [0] }
+
+  at_richest = analysis_of([[5, 15, 1], [30, 30, 24]])
+  expect at_richest.on_poorer.stretch.leaders == [1]
+  expect at_richest.on_richer.stretch.leaders == [0, 1]
+  expect at_richest.on_richer.runner_up == Gap { rival: 2, size: 6_000, margin: none }
 }
 
 // A farm's average is the mean of its varieties, so the mean of their lines has to be that average.

@@ -179,6 +179,7 @@ view LineLabels(frame: Frame, analysis: Analysis, varieties: [Variety]) {
 view LeaderBand(frame: Frame, analysis: Analysis, varieties: [Variety]) {
   <ol class="leader-band" aria-label="Which variety leads">
     for stretch in analysis.stretches key stretch.from {
+      if stretch.from == stretch.to { continue }  // It would have no width.
       (from, to) = (frame.x.from_left(stretch.from), frame.x.from_left(stretch.to))
       names = names_of(varieties, stretch.leaders)
       range = "{tonnes(stretch.from)} to {tonnes(stretch.to)}"

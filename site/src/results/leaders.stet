@@ -2,7 +2,7 @@
 import ../../../src/results { Results }
 import ../analysis/lines { Span, Stretch }
 import ../analysis/stability { Analysis, Lead }
-import ../figures { tonnes }
+import ../figures { gap_tonnes, tonnes }
 import ./series { VarietyTag, names_of }
 
 pub view Leaders(results: Results, analysis: Analysis) {
@@ -29,6 +29,12 @@ pub view Leaders(results: Results, analysis: Analysis) {
 }
 
 view LeadCard(title: Str, end: Str, average: Int, lead: Lead, results: Results, span: Span) {
+  live its_line_gives = if lead.stretch.leaders.size > 1 {
+    "their lines give"
+  } else {
+    "its line gives"
+  }
+
   <li class="card stack series-{lead.stretch.leaders[0]}">
     <header>
       <h2>{title}</h2>
@@ -47,9 +53,9 @@ view LeadCard(title: Str, end: Str, average: Int, lead: Lead, results: Results, 
     </p>
     <p>{reach(lead.stretch, span, results)}</p>
     <p class="muted">
-      "At the {end} farm's average of {tonnes(average)} t/ha, its line gives {tonnes(lead.height)}."
+      "At the {end} farm's average of {tonnes(average)} t/ha, {@its_line_gives} {tonnes(lead.height)}."
       if lead.runner_up is some(gap) {
-        " That's {tonnes(gap.size)}"
+        " That's {gap_tonnes(gap.size)}"
         if gap.margin is some(margin) { " ± {tonnes(margin)}" }
         " more than {results.varieties[gap.rival].name}."
       }
@@ -60,15 +66,17 @@ view LeadCard(title: Str, end: Str, average: Int, lead: Lead, results: Results, 
   </li>
 }
 
-// Says how far a lead lasts. A farm that's right on a crossing counts with the richer ones.
+// Says how far a lead lasts. A farm that's right on a crossing is a tie, and counts for neither.
 fn reach(stretch: Stretch, span: Span, results: Results) -> Text {
-  averages = results.farms.map(farm => farm.harvest.average)
-  if stretch.from > span.poorest {
-    count = averages.count(average => average >= stretch.from)
-    "Highest where farms average {tonnes(stretch.from)} t/ha or more: {count} of {averages.size} farms."
+  count = results.farms.count(farm => stretch.from <= farm.harvest.average <= stretch.to)
+  share = "{count} of {results.farms.size} farms"
+  if stretch.from == stretch.to {
+    standing = if stretch.leaders.size > 1 { "Tied" } else { "Highest" }
+    "{standing} only where farms average {tonnes(stretch.from)} t/ha: {share}."
+  } else if stretch.from > span.poorest {
+    "Highest where farms average over {tonnes(stretch.from - 1)} t/ha: {share}."
   } else if stretch.to < span.richest {
-    count = averages.count(average => average < stretch.to)
-    "Highest where farms average under {tonnes(stretch.to)} t/ha: {count} of {averages.size} farms."
+    "Highest where farms average under {tonnes(stretch.to + 1)} t/ha: {share}."
   } else {
     "Highest from the poorest farm to the richest."
   }

@@ -80,6 +80,10 @@ test "varieties that tie at the poorest farm are both named there" {
       "At the richest farm's average of 25.0 t/ha, its line gives 30.0. That's 10.0 more than B.",
     ]
     expect tab.texts(css(".leader-band li > *")) == ["A", "10.0 to 25.0"]
+
+    expect tab.texts(css(".tie")) == ["A and B tie for the lead here."]
+    tab.type("Farm's average yield", "101")
+    expect tab.count(css(".tie")) == 0
   })
 }
 

@@ -29,6 +29,10 @@ fn Line.scaled_height(self, span: Span, average: Int) -> Int {
 
 // The yield that the line gives for a farm with this average.
 pub fn Line.height(self, span: Span, average: Int) -> Int {
+  // It's to the nearest kg per hectare.
+  spec width = span.richest - span.poorest
+  claim -width <= 2 * (result * width - @exact_height(span, average)) <= width
+
   (@scaled_height(span, average) + span.width() / 2).floor_div(span.width())
 }
 
@@ -79,14 +83,57 @@ pub fn leaders_at(lines: [Line], span: Span, average: Int) -> List<Size> {
   leaders
 }
 
+// The varieties from the highest line at this farm average to the lowest. Two lines that round to
+// the same figure are still put in their true order.
+pub fn ranking(lines: [Line], span: Span, average: Int) -> List<Size> {
+  claim result.size == lines.size
+  claim every variety in 0..lines.size { result.has(variety) }
+  claim every variety in result { variety < lines.size }
+  claim every i in 1..result.size {
+    lines[result[i - 1]].exact_height(span, average) >= lines[result[i]].exact_height(span, average)
+  }
+
+  // Whoever is at the top is a leader.
+  claim if result.first() is some(top) { is_highest(lines, span, top, average) }
+
+  heights = lines.map(line => line.scaled_height(span, average))
+  List.filled_by(lines.size, i => Size(i)).sorted_by(i => -heights[i])
+}
+
 // `on_poorer` is ahead of `on_richer` on farms whose average is below this one.
 pub data Crossing { average: Int, on_poorer: Size, on_richer: Size }
 
 // Every pair of lines that change places, from the poorest farm to the richest.
 pub fn crossings(lines: [Line], span: Span) -> List<Crossing> {
+  claim every it in result {
+    it.on_poorer < lines.size
+      and it.on_richer < lines.size
+      and lines[it.on_poorer].at_poorest > lines[it.on_richer].at_poorest
+      and crossing(lines[it.on_poorer], lines[it.on_richer], span) == it.average
+  }
+
+  claim every a in 0..lines.size {
+    every b in 0..lines.size {
+      if lines[a].at_poorest > lines[b].at_poorest and lines[a].at_richest < lines[b].at_richest {
+        any it in result { it.on_poorer == a and it.on_richer == b }
+      }
+    }
+  }
+
+  claim result.all_distinct(it => (it.on_poorer, it.on_richer))
+  claim every i in 1..result.size { result[i - 1].average <= result[i].average }
+
   var found = List<Crossing>()
   for on_poorer, first in lines {
+    invariant found.all_distinct(it => (it.on_poorer, it.on_richer))
+    invariant every it in found { it.on_poorer < on_poorer }
+
     for on_richer, second in lines {
+      invariant found.all_distinct(it => (it.on_poorer, it.on_richer))
+      invariant every it in found {
+        it.on_poorer < on_poorer or (it.on_poorer == on_poorer and it.on_richer < on_richer)
+      }
+
       if first.at_poorest <= second.at_poorest { continue }
       average = crossing(first, second, span) else continue
       found.push(Crossing { average, on_poorer, on_richer })

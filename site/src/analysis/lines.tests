@@ -46,6 +46,12 @@ test "a line that's highest at the poorest farm alone still leads there" {
   ]
 }
 
+test "the ranking puts the higher of two lines first, even if both round to the same figure" {
+  lines = [line(10_000, 30_000), line(9_000, 20_000), line(10_000, 30_001)]
+  expect lines[0].height(span, 11_000) == lines[2].height(span, 11_000)
+  expect ranking(lines, span, 11_000) == [2, 0, 1]
+}
+
 test "the stretches cover the span, and agree with comparing the lines at every point" (
   first: (i8, i8),
   others: List<(i8, i8)>,

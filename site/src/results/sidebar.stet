@@ -3,7 +3,7 @@ import ../../../share/plan { Variety }
 import ../analysis/lines { Span }
 import ../analysis/stability { Analysis }
 import ../figures { fitted_tonnes, tonnes }
-import ./series { VarietyTag }
+import ./series { VarietyTag, names_of }
 
 // The slider moves in tenths of a t/ha.
 const step = 100
@@ -22,7 +22,8 @@ pub view Ranking(varieties: [Variety], analysis: Analysis, edit slider: Int) {
   live span = analysis.span
   live average = chosen_average(@span, @slider)
   live heights = analysis.fits.map(fit => fit.line.height(@span, @average))
-  live order = List.filled_by(@heights.size, i => i).sorted_by(i => -@heights[i])
+  live order = lines.ranking(analysis.lines(), @span, @average)
+  live leaders = lines.leaders_at(analysis.lines(), @span, @average)
   live tallest =
     analysis.fits.map(fit => max(fit.line.at_poorest, fit.line.at_richest)).max() else 0
 
@@ -49,6 +50,9 @@ pub view Ranking(varieties: [Variety], analysis: Analysis, edit slider: Int) {
         </li>
       }
     </ol>
+    if @leaders.size > 1 {
+      <small class="muted tie">"{names_of(varieties, @leaders)} tie for the lead here."</small>
+    }
   </div>
 }
 

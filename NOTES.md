@@ -49,6 +49,6 @@ The brief is silent on these. Each says what the app does today.
 - Yields are worked out to the nearest kg/ha, and shown in t/ha of fresh roots.
 - Lines are fitted by least squares, once two farms' averages differ by at least 0.1 t/ha.
 - A line that dips below zero is cut off there, and its figure reads "below 0".
-- A variety "holds up on poor land" if its line is above the farm's average at the poorest farm and below it at the richest, and "needs good land" the other way round. Otherwise it does well throughout, trails throughout, or matches the average.
+- A variety "holds up on poor land" if its line is above the farm's average at the poorest farm and below it at the richest, and "needs good land" the other way round. Otherwise it does well throughout, trails throughout, or matches the average. Within 0.05 t/ha counts as level, so a line that's level at one end takes its verdict from the other.
 - Lines tie where they're exactly level, and a lead that would be shown as 0.0 t/ha reads "under 0.1". A farm that's right on a crossing is counted in neither leader's share of the farms.
 - A lead is "clear" if there are at least five farms, and it's beyond its 95% margin against every rival.

@@ -15,6 +15,19 @@ pub table Verdict | label: Str {
   trails          | "Trails throughout"
 }
 
+// What each verdict says of a line. It's level with the average if it's within 50 kg/ha of it.
+spec fn Verdict.describes(self, line: Line, span: Span) -> Bool {
+  (on_poorest, on_richest) = (line.at_poorest - span.poorest, line.at_richest - span.richest)
+  (least, most) = (min(on_poorest, on_richest), max(on_poorest, on_richest))
+  match self {
+    :holds_up => on_poorest >= 50 and on_richest <= -50
+    :needs_good_land => on_poorest <= -50 and on_richest >= 50
+    :does_well => least > -50 and most >= 50
+    :average => least > -50 and most < 50
+    :trails => least <= -50 and most < 50
+  }
+}
+
 pub data Fit { line: Line, slope: F64, r_squared: F64?, verdict: Verdict }
 
 pub table Certainty | label: Str {
@@ -58,6 +71,11 @@ pub fn analyze(farms: [FarmYields]) -> Analysis? {
       and found.on_richer.stretch.to == found.span.richest
       and found.on_richer.stretch.is_true_of(found.lines(), found.span)
       and every stretch in found.stretches { stretch.is_true_of(found.lines(), found.span) }
+  }
+
+  claim if result is some(found) {
+    found.fits.size == farms[0].yields.size
+      and every fit in found.fits { fit.verdict.describes(fit.line, found.span) }
   }
 
   span = try span_of(farms)
@@ -118,6 +136,8 @@ fn side(height: Height, average: Int) -> Side {
 
 // A flat line isn't enough to hold up, since a variety that fails everywhere has one.
 fn verdict(line: Line, span: Span) -> Verdict {
+  claim every given: Verdict { (result == given) == given.describes(line, span) }
+
   // Nothing is recommended for poor land if it yields less than the average there, and nothing that
   // beats the average there is said to need good land.
   claim if result is :holds_up { line.at_poorest > span.poorest }
@@ -126,6 +146,16 @@ fn verdict(line: Line, span: Span) -> Verdict {
   }
 
   verdict_for(side(line.at_poorest, span.poorest), side(line.at_richest, span.richest))
+}
+
+// A verdict looks only at the two ends, but what it says of the farms between them is true too.
+pub proof fn verdict_is_true_throughout(line: Line, span: Span, average: Int) {
+  require span.poorest <= average <= span.richest
+
+  spec width = span.richest - span.poorest
+  spec height = line.exact_height(span, average)
+  claim if verdict(line, span) is :does_well | :average { height > (average - 50) * width }
+  claim if verdict(line, span) is :trails | :average { height < (average + 50) * width }
 }
 
 table verdict_for(on_poorest: Side, on_richest: Side) -> Verdict {

@@ -42,6 +42,22 @@ test "a variety that fails everywhere has a flat line, but doesn't hold up" {
   expect found.fits[0].slope == 0.0 and found.fits.map(fit => fit.verdict) == [:trails, :does_well]
 }
 
+// The ends are how far the line is above the poorest farm's average, and the richest's.
+fn label_for(on_poorest: Int, on_richest: Int) -> Str {
+  line = Line { at_poorest: 5_000 + on_poorest, at_richest: 20_000 + on_richest }
+  verdict(line, Span { poorest: 5_000, richest: 20_000 }).label
+}
+
+test label_for {
+  50, -50 => "Holds up on poor land"
+  -50, 50 => "Needs good land"
+  50, -49 => "Does well throughout"
+  -49, 50 => "Does well throughout"
+  49, -49 => "Matches the average"
+  49, -50 => "Trails throughout"
+  -50, 49 => "Trails throughout"
+}
+
 test "a lead that's within the farms' scatter is too close to call" {
   found = analysis_of([[12, 8], [12, 16], [21, 17], [21, 25], [30, 25]])
   expect found.on_poorer.certainty is :close and found.on_richer.certainty is :close

@@ -36,18 +36,37 @@ pub table Certainty | label: Str {
   few_farms         | "Too few farms to be sure"
 }
 
-// Who leads at one end of the span. `runner_up` is none if all the lines coincide, and
-// `within_reach` has the rivals whose gap is no more than its margin.
-pub data Lead {
-  stretch: Stretch,
-  height: Int,
-  runner_up: Gap?,
-  within_reach: List<Size>,
-  certainty: Certainty,
-}
+// Who leads at one end of the span. `gaps` has every other variety, starting with the nearest.
+pub data Lead { stretch: Stretch, height: Int, gaps: List<Gap>, certainty: Certainty }
 
 // How far a rival's line is below the leader's, with the 95% margin of that.
 pub data Gap { rival: Size, size: Int, margin: Int? }
+
+fn Gap.is_within_margin(self) -> Bool { @margin is some(margin) and @size <= margin }
+
+// This is none if all the varieties tie.
+pub fn Lead.runner_up(self) -> Gap? { @gaps.first() }
+
+// The rivals whose gap is no more than its margin.
+pub fn Lead.within_reach(self) -> List<Size> {
+  @gaps.filter(gap => gap.is_within_margin()).map(gap => gap.rival)
+}
+
+// No rival is overlooked, and the lead is clear exactly when it has five farms, isn't shared, and
+// is beyond its margin against each of them.
+spec fn Lead.is_judged_fairly(self, farm_count: Int, variety_count: Int) -> Bool {
+  has_every_rival = every variety in 0..variety_count {
+    @stretch.leaders.has(variety) != any gap in @gaps { gap.rival == variety }
+  }
+
+  is_alone = @stretch.leaders.size == 1
+    and every gap in @gaps { gap.margin is some(margin) and gap.size > margin }
+  has_every_rival and match @certainty {
+    :few_farms => farm_count < 5
+    :clear => farm_count >= 5 and is_alone
+    :close => farm_count >= 5 and not is_alone
+  }
+}
 
 // `fits` is in the order of the varieties, and every other number for a variety is its position.
 pub data Analysis {
@@ -76,6 +95,18 @@ pub fn analyze(farms: [FarmYields]) -> Analysis? {
   claim if result is some(found) {
     found.fits.size == farms[0].yields.size
       and every fit in found.fits { fit.verdict.describes(fit.line, found.span) }
+  }
+
+  claim if result is some(found) {
+    found.on_poorer.is_judged_fairly(farms.size, found.fits.size)
+      and found.on_richer.is_judged_fairly(farms.size, found.fits.size)
+  }
+
+  // Each headline's figures are read at its own end.
+  claim if result is some(found) {
+    (fitted, span) = (found.lines(), found.span)
+    found.on_poorer == lead_at(farms, fitted, span, span.poorest, found.on_poorer.stretch)
+      and found.on_richer == lead_at(farms, fitted, span, span.richest, found.on_richer.stretch)
   }
 
   span = try span_of(farms)
@@ -167,6 +198,15 @@ table verdict_for(on_poorest: Side, on_richest: Side) -> Verdict {
   _      | _      => :does_well
 }
 
+// The 95% margin of the gap between two varieties' lines. The plots grew side by side, so it's the
+// scatter of their differences that matters.
+fn margin_between(farms: [FarmYields], leader: Size, rival: Size, average: Int) -> Int? {
+  claim (result is none) == (farms.size < 5)
+
+  differences = against_average(farms, farm => farm.yields[leader] - farm.yields[rival])
+  differences.margin_at(F64(average)).map(kg => Int(nearest(kg)))
+}
+
 fn lead_at(
   farms: [FarmYields],
   fitted: [Line],
@@ -174,26 +214,30 @@ fn lead_at(
   average: Int,
   stretch: Stretch,
 ) -> Lead {
+  claim result.stretch == stretch and result.is_judged_fairly(farms.size, fitted.size)
+  claim result.height == fitted[stretch.leaders[0]].height(span, average)
+  claim every gap in result.gaps {
+    gap.size == result.height - fitted[gap.rival].height(span, average)
+      and gap.margin == margin_between(farms, stretch.leaders[0], gap.rival, average)
+  }
+
+  claim every i in 1..result.gaps.size { result.gaps[i - 1].size <= result.gaps[i].size }
+
   leader = stretch.leaders[0]
   height = fitted[leader].height(span, average)
   var gaps = List<Gap>()
   for rival, line in fitted {
     if stretch.leaders.has(rival) { continue }
-
-    // The plots grew side by side, so it's the scatter of their differences that matters.
-    differences = against_average(farms, farm => farm.yields[leader] - farm.yields[rival])
-    margin = differences.margin_at(F64(average)).map(kg => Int(nearest(kg)))
+    margin = margin_between(farms, leader, rival, average)
     gaps.push(Gap { rival, size: height - line.height(span, average), margin })
   }
 
   gaps.sort_by(gap => gap.size)
-  within_reach =
-    gaps.filter(gap => gap.margin is some(margin) and gap.size <= margin).map(gap => gap.rival)
   certainty = certainty_for(
     farms.size >= regression.min_for_margin,
-    stretch.leaders.size == 1 and within_reach.is_empty(),
+    stretch.leaders.size == 1 and not gaps.any(gap => gap.is_within_margin()),
   )
-  Lead { stretch, height, runner_up: gaps.first(), within_reach, certainty }
+  Lead { stretch, height, gaps, certainty }
 }
 
 table certainty_for(has_enough_farms: Bool, is_alone: Bool) -> Certainty {

@@ -24,8 +24,8 @@ test "six farms, in no order, give the textbook's lines and margins" {
   (poorer, richer) = (found.on_poorer, found.on_richer)
   expect poorer.stretch == Stretch { from: 5_000, to: 10_686, leaders: [0] }
   expect richer.stretch == Stretch { from: 10_687, to: 24_000, leaders: [1] }
-  expect poorer.runner_up is some(Gap { rival: 2, size: 3_404, margin: some(3_205..=3_212) })
-  expect richer.runner_up is some(Gap { rival: 2, size: 13_733, margin: some(2_655..=2_661) })
+  expect poorer.runner_up() is some(Gap { rival: 2, size: 3_404, margin: some(3_205..=3_212) })
+  expect richer.runner_up() is some(Gap { rival: 2, size: 13_733, margin: some(2_655..=2_661) })
   expect poorer.certainty is :clear and richer.certainty is :clear
 }
 
@@ -65,13 +65,24 @@ test "a lead that's within the farms' scatter is too close to call" {
 
 test "a lead isn't clear while an erratic variety in third place could be ahead" {
   found = analysis_of([[12, 11, 4], [17, 16, 20], [22, 21, 9], [27, 26, 31], [32, 31, 20]])
-  expect found.on_poorer.runner_up == Gap { rival: 1, size: 1_000, margin: 0 }
-  expect found.on_poorer.certainty is :close and found.on_poorer.within_reach == [2]
+  expect found.on_poorer.runner_up() == Gap { rival: 1, size: 1_000, margin: 0 }
+  expect found.on_poorer.certainty is :close and found.on_poorer.within_reach() == [2]
+}
+
+test "however wide a lead is, it takes five farms to be clear" {
+  rows: List<List<Int>> = [[15, 5], [20, 10], [25, 15], [30, 20], [35, 25]]
+  expect analysis_of(rows[..4]).on_poorer.certainty is :few_farms
+  expect analysis_of(rows).on_poorer.certainty is :clear
+}
+
+test "a lead isn't clear at the end where it's a tie" {
+  found = analysis_of([[10, 10], [16, 14], [22, 18], [28, 22], [34, 26]])
+  expect found.on_poorer.certainty is :close and found.on_richer.certainty is :clear
 }
 
 test "varieties with the same harvests share the lead" {
   found = analysis_of([[5, 5], [10, 10], [15, 15], [20, 20], [25, 25]])
-  expect found.on_poorer.stretch.leaders == [0, 1] and found.on_poorer.runner_up is none
+  expect found.on_poorer.stretch.leaders == [0, 1] and found.on_poorer.runner_up() is none
   expect found.on_poorer.certainty is :close and found.fits.all(fit => fit.verdict is :average)
 }
 
@@ -83,7 +94,7 @@ test "lines that meet at one end share the lead there, and only there" {
   at_richest = analysis_of([[5, 15, 1], [30, 30, 24]])
   expect at_richest.on_poorer.stretch.leaders == [1]
   expect at_richest.on_richer.stretch.leaders == [0, 1]
-  expect at_richest.on_richer.runner_up == Gap { rival: 2, size: 6_000, margin: none }
+  expect at_richest.on_richer.runner_up() == Gap { rival: 2, size: 6_000, margin: none }
 }
 
 // A farm's average is the mean of its varieties, so the mean of their lines has to be that average.

@@ -54,13 +54,13 @@ view LeadCard(title: Str, end: Str, average: Int, lead: Lead, results: Results, 
     <p>{reach(lead.stretch, span, results)}</p>
     <p class="muted">
       "At the {end} farm's average of {tonnes(average)} t/ha, {@its_line_gives} {tonnes(lead.height)}."
-      if lead.runner_up is some(gap) {
+      if lead.runner_up() is some(gap) {
         " That's {gap_tonnes(gap.size)}"
         if gap.margin is some(margin) { " ± {tonnes(margin)}" }
         " more than {results.varieties[gap.rival].name}."
       }
-      if not lead.within_reach.is_empty() {
-        " With more farms, {names_of(results.varieties, lead.within_reach, conjunction: "or")} could come out ahead."
+      if not lead.within_reach().is_empty() {
+        " With more farms, {names_of(results.varieties, lead.within_reach(), conjunction: "or")} could come out ahead."
       }
     </p>
   </li>

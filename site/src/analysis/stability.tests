@@ -107,3 +107,74 @@ test "whatever is harvested, the lines average out to the farms' own" (
   expect (found.fits.sum(fit => Int(fit.line.at_poorest)) - 3 * found.span.poorest).abs() <= 6
   expect (found.fits.sum(fit => Int(fit.line.at_richest)) - 3 * found.span.richest).abs() <= 6
 }
+
+// ## A plain model of the fit
+// It uses the textbook's sums in whole numbers, and shares no code with regression.stet.
+
+data Sums { n: i128, x: i128, y: i128, xx: i128, xy: i128, yy: i128 }
+
+fn sums_of(points: [(Int, Int)]) -> Sums {
+  Sums {
+    n: i128(points.size),
+    x: i128(points.sum(((x, _)) => x)),
+    y: i128(points.sum(((_, y)) => y)),
+    xx: i128(points.sum(((x, _)) => x * x)),
+    xy: i128(points.sum(((x, y)) => x * y)),
+    yy: i128(points.sum(((_, y)) => y * y)),
+  }
+}
+
+fn Sums.sxx(self) -> i128 { @n * @xx - @x * @x }
+fn Sums.sxy(self) -> i128 { @n * @xy - @x * @y }
+fn Sums.syy(self) -> i128 { @n * @yy - @y * @y }
+
+// Whether `height` is the least-squares line's height at `x`, to the nearest kg/ha. The fit is in
+// floating point, so one that's within a millionth of a half may be rounded either way.
+fn Sums.line_gives(self, x: Int, height: Int) -> Bool {
+  scale = @n * @sxx()
+  error = i128(height) * scale - (@y * @sxx() + @sxy() * (@n * i128(x) - @x))
+  error.abs() * 1_000_000 <= scale * 500_001
+}
+
+// The 97.5% points of Student's t, as a table prints them, for 5 to 12 farms.
+const printed_t = [3.182, 2.776, 2.571, 2.447, 2.365, 2.306, 2.262, 2.228]
+
+fn Sums.margin_at(self, x: Int) -> F64 {
+  n = F64(@n)
+  variance = F64(@syy() * @sxx() - @sxy() * @sxy()) / F64(@sxx()) / n / (n - 2.0)
+  distance = F64(@n * i128(x) - @x)
+  printed_t[Int(@n) - 5] * (variance * (1.0 + distance * distance / F64(@sxx())) / n).sqrt()
+}
+
+test "the lines and the margins agree with the textbook's sums" (
+  rows: List<(Yield, Yield, Yield)>,
+) {
+  farms = rows[..min(rows.size, 12)].map(((a, b, c)) => FarmYields {
+    yields: [a, b, c],
+    average: harvest.average([a, b, c]),
+  })
+
+  found = analyze(farms) else return
+  for variety, line in found.lines() {
+    sums = sums_of(farms.map(farm => (Int(farm.average), Int(farm.yields[variety]))))
+    expect sums.line_gives(found.span.poorest, line.at_poorest)
+    expect sums.line_gives(found.span.richest, line.at_richest)
+  }
+
+  for (lead, average) in [
+    (found.on_poorer, found.span.poorest),
+    (found.on_richer, found.span.richest),
+  ] {
+    leader = lead.stretch.leaders[0]
+    for gap in lead.gaps {
+      margin = gap.margin else continue
+      sums = sums_of(
+        farms.map(farm => (Int(farm.average), farm.yields[leader] - farm.yields[gap.rival]))
+      )
+
+      // The app's t is within 0.2% of the table's, and its margin is rounded.
+      expected = sums.margin_at(average)
+      expect (F64(margin) - expected).abs() <= 0.002 * expected + 0.5
+    }
+  }
+}

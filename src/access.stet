@@ -4,6 +4,7 @@ import calls
 import server/backend { Tx, User }
 import server/private_rows
 import ../share/harvest { Finding, Outcome }
+import ../share/plan { Plan }
 import ./roles { Role }
 import ./state { Author, Contact, Farm, State, Trial }
 
@@ -106,6 +107,17 @@ pub fn farm_to_report_on(db: State, user: User, id: Str) -> Farm {
   saved
 }
 
+pub fn finding(db: State, user: User, farm_id: Str, variety_id: Int) -> Finding {
+  claim if succeeds {
+    user.role >= Role.breeder.rank() or db.farms.row(farm_id)?.officer_id == user.id
+  }
+
+  claim if succeeds { db.is_current(farm_id, variety_id, result) }
+
+  _ = farm(db, user, farm_id)
+  db.current_finding(private_rows.read_as(farm_id), variety_id)
+}
+
 pub data OpenReport { id: Text, variety_id: Int, author_id: Text, at: Moment, finding: Finding }
 
 // All that has ever been reported on a farm, newest first.
@@ -117,8 +129,8 @@ pub fn reports(db: State, user: User, farm_id: Str) -> List<OpenReport> {
   _ = farm(db, user, farm_id)
   reader = private_rows.read_as(farm_id)
   opened = db.reports.all().under(farm_id).to_list().map((((_, variety_id, id), report)) => {
-    finding = report.finding.read(reader) else panic("a finding's owner is its farm")
-    OpenReport { id, variety_id, author_id: report.author_id, at: report.at, finding }
+    found = report.finding.read(reader) else panic("a finding's owner is its farm")
+    OpenReport { id, variety_id, author_id: report.author_id, at: report.at, finding: found }
   })
 
   opened.sorted_by(report => report.id[..]).reversed()
@@ -127,18 +139,43 @@ pub fn reports(db: State, user: User, farm_id: Str) -> List<OpenReport> {
 // A farm, and the outcome that counts for each of its plots, in the trial's order.
 pub data FarmOutcomes { id: Text, farm: Farm, outcomes: List<Outcome> }
 
+// Whether this is the farm as it's saved, with what each of its plots' newest reports says.
+pub spec fn FarmOutcomes.is_current(self, db: State, plan: Plan) -> Bool {
+  db.farms.row(@id) == @farm
+    and @outcomes.size == plan.varieties.size
+    and every i in 0..@outcomes.size {
+      any found: Finding {
+        db.is_current(@id, plan.varieties[i].id, found) and found.outcome == @outcomes[i]
+      }
+    }
+}
+
 // Every farm of a trial, for its results. It has no notes, since the other officers get it too.
 pub fn pooled(db: State, user: User, trial_id: Str) -> List<FarmOutcomes> {
   claim if succeeds { may_see_trial(db, user, trial_id) }
+  claim if succeeds {
+    db.trials.row(trial_id) is some(it) and every row in result { row.is_current(db, it.plan) }
+  }
+
+  // Each of the trial's farms is there once, and no other.
+  claim if succeeds {
+    every row in result { row.farm.trial_id == trial_id }
+  }
+
+  claim if succeeds {
+    every id: Text {
+      if db.farms.row(id)?.trial_id == trial_id {
+        any row in result { row.id == id }
+      }
+    }
+  }
+
+  claim if succeeds { result.all_distinct(row => row.id) }
 
   varieties = trial(db, user, trial_id).plan.varieties
   db.farms.all_with_key(it => it.trial, trial_id).to_list().map(((id, saved)) => {
     reader = private_rows.read_as(id)
-    outcomes: List<Outcome> = varieties.map(variety => {
-      newest = db.newest_report(id, variety.id) else return :missing
-      newest.finding.read(reader)?.outcome else panic("a finding's owner is its farm")
-    })
-
+    outcomes = varieties.map(variety => db.current_finding(reader, variety.id).outcome)
     FarmOutcomes { id, farm: saved, outcomes }
   })
 }

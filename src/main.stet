@@ -18,7 +18,12 @@ import ./routes
 import ./state { database }
 
 // Nothing else can look inside a farmer's details or a report.
-claim never uses private_rows.read_as except [access.contact, access.pooled, access.reports]
+claim never uses private_rows.read_as except [
+  access.contact,
+  access.finding,
+  access.pooled,
+  access.reports,
+]
 
 fn main() {
   system.private_file_modes()  // so that this machine's other users can't read what it saves

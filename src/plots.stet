@@ -17,19 +17,26 @@ pub data Entry { key id: Text, variety: Text, finding: Finding, author: Text, at
 pub data FieldBook { plots: List<Plot>, history: List<Entry>, may_report: Bool }
 
 export query field_book(user: User, db: State, farm_id: Text) -> FieldBook {
+  claim if succeeds {
+    db.farms.row(farm_id) is some(farm)
+      and db.trials.row(farm.trial_id)?.plan.varieties == result.plots.map(plot => plot.variety)
+  }
+
+  claim if succeeds {
+    every plot in result.plots { db.is_current(farm_id, plot.variety.id, plot.finding) }
+  }
+
   farm = access.farm(db, user, farm_id)
   trial = access.trial(db, user, farm.trial_id)
   varieties = trial.plan.varieties
-  reports = access.reports(db, user, farm_id)
   FieldBook {
-    plots: varieties.map(variety => Plot { variety, finding: current_finding(reports, variety) }),
-    history: reports.map(report => entry_for(db, varieties, report)),
+    plots: varieties.map(variety => Plot {
+      variety,
+      finding: access.finding(db, user, farm_id, variety.id),
+    }),
+    history: access.reports(db, user, farm_id).map(report => entry_for(db, varieties, report)),
     may_report: access.is_assigned(user, farm) and not trial.is_closed,
   }
-}
-
-fn current_finding(newest_first: [OpenReport], variety: Variety) -> Finding {
-  newest_first.first_where(report => report.variety_id == variety.id)?.finding else Finding {}
 }
 
 fn entry_for(db: State, varieties: [Variety], report: OpenReport) -> Entry {
@@ -54,6 +61,24 @@ export mutation report(
   variety: Variety,
   change: Edit<Finding>,
 ) -> Finding {
+  // It saves only over the finding that the officer saw, and returns what they entered.
+  claim if succeeds {
+    any seen: Finding {
+      (old db).is_current(farm_id, variety.id, seen)
+        and change.over(seen) returns entered
+        and entered == result
+    }
+  }
+
+  // That's saved as one report for this plot, unless it's on record already.
+  claim if succeeds {
+    (identical(db.reports, old db.reports) and db.is_current(farm_id, variety.id, result))
+      or any id: Text {
+        db.reports.differs_only_at(old db.reports, (farm_id, variety.id, id))
+          and db.reports.row((farm_id, variety.id, id))?.finding == Private(farm_id, result)
+      }
+  }
+
   trial_id = access.farm_to_report_on(db, user, farm_id).trial_id
   if not access.trial(db, user, trial_id).plan.varieties.has(variety) {
     fail calls.invalid(
@@ -61,7 +86,7 @@ export mutation report(
     )
   }
 
-  current = current_finding(access.reports(db, user, farm_id), variety)
+  current = access.finding(db, user, farm_id, variety.id)
   finding = change.over(current)
   if finding != current {
     report = Report { trial_id, author_id: user.id, at: tx.now, finding: Private(farm_id, finding) }

@@ -1,7 +1,7 @@
 // The expected figures were worked out separately, from the textbook's formulas.
 import calls { Edit }
 import test_tabs { BrowserTab, css }
-import server/scenarios { wait }
+import server/scenarios { kill, start, wait }
 import ../share/harvest { Measure, Outcome, harvested }
 import ./farms { Details, Team, farm_named }
 import ./main { play }
@@ -128,6 +128,22 @@ test "a farm enters the results with its last report, and leaves if one is withd
     report_plot(team.ada, team.farm_id, 0, :missing)
     wait(5s)
     expect tab.has_text(css(".coverage"), "5 farms are in the chart. 1 is left out")
+  })
+}
+
+test "the chart and the farm's page both follow a correction, even after a restart" {
+  play(() => {
+    Team { bisi, ada, trial_id, farm_id, .. } = trial_with(["A", "B"], [("Zuru", :kebbi, [0, 8])])
+    for tonnes in [30, 0, 12] {
+      kill()
+      start([])
+      report_plot(ada, farm_id, 0, plot_yielding(tonnes))
+      charted = copy bisi.send(Server.results.of_trial(trial_id)).farms[0]
+      expect charted.harvest.yields == [tonnes * 1_000, 8_000]
+        and charted.has_failed == [tonnes == 0, false]
+      expect bisi.send(Server.plots.field_book(farm_id)).plots[0].finding.outcome
+        == plot_yielding(tonnes)
+    }
   })
 }
 

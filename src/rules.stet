@@ -61,6 +61,13 @@ pub State is saved_state.Stored {
     kept_signed = tx.keeps_rule("a report says who made it, and when", is_signed)
     proved require kept_signed
 
+    // A proof doesn't know that later ids sort after earlier ones, so this is only checked.
+    is_newest = reports.all_changes(before.reports, (key, old_report, _) => {
+      old_report is not none or before.newest_key(key.0, key.1) is not some(newest) or newest < key
+    })
+
+    tx.guard_rule("a new report is its plot's newest", is_newest)
+
     stays_on_record = reports.all_changes(before.reports, (_, old_report, new_report) => {
       old_report is not some(report)
         or (new_report is none and before.is_open_sample(report.trial_id))

@@ -4,7 +4,7 @@ part rules
 
 import unicode
 import server/members
-import server/private_rows { Private }
+import server/private_rows { Private, Reader }
 import server/saved_state
 import server/store
 import ../share/harvest { Finding }
@@ -97,6 +97,38 @@ pub fn State.is_reported(self, trial_id: Str, variety_id: Int) -> Bool {
   @reports.count_by(it => it.variety, (trial_id, variety_id)) > 0
 }
 
-pub fn State.newest_report(self, farm_id: Str, variety_id: Int) -> Report? {
-  @reports.all().under((farm_id, variety_id)).reversed().limit(1).values().first()
+// ## The report that counts
+
+spec fn State.is_unreported(self, farm_id: Str, variety_id: Int) -> Bool {
+  every id: Text { @reports.row((farm_id, variety_id, id)) is none }
+}
+
+// Whether this is the key of a report, and its plot has no later one.
+spec fn State.is_newest(self, key: ReportKey) -> Bool {
+  @reports.row(key) is not none
+    and every id: Text { id <= key.2 or @reports.row((key.0, key.1, id)) is none }
+}
+
+fn State.newest_key(self, farm_id: Str, variety_id: Int) -> ReportKey? {
+  claim if result is some(key) { key.0 == farm_id and key.1 == variety_id and @is_newest(key) }
+  claim if result is none { @is_unreported(farm_id, variety_id) }
+
+  @reports.all().under((farm_id, variety_id)).reversed().limit(1).keys().first()
+}
+
+// Whether `finding` is what the plot's newest report says, or is blank if it has no report.
+pub spec fn State.is_current(self, farm_id: Str, variety_id: Int, finding: Finding) -> Bool {
+  match @newest_key(farm_id, variety_id) {
+    some(key) => @reports.row(key)?.finding == Private(farm_id, finding)
+    none => finding == Finding { outcome: :missing, note: "" }
+  }
+}
+
+// The chart, the farm's page and corrections all get a plot's finding here. The reader's owner is
+// the farm.
+pub fn State.current_finding(self, reader: Reader, variety_id: Int) -> Finding {
+  claim @is_current(reader.owner, variety_id, result)
+
+  key = @newest_key(reader.owner, variety_id) else return Finding {}
+  @reports.get(key)?.finding.read(reader) else panic("a finding's owner is its farm")
 }

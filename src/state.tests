@@ -105,6 +105,13 @@ test "a report says who made it, and when" {
     == "a report says who made it, and when"
 }
 
+test "a new report is its plot's newest" {
+  expect refusal("ada", reported_state(), db => db.reports.put(("f", 2, "r0"), report_by("ada")))
+    is none
+  expect refusal("ada", reported_state(), db => db.reports.put(("f", 1, "r0"), report_by("ada")))
+    == "a new report is its plot's newest"
+}
+
 test "a real report is never changed or erased" {
   rule = "a real report is never changed or erased"
   blank = Report { ..report_by("ada"), finding: Private("f", Finding {}) }

@@ -258,6 +258,35 @@ test "choosing a zone fits the lines to its farms alone" {
   })
 }
 
+test "each zone counts its own failed plots, and a tiny harvest isn't one" {
+  play(() => {
+    team = trial_with(
+      ["A", "B"],
+      [
+        ("Gboko", :benue, [0, 8]),
+        ("Mokwa", :niger, [0, 20]),
+        ("Ikom", :cross_river, [30, 0]),
+        ("Agbor", :delta, [12, 0]),
+      ],
+    )
+
+    // Agbor's B now comes to 0 kg/ha, to the nearest.
+    report_plot(team.ada, team.farm_id, 1, harvested(10_000, 0.01))
+    tab = open_results(team)
+    for (zone, failures) in [
+      ("north_central", "A 2, B 0"), ("south_south", "A 0, B 1"), ("", "A 2, B 1"),
+    ] {
+      tab.type("Zone", zone)
+      expect tab.texts(css("tbody td"))
+          .chunks(8)
+          .map(row => "{row[0]} {row[7]}")
+          .sorted()
+          .join(", ")
+        == failures
+    }
+  })
+}
+
 test "an open chart follows a variety being added and taken out again" {
   play(() => {
     team = harvested_trial()

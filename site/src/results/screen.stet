@@ -1,6 +1,6 @@
 // A trial's results.
 import icons { Icon }
-import ../../../share/nigeria { Zone }
+import ../../../share/nigeria { Region, Zone }
 import ../../../src/results { Results }
 import ../analysis/stability { Analysis }
 import ../trial_layout { TrialLayout }
@@ -31,6 +31,17 @@ view ResultsScreen(id: Text, edit zone: Zone? = none) at "/trials/{id}" in Trial
 }
 
 fn within(all: Results, zone: Zone) -> Results {
+  // A zone has each of its own farms, unchanged and as often as the trial does, and no others.
+  claim result.varieties == all.varieties
+  claim every farm in result.farms { farm.region.zone == zone and all.farms.has(farm) }
+  claim every region: Region {
+    is_inside = region.zone == zone
+    result.farms.filter(farm => farm.region == region)
+        == all.farms.filter(farm => is_inside and farm.region == region)
+      and result.waiting.count(it => it == region)
+        == all.waiting.count(it => is_inside and it == region)
+  }
+
   Results {
     varieties: all.varieties,
     farms: all.farms.filter(farm => farm.region.zone == zone),

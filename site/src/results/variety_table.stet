@@ -22,6 +22,11 @@ data Row {
 Row is fields.Fields
 
 fn row_for(results: Results, analysis: Analysis, position: Size) -> Row {
+  // A variety's name is beside its own verdict and its own failures.
+  claim result.name == results.varieties[position].name
+  claim result.verdict == analysis.fits[position].verdict
+  claim result.failures == results.farms.count(farm => farm.has_failed[position])
+
   fit = analysis.fits[position]
   Row {
     name: results.varieties[position].name,

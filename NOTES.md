@@ -22,7 +22,7 @@ The brief is silent on these. Each says what the app does today.
 - A farmer's name and phone number, and a farm's notes and history, are seen only by breeders and the farm's officer.
 
 ### Reports
-- A report is in the name of whoever made it, with the time that it was saved.
+- A report is in the name of whoever made it, with the time that it was saved and the name that its variety had then.
 - No report is changed or erased. A correction is a new report, and the newest one counts. Only a sample trial can be deleted with its reports.
 - Every report is for a farm and a variety of its trial. So a farm or a variety that has a report can't be removed.
 - Nobody's report is replaced by someone who hasn't seen it.
@@ -36,7 +36,7 @@ The brief is silent on these. Each says what the app does today.
 - No line goes beyond the poorest and the richest farm in the chart.
 
 ## Other rules that you'd notice
-- A trial has 2 to 8 varieties, with different names. A variety that's renamed keeps its reports.
+- A trial has 2 to 8 varieties, with different names. A variety that's renamed keeps its reports, and the farm's history says what each was reported as.
 - Adding a variety takes every farm out of the chart until that plot is reported too.
 - No two farms of a trial have the same name.
 - A farm has at most one officer. An invitation can't be withdrawn while that person has farms.

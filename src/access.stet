@@ -118,7 +118,14 @@ pub fn finding(db: State, user: User, farm_id: Str, variety_id: Int) -> Finding 
   db.current_finding(private_rows.read_as(farm_id), variety_id)
 }
 
-pub data OpenReport { id: Text, variety_id: Int, author_id: Text, at: Moment, finding: Finding }
+pub data OpenReport {
+  id: Text,
+  variety_id: Int,
+  variety_name: Text?,
+  author_id: Text,
+  at: Moment,
+  finding: Finding,
+}
 
 // All that has ever been reported on a farm, newest first.
 pub fn reports(db: State, user: User, farm_id: Str) -> List<OpenReport> {
@@ -130,7 +137,14 @@ pub fn reports(db: State, user: User, farm_id: Str) -> List<OpenReport> {
   reader = private_rows.read_as(farm_id)
   opened = db.reports.all().under(farm_id).to_list().map((((_, variety_id, id), report)) => {
     found = report.finding.read(reader) else panic("a finding's owner is its farm")
-    OpenReport { id, variety_id, author_id: report.author_id, at: report.at, finding: found }
+    OpenReport {
+      id,
+      variety_id,
+      variety_name: report.variety_name,
+      author_id: report.author_id,
+      at: report.at,
+      finding: found,
+    }
   })
 
   opened.sorted_by(report => report.id[..]).reversed()

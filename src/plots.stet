@@ -10,8 +10,16 @@ import ./state { Report, State }
 
 pub data Plot { variety: Variety, finding: Finding }
 
-// One line of a farm's history.
-pub data Entry { key id: Text, variety: Text, finding: Finding, author: Text, at: Moment }
+// One line of a farm's history. `reported_as` is the variety's name at the time, if that has
+// changed.
+pub data Entry {
+  key id: Text,
+  variety: Text,
+  reported_as: Text?,
+  finding: Finding,
+  author: Text,
+  at: Moment,
+}
 
 // The plots are in the trial's order, and the history is newest first.
 pub data FieldBook { plots: List<Plot>, history: List<Entry>, may_report: Bool }
@@ -40,11 +48,15 @@ export query field_book(user: User, db: State, farm_id: Text) -> FieldBook {
 }
 
 fn entry_for(db: State, varieties: [Variety], report: OpenReport) -> Entry {
+  // No change of plan takes the officer's name for a variety out of the history.
+  claim if report.variety_name is some(name) { (result.reported_as else result.variety) == name }
+
   variety = varieties.first_where(it => it.id == report.variety_id)
     else panic("a report's variety is in its trial")
   Entry {
     id: report.id,
     variety: variety.name,
+    reported_as: if report.variety_name == variety.name { none } else { report.variety_name },
     finding: report.finding,
     author: account.name_of(db, report.author_id),
     at: report.at,
@@ -89,7 +101,14 @@ export mutation report(
   current = access.finding(db, user, farm_id, variety.id)
   finding = change.over(current)
   if finding != current {
-    report = Report { trial_id, author_id: user.id, at: tx.now, finding: Private(farm_id, finding) }
+    report = Report {
+      trial_id,
+      variety_name: variety.name,
+      author_id: user.id,
+      at: tx.now,
+      finding: Private(farm_id, finding),
+    }
+
     db.reports.insert((farm_id, variety.id, tx.new_id()), report)
   }
 

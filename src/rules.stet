@@ -61,6 +61,15 @@ pub State is saved_state.Stored {
     kept_signed = tx.keeps_rule("a report says who made it, and when", is_signed)
     proved require kept_signed
 
+    is_named = reports.all_changes(before.reports, ((_, variety_id, _), _, new_report) => {
+      new_report is not some(report)
+        or (trials.get(report.trial_id) is some(trial)
+          and trial.plan.varieties.all(it => it.id != variety_id or report.variety_name == it.name))
+    })
+
+    kept_named = tx.keeps_rule("a report names the variety that it's for", is_named)
+    proved require kept_named
+
     // A proof doesn't know that later ids sort after earlier ones, so this is only checked.
     is_newest = reports.all_changes(before.reports, (key, old_report, _) => {
       old_report is not none or before.newest_key(key.0, key.1) is not some(newest) or newest < key

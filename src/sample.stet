@@ -20,8 +20,8 @@ const sample_plan = Plan {
 
 const plot_area = 20
 
-// The weights are in kg, by variety id. Zero is a failed plot, and a short list has unreported
-// ones.
+// The weights are in kg, in the plan's order. Zero is a failed plot, and a short list has
+// unreported ones.
 data SampleFarm { name: FarmName, region: Region, weights: List<Int> }
 
 const sample_farms: List<SampleFarm> = [
@@ -72,10 +72,18 @@ fn add_farm(edit db: State, edit tx: Tx, trial_id: Str, farm: SampleFarm) {
     officer_id: tx.user_id,
   })
 
-  for variety_id, weight in farm.weights {
+  for position, weight in farm.weights {
+    variety = sample_plan.varieties[position]
     finding = Private(id, Finding { outcome: outcome_for(weight) })
-    report = Report { trial_id, author_id: tx.user_id, at: tx.now, finding }
-    db.reports.insert((id, variety_id, tx.new_id()), report)
+    report = Report {
+      trial_id,
+      variety_name: variety.name,
+      author_id: tx.user_id,
+      at: tx.now,
+      finding,
+    }
+
+    db.reports.insert((id, variety.id, tx.new_id()), report)
   }
 }
 

@@ -51,8 +51,15 @@ pub FarmIndexes is store.Indexes<Text, Farm> {
 pub data Contact { farmer: FarmerName = "", phone: Phone = "" }
 
 // A plot is one variety on one farm, and its newest report is the one that counts. The finding's
-// owner is the farm.
-pub data Report { trial_id: Text, author_id: Text, at: Moment, finding: Private<Finding> }
+// owner is the farm. `variety_name` is what the officer knew the variety as, and is none in a
+// report from before that was saved.
+pub data Report {
+  trial_id: Text,
+  variety_name: Text? = none,
+  author_id: Text,
+  at: Moment,
+  finding: Private<Finding>,
+}
 
 // The ids of the farm, the variety and the report. A later report's id sorts after an earlier
 // one's.

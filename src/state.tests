@@ -15,6 +15,7 @@ fn trial_of(breeder_id: Str) -> Trial { Trial { breeder_id, plan: plan_of(["Hard
 fn report_by(author_id: Str, at: Moment = Moment.epoch()) -> Report {
   Report {
     trial_id: "t",
+    variety_name: "Hardy",
     author_id,
     at,
     finding: Private("f", Finding { outcome: :failed(:pests) }),
@@ -105,9 +106,16 @@ test "a report says who made it, and when" {
     == "a report says who made it, and when"
 }
 
+test "a report names the variety that it's for" {
+  (variety_id, variety_name): (Int, Text?) = each((1, "Bounty"), (1, none), (2, "Hardy"))
+  report = Report { ..report_by("ada"), variety_name }
+  expect refusal("ada", db => db.reports.put(("f", variety_id, "r1"), report))
+    == "a report names the variety that it's for"
+}
+
 test "a new report is its plot's newest" {
-  expect refusal("ada", reported_state(), db => db.reports.put(("f", 2, "r0"), report_by("ada")))
-    is none
+  on_bounty = Report { ..report_by("ada"), variety_name: "Bounty" }
+  expect refusal("ada", reported_state(), db => db.reports.put(("f", 2, "r0"), on_bounty)) is none
   expect refusal("ada", reported_state(), db => db.reports.put(("f", 1, "r0"), report_by("ada")))
     == "a new report is its plot's newest"
 }

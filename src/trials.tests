@@ -71,6 +71,8 @@ test "a variety can be respelled or added at any time, but not removed once it's
     plots = ada.send(Server.plots.field_book(farm_id)).plots
     expect plots.map(it => (it.variety.name[..], it.finding.outcome))
       == [("Hardy 7", :failed(:pests)), ("Bounty", :failed(:pests)), ("Local", :missing)]
+    expect ada.open_tab("/farms/{farm_id}").texts(css(".history span"))
+      == ["Bounty · Failed: Pests", "Hardy 7 (reported as Hardy) · Failed: Pests"]
 
     tab.click("Remove variety 2")
     tab.click("Save changes")

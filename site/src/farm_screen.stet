@@ -115,6 +115,7 @@ view HistoryRow(entry: Entry) {
     <div>
       <span>
         <strong>{entry.variety}</strong>
+        if entry.reported_as is some(name) { " (reported as {name})" }
         " · {if @outcome is :missing { "Left unreported" } else { describe(@outcome) }}"
       </span>
       if not entry.finding.note.is_blank() { <small class="typed">"“{entry.finding.note}”"</small> }

@@ -8,6 +8,7 @@ The brief is silent on these. Each says what the app does today.
 - **May officers see the results?** Yes, for a trial in which they have a farm. That shows other farms' names, states and yields, but not their farmers, notes or history.
 - **Where do "the poorer farms" end?** There's no fixed cut. The leader on poorer farms has the highest line at the poorest farm in the chart, and the app says how far that lead lasts and how many farms it covers. The same goes for richer farms.
 - **Is a plot that was stolen, or harvested before it was weighed, a failure?** No. Its yield isn't known, so officers are told to leave it unreported, and that farm stays out of the chart.
+- **How far may a variety be renamed once it has reports?** To any name that no other variety has had since the trial's first report. The app can't tell a new spelling from a new variety, so the history shows the name that was reported too. If two varieties' plots really were mixed up, their officers have to correct the reports.
 
 ## Rules that always hold
 
@@ -25,6 +26,7 @@ The brief is silent on these. Each says what the app does today.
 - A report is in the name of whoever made it, with the time that it was saved and the name that its variety had then.
 - No report is changed or erased. A correction is a new report, and the newest one counts. Only a sample trial can be deleted with its reports.
 - Every report is for a farm and a variety of its trial. So a farm or a variety that has a report can't be removed.
+- From a trial's first report on, a name never passes from one variety to another if either has reports, even by way of other names.
 - Nobody's report is replaced by someone who hasn't seen it.
 - Nothing in a closed trial changes until it's reopened.
 

@@ -92,6 +92,14 @@ pub State is saved_state.Stored {
     kept_real = tx.keeps_rule("a real trial never becomes a sample", stays_real)
     proved require kept_real
 
+    names_stay = trials.all_changes(before.trials, (id, old_trial, new_trial) => {
+      old_trial is not some(was) or new_trial is not some(now) or before.keeps_names(id, was, now)
+    })
+
+    kept_names =
+      tx.keeps_rule("a name never passes to or from a variety that has reports", names_stay)
+    proved require kept_names
+
     is_only_reopened = trials.all_changes(before.trials, (_, old_trial, new_trial) => {
       old_trial is not some(closed) or not closed.is_closed or new_trial == closed.reopened()
     })
@@ -137,6 +145,21 @@ fn State.is_open_sample(self, trial_id: Str) -> Bool {
 }
 
 fn State.is_open(self, trial_id: Str) -> Bool { @trials.get(trial_id)?.is_closed == false }
+
+// Every name stays on the books, or two could be swapped in several steps.
+fn State.keeps_names(self, trial_id: Str, was: Trial, now: Trial) -> Bool {
+  if was.plan == now.plan and was.former_names == now.former_names { return true }
+  not @has_any_report(trial_id, was.plan) or was.used_names().all(used => {
+    is_remembered =
+      now.former_names.has(used) or now.plan.varieties.any(it => have_same_name(it, used))
+    is_remembered
+      and now.plan.varieties.all(
+        it => it.id == used.id
+          or not have_same_name(it, used)
+          or not (@is_reported(trial_id, it.id) or @is_reported(trial_id, used.id))
+      )
+  })
+}
 
 pub fn Trial.reopened(self) -> Trial {
   claim not result.is_closed and result.plan == @plan and result.breeder_id == @breeder_id

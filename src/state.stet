@@ -9,7 +9,7 @@ import server/saved_state
 import server/store
 import ../share/harvest { Finding }
 import ../share/nigeria { Region }
-import ../share/plan { Plan }
+import ../share/plan { Plan, Variety }
 import ./roles { Role }
 
 // A form shows the message that follows each `where`.
@@ -22,13 +22,21 @@ pub type FarmName = Text
 pub type FarmerName = Text where it.char_count() <= 100, "Keep the name to 100 characters."
 pub type Phone = Text where it.char_count() <= 30, "Keep the number to 30 characters."
 
-// `reopenings` lets a late request to close a trial be told from a new one.
+// `former_names` has each name that has left the plan since the trial's first report, with the id
+// that last had it. `reopenings` lets a late request to close a trial be told from a new one.
 pub data Trial {
   breeder_id: Text,
   plan: Plan,
+  former_names: List<Variety> = [],
   is_sample: Bool = false,
   is_closed: Bool = false,
   reopenings: Int = 0,
+}
+
+pub fn Trial.used_names(self) -> List<Variety> { @plan.varieties + @former_names }
+
+pub fn have_same_name(a: Variety, b: Variety) -> Bool {
+  unicode.name_key(a.name) == unicode.name_key(b.name)
 }
 
 // A farm belongs to one trial. If the same land is in a later trial too, that's another row.
@@ -97,11 +105,15 @@ pub const store_options: saved_state.Options = saved_state.Options {
   },
 }
 
-// These two count a report even if it has been withdrawn, since it's still in the farm's history.
+// These three count a report even if it has been withdrawn, since it's still in the farm's history.
 pub fn State.has_reports(self, farm_id: Str) -> Bool { @reports.count_under(farm_id) > 0 }
 
 pub fn State.is_reported(self, trial_id: Str, variety_id: Int) -> Bool {
   @reports.count_by(it => it.variety, (trial_id, variety_id)) > 0
+}
+
+pub fn State.has_any_report(self, trial_id: Str, plan: Plan) -> Bool {
+  plan.varieties.any(variety => @is_reported(trial_id, variety.id))
 }
 
 // ## The report that counts

@@ -137,8 +137,34 @@ test "nothing is left without its trial, its farm or its variety" {
   expect refusal("ada", db => db.reports.put(("f", 3, "r1"), report_by("ada"))) == rule
   var changed = trial_of("bisi")
   changed.plan.varieties = [Variety { id: 2, name: "Bounty" }, Variety { id: 3, name: "Local" }]
+  changed.former_names = [Variety { id: 1, name: "Hardy" }]
   expect refusal("bisi", db => db.trials.put("t", changed)) is none
   expect refusal("bisi", reported_state(), db => db.trials.put("t", changed)) == rule
+}
+
+// Ada has reported on the first variety, which was Hardy. Each former name comes with its id.
+fn renaming(to: [Str], former: [(Int, Str)], before: State = reported_state()) -> Text? {
+  former_names = former.map(((id, name)) => Variety { id, name })
+  refusal("bisi", before, db => db.trials.put("t", Trial {
+    breeder_id: "bisi",
+    plan: plan_of(to),
+    former_names,
+  }))
+}
+
+test "a name never passes to or from a variety that has reports" {
+  rule = "a name never passes to or from a variety that has reports"
+  expect renaming(["Bounty", "Hardy"], [], before: sample_state()) is none
+  expect renaming(["Hardy 7", "Bounty"], [(1, "Hardy")]) is none
+  expect renaming(["Hardy", "Local", "Bounty"], []) is none
+
+  expect renaming(["Bounty", "Hardy"], []) == rule
+  expect renaming(["Hardy 7", "HARDY"], [(1, "Hardy"), (2, "Bounty")]) == rule
+  expect renaming(["Bounty", "Local"], [(1, "Hardy"), (2, "Bounty")]) == rule
+
+  // Forgetting a name, or whose it was, would let it pass in the next change.
+  expect renaming(["Hardy 7", "Bounty"], []) == rule
+  expect renaming(["Hardy 7", "Bounty"], [(2, "Hardy")]) == rule
 }
 
 test "nothing in a closed trial changes" {

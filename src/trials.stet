@@ -6,7 +6,7 @@ import ../share/harvest
 import ../share/plan { Plan, Variety }
 import ./access
 import ./account
-import ./state { State, Trial }
+import ./state { State, Trial, have_same_name }
 
 pub data Summary {
   key id: Text,
@@ -73,7 +73,14 @@ export mutation change_plan(
     }
   }
 
-  db.trials.put(id, Trial { ..saved, plan })
+  check_names_stay(db, id, saved, plan)
+  former_names: List<Variety> = if db.has_any_report(id, saved.plan) {
+    saved.used_names().filter(used => not plan.varieties.any(it => have_same_name(it, used)))
+  } else {
+    []
+  }
+
+  db.trials.put(id, Trial { ..saved, plan, former_names })
   plan
 }
 
@@ -109,7 +116,7 @@ export mutation delete(breeder: Staff, edit db: State, edit tx: Tx, seen: Seen<S
 }
 
 fn has_real_reports(db: State, id: Str, trial: Trial) -> Bool {
-  not trial.is_sample and trial.plan.varieties.any(variety => db.is_reported(id, variety.id))
+  not trial.is_sample and db.has_any_report(id, trial.plan)
 }
 
 fn remove_reports(edit db: State, trial_id: Str, varieties: [Variety]) {
@@ -126,6 +133,30 @@ fn check_names_differ(varieties: [Variety]) {
   for position, variety in varieties {
     if not names.add(unicode.name_key(variety.name)) {
       fail calls.invalid("That variety is listed twice.", field: "varieties[{position}].name")
+    }
+  }
+}
+
+// Harvests would be credited to the wrong variety if their own took another's name, or gave one up
+// to it.
+fn check_names_stay(db: State, id: Str, saved: Trial, plan: Plan) {
+  claim succeeds == every variety in plan.varieties {
+    every used in saved.used_names() {
+      used.id == variety.id
+        or not have_same_name(variety, used)
+        or not (db.is_reported(id, variety.id) or db.is_reported(id, used.id))
+    }
+  }
+
+  for position, variety in plan.varieties {
+    for used in saved.used_names() {
+      if used.id == variety.id or not have_same_name(variety, used) { continue }
+      if db.is_reported(id, variety.id) or db.is_reported(id, used.id) {
+        fail calls.invalid(
+          "Another variety in this trial has had that name, so using it would mix up their reports.",
+          field: "varieties[{position}].name",
+        )
+      }
     }
   }
 }

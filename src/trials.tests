@@ -84,6 +84,54 @@ test "a variety can be respelled or added at any time, but not removed once it's
   })
 }
 
+const name_is_used =
+  "Another variety in this trial has had that name, so using it would mix up their reports."
+
+fn set_varieties(breeder: TestClient, trial_id: Str, varieties: [(Int, Str)]) {
+  was = breeder.send(Server.trials.one(trial_id)).plan
+  now = Plan { ..was, varieties: varieties.map(((id, name)) => Variety { id, name }) }
+  _ = breeder.send(Server.trials.change_plan(trial_id, Edit.of(was, now)))
+}
+
+test "two varieties can swap names until one of them is reported" with scenarios, test_tabs {
+  play(() => {
+    Team { bisi, ada, trial_id, farm_id, .. } = team()
+    set_varieties(bisi, trial_id, [(1, "Bounty"), (2, "Hardy")])
+    report_plot(ada, farm_id, each(0, 1), :failed(:pests))
+    tab = bisi.open_tab("/trials/{trial_id}/settings")
+    tab.type("Variety 1", "Hardy")
+    tab.type("Variety 2", "Bounty")
+    tab.click("Save changes")
+    expect tab.texts(css(".field-error")) == [name_is_used]
+    expect bisi.send(Server.trials.one(trial_id)).plan == plan_of(["Bounty", "Hardy"])
+  })
+}
+
+test "a harvest can't be moved to another variety's name in several steps" with scenarios {
+  play(() => {
+    Team { bisi, ada, trial_id, farm_id, .. } = team()
+    report_plot(ada, farm_id, 0, :failed(:pests))
+    set_varieties(bisi, trial_id, [(1, "Spare"), (3, "Local")])
+    set_varieties(bisi, trial_id, [(1, "Other"), (3, "Local")])
+    for varieties in [
+      [(1, "bounty "), (3, "Local")],
+      [(1, "Other"), (3, "Hardy")],
+      [(1, "Other"), (4, "Spare")],
+    ] {
+      expect set_varieties(bisi, trial_id, varieties) fails e and e.message == name_is_used
+    }
+
+    // A variety can have its own name back, and one that was never reported can be added again.
+    set_varieties(bisi, trial_id, [(4, "Bounty"), (1, "Hardy")])
+    report_plot(ada, farm_id, 0, :failed(:drought))
+    set_varieties(bisi, trial_id, [(4, "Bounty 2"), (1, "Hardy")])
+    set_varieties(bisi, trial_id, [(4, "Bounty"), (1, "Hardy")])
+    plots = ada.send(Server.plots.field_book(farm_id)).plots
+    expect plots.map(it => (it.variety.name[..], it.finding.outcome))
+      == [("Bounty", :failed(:drought)), ("Hardy", :failed(:pests))]
+  })
+}
+
 test "only its own breeder or an admin can change, close or delete a trial"
     with scenarios, test_tabs {
   play(() => {

@@ -38,7 +38,7 @@ view PlanForm(trial: Summary) {
   >
     <PlanFields draft={edit @draft}/>
     <small class="muted">
-      "A variety keeps its reports when it's renamed, so rename one only to correct its spelling. Adding one takes each farm out of the chart until that plot is reported too."
+      "A variety keeps its reports when it's renamed, so rename one only to correct its spelling. Once it has reports, it can't trade names with another. Adding one takes each farm out of the chart until that plot is reported too."
     </small>
     <footer>
       <button type="button" on.click={form.reset()}>"Undo changes"</button>

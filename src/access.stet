@@ -18,16 +18,24 @@ const no_such_trial = "That trial doesn't exist, or you don't have a farm in it.
 const no_such_farm = "That farm doesn't exist, or it isn't assigned to you."
 
 fn has_farm_in(db: State, user: User, trial_id: Str) -> Bool {
+  claim result == any id: Text {
+    db.farms.row(id) is some(own) and own.trial_id == trial_id and own.officer_id == user.id
+  }
+
   own_farms = db.farms.all_with_key(it => it.officer, user.id).values()
   own_farms.any(own => own.trial_id == trial_id)
 }
 
 fn may_see_trial(db: State, user: User, trial_id: Str) -> Bool {
+  claim result == (user.role >= Role.breeder.rank() or has_farm_in(db, user, trial_id))
+
   is_breeder(user) or has_farm_in(db, user, trial_id)
 }
 
 // The trials that the user may see, with their ids, newest first.
 pub fn trials(db: State, user: User) -> List<(Text, Trial)> {
+  claim every (id, _) in result { may_see_trial(db, user, id) }
+
   db.trials.all().reversed().to_list().filter(((id, _)) => may_see_trial(db, user, id))
 }
 
@@ -36,6 +44,8 @@ pub fn trials_to_report_in(db: State, user: User) -> List<(Text, Trial)> {
 }
 
 pub fn trial(db: State, user: User, id: Str) -> Trial {
+  claim succeeds == (db.trials.row(id) is not none and may_see_trial(db, user, id))
+
   if not may_see_trial(db, user, id) { fail calls.not_found(no_such_trial) }
   db.trials.get(id) else fail calls.not_found(no_such_trial)
 }
@@ -70,6 +80,10 @@ pub fn may_change(user: User, saved: Trial) -> Bool { runs(user, saved) and not 
 fn may_see_farm(user: User, saved: Farm) -> Bool { is_breeder(user) or saved.officer_id == user.id }
 
 pub fn farm(db: State, user: User, id: Str) -> Farm {
+  claim succeeds
+    == (db.farms.row(id) is some(saved)
+      and (user.role >= Role.breeder.rank() or saved.officer_id == user.id))
+
   if db.farms.get(id) is some(saved) and may_see_farm(user, saved) { return saved }
   fail calls.not_found(no_such_farm)
 }
@@ -95,6 +109,12 @@ pub fn farm_to_change(db: State, tx: Tx, id: Str) -> Farm {
 pub fn is_assigned(user: User, saved: Farm) -> Bool { saved.officer_id == user.id }
 
 pub fn farm_to_report_on(db: State, user: User, id: Str) -> Farm {
+  // A farm's own officer is never turned away while its trial is open.
+  claim succeeds
+    == (db.farms.row(id) is some(it)
+      and it.officer_id == user.id
+      and db.trials.row(it.trial_id)?.is_closed == false)
+
   saved = farm(db, user, id)
   if not is_assigned(user, saved) {
     fail calls.forbidden("Only the officer who is assigned to this farm can report on it.")
@@ -196,5 +216,9 @@ pub fn pooled(db: State, user: User, trial_id: Str) -> List<FarmOutcomes> {
 
 // Those of a trial's farms that the user may open.
 pub fn farms_in(db: State, user: User, trial_id: Str) -> List<FarmOutcomes> {
+  claim if succeeds and user.role < Role.breeder.rank() {
+    every row in result { row.farm.officer_id == user.id }
+  }
+
   pooled(db, user, trial_id).filter(row => may_see_farm(user, row.farm))
 }

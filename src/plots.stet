@@ -73,6 +73,17 @@ export mutation report(
   variety: Variety,
   change: Edit<Finding>,
 ) -> Finding {
+  // A server that refused every report would keep all of its rules, so this says that it doesn't.
+  claim if (old db).farms.row(farm_id) is some(farm)
+      and farm.officer_id == user.id
+      and (old db).trials.row(farm.trial_id) is some(trial)
+      and not trial.is_closed
+      and trial.plan.varieties.has(variety) {
+    if access.finding(old db, user, farm_id, variety.id) returns seen {
+      if change.over(seen) returns _ { succeeds }
+    }
+  }
+
   // It saves only over the finding that the officer saw, and returns what they entered.
   claim if succeeds {
     any seen: Finding {

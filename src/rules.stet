@@ -132,6 +132,10 @@ pub fn Author.runs(self, trial: Trial) -> Bool {
   // The first also covers a breeder who has been made an officer.
   claim if @rank <= Role.officer.rank() { not result }
   claim if result and @id != trial.breeder_id { @rank >= Role.admin.rank() }
+  claim if @rank == Role.admin.rank()
+      or (@rank == Role.breeder.rank() and @id == trial.breeder_id) {
+    result
+  }
 
   @rank >= Role.admin.rank() or (@rank >= Role.breeder.rank() and @id == trial.breeder_id)
 }

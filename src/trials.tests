@@ -87,7 +87,7 @@ test "a variety can be respelled or added at any time, but not removed once it's
 const name_is_used =
   "Another variety in this trial has had that name, so using it would mix up their reports."
 
-fn set_varieties(breeder: TestClient, trial_id: Str, varieties: [(Int, Str)]) {
+pub fn set_varieties(breeder: TestClient, trial_id: Str, varieties: [(Int, Str)]) {
   was = breeder.send(Server.trials.one(trial_id)).plan
   now = Plan { ..was, varieties: varieties.map(((id, name)) => Variety { id, name }) }
   _ = breeder.send(Server.trials.change_plan(trial_id, Edit.of(was, now)))

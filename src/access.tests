@@ -6,7 +6,7 @@ import server/two_worlds
 import ../share/harvest { harvested }
 import ../share/plan { Plan }
 import ./account { joined, signed_in }
-import ./farms { Details, Team, farm_named, team }
+import ./farms { Details, Team, assign, farm_named, team }
 import ./main { play }
 import ./people { invited }
 import ./plots { first_report, report_plot }
@@ -156,7 +156,8 @@ fn set_up_users(name: Str) -> Customer {
   }
 }
 
-// Also takes a trial from start to end, so that the search has a working request for each step.
+// Also takes a trial from start to end, and renames a variety that has a report, so that the search
+// has a working request for each step.
 fn set_up_for_search(name: Str) -> Customer {
   customer = set_up_users(name)
   breeder = copy customer.staff[1]
@@ -168,5 +169,12 @@ fn set_up_for_search(name: Str) -> Customer {
   breeder.send(Server.trials.reopen(as_seen(breeder, id)))
   breeder.send(Server.farms.remove(Seen.of(breeder.send(Server.farms.one(farm_id)).setup)))
   breeder.send(Server.trials.delete(as_seen(breeder, id)))
+
+  (officer, officer_id) = invited("second-{name}")
+  reported_id = breeder.send(Server.trials.start(plan))
+  reported_farm_id = breeder.send(Server.farms.add(reported_id, farm_named("Reported")))
+  assign(breeder, reported_farm_id, officer_id)
+  report_plot(officer, reported_farm_id, 0, harvested(20, 30))
+  _ = breeder.send(Server.trials.change_plan(reported_id, Edit.of(plan, plan_of(["D", "B"]))))
   customer
 }

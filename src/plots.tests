@@ -7,6 +7,7 @@ import ./account { signed_in }
 import ./farms { Team, assign, farm_named, team }
 import ./main { play }
 import ./people { invited }
+import ./trials { plan_of }
 
 with scenarios
 
@@ -119,6 +120,29 @@ test "a farm is either removed or reported on, if both happen at once" {
 
     is_kept = not bisi.send(Server.farms.in_trial(trial_id)).is_empty()
     expect statuses == if is_kept { [400, 200] } else { [200, 404] }
+  })
+}
+
+test "names are either swapped or reported under, if both happen at once" {
+  play(() => {
+    Team { bisi, ada, trial_id, farm_id, .. } = team()
+    swapping = Server.trials.change_plan(
+      trial_id,
+      Edit.of(plan_of(["Hardy", "Bounty"]), plan_of(["Bounty", "Hardy"])),
+    )
+    (swap_delay, report_delay) = each((0s, 0s), (0s, 1s), (1s, 0s))
+    statuses = tasks.map_index(2, i => {
+      wait(if i == 0 { swap_delay } else { report_delay })
+      if i == 0 {
+        bisi.post_call(swapping).status()
+      } else {
+        ada.post_call(first_report(farm_id, :failed(:pests))).status()
+      }
+    })
+
+    is_swapped = bisi.send(Server.trials.one(trial_id)).plan.varieties[0].name == "Bounty"
+    expect statuses == if is_swapped { [200, 400] } else { [400, 200] }
+    expect history(bisi, farm_id).join(", ") == if is_swapped { "" } else { "Hardy by ada" }
   })
 }
 

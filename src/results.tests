@@ -81,9 +81,24 @@ test "varieties that tie at the poorest farm are both named there" {
     ]
     expect tab.texts(css(".leader-band li > *")) == ["A", "10.0 to 25.0"]
 
+    expect tab.is_visible("No lines cross, so no variety overtakes another.")
     expect tab.texts(css(".tie")) == ["A and B tie for the lead here."]
     tab.type("Farm's average yield", "101")
     expect tab.count(css(".tie")) == 0
+  })
+}
+
+test "a variety that's just ahead at the poorest farm is named there, and not as a tie" {
+  play(() => {
+    team = trial_with(["A", "B"], [("Ikom", :edo, [30, 10]), ("Zuru", :kebbi, [10])])
+    report_plot(team.ada, team.farm_id, 1, harvested(100, 100.01))
+    tab = open_results(team)
+    expect tab.texts(css(".leaders > li:first-child p")) == [
+      "B",
+      "Highest only where farms average 10.0 t/ha: 1 of 2 farms.",
+      "At the poorest farm's average of 10.0 t/ha, its line gives 10.0. That's under 0.1 more than A.",
+    ]
+    expect tab.texts(css(".ranking .variety-tag")) == ["B", "A"] and tab.count(css(".tie")) == 0
   })
 }
 

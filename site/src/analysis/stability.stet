@@ -82,6 +82,14 @@ pub fn Analysis.lines(self) -> List<Line> { @fits.map(fit => fit.line) }
 
 // Returns none until there are two farms with different averages.
 pub fn analyze(farms: [FarmYields]) -> Analysis? {
+  claim result?.span == span_of(farms)
+  claim if result is some(found) {
+    found.crossings == lines.crossings(found.lines(), found.span)
+      and found.stretches == lines.stretches(found.lines(), found.span)
+      and found.stretches.first() == found.on_poorer.stretch
+      and found.stretches.last() == found.on_richer.stretch
+  }
+
   // Each headline names all of the highest lines and no other, from its end of the span for as far
   // as it says. So does the strip under the chart.
   claim if result is some(found) {

@@ -60,9 +60,7 @@ pub view CrossingList(varieties: [Variety], analysis: Analysis) {
   <div class="stack">
     <h3>"Where the lines cross"</h3>
     if analysis.crossings.is_empty() {
-      <small class="muted">
-        "No lines cross, so the order is the same on poor farms and rich ones."
-      </small>
+      <small class="muted">"No lines cross, so no variety overtakes another."</small>
     }
     <ul class="crossings">
       for crossing in analysis.crossings key (crossing.on_poorer, crossing.on_richer) {

@@ -109,6 +109,11 @@ pub const store_options: saved_state.Options = saved_state.Options {
 pub fn State.has_reports(self, farm_id: Str) -> Bool { @reports.count_under(farm_id) > 0 }
 
 pub fn State.is_reported(self, trial_id: Str, variety_id: Int) -> Bool {
+  // The rules and the mutations both call this, so only this claim would notice a wrong index.
+  claim result == any key: ReportKey {
+    key.1 == variety_id and @reports.row(key)?.trial_id == trial_id
+  }
+
   @reports.count_by(it => it.variety, (trial_id, variety_id)) > 0
 }
 

@@ -22,27 +22,51 @@ The server also starts with no settings, but then everyone who joins is an offic
 
 ## What's proved
 
+The proofs take Stet's store at its word, and say nothing of a call that panics.
+
 For every change that the server can make:
-- A report is added only by the officer who is assigned to that farm, in their own name and with the time.
+- A report is added only by the officer who is assigned to that farm, in their own name, with the time and the name that its variety has then.
 - No report is changed, and none is erased except from a sample trial. A real trial never becomes a sample.
+- From a trial's first report on, no name passes to or from a variety that has reports, and none is forgotten, so that can't be done in steps either. That names match despite case and outer spaces is only tested. Nothing stops a rename to a name that the trial hasn't used, since it may be a new spelling.
 - Only a trial's own breeder or an admin changes the trial, its farms or their farmers' details. No farm moves to another trial.
 - A closed trial's plan, farms and reports don't change.
 
-For the functions that work out the results:
-- A harvest's yield is its weight over its area, a failed plot's is zero, and an unreported plot has none. A farm's average is the mean of its plots' yields. Both are to the nearest kg/ha.
-- The farms that are sent for the chart are exactly those with every plot reported, each with its own yields. Finding each plot's newest report, and filtering by zone, are only tested.
-- Two lines are said to cross exactly when they change places between the poorest and the richest farm, and the crossing is right to 1 kg/ha. At a given farm average, the leaders are exactly the highest lines. Listing every pair's crossing, and dividing the farms' range among the leaders, are only tested.
-- A variety is never said to hold up on poor land unless its line beats the poorest farm's average.
+For reporting:
+- While a trial is open, an officer's report on one of its varieties at their own farm is accepted, if they saw what's on record. It's refused if they saw something else. What they entered is saved for that plot, and no other report is touched.
+- The chart, the farm's page and corrections all go by each plot's newest report, which is the one whose id sorts last.
 
-A farmer's details and a farm's full reports can be opened by two functions, which are proved to refuse anyone but a breeder or that farm's officer. A third gives a trial's outcomes, without the notes. That only breeders and the trial's officers get those, and that no query passes a secret on, is tested by comparing an outsider's replies with and without it.
+For the results that the server sends:
+- A harvest's yield is its weight over its area, a failed plot's is zero, and an unreported plot has none. A farm's average is the mean of its plots' yields. Both are to the nearest kg/ha.
+- The farms in the chart are exactly the trial's farms with every plot reported, each with its own yields, failed plots and state. The rest are counted as waiting, in their own states.
+
+For what the page works out from those. Fitting the lines and their margins is only tested, so these proofs take both as given:
+- A zone's results have just that zone's farms, and a variety's count of failed plots is its own.
+- The lines run from the poorest farm to the richest. They're left out only if no two farms differ by 0.1 t/ha.
+- Each headline names exactly the varieties whose lines are highest at its end, including all that tie, and for just as far as they stay so. The ranges in the strip under the chart are exact in the same way.
+- The slider's ranking has every variety once, from the highest line to the lowest.
+- Two lines are listed as crossing exactly when they change places between the poorest and the richest farm. Each crossing is listed once, in order, and is right to 1 kg/ha.
+- Each of the five verdicts is given exactly when NOTES.md says. A variety that "does well throughout" is nowhere 0.05 t/ha below the average, and one that "trails throughout" is nowhere that far above it.
+- A lead is "clear" exactly when there are five farms or more, it isn't shared, and it's beyond its margin against every rival.
+
+For privacy:
+- A farmer's details and a farm's full reports can be opened by three functions, which refuse anyone but a breeder or that farm's officer.
+- A fourth gives a trial's outcomes without the notes, and refuses anyone but a breeder or an officer who has a farm in it.
+
+## What's checked on every change
+
+These aren't proved. The server tests them as it runs, and saves nothing if one fails.
+- A new report's id sorts after those of its plot's earlier reports.
+- Every farm's trial exists. Every report is for a farm and a variety of the trial that it names, which the proofs about names and closed trials rely on.
+- Only a breeder sets someone else's name.
 
 ## What's only tested
 
-- Fitting the lines, R² and the 95% margins, against figures that were worked out separately.
-- The page: its tables, headline, chart and spreadsheet are read back and compared.
-- That allowed changes go through, and that refusals say why.
-- Out-of-date screens, reports that are sent at once, lost replies, crashes, and 500 farms on the built server.
-- That no report loses its farm or its variety. The server also checks that on every change.
+- Fitting the lines and the 95% margins, against a whole-number model on generated harvests. The slope and R² are compared with figures that were worked out separately.
+- The page: its tables, headline, chart and spreadsheet are read back and compared. That covers putting the proved answers into words and names, and a leader's share of the farms.
+- Which zone each state is in, and the list of a farm's history.
+- That no query passes a secret on, by comparing an outsider's replies with and without it.
+- That other allowed changes go through, and that refusals say why. Generated runs of reports, renames, reassignments and crashes are compared with a plain model, in src/routes.tests.
+- Out-of-date screens, changes that are sent at once, lost replies, crashes, and 500 farms on the built server.
 
 A margin treats the farms as independent, and their averages as exact. It isn't widened for the number of rivals, so take a narrow "clear lead" as a reason to test further. Saving needs a connection, though a half-typed report is kept on the phone.
 

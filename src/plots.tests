@@ -7,7 +7,7 @@ import ./account { signed_in }
 import ./farms { Team, assign, farm_named, team }
 import ./main { play }
 import ./people { invited }
-import ./trials { plan_of }
+import ./trials { plan_of, set_varieties }
 
 with scenarios
 
@@ -263,6 +263,20 @@ test "a reload brings back the plot that was being reported" with test_tabs {
     expect outcomes(ada, farm_id) == [:missing, harvested(25, 50)]
     tab.reload()
     expect tab.is_visible("Change Bounty")
+  })
+}
+
+test "a harvest that was typed for Hardy is Hardy's, even if the names are swapped before it's saved"
+    with test_tabs {
+  play(() => {
+    Team { bisi, ada, trial_id, farm_id, .. } = team()
+    tab = ada.open_tab("/farms/{farm_id}")
+    tab.click("Report Hardy")
+    enter_harvest(tab, "25", "50")
+    set_varieties(bisi, trial_id, [(1, "Bounty"), (2, "Hardy")])
+    wait(5s)
+    tab.click("Save")
+    expect history(ada, farm_id) == ["Hardy by ada"]
   })
 }
 

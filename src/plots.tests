@@ -280,6 +280,45 @@ test "a harvest that was typed for Hardy is Hardy's, even if the names are swapp
   })
 }
 
+type Name = hardy | bounty | local
+type VarietyId = Int where 1 <= it <= 3
+
+// When the officer's page learns of a change of plan.
+type Learning = at_once | at_a_reload | after_an_outage
+
+test "however the plan changes, what's typed for a variety is saved for it alone, or can be read" (
+  first: (VarietyId, Name),
+  second: (VarietyId, Name),
+  learning: Learning,
+) with test_tabs {
+  set_time_limit(5m)
+  if first.0 == second.0 or first.1 == second.1 { return }
+  play(() => {
+    Team { bisi, ada, trial_id, farm_id, .. } = team()
+    set_varieties(bisi, trial_id, [(1, "hardy"), (2, "bounty")])
+    tab = ada.open_tab("/farms/{farm_id}")
+    tab.click("Report hardy")
+    enter_harvest(tab, "25", "47.5")
+    wait(3s)
+
+    if learning is not :at_once { tab.set_network(:offline, optional: true) }
+    set_varieties(bisi, trial_id, [(first.0, first.1.name), (second.0, second.1.name)])
+    if learning is :after_an_outage { tab.click("Save") }
+    wait(5s)
+    tab.set_network(:ok)
+    if learning is :at_a_reload { tab.reload() }
+    wait(1m)
+    if tab.is_visible("Save") { tab.click("Save") }
+
+    names = [first.1, second.1]
+    expect outcomes(ada, farm_id)
+      == names.map(name => if name is :hardy { harvested(25, 47.5) } else { :missing })
+    if not names.has(:hardy) {
+      expect tab.screen().contains("47.5") and tab.screen().contains("hardy")
+    }
+  })
+}
+
 test "a report from another phone isn't replaced unseen" with test_tabs {
   play(() => {
     Team { ada, farm_id, .. } = team()

@@ -27,6 +27,7 @@ The brief is silent on these. Each says what the app does today.
 - No report is changed or erased. A correction is a new report, and the newest one counts. Only a sample trial can be deleted with its reports.
 - Every report is for a farm and a variety of its trial. So a farm or a variety that has a report can't be removed.
 - From a trial's first report on, a name never passes from one variety to another if either has reports, even by way of other names.
+- What an officer types for a variety is saved under that name or not at all. If the name leaves the plan first, the farm's page lists what they typed, to enter again.
 - Nobody's report is replaced by someone who hasn't seen it.
 - Nothing in a closed trial changes until it's reopened.
 

@@ -40,7 +40,7 @@ view FarmScreen(id: Text) at "/farms/{id}" in Shell {
   }
   <drafts.UnsavedDrafts/>
   <ul class="cards plots">
-    for plot in @book.plots key plot.variety.id {
+    for plot in @book.plots key plot.variety.name {
       <PlotCard farm_id={id} plot={plot} may_report={@book.may_report}/>
     }
   </ul>

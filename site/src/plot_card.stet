@@ -9,7 +9,9 @@ import ./layout { Field }
 // Few farms yield more than this, in kg/ha, so it's worth a second look.
 const unusual_yield = 60_000
 
-fn draft_name(plot: Plot) -> Text { "plot {plot.variety.id}" }
+// An officer knows a plot by its variety's name, so what they type stays with that name. An id can
+// be given another name while the form is open.
+fn draft_name(plot: Plot) -> Text { "plot of {plot.variety.name}" }
 
 pub view PlotCard(farm_id: Text, plot: Plot, may_report: Bool) {
   var is_open = drafts.exists(draft_name(plot))
@@ -57,7 +59,7 @@ view PlotForm(farm_id: Text, plot: Plot, on.close) {
 
   <form
     edits={edit @draft}
-    key={plot.variety.id}
+    key={plot.variety.name}
     on.submit={
       await Server.plots.report(farm_id, plot.variety, form)
       on.close()
@@ -66,13 +68,15 @@ view PlotForm(farm_id: Text, plot: Plot, on.close) {
     if plot.finding.outcome is not :missing {
       <small class="muted on-record">"On record: {describe(plot.finding.outcome)}"</small>
     }
-    <div class="choices" role="radiogroup" aria-label="What became of {plot.variety.name}">
+    <fieldset class="choices">
+      // If the variety leaves the plan, this is what says which plot an unsaved draft was for.
+      <legend class="sr-only">"What became of {plot.variety.name}?"</legend>
       <label>
         <input type="radio" value="harvested" checked={edit @draft.outcome}/>"Harvested"
       </label>
       <label><input type="radio" value="failed" checked={edit @draft.outcome}/>"Failed"</label>
       <label><input type="radio" value="missing" checked={edit @draft.outcome}/>"Unknown"</label>
-    </div>
+    </fieldset>
     if @draft.outcome.harvested.is_on() {
       <HarvestFields draft={edit @draft.outcome.harvested}/>
     } else if @draft.outcome.failed.is_on() {

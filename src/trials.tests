@@ -132,6 +132,16 @@ test "a harvest can't be moved to another variety's name in several steps" with 
   })
 }
 
+test "names can't be swapped by typing another kind of space in them" with scenarios {
+  play(() => {
+    Team { bisi, ada, trial_id, farm_id, .. } = team()
+    set_varieties(bisi, trial_id, [(1, "TME 419"), (2, "TMS 30572")])
+    report_plot(ada, farm_id, 0, :failed(:pests))
+    expect set_varieties(bisi, trial_id, [(1, "TMS  30572"), (2, "TME\u{a0}419")]) fails e
+      and e.message == name_is_used
+  })
+}
+
 test "only its own breeder or an admin can change, close or delete a trial"
     with scenarios, test_tabs {
   play(() => {

@@ -142,6 +142,63 @@ test "names can't be swapped by typing another kind of space in them" with scena
   })
 }
 
+table Space   | text: Str {
+  plain       | " "
+  doubled     | "  "
+  no_break    | "\u{a0}"
+  narrow      | "\u{202f}"
+  tab         | "\t"
+  with_hidden | " \u{200b} "
+}
+
+table Hidden  | text: Str {
+  nothing     | ""
+  soft_hyphen | "\u{ad}"
+  zero_width  | "\u{200b}"
+  direction   | "\u{200e}"
+  order_mark  | "\u{feff}"
+}
+
+// A way to type "Oyé 419" that a reader would take for that name.
+data Spelling {
+  space: Space,
+  hidden: Hidden,
+  is_capitals: Bool,
+  is_padded: Bool,
+  is_composed: Bool,
+}
+
+fn Spelling.text(self) -> Text {
+  (hidden, padding) = (@hidden.text, if @is_padded { @space.text } else { "" })
+  letter = if @is_composed { "é" } else { "e{hidden}\u{301}" }
+  typed = "{padding}O{hidden}y{letter}{@space.text}419{padding}{hidden}"
+  if @is_capitals { unicode.upper(typed) } else { typed }
+}
+
+test "names that read the same are one name, for varieties and for farms" (
+  first: Spelling,
+  second: Spelling,
+) with scenarios {
+  set_time_limit(5m)
+  play(() => {
+    Team { bisi, ada, trial_id, farm_id, .. } = team()
+    (name, twin) = (first.text(), second.text())
+    expect bisi.send(Server.trials.start(plan_of([name, twin]))) fails e
+      and e.message == "That variety is listed twice."
+
+    set_varieties(bisi, trial_id, [(1, name), (2, "Bounty")])
+    report_plot(ada, farm_id, 0, :failed(:pests))
+    expect set_varieties(bisi, trial_id, [(1, "Hardy"), (2, twin)]) fails e
+      and e.message == name_is_used
+    set_varieties(bisi, trial_id, [(1, twin), (2, "Oye 419"), (3, "Oyé 41 9")])
+
+    _ = bisi.send(Server.farms.add(trial_id, farm_named(name)))
+    expect bisi.send(Server.farms.add(trial_id, farm_named(twin))) fails e
+      and e.message == "This trial already has a farm with that name."
+    _ = bisi.send(Server.farms.add(trial_id, farm_named("Oye 419")))
+  })
+}
+
 test "only its own breeder or an admin can change, close or delete a trial"
     with scenarios, test_tabs {
   play(() => {

@@ -42,6 +42,7 @@ The brief is silent on these. Each says what the app does today.
 - A trial has 2 to 8 varieties, with different names. A variety that's renamed keeps its reports, and the farm's history says what each was reported as. A report from before those names were saved shows the present one.
 - Adding a variety takes every farm out of the chart until that plot is reported too.
 - No two farms of a trial have the same name.
+- Names are the same if they differ only in case, in the kind or number of spaces between words, or in invisible characters. Accents count. If older data has two such names, one has to be changed at the next edit of that plan or farm.
 - A farm has at most one officer. An invitation can't be withdrawn while that person has farms.
 - A trial that has no reports can be deleted. A closed one is left off its officers' own lists of farms.
 - A sample trial's farms are assigned to the breeder who loaded it.

@@ -1,6 +1,5 @@
 // A trial's farms, which its breeder sets up and assigns to officers.
 import calls { Edit, Seen }
-import unicode
 import server/backend { Staff, Tx, User }
 import server/private_rows { Private }
 import ../share/harvest { Outcome }
@@ -149,8 +148,8 @@ fn check_officer(tx: Tx, officer_id: Text?) {
 }
 
 fn check_name_is_free(db: State, id: Str, trial_id: Str, name: Str) {
-  namesake = db.farms.find(it => it.name, (trial_id, unicode.name_key(name)))
-  if namesake is some((other_id, _)) and other_id != id {
+  namesakes = db.farms.all_with_key(it => it.name, (trial_id, state.name_key(name))).keys()
+  if namesakes.any(other_id => other_id != id) {
     fail calls.invalid("This trial already has a farm with that name.", field: "name")
   }
 }

@@ -100,6 +100,14 @@ pub State is saved_state.Stored {
       tx.keeps_rule("a name never passes to or from a variety that has reports", names_stay)
     proved require kept_names
 
+    has_own_name = farms.all_new_values(
+      before.farms,
+      farm => (farm.trial_id, name_key(farm.name)),
+      key => farms.count_by(it => it.name, key) == 1,
+    )
+
+    tx.guard_rule("a trial's farms have different names", has_own_name)
+
     is_only_reopened = trials.all_changes(before.trials, (_, old_trial, new_trial) => {
       old_trial is not some(closed) or not closed.is_closed or new_trial == closed.reopened()
     })
@@ -159,6 +167,7 @@ fn State.keeps_names(self, trial_id: Str, was: Trial, now: Trial) -> Bool {
     is_remembered
       and now.plan.varieties.all(
         it => it.id == used.id
+          or was.plan.varieties.has(it)
           or not have_same_name(it, used)
           or not (@is_reported(trial_id, it.id) or @is_reported(trial_id, used.id))
       )

@@ -35,9 +35,18 @@ pub data Trial {
 
 pub fn Trial.used_names(self) -> List<Variety> { @plan.varieties + @former_names }
 
-pub fn have_same_name(a: Variety, b: Variety) -> Bool {
-  unicode.name_key(a.name) == unicode.name_key(b.name)
+// Names are the same if they differ only in case, in how their spaces and accents were typed, or in
+// characters that aren't drawn.
+pub fn name_key(name: Str) -> Text {
+  var drawn = ""
+  for c in name.chars {
+    if not unicode.is_default_ignorable(c) { drawn.push_char(c) }
+  }
+
+  unicode.name_key(unicode.words(drawn).join(" "))
 }
+
+pub fn have_same_name(a: Variety, b: Variety) -> Bool { name_key(a.name) == name_key(b.name) }
 
 // A farm belongs to one trial. If the same land is in a later trial too, that's another row.
 pub data Farm { trial_id: Text, name: FarmName, region: Region, officer_id: Text? }
@@ -45,14 +54,16 @@ pub data Farm { trial_id: Text, name: FarmName, region: Region, officer_id: Text
 pub data FarmIndexes {
   trial: store.Index<Text>,
   officer: store.Index<Text>,
-  name: store.Index<(Text, Text)>,  // by trial and `unicode.name_key`
+
+  // By trial and `name_key`. It isn't unique, since older releases told more names apart.
+  name: store.Index<(Text, Text)>,
 }
 
 pub FarmIndexes is store.Indexes<Text, Farm> {
   fn add_keys(edit self, _id: Text, farm: Farm) {
     @trial.add(farm.trial_id)
     if farm.officer_id is some(officer_id) { @officer.add(officer_id) }
-    @name.add_unique((farm.trial_id, unicode.name_key(farm.name)))
+    @name.add((farm.trial_id, name_key(farm.name)))
   }
 }
 

@@ -93,6 +93,11 @@ test "a farm never moves to another trial" {
   }) == "a farm never moves to another trial"
 }
 
+test "a trial's farms have different names" {
+  expect refusal("bisi", db => db.farms.put("new", farm_of("OTUKPO", "ada")))
+    == "a trial's farms have different names"
+}
+
 test "only a farm's officer reports on it" {
   expect refusal("ada", db => db.reports.put(("f", 1, "r1"), report_by("ada"))) is none
   user_id = each("musa", "bisi", "admin", "")
@@ -165,6 +170,12 @@ test "a name never passes to or from a variety that has reports" {
   // Forgetting a name, or whose it was, would let it pass in the next change.
   expect renaming(["Hardy 7", "Bounty"], []) == rule
   expect renaming(["Hardy 7", "Bounty"], [(2, "Hardy")]) == rule
+}
+
+test "two varieties that an older release let have the same name can be told apart again" {
+  var before = reported_state()
+  before.trials.put("t", Trial { breeder_id: "bisi", plan: plan_of(["TME 419", "TME  419"]) })
+  expect renaming(["TME 419", "Local"], [], before: before) is none
 }
 
 test "nothing in a closed trial changes" {

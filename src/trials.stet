@@ -1,6 +1,5 @@
 // Starting a trial, changing its plan, and closing or deleting it.
 import calls { Edit, Seen }
-import unicode
 import server/backend { Staff, Tx, User }
 import ../share/harvest
 import ../share/plan { Plan, Variety }
@@ -131,17 +130,17 @@ fn remove_reports(edit db: State, trial_id: Str, varieties: [Variety]) {
 fn check_names_differ(varieties: [Variety]) {
   var names = Set<Text>()
   for position, variety in varieties {
-    if not names.add(unicode.name_key(variety.name)) {
+    if not names.add(state.name_key(variety.name)) {
       fail calls.invalid("That variety is listed twice.", field: "varieties[{position}].name")
     }
   }
 }
 
 // Harvests would be credited to the wrong variety if their own took another's name, or gave one up
-// to it.
+// to it. A variety can always keep its name, even if an older release let another have one like it.
 fn check_names_stay(db: State, id: Str, saved: Trial, plan: Plan) {
   claim succeeds == every variety in plan.varieties {
-    every used in saved.used_names() {
+    saved.plan.varieties.has(variety) or every used in saved.used_names() {
       used.id == variety.id
         or not have_same_name(variety, used)
         or not (db.is_reported(id, variety.id) or db.is_reported(id, used.id))
@@ -149,6 +148,7 @@ fn check_names_stay(db: State, id: Str, saved: Trial, plan: Plan) {
   }
 
   for position, variety in plan.varieties {
+    if saved.plan.varieties.has(variety) { continue }
     for used in saved.used_names() {
       if used.id == variety.id or not have_same_name(variety, used) { continue }
       if db.is_reported(id, variety.id) or db.is_reported(id, used.id) {

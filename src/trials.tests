@@ -1,4 +1,5 @@
 import test_tabs { css }
+import unicode
 import server/scenarios { TestClient, anonymous, wait }
 import ../share/plan { Varieties }
 import ./account { joined, signed_in }

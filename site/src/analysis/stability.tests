@@ -75,6 +75,11 @@ test "however wide a lead is, it takes five farms to be clear" {
   expect analysis_of(rows).on_poorer.certainty is :clear
 }
 
+test "one farm's harvest isn't a clear lead, however many farms lost everything" {
+  lead = analysis_of([[0, 0], [0, 0], [0, 0], [0, 0], [21, 20]]).on_richer
+  expect lead.certainty is :few_farms and lead.runner_up()?.margin is none
+}
+
 test "a lead isn't clear at the end where it's a tie" {
   found = analysis_of([[10, 10], [16, 14], [22, 18], [28, 22], [34, 26]])
   expect found.on_poorer.certainty is :close and found.on_richer.certainty is :clear

@@ -229,6 +229,14 @@ fn lead_at(
       and gap.margin == margin_between(farms, stretch.leaders[0], gap.rival, average)
   }
 
+  // Nobody is told that a lead is clear unless five farms had some roots to compare with each
+  // rival.
+  claim if result.certainty is :clear {
+    every gap in result.gaps {
+      farms.count(farm => farm.yields[stretch.leaders[0]] > 0 or farm.yields[gap.rival] > 0) >= 5
+    }
+  }
+
   claim every i in 1..result.gaps.size { result.gaps[i - 1].size <= result.gaps[i].size }
 
   leader = stretch.leaders[0]

@@ -1,3 +1,4 @@
+import random
 import ../../../share/harvest { Yield }
 
 // Each row has one farm's yields, in t/ha.
@@ -111,6 +112,29 @@ test "whatever is harvested, the lines average out to the farms' own" (
   found = analyze(farms) else return
   expect (found.fits.sum(fit => Int(fit.line.at_poorest)) - 3 * found.span.poorest).abs() <= 6
   expect (found.fits.sum(fit => Int(fit.line.at_richest)) - 3 * found.span.richest).abs() <= 6
+}
+
+// This checks what a 95% margin promises, and doesn't use its formula.
+test "chance alone gives a clear lead in about one trial in twenty, at most" {
+  set_time_limit(2m)
+  (harvested, lost) = (each(2, 5, 10, 20), each(0, 3, 10))
+  var rng = random.new(1), on_poorer = 0, on_richer = 0
+  for _ in 0..1_000 {
+    var farms = farms_with(List.filled(lost, [0, 0]))
+    for _ in 0..harvested {
+      // The two varieties are just as good as each other.
+      land = 5_000 + rng.below(25_000)
+      yields = List.filled_by(2, _ => Yield(land + rng.below(4_000) + rng.below(4_000)))
+      farms.push(FarmYields { average: harvest.average(yields), yields })
+    }
+
+    found = analyze(farms) else continue
+    if found.on_poorer.certainty is :clear { on_poorer += 1 }
+    if found.on_richer.certainty is :clear { on_richer += 1 }
+  }
+
+  // That's three standard errors above the 50 that are due.
+  expect on_poorer <= 70 and on_richer <= 70
 }
 
 // ## A plain model of the fit

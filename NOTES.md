@@ -55,4 +55,4 @@ The brief is silent on these. Each says what the app does today.
 - A line that dips below zero is cut off there, and its figure reads "below 0".
 - A variety "holds up on poor land" if its line is above the farm's average at the poorest farm and below it at the richest, and "needs good land" the other way round. Otherwise it does well throughout, trails throughout, or matches the average. Within 0.05 t/ha counts as level, so a line that's level at one end takes its verdict from the other.
 - Lines tie where they're exactly level, and a lead that would be shown as 0.0 t/ha reads "under 0.1". A farm that's right on a crossing is counted in neither leader's share of the farms.
-- A lead is "clear" if there are at least five farms, it isn't shared, and it's beyond its 95% margin against every rival.
+- A lead is "clear" if it isn't shared, and it's beyond its 95% margin against every rival. A margin takes five farms where one of the two varieties gave some roots, and only those count in its degrees of freedom. A farm where both failed still counts in their lines.

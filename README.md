@@ -46,7 +46,7 @@ For what the page works out from those. Fitting the lines and their margins is o
 - The slider's ranking has every variety once, from the highest line to the lowest.
 - Two lines are listed as crossing exactly when they change places between the poorest and the richest farm. Each crossing is listed once, in order, and is right to 1 kg/ha.
 - Each of the five verdicts is given exactly when NOTES.md says. A variety that "does well throughout" is nowhere 0.05 t/ha below the average, and one that "trails throughout" is nowhere that far above it.
-- A lead is "clear" exactly when there are five farms or more, it isn't shared, and it's beyond its margin against every rival.
+- A lead is "clear" exactly when there are five farms or more, it isn't shared, and it's beyond its margin against every rival. There's a margin exactly when five farms had some roots of one of the two varieties.
 
 For privacy:
 - A farmer's details and a farm's full reports can be opened by three functions, which refuse anyone but a breeder or that farm's officer.
@@ -62,7 +62,7 @@ These aren't proved. The server tests them as it runs, and saves nothing if one 
 
 ## What's only tested
 
-- Fitting the lines and the 95% margins, against a whole-number model on generated harvests. The slope and R² are compared with figures that were worked out separately.
+- Fitting the lines and the 95% margins, against a whole-number model on generated harvests. The slope and R² are compared with figures that were worked out separately. Seeded trials of two equal varieties check that chance seldom gives a clear lead.
 - The page: its tables, headline, chart and spreadsheet are read back and compared. That covers putting the proved answers into words and names, and a leader's share of the farms.
 - Which zone each state is in, and the list of a farm's history.
 - That no query passes a secret on, by comparing an outsider's replies with and without it.

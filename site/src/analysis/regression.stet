@@ -41,10 +41,11 @@ pub fn Regression.r_squared(self) -> F64? {
 // With fewer points than this, their scatter says too little to give a margin.
 pub const min_for_margin = 5
 
-// Half the width of the 95% confidence interval for `at(x)`.
-pub fn Regression.margin_at(self, x: F64) -> F64? {
-  if @count < min_for_margin { return none }
-  freedom = F64(@count - 2)
+// Half the width of the 95% confidence interval for `at(x)`. `measured` is how many of the points
+// were free to scatter.
+pub fn Regression.margin_at(self, x: F64, measured: Int) -> F64? {
+  if measured < min_for_margin { return none }
+  freedom = F64(measured - 2)
   leverage = 1.0 / F64(@count) + squared(x - @mean.x) / @x_spread
   t_quantile(freedom) * (@leftover_spread / freedom * leverage).sqrt()
 }

@@ -53,7 +53,7 @@ pub fn Lead.within_reach(self) -> List<Size> {
 }
 
 // No rival is overlooked, and the lead is clear exactly when it has five farms, isn't shared, and
-// is beyond its margin against each of them.
+// has a margin against each of them that it's beyond.
 spec fn Lead.is_judged_fairly(self, farm_count: Int, variety_count: Int) -> Bool {
   has_every_rival = every variety in 0..variety_count {
     @stretch.leaders.has(variety) != any gap in @gaps { gap.rival == variety }
@@ -61,10 +61,11 @@ spec fn Lead.is_judged_fairly(self, farm_count: Int, variety_count: Int) -> Bool
 
   is_alone = @stretch.leaders.size == 1
     and every gap in @gaps { gap.margin is some(margin) and gap.size > margin }
+  has_enough_farms = farm_count >= 5 and every gap in @gaps { gap.margin is not none }
   has_every_rival and match @certainty {
-    :few_farms => farm_count < 5
-    :clear => farm_count >= 5 and is_alone
-    :close => farm_count >= 5 and not is_alone
+    :few_farms => not has_enough_farms
+    :clear => has_enough_farms and is_alone
+    :close => has_enough_farms and not is_alone
   }
 }
 
@@ -207,12 +208,15 @@ table verdict_for(on_poorest: Side, on_richest: Side) -> Verdict {
 }
 
 // The 95% margin of the gap between two varieties' lines. The plots grew side by side, so it's the
-// scatter of their differences that matters.
+// scatter of their differences that matters. Where both failed, the difference is bound to be zero,
+// and so says nothing of that scatter.
 fn margin_between(farms: [FarmYields], leader: Size, rival: Size, average: Int) -> Int? {
-  claim (result is none) == (farms.size < 5)
+  claim (result is none)
+    == (farms.count(farm => farm.yields[leader] > 0 or farm.yields[rival] > 0) < 5)
 
   differences = against_average(farms, farm => farm.yields[leader] - farm.yields[rival])
-  differences.margin_at(F64(average)).map(kg => Int(nearest(kg)))
+  measured = farms.count(farm => farm.yields[leader] > 0 or farm.yields[rival] > 0)
+  differences.margin_at(F64(average), measured).map(kg => Int(nearest(kg)))
 }
 
 fn lead_at(
@@ -250,7 +254,7 @@ fn lead_at(
 
   gaps.sort_by(gap => gap.size)
   certainty = certainty_for(
-    farms.size >= regression.min_for_margin,
+    farms.size >= regression.min_for_margin and gaps.all(gap => gap.margin is not none),
     stretch.leaders.size == 1 and not gaps.any(gap => gap.is_within_margin()),
   )
   Lead { stretch, height, gaps, certainty }

@@ -81,6 +81,12 @@ test "one farm's harvest isn't a clear lead, however many farms lost everything"
   expect lead.certainty is :few_farms and lead.runner_up()?.margin is none
 }
 
+test "a farm counts toward a lead's five if just one of the two varieties failed there" {
+  rows: List<List<Int>> = [[0, 0], [10, 0], [20, 10], [25, 15], [30, 20], [35, 25]]
+  expect analysis_of(rows[..5]).on_richer.certainty is :few_farms
+  expect analysis_of(rows).on_richer.certainty is :clear
+}
+
 test "a lead isn't clear at the end where it's a tie" {
   found = analysis_of([[10, 10], [16, 14], [22, 18], [28, 22], [34, 26]])
   expect found.on_poorer.certainty is :close and found.on_richer.certainty is :clear
@@ -168,11 +174,12 @@ fn Sums.line_gives(self, x: Int, height: Int) -> Bool {
 // The 97.5% points of Student's t, as a table prints them, for 5 to 12 farms.
 const printed_t = [3.182, 2.776, 2.571, 2.447, 2.365, 2.306, 2.262, 2.228]
 
-fn Sums.margin_at(self, x: Int) -> F64 {
-  n = F64(@n)
-  variance = F64(@syy() * @sxx() - @sxy() * @sxy()) / F64(@sxx()) / n / (n - 2.0)
+fn Sums.margin_at(self, x: Int, farms_with_roots: Int) -> F64 {
+  (n, freedom) = (F64(@n), F64(farms_with_roots - 2))
+  variance = F64(@syy() * @sxx() - @sxy() * @sxy()) / F64(@sxx()) / n / freedom
   distance = F64(@n * i128(x) - @x)
-  printed_t[Int(@n) - 5] * (variance * (1.0 + distance * distance / F64(@sxx())) / n).sqrt()
+  printed_t[farms_with_roots - 5]
+    * (variance * (1.0 + distance * distance / F64(@sxx())) / n).sqrt()
 }
 
 test "the lines and the margins agree with the textbook's sums" (
@@ -196,13 +203,15 @@ test "the lines and the margins agree with the textbook's sums" (
   ] {
     leader = lead.stretch.leaders[0]
     for gap in lead.gaps {
+      with_roots = farms.count(farm => farm.yields[leader] + farm.yields[gap.rival] != 0)
+      expect (gap.margin is none) == (with_roots < 5)
       margin = gap.margin else continue
       sums = sums_of(
         farms.map(farm => (Int(farm.average), farm.yields[leader] - farm.yields[gap.rival]))
       )
 
       // The app's t is within 0.2% of the table's, and its margin is rounded.
-      expected = sums.margin_at(average)
+      expected = sums.margin_at(average, with_roots)
       expect (F64(margin) - expected).abs() <= 0.002 * expected + 0.5
     }
   }

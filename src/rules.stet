@@ -78,8 +78,7 @@ pub State is saved_state.Stored {
     tx.guard_rule("a new report is its plot's newest", is_newest)
 
     stays_on_record = reports.all_changes(before.reports, (_, old_report, new_report) => {
-      old_report is not some(report)
-        or (new_report is none and before.is_open_sample(report.trial_id))
+      old_report is not some(report) or (new_report is none and before.may_erase(report))
     })
 
     kept_on_record = tx.keeps_rule("a real report is never changed or erased", stays_on_record)
@@ -152,8 +151,12 @@ fn State.is_run_by(self, author: Author, farm: Farm) -> Bool {
   @trials.get(farm.trial_id) is some(trial) and author.runs(trial)
 }
 
-fn State.is_open_sample(self, trial_id: Str) -> Bool {
-  @trials.get(trial_id) is some(trial) and trial.is_sample and not trial.is_closed
+// A sample's made-up reports are in its breeder's name. Anyone else's may be real.
+fn State.may_erase(self, report: Report) -> Bool {
+  @trials.get(report.trial_id) is some(trial)
+    and trial.is_sample
+    and not trial.is_closed
+    and report.author_id == trial.breeder_id
 }
 
 fn State.is_open(self, trial_id: Str) -> Bool { @trials.get(trial_id)?.is_closed == false }

@@ -201,12 +201,18 @@ test "only a trial that began as a sample can lose its reports" {
   expect refusal("bisi", db => db.trials.put("t", sample)) == "a real trial never becomes a sample"
   var before = reported_state()
   before.trials.put("t", sample)
-  expect refusal("bisi", before, db => db.reports.remove(("f", 1, "r1"))) is none
+  before.reports.put(("f", 1, "r2"), report_by("bisi"))
+  expect refusal("bisi", before, db => db.reports.remove(("f", 1, "r2"))) is none
+
+  // Even there, only those that its breeder made.
+  expect refusal(each("bisi", "admin"), before, db => db.reports.remove(("f", 1, "r1")))
+    == "a real report is never changed or erased"
 }
 
 test "even a sample keeps its reports while it's closed" {
   var before = reported_state()
   before.trials.put("t", Trial { ..trial_of("bisi"), is_sample: true, is_closed: true })
+  before.reports.put(("f", 1, "r1"), report_by("bisi"))
   expect refusal("bisi", before, db => db.reports.remove(("f", 1, "r1")))
     == "a real report is never changed or erased"
 }

@@ -9,6 +9,7 @@ The brief is silent on these. Each says what the app does today.
 - **Where do "the poorer farms" end?** There's no fixed cut. The leader on poorer farms has the highest line at the poorest farm in the chart, and the app says how far that lead lasts and how many farms it covers. The same goes for richer farms.
 - **Is a plot that was stolen, or harvested before it was weighed, a failure?** No. Its yield isn't known, so officers are told to leave it unreported, and that farm stays out of the chart.
 - **How far may a variety be renamed once it has reports?** To any name that no other variety has had since the trial's first report. The app can't tell a new spelling from a new variety, so the history shows the name that was reported too. If two varieties' plots really were mixed up, their officers have to correct the reports.
+- **May a sample be deleted once an officer has reported in it?** No, since their report may be real, and their screens don't say that it's a sample. So one that was used for training can only be closed. The alternative is to mark it on those screens, and allow it.
 
 ## Rules that always hold
 
@@ -24,7 +25,7 @@ The brief is silent on these. Each says what the app does today.
 
 ### Reports
 - A report is in the name of whoever made it, with the time that it was saved and the name that its variety had then.
-- No report is changed or erased. A correction is a new report, and the newest one counts. Only a sample trial can be deleted with its reports.
+- No report is changed or erased. A correction is a new report, and the newest one counts. Only a sample trial can be deleted with its reports, and only while its own breeder made them all.
 - Every report is for a farm and a variety of its trial. So a farm or a variety that has a report can't be removed.
 - From a trial's first report on, a name never passes from one variety to another if either has reports, even by way of other names.
 - What an officer types for a variety is saved under that name or not at all. If the name leaves the plan first, the farm's page lists what they typed, to enter again.

@@ -114,8 +114,25 @@ export mutation delete(breeder: Staff, edit db: State, edit tx: Tx, seen: Seen<S
   db.trials.remove(id)
 }
 
+// In a sample, those are the ones that anyone but its breeder made.
 fn has_real_reports(db: State, id: Str, trial: Trial) -> Bool {
-  not trial.is_sample and db.has_any_report(id, trial.plan)
+  if not trial.is_sample { return db.has_any_report(id, trial.plan) }
+  trial.plan.varieties.any(variety => is_reported_by_others(db, id, variety.id, trial.breeder_id))
+}
+
+fn is_reported_by_others(db: State, trial_id: Str, variety_id: Int, author_id: Str) -> Bool {
+  claim result == any key: state.ReportKey {
+    key.1 == variety_id
+      and db.reports.row(key) is some(report)
+      and report.trial_id == trial_id
+      and report.author_id != author_id
+  }
+
+  for row in db.reports.all_with_key(it => it.variety, (trial_id, variety_id)) {
+    if row.value().author_id != author_id { return true }
+  }
+
+  false
 }
 
 fn remove_reports(edit db: State, trial_id: Str, varieties: [Variety]) {

@@ -85,7 +85,7 @@ view Closing(trial: Summary) {
 view Deleting(trial: Summary) {
   live decision = calls.deciding_on(trial)
   live loss = if trial.is_sample {
-    "Its farms and reports go with it, including any that you've added."
+    "Its farms and reports go with it, including any that its breeder has added."
   } else {
     "Nothing has been reported yet. Its farms go with it."
   }

@@ -61,6 +61,25 @@ test "the newest report counts, and the earlier ones stay in the history" {
   })
 }
 
+// Has the officer correct the plots at these positions, with notes that count from 0.
+fn correct_many_times(officer: TestClient, farm_id: Str, positions: [Int]) {
+  var plots = officer.send(Server.plots.field_book(farm_id)).plots
+  for i, position in positions {
+    change = Edit.of(plots[position].finding, Finding { outcome: :failed(:pests), note: "{i}" })
+    plots[position].finding =
+      officer.send(Server.plots.report(farm_id, plots[position].variety, change))
+  }
+}
+
+test "a farm's page doesn't grow with every correction" {
+  set_time_limit(2m)
+  play(() => {
+    Team { bisi, ada, farm_id, .. } = team()
+    correct_many_times(ada, farm_id, List.filled(150, 0))
+    expect bisi.send(Server.plots.field_book(farm_id)).history.size == 100
+  })
+}
+
 test "nobody but a farm's officer can report on it" {
   play(() => {
     Team { bisi, ada, trial_id, farm_id, .. } = team()

@@ -34,6 +34,9 @@ export query field_book(user: User, db: State, farm_id: Text) -> FieldBook {
     every plot in result.plots { db.is_current(farm_id, plot.variety.id, plot.finding) }
   }
 
+  // No number of corrections makes the farm's page too large to open.
+  claim if succeeds { result.history.size <= 100 }
+
   farm = access.farm(db, user, farm_id)
   trial = access.trial(db, user, farm.trial_id)
   varieties = trial.plan.varieties

@@ -51,6 +51,7 @@ The brief is silent on these. Each says what the app does today.
 - A harvest that comes to over 200 t/ha is refused as a slip, and one over 60 t/ha gets a warning.
 - A failed plot needs a cause, but no area. A harvest of 0 kg has to be reported as a failure.
 - A report can be withdrawn, by choosing Unknown, which makes the plot missing again.
+- A farm's history is shown 100 reports at a time.
 - Yields are worked out to the nearest kg/ha, and shown in t/ha of fresh roots.
 - Lines are fitted by least squares, once two farms' averages differ by at least 0.1 t/ha.
 - A line that dips below zero is cut off there, and its figure reads "below 0".

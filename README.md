@@ -34,6 +34,7 @@ For every change that the server can make:
 For reporting:
 - While a trial is open, an officer's report on one of its varieties at their own farm is accepted, if they saw what's on record. It's refused if they saw something else. What they entered is saved for that plot, and no other report is touched.
 - The chart, the farm's page and corrections all go by each plot's newest report, which is the one whose id sorts last.
+- A farm's page has at most 100 reports of its history.
 
 For the results that the server sends:
 - A harvest's yield is its weight over its area, a failed plot's is zero, and an unreported plot has none. A farm's average is the mean of its plots' yields. Both are to the nearest kg/ha.
@@ -64,7 +65,7 @@ These aren't proved. The server tests them as it runs, and saves nothing if one 
 
 - Fitting the lines and the 95% margins, against a whole-number model on generated harvests. The slope and R² are compared with figures that were worked out separately. Seeded trials of two equal varieties check that chance seldom gives a clear lead.
 - The page: its tables, headline, chart and spreadsheet are read back and compared. That covers putting the proved answers into words and names, and a leader's share of the farms.
-- Which zone each state is in, and the list of a farm's history.
+- Which zone each state is in, and that a farm's history has every report, in order.
 - That no query passes a secret on, by comparing an outsider's replies with and without it.
 - That other allowed changes go through, and that refusals say why. Generated runs of reports, renames, reassignments and crashes are compared with a plain model, in src/routes.tests.
 - Out-of-date screens, changes that are sent at once, lost replies, crashes, and 500 farms on the built server.

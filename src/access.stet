@@ -147,15 +147,20 @@ pub data OpenReport {
   finding: Finding,
 }
 
-// All that has ever been reported on a farm, newest first.
-pub fn reports(db: State, user: User, farm_id: Str) -> List<OpenReport> {
+// A farm's last `limit` reports, newest first. With `before`, it's those that precede that id.
+pub fn reports(db: State, user: User, farm_id: Str, before: Text?, limit: Size) -> List<OpenReport> {
   claim if succeeds {
     user.role >= Role.breeder.rank() or db.farms.row(farm_id)?.officer_id == user.id
   }
 
-  _ = farm(db, user, farm_id)
+  varieties = trial(db, user, farm(db, user, farm_id).trial_id).plan.varieties
+  newest_of_each = varieties.flat_map(variety => {
+    on_plot = db.reports.all().under((farm_id, variety.id))
+    on_plot.before(before.map(id => (farm_id, variety.id, id))).reversed().limit(limit).to_list()
+  })
+
   reader = private_rows.read_as(farm_id)
-  opened = db.reports.all().under(farm_id).to_list().map((((_, variety_id, id), report)) => {
+  opened = newest_of_each.map((((_, variety_id, id), report)) => {
     found = report.finding.read(reader) else panic("a finding's owner is its farm")
     OpenReport {
       id,
@@ -167,7 +172,9 @@ pub fn reports(db: State, user: User, farm_id: Str) -> List<OpenReport> {
     }
   })
 
-  opened.sorted_by(report => report.id[..]).reversed()
+  var newest = opened.sorted_by(report => report.id[..]).reversed()
+  newest.truncate(limit)
+  newest
 }
 
 // A farm, and the outcome that counts for each of its plots, in the trial's order.

@@ -22,9 +22,12 @@ pub data Entry {
 }
 
 // The plots are in the trial's order, and the history is newest first.
-pub data FieldBook { plots: List<Plot>, history: List<Entry>, may_report: Bool }
+pub data FieldBook { plots: List<Plot>, history: List<Entry>, has_earlier: Bool, may_report: Bool }
 
-export query field_book(user: User, db: State, farm_id: Text) -> FieldBook {
+const history_page_size = 100
+
+// For the history's next page, pass the id of its last entry as `before`.
+export query field_book(user: User, db: State, farm_id: Text, before: Text? = none) -> FieldBook {
   claim if succeeds {
     db.farms.row(farm_id) is some(farm)
       and db.trials.row(farm.trial_id)?.plan.varieties == result.plots.map(plot => plot.variety)
@@ -40,12 +43,15 @@ export query field_book(user: User, db: State, farm_id: Text) -> FieldBook {
   farm = access.farm(db, user, farm_id)
   trial = access.trial(db, user, farm.trial_id)
   varieties = trial.plan.varieties
+  reports = access.reports(db, user, farm_id, before, history_page_size + 1)
+  page = reports[..min(reports.size, history_page_size)]
   FieldBook {
     plots: varieties.map(variety => Plot {
       variety,
       finding: access.finding(db, user, farm_id, variety.id),
     }),
-    history: access.reports(db, user, farm_id).map(report => entry_for(db, varieties, report)),
+    history: page.map(report => entry_for(db, varieties, report)),
+    has_earlier: reports.size > page.size,
     may_report: access.is_assigned(user, farm) and not trial.is_closed,
   }
 }

@@ -353,6 +353,27 @@ test "a report from another phone isn't replaced unseen" with test_tabs {
   })
 }
 
+test "the history's pages have every report once, newest first" with test_tabs {
+  set_time_limit(5m)
+  (count, on_bounty_every) = each((100, 2), (101, 1), (230, 7))
+  play(() => {
+    Team { bisi, ada, farm_id, .. } = team()
+    positions = List.filled_by(count, i => if i % on_bounty_every == 0 { 1 } else { 0 })
+    correct_many_times(ada, farm_id, positions)
+    tab = bisi.open_tab("/farms/{farm_id}")
+    var notes = List<Text>()
+    for page in 0..count.ceil_div(100) {
+      if page > 0 { tab.click("Earlier reports") }
+      notes.append(tab.texts(css(".history .typed")))
+    }
+
+    expect notes.reversed() == List.filled_by(count, i => "“{i}”")
+    expect not tab.is_visible("Earlier reports")
+    if count > 100 { tab.click("Newest reports") }
+    expect tab.texts(css(".history .typed"))[0] == "“{count - 1}”"
+  })
+}
+
 test "a breeder sees a farm's plots, but no button to report on them" with test_tabs {
   play(() => {
     Team { bisi, farm_id, .. } = team()

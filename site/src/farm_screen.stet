@@ -13,9 +13,9 @@ import ./figures { describe, tonnes }
 import ./layout { Shell }
 import ./plot_card { PlotCard }
 
-view FarmScreen(id: Text) at "/farms/{id}" in Shell {
+view FarmScreen(id: Text, before: Text? = none) at "/farms/{id}" in Shell {
   live farm = await Server.farms.one(id)
-  live book = await Server.plots.field_book(id)
+  live book = await Server.plots.field_book(id, before)
   live details = @farm.setup.details
 
   <title>{@details.name}</title>
@@ -28,7 +28,7 @@ view FarmScreen(id: Text) at "/farms/{id}" in Shell {
       <Whereabouts farm={@farm}/>
     </hgroup>
     if @farm.may_change {
-      <FarmButtons farm={@farm} may_remove={@book.history.is_empty()}/>
+      <FarmButtons farm={@farm} may_remove={before is none and @book.history.is_empty()}/>
     }
   </header>
   if @farm.is_closed {
@@ -44,12 +44,18 @@ view FarmScreen(id: Text) at "/farms/{id}" in Shell {
       <PlotCard farm_id={id} plot={plot} may_report={@book.may_report}/>
     }
   </ul>
-  if not @book.history.is_empty() {
+  if before is not none or not @book.history.is_empty() {
     <section>
       <h2>"History"</h2>
       <ul class="list history">
         for entry in @book.history { <HistoryRow entry={entry}/> }
       </ul>
+      <div class="row">
+        if before is not none { <a href="/farms/{id}">"Newest reports"</a> }
+        if @book.has_earlier and @book.history.last() is some(last) {
+          <a href="/farms/{id}?before={last.id}">"Earlier reports"</a>
+        }
+      </div>
     </section>
   }
 }

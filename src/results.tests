@@ -7,7 +7,7 @@ import ./farms { Details, Team, farm_named }
 import ./main { play }
 import ./people { invited }
 import ./plots { report_plot }
-import ./trials { plan_of }
+import ./trials { plan_of, set_varieties }
 
 with scenarios, test_tabs
 
@@ -168,6 +168,19 @@ test "a new trial says what its results are waiting for, and is hidden from othe
     expect open_results(team).is_visible("No lines yet")
     expect invited("musa").0.send(Server.results.of_trial(team.trial_id)) fails e
       and e.kind is :not_found
+  })
+}
+
+test "the results say what a renamed variety used to be called" {
+  play(() => {
+    team = trial_with(["Hardy", "Bounty"], [("Zuru", :kebbi, [15, 5]), ("Ikom", :edo, [25, 35])])
+    tab = open_results(team)
+    expect tab.count(css(".renamed")) == 0
+    set_varieties(team.bisi, team.trial_id, [(1, "Bounty."), (2, "Hardy.")])
+    wait(5s)
+    expect tab.texts(css(".leaders .figure")) == ["Bounty.", "Hardy."]
+    expect tab.texts(css(".renamed"))
+      == ["Renamed since reports began: “Bounty.” was “Hardy”; “Hardy.” was “Bounty”."]
   })
 }
 

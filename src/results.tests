@@ -184,6 +184,36 @@ test "the results say what a renamed variety used to be called" {
   })
 }
 
+type Name = hardy | bounty | local | early | late
+
+// Each step renames the first variety, and may then correct its report.
+type Renames = List<(Name, Bool)> where it.size <= 5
+
+test "the results and the download have every name that a variety was reported under" (
+  renames: Renames,
+) {
+  set_time_limit(5m)
+  play(() => {
+    team = trial_with(["first", "Other"], [("Zuru", :kebbi, [15, 5])])
+    var reported_as: List<Text> = ["first"]
+    for i, (name, is_corrected) in renames {
+      set_varieties(team.bisi, team.trial_id, [(1, name.name), (2, "Other")])
+      if not is_corrected { continue }
+      report_plot(team.ada, team.farm_id, 0, plot_yielding(20 + i))
+      reported_as.push(name.name)
+    }
+
+    tab = team.ada.open_tab("/trials/{team.trial_id}")
+    shown = tab.texts(css(".renamed, .legend")).join(" ")
+    tab.click("Farms")
+    tab.click("Download CSV")
+    rows = tab.downloads()[0].text().lines().map(line => Text(line))
+    for name in reported_as {
+      expect shown.contains(name) and rows[1].contains(name) and not rows[2].contains(name)
+    }
+  })
+}
+
 // ## The chart
 
 fn percent_of(tab: BrowserTab, selector: Str, attribute: Str, text: Str = "") -> F64 {

@@ -8,7 +8,7 @@ The brief is silent on these. Each says what the app does today.
 - **May officers see the results?** Yes, for a trial in which they have a farm. That shows other farms' names, states and yields, but not their farmers, notes or history.
 - **Where do "the poorer farms" end?** There's no fixed cut. The leader on poorer farms has the highest line at the poorest farm in the chart, and the app says how far that lead lasts and how many farms it covers. The same goes for richer farms.
 - **Is a plot that was stolen, or harvested before it was weighed, a failure?** No. Its yield isn't known, so officers are told to leave it unreported, and that farm stays out of the chart.
-- **How far may a variety be renamed once it has reports?** To any name that no other variety has had since the trial's first report. The app can't tell a new spelling from a new variety, so the history shows the name that was reported too. If two varieties' plots really were mixed up, their officers have to correct the reports.
+- **How far may a variety be renamed once it has reports?** To any name that no other variety has had since the trial's first report. The app can't tell a new spelling from a new variety, so the trial's screens and its spreadsheet list the earlier names, and a farm's history shows the name that was reported. The alternative is to fix a name for good at its first report. If two varieties' plots really were mixed up, their officers have to correct the reports.
 - **May a sample be deleted once an officer has reported in it?** No, since their report may be real, and their screens don't say that it's a sample. So one that was used for training can only be closed. The alternative is to mark it on those screens, and allow it.
 
 ## Rules that always hold

@@ -27,7 +27,7 @@ The proofs take Stet's store at its word, and say nothing of a call that panics.
 For every change that the server can make:
 - A report is added only by the officer who is assigned to that farm, in their own name, with the time and the name that its variety has then.
 - No report is changed, and none is erased except a breeder's own in their sample trial. A real trial never becomes a sample.
-- From a trial's first report on, no name passes to or from a variety that has reports, and none is forgotten, so that can't be done in steps either. That names match despite case, spacing and invisible characters is only tested. Nothing stops a rename to a name that the trial hasn't used, since it may be a new spelling.
+- From a trial's first report on, no name passes to or from a variety that has reports, and none is forgotten, so that can't be done in steps either. That names match despite case, spacing and invisible characters is only tested. Nothing stops a rename to a name that the trial hasn't used, since it may be a new spelling. That the results then list the earlier names is only tested.
 - Only a trial's own breeder or an admin changes the trial, its farms or their farmers' details. No farm moves to another trial.
 - A closed trial's plan, farms and reports don't change.
 

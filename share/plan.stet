@@ -15,6 +15,11 @@ pub type Instructions = Text
 // Reports refer to a variety by its id, so that its spelling can be corrected.
 pub data Variety { key id: Int, name: VarietyName }
 
+// The names that a list, such as a trial's former names, has for this variety's id.
+pub fn Variety.names_in(self, varieties: [Variety]) -> List<Text> {
+  varieties.filter(other => other.id == @id).map(other => Text(other.name))
+}
+
 pub type Varieties = List<Variety>
   where min_varieties <= it.size <= max_varieties and have_own_ids(it), "Choose 2 to 8 varieties."
 

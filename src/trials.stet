@@ -7,9 +7,11 @@ import ./access
 import ./account
 import ./state { State, Trial, have_same_name }
 
+// `former_names` has only those of varieties that have reports.
 pub data Summary {
   key id: Text,
   plan: Plan,
+  former_names: List<Variety> = [],
   breeder: Text,
   farm_count: Int,
   complete_count: Int,
@@ -34,6 +36,7 @@ fn summary(db: State, user: User, id: Str, trial: Trial) -> Summary {
   Summary {
     id,
     plan: trial.plan,
+    former_names: trial.former_names.filter(former => db.is_reported(id, former.id)),
     breeder: account.name_of(db, trial.breeder_id),
     farm_count: farms.size,
     complete_count: farms.count(farm => harvest.progress(farm.outcomes) is :complete),

@@ -55,7 +55,7 @@ view FarmsScreen(id: Text) at "/trials/{id}/farms" in TrialLayout {
   var is_adding = false
 
   fn download() {
-    sheet = plot_sheet.write(@trial.plan.varieties, @listed)
+    sheet = plot_sheet.write(@trial.plan.varieties, @trial.former_names, @listed)
     Files.download(File([sheet], "{@trial.plan.name}.csv"))
   }
 

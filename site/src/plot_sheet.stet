@@ -6,22 +6,28 @@ import ../../src/farms { ListedFarm }
 
 const header: List<Text> = [
   "farm", "state", "zone", "variety", "outcome", "cause", "area_m2", "weight_kg", "yield_t_ha",
-  "farm_average_t_ha",
+  "farm_average_t_ha", "variety_former_names",
+]
+
+const formats: List<csv.ColumnFormat> = [
+  :words, :words, :words, :words, :words, :words, :general, :general, :general, :general, :words,
 ]
 
 // Excel needs this to read letters outside ASCII.
 const byte_order_mark = "\u{feff}"
 
 // There's a row for each plot. A failed one has a yield of zero, and a missing one has a blank.
-pub fn write(varieties: [Variety], farms: [ListedFarm]) -> Text {
-  var sheet = csv.Writer.for_people(',', [:words, :words, :words, :words])
+pub fn write(varieties: [Variety], former_names: [Variety], farms: [ListedFarm]) -> Text {
+  var sheet = csv.Writer.for_people(',', formats)
   sheet.write_row(header)
   for farm in farms {
     average = exact_tonnes(harvest.farm_yields(farm.outcomes)?.average)
     for position, variety in varieties {
       outcome = farm.outcomes[position]
       plot: List<Text> = [farm.name, farm.region.label, farm.region.zone.label, variety.name]
-      sheet.write_row(plot + cells_for(outcome) + [exact_tonnes(outcome.per_hectare()), average])
+      yields: List<Text> = [exact_tonnes(outcome.per_hectare()), average]
+      former = variety.names_in(former_names).join("; ")
+      sheet.write_row(plot + cells_for(outcome) + yields + [former])
     }
   }
 

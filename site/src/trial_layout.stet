@@ -25,6 +25,7 @@ pub view TrialLayout(id: Text, children: view()) at "/trials/{id}" in Shell {
     </hgroup>
     <FarmsComplete trial={@trial}/>
   </header>
+  if not @trial.former_names.is_empty() { <Renames trial={@trial}/> }
   <tabs.Tabs
     id="trial"
     aria-label="This trial"
@@ -39,6 +40,16 @@ pub view TrialLayout(id: Text, children: view()) at "/trials/{id}" in Shell {
 
 fn open(id: Str, tab: Tab) {
   if tab is :results { router.push("/trials/{id}") } else { router.push("/trials/{id}/{tab.name}") }
+}
+
+// The app can't tell a new spelling from another variety, so it leaves that to the reader.
+view Renames(trial: Summary) {
+  live renames = trial.plan.varieties.filter_map(variety => {
+    former = variety.names_in(trial.former_names)
+    if former.is_empty() { none } else { "“{variety.name}” was “{former.join("”, “")}”" }
+  })
+
+  <p class="muted typed renamed">"Renamed since reports began: {@renames.join("; ")}."</p>
 }
 
 pub view TrialBadges(trial: Summary) {

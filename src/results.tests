@@ -257,6 +257,27 @@ test "the chart has each plot, line and crossing where it belongs" {
   })
 }
 
+test "an officer can read every mark's figures without a mouse, for the chosen zone too" {
+  play(() => {
+    team = harvested_trial()
+    (musa, musa_id) = invited("musa")
+    _ = team.bisi.send(Server.farms.add(team.trial_id, farm_named("Uromi", musa_id)))
+    tab = musa.open_tab("/trials/{team.trial_id}")
+    tab.press_in("The chart's figures", "enter")
+    expect tab.texts(css(".figures td")).chunks(6).map(row => row.join("|")) == [
+      "Zuru|Kebbi|4.0|Failed|8.0|4.0",
+      "Mokwa|Niger|9.0|8.0|11.0|8.0",
+      "Gboko|Benue|13.0|15.0|12.0|12.0",
+      "Agbor|Delta|16.0|21.0|15.0|12.0",
+      "Ikom|Cross River|23.0|32.0|17.0|20.0",
+    ]
+    expect tab.texts(css(".figures th")) == ["Farm", "State", "Average", "Bounty", "Hardy", "Local"]
+
+    tab.type("Zone", "south_south")
+    expect tab.texts(css(".figures td")).chunks(6).map(row => row[0]) == ["Agbor", "Ikom"]
+  })
+}
+
 test "picking out a variety fades the others, and leaves only its own crossings" {
   play(() => {
     tab = open_results(harvested_trial())

@@ -402,6 +402,8 @@ test "the screens fit a phone" {
     expect not tab.overflows_horizontally(css("html"))
     tab.visit("/trials/{team.trial_id}")
     expect tab.is_visible("From poor land to good") and not tab.overflows_horizontally(css("html"))
+    tab.click("The chart's figures")
+    expect not tab.overflows_horizontally(css("html"))
   })
 }
 

@@ -5,6 +5,7 @@ import ../../../src/results { Results }
 import ../analysis/stability { Analysis }
 import ../trial_layout { TrialLayout }
 import ./chart { Chart }
+import ./figures_table { FiguresTable }
 import ./leaders { Leaders }
 import ./sidebar { CrossingList, Ranking, chosen_average }
 import ./variety_table { VarietyTable }
@@ -28,6 +29,7 @@ view ResultsScreen(id: Text, edit zone: Zone? = none) at "/trials/{id}" in Trial
   }
   if not @shown.farms.is_empty() { <ChartCard shown={@shown} analysis={@analysis}/> }
   if @analysis is some(found) { <VarietyTable results={@shown} analysis={found}/> }
+  if not @shown.farms.is_empty() { <FiguresTable results={@shown}/> }
 }
 
 fn within(all: Results, zone: Zone) -> Results {

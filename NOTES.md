@@ -10,6 +10,11 @@ The brief is silent on these. Each says what the app does today.
 - **Is a plot that was stolen, or harvested before it was weighed, a failure?** No. Its yield isn't known, so officers are told to leave it unreported, and that farm stays out of the chart.
 - **How far may a variety be renamed once it has reports?** To any name that no other variety has had since the trial's first report. The app can't tell a new spelling from a new variety, so the trial's screens and its spreadsheet list the earlier names, and a farm's history shows the name that was reported. The alternative is to fix a name for good at its first report. If two varieties' plots really were mixed up, their officers have to correct the reports.
 - **May a sample be deleted once an officer has reported in it?** No, since their report may be real, and their screens don't say that it's a sample. So one that was used for training can only be closed. The alternative is to mark it on those screens, and allow it.
+- **May a farm be renamed, or moved to another state, once it has reports?** Yes, so that a slip can be mended. Its harvests go with it, into that zone's results, and nothing records the change. The alternative is to list it in the farm's history.
+- **May an officer change a farm's details, such as the farmer's phone?** No. "Changing a farm" is taken to mean reporting on it.
+- **May a breeder disable an officer who works for another breeder?** Yes. Officers don't belong to a trial, so any breeder can disable or enable any of them. The alternative is to leave that to admins.
+- **Should a lead's margin allow for harvests scattering more on rich land?** It doesn't. If they scatter by a fifth of the yield, two equal varieties on 20 farms get a "clear lead" on richer farms in about 12% of trials, and not 5%. The alternative is a robust or weighted margin, which needs more farms.
+- **Should a gap or a crossing count the part of a line that's below zero?** It does. So a lead can be larger than the leader's yield, as in "its line gives 3.2. That's 6.4 more", and a listed crossing can have no ring on the chart. The alternative is to stop both at zero.
 
 ## Rules that always hold
 
@@ -17,7 +22,7 @@ The brief is silent on these. Each says what the app does today.
 - A visitor sees only the forms for signing in.
 - Anyone can join, and becomes a field officer. They see no trial until a breeder assigns them a farm.
 - A field officer sees the farms that are assigned to them, and the results of those farms' trials.
-- A breeder starts trials, sees every trial and farm, and invites officers.
+- A breeder starts trials, sees every trial and farm, and invites or disables officers.
 - Only a trial's own breeder, or an admin, changes the trial and its farms. If its breeder leaves, an admin looks after it.
 - An admin is a breeder who also gives out roles.
 - Nobody reports on a farm that isn't assigned to them, not even a breeder or an admin.

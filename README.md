@@ -64,13 +64,14 @@ These aren't proved. The server tests them as it runs, and saves nothing if one 
 ## What's only tested
 
 - Fitting the lines and the 95% margins, against a whole-number model on generated harvests. The slope and R² are compared with figures that were worked out separately. Seeded trials of two equal varieties check that chance seldom gives a clear lead.
+- That what an officer types stays with its variety's name, over generated changes of plan.
 - The page: its tables, headline, chart and spreadsheet are read back and compared. That covers putting the proved answers into words and names, and a leader's share of the farms.
 - Which zone each state is in, and that a farm's history has every report, in order.
 - That no query passes a secret on, by comparing an outsider's replies with and without it.
 - That other allowed changes go through, and that refusals say why. Generated runs of reports, renames, reassignments and crashes are compared with a plain model, in src/routes.tests.
 - Out-of-date screens, changes that are sent at once, lost replies, crashes, and 500 farms on the built server.
 
-A margin treats the farms as independent, and their averages as exact. It isn't widened for the number of rivals, so take a narrow "clear lead" as a reason to test further. Saving needs a connection, though a half-typed report is kept on the phone.
+A margin treats the farms as independent, their averages as exact, and their scatter as the same on poor land and rich. It isn't widened for the number of rivals, so take a narrow "clear lead" as a reason to test further. Saving needs a connection, though a half-typed report is kept on the phone.
 
 ## Finding your way
 

@@ -148,7 +148,13 @@ pub data OpenReport {
 }
 
 // A farm's last `limit` reports, newest first. With `before`, it's those that precede that id.
-pub fn reports(db: State, user: User, farm_id: Str, before: Text?, limit: Size) -> List<OpenReport> {
+pub fn reports(
+  db: State,
+  user: User,
+  farm_id: Str,
+  before: Text?,
+  limit: Size,
+) -> List<OpenReport> {
   claim if succeeds {
     user.role >= Role.breeder.rank() or db.farms.row(farm_id)?.officer_id == user.id
   }

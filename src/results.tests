@@ -214,6 +214,69 @@ test "the results and the download have every name that a variety was reported u
   })
 }
 
+// ## How much a lead promises
+
+// Each row has one farm's yields in t/ha, for varieties A, B and so on.
+fn results_of(rows: [List<Int>]) -> BrowserTab {
+  names = ["A", "B", "C", "D", "E", "F", "G", "H"]
+  farms = List.filled_by(rows.size, i => ("Farm {i}", Region.benue, copy rows[i]))
+  open_results(trial_with(names[..rows[0].size], farms))
+}
+
+// The badge, the leader and the figures, on poorer farms and then on richer.
+fn headlines(tab: BrowserTab) -> List<Text> {
+  tab.texts(css(".leaders .badge, .leaders .figure, .leaders .muted"))
+}
+
+fn listed_crossings(tab: BrowserTab) -> List<Text> {
+  tab.texts(css(".crossings span")).chunks(2).map(row => row.join(" "))
+}
+
+test "one rich farm doesn't make a clear lead, in the trial or in its zone" {
+  play(() => {
+    tab = results_of([[5, 5], [8, 9], [10, 10], [12, 13], [15, 14], [16, 17], [36, 28]])
+    for zone in ["", "north_central"] {
+      tab.type("Zone", zone)
+      expect headlines(tab) == [
+        "Too close to call",
+        "B",
+        "At the poorest farm's average of 5.0 t/ha, its line gives 6.0. That's 2.1 ± 5.4 more than A. With more farms, A could come out ahead.",
+        "Too close to call",
+        "A",
+        "At the richest farm's average of 32.0 t/ha, its line gives 35.3. That's 6.6 ± 18.4 more than B. With more farms, B could come out ahead.",
+      ]
+    }
+  })
+}
+
+test "a lead that the farms agree on stays clear, and has the larger of its two margins" {
+  play(() => {
+    tab = results_of([[6, 2], [9, 7], [14, 15], [19, 22], [22, 29], [26, 34]])
+    expect headlines(tab) == [
+      "Clear lead",
+      "A",
+      "At the poorest farm's average of 4.0 t/ha, its line gives 6.0. That's 4.0 ± 1.2 more than B.",
+      "Clear lead",
+      "B",
+      "At the richest farm's average of 30.0 t/ha, its line gives 34.1. That's 8.3 ± 1.6 more than A.",
+    ]
+    expect listed_crossings(tab) == ["B overtakes A at 12.5"]
+  })
+}
+
+test "there's no margin if the lines' slopes rest on one farm" {
+  play(() => {
+    expect headlines(results_of([[10, 10], [11, 9], [9, 11], [10, 10], [11, 9], [25, 15]])) == [
+      "Too few farms to be sure",
+      "A",
+      "At the poorest farm's average of 10.0 t/ha, its line gives 10.2. That's 0.4 more than B.",
+      "Too few farms to be sure",
+      "A",
+      "At the richest farm's average of 20.0 t/ha, its line gives 25.0. That's 10.0 more than B.",
+    ]
+  })
+}
+
 // ## The chart
 
 fn percent_of(tab: BrowserTab, selector: Str, attribute: Str, text: Str = "") -> F64 {
@@ -312,7 +375,7 @@ test "the slider ranks the varieties on any farm, and the crossings are listed i
     tab.type("Farm's average yield", "130")
     expect tab.texts(css(".ranking-title, .ranking span"))
       == ["On a farm averaging 13.0 t/ha", "Bounty", "15.2", "Hardy", "12.6", "Local", "11.2"]
-    expect tab.texts(css(".crossings span")).chunks(2).map(row => row.join(" ")) == [
+    expect listed_crossings(tab) == [
       "Bounty overtakes Local at 8.5",
       "Bounty overtakes Hardy at 10.9",
       "Local overtakes Hardy at 17.2",

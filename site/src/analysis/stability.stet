@@ -69,6 +69,17 @@ spec fn Lead.is_judged_fairly(self, farm_count: Int, variety_count: Int) -> Bool
   }
 }
 
+// Whichever farm is left out, two of the rest have averages that differ by 0.1 t/ha.
+spec fn can_spare_any(farms: [FarmYields]) -> Bool {
+  every left_out in 0..farms.size {
+    any a in 0..farms.size {
+      any b in 0..farms.size {
+        a != left_out and b != left_out and farms[a].average - farms[b].average >= 100
+      }
+    }
+  }
+}
+
 // `fits` is in the order of the varieties, and every other number for a variety is its position.
 pub data Analysis {
   span: Span,
@@ -109,6 +120,13 @@ pub fn analyze(farms: [FarmYields]) -> Analysis? {
   claim if result is some(found) {
     found.on_poorer.is_judged_fairly(farms.size, found.fits.size)
       and found.on_richer.is_judged_fairly(farms.size, found.fits.size)
+  }
+
+  // If the lines' slopes rest on one farm, neither headline has a margin or judges its lead.
+  claim if result is some(found) and not can_spare_any(farms) {
+    every lead in [found.on_poorer, found.on_richer] {
+      lead.certainty is :few_farms and every gap in lead.gaps { gap.margin is none }
+    }
   }
 
   // Each headline's figures are read at its own end.

@@ -1,12 +1,14 @@
 import random
 import ../../../share/harvest { Yield }
 
+fn farm_yielding(kgs: [Int]) -> FarmYields {
+  yields = kgs.map(kg => Yield(kg))
+  FarmYields { average: harvest.average(yields), yields }
+}
+
 // Each row has one farm's yields, in t/ha.
 fn farms_with(rows: [List<Int>]) -> List<FarmYields> {
-  rows.map(row => {
-    yields = row.map(tonnes => Yield(tonnes * 1_000))
-    FarmYields { average: harvest.average(yields), yields }
-  })
+  rows.map(row => farm_yielding(row.map(tonnes => tonnes * 1_000)))
 }
 
 fn analysis_of(rows: [List<Int>]) -> Analysis { analyze(farms_with(rows)) else panic("no lines") }
@@ -143,6 +145,29 @@ test "chance alone gives a clear lead in about one trial in twenty, at most" {
   expect on_poorer <= 70 and on_richer <= 70
 }
 
+// Farms that average about 5 to 45 t/ha, of which few are rich. Each variety has a vigor, where 1
+// is ordinary, and its plots scatter by a fifth of their yield.
+fn scattered_farms(edit rng: random.Rng, count: Int, vigors: [F64]) -> List<FarmYields> {
+  List.filled_by(count, _ => {
+    land = 15_000.0 * (0.55 * rng.normal()).exp()
+    kgs = vigors.map(vigor => land * vigor * (1.0 + 0.2 * rng.normal()))
+    farm_yielding(kgs.map(kg => kg.to_int_clamped(0, harvest.max_yield)))
+  })
+}
+
+test "if richer land scatters more, chance gives a clear lead there in about 9% of trials" {
+  set_time_limit(2m)
+  var rng = random.new(1), on_poorer = 0, on_richer = 0
+  for _ in 0..2_000 {
+    found = analyze(scattered_farms(edit rng, 20, [1.0, 1.0])) else continue
+    if found.on_poorer.certainty is :clear { on_poorer += 1 }
+    if found.on_richer.certainty is :clear { on_richer += 1 }
+  }
+
+  // Each is three standard errors above what's due, which is 5% and 9%.
+  expect on_poorer <= 130 and on_richer <= 220
+}
+
 // ## A plain model of the fit
 // It uses the textbook's sums in whole numbers, and shares no code with regression.stet.
 
@@ -163,11 +188,14 @@ fn Sums.sxx(self) -> i128 { @n * @xx - @x * @x }
 fn Sums.sxy(self) -> i128 { @n * @xy - @x * @y }
 fn Sums.syy(self) -> i128 { @n * @yy - @y * @y }
 
+// The least-squares line's height at `x`, times n and sxx.
+fn Sums.scaled_height(self, x: Int) -> i128 { @y * @sxx() + @sxy() * (@n * i128(x) - @x) }
+
 // Whether `height` is the least-squares line's height at `x`, to the nearest kg/ha. The fit is in
 // floating point, so one that's within a millionth of a half may be rounded either way.
 fn Sums.line_gives(self, x: Int, height: Int) -> Bool {
   scale = @n * @sxx()
-  error = i128(height) * scale - (@y * @sxx() + @sxy() * (@n * i128(x) - @x))
+  error = i128(height) * scale - @scaled_height(x)
   error.abs() * 1_000_000 <= scale * 500_001
 }
 
@@ -215,4 +243,59 @@ test "the lines and the margins agree with the textbook's sums" (
       expect (F64(margin) - expected).abs() <= 0.002 * expected + 0.5
     }
   }
+}
+
+// ## Leaving out a farm
+
+fn without(farms: [FarmYields], left_out: Size) -> List<FarmYields> {
+  farms[..left_out] + farms[left_out + 1..]
+}
+
+fn differences(farms: [FarmYields], leader: Size, rival: Size) -> Sums {
+  sums_of(farms.map(farm => (Int(farm.average), farm.yields[leader] - farm.yields[rival])))
+}
+
+// Expects each clear lead to hold without any one farm, and returns how many there are.
+fn check_clear_leads(farms: [FarmYields]) -> Int {
+  found = analyze(farms) else return 0
+  ends = [(found.on_poorer, found.span.poorest), (found.on_richer, found.span.richest)]
+  clear = ends.filter(((lead, _)) => lead.certainty is :clear)
+  for (lead, average) in clear {
+    for left_out in 0..farms.size {
+      for rival in 0..found.fits.size {
+        rest = differences(without(farms, left_out), lead.stretch.leaders[0], rival)
+        expect rest.sxx() > 0 and rest.scaled_height(average) >= 0
+      }
+    }
+  }
+
+  clear.size
+}
+
+test "leaving out any one farm never puts a rival ahead of a clear leader" (seed: u32) {
+  set_time_limit(2m)
+  var rng = random.new(seed), clear = 0
+  for _ in 0..50 {
+    vigors = List.filled_by(2 + rng.below(3), _ => 0.5 + rng.float())
+    count = 5 + rng.below(12)
+    clear += check_clear_leads(scattered_farms(edit rng, count, vigors))
+  }
+
+  expect clear > 0
+}
+
+// The first two lines round to 1 kg/ha apart at the richest farm, for one kg/ha on one farm.
+test "the rounding of two lines doesn't make a clear lead" {
+  rows: List<List<Int>> = [
+    [23, 23, 3],
+    [18, 18, 0],
+    [24, 24, 2],
+    [10, 10, 1],
+    [17, 17, 1],
+    [6, 6, 1],
+    [24, 24, 2],
+  ]
+  found =
+    analyze(farms_with(rows) + [farm_yielding([13_000, 12_999, 2_000])]) else panic("no lines")
+  expect found.on_richer.runner_up()?.size == 1 and found.on_richer.certainty is :close
 }

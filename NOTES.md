@@ -13,7 +13,6 @@ The brief is silent on these. Each says what the app does today.
 - **May a farm be renamed, or moved to another state, once it has reports?** Yes, so that a slip can be mended. Its harvests go with it, into that zone's results, and nothing records the change. The alternative is to list it in the farm's history.
 - **May an officer change a farm's details, such as the farmer's phone?** No. "Changing a farm" is taken to mean reporting on it.
 - **May a breeder disable an officer who works for another breeder?** Yes. Officers don't belong to a trial, so any breeder can disable or enable any of them. The alternative is to leave that to admins.
-- **Should a lead's margin allow for harvests scattering more on rich land?** It doesn't. If they scatter by a fifth of the yield, two equal varieties on 20 farms get a "clear lead" on richer farms in about 12% of trials, and not 5%. The alternative is a robust or weighted margin, which needs more farms.
 - **Should a gap or a crossing count the part of a line that's below zero?** It does. So a lead can be larger than the leader's yield, as in "its line gives 3.2. That's 6.4 more", and a listed crossing can have no ring on the chart. The alternative is to stop both at zero.
 
 ## Rules that always hold
@@ -43,6 +42,7 @@ The brief is silent on these. Each says what the app does today.
 - A farm is in the chart exactly when every variety there has been reported.
 - The variety that's named as leading has the highest line there. If several tie, all are named.
 - No line goes beyond the poorest and the richest farm in the chart.
+- A lead is clear only if it's beyond both margins against every rival, so leaving out any one farm never puts a rival's line ahead there.
 
 ## Other rules that you'd notice
 - A trial has 2 to 8 varieties, with different names. A variety that's renamed keeps its reports, and the farm's history says what each was reported as. A report from before those names were saved shows the present one.
@@ -63,3 +63,5 @@ The brief is silent on these. Each says what the app does today.
 - A variety "holds up on poor land" if its line is above the farm's average at the poorest farm and below it at the richest, and "needs good land" the other way round. Otherwise it does well throughout, trails throughout, or matches the average. Within 0.05 t/ha counts as level, so a line that's level at one end takes its verdict from the other.
 - Lines tie where they're exactly level, and a lead that would be shown as 0.0 t/ha reads "under 0.1". A farm that's right on a crossing is counted in neither leader's share of the farms.
 - A lead is "clear" if it isn't shared, and it's beyond its 95% margin against every rival. A margin takes five farms where one of the two varieties gave some roots, and only those count in its degrees of freedom. A farm where both failed still counts in their lines.
+- That margin is the larger of two, which have the same t value. One is the textbook's, from the scatter of the two varieties' differences. For the other, each farm of the chart is left out in turn, and it's the root of the sum of the squares of how far the gap moves at the headline's farm average.
+- If leaving out some farm leaves no two averages that differ by 0.1 t/ha, there's no margin, and both headlines say "Too few farms to be sure", even if the lead is shared.

@@ -47,7 +47,7 @@ For what the page works out from those. Fitting the lines and their margins is o
 - The slider's ranking has every variety once, from the highest line to the lowest.
 - Two lines are listed as crossing exactly when they change places between the poorest and the richest farm. Each crossing is listed once, in order, and is right to 1 kg/ha.
 - Each of the five verdicts is given exactly when NOTES.md says. A variety that "does well throughout" is nowhere 0.05 t/ha below the average, and one that "trails throughout" is nowhere that far above it.
-- A lead is "clear" exactly when there are five farms or more, it isn't shared, and it's beyond its margin against every rival. There's a margin exactly when five farms had some roots of one of the two varieties.
+- A lead is "clear" exactly when it isn't shared, and it has a margin against every rival that it's beyond. There's a margin exactly when five farms had some roots of one of the two varieties, and two averages differ by 0.1 t/ha whichever farm is left out. If they don't, both headlines have "too few farms".
 
 For privacy:
 - A farmer's details and a farm's full reports can be opened by three functions, which refuse anyone but a breeder or that farm's officer.
@@ -63,7 +63,8 @@ These aren't proved. The server tests them as it runs, and saves nothing if one 
 
 ## What's only tested
 
-- Fitting the lines and the 95% margins, against a whole-number model on generated harvests. The slope and R² are compared with figures that were worked out separately. Seeded trials of two equal varieties check that chance seldom gives a clear lead.
+- Fitting the lines and both 95% margins, against a whole-number model that fits again without each farm, on generated harvests. The slope and R² are compared with figures that were worked out separately. Seeded trials of two equal varieties check that chance seldom gives a clear lead.
+- That leaving out any one farm never puts a rival ahead of a clear leader, on generated trials.
 - That what an officer types stays with its variety's name, over generated changes of plan.
 - The page: its tables, headline, chart and spreadsheet are read back and compared. That covers putting the proved answers into words and names, and a leader's share of the farms.
 - Which zone each state is in, and that a farm's history has every report, in order.
@@ -71,7 +72,9 @@ These aren't proved. The server tests them as it runs, and saves nothing if one 
 - That other allowed changes go through, and that refusals say why. Generated runs of reports, renames, reassignments and crashes are compared with a plain model, in src/routes.tests.
 - Out-of-date screens, changes that are sent at once, lost replies, crashes, and 500 farms on the built server.
 
-A margin treats the farms as independent, their averages as exact, and their scatter as the same on poor land and rich. It isn't widened for the number of rivals, so take a narrow "clear lead" as a reason to test further. Saving needs a connection, though a half-typed report is kept on the phone.
+A margin treats the farms as independent and their averages as exact. It allows for how far single farms sway the lead, but that doesn't wholly make up for harvests scattering more on rich land. On 20 farms that average about 5 to 45 t/ha, with plots that scatter by a fifth of their yield, one of two equal varieties still gets a "clear lead" on richer farms in about 9% of trials, and not 5%. Nor is it widened for the number of rivals, so take a narrow "clear lead" as a reason to test further.
+
+Saving needs a connection, though a half-typed report is kept on the phone.
 
 ## Finding your way
 

@@ -62,7 +62,7 @@ test "the headline names the leader at each end, and says how far and how surely
       "Clear lead",
       "Bounty",
       "Highest where farms average over 10.9 t/ha: 3 of 5 farms.",
-      "At the richest farm's average of 23.0 t/ha, its line gives 32.2. That's 12.9 ± 4.1 more than Local.",
+      "At the richest farm's average of 23.0 t/ha, its line gives 32.2. That's 12.9 ± 7.0 more than Local.",
     ]
   })
 }
@@ -261,6 +261,7 @@ test "a lead that the farms agree on stays clear, and has the larger of its two 
       "At the richest farm's average of 30.0 t/ha, its line gives 34.1. That's 8.3 ± 1.6 more than A.",
     ]
     expect listed_crossings(tab) == ["B overtakes A at 12.5"]
+    expect tab.screen().contains("margin, which allows for how far single farms sway the lead.")
   })
 }
 

@@ -52,16 +52,18 @@ pub fn Lead.within_reach(self) -> List<Size> {
   @gaps.filter(gap => gap.is_within_margin()).map(gap => gap.rival)
 }
 
-// No rival is overlooked, and the lead is clear exactly when it has five farms, isn't shared, and
-// has a margin against each of them that it's beyond.
-spec fn Lead.is_judged_fairly(self, farm_count: Int, variety_count: Int) -> Bool {
+// No rival is overlooked, and the lead is clear exactly when it has five farms of which it can
+// spare any, isn't shared, and has a margin against each rival that it's beyond.
+spec fn Lead.is_judged_fairly(self, farms: [FarmYields], variety_count: Int) -> Bool {
   has_every_rival = every variety in 0..variety_count {
     @stretch.leaders.has(variety) != any gap in @gaps { gap.rival == variety }
   }
 
   is_alone = @stretch.leaders.size == 1
     and every gap in @gaps { gap.margin is some(margin) and gap.size > margin }
-  has_enough_farms = farm_count >= 5 and every gap in @gaps { gap.margin is not none }
+  has_enough_farms = farms.size >= 5
+    and can_spare_any(farms)
+    and every gap in @gaps { gap.margin is not none }
   has_every_rival and match @certainty {
     :few_farms => not has_enough_farms
     :clear => has_enough_farms and is_alone
@@ -118,8 +120,8 @@ pub fn analyze(farms: [FarmYields]) -> Analysis? {
   }
 
   claim if result is some(found) {
-    found.on_poorer.is_judged_fairly(farms.size, found.fits.size)
-      and found.on_richer.is_judged_fairly(farms.size, found.fits.size)
+    found.on_poorer.is_judged_fairly(farms, found.fits.size)
+      and found.on_richer.is_judged_fairly(farms, found.fits.size)
   }
 
   // If the lines' slopes rest on one farm, neither headline has a margin or judges its lead.
@@ -167,6 +169,19 @@ fn span_of(farms: [FarmYields]) -> Span? {
   averages = farms.map(farm => farm.average)
   (poorest, richest) = (try averages.min(), try averages.max())
   if richest - poorest < min_span { none } else { Span { poorest, richest } }
+}
+
+// Whether leaving out some farm would leave no slope to fit.
+fn rests_on_one_farm(farms: [FarmYields]) -> Bool {
+  claim result == not can_spare_any(farms)
+
+  span = span_of(farms) else return not farms.is_empty()
+  not (has_two(farms, farm => farm.average >= span.poorest + min_span)
+    and has_two(farms, farm => farm.average <= span.richest - min_span))
+}
+
+fn has_two(farms: [FarmYields], is_wanted: fn(FarmYields) -> Bool) -> Bool {
+  farms.find_where(is_wanted) != farms.find_last_where(is_wanted)
 }
 
 fn against_average(farms: [FarmYields], value: fn(FarmYields) -> Int) -> Regression {
@@ -230,11 +245,19 @@ table verdict_for(on_poorest: Side, on_richest: Side) -> Verdict {
 // and so says nothing of that scatter.
 fn margin_between(farms: [FarmYields], leader: Size, rival: Size, average: Int) -> Int? {
   claim (result is none)
-    == (farms.count(farm => farm.yields[leader] > 0 or farm.yields[rival] > 0) < 5)
+    == (farms.count(farm => farm.yields[leader] > 0 or farm.yields[rival] > 0) < 5
+      or not can_spare_any(farms))
 
   differences = against_average(farms, farm => farm.yields[leader] - farm.yields[rival])
   measured = farms.count(farm => farm.yields[leader] > 0 or farm.yields[rival] > 0)
-  differences.margin_at(F64(average), measured).map(kg => Int(nearest(kg)))
+  if rests_on_one_farm(farms) { return none }
+  differences.margin_at(F64(average), measured).map(whole_margin)
+}
+
+// Only a margin of nothing is rounded to zero. Two lines that all but meet can round to 1 kg/ha
+// apart, which would be beyond it.
+fn whole_margin(kg: F64) -> Int {
+  if 0.0 < kg < 1.0 { 1 } else { kg.round().to_int() else panic("a margin is finite") }
 }
 
 fn lead_at(
@@ -244,7 +267,7 @@ fn lead_at(
   average: Int,
   stretch: Stretch,
 ) -> Lead {
-  claim result.stretch == stretch and result.is_judged_fairly(farms.size, fitted.size)
+  claim result.stretch == stretch and result.is_judged_fairly(farms, fitted.size)
   claim result.height == fitted[stretch.leaders[0]].height(span, average)
   claim every gap in result.gaps {
     gap.size == result.height - fitted[gap.rival].height(span, average)
@@ -272,7 +295,9 @@ fn lead_at(
 
   gaps.sort_by(gap => gap.size)
   certainty = certainty_for(
-    farms.size >= regression.min_for_margin and gaps.all(gap => gap.margin is not none),
+    farms.size >= regression.min_for_margin
+      and not rests_on_one_farm(farms)
+      and gaps.all(gap => gap.margin is not none),
     stretch.leaders.size == 1 and not gaps.any(gap => gap.is_within_margin()),
   )
   Lead { stretch, height, gaps, certainty }

@@ -28,7 +28,7 @@ test "six farms, in no order, give the textbook's lines and margins" {
   expect poorer.stretch == Stretch { from: 5_000, to: 10_686, leaders: [0] }
   expect richer.stretch == Stretch { from: 10_687, to: 24_000, leaders: [1] }
   expect poorer.runner_up() is some(Gap { rival: 2, size: 3_404, margin: some(3_205..=3_212) })
-  expect richer.runner_up() is some(Gap { rival: 2, size: 13_733, margin: some(2_655..=2_661) })
+  expect richer.runner_up() is some(Gap { rival: 2, size: 13_733, margin: some(2_698..=2_704) })
   expect poorer.certainty is :clear and richer.certainty is :clear
 }
 
@@ -87,6 +87,15 @@ test "a farm counts toward a lead's five if just one of the two varieties failed
   rows: List<List<Int>> = [[0, 0], [10, 0], [20, 10], [25, 15], [30, 20], [35, 25]]
   expect analysis_of(rows[..5]).on_richer.certainty is :few_farms
   expect analysis_of(rows).on_richer.certainty is :clear
+}
+
+test "a margin needs averages that differ by 0.1 t/ha, whichever farm is left out" {
+  (lone, toward) = each((30_000, 1), (3_000, -1))
+  (apart, lead) = (each(99, 100), each(0, 1_000))
+  averages = [10_000, 10_000, 10_000, 10_000 + toward * apart, lone]
+  found = analyze(averages.map(kg => farm_yielding([kg + lead, kg - lead]))) else panic("no lines")
+  expected: Certainty = if apart == 99 { :few_farms } else if lead == 0 { :close } else { :clear }
+  expect found.on_poorer.certainty == expected and found.on_richer.certainty == expected
 }
 
 test "a lead isn't clear at the end where it's a tie" {
@@ -202,22 +211,39 @@ fn Sums.line_gives(self, x: Int, height: Int) -> Bool {
 // The 97.5% points of Student's t, as a table prints them, for 5 to 12 farms.
 const printed_t = [3.182, 2.776, 2.571, 2.447, 2.365, 2.306, 2.262, 2.228]
 
-fn Sums.margin_at(self, x: Int, farms_with_roots: Int) -> F64 {
+fn Sums.standard_error(self, x: Int, farms_with_roots: Int) -> F64 {
   (n, freedom) = (F64(@n), F64(farms_with_roots - 2))
   variance = F64(@syy() * @sxx() - @sxy() * @sxy()) / F64(@sxx()) / n / freedom
   distance = F64(@n * i128(x) - @x)
-  printed_t[farms_with_roots - 5]
-    * (variance * (1.0 + distance * distance / F64(@sxx())) / n).sqrt()
+  (variance * (1.0 + distance * distance / F64(@sxx())) / n).sqrt()
 }
 
-test "the lines and the margins agree with the textbook's sums" (
-  rows: List<(Yield, Yield, Yield)>,
-) {
-  farms = rows[..min(rows.size, 12)].map(((a, b, c)) => FarmYields {
-    yields: [a, b, c],
-    average: harvest.average([a, b, c]),
-  })
+fn Sums.height(self, x: Int) -> F64 { F64(@scaled_height(x)) / F64(@n * @sxx()) }
 
+fn without(farms: [FarmYields], left_out: Size) -> List<FarmYields> {
+  farms[..left_out] + farms[left_out + 1..]
+}
+
+fn differences(farms: [FarmYields], leader: Size, rival: Size) -> Sums {
+  sums_of(farms.map(farm => (Int(farm.average), farm.yields[leader] - farm.yields[rival])))
+}
+
+fn model_margin(farms: [FarmYields], leader: Size, rival: Size, average: Int) -> F64? {
+  with_roots = farms.count(farm => farm.yields[leader] + farm.yields[rival] != 0)
+  if with_roots < 5 { return none }
+  all = differences(farms, leader, rival)
+  var squares = 0.0
+  for left_out in 0..farms.size {
+    rest = without(farms, left_out)
+    if not rest.any(a => rest.any(b => a.average - b.average >= 100)) { return none }
+    moved = differences(rest, leader, rival).height(average) - all.height(average)
+    squares += moved * moved
+  }
+
+  printed_t[with_roots - 5] * max(all.standard_error(average, with_roots), squares.sqrt())
+}
+
+fn check_against_model(farms: [FarmYields]) {
   found = analyze(farms) else return
   for variety, line in found.lines() {
     sums = sums_of(farms.map(farm => (Int(farm.average), Int(farm.yields[variety]))))
@@ -229,31 +255,41 @@ test "the lines and the margins agree with the textbook's sums" (
     (found.on_poorer, found.span.poorest),
     (found.on_richer, found.span.richest),
   ] {
-    leader = lead.stretch.leaders[0]
     for gap in lead.gaps {
-      with_roots = farms.count(farm => farm.yields[leader] + farm.yields[gap.rival] != 0)
-      expect (gap.margin is none) == (with_roots < 5)
-      margin = gap.margin else continue
-      sums = sums_of(
-        farms.map(farm => (Int(farm.average), farm.yields[leader] - farm.yields[gap.rival]))
-      )
+      modeled = model_margin(farms, lead.stretch.leaders[0], gap.rival, average)
+      expect (gap.margin is none) == (modeled is none)
+      (some(margin), some(expected)) = (gap.margin, modeled) else continue
 
-      // The app's t is within 0.2% of the table's, and its margin is rounded.
-      expected = sums.margin_at(average, with_roots)
-      expect (F64(margin) - expected).abs() <= 0.002 * expected + 0.5
+      // The app's t is within 0.2% of the table's, and its margin is rounded, though never to zero.
+      is_raised = margin == 1 and expected < 0.5
+      expect is_raised or (F64(margin) - expected).abs() <= 0.002 * expected + 0.5
     }
   }
 }
 
+test "the lines and the margins agree with the textbook's sums" (
+  rows: List<(Yield, Yield, Yield)>,
+) {
+  check_against_model(rows[..min(rows.size, 12)].map(((a, b, c)) => farm_yielding([a, b, c])))
+}
+
+test "so do those of realistic harvests, with farms that lost everything" (seed: u32) {
+  var rng = random.new(seed)
+  (harvested, lost) = (4 + rng.below(9), rng.below(3))
+  farms = scattered_farms(edit rng, harvested, [1.0, 0.9, 1.1])
+  check_against_model(farms + farms_with(List.filled(lost, [0, 0, 0])))
+}
+
+// Without the last farm, the gap's line falls by 4,000 kg for each kg of the average.
+test "so does a margin that's far beyond any yield" {
+  farms = List.filled(2, farm_yielding([200_000, 0]))
+    + List.filled(2, farm_yielding([200, 200_000]))
+    + [farm_yielding([0, 2])]
+  check_against_model(farms)
+  expect analyze(farms)?.on_poorer.runner_up()?.margin is some(1_200_000_000..=1_300_000_000)
+}
+
 // ## Leaving out a farm
-
-fn without(farms: [FarmYields], left_out: Size) -> List<FarmYields> {
-  farms[..left_out] + farms[left_out + 1..]
-}
-
-fn differences(farms: [FarmYields], leader: Size, rival: Size) -> Sums {
-  sums_of(farms.map(farm => (Int(farm.average), farm.yields[leader] - farm.yields[rival])))
-}
 
 // Expects each clear lead to hold without any one farm, and returns how many there are.
 fn check_clear_leads(farms: [FarmYields]) -> Int {

@@ -63,7 +63,7 @@ pub view VarietyTable(results: Results, analysis: Analysis) {
       view cell(row, field) { <Cell row={row} field={field}/> }
     </data_table.Table>
     <small class="muted">
-      "Yields are in t/ha, and those for the poorest and the richest farm are read from the line. A slope above 1 gains more than the others do from better land, and loses more on worse. The nearer R² is to 1, the closer the harvests lie to the line. A lead's ± is its 95% margin, and a lead is clear if it's beyond that against every rival. That takes five farms where the two didn't both fail."
+      "Yields are in t/ha, and those for the poorest and the richest farm are read from the line. A slope above 1 gains more than the others do from better land, and loses more on worse. The nearer R² is to 1, the closer the harvests lie to the line. A lead's ± is its 95% margin, which allows for how far single farms sway the lead. A lead is clear if it's beyond that against every rival. That takes five farms where the two didn't both fail, and averages that still differ when any one farm is left out."
     </small>
   </section>
 }

@@ -278,6 +278,48 @@ test "there's no margin if the lines' slopes rest on one farm" {
   })
 }
 
+test "a headline gives no gap to a line that's below zero, but the lead is still clear" {
+  play(() => {
+    tab = results_of([[4, 0], [6, 0], [8, 2], [10, 6], [12, 10], [14, 14], [16, 18], [18, 22]])
+    for zone in ["", "north_central"] {
+      tab.type("Zone", zone)
+      expect headlines(tab) == [
+        "Clear lead",
+        "A",
+        "At the poorest farm's average of 2.0 t/ha, its line gives 5.1. No other line is above zero there.",
+        "Clear lead",
+        "B",
+        "At the richest farm's average of 20.0 t/ha, its line gives 21.7. That's 3.3 ± 2.0 more than A.",
+      ]
+    }
+  })
+}
+
+test "a rival whose line is below zero could still come out ahead" {
+  play(() => {
+    tab = results_of([[0, 0], [10, 0], [14, 6], [18, 12], [22, 18], [26, 24]])
+    expect headlines(tab)[..3] == [
+      "Too close to call",
+      "A",
+      "At the poorest farm's average of 0.0 t/ha, its line gives 2.9. No other line is above zero there. With more farms, B could come out ahead.",
+    ]
+    expect tab.is_visible("No lines cross, so no variety overtakes another.")
+  })
+}
+
+test "a headline gives no gap to a line that's right at zero" {
+  play(() => {
+    expect headlines(results_of([[6, 0], [8, 0], [10, 0], [12, 0], [14, 0]])) == [
+      "Clear lead",
+      "A",
+      "At the poorest farm's average of 3.0 t/ha, its line gives 6.0. No other line is above zero there.",
+      "Clear lead",
+      "A",
+      "At the richest farm's average of 7.0 t/ha, its line gives 14.0. No other line is above zero there.",
+    ]
+  })
+}
+
 // ## The chart
 
 fn percent_of(tab: BrowserTab, selector: Str, attribute: Str, text: Str = "") -> F64 {

@@ -35,7 +35,11 @@ pub fn Regression.at(self, x: F64) -> F64 { @mean.y + @slope * (x - @mean.x) }
 
 // The share of y's spread that the line accounts for. Any line fits two points, or a constant y.
 pub fn Regression.r_squared(self) -> F64? {
-  if @points.size <= 2 or @y_spread == 0.0 { none } else { max(0.0, 1.0 - @leftover_spread / @y_spread) }
+  if @points.size <= 2 or @y_spread == 0.0 {
+    none
+  } else {
+    max(0.0, 1.0 - @leftover_spread / @y_spread)
+  }
 }
 
 // With fewer points than this, their scatter says too little to give a margin.

@@ -131,6 +131,13 @@ pub fn analyze(farms: [FarmYields]) -> Analysis? {
     }
   }
 
+  // No headline gives a gap that's larger than the leader's own figure.
+  claim if result is some(found) {
+    every lead in [found.on_poorer, found.on_richer] {
+      if lead.runner_up() is some(gap) { gap.size <= lead.height }
+    }
+  }
+
   // Each headline's figures are read at its own end.
   claim if result is some(found) {
     (fitted, span) = (found.lines(), found.span)

@@ -13,7 +13,7 @@ The brief is silent on these. Each says what the app does today.
 - **May a farm be renamed, or moved to another state, once it has reports?** Yes, so that a slip can be mended. Its harvests go with it, into that zone's results, and nothing records the change. The alternative is to list it in the farm's history.
 - **May an officer change a farm's details, such as the farmer's phone?** No. "Changing a farm" is taken to mean reporting on it.
 - **May a breeder disable an officer who works for another breeder?** Yes. Officers don't belong to a trial, so any breeder can disable or enable any of them. The alternative is to leave that to admins.
-- **Should a gap or a crossing count the part of a line that's below zero?** It does. So a lead can be larger than the leader's yield, as in "its line gives 3.2. That's 6.4 more", and a listed crossing can have no ring on the chart. The alternative is to stop both at zero.
+- **Should a crossing count the part of a line that's below zero?** It does, so a listed crossing can have no ring on the chart.
 
 ## Rules that always hold
 
@@ -43,6 +43,7 @@ The brief is silent on these. Each says what the app does today.
 - The variety that's named as leading has the highest line there. If several tie, all are named.
 - No line goes beyond the poorest and the richest farm in the chart.
 - A lead is clear only if it's beyond both margins against every rival, so leaving out any one farm never puts a rival's line ahead there.
+- No headline gives a gap that's larger than the leader's own figure.
 
 ## Other rules that you'd notice
 - A trial has 2 to 8 varieties, with different names. A variety that's renamed keeps its reports, and the farm's history says what each was reported as. A report from before those names were saved shows the present one.
@@ -65,3 +66,4 @@ The brief is silent on these. Each says what the app does today.
 - A lead is "clear" if it isn't shared, and it's beyond its 95% margin against every rival. A margin takes five farms where one of the two varieties gave some roots, and only those count in its degrees of freedom. A farm where both failed still counts in their lines.
 - That margin is the larger of two, which have the same t value. One is the textbook's, from the scatter of the two varieties' differences. For the other, each farm of the chart is left out in turn, and it's the root of the sum of the squares of how far the gap moves at the headline's farm average.
 - If leaving out some farm leaves no two averages that differ by 0.1 t/ha, there's no margin, and both headlines say "Too few farms to be sure", even if the lead is shared.
+- Where the nearest rival's line is at or below zero, to the nearest kg/ha, a headline has no gap and no ±, and says "No other line is above zero there." Its badge, and who "could come out ahead", still go by the full distance between the lines.

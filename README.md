@@ -44,6 +44,7 @@ For what the page works out from those. Fitting the lines and their margins is o
 - A zone's results have just that zone's farms, and a variety's count of failed plots is its own.
 - The lines run from the poorest farm to the richest. They're left out only if no two farms differ by 0.1 t/ha.
 - Each headline names exactly the varieties whose lines are highest at its end, including all that tie, and for just as far as they stay so. The ranges in the strip under the chart are exact in the same way.
+- A headline has a gap exactly when some rival's line is above zero there, and that gap is never larger than the leader's own figure.
 - The slider's ranking has every variety once, from the highest line to the lowest.
 - Two lines are listed as crossing exactly when they change places between the poorest and the richest farm. Each crossing is listed once, in order, and is right to 1 kg/ha.
 - Each of the five verdicts is given exactly when NOTES.md says. A variety that "does well throughout" is nowhere 0.05 t/ha below the average, and one that "trails throughout" is nowhere that far above it.

@@ -44,8 +44,18 @@ pub data Gap { rival: Size, size: Int, margin: Int? }
 
 fn Gap.is_within_margin(self) -> Bool { @margin is some(margin) and @size <= margin }
 
-// This is none if all the varieties tie.
-pub fn Lead.runner_up(self) -> Gap? { @gaps.first() }
+// Whether there are rivals, and none of their lines is above zero.
+pub fn Lead.has_no_rival_above_zero(self) -> Bool {
+  @gaps.first() is some(nearest_gap) and nearest_gap.size >= @height
+}
+
+// The gap that a headline gives. There's none if all the varieties tie, or no rival is above zero.
+pub fn Lead.runner_up(self) -> Gap? {
+  // It's never larger than the leader's own figure.
+  claim if result is some(gap) { gap.size <= @height }
+
+  if @has_no_rival_above_zero() { none } else { @gaps.first() }
+}
 
 // The rivals whose gap is no more than its margin.
 pub fn Lead.within_reach(self) -> List<Size> {
@@ -128,13 +138,6 @@ pub fn analyze(farms: [FarmYields]) -> Analysis? {
   claim if result is some(found) and not can_spare_any(farms) {
     every lead in [found.on_poorer, found.on_richer] {
       lead.certainty is :few_farms and every gap in lead.gaps { gap.margin is none }
-    }
-  }
-
-  // No headline gives a gap that's larger than the leader's own figure.
-  claim if result is some(found) {
-    every lead in [found.on_poorer, found.on_richer] {
-      if lead.runner_up() is some(gap) { gap.size <= lead.height }
     }
   }
 
@@ -290,6 +293,11 @@ fn lead_at(
   }
 
   claim every i in 1..result.gaps.size { result.gaps[i - 1].size <= result.gaps[i].size }
+
+  // It gives a gap if any rival's line is above zero, and otherwise says that none is.
+  spec is_any_above_zero = any gap in result.gaps { fitted[gap.rival].height(span, average) > 0 }
+  claim (result.runner_up() is not none) == is_any_above_zero
+  claim result.has_no_rival_above_zero() == (not is_any_above_zero and not result.gaps.is_empty())
 
   leader = stretch.leaders[0]
   height = fitted[leader].height(span, average)

@@ -103,6 +103,15 @@ test "a lead isn't clear at the end where it's a tie" {
   expect found.on_poorer.certainty is :close and found.on_richer.certainty is :clear
 }
 
+test "a gap is given just when the nearest rival's line is above zero, however slightly" {
+  rival = each(0, 1)
+  farms = [farm_yielding([5_000, 0, rival]), farm_yielding([9_000, 0, rival])]
+  lead = analyze(farms)?.on_poorer else panic("no lines")
+  expect lead.has_no_rival_above_zero() == (rival == 0)
+  expect lead.runner_up()
+    == if rival == 0 { none } else { Gap { rival: 2, size: 4_999, margin: none } }
+}
+
 test "varieties with the same harvests share the lead" {
   found = analysis_of([[5, 5], [10, 10], [15, 15], [20, 20], [25, 25]])
   expect found.on_poorer.stretch.leaders == [0, 1] and found.on_poorer.runner_up() is none
@@ -286,7 +295,7 @@ test "so does a margin that's far beyond any yield" {
     + List.filled(2, farm_yielding([200, 200_000]))
     + [farm_yielding([0, 2])]
   check_against_model(farms)
-  expect analyze(farms)?.on_poorer.runner_up()?.margin is some(1_200_000_000..=1_300_000_000)
+  expect analyze(farms)?.on_poorer.gaps.first()?.margin is some(1_200_000_000..=1_300_000_000)
 }
 
 // ## Leaving out a farm

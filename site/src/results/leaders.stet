@@ -59,6 +59,7 @@ view LeadCard(title: Str, end: Str, average: Int, lead: Lead, results: Results, 
         if gap.margin is some(margin) { " ± {tonnes(margin)}" }
         " more than {results.varieties[gap.rival].name}."
       }
+      if lead.has_no_rival_above_zero() { " No other line is above zero there." }
       if not lead.within_reach().is_empty() {
         " With more farms, {names_of(results.varieties, lead.within_reach(), conjunction: "or")} could come out ahead."
       }

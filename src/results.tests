@@ -320,6 +320,42 @@ test "a headline gives no gap to a line that's right at zero" {
   })
 }
 
+test "lines that meet below zero aren't listed as crossing" {
+  play(() => {
+    tab = results_of([[3, 0, 0], [6, 0, 0], [9, 2, 5], [12, 6, 9], [15, 8, 14], [18, 13, 21]])
+    for zone in ["", "north_central"] {
+      tab.type("Zone", zone)
+      expect listed_crossings(tab) == ["C overtakes A at 13.2"] and tab.count(css(".crossing")) == 1
+      expect not tab.screen().contains("No lines cross")
+      expect headlines(tab)[..3] == [
+        "Clear lead",
+        "A",
+        "At the poorest farm's average of 1.0 t/ha, its line gives 4.5. No other line is above zero there.",
+      ]
+    }
+  })
+}
+
+// B and C meet at a farm average of 11.6 t/ha, where both give −0.4.
+test "if lines cross only below zero, the list says so" {
+  play(() => {
+    tab = results_of([[33, 0, 0], [39, 0, 0], [42, 2, 4], [45, 6, 9]])
+    expect listed_crossings(tab).is_empty() and tab.count(css(".crossing")) == 0
+    expect tab.is_visible("No lines cross above zero.")
+    expect not tab.is_visible("No lines cross, so no variety overtakes another.")
+  })
+}
+
+// C always gives twice what B does, so their lines meet each other, and D's, right at zero.
+test "lines that meet at zero are listed as crossing, and have rings" {
+  play(() => {
+    tab = results_of([[20, 0, 0, 0], [25, 0, 0, 0], [31, 2, 4, 0], [37, 7, 14, 0]])
+    expect listed_crossings(tab).map(line => Text(line.cut_text(" at").0)).sorted()
+      == ["B overtakes D", "C overtakes B", "C overtakes D"]
+    expect tab.count(css(".crossing")) == 3
+  })
+}
+
 // ## The chart
 
 fn percent_of(tab: BrowserTab, selector: Str, attribute: Str, text: Str = "") -> F64 {

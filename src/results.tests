@@ -1,5 +1,6 @@
 // The expected figures were worked out separately, from the textbook's formulas.
 import calls { Edit }
+import random
 import test_tabs { BrowserTab, css }
 import server/scenarios { kill, start, wait }
 import ../share/harvest { Measure, Outcome, harvested }
@@ -354,6 +355,39 @@ test "lines that meet at zero are listed as crossing, and have rings" {
       == ["B overtakes D", "C overtakes B", "C overtakes D"]
     expect tab.count(css(".crossing")) == 3
   })
+}
+
+test "whatever fails, the list has just the crossings that have rings, and no gap is too large" (
+  seed: u32,
+) {
+  set_time_limit(5m)
+  play(() => {
+    // Each variety fails on land that's too poor for it.
+    var rng = random.new(seed)
+    needs = List.filled_by(2 + rng.below(5), _ => (rng.below(8), 1 + rng.below(4)))
+    rows = [0, 3, 6, 9, 12].map(land => {
+      needs.map(((least, gain)) => max(0, (land - least) * gain + rng.below(3)))
+    })
+
+    tab = results_of(rows)
+    listed = listed_crossings(tab)
+    expect tab.count(css(".crossing")) == listed.size
+    for line in listed {
+      tip = line.replace(" at ", " at a farm average of ")
+      expect percent_of(tab, ".crossing[data-tip='{tip} t/ha.']", "cy") <= 100.0
+    }
+
+    for headline in tab.texts(css(".leaders .muted")) {
+      gap = figure_after(headline, "That's ") else continue
+      expect figure_after(headline.replace("lines give", "line gives"), "gives ") is some(own)
+        and gap <= own
+    }
+  })
+}
+
+fn figure_after(text: Str, words: Str) -> F64? {
+  figure = (try text.cut_text(words).1).cut(' ').0
+  (figure.strip_suffix(".") else figure).to_float()
 }
 
 // ## The chart

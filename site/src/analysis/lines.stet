@@ -56,6 +56,13 @@ pub fn crossing(a: Line, b: Line, span: Span) -> Int? {
   span.poorest + span.width() * poor_gap.abs() / (poor_gap.abs() + rich_gap.abs())
 }
 
+// Whether two lines meet at this height or above. `first` starts higher, and ends lower.
+spec fn meet_at_or_above(first: Line, second: Line, height: Int) -> Bool {
+  (poor_gap, rich_gap) =
+    (first.at_poorest - second.at_poorest, second.at_richest - first.at_richest)
+  first.at_poorest * rich_gap + first.at_richest * poor_gap >= height * (poor_gap + rich_gap)
+}
+
 pub spec fn is_highest(lines: [Line], span: Span, variety: Int, average: Int) -> Bool {
   every other in lines {
     other.exact_height(span, average) <= lines[variety].exact_height(span, average)
@@ -118,6 +125,11 @@ pub fn crossings(lines: [Line], span: Span) -> List<Crossing> {
         any it in result { it.on_poorer == a and it.on_richer == b }
       }
     }
+  }
+
+  // No crossing is listed where the lines' figures would read "below 0".
+  claim every it in result {
+    meet_at_or_above(lines[it.on_poorer], lines[it.on_richer], -49)
   }
 
   claim result.all_distinct(it => (it.on_poorer, it.on_richer))

@@ -13,7 +13,6 @@ The brief is silent on these. Each says what the app does today.
 - **May a farm be renamed, or moved to another state, once it has reports?** Yes, so that a slip can be mended. Its harvests go with it, into that zone's results, and nothing records the change. The alternative is to list it in the farm's history.
 - **May an officer change a farm's details, such as the farmer's phone?** No. "Changing a farm" is taken to mean reporting on it.
 - **May a breeder disable an officer who works for another breeder?** Yes. Officers don't belong to a trial, so any breeder can disable or enable any of them. The alternative is to leave that to admins.
-- **Should a crossing count the part of a line that's below zero?** It does, so a listed crossing can have no ring on the chart.
 
 ## Rules that always hold
 
@@ -44,6 +43,7 @@ The brief is silent on these. Each says what the app does today.
 - No line goes beyond the poorest and the richest farm in the chart.
 - A lead is clear only if it's beyond both margins against every rival, so leaving out any one farm never puts a rival's line ahead there.
 - No headline gives a gap that's larger than the leader's own figure.
+- The crossings in the list are exactly those that have a ring on the chart, when no variety is picked out.
 
 ## Other rules that you'd notice
 - A trial has 2 to 8 varieties, with different names. A variety that's renamed keeps its reports, and the farm's history says what each was reported as. A report from before those names were saved shows the present one.
@@ -67,3 +67,4 @@ The brief is silent on these. Each says what the app does today.
 - That margin is the larger of two, which have the same t value. One is the textbook's, from the scatter of the two varieties' differences. For the other, each farm of the chart is left out in turn, and it's the root of the sum of the squares of how far the gap moves at the headline's farm average.
 - If leaving out some farm leaves no two averages that differ by 0.1 t/ha, there's no margin, and both headlines say "Too few farms to be sure", even if the lead is shared.
 - Where the nearest rival's line is at or below zero, to the nearest kg/ha, a headline has no gap and no ±, and says "No other line is above zero there." Its badge, and who "could come out ahead", still go by the full distance between the lines.
+- Lines that meet below zero aren't listed as crossing, and if that leaves none, the list says "No lines cross above zero." Meeting at zero counts. So does missing it by no more than the rounding of the lines' ends could explain, which is usually a few kg/ha, and always under 0.05 t/ha.

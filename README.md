@@ -46,7 +46,7 @@ For what the page works out from those. Fitting the lines and their margins is o
 - Each headline names exactly the varieties whose lines are highest at its end, including all that tie, and for just as far as they stay so. The ranges in the strip under the chart are exact in the same way.
 - A headline has a gap exactly when some rival's line is above zero there, and that gap is never larger than the leader's own figure.
 - The slider's ranking has every variety once, from the highest line to the lowest.
-- Two lines are listed as crossing exactly when they change places between the poorest and the richest farm. Each crossing is listed once, in order, and is right to 1 kg/ha.
+- Two lines are listed as crossing if they change places between the poorest and the richest farm, at zero or above. They aren't if they don't change places, or do so 0.05 t/ha or more below zero. In between is an allowance for rounding, whose size is only tested. Each crossing is listed once, in order, and is right to 1 kg/ha.
 - Each of the five verdicts is given exactly when NOTES.md says. A variety that "does well throughout" is nowhere 0.05 t/ha below the average, and one that "trails throughout" is nowhere that far above it.
 - A lead is "clear" exactly when it isn't shared, and it has a margin against every rival that it's beyond. There's a margin exactly when five farms had some roots of one of the two varieties, and two averages differ by 0.1 t/ha whichever farm is left out. If they don't, both headlines have "too few farms".
 
@@ -67,7 +67,7 @@ These aren't proved. The server tests them as it runs, and saves nothing if one 
 - Fitting the lines and both 95% margins, against a whole-number model that fits again without each farm, on generated harvests. The slope and R² are compared with figures that were worked out separately. Seeded trials of two equal varieties check that chance seldom gives a clear lead.
 - That leaving out any one farm never puts a rival ahead of a clear leader, on generated trials.
 - That what an officer types stays with its variety's name, over generated changes of plan.
-- The page: its tables, headline, chart and spreadsheet are read back and compared. That covers putting the proved answers into words and names, and a leader's share of the farms.
+- The page: its tables, headline, chart and spreadsheet are read back and compared. That covers putting the proved answers into words and names, a leader's share of the farms, and that each listed crossing has its ring.
 - Which zone each state is in, and that a farm's history has every report, in order.
 - That no query passes a secret on, by comparing an outsider's replies with and without it.
 - That other allowed changes go through, and that refusals say why. Generated runs of reports, renames, reassignments and crashes are compared with a plain model, in src/routes.tests.

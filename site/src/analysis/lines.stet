@@ -63,6 +63,31 @@ spec fn meet_at_or_above(first: Line, second: Line, height: Int) -> Bool {
   first.at_poorest * rich_gap + first.at_richest * poor_gap >= height * (poor_gap + rich_gap)
 }
 
+// Lines that meet right at zero may seem to meet a little below it, since their ends are rounded.
+// This allows for that, though never by enough to show in a figure.
+fn meet_from_zero_up(first: Line, second: Line) -> Bool {
+  proved require first.at_poorest > second.at_poorest and first.at_richest < second.at_richest
+  claim if meet_at_or_above(first, second, 0) { result }
+  claim if result { meet_at_or_above(first, second, -49) }
+
+  // They meet at scaled_height / scale. The ends' rounding can move that by rounding / scale.
+  scaled_height = first.at_poorest * second.at_richest - first.at_richest * second.at_poorest
+  scale = first.at_poorest - second.at_poorest + second.at_richest - first.at_richest
+  rounding = (first.ends_size() + second.ends_size()) / 2 + 1
+  scaled_height >= -min(rounding, 49 * scale)
+}
+
+fn Line.ends_size(self) -> Int { @at_poorest.abs() + @at_richest.abs() }
+
+// Whether any two lines change places, even below zero.
+pub fn any_change_places(lines: [Line], span: Span) -> Bool {
+  claim result == any a in lines {
+    any b in lines { a.at_poorest > b.at_poorest and a.at_richest < b.at_richest }
+  }
+
+  lines.any(a => lines.any(b => crossing(a, b, span) is not none))
+}
+
 pub spec fn is_highest(lines: [Line], span: Span, variety: Int, average: Int) -> Bool {
   every other in lines {
     other.exact_height(span, average) <= lines[variety].exact_height(span, average)
@@ -110,7 +135,13 @@ pub fn ranking(lines: [Line], span: Span, average: Int) -> List<Size> {
 // `on_poorer` is ahead of `on_richer` on farms whose average is below this one.
 pub data Crossing { average: Int, on_poorer: Size, on_richer: Size }
 
-// Every pair of lines that change places, from the poorest farm to the richest.
+spec fn must_be_listed(first: Line, second: Line) -> Bool {
+  first.at_poorest > second.at_poorest
+    and first.at_richest < second.at_richest
+    and meet_at_or_above(first, second, 0)
+}
+
+// Every pair of lines that change places at zero or above, from the poorest farm to the richest.
 pub fn crossings(lines: [Line], span: Span) -> List<Crossing> {
   claim every it in result {
     it.on_poorer < lines.size
@@ -121,7 +152,7 @@ pub fn crossings(lines: [Line], span: Span) -> List<Crossing> {
 
   claim every a in 0..lines.size {
     every b in 0..lines.size {
-      if lines[a].at_poorest > lines[b].at_poorest and lines[a].at_richest < lines[b].at_richest {
+      if must_be_listed(lines[a], lines[b]) {
         any it in result { it.on_poorer == a and it.on_richer == b }
       }
     }
@@ -146,8 +177,15 @@ pub fn crossings(lines: [Line], span: Span) -> List<Crossing> {
         it.on_poorer < on_poorer or (it.on_poorer == on_poorer and it.on_richer < on_richer)
       }
 
+      invariant every b in 0..on_richer {
+        if must_be_listed(first, lines[b]) {
+          any it in found { it.on_poorer == on_poorer and it.on_richer == b }
+        }
+      }
+
       if first.at_poorest <= second.at_poorest { continue }
       average = crossing(first, second, span) else continue
+      if not meet_from_zero_up(first, second) { continue }
       found.push(Crossing { average, on_poorer, on_richer })
     }
   }

@@ -11,6 +11,13 @@ test "lines that only touch at an end, or never meet, don't cross" {
   expect crossing(line(10_000, 30_000), other, span) is none
 }
 
+test "lines cross if they meet at zero, and not if they meet a few kg/ha below it" {
+  (meeting, tilt) = (each(-5, 0, 5), each(-1, 1))
+  lines = [1_000, 3_000].map(rise => line(meeting - tilt * rise, meeting + tilt * 2 * rise))
+  expect crossings(lines, span).size == if meeting < 0 { 0 } else { 1 }
+  expect any_change_places(lines, span)
+}
+
 test "a variety can lead in the middle, and a crossing below the leader changes nothing" {
   lines = [line(4_000, 44_000), line(16_000, 20_000), line(14_000, 34_000), line(6_000, 30_000)]
   expect crossings(lines, span) == [

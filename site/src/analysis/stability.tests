@@ -140,6 +140,19 @@ test "whatever is harvested, the lines average out to the farms' own" (
   expect (found.fits.sum(fit => Int(fit.line.at_richest)) - 3 * found.span.richest).abs() <= 6
 }
 
+// Their lines meet right at zero, whichever way the ends are rounded.
+test "two varieties whose yields keep one ratio cross where they reach zero" (seed: u32) {
+  var rng = random.new(seed)
+  (fewer, more) = (1 + rng.below(4), 5 + rng.below(5))
+  shares = [0, 0, 500 + rng.below(500), 2_000 + rng.below(2_000)]
+  farms = List.filled_by(4, i => {
+    farm_yielding([shares[i] * fewer, shares[i] * more, 5_000 + 10_000 * i])
+  })
+
+  found = analyze(farms) else panic("no lines")
+  expect found.crossings.any(it => it.on_poorer == 0 and it.on_richer == 1)
+}
+
 // This checks what a 95% margin promises, and doesn't use its formula.
 test "chance alone gives a clear lead in about one trial in twenty, at most" {
   set_time_limit(2m)

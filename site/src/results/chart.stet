@@ -148,14 +148,14 @@ view Dot(frame: Frame, farm: ChartedFarm, position: Size, name: Str) {
   </svg>
 }
 
+// Lines that meet at zero can be just below it at the rounded farm average.
 view CrossingRing(frame: Frame, analysis: Analysis, crossing: Crossing, varieties: [Variety]) {
   live height = analysis.fits[crossing.on_poorer].line.height(analysis.span, crossing.average)
 
-  if @height < 0 { return }
   <circle
     class="crossing"
     cx={frame.left(crossing.average)}
-    cy={frame.top(@height)}
+    cy={frame.top(max(0, @height))}
     r="7"
     data-tip="{varieties[crossing.on_richer].name} overtakes {varieties[crossing.on_poorer].name} at a farm average of {tonnes(crossing.average)} t/ha."
   />

@@ -59,8 +59,10 @@ pub view Ranking(varieties: [Variety], analysis: Analysis, edit slider: Int) {
 pub view CrossingList(varieties: [Variety], analysis: Analysis) {
   <div class="stack">
     <h3>"Where the lines cross"</h3>
-    if analysis.crossings.is_empty() {
+    if not lines.any_change_places(analysis.lines(), analysis.span) {
       <small class="muted">"No lines cross, so no variety overtakes another."</small>
+    } else if analysis.crossings.is_empty() {
+      <small class="muted">"No lines cross above zero."</small>
     }
     <ul class="crossings">
       for crossing in analysis.crossings key (crossing.on_poorer, crossing.on_richer) {

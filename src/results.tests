@@ -433,6 +433,29 @@ test "the chart has each plot, line and crossing where it belongs" {
   })
 }
 
+// Each row is a farm of eight varieties, whose lines all cross.
+fn eight_varieties_on(farm_count: Int) -> List<List<Int>> {
+  List.filled_by(farm_count, land => List.filled_by(8, i => 20 - 2 * i + land * (4 + i) / 8))
+}
+
+test "nothing is drawn over a line, and a crowd of marks is drawn smaller" {
+  set_time_limit(5m)
+  farm_count = each(25, 26)
+  play(() => {
+    tab = results_of(eight_varieties_on(farm_count))
+    expect tab.count(css(".fitted")) == 8 and tab.count(css(".dot")) == 8 * farm_count
+    expect tab.count(css(".crossing")) > 0
+    for later in [".fitted ~", ":has(.fitted) ~"] {
+      expect tab.count(css(".canvas {later} :is(.dot, .crossing, :has(.dot, .crossing))")) == 0
+    }
+
+    is_crowded = farm_count > 25
+    expect tab.count(css(".crowded .marks")) == if is_crowded { 1 } else { 0 }
+    width = tab.bounding_boxes(css(".series-0 .dot path"))[0].width
+    expect if is_crowded { width < 6.0 } else { width > 7.0 }
+  })
+}
+
 test "an officer can read every mark's figures without a mouse, for the chosen zone too" {
   play(() => {
     team = harvested_trial()

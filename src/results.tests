@@ -482,9 +482,10 @@ test "picking out a variety fades the others, and leaves only its own crossings"
     tab = open_results(harvested_trial())
     tab.click(css(".legend button", text: "Local"))
     expect tab.count(css(".faded")) == 2 and tab.count(css(".series-2.faded")) == 0
+    expect tab.count(css(".faded-line")) == 2 and tab.count(css(".series-2.faded-line")) == 0
     expect tab.count(css(".crossing")) == 2
     tab.click(css(".legend button", text: "Local"))
-    expect tab.count(css(".faded")) == 0
+    expect tab.count(css(".faded, .faded-line")) == 0
   })
 }
 

@@ -13,12 +13,19 @@ text { fill: var(--muted-foreground); font-size: .8rem }
 .par { stroke: var(--input); stroke-dasharray: 2 5; stroke-linecap: round }
 .marker { stroke: var(--primary); stroke-width: 10; opacity: .13 }
 .series { transition: opacity .15s }
-.faded { opacity: .13 }
-.fitted { stroke: var(--series); stroke-width: 2.25; stroke-linecap: round }
+.faded, .faded-line { opacity: .13 }
+.fitted { stroke: var(--series); stroke-width: 2.25; stroke-linecap: round; pointer-events: none }
 .dot > :global(path) { fill-opacity: .6; stroke: transparent; stroke-width: 6; scale: .85 }
 .dot > :global(path:hover) { fill-opacity: 1; scale: 1.4 }
 .dot > .failed { fill: var(--background); fill-opacity: 1; stroke: var(--series); stroke-width: 2 }
 .crossing { fill: transparent; stroke: var(--foreground); stroke-width: 1.5 }
+
+/* The marks are paled as one layer, so a heap of them is no darker than one. */
+.crowded .marks { opacity: .33 }
+.crowded.picking .marks { opacity: .55 }
+.crowded .dot > :global(path:not(:hover, .failed)) { fill-opacity: 1; scale: .6 }
+.crowded .crossing { r: 5px; stroke-width: 1 }
+
 .line-label { position: absolute; width: 6.5rem; padding-inline-start: .75rem; translate: 0 -50%; overflow: hidden; font-size: .8rem; font-weight: 600; color: var(--series); white-space: nowrap; text-overflow: ellipsis }
 .leader-band { position: relative; height: 2.75rem; margin: .6rem 0 0; padding: 0; list-style: none }
 .leader-band > li { position: absolute; inset-block: 0; display: grid; place-content: center; margin: 0; border-top: 4px solid var(--series); background: color-mix(in srgb, var(--series) 14%, transparent); font-size: .85rem; line-height: 1.2; text-align: center }

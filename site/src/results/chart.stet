@@ -10,6 +10,9 @@ import ./series { Mark, VarietyTag, names_of }
 // The height of a line's label, as a percentage of the chart's.
 const label_gap = 4.5
 
+// Any more marks than this would bury the lines, so they're then drawn small and pale.
+const most_bold_marks = 200
+
 fn frame_for(farms: [ChartedFarm], analysis: Analysis?) -> Frame {
   averages = farms.map(farm => Int(farm.harvest.average))
   var heights = farms.flat_map(farm => farm.harvest.yields.map(kg => Int(kg)))
@@ -25,11 +28,12 @@ pub view Chart(results: Results, analysis: Analysis?, marker: Int?) {
   live frame = frame_for(results.farms, analysis)
   var chosen_id: Int? = none
   live chosen = results.varieties.find_where(variety => variety.id == @chosen_id)
+  live is_crowded = results.farms.size * results.varieties.size > most_bold_marks
 
   <Legend varieties={results.varieties} chosen_id={edit @chosen_id}/>
   <div class="chart">
     <small class="y-title">"Variety's yield (t/ha)"</small>
-    <div class="canvas">
+    <div class="canvas" class.crowded={@is_crowded} class.picking={@chosen is not none}>
       <svg
         role="img"
         aria-label="Each variety's yield against its farm's average. The table below has the lines' figures."
@@ -44,19 +48,18 @@ pub view Chart(results: Results, analysis: Analysis?, marker: Int?) {
             y2="100%"
           />
         }
-        for position, variety in results.varieties {
-          <g
-            class="series series-{position}"
-            class.faded={@chosen is some(other) and other != position}
-          >
-            if analysis is some(found) {
-              <FittedLine frame={@frame} span={found.span} line={found.fits[position].line}/>
-            }
-            for farm in results.farms {
-              <Dot frame={@frame} farm={farm} position={position} name={variety.name}/>
-            }
-          </g>
-        }
+        <g class="marks">
+          for position, variety in results.varieties {
+            <g
+              class="series series-{position}"
+              class.faded={@chosen is some(other) and other != position}
+            >
+              for farm in results.farms {
+                <Dot frame={@frame} farm={farm} position={position} name={variety.name}/>
+              }
+            </g>
+          }
+        </g>
         if analysis is some(found) {
           for crossing in found.crossings key (crossing.on_poorer, crossing.on_richer) {
             if @chosen is some(position)
@@ -70,6 +73,16 @@ pub view Chart(results: Results, analysis: Analysis?, marker: Int?) {
               crossing={crossing}
               varieties={results.varieties}
             />
+          }
+
+          // The lines come last, so that nothing is drawn over them.
+          for position, fit in found.fits key position {
+            <g
+              class="series series-{position}"
+              class.faded-line={@chosen is some(other) and other != position}
+            >
+              <FittedLine frame={@frame} span={found.span} line={fit.line}/>
+            </g>
           }
         }
       </svg>

@@ -630,3 +630,15 @@ test "the labels, the leaders' strip, the marker and the bars line up with their
       == [84.0, 49.0, 52.0]
   })
 }
+
+test "the leaders' strip shows a stretch's figures whole or not at all, at any width" {
+  set_time_limit(5m)
+  play(() => {
+    tab = results_of([[6, 5, 1], [29, 32, 34], [50, 60, 70]])
+    expect tab.texts(css(".leader-band strong")) == ["A", "B", "C"]
+    for width in 320..1_300 by 70 {
+      tab.resize(width, 800)
+      expect not tab.overflows_horizontally(css(".leader-band small"))
+    }
+  })
+}

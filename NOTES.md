@@ -69,3 +69,4 @@ The brief is silent on these. Each says what the app does today.
 - Where the nearest rival's line is at or below zero, to the nearest kg/ha, a headline has no gap and no ±, and says "No other line is above zero there." Its badge, and who "could come out ahead", still go by the full distance between the lines.
 - Lines that meet below zero aren't listed as crossing, and if that leaves none, the list says "No lines cross above zero." Meeting at zero counts. So does missing it by no more than the rounding of the lines' ends could explain, which is usually a few kg/ha, and always under 0.05 t/ha.
 - The lines are drawn over the marks and rings. Once a chart has over 200 marks, they're drawn small and pale, and picking out a variety makes its own stronger.
+- A stretch of the leaders' strip shows its figures whole or not at all. Pointing at it gives them either way.

@@ -631,6 +631,15 @@ test "the labels, the leaders' strip, the marker and the bars line up with their
   })
 }
 
+// Expects a stretch's figures to be wholly in their box, or wholly hidden below it.
+fn are_figures_shown(tab: BrowserTab, position: Int) -> Bool {
+  box = tab.bounding_box(css(".leader-band .series-{position} small"))
+  figures = tab.bounding_box(css(".leader-band .series-{position} span"))
+  if figures.y > box.y + box.height - 0.1 { return false }
+  expect figures.width <= box.width and figures.y + figures.height < box.y + box.height + 0.1
+  true
+}
+
 test "the leaders' strip shows a stretch's figures whole or not at all, at any width" {
   set_time_limit(5m)
   play(() => {
@@ -639,6 +648,10 @@ test "the leaders' strip shows a stretch's figures whole or not at all, at any w
     for width in 320..1_300 by 70 {
       tab.resize(width, 800)
       expect not tab.overflows_horizontally(css(".leader-band small"))
+      shown = [0, 1, 2].map(i => are_figures_shown(tab, i))
+      expect shown[2]
+      if width == 320 { expect not shown[0] }
+      if width > 1_200 { expect shown[1] }
     }
   })
 }

@@ -28,8 +28,12 @@ text { fill: var(--muted-foreground); font-size: .8rem }
 
 .line-label { position: absolute; width: 6.5rem; padding-inline-start: .75rem; translate: 0 -50%; overflow: hidden; font-size: .8rem; font-weight: 600; color: var(--series); white-space: nowrap; text-overflow: ellipsis }
 .leader-band { position: relative; height: 2.75rem; margin: .6rem 0 0; padding: 0; list-style: none }
-.leader-band > li { position: absolute; inset-block: 0; display: grid; place-content: center; margin: 0; border-top: 4px solid var(--series); background: color-mix(in srgb, var(--series) 14%, transparent); font-size: .85rem; line-height: 1.2; text-align: center }
-.leader-band > li > * { overflow: hidden; white-space: nowrap; text-overflow: ellipsis }
+.leader-band > li { position: absolute; inset-block: 0; display: grid; grid-template-columns: minmax(0, 1fr); align-content: center; margin: 0; border-top: 4px solid var(--series); background: color-mix(in srgb, var(--series) 14%, transparent); font-size: .85rem; line-height: 1.2; text-align: center }
+.leader-band strong { overflow: hidden; white-space: nowrap; text-overflow: ellipsis }
+
+/* Figures that don't fit wrap below the empty ::before, out of sight. A screen reader still has them. */
+.leader-band small { display: flex; flex-wrap: wrap; justify-content: center; height: 1.2em; overflow: hidden; line-height: 1.2; overflow-wrap: anywhere }
+.leader-band small::before { content: ""; height: 100% }
 
 @media (width < 48rem) {
   .chart { padding-inline: 1.75rem .5rem }

@@ -203,7 +203,7 @@ view LeaderBand(frame: Frame, analysis: Analysis, varieties: [Variety]) {
         data-tip="{names}, from {range} t/ha"
       >
         <strong>{names}</strong>
-        <small>{range}</small>
+        <small><span>{range}</span></small>
       </li>
     }
   </ol>

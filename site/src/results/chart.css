@@ -39,4 +39,7 @@ text { fill: var(--muted-foreground); font-size: .8rem }
   .chart { padding-inline: 1.75rem .5rem }
   .y-title { margin-inline-start: -1.75rem }
   .line-label { display: none }
+  .crowded .marks { opacity: .2 }
+  .crowded .fitted { stroke-width: 1.5 }
+  .crowded .crossing { r: 3.5px; stroke-width: .75 }
 }

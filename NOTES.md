@@ -1,18 +1,7 @@
 # Notes
 
 ## Open questions
-The brief is silent on these. Each says what the app does today.
-
-- **Is a farm's average the mean of its plots' yields, or its total weight over its total area?** It's the mean of the yields, so that a variety with a larger plot doesn't count for more.
-- **May a breeder correct a report?** Only on a farm that's assigned to them. They can assign one to themselves, and the farm's history then shows who made the change.
-- **May officers see the results?** Yes, for a trial in which they have a farm. That shows other farms' names, states and yields, but not their farmers, notes or history.
-- **Where do "the poorer farms" end?** There's no fixed cut. The leader on poorer farms has the highest line at the poorest farm in the chart, and the app says how far that lead lasts and how many farms it covers. The same goes for richer farms.
-- **Is a plot that was stolen, or harvested before it was weighed, a failure?** No. Its yield isn't known, so officers are told to leave it unreported, and that farm stays out of the chart.
-- **How far may a variety be renamed once it has reports?** To any name that no other variety has had since the trial's first report. The app can't tell a new spelling from a new variety, so the trial's screens and its spreadsheet list the earlier names, and a farm's history shows the name that was reported. The alternative is to fix a name for good at its first report. If two varieties' plots really were mixed up, their officers have to correct the reports.
-- **May a sample be deleted once an officer has reported in it?** No, since their report may be real, and their screens don't say that it's a sample. So one that was used for training can only be closed. The alternative is to mark it on those screens, and allow it.
-- **May a farm be renamed, or moved to another state, once it has reports?** Yes, so that a slip can be mended. Its harvests go with it, into that zone's results, and nothing records the change. The alternative is to list it in the farm's history.
-- **May an officer change a farm's details, such as the farmer's phone?** No. "Changing a farm" is taken to mean reporting on it.
-- **May a breeder disable an officer who works for another breeder?** Yes. Officers don't belong to a trial, so any breeder can disable or enable any of them. The alternative is to leave that to admins.
+None.
 
 ## Rules that always hold
 
@@ -70,3 +59,17 @@ The brief is silent on these. Each says what the app does today.
 - Lines that meet below zero aren't listed as crossing, and if that leaves none, the list says "No lines cross above zero." Meeting at zero counts. So does missing it by no more than the rounding of the lines' ends could explain, which is usually a few kg/ha, and always under 0.05 t/ha.
 - The lines are drawn over the marks and rings. Once a chart has over 200 marks, they're drawn small and pale, and picking out a variety makes its own stronger.
 - A stretch of the leaders' strip shows its figures whole or not at all. Pointing at it gives them either way.
+
+### Settled by the owner
+The brief is silent on these.
+
+- A farm's average is the mean of its plots' yields, so a variety with a larger plot doesn't count for more.
+- A breeder corrects reports only on a farm that's assigned to them. They can assign one to themselves, and the farm's history then shows who made the change.
+- Officers see the results of a trial in which they have a farm. That shows other farms' names, states and yields, but not their farmers, notes or history.
+- "The poorer farms" have no fixed cut. Their leader has the highest line at the poorest farm in the chart, and the app says how far that lead lasts and how many farms it covers. The same goes for richer farms.
+- A plot that was stolen, or harvested before it was weighed, isn't a failure. Officers are told to leave it unreported, and that farm stays out of the chart.
+- A variety that has reports may be given any name that no other variety has had since the trial's first report. The trial's screens and its spreadsheet list the earlier names. If two varieties' plots really were mixed up, their officers have to correct the reports.
+- A sample can't be deleted once an officer has reported in it, since their report may be real. So one that was used for training can only be closed.
+- A farm that has reports may be renamed, or moved to another state. Its harvests go with it, into that zone's results, and nothing records the change.
+- An officer can't change a farm's details, such as the farmer's phone. "Changing a farm" means reporting on it.
+- Any breeder can disable or enable any officer, since officers don't belong to a trial.

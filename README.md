@@ -6,7 +6,7 @@ Field officers pool cassava harvests from many farms, and the app shows which va
 - **An officer** reports each plot's area and root weight from their phone, or says that it failed.
 - **The results** plot each variety against its farm's average yield, with a fitted line (Finlay and Wilkinson's analysis). They show where the lines cross, who leads on the poorer and the richer farms, and how sure that lead is, for all of Nigeria or one zone. The plots can be downloaded as a spreadsheet.
 
-[NOTES.md](NOTES.md) has the rules, and the questions that the brief leaves open.
+[NOTES.md](NOTES.md) has the rules, including the owner's answers to what the brief leaves open.
 
 ## Starting it
 
@@ -68,6 +68,7 @@ These aren't proved. The server tests them as it runs, and saves nothing if one 
 - That leaving out any one farm never puts a rival ahead of a clear leader, on generated trials.
 - That what an officer types stays with its variety's name, over generated changes of plan.
 - The page: its tables, headline, chart and spreadsheet are read back and compared. That covers putting the proved answers into words and names, a leader's share of the farms, and that each listed crossing has its ring.
+- That nothing is drawn over a line, and that the strip's figures are whole or hidden. How easy a crowded chart is to read was only judged from pictures.
 - Which zone each state is in, and that a farm's history has every report, in order.
 - That no query passes a secret on, by comparing an outsider's replies with and without it.
 - That other allowed changes go through, and that refusals say why. Generated runs of reports, renames, reassignments and crashes are compared with a plain model, in src/routes.tests.

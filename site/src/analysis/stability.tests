@@ -295,7 +295,7 @@ test "the lines and the margins agree with the textbook's sums" (
   check_against_model(rows[..min(rows.size, 12)].map(((a, b, c)) => farm_yielding([a, b, c])))
 }
 
-test "so do those of realistic harvests, with farms that lost everything" (seed: u32) {
+test "the model agrees on realistic harvests, with farms that lost everything" (seed: u32) {
   var rng = random.new(seed)
   (harvested, lost) = (4 + rng.below(9), rng.below(3))
   farms = scattered_farms(edit rng, harvested, [1.0, 0.9, 1.1])
@@ -303,7 +303,7 @@ test "so do those of realistic harvests, with farms that lost everything" (seed:
 }
 
 // Without the last farm, the gap's line falls by 4,000 kg for each kg of the average.
-test "so does a margin that's far beyond any yield" {
+test "the model agrees on a margin that's far beyond any yield" {
   farms = List.filled(2, farm_yielding([200_000, 0]))
     + List.filled(2, farm_yielding([200, 200_000]))
     + [farm_yielding([0, 2])]

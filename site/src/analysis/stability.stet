@@ -303,6 +303,12 @@ fn lead_at(
   height = fitted[leader].height(span, average)
   var gaps = List<Gap>()
   for rival, line in fitted {
+    invariant every variety in 0..rival {
+      stretch.leaders.has(variety) != any gap in gaps { gap.rival == variety }
+    }
+
+    invariant every gap in gaps { gap.rival < rival }
+
     if stretch.leaders.has(rival) { continue }
     margin = margin_between(farms, leader, rival, average)
     gaps.push(Gap { rival, size: height - line.height(span, average), margin })

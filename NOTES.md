@@ -1,7 +1,11 @@
 # Notes
 
 ## Open questions
-None.
+The ticket on checks leaves these open. Each says what the app does today.
+
+- Should the spreadsheet say "odd" for an odd harvest on a farm that's set aside? Its `check` follows the Checks tab, so it's blank until the farm is restored.
+- Does a farm that's set aside count in "6 of 7 farms complete"? It doesn't, since its status reads "Set aside". That line adds "1 set aside".
+- Should having been set aside keep a farm from being removed? It doesn't. A farm with no reports can still be removed, and its history goes with it. So do a deleted sample's checks.
 
 ## Rules that always hold
 
@@ -12,8 +16,9 @@ None.
 - A breeder starts trials, sees every trial and farm, and invites or disables officers.
 - Only a trial's own breeder, or an admin, changes the trial and its farms. If its breeder leaves, an admin looks after it.
 - An admin is a breeder who also gives out roles.
+- Only they query or accept a plot, or set a farm aside or restore it. Only the farm's present officer answers a query.
 - Nobody reports on a farm that isn't assigned to them, not even a breeder or an admin.
-- A farmer's name and phone number, and a farm's notes and history, are seen only by breeders and the farm's officer.
+- A farmer's name and phone number, and a farm's notes and history, are seen only by breeders and the farm's officer. That includes its queries, replies and acceptances, and why it was set aside.
 
 ### Reports
 - A report is in the name of whoever made it, with the time that it was saved and the name that its variety had then.
@@ -22,12 +27,20 @@ None.
 - From a trial's first report on, a name never passes from one variety to another if either has reports, even by way of other names.
 - What an officer types for a variety is saved under that name or not at all. If the name leaves the plan first, the farm's page lists what they typed, to enter again.
 - Nobody's report is replaced by someone who hasn't seen it.
-- Nothing in a closed trial changes until it's reopened.
+- Nothing in a closed trial changes until it's reopened, including its checks.
+
+### Checks
+- Each query, reply, acceptance, setting aside and restoring goes in the farm's history, with who and when, and is never changed.
+- Nobody accepts or queries a plot without having seen its newest report and answer.
+- No check changes a report.
+- A plot has one unanswered query at most.
+- An acceptance covers one report alone, so a later one is judged afresh.
 
 ### The chart
 - A failed plot counts as zero yield.
 - An unreported plot is missing, and never counts as zero.
-- A farm is in the chart exactly when every variety there has been reported.
+- A farm is in the chart exactly when every variety there has been reported and it isn't set aside.
+- The results count every farm once: in the chart, waiting or set aside.
 - The variety that's named as leading has the highest line there. If several tie, all are named.
 - No line goes beyond the poorest and the richest farm in the chart.
 - A lead is clear only if it's beyond both margins against every rival, so leaving out any one farm never puts a rival's line ahead there.
@@ -43,10 +56,10 @@ None.
 - A trial that has no reports can be deleted. A closed one is left off its officers' own lists of farms.
 - A sample trial's farms are assigned to the breeder who loaded it.
 - A plot's area is from 1 to 10,000 m², and areas and weights have up to two decimals.
-- A harvest that comes to over 200 t/ha is refused as a slip, and one over 60 t/ha gets a warning.
+- A harvest that comes to over 200 t/ha is refused as a slip. An odd one gets a warning, and is saved.
 - A failed plot needs a cause, but no area. A harvest of 0 kg has to be reported as a failure.
 - A report can be withdrawn, by choosing Unknown, which makes the plot missing again.
-- A farm's history is shown 100 reports at a time.
+- A farm's history is shown 100 entries at a time.
 - Yields are worked out to the nearest kg/ha, and shown in t/ha of fresh roots.
 - Lines are fitted by least squares, once two farms' averages differ by at least 0.1 t/ha.
 - A line that dips below zero is cut off there, and its figure reads "below 0".
@@ -59,6 +72,21 @@ None.
 - Lines that meet below zero aren't listed as crossing, and if that leaves none, the list says "No lines cross above zero." Meeting at zero counts. So does missing it by no more than the rounding of the lines' ends could explain, which is usually a few kg/ha, and always under 0.05 t/ha.
 - The lines are drawn over the marks and rings. Once a chart has over 200 marks, they're drawn small and pale, and picking out a variety makes its own stronger.
 - A stretch of the leaders' strip shows its figures whole or not at all. Pointing at it gives them either way.
+
+### Checking harvests
+- A harvest is odd if it's over 60 t/ha, over three times every other harvest on its farm, or under a third of every other. Failed and unreported plots are never odd, and aren't compared with. Harvests are compared before they're rounded, so exactly three times is never odd.
+- Questions, replies and reasons have 1 to 300 characters, and aren't blank.
+- Every breeder has a Checks tab on each trial, with a count. It lists the plots that are Answered (and not accepted since), then Odd (and not accepted), then Queried (and unanswered), each by farm name. An odd plot that's Answered or Queried is listed only as that.
+- Accepting takes a plot off the list, and ends any query. A plot that isn't listed can't be accepted.
+- Any harvested or failed plot can be queried, even one that was accepted. The list and the plot show its latest question, and the history has the earlier ones.
+- The farm's officer sees an unanswered question at the top of My farms, unless the trial is closed, and on the plot.
+- A written reply answers a query, and so does any new report on that plot, even a withdrawal or a new note. Saving a report unchanged makes no new one.
+- Listed plots stay in the chart. Only breeders are told how many of the chart's plots are listed.
+- Any farm can be set aside, with a reason, and restored. Meanwhile its status reads "Set aside", its officer can still report, and its queries go on, but its plots aren't listed as Odd.
+- The results name the farms that are set aside. If restoring them all would change who a headline names, it adds who would lead then, with all that would tie.
+- A zone's results count only its own farms, including those that are set aside and their plots to be checked.
+- The spreadsheet has every plot. Its last columns are `check` (answered, odd, queried, accepted or blank) and `set_aside` (yes or blank).
+- A sample trial is loaded with one odd harvest.
 
 ### Settled by the owner
 The brief is silent on these.

@@ -241,6 +241,34 @@ test "a slip in a harvest is explained, and isn't saved" with test_tabs {
   })
 }
 
+test "an odd harvest gets a warning, and is saved" with test_tabs {
+  play(() => {
+    Team { ada, farm_id, .. } = team()
+    report_plot(ada, farm_id, 0, harvested(200, 10))  // A correction isn't compared with this.
+    report_plot(ada, farm_id, 1, harvested(200, 240))
+    tab = ada.open_tab("/farms/{farm_id}")
+    tab.click("Change Hardy")
+    for (weight, said) in [
+      ("720", "36.0 t/ha."),
+      (
+        "722",
+        "36.1 t/ha. It's over three times every other harvest on this farm, so check both numbers.",
+      ),
+      ("80", "4.0 t/ha."),
+      (
+        "78",
+        "3.9 t/ha. It's under a third of every other harvest on this farm, so check both numbers.",
+      ),
+    ] {
+      enter_harvest(tab, "200", weight)
+      expect tab.texts(css("output")) == ["That's {said}"]
+    }
+
+    tab.click("Save")
+    expect outcomes(ada, farm_id) == [harvested(200, 78), harvested(200, 240)]
+  })
+}
+
 test "a harvest is saved once, whatever the network does" with test_tabs {
   play(() => {
     Team { ada, farm_id, .. } = team()

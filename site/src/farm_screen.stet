@@ -41,7 +41,8 @@ view FarmScreen(id: Text, before: Text? = none) at "/farms/{id}" in Shell {
   <drafts.UnsavedDrafts/>
   <ul class="cards plots">
     for plot in @book.plots key plot.variety.name {
-      <PlotCard farm_id={id} plot={plot} may_report={@book.may_report}/>
+      others = @book.plots.filter(it => it.variety != plot.variety).map(it => it.finding.outcome)
+      <PlotCard farm_id={id} plot={plot} others={others} may_report={@book.may_report}/>
     }
   </ul>
   if before is not none or not @book.history.is_empty() {

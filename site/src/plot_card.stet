@@ -2,18 +2,17 @@
 import drafts
 import editing { Draft }
 import ../../share/harvest { Cause, Finding, Harvest, Outcome }
+import ../../share/oddness { Oddity }
 import ../../src/plots { Plot }
 import ./figures { describe, tonnes }
 import ./layout { Field }
-
-// Few farms yield more than this, in kg/ha, so it's worth a second look.
-const unusual_yield = 60_000
 
 // An officer knows a plot by its variety's name, so what they type stays with that name. An id can
 // be given another name while the form is open.
 fn draft_name(plot: Plot) -> Text { "plot of {plot.variety.name}" }
 
-pub view PlotCard(farm_id: Text, plot: Plot, may_report: Bool) {
+// `others` has what became of the farm's other plots.
+pub view PlotCard(farm_id: Text, plot: Plot, others: List<Outcome>, may_report: Bool) {
   var is_open = drafts.exists(draft_name(plot))
   live name = plot.variety.name
   live verb = if plot.finding.outcome is :missing { "Report" } else { "Change" }
@@ -32,7 +31,7 @@ pub view PlotCard(farm_id: Text, plot: Plot, may_report: Bool) {
       }
     </header>
     if may_report and @is_open {
-      <PlotForm farm_id={farm_id} plot={plot} on.close={@is_open = false}/>
+      <PlotForm farm_id={farm_id} plot={plot} others={others} on.close={@is_open = false}/>
     } else {
       <PlotSummary finding={plot.finding}/>
     }
@@ -51,7 +50,7 @@ view PlotSummary(finding: Finding) {
   </div>
 }
 
-view PlotForm(farm_id: Text, plot: Plot, on.close) {
+view PlotForm(farm_id: Text, plot: Plot, others: List<Outcome>, on.close) {
   // Most plots are harvested, so an unreported one opens on those fields.
   var draft = Draft.of(plot.finding).preset((edit new) => {
     if plot.finding.outcome is :missing { start_harvest(edit new.outcome) }
@@ -78,7 +77,7 @@ view PlotForm(farm_id: Text, plot: Plot, on.close) {
       <label><input type="radio" value="missing" checked={edit @draft.outcome}/>"Unknown"</label>
     </fieldset>
     if @draft.outcome.harvested.is_on() {
-      <HarvestFields draft={edit @draft.outcome.harvested}/>
+      <HarvestFields draft={edit @draft.outcome.harvested} others={others}/>
     } else if @draft.outcome.failed.is_on() {
       <CauseField draft={edit @draft.outcome.failed}/>
     } else {
@@ -112,18 +111,24 @@ fn start_harvest(edit outcome: Draft<Outcome>) {
   editing.enter(edit outcome.harvested.weight, "")
 }
 
-view HarvestFields(edit draft: Draft<Harvest>) {
+view HarvestFields(edit draft: Draft<Harvest>, others: List<Outcome>) {
   <div class="field-pair">
     <Field label="Area (m²)" inputmode="decimal" value={edit @draft.area} required autofocus/>
     <Field label="Root weight (kg)" inputmode="decimal" value={edit @draft.weight} required/>
   </div>
   if @draft.value() is some(harvest) {
-    kg = harvest.per_hectare()
-    <output class.warning={kg > unusual_yield}>
-      "That's {tonnes(kg)} t/ha."
-      if kg > unusual_yield { " It's unusually high, so check both numbers." }
+    oddity = oddness.oddity(others + [Outcome.harvested(harvest)], others.size)
+    <output class.warning={oddity is not none}>
+      "That's {tonnes(harvest.per_hectare())} t/ha."
+      if oddity is some(found) { " It's {in_words(found)}, so check both numbers." }
     </output>
   }
+}
+
+table in_words(oddity: Oddity) -> Str {
+  :unusually_high     => "unusually high"
+  :far_above_the_rest => "over three times every other harvest on this farm"
+  :far_below_the_rest => "under a third of every other harvest on this farm"
 }
 
 view CauseField(edit draft: Draft<Cause>) {

@@ -2,7 +2,7 @@
 // test the user themselves.
 import calls
 import server/backend { Tx, User }
-import server/private_rows
+import server/private_rows { Private }
 import ../share/harvest { Finding, Outcome }
 import ../share/plan { Plan }
 import ./roles { Role }
@@ -98,6 +98,18 @@ pub fn contact(db: State, user: User, farm_id: Str) -> Contact {
   stored.read(private_rows.read_as(farm_id)) else panic("a contact's owner is its farm")
 }
 
+// Looks inside a part of a farm's history.
+pub fn open<T: Copy + Owned>(db: State, user: User, farm_id: Str, stored: Private<T>) -> T {
+  claim if succeeds {
+    user.role >= Role.breeder.rank() or db.farms.row(farm_id)?.officer_id == user.id
+  }
+
+  claim if succeeds { stored.owner == farm_id }
+
+  _ = farm(db, user, farm_id)
+  stored.read(private_rows.read_as(farm_id)) else panic("its owner is its farm")
+}
+
 pub fn farm_to_change(db: State, tx: Tx, id: Str) -> Farm {
   saved = db.farms.get(id) else fail calls.not_found("That farm has been removed.")
   _ = trial_to_change(db, tx, saved.trial_id)
@@ -184,11 +196,12 @@ pub fn reports(
 }
 
 // A farm, and the outcome that counts for each of its plots, in the trial's order.
-pub data FarmOutcomes { id: Text, farm: Farm, outcomes: List<Outcome> }
+pub data FarmOutcomes { id: Text, farm: Farm, outcomes: List<Outcome>, is_set_aside: Bool }
 
 // Whether this is the farm as it's saved, with what each of its plots' newest reports says.
 pub spec fn FarmOutcomes.is_current(self, db: State, plan: Plan) -> Bool {
   db.farms.row(@id) == @farm
+    and @is_set_aside == db.is_set_aside(@id)
     and @outcomes.size == plan.varieties.size
     and every i in 0..@outcomes.size {
       any found: Finding {
@@ -223,7 +236,7 @@ pub fn pooled(db: State, user: User, trial_id: Str) -> List<FarmOutcomes> {
   db.farms.all_with_key(it => it.trial, trial_id).to_list().map(((id, saved)) => {
     reader = private_rows.read_as(id)
     outcomes = varieties.map(variety => db.current_finding(reader, variety.id).outcome)
-    FarmOutcomes { id, farm: saved, outcomes }
+    FarmOutcomes { id, farm: saved, outcomes, is_set_aside: db.is_set_aside(id) }
   })
 }
 

@@ -6,6 +6,7 @@ import server/two_worlds
 import ../share/harvest { harvested }
 import ../share/plan { Plan }
 import ./account { joined, signed_in }
+import ./asides { AsideState, restore_farm, set_farm_aside }
 import ./farms { Details, Team, assign, farm_named, team }
 import ./main { play }
 import ./people { invited }
@@ -84,6 +85,23 @@ test "another officer in the trial can't tell what's noted about a plot" with sc
   })
 }
 
+test "another officer in the trial can't tell why a farm was set aside" with scenarios {
+  set_time_limit(5m)
+  two_worlds.run(play, worlds => {
+    Team { bisi, trial_id, farm_id, .. } = team()
+    (musa, musa_id) = invited("musa")
+    _ = bisi.send(Server.farms.add(trial_id, farm_named("Uromi", musa_id)))
+    seen = asides.aside_as_seen(bisi, farm_id)
+    _ = worlds.secretly_either(
+      owner: bisi,
+      outsiders: [musa, anonymous()],
+      () => bisi.post_call(Server.asides.set_aside(seen, "The scale was broken")),
+      () => bisi.post_call(Server.asides.set_aside(seen, "The figures were made up")),
+    )
+    try_breeders_calls([musa, anonymous()], trial_id, farm_id: farm_id)
+  })
+}
+
 test "someone with no farm in a trial can't tell that it has any harvest" with scenarios {
   set_time_limit(5m)
   two_worlds.run(play, worlds => {
@@ -98,8 +116,8 @@ test "someone with no farm in a trial can't tell that it has any harvest" with s
   })
 }
 
-// `two_worlds` makes the other calls by itself, but can't make up a valid plan.
-fn try_breeders_calls(outsiders: [TestClient], trial_id: Str) {
+// `two_worlds` makes the other calls by itself, but can't make up the arguments of these.
+fn try_breeders_calls(outsiders: [TestClient], trial_id: Str, farm_id: Str = "") {
   plan = plan_of(["Hardy", "Bounty"])
   seen = Seen.of(Summary {
     id: trial_id,
@@ -115,12 +133,14 @@ fn try_breeders_calls(outsiders: [TestClient], trial_id: Str) {
     may_delete: true,
   })
 
+  aside = Seen.of(AsideState { farm_id, last_id: none, reason: none })
   for outsider in outsiders {
     expect outsider.send(Server.trials.start(plan)) fails _
     expect outsider.send(Server.trials.change_plan(trial_id, Edit.of(plan, plan))) fails _
     expect outsider.send(Server.trials.close(seen)) fails _
     expect outsider.send(Server.trials.reopen(seen)) fails _
     expect outsider.send(Server.trials.delete(seen)) fails _
+    expect outsider.send(Server.asides.restore(aside)) fails _
   }
 }
 
@@ -150,6 +170,7 @@ fn set_up_users(name: Str) -> Customer {
       "/_calls/people/*", "/_calls/trials/start", "/_calls/trials/delete",
       "/_calls/trials/change_plan", "/_calls/trials/close", "/_calls/trials/reopen",
       "/_calls/sample/load", "/_calls/farms/add", "/_calls/farms/update", "/_calls/farms/remove",
+      "/_calls/asides/*",
     ],
     refused: [(signed_out, "/_calls/account/me"), (breeder, only_for_admins)],
     leavers: [(leaver, admin.new_call(Server.people.set_disabled(leaver_id, true)))],
@@ -164,6 +185,8 @@ fn set_up_for_search(name: Str) -> Customer {
   plan = plan_of(["A", "B", "C"])
   id = breeder.send(Server.trials.start(plan))
   farm_id = breeder.send(Server.farms.add(id, farm_named("Spare")))
+  set_farm_aside(breeder, farm_id)
+  restore_farm(breeder, farm_id)
   _ = breeder.send(Server.trials.change_plan(id, Edit.of(plan, plan_of(["A", "B"]))))
   breeder.send(Server.trials.close(as_seen(breeder, id)))
   breeder.send(Server.trials.reopen(as_seen(breeder, id)))

@@ -7,6 +7,7 @@ import ../share/nigeria { Region }
 import ../share/plan { Plan }
 import ./access { FarmOutcomes }
 import ./account
+import ./asides { AsideState }
 import ./state { Contact, Farm, FarmName, FarmerName, Phone, State }
 
 // What a breeder enters for a farm.
@@ -65,6 +66,7 @@ pub data FarmCard {
   trial_id: Text,
   plan: Plan,
   officer: Text?,
+  aside: AsideState,
   is_closed: Bool,
   may_change: Bool,
 }
@@ -77,6 +79,7 @@ export query one(user: User, db: State, id: Text) -> FarmCard {
     trial_id: farm.trial_id,
     plan: trial.plan,
     officer: officer_name(db, farm),
+    aside: asides.state_of(db, user, id),
     is_closed: trial.is_closed,
     may_change: access.may_change(user, trial),
   }
@@ -135,6 +138,7 @@ export mutation remove(breeder: Staff, edit db: State, edit tx: Tx, seen: Seen<F
 
   db.farms.remove(id)
   db.contacts.remove(id)
+  db.remove_checks(id)
 }
 
 fn check_officer(tx: Tx, officer_id: Text?) {

@@ -1,6 +1,7 @@
 import test_tabs { css }
 import server/scenarios { TestClient, wait }
 import ../share/harvest { harvested }
+import ../share/oddness { farm_yielding }
 import ./account { joined, signed_in }
 import ./main { play }
 import ./people { invited }
@@ -17,6 +18,20 @@ pub fn team() -> Team {
   trial_id = bisi.send(Server.trials.start(plan_of(["Hardy", "Bounty"])))
   details = Details { ..farm_named("Otukpo", ada_id), farmer: "Ene Ochai", phone: "0803 555 0101" }
   farm_id = bisi.send(Server.farms.add(trial_id, details))
+  Team { bisi, ada, ada_id, trial_id, farm_id }
+}
+
+// Bisi's trial of varieties A, B and so on, whose farms are all Ada's. Each row has one farm's
+// yields, as `farm_yielding` reads them. They're called Farm 1 and up, and the team's is the last.
+pub fn trial_yielding(rows: [Str]) -> Team {
+  ((bisi, _), (ada, ada_id)) = (invited("bisi", :breeder), invited("ada"))
+  trial_id = bisi.send(Server.trials.start(plan_of(["A", "B", "C"][..farm_yielding(rows[0]).size])))
+  var farm_id = ""
+  for i, row in rows {
+    farm_id = bisi.send(Server.farms.add(trial_id, farm_named("Farm {i + 1}", ada_id)))
+    for position, outcome in farm_yielding(row) { report_plot(ada, farm_id, position, outcome) }
+  }
+
   Team { bisi, ada, ada_id, trial_id, farm_id }
 }
 

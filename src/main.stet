@@ -17,10 +17,11 @@ import ./people
 import ./routes
 import ./state { database }
 
-// Nothing else can look inside a farmer's details or a report.
+// Nothing else can look inside a farmer's details, a report or a check's words.
 claim never uses private_rows.read_as except [
   access.contact,
   access.finding,
+  access.open,
   access.pooled,
   access.reports,
 ]

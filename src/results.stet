@@ -9,23 +9,43 @@ import ./state { State }
 // `has_failed` is in the order of the varieties, as the yields are.
 pub data ChartedFarm { key name: Text, region: Region, harvest: FarmYields, has_failed: List<Bool> }
 
-// `waiting` has the region of each farm that isn't in the chart yet.
-pub data Results { varieties: List<Variety>, farms: List<ChartedFarm>, waiting: List<Region> }
+// Every officer in the trial gets this, so it has no reason.
+pub data SetAsideFarm { name: Text, region: Region }
+
+pub data Results {
+  varieties: List<Variety>,
+  farms: List<ChartedFarm>,
+  waiting: List<Region>,  // of each farm that has a plot still to report, and isn't set aside
+  set_aside: List<SetAsideFarm>,
+}
 
 export query of_trial(user: User, db: State, trial_id: Text) -> Results {
   claim if succeeds { db.trials.row(trial_id)?.plan.varieties == result.varieties }
 
-  // Each of the trial's farms is either charted or waiting, in its own region.
+  // Each of the trial's farms is charted, waiting or set aside, in its own region.
   claim if succeeds and access.pooled(db, user, trial_id) returns rows {
-    are_drawn_from(result.farms, rows.filter(row => not has_missing_plot(row)))
-      and result.waiting == rows.filter(row => has_missing_plot(row)).map(row => row.farm.region)
+    kept = rows.filter(row => not row.is_set_aside)
+    are_drawn_from(result.farms, kept.filter(row => not has_missing_plot(row)))
+      and result.waiting == kept.filter(row => has_missing_plot(row)).map(row => row.farm.region)
+      and result.set_aside
+        == rows
+          .filter(row => row.is_set_aside)
+          .map(row => SetAsideFarm { name: row.farm.name, region: row.farm.region })
+  }
+
+  // No farm is lost, or counted twice.
+  claim if succeeds and access.pooled(db, user, trial_id) returns rows {
+    result.farms.size + result.waiting.size + result.set_aside.size == rows.size
   }
 
   pooled = access.pooled(db, user, trial_id)
+  (set_aside, counted) =
+    (pooled.filter(row => row.is_set_aside), pooled.filter(row => not row.is_set_aside))
   Results {
     varieties: access.trial(db, user, trial_id).plan.varieties,
-    farms: charted(pooled),
-    waiting: pooled.filter(row => not is_complete(row)).map(row => row.farm.region),
+    farms: charted(counted),
+    waiting: counted.filter(row => not is_complete(row)).map(row => row.farm.region),
+    set_aside: set_aside.map(row => SetAsideFarm { name: row.farm.name, region: row.farm.region }),
   }
 }
 

@@ -10,7 +10,7 @@ pub State is saved_state.Stored {
   // nothing is saved. `stet prove` shows that no mutation can break one that has a `proved` line.
   fn rules(before: State, after: State, edit tx: saved_state.Tx) {
     // A new table won't compile until it's listed here.
-    State { names, trials, farms, contacts, reports } = after
+    State { names, trials, farms, contacts, reports, asides } = after
     author = Author { id: tx.user_id, rank: tx.role }
 
     only_own_name = names.all_changes(before.names, (member_id, _, _) => member_id == author.id)
@@ -107,6 +107,35 @@ pub State is saved_state.Stored {
 
     tx.guard_rule("a trial's farms have different names", has_own_name)
 
+    only_own_asides = asides.all_changes(before.asides, ((farm_id, _), _, aside) => {
+      aside is none or (farms.get(farm_id) is some(farm) and after.is_run_by(author, farm))
+    })
+
+    kept_asides =
+      tx.keeps_rule("only a trial's breeder or an admin sets its farms aside", only_own_asides)
+    proved require kept_asides
+
+    checks_are_signed = asides.all_new_values(
+      before.asides,
+      aside => (aside.author_id, aside.at),
+      signature => signature == (author.id, tx.now),
+    )
+    kept_checks_signed = tx.keeps_rule("a check says who made it, and when", checks_are_signed)
+    proved require kept_checks_signed
+
+    checks_stay = asides.all_changes(before.asides, ((farm_id, _), old_aside, new_aside) => {
+      old_aside is none or (new_aside is none and not farms.has(farm_id))
+    })
+
+    kept_checks = tx.keeps_rule("a check stays as it is for as long as its farm", checks_stay)
+    proved require kept_checks
+
+    checks_are_newest = asides.all_changes(before.asides, (key, old_aside, _) => {
+      old_aside is not none or before.newest_aside(key.0) is not some(newest) or newest < key
+    })
+
+    tx.guard_rule("a new check is the newest", checks_are_newest)
+
     is_only_reopened = trials.all_changes(before.trials, (_, old_trial, new_trial) => {
       old_trial is not some(closed) or not closed.is_closed or new_trial == closed.reopened()
     })
@@ -119,6 +148,10 @@ pub State is saved_state.Stored {
         (id, _, _) => before.farms.get(id) is not some(farm) or before.is_open(farm.trial_id),
       )
       and reports.all_new_values(before.reports, report => report.trial_id, id => after.is_open(id))
+      and asides.all_changes(
+        before.asides,
+        ((id, _), _, _) => before.farms.get(id) is not some(farm) or before.is_open(farm.trial_id),
+      )
     kept_closed =
       tx.keeps_rule("nothing in a closed trial changes", is_only_reopened and rows_are_open)
     proved require kept_closed
@@ -128,6 +161,7 @@ pub State is saved_state.Stored {
     checks.guard_rule("a farm's trial exists", farms_have_trials(before, after))
     checks.guard_rule("a report's farm exists", reports_have_farms(before, after))
     checks.guard_rule("a report's variety is in its trial", reports_have_varieties(before, after))
+    checks.guard_rule("a check's farm exists", checks_have_farms(before, after))
   }
 }
 
@@ -203,6 +237,18 @@ fn reports_have_farms(before: State, after: State) -> Bool {
 
   are_kept = after.farms.all_changes(before.farms, (id, _, farm) => {
     farm is not none or not after.has_reports(id)
+  })
+
+  are_found and are_kept
+}
+
+fn checks_have_farms(before: State, after: State) -> Bool {
+  are_found = after.asides.all_changes(before.asides, ((farm_id, _), _, aside) => {
+    aside is none or after.farms.has(farm_id)
+  })
+
+  are_kept = after.farms.all_changes(before.farms, (id, _, farm) => {
+    farm is not none or after.asides.count_under(id) == 0
   })
 
   are_found and are_kept

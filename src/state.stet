@@ -22,6 +22,10 @@ pub type FarmName = Text
 pub type FarmerName = Text where it.char_count() <= 100, "Keep the name to 100 characters."
 pub type Phone = Text where it.char_count() <= 30, "Keep the number to 30 characters."
 
+// A question, a reply or a reason.
+pub type Remark = Text
+  where not it.is_blank() and it.char_count() <= 300, "Enter 1 to 300 characters."
+
 // `former_names` has each name that has left the plan since the trial's first report, with the id
 // that last had it. `reopenings` lets a late request to close a trial be told from a new one.
 pub data Trial {
@@ -90,6 +94,12 @@ pub ReportIndexes is store.Indexes<ReportKey, Report> {
   fn add_keys(edit self, key: ReportKey, report: Report) { @variety.add((report.trial_id, key.1)) }
 }
 
+// A farm was set aside, for a reason whose owner is the farm. If there's none, it was restored.
+pub data Aside { author_id: Text, at: Moment, reason: Private<Remark>? }
+
+// The ids of the farm and the row. A farm's newest row says whether it's set aside.
+pub type AsideKey = (Text, Text)
+
 pub type State {
   // By user id. Show these to others, and not email addresses.
   pub names: store.Table<Text, UserName> = store.Table(),
@@ -99,6 +109,7 @@ pub type State {
   // By farm id, which is also the row's owner.
   pub contacts: store.Table<Text, Private<Contact>> = store.Table(),
   pub reports: store.Table<ReportKey, Report, store.InMemory, ReportIndexes> = store.Table(),
+  pub asides: store.Table<AsideKey, Aside> = store.Table(),
 }
 
 pub State is store.Tables
@@ -166,4 +177,26 @@ pub fn State.current_finding(self, reader: Reader, variety_id: Int) -> Finding {
 
   key = @newest_key(reader.owner, variety_id) else return Finding {}
   @reports.get(key)?.finding.read(reader) else panic("a finding's owner is its farm")
+}
+
+// ## Farms that are set aside
+
+pub fn State.newest_aside(self, farm_id: Str) -> AsideKey? {
+  claim if result is some(key) { key.0 == farm_id and @asides.row(key) is not none }
+  claim every id: Text {
+    @asides.row((farm_id, id)) is none or (result is some(key) and id <= key.1)
+  }
+
+  @asides.all().under(farm_id).reversed().limit(1).keys().first()
+}
+
+pub fn State.is_set_aside(self, farm_id: Str) -> Bool {
+  claim result == (@newest_aside(farm_id) is some(key) and @asides.row(key)?.reason is not none)
+
+  @newest_aside(farm_id) is some(key) and @asides.get(key)?.reason is not none
+}
+
+// Only for a farm that's being removed.
+pub fn State.remove_checks(edit self, farm_id: Str) {
+  for key in @asides.keys_in(:under(farm_id)) { @asides.remove(key) }
 }

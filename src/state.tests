@@ -194,6 +194,7 @@ test "nothing in a closed trial changes" {
   expect refusal("bisi", before, db => db.farms.remove("f")) == rule
   expect refusal("bisi", before, db => db.contacts.put("f", Private("f", Contact {}))) == rule
   expect refusal("ada", before, db => db.reports.put(("f", 1, "r1"), report_by("ada"))) == rule
+  expect refusal("bisi", before, db => db.asides.put(("f", "a1"), aside_by("bisi"))) == rule
 }
 
 test "only a trial that began as a sample can lose its reports" {
@@ -215,4 +216,43 @@ test "even a sample keeps its reports while it's closed" {
   before.reports.put(("f", 1, "r1"), report_by("bisi"))
   expect refusal("bisi", before, db => db.reports.remove(("f", 1, "r1")))
     == "a real report is never changed or erased"
+}
+
+// ## Checks
+
+fn aside_by(author_id: Str, at: Moment = Moment.epoch()) -> Aside {
+  Aside { author_id, at, reason: Private("f", Remark("Flooded")) }
+}
+
+// Bisi has set the farm aside.
+fn set_aside_state() -> State {
+  var sample = sample_state()
+  sample.asides.insert(("f", "a1"), aside_by("bisi"))
+  sample
+}
+
+test "only a trial's breeder or an admin sets its farms aside" {
+  rule = "only a trial's breeder or an admin sets its farms aside"
+  (user_id, expected): (Str, Text?) =
+    each(("bisi", none), ("admin", none), ("chidi", rule), ("ada", rule))
+  expect refusal(user_id, db => db.asides.put(("f", "a1"), aside_by(user_id))) == expected
+}
+
+test "setting a farm aside is signed, and is the newest of its farm's steps" {
+  forged = each(aside_by("admin"), aside_by("bisi", Moment.epoch() + 1h))
+  expect refusal("bisi", db => db.asides.put(("f", "a1"), forged))
+    == "a check says who made it, and when"
+  expect refusal("bisi", set_aside_state(), db => db.asides.put(("f", "a0"), aside_by("bisi")))
+    == "a new check is the newest"
+}
+
+test "a farm's having been set aside stays on record, and goes with the farm" {
+  (before, rule) = (set_aside_state(), "a check stays as it is for as long as its farm")
+  expect refusal("admin", before, db => db.asides.put(("f", "a1"), aside_by("admin"))) == rule
+  expect refusal("bisi", before, db => db.asides.remove(("f", "a1"))) == rule
+  expect refusal("bisi", before, db => db.farms.remove("f")) == "a check's farm exists"
+  expect refusal("bisi", before, db => {
+    db.farms.remove("f")
+    db.remove_checks("f")
+  }) is none
 }

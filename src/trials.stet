@@ -111,6 +111,7 @@ export mutation delete(breeder: Staff, edit db: State, edit tx: Tx, seen: Seen<S
   if saved.is_sample { remove_reports(edit db, id, saved.plan.varieties) }
   for farm_id in db.farms.all_with_key(it => it.trial, id).keys() {
     db.contacts.remove(farm_id)
+    db.remove_checks(farm_id)
     db.farms.remove(farm_id)
   }
 

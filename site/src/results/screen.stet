@@ -44,17 +44,29 @@ fn within(all: Results, zone: Zone) -> Results {
         == all.waiting.count(it => is_inside and it == region)
   }
 
+  claim result.set_aside == all.set_aside.filter(farm => farm.region.zone == zone)
+
   Results {
     varieties: all.varieties,
     farms: all.farms.filter(farm => farm.region.zone == zone),
     waiting: all.waiting.filter(region => region.zone == zone),
+    set_aside: all.set_aside.filter(farm => farm.region.zone == zone),
   }
 }
 
 fn coverage(shown: Results) -> Text {
-  charted = "{shown.farms.size.with_noun("farm is", "farms are")} in the chart."
-  if shown.waiting.is_empty() { return charted }
-  "{charted} {shown.waiting.size.with_noun("is", "are")} left out until every plot there is reported."
+  var counts = "{shown.farms.size.with_noun("farm is", "farms are")} in the chart."
+  if not shown.waiting.is_empty() {
+    waiting = shown.waiting.size.with_noun("is", "are")
+    counts.add(" {waiting} left out until every plot there is reported.")
+  }
+
+  if not shown.set_aside.is_empty() {
+    names = shown.set_aside.map(farm => copy farm.name).sorted_by(name => name.lower_ascii())
+    counts.add(" {names.size.with_noun("is", "are")} set aside: {names.join(", ")}.")
+  }
+
+  counts
 }
 
 view NoLines(trial_id: Text) {

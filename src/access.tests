@@ -99,6 +99,7 @@ test "another officer in the trial can't tell why a farm was set aside" with sce
       () => bisi.post_call(Server.asides.set_aside(seen, "The figures were made up")),
     )
     try_breeders_calls([musa, anonymous()], trial_id, farm_id: farm_id)
+    expect musa.send(first_report(farm_id, :failed(:pests))) fails _
   })
 }
 

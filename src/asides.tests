@@ -1,5 +1,5 @@
 import tasks
-import test_tabs { css }
+import test_tabs { css, role }
 import server/scenarios { TestClient, kill, start, wait }
 import ../share/harvest { harvested }
 import ./account { signed_in }
@@ -101,5 +101,53 @@ test "having been set aside doesn't keep a farm or its trial from being removed"
     }
 
     expect bisi.send(Server.farms.one(farm_id)) fails e and e.kind is :not_found
+  })
+}
+
+// ## Through the page
+
+test "a breeder sets a farm aside with a reason and restores it, and its history has both" {
+  play(() => {
+    Team { bisi, ada, farm_id, .. } = trial_yielding(["12 14"])
+    (office, field) = (bisi.open_tab("/farms/{farm_id}"), ada.open_tab("/farms/{farm_id}"))
+    office.click("Set aside")
+    for reason in ["", "  ", "x".repeat(301)] {
+      office.type("Reason", reason)
+      office.click("Set farm aside")
+      expect office.texts(css(".field-error")) == ["Enter 1 to 300 characters."]
+    }
+
+    office.type("Reason", "The scale was broken")
+    office.click("Set farm aside")
+    wait(5s)
+    expect field.texts(css(".standing"))
+      == ["Set aside: “The scale was broken”. This farm is out of the chart until it's restored."]
+    expect field.is_visible("Change A") and not field.is_visible("Restore farm")
+    report_plot(ada, farm_id, 0, harvested(200, 200))
+
+    office.click("Restore farm")
+    expect office.texts(css(".standing"))
+      == ["This farm is in the chart, with an average of 12.0 t/ha."]
+    expect office.texts(css(".history span, .history .typed")) == [
+      "This farm · Restored",
+      "A · 200 kg from 200 m²",
+      "This farm · Set aside",
+      "“The scale was broken”",
+      "B · 280 kg from 200 m²",
+      "A · 240 kg from 200 m²",
+    ]
+    expect office.texts(css(".history .muted")).map(it => Text(it.cut(',').0))
+      == ["bisi", "ada", "bisi", "ada", "ada"]
+    onlooker = invited("chidi", :breeder).0.open_tab("/farms/{farm_id}")
+    button = role(:button, "Set aside")
+    expect office.is_visible(button) and not onlooker.is_visible(button)
+  })
+}
+
+test "a farm that has only been set aside still has a button to remove it" {
+  play(() => {
+    Team { bisi, farm_id, .. } = team()
+    set_farm_aside(bisi, farm_id)
+    expect bisi.open_tab("/farms/{farm_id}").is_visible("Remove farm")
   })
 }

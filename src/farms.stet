@@ -69,6 +69,7 @@ pub data FarmCard {
   aside: AsideState,
   is_closed: Bool,
   may_change: Bool,
+  has_reports: Bool,
 }
 
 export query one(user: User, db: State, id: Text) -> FarmCard {
@@ -82,6 +83,7 @@ export query one(user: User, db: State, id: Text) -> FarmCard {
     aside: asides.state_of(db, user, id),
     is_closed: trial.is_closed,
     may_change: access.may_change(user, trial),
+    has_reports: db.has_reports(id),
   }
 }
 

@@ -10,13 +10,15 @@ import ./state { Report, State }
 
 pub data Plot { variety: Variety, finding: Finding }
 
-// One line of a farm's history. `reported_as` is the variety's name at the time, if that has
-// changed.
+pub type Event = reported(Finding) | set_aside(reason: Text) | restored
+
+// One line of a farm's history. It has a variety if it's about one plot. In a report, `reported_as`
+// is the variety's name at the time, if that has changed.
 pub data Entry {
   key id: Text,
-  variety: Text,
-  reported_as: Text?,
-  finding: Finding,
+  variety: Text? = none,
+  reported_as: Text? = none,
+  event: Event,
   author: Text,
   at: Moment,
 }
@@ -43,15 +45,19 @@ export query field_book(user: User, db: State, farm_id: Text, before: Text? = no
   farm = access.farm(db, user, farm_id)
   trial = access.trial(db, user, farm.trial_id)
   varieties = trial.plan.varieties
-  reports = access.reports(db, user, farm_id, before, history_page_size + 1)
-  page = reports[..min(reports.size, history_page_size)]
+  limit = history_page_size + 1
+  reports = access.reports(db, user, farm_id, before, limit)
+  entries = reports.map(report => entry_for(db, varieties, report))
+    + aside_entries(db, user, farm_id, before, limit)
+  var history = entries.sorted_by(entry => entry.id[..]).reversed()
+  history.truncate(history_page_size)
   FieldBook {
     plots: varieties.map(variety => Plot {
       variety,
       finding: access.finding(db, user, farm_id, variety.id),
     }),
-    history: page.map(report => entry_for(db, varieties, report)),
-    has_earlier: reports.size > page.size,
+    history,
+    has_earlier: entries.size > history_page_size,
     may_report: access.is_assigned(user, farm) and not trial.is_closed,
   }
 }
@@ -66,10 +72,24 @@ fn entry_for(db: State, varieties: [Variety], report: OpenReport) -> Entry {
     id: report.id,
     variety: variety.name,
     reported_as: if report.variety_name == variety.name { none } else { report.variety_name },
-    finding: report.finding,
+    event: :reported(report.finding),
     author: account.name_of(db, report.author_id),
     at: report.at,
   }
+}
+
+// The last `limit` times that the farm was set aside or restored, before the given id.
+fn aside_entries(db: State, user: User, farm_id: Str, before: Text?, limit: Size) -> List<Entry> {
+  earlier = db.asides.all().under(farm_id).before(before.map(id => (farm_id, id)))
+  earlier.reversed().limit(limit).to_list().map((((_, id), aside)) => Entry {
+    id,
+    event: match aside.reason {
+      some(reason) => :set_aside(access.open(db, user, farm_id, reason))
+      none => :restored
+    },
+    author: account.name_of(db, aside.author_id),
+    at: aside.at,
+  })
 }
 
 // Reports a plot, corrects its report or withdraws it. This takes the whole variety as the officer

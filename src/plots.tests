@@ -38,7 +38,8 @@ fn outcomes(reader: TestClient, farm_id: Str) -> List<Outcome> {
 }
 
 fn history(reader: TestClient, farm_id: Str) -> List<Text> {
-  reader.send(Server.plots.field_book(farm_id)).history.map(it => "{it.variety} by {it.author}")
+  entries = reader.send(Server.plots.field_book(farm_id)).history
+  entries.map(it => "{it.variety else "The farm"} by {it.author}")
 }
 
 test "the newest report counts, and the earlier ones stay in the history" {

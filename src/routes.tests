@@ -7,6 +7,7 @@ import ../share/plan { Variety }
 import ./farms { assign, farm_named }
 import ./main { play }
 import ./people { invited }
+import ./plots { Event }
 import ./trials { as_seen, plan_of, set_varieties }
 
 // There are few of each, so that steps often meet.
@@ -190,10 +191,15 @@ fn Running.compare_with(self, model: Model) {
 
     book = @bisi.send(Server.plots.field_book(@farm_ids[Int(place)]))
     expect book.plots.map(it => it.finding.outcome) == crops.map(it => it.outcome)
-    expect book.history.reversed().map(it => (it.reported_as else it.variety, it.finding.outcome))
+    expect book.history.reversed().map(it => (it.reported_as else it.variety, it.event))
       == model.told
         .filter(it => it.place == place)
-        .map(it => (Text(it.plot.name.name), it.crop.outcome))
+        .map(
+          it => (
+            some(Text(it.plot.name.name)),
+            Event.reported(Finding { outcome: it.crop.outcome }),
+          )
+        )
   }
 }
 

@@ -7,7 +7,8 @@ import widgets/dialog
 import widgets/relative_time { RelativeTime }
 import ../../share/harvest
 import ../../src/farms { FarmCard }
-import ../../src/plots { Entry, Plot }
+import ../../src/plots { Entry, Event, Plot }
+import ./aside_parts { AsideButton }
 import ./farm_forms { EditFarmDialog }
 import ./figures { describe, tonnes }
 import ./layout { Shell }
@@ -27,14 +28,12 @@ view FarmScreen(id: Text, before: Text? = none) at "/farms/{id}" in Shell {
       <h1>{@details.name}</h1>
       <Whereabouts farm={@farm}/>
     </hgroup>
-    if @farm.may_change {
-      <FarmButtons farm={@farm} may_remove={before is none and @book.history.is_empty()}/>
-    }
+    if @farm.may_change { <FarmButtons farm={@farm}/> }
   </header>
   if @farm.is_closed {
     <p class="alert">"This trial is closed, so its reports are final."</p>
   }
-  <Standing plots={@book.plots}/>
+  <Standing plots={@book.plots} set_aside_for={@farm.aside.reason}/>
   if @book.may_report and not @farm.plan.instructions.is_blank() {
     <p class="typed"><strong>"From the breeder: "</strong>{@farm.plan.instructions}</p>
   }
@@ -61,7 +60,7 @@ view FarmScreen(id: Text, before: Text? = none) at "/farms/{id}" in Shell {
   }
 }
 
-view FarmButtons(farm: FarmCard, may_remove: Bool) {
+view FarmButtons(farm: FarmCard) {
   live decision = calls.deciding_on(farm.setup)
   var is_editing = false
 
@@ -76,9 +75,10 @@ view FarmButtons(farm: FarmCard, may_remove: Bool) {
   }
 
   <div class="row">
-    if may_remove {
+    if not farm.has_reports {
       <button class="ghost" on.click={remove()}>"Remove farm"</button>
     }
+    <AsideButton name={farm.setup.details.name} aside={farm.aside}/>
     <button on.click={@is_editing = true}><Icon name={icons.pencil}/>"Edit farm"</button>
   </div>
   if @is_editing {
@@ -99,12 +99,19 @@ view Whereabouts(farm: FarmCard) {
 }
 
 // Says whether the farm is in the chart, or what it's waiting for.
-view Standing(plots: [Plot]) {
+view Standing(plots: [Plot], set_aside_for: Text?) {
   live outcomes = plots.map(plot => plot.finding.outcome)
   live missing =
     plots.filter(plot => plot.finding.outcome is :missing).map(plot => plot.variety.name)
 
-  if harvest.farm_yields(@outcomes) is some(complete) {
+  if set_aside_for is some(reason) {
+    <p class="alert standing" role="status">
+      <span class="typed">
+        <strong>"Set aside: "</strong>
+        "“{reason}”. This farm is out of the chart until it's restored."
+      </span>
+    </p>
+  } else if harvest.farm_yields(@outcomes) is some(complete) {
     <p class="alert success standing" role="status">
       "This farm is in the chart, with an average of {tonnes(complete.average)} t/ha."
     </p>
@@ -116,17 +123,27 @@ view Standing(plots: [Plot]) {
 }
 
 view HistoryRow(entry: Entry) {
-  live outcome = entry.finding.outcome
+  live (what, words) = in_words(entry.event)
 
   <li>
     <div>
       <span>
-        <strong>{entry.variety}</strong>
+        <strong>{entry.variety else "This farm"}</strong>
         if entry.reported_as is some(name) { " (reported as {name})" }
-        " · {if @outcome is :missing { "Left unreported" } else { describe(@outcome) }}"
+        " · {@what}"
       </span>
-      if not entry.finding.note.is_blank() { <small class="typed">"“{entry.finding.note}”"</small> }
+      if not @words.is_blank() { <small class="typed">"“{@words}”"</small> }
     </div>
     <small class="muted">"{entry.author}, " <RelativeTime at={entry.at} is_past={true}/></small>
   </li>
+}
+
+// What happened, and whatever was typed with it.
+fn in_words(event: Event) -> (Text, Text) {
+  match event {
+    :reported(finding) if finding.outcome is :missing => ("Left unreported", finding.note)
+    :reported(finding) => (describe(finding.outcome), finding.note)
+    :set_aside(reason) => ("Set aside", reason)
+    :restored => ("Restored", "")
+  }
 }

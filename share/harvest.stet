@@ -88,12 +88,15 @@ pub table Progress | label: Str {
   not_started      | "Not started"
   under_way        | "Part reported"
   complete         | "Complete"
+  set_aside        | "Set aside"
 }
 
-pub fn progress(outcomes: [Outcome]) -> Progress {
+pub fn progress(outcomes: [Outcome], is_set_aside: Bool) -> Progress {
   // A farm is called complete exactly when it's in the chart.
-  claim (result is :complete) == (farm_yields(outcomes) is not none)
+  claim (result is :complete) == (farm_yields(outcomes) is not none and not is_set_aside)
+  claim (result is :set_aside) == is_set_aside
 
+  if is_set_aside { return :set_aside }
   if outcomes.all(outcome => outcome is :missing) { return :not_started }
   if outcomes.any(outcome => outcome is :missing) { :under_way } else { :complete }
 }

@@ -151,3 +151,18 @@ test "a farm that has only been set aside still has a button to remove it" {
     expect bisi.open_tab("/farms/{farm_id}").is_visible("Remove farm")
   })
 }
+
+test "a farm is marked as set aside wherever its status shows" {
+  play(() => {
+    Team { bisi, ada, trial_id, farm_id, .. } = trial_yielding(["10 12", "10 -", "8 9"])
+    set_farm_aside(bisi, farm_id)
+    expect ada.open_tab("/").texts(css(".cards .badge"))
+      == ["Part reported", "Complete", "Set aside"]
+    tab = bisi.open_tab("/trials/{trial_id}/farms")
+    expect tab.texts(css("tbody .badge")) == ["Complete", "Part reported", "Set aside"]
+    expect tab.texts(css(".meter small")) == ["1 of 3 farms complete, 1 set aside"]
+    tab.click("Settings")
+    tab.click("Close trial")
+    expect tab.has_text(css("dialog"), "1 farm is incomplete")
+  })
+}

@@ -2,7 +2,7 @@
 import calls { Edit, Seen }
 import server/backend { Staff, Tx, User }
 import server/private_rows { Private }
-import ../share/harvest { Outcome }
+import ../share/harvest { Outcome, Progress }
 import ../share/nigeria { Region }
 import ../share/plan { Plan }
 import ./access { FarmOutcomes }
@@ -34,6 +34,7 @@ pub data ListedFarm {
   region: Region,
   officer: Text?,
   outcomes: List<Outcome>,
+  progress: Progress,
 }
 
 // An officer gets only their own.
@@ -58,6 +59,7 @@ fn listed(db: State, row: FarmOutcomes) -> ListedFarm {
     region: row.farm.region,
     officer: officer_name(db, row.farm),
     outcomes: row.outcomes,
+    progress: harvest.progress(row.outcomes, row.is_set_aside),
   }
 }
 

@@ -65,7 +65,7 @@ spec fn ChartedFarm.is_drawn_from(self, row: FarmOutcomes) -> Bool {
     and every i in 0..row.outcomes.size { @has_failed[i] == (row.outcomes[i] is :failed(_)) }
 }
 
-fn is_complete(row: FarmOutcomes) -> Bool { harvest.progress(row.outcomes) is :complete }
+fn is_complete(row: FarmOutcomes) -> Bool { harvest.farm_yields(row.outcomes) is not none }
 
 fn charted(pooled: [FarmOutcomes]) -> List<ChartedFarm> {
   // Each farm in the chart has a report for every plot, and is drawn with its own yields.

@@ -24,7 +24,7 @@ fn Row.new(farm: ListedFarm) -> Row {
     state: farm.region.label,
     officer: farm.officer else "Unassigned",
     average: harvest.farm_yields(farm.outcomes)?.average,
-    progress: harvest.progress(farm.outcomes),
+    progress: farm.progress,
   }
 }
 

@@ -1,6 +1,5 @@
 // The farms that someone is to report on.
 import icons { Icon }
-import ../../share/harvest
 import ../../share/plan { Variety }
 import ../../src/farms { Assignment, ListedFarm }
 import ./layout { Shell }
@@ -54,7 +53,7 @@ view FarmTile(farm: ListedFarm, varieties: [Variety]) {
         <h3><a class="card-link" href="/farms/{farm.id}">{farm.name}</a></h3>
         <p>{farm.region.label}</p>
       </hgroup>
-      <ProgressBadge progress={harvest.progress(farm.outcomes)}/>
+      <ProgressBadge progress={farm.progress}/>
     </header>
     <dl class="plot-list">
       for position, variety in varieties {

@@ -49,7 +49,7 @@ view PlanForm(trial: Summary) {
 
 view Closing(trial: Summary) {
   live decision = calls.deciding_on(trial)
-  live incomplete = trial.farm_count - trial.complete_count
+  live incomplete = trial.farm_count - trial.complete_count - trial.set_aside_count
 
   action close() {
     skip if running

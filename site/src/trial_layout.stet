@@ -64,6 +64,7 @@ pub view FarmsComplete(trial: Summary) {
     } else {
       <small class="muted">
         "{trial.complete_count} of {trial.farm_count.with_noun("farm", "farms")} complete"
+        if trial.set_aside_count > 0 { ", {trial.set_aside_count} set aside" }
       </small>
       <progress
         aria-label="Farms complete"

@@ -1,9 +1,9 @@
 import tasks
-import test_tabs { css, role }
+import test_tabs { BrowserTab, css, role }
 import server/scenarios { TestClient, kill, start, wait }
 import ../share/harvest { harvested }
 import ./account { signed_in }
-import ./farms { Team, assign, team, trial_yielding }
+import ./farms { Team, assign, farm_named, move_farm, team, trial_yielding }
 import ./main { play }
 import ./people { invited }
 import ./plots { report_plot }
@@ -164,5 +164,83 @@ test "a farm is marked as set aside wherever its status shows" {
     tab.click("Settings")
     tab.click("Close trial")
     expect tab.has_text(css("dialog"), "1 farm is incomplete")
+  })
+}
+
+// ## Headlines
+
+// The last farm's plots are both odd.
+pub fn swayed_trial() -> Team {
+  trial_yielding(["6 2", "9 7", "14 15", "19 22", "22 29", "26 34", "70 10"])
+}
+
+fn headlines(tab: BrowserTab) -> List<Text> {
+  tab.texts(css(".leaders .badge, .leaders .figure, .if-restored"))
+}
+
+test "a headline says who would lead with no farm set aside, to other officers too" {
+  play(() => {
+    Team { bisi, trial_id, farm_id, .. } = swayed_trial()
+    (musa, musa_id) = invited("musa")
+    assign(bisi, bisi.send(Server.farms.in_trial(trial_id))[0].id, musa_id)
+    tab = musa.open_tab("/trials/{trial_id}")
+    expect headlines(tab) == ["Too close to call", "B", "Too close to call", "A"]
+    at_first = tab.screen()
+
+    set_farm_aside(bisi, farm_id)
+    wait(5s)
+    expect tab.texts(css(".coverage")) == ["6 farms are in the chart. 1 is set aside: Farm 7."]
+    expect tab.texts(css(".leaders .badge, .leaders .figure, .leaders .muted, .if-restored")) == [
+      "Clear lead",
+      "A",
+      "At the poorest farm's average of 4.0 t/ha, its line gives 6.0. That's 4.0 ± 1.2 more than B.",
+      "With no farm set aside, B would lead.",
+      "Clear lead",
+      "B",
+      "At the richest farm's average of 30.0 t/ha, its line gives 34.1. That's 8.3 ± 1.6 more than A.",
+      "With no farm set aside, A would lead.",
+    ]
+    expect tab.count(css(".dot")) == 12
+
+    restore_farm(bisi, farm_id)
+    wait(5s)
+    expect tab.screen() == at_first
+  })
+}
+
+test "a zone's results name only its own farms that are set aside" {
+  play(() => {
+    Team { bisi, trial_id, farm_id, .. } = swayed_trial()
+    for farm in bisi.send(Server.farms.in_trial(trial_id))[..3] { move_farm(bisi, farm.id, :oyo) }
+    set_farm_aside(bisi, farm_id)
+    tab = bisi.open_tab("/trials/{trial_id}")
+    tab.type("Zone", "south_west")
+    expect tab.texts(css(".coverage, .if-restored")) == ["3 farms are in the chart."]
+
+    tab.type("Zone", "north_central")
+    expect tab.texts(css(".coverage, .leaders .figure, .if-restored")) == [
+      "3 farms are in the chart. 1 is set aside: Farm 7.",
+      "B",
+      "B",
+      "With no farm set aside, A would lead.",
+    ]
+  })
+}
+
+test "all that would tie are named, and a farm that's incomplete would change nothing" {
+  play(() => {
+    Team { bisi, ada_id, trial_id, farm_id, .. } =
+      trial_yielding(["12 8", "24 16", "8 12", "16 24"])
+    ids = bisi.send(Server.farms.in_trial(trial_id)).map(farm => copy farm.id)
+    set_farm_aside(bisi, bisi.send(Server.farms.add(trial_id, farm_named("Empty", ada_id))))
+    tab = bisi.open_tab("/trials/{trial_id}")
+    expect tab.count(css(".if-restored")) == 0
+
+    for id in [copy ids[2], copy farm_id] { set_farm_aside(bisi, id) }
+    wait(5s)
+    expect tab.texts(css(".coverage"))
+      == ["2 farms are in the chart. 3 are set aside: Empty, Farm 3, Farm 4."]
+    tie = "With no farm set aside, A and B would lead."
+    expect tab.texts(css(".leaders .figure, .if-restored")) == ["A", tie, "A", tie]
   })
 }

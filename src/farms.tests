@@ -39,6 +39,11 @@ pub fn farm_named(name: Str, officer_id: Text? = none) -> Details {
   Details { name, region: :benue, officer_id }
 }
 
+pub fn move_farm(breeder: TestClient, farm_id: Str, region: Region) {
+  was = breeder.send(Server.farms.one(farm_id)).setup.details
+  _ = breeder.send(Server.farms.update(farm_id, Edit.of(was, Details { ..was, region })))
+}
+
 pub fn assign(breeder: TestClient, farm_id: Str, officer_id: Text?) {
   was = breeder.send(Server.farms.one(farm_id)).setup.details
   _ = breeder.send(Server.farms.update(farm_id, Edit.of(was, Details { ..was, officer_id })))

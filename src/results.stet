@@ -17,6 +17,10 @@ pub data Results {
   farms: List<ChartedFarm>,
   waiting: List<Region>,  // of each farm that has a plot still to report, and isn't set aside
   set_aside: List<SetAsideFarm>,
+
+  // What `farms` would be with none set aside, in the order that it would have, since that can
+  // affect a line's rounding. It's empty unless one is.
+  if_restored: List<ChartedFarm>,
 }
 
 export query of_trial(user: User, db: State, trial_id: Text) -> Results {
@@ -33,6 +37,11 @@ export query of_trial(user: User, db: State, trial_id: Text) -> Results {
           .map(row => SetAsideFarm { name: row.farm.name, region: row.farm.region })
   }
 
+  claim if succeeds and access.pooled(db, user, trial_id) returns rows {
+    result.set_aside.is_empty()
+      or are_drawn_from(result.if_restored, rows.filter(row => not has_missing_plot(row)))
+  }
+
   // No farm is lost, or counted twice.
   claim if succeeds and access.pooled(db, user, trial_id) returns rows {
     result.farms.size + result.waiting.size + result.set_aside.size == rows.size
@@ -46,6 +55,7 @@ export query of_trial(user: User, db: State, trial_id: Text) -> Results {
     farms: charted(counted),
     waiting: counted.filter(row => not is_complete(row)).map(row => row.farm.region),
     set_aside: set_aside.map(row => SetAsideFarm { name: row.farm.name, region: row.farm.region }),
+    if_restored: if set_aside.is_empty() { [] } else { charted(pooled) },
   }
 }
 

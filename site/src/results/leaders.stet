@@ -7,6 +7,7 @@ import ./series { VarietyTag, names_of }
 
 pub view Leaders(results: Results, analysis: Analysis) {
   live span = analysis.span
+  live restored = stability.analyze(results.if_restored.map(farm => farm.harvest))
 
   <ul class="cards leaders">
     <LeadCard
@@ -14,6 +15,7 @@ pub view Leaders(results: Results, analysis: Analysis) {
       end="poorest"
       average={@span.poorest}
       lead={analysis.on_poorer}
+      if_restored={@restored?.on_poorer}
       results={results}
       span={@span}
     />
@@ -22,13 +24,14 @@ pub view Leaders(results: Results, analysis: Analysis) {
       end="richest"
       average={@span.richest}
       lead={analysis.on_richer}
+      if_restored={@restored?.on_richer}
       results={results}
       span={@span}
     />
   </ul>
 }
 
-view LeadCard(title: Str, end: Str, average: Int, lead: Lead, results: Results, span: Span) {
+view LeadCard(title: Str, end: Str, average: Int, lead: Lead, if_restored: Lead?, results: Results, span: Span) {
   live its_line_gives = if lead.stretch.leaders.size > 1 {
     "their lines give"
   } else {
@@ -64,6 +67,11 @@ view LeadCard(title: Str, end: Str, average: Int, lead: Lead, results: Results, 
         " With more farms, {names_of(results.varieties, lead.within_reach(), conjunction: "or")} could come out ahead."
       }
     </p>
+    if if_restored is some(other) and other.stretch.leaders != lead.stretch.leaders {
+      <p class="warning if-restored">
+        "With no farm set aside, {names_of(results.varieties, other.stretch.leaders)} would lead."
+      </p>
+    }
   </li>
 }
 

@@ -45,12 +45,14 @@ fn within(all: Results, zone: Zone) -> Results {
   }
 
   claim result.set_aside == all.set_aside.filter(farm => farm.region.zone == zone)
+  claim result.if_restored == all.if_restored.filter(farm => farm.region.zone == zone)
 
   Results {
     varieties: all.varieties,
     farms: all.farms.filter(farm => farm.region.zone == zone),
     waiting: all.waiting.filter(region => region.zone == zone),
     set_aside: all.set_aside.filter(farm => farm.region.zone == zone),
+    if_restored: all.if_restored.filter(farm => farm.region.zone == zone),
   }
 }
 

@@ -171,7 +171,7 @@ fn set_up_users(name: Str) -> Customer {
       "/_calls/people/*", "/_calls/trials/start", "/_calls/trials/delete",
       "/_calls/trials/change_plan", "/_calls/trials/close", "/_calls/trials/reopen",
       "/_calls/sample/load", "/_calls/farms/add", "/_calls/farms/update", "/_calls/farms/remove",
-      "/_calls/asides/*",
+      "/_calls/asides/*", "/_calls/checks/in_trial",
     ],
     refused: [(signed_out, "/_calls/account/me"), (breeder, only_for_admins)],
     leavers: [(leaver, admin.new_call(Server.people.set_disabled(leaver_id, true)))],

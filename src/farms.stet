@@ -9,6 +9,7 @@ import ./access { FarmOutcomes }
 import ./account
 import ./asides { AsideState }
 import ./state { Contact, Farm, FarmName, FarmerName, Phone, State }
+import ./statuses { Status }
 
 // What a breeder enters for a farm.
 pub data Details {
@@ -27,13 +28,14 @@ fn Details.contact(self) -> Contact { Contact { farmer: @farmer, phone: @phone }
 
 pub data FarmSetup { key id: Text, details: Details }
 
-// The outcomes are in the order of the trial's varieties.
+// The outcomes and the statuses are in the order of the trial's varieties.
 pub data ListedFarm {
   key id: Text,
   name: Text,
   region: Region,
   officer: Text?,
   outcomes: List<Outcome>,
+  statuses: List<Status?>,
   progress: Progress,
 }
 
@@ -52,13 +54,14 @@ export query mine(user: User, db: State) -> List<Assignment> {
   })
 }
 
-fn listed(db: State, row: FarmOutcomes) -> ListedFarm {
+pub fn listed(db: State, row: FarmOutcomes) -> ListedFarm {
   ListedFarm {
     id: row.id,
     name: row.farm.name,
     region: row.farm.region,
     officer: officer_name(db, row.farm),
     outcomes: row.outcomes,
+    statuses: statuses.of_farm(row),
     progress: harvest.progress(row.outcomes, row.is_set_aside),
   }
 }

@@ -5,6 +5,7 @@ import ../share/nigeria { Region }
 import ../share/plan { Variety }
 import ./access { FarmOutcomes }
 import ./state { State }
+import ./statuses
 
 // `has_failed` is in the order of the varieties, as the yields are.
 pub data ChartedFarm { key name: Text, region: Region, harvest: FarmYields, has_failed: List<Bool> }
@@ -21,6 +22,9 @@ pub data Results {
   // What `farms` would be with none set aside, in the order that it would have, since that can
   // affect a line's rounding. It's empty unless one is.
   if_restored: List<ChartedFarm>,
+
+  // The region of each plot that's both in the chart and on the Checks tab. Only breeders get any.
+  to_check: List<Region>,
 }
 
 export query of_trial(user: User, db: State, trial_id: Text) -> Results {
@@ -31,16 +35,17 @@ export query of_trial(user: User, db: State, trial_id: Text) -> Results {
     kept = rows.filter(row => not row.is_set_aside)
     are_drawn_from(result.farms, kept.filter(row => not has_missing_plot(row)))
       and result.waiting == kept.filter(row => has_missing_plot(row)).map(row => row.farm.region)
-      and result.set_aside
-        == rows
-          .filter(row => row.is_set_aside)
-          .map(row => SetAsideFarm { name: row.farm.name, region: row.farm.region })
+      and result.set_aside == rows
+        .filter(row => row.is_set_aside)
+        .map(row => SetAsideFarm { name: row.farm.name, region: row.farm.region })
   }
 
   claim if succeeds and access.pooled(db, user, trial_id) returns rows {
     result.set_aside.is_empty()
       or are_drawn_from(result.if_restored, rows.filter(row => not has_missing_plot(row)))
   }
+
+  claim if succeeds and not access.is_breeder(user) { result.to_check.is_empty() }
 
   // No farm is lost, or counted twice.
   claim if succeeds and access.pooled(db, user, trial_id) returns rows {
@@ -56,7 +61,16 @@ export query of_trial(user: User, db: State, trial_id: Text) -> Results {
     waiting: counted.filter(row => not is_complete(row)).map(row => row.farm.region),
     set_aside: set_aside.map(row => SetAsideFarm { name: row.farm.name, region: row.farm.region }),
     if_restored: if set_aside.is_empty() { [] } else { charted(pooled) },
+    to_check: if access.is_breeder(user) {
+      plots_to_check(counted.filter(is_complete))
+    } else {
+      []
+    },
   }
+}
+
+fn plots_to_check(rows: [FarmOutcomes]) -> List<Region> {
+  rows.flat_map(row => List.filled(statuses.count_listed(row), row.farm.region))
 }
 
 spec fn has_missing_plot(row: FarmOutcomes) -> Bool {

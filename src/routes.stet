@@ -4,6 +4,7 @@ import server/http
 import ./account
 import ./account_mail
 import ./asides
+import ./checks
 import ./farms
 import ./people
 import ./plots
@@ -24,6 +25,7 @@ pub fn config() -> http.Config {
 pub fn add(edit router: backend.Router) {
   account.add_routes(edit router)
   asides.add_routes(edit router)
+  checks.add_routes(edit router)
   farms.add_routes(edit router)
   people.add_routes(edit router)
   plots.add_routes(edit router)

@@ -21,7 +21,7 @@ const sample_plan = Plan {
 const plot_area = 20
 
 // The weights are in kg, in the plan's order. Zero is a failed plot, and a short list has
-// unreported ones.
+// unreported ones. Otukpo's last is odd, as if a digit were missing, so that there's one to check.
 data SampleFarm { name: FarmName, region: Region, weights: List<Int> }
 
 const sample_farms: List<SampleFarm> = [
@@ -35,7 +35,7 @@ const sample_farms: List<SampleFarm> = [
   SampleFarm { name: "Kuje", region: :fct, weights: [32, 32, 32, 22, 16] },
   SampleFarm { name: "Ilorin East", region: :kwara, weights: [34, 32, 37, 25, 26] },
   SampleFarm { name: "Ankpa", region: :kogi, weights: [34, 37, 39, 32, 29] },
-  SampleFarm { name: "Otukpo", region: :benue, weights: [41, 40, 47, 27, 36] },
+  SampleFarm { name: "Otukpo", region: :benue, weights: [41, 40, 47, 27, 4] },
   SampleFarm { name: "Gboko", region: :benue, weights: [41, 51, 51, 34, 37] },
   SampleFarm { name: "Nsukka", region: :enugu, weights: [33, 22, 36, 18, 21] },
   SampleFarm { name: "Abakaliki", region: :ebonyi, weights: [37, 33, 40, 26, 26] },

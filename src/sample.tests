@@ -1,4 +1,4 @@
-import test_tabs
+import test_tabs { css }
 import server/scenarios
 import ./account { joined }
 import ./farms { Team, farm_named, team }
@@ -13,6 +13,9 @@ test "a breeder can load the sample, and an officer can't" with scenarios, test_
     tab = invited("bisi", :breeder).0.open_tab("/")
     tab.click("Load a sample trial")
     expect tab.is_visible("24 of 27 farms complete") and tab.is_visible("Made-up data")
+    expect tab.texts(css(".leaders .figure")) == ["Ironroot", "Bounty"]
+    tab.click("1 plot in this chart is still to be checked.")
+    expect tab.texts(css(".checks header > *")) == ["Otukpo: Early Red", "Odd"]
   })
 }
 

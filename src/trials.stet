@@ -40,7 +40,9 @@ fn summary(db: State, user: User, id: Str, trial: Trial) -> Summary {
     former_names: trial.former_names.filter(former => db.is_reported(id, former.id)),
     breeder: account.name_of(db, trial.breeder_id),
     farm_count: farms.size,
-    complete_count: farms.count(farm => harvest.progress(farm.outcomes, farm.is_set_aside) is :complete),
+    complete_count: farms.count(
+      farm => harvest.progress(farm.outcomes, farm.is_set_aside) is :complete
+    ),
     set_aside_count: farms.count(farm => farm.is_set_aside),
     is_sample: trial.is_sample,
     is_closed: trial.is_closed,

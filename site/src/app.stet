@@ -3,6 +3,7 @@ import calls { CallError }
 import site
 import ./layout { Doorway, Layout }
 import ./account_screen
+import ./checks_screen
 import ./farm_screen
 import ./farms_screen
 import ./home_screen

@@ -38,7 +38,7 @@ pub view PlotCard(farm_id: Text, plot: Plot, others: List<Outcome>, may_report: 
   </li>
 }
 
-view PlotSummary(finding: Finding) {
+pub view PlotSummary(finding: Finding) {
   <div class="summary">
     if finding.outcome.per_hectare() is some(kg) {
       <p class="figure">"{tonnes(kg)} " <small>"t/ha"</small></p>

@@ -1,17 +1,20 @@
 // The heading and the tabs that a trial's screens share.
 import router
 import widgets/tabs
+import ../../src/checks
 import ../../src/trials { Summary }
 import ./layout { Shell }
 
 table Tab  | label: Str {
   results  | "Results"
   farms    | "Farms"
+  checks   | "Checks"
   settings | "Settings"
 }
 
 pub view TrialLayout(id: Text, children: view()) at "/trials/{id}" in Shell {
   live trial = await Server.trials.one(id)
+  live to_check = await Server.checks.count(id)
   live tab = Tab.from_name(router.segments().get(2) else "") else Tab.results
 
   <title>{@trial.plan.name}</title>
@@ -29,11 +32,18 @@ pub view TrialLayout(id: Text, children: view()) at "/trials/{id}" in Shell {
   <tabs.Tabs
     id="trial"
     aria-label="This trial"
-    items={Tab.all.filter(item => @trial.is_own or item is not :settings)}
+    items={Tab.all.filter(item => match item {
+      :results | :farms => true
+      :checks => @to_check is not none
+      :settings => @trial.is_own
+    })}
     selected={@tab}
     on.select={open(id, value)}
   >
-    view label(item) { {item.label} }
+    view label(item) {
+      {item.label}
+      if item is :checks and @to_check is some(count) { " ({count})" }
+    }
   </tabs.Tabs>
   <tabs.Panel id="trial" class="stack trial-panel">children()</tabs.Panel>
 }

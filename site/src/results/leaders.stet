@@ -31,7 +31,15 @@ pub view Leaders(results: Results, analysis: Analysis) {
   </ul>
 }
 
-view LeadCard(title: Str, end: Str, average: Int, lead: Lead, if_restored: Lead?, results: Results, span: Span) {
+view LeadCard(
+  title: Str,
+  end: Str,
+  average: Int,
+  lead: Lead,
+  if_restored: Lead?,
+  results: Results,
+  span: Span,
+) {
   live its_line_gives = if lead.stretch.leaders.size > 1 {
     "their lines give"
   } else {

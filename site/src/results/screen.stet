@@ -1,5 +1,6 @@
 // A trial's results.
 import icons { Icon }
+import locale
 import ../../../share/nigeria { Region, Zone }
 import ../../../src/results { Results }
 import ../analysis/stability { Analysis }
@@ -22,6 +23,12 @@ view ResultsScreen(id: Text, edit zone: Zone? = none) at "/trials/{id}" in Trial
     </select>
     <p class="muted coverage">{coverage(@shown)}</p>
   </div>
+  if not @shown.to_check.is_empty() {
+    plots = @shown.to_check.size.with_noun("plot in this chart is", "plots in this chart are")
+    <p class="alert warning standing to-check">
+      <a href="/trials/{id}/checks">"{plots} still to be checked."</a>
+    </p>
+  }
   if @analysis is some(found) {
     <Leaders results={@shown} analysis={found}/>
   } else {
@@ -45,6 +52,7 @@ fn within(all: Results, zone: Zone) -> Results {
   }
 
   claim result.set_aside == all.set_aside.filter(farm => farm.region.zone == zone)
+  claim result.to_check == all.to_check.filter(region => region.zone == zone)
   claim result.if_restored == all.if_restored.filter(farm => farm.region.zone == zone)
 
   Results {
@@ -53,6 +61,7 @@ fn within(all: Results, zone: Zone) -> Results {
     waiting: all.waiting.filter(region => region.zone == zone),
     set_aside: all.set_aside.filter(farm => farm.region.zone == zone),
     if_restored: all.if_restored.filter(farm => farm.region.zone == zone),
+    to_check: all.to_check.filter(region => region.zone == zone),
   }
 }
 
@@ -64,7 +73,8 @@ fn coverage(shown: Results) -> Text {
   }
 
   if not shown.set_aside.is_empty() {
-    names = shown.set_aside.map(farm => copy farm.name).sorted_by(name => name.lower_ascii())
+    var names = shown.set_aside.map(farm => copy farm.name)
+    locale.sort_by(edit names, name => copy name)
     counts.add(" {names.size.with_noun("is", "are")} set aside: {names.join(", ")}.")
   }
 

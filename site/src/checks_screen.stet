@@ -1,0 +1,58 @@
+// The plots that a breeder should look at before trusting the chart.
+import icons { Icon }
+import ../../share/plan { Variety }
+import ../../src/checks { ListedPlot }
+import ./plot_card { PlotSummary }
+import ./plot_parts { PlotYield, ProgressBadge }
+import ./trial_layout { TrialLayout }
+
+view ChecksScreen(id: Text) at "/trials/{id}/checks" in TrialLayout {
+  live list = await Server.checks.in_trial(id)
+
+  if @list.plots.is_empty() {
+    <div class="empty">
+      <Icon name={icons.circle_check}/>
+      <h2>"Nothing to check"</h2>
+      <p>"Odd harvests are listed here, and so are plots that have been queried."</p>
+    </div>
+    return
+  }
+  <p class="muted">
+    "A harvest is odd if it's over 60 t/ha, over three times every other harvest on its farm, or under a third of every other. Being listed here doesn't take a plot out of the chart."
+  </p>
+  <ul class="cards plots checks">
+    for plot in @list.plots key (plot.farm.id, @list.varieties[plot.position].id) {
+      <CheckCard plot={plot} varieties={@list.varieties}/>
+    }
+  </ul>
+}
+
+view CheckCard(plot: ListedPlot, varieties: [Variety]) {
+  live farm = plot.farm
+
+  <li class="card stack plot">
+    <header>
+      <h2><a href="/farms/{@farm.id}">{@farm.name}</a> ": {varieties[plot.position].name}"</h2>
+      <span
+        class="badge"
+        class.warning={plot.status is :odd}
+        class.primary={plot.status is :answered}
+      >
+        {plot.status.label}
+      </span>
+    </header>
+    <p class="muted officer">
+      "Officer: {@farm.officer else "nobody yet"} "
+      if @farm.progress is :set_aside { <ProgressBadge progress={@farm.progress}/> }
+    </p>
+    <PlotSummary finding={plot.finding}/>
+    <small class="muted">"The farm's other plots, in t/ha"</small>
+    <dl class="plot-list">
+      for position, variety in varieties if position != plot.position {
+        outcome = @farm.outcomes.get(position) else continue
+        <dt>{variety.name}</dt>
+        <dd><PlotYield outcome={outcome}/></dd>
+      }
+    </dl>
+  </li>
+}

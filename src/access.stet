@@ -120,7 +120,7 @@ pub fn farm_to_change(db: State, tx: Tx, id: Str) -> Farm {
 
 pub fn is_assigned(user: User, saved: Farm) -> Bool { saved.officer_id == user.id }
 
-pub fn farm_to_report_on(db: State, user: User, id: Str) -> Farm {
+pub fn farm_to_report_on(db: State, user: User, id: Str, doing: Str = "report on it") -> Farm {
   // A farm's own officer is never turned away while its trial is open.
   claim succeeds
     == (db.farms.row(id) is some(it)
@@ -129,7 +129,7 @@ pub fn farm_to_report_on(db: State, user: User, id: Str) -> Farm {
 
   saved = farm(db, user, id)
   if not is_assigned(user, saved) {
-    fail calls.forbidden("Only the officer who is assigned to this farm can report on it.")
+    fail calls.forbidden("Only the officer who is assigned to this farm can {doing}.")
   }
 
   if trial(db, user, saved.trial_id).is_closed {

@@ -7,6 +7,7 @@ import ../share/harvest { harvested }
 import ../share/plan { Plan }
 import ./account { joined, signed_in }
 import ./asides { AsideState, restore_farm, set_farm_aside }
+import ./checks { accept_plot, query_plot, reply_on_plot }
 import ./farms { Details, Team, assign, farm_named, team }
 import ./main { play }
 import ./people { invited }
@@ -163,6 +164,7 @@ fn set_up_users(name: Str) -> Customer {
   details = Details { ..farm_named("Farm of {name}", officer_id), farmer: "Farmer {name}" }
   farm_id = breeder.send(Server.farms.add(trial_id, details))
   report_plot(officer, farm_id, 0, :failed(:drought), note: "Noted by {name}")
+  query_plot(breeder, farm_id, 0, question: "Asked of {name}")
   _ = breeder.send(Server.farms.add(trial_id, farm_named("Left by {name}", leaver_id)))
   Customer {
     people: [officer],
@@ -171,7 +173,7 @@ fn set_up_users(name: Str) -> Customer {
       "/_calls/people/*", "/_calls/trials/start", "/_calls/trials/delete",
       "/_calls/trials/change_plan", "/_calls/trials/close", "/_calls/trials/reopen",
       "/_calls/sample/load", "/_calls/farms/add", "/_calls/farms/update", "/_calls/farms/remove",
-      "/_calls/asides/*", "/_calls/checks/in_trial",
+      "/_calls/asides/*", "/_calls/checks/in_trial", "/_calls/checks/ask", "/_calls/checks/accept",
     ],
     refused: [(signed_out, "/_calls/account/me"), (breeder, only_for_admins)],
     leavers: [(leaver, admin.new_call(Server.people.set_disabled(leaver_id, true)))],
@@ -199,6 +201,9 @@ fn set_up_for_search(name: Str) -> Customer {
   reported_farm_id = breeder.send(Server.farms.add(reported_id, farm_named("Reported")))
   assign(breeder, reported_farm_id, officer_id)
   report_plot(officer, reported_farm_id, 0, harvested(20, 30))
+  query_plot(breeder, reported_farm_id, 0)
+  reply_on_plot(officer, reported_farm_id, 0)
+  accept_plot(breeder, reported_farm_id, 0)
   _ = breeder.send(Server.trials.change_plan(reported_id, Edit.of(plan, plan_of(["D", "B"]))))
   customer
 }

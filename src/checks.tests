@@ -1,11 +1,35 @@
+import tasks
 import test_tabs { BrowserTab, css, role }
 import server/scenarios { TestClient, wait }
+import ../share/harvest { harvested }
+import ./account { signed_in }
 import ./asides { restore_farm, set_farm_aside, swayed_trial }
-import ./farms { Team, move_farm, trial_yielding }
+import ./farms { Team, assign, move_farm, trial_yielding }
 import ./main { play }
 import ./people { invited }
+import ./plots { report_plot }
+import ./sample
+import ./trials { as_seen }
 
 with scenarios, test_tabs
+
+// These four are for the plot at `position` in the trial's order.
+
+pub fn plot_as_seen(person: TestClient, farm_id: Str, position: Int) -> Seen<Revision> {
+  Seen.of(person.send(Server.plots.field_book(farm_id)).plots[position].revision)
+}
+
+pub fn query_plot(breeder: TestClient, farm_id: Str, position: Int, question: Remark = "Sure?") {
+  breeder.send(Server.checks.ask(plot_as_seen(breeder, farm_id, position), question))
+}
+
+pub fn reply_on_plot(officer: TestClient, farm_id: Str, position: Int, answer: Remark = "Yes") {
+  officer.send(Server.checks.reply(plot_as_seen(officer, farm_id, position), answer))
+}
+
+pub fn accept_plot(breeder: TestClient, farm_id: Str, position: Int) {
+  breeder.send(Server.checks.accept(plot_as_seen(breeder, farm_id, position)))
+}
 
 fn open_checks(person: TestClient, trial_id: Str) -> BrowserTab {
   person.open_tab("/trials/{trial_id}/checks")
@@ -63,5 +87,127 @@ test "a farm's plots aren't listed as odd while it's set aside" {
     expect tab.is_visible("Checks (0)")
     restore_farm(bisi, farm_id)
     expect cards(tab) == ["Farm 7: A Odd", "Farm 7: B Odd"]
+  })
+}
+
+// ## Accepting, querying and replying
+
+test "answered plots come first and queried ones last, and each is listed once" {
+  play(() => {
+    Team { bisi, ada, trial_id, farm_id, .. } = trial_yielding(["10 12 40", "70 75 80", "10 0 12"])
+    ids = bisi.send(Server.farms.in_trial(trial_id)).map(farm => copy farm.id)
+    query_plot(bisi, ids[0], 2)
+    accept_plot(bisi, ids[1], 0)
+    for (id, position) in [(copy ids[1], 2), (copy farm_id, 1)] {
+      query_plot(bisi, id, position)
+      reply_on_plot(ada, id, position)
+    }
+
+    tab = open_checks(bisi, trial_id)
+    listed: List<Text> = [
+      "Farm 2: C Answered", "Farm 3: B Answered", "Farm 2: B Odd", "Farm 1: C Queried",
+    ]
+    expect cards(tab) == listed and tab.is_visible("Checks (4)")
+
+    set_farm_aside(bisi, ids[0])  // Its query goes on, but it's no longer in the chart.
+    expect cards(tab) == listed and tab.has_text(css(".checks > li:last-child"), "Set aside")
+    tab.click("Results")
+    expect tab.texts(css(".to-check")) == ["3 plots in this chart are still to be checked."]
+  })
+}
+
+test "an acceptance covers one report, and nobody decides on one that they haven't seen" {
+  play(() => {
+    Team { bisi, ada, trial_id, farm_id, .. } = trial_yielding(["10 12 40"])
+    tab = open_checks(bisi, trial_id)
+    at_first = plot_as_seen(bisi, farm_id, 2)
+    accept_plot(bisi, farm_id, 2)
+    expect cards(tab).is_empty()
+    expect accept_plot(bisi, farm_id, each(0, 2)) fails e
+      and e.message == "This plot isn't waiting to be checked."
+
+    report_plot(ada, farm_id, 2, harvested(200, 820))
+    expect cards(tab) == ["Farm 1: C Odd"]
+    at_41 = plot_as_seen(bisi, farm_id, 2)
+    report_plot(ada, farm_id, 2, harvested(200, 800))
+    for seen in [at_first, at_41] {
+      for call in [Server.checks.accept(seen), Server.checks.ask(seen, "Sure?")] {
+        expect bisi.send(call) fails e and e.message.contains("report has changed")
+      }
+    }
+
+    expect cards(tab) == ["Farm 1: C Odd"]
+  })
+}
+
+test "only a trial's breeder or an admin checks a plot, and only its present officer replies" {
+  play(() => {
+    Team { bisi, ada, farm_id, .. } = trial_yielding(["10 12 40"])
+    ((chidi, _), (bola, bola_id)) = (invited("chidi", :breeder), invited("bola"))
+    for person in [copy chidi, copy ada] {
+      expect query_plot(person, farm_id, 2) fails e and e.kind is :forbidden
+      expect accept_plot(person, farm_id, 2) fails e and e.kind is :forbidden
+    }
+
+    query_plot(signed_in("admin"), farm_id, 2)
+    assign(bisi, farm_id, bola_id)
+    replying = Server.checks.reply(plot_as_seen(bisi, farm_id, 2), "Yes")
+    expect ada.send(replying) fails e and e.kind is :not_found
+    for person in [bisi, chidi, signed_in("admin")] {
+      expect person.send(replying) fails e
+        and e.message == "Only the officer who is assigned to this farm can answer its queries."
+    }
+
+    bola.send(replying)
+    accept_plot(signed_in("admin"), farm_id, 2)
+  })
+}
+
+test "a query needs a reported plot with none waiting, and a reply needs that very query" {
+  play(() => {
+    Team { bisi, ada, farm_id, .. } = trial_yielding(["10 12 -"])
+    report_plot(ada, farm_id, 1, :missing)
+    expect query_plot(bisi, farm_id, each(1, 2)) fails e
+      and e.message == "This plot isn't reported, so there's nothing to query."
+    expect reply_on_plot(ada, farm_id, 0) fails e and e.message.contains("has no query")
+
+    query_plot(bisi, farm_id, 0)
+    expect query_plot(bisi, farm_id, 0) fails e and e.message.contains("already has a query")
+    late_reply = Server.checks.reply(plot_as_seen(ada, farm_id, 0), "Yes")
+    accept_plot(bisi, farm_id, 0)
+    query_plot(bisi, farm_id, 0, question: "Was it stolen?")
+    expect ada.send(late_reply) fails e and e.code == "changed_elsewhere"
+  })
+}
+
+test "of several steps that are sent at once for one plot, just one is saved" {
+  play(() => {
+    Team { bisi, ada, farm_id, .. } = trial_yielding(["10 12 40"])
+    is_queried = each(true, false)
+    if is_queried { query_plot(bisi, farm_id, 2) }
+    (admin, seen) = (signed_in("admin"), plot_as_seen(bisi, farm_id, 2))
+    statuses = tasks.map_index(4, i => match i {
+      0 => ada.post_call(Server.checks.reply(seen, "Yes")).status()
+      1 => bisi.post_call(Server.checks.ask(seen, "Sure?")).status()
+      2 => admin.post_call(Server.checks.ask(seen, "Really?")).status()
+      else => admin.post_call(Server.checks.accept(seen)).status()
+    })
+
+    expect statuses.count(it => it == 200) == 1 and statuses.all(it => it < 500)
+    expect bisi.send(Server.plots.field_book(farm_id)).history.size
+      == if is_queried { 5 } else { 4 }
+  })
+}
+
+test "a sample is deleted with its checks" {
+  play(() => {
+    (bisi, _) = invited("bisi", :breeder)
+    sample_id = bisi.send(Server.sample.load())
+    farm_id = bisi.send(Server.checks.in_trial(sample_id)).plots[0].farm.id
+    query_plot(bisi, farm_id, 4)
+    reply_on_plot(bisi, farm_id, 4)
+    set_farm_aside(bisi, farm_id)
+    bisi.send(Server.trials.delete(as_seen(bisi, sample_id)))
+    expect bisi.send(Server.trials.list()).is_empty()
   })
 }

@@ -41,7 +41,8 @@ pub data ListedFarm {
 
 // An officer gets only their own.
 export query in_trial(user: User, db: State, trial_id: Text) -> List<ListedFarm> {
-  access.farms_in(db, user, trial_id).map(row => listed(db, row))
+  plan = access.trial(db, user, trial_id).plan
+  access.farms_in(db, user, trial_id).map(row => listed(db, plan, row))
 }
 
 // The farms that someone has in one trial.
@@ -50,18 +51,18 @@ pub data Assignment { key trial_id: Text, plan: Plan, farms: List<ListedFarm> }
 export query mine(user: User, db: State) -> List<Assignment> {
   access.trials_to_report_in(db, user).map(((trial_id, trial)) => {
     own = access.farms_in(db, user, trial_id).filter(row => access.is_assigned(user, row.farm))
-    Assignment { trial_id, plan: trial.plan, farms: own.map(row => listed(db, row)) }
+    Assignment { trial_id, plan: trial.plan, farms: own.map(row => listed(db, trial.plan, row)) }
   })
 }
 
-pub fn listed(db: State, row: FarmOutcomes) -> ListedFarm {
+pub fn listed(db: State, plan: Plan, row: FarmOutcomes) -> ListedFarm {
   ListedFarm {
     id: row.id,
     name: row.farm.name,
     region: row.farm.region,
     officer: officer_name(db, row.farm),
     outcomes: row.outcomes,
-    statuses: statuses.of_farm(row),
+    statuses: statuses.of_farm(db, plan.varieties, row),
     progress: harvest.progress(row.outcomes, row.is_set_aside),
   }
 }

@@ -6,11 +6,18 @@ import ../share/harvest { Finding }
 import ../share/plan { Variety }
 import ./access { OpenReport }
 import ./account
+import ./checks { Revision }
 import ./state { Report, State }
 
-pub data Plot { variety: Variety, finding: Finding }
+pub data Plot { variety: Variety, finding: Finding, revision: Revision }
 
-pub type Event = reported(Finding) | set_aside(reason: Text) | restored
+pub type Event =
+  | reported(Finding)
+  | queried(question: Text)
+  | replied(answer: Text)
+  | accepted
+  | set_aside(reason: Text)
+  | restored
 
 // One line of a farm's history. It has a variety if it's about one plot. In a report, `reported_as`
 // is the variety's name at the time, if that has changed.
@@ -48,6 +55,7 @@ export query field_book(user: User, db: State, farm_id: Text, before: Text? = no
   limit = history_page_size + 1
   reports = access.reports(db, user, farm_id, before, limit)
   entries = reports.map(report => entry_for(db, varieties, report))
+    + varieties.flat_map(variety => check_entries(db, user, farm_id, variety, before, limit))
     + aside_entries(db, user, farm_id, before, limit)
   var history = entries.sorted_by(entry => entry.id[..]).reversed()
   history.truncate(history_page_size)
@@ -55,6 +63,7 @@ export query field_book(user: User, db: State, farm_id: Text, before: Text? = no
     plots: varieties.map(variety => Plot {
       variety,
       finding: access.finding(db, user, farm_id, variety.id),
+      revision: checks.revision_of(db, farm_id, variety.id),
     }),
     history,
     has_earlier: entries.size > history_page_size,
@@ -76,6 +85,30 @@ fn entry_for(db: State, varieties: [Variety], report: OpenReport) -> Entry {
     author: account.name_of(db, report.author_id),
     at: report.at,
   }
+}
+
+// The plot's last `limit` checks before the given id.
+fn check_entries(
+  db: State,
+  user: User,
+  farm_id: Str,
+  variety: Variety,
+  before: Text?,
+  limit: Size,
+) -> List<Entry> {
+  on_plot = db.checks.all().under((farm_id, variety.id))
+  earlier = on_plot.before(before.map(id => (farm_id, variety.id, id)))
+  earlier.reversed().limit(limit).to_list().map((((_, _, id), check)) => Entry {
+    id,
+    variety: variety.name,
+    event: match check.step {
+      :query(question) => :queried(access.open(db, user, farm_id, question))
+      :reply(answer) => :replied(access.open(db, user, farm_id, answer))
+      :acceptance => :accepted
+    },
+    author: account.name_of(db, check.author_id),
+    at: check.at,
+  })
 }
 
 // The last `limit` times that the farm was set aside or restored, before the given id.

@@ -52,25 +52,26 @@ export query of_trial(user: User, db: State, trial_id: Text) -> Results {
     result.farms.size + result.waiting.size + result.set_aside.size == rows.size
   }
 
+  varieties = access.trial(db, user, trial_id).plan.varieties
   pooled = access.pooled(db, user, trial_id)
   (set_aside, counted) =
     (pooled.filter(row => row.is_set_aside), pooled.filter(row => not row.is_set_aside))
   Results {
-    varieties: access.trial(db, user, trial_id).plan.varieties,
+    varieties,
     farms: charted(counted),
     waiting: counted.filter(row => not is_complete(row)).map(row => row.farm.region),
     set_aside: set_aside.map(row => SetAsideFarm { name: row.farm.name, region: row.farm.region }),
     if_restored: if set_aside.is_empty() { [] } else { charted(pooled) },
     to_check: if access.is_breeder(user) {
-      plots_to_check(counted.filter(is_complete))
+      plots_to_check(db, varieties, counted.filter(is_complete))
     } else {
       []
     },
   }
 }
 
-fn plots_to_check(rows: [FarmOutcomes]) -> List<Region> {
-  rows.flat_map(row => List.filled(statuses.count_listed(row), row.farm.region))
+fn plots_to_check(db: State, varieties: [Variety], rows: [FarmOutcomes]) -> List<Region> {
+  rows.flat_map(row => List.filled(statuses.count_listed(db, varieties, row), row.farm.region))
 }
 
 spec fn has_missing_plot(row: FarmOutcomes) -> Bool {

@@ -10,7 +10,7 @@ pub State is saved_state.Stored {
   // nothing is saved. `stet prove` shows that no mutation can break one that has a `proved` line.
   fn rules(before: State, after: State, edit tx: saved_state.Tx) {
     // A new table won't compile until it's listed here.
-    State { names, trials, farms, contacts, reports, asides } = after
+    State { names, trials, farms, contacts, reports, checks, asides } = after
     author = Author { id: tx.user_id, rank: tx.role }
 
     only_own_name = names.all_changes(before.names, (member_id, _, _) => member_id == author.id)
@@ -115,26 +115,68 @@ pub State is saved_state.Stored {
       tx.keeps_rule("only a trial's breeder or an admin sets its farms aside", only_own_asides)
     proved require kept_asides
 
-    checks_are_signed = asides.all_new_values(
-      before.asides,
-      aside => (aside.author_id, aside.at),
+    only_own_checks = checks.all_changes(before.checks, ((farm_id, _, _), _, new_check) => {
+      new_check is not some(check)
+        or (farms.get(farm_id) is some(farm) and after.may_take(author, farm, check.step))
+    })
+
+    kept_checkers =
+      tx.keeps_rule("a trial's breeder checks a plot, and its officer replies", only_own_checks)
+    proved require kept_checkers
+
+    is_up_to_date = checks.all_changes(before.checks, ((farm_id, variety_id, _), _, new_check) => {
+      new_check is not some(check)
+        or before.newest_key(farm_id, variety_id) == (farm_id, variety_id, check.report_id)
+    })
+
+    kept_up_to_date = tx.keeps_rule("a check is of its plot's newest report", is_up_to_date)
+    proved require kept_up_to_date
+
+    take_turns = checks.all_changes(before.checks, ((farm_id, variety_id, _), _, check) => {
+      match check?.step {
+        some(:query(_)) => before.stage(farm_id, variety_id) is not :queried
+        some(:reply(_)) => before.stage(farm_id, variety_id) is :queried
+        else => true
+      }
+    })
+
+    kept_turns = tx.keeps_rule("a query waits for an answer, and a reply for a query", take_turns)
+    proved require kept_turns
+
+    checks_are_signed = checks.all_new_values(
+      before.checks,
+      check => (check.author_id, check.at),
       signature => signature == (author.id, tx.now),
     )
+      and asides.all_new_values(
+        before.asides,
+        aside => (aside.author_id, aside.at),
+        signature => signature == (author.id, tx.now),
+      )
     kept_checks_signed = tx.keeps_rule("a check says who made it, and when", checks_are_signed)
     proved require kept_checks_signed
 
-    checks_stay = asides.all_changes(before.asides, ((farm_id, _), old_aside, new_aside) => {
+    checks_stay = checks.all_changes(before.checks, ((farm_id, _, _), old_check, new_check) => {
+      old_check is none or (new_check is none and not farms.has(farm_id))
+    })
+
+    asides_stay = asides.all_changes(before.asides, ((farm_id, _), old_aside, new_aside) => {
       old_aside is none or (new_aside is none and not farms.has(farm_id))
     })
 
-    kept_checks = tx.keeps_rule("a check stays as it is for as long as its farm", checks_stay)
+    kept_checks =
+      tx.keeps_rule("a check stays as it is for as long as its farm", checks_stay and asides_stay)
     proved require kept_checks
 
-    checks_are_newest = asides.all_changes(before.asides, (key, old_aside, _) => {
+    checks_are_newest = checks.all_changes(before.checks, (key, old_check, _) => {
+      old_check is not none or before.newest_check(key.0, key.1) is not some(newest) or newest < key
+    })
+
+    asides_are_newest = asides.all_changes(before.asides, (key, old_aside, _) => {
       old_aside is not none or before.newest_aside(key.0) is not some(newest) or newest < key
     })
 
-    tx.guard_rule("a new check is the newest", checks_are_newest)
+    tx.guard_rule("a new check is the newest", checks_are_newest and asides_are_newest)
 
     is_only_reopened = trials.all_changes(before.trials, (_, old_trial, new_trial) => {
       old_trial is not some(closed) or not closed.is_closed or new_trial == closed.reopened()
@@ -148,6 +190,11 @@ pub State is saved_state.Stored {
         (id, _, _) => before.farms.get(id) is not some(farm) or before.is_open(farm.trial_id),
       )
       and reports.all_new_values(before.reports, report => report.trial_id, id => after.is_open(id))
+      and checks.all_changes(
+        before.checks,
+        ((id, _, _), _, _) => before.farms.get(id) is not some(farm)
+          or before.is_open(farm.trial_id),
+      )
       and asides.all_changes(
         before.asides,
         ((id, _), _, _) => before.farms.get(id) is not some(farm) or before.is_open(farm.trial_id),
@@ -183,6 +230,10 @@ pub fn Author.runs(self, trial: Trial) -> Bool {
 
 fn State.is_run_by(self, author: Author, farm: Farm) -> Bool {
   @trials.get(farm.trial_id) is some(trial) and author.runs(trial)
+}
+
+fn State.may_take(self, author: Author, farm: Farm, step: Step) -> Bool {
+  if step is :reply(_) { farm.officer_id == author.id } else { @is_run_by(author, farm) }
 }
 
 // A sample's made-up reports are in its breeder's name. Anyone else's may be real.
@@ -243,15 +294,19 @@ fn reports_have_farms(before: State, after: State) -> Bool {
 }
 
 fn checks_have_farms(before: State, after: State) -> Bool {
-  are_found = after.asides.all_changes(before.asides, ((farm_id, _), _, aside) => {
+  are_found = after.checks.all_changes(before.checks, ((farm_id, _, _), _, check) => {
+    check is none or after.farms.has(farm_id)
+  })
+
+  asides_are_found = after.asides.all_changes(before.asides, ((farm_id, _), _, aside) => {
     aside is none or after.farms.has(farm_id)
   })
 
   are_kept = after.farms.all_changes(before.farms, (id, _, farm) => {
-    farm is not none or after.asides.count_under(id) == 0
+    farm is not none or (after.checks.count_under(id) == 0 and after.asides.count_under(id) == 0)
   })
 
-  are_found and are_kept
+  are_found and asides_are_found and are_kept
 }
 
 fn reports_have_varieties(before: State, after: State) -> Bool {

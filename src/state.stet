@@ -94,6 +94,15 @@ pub ReportIndexes is store.Indexes<ReportKey, Report> {
   fn add_keys(edit self, key: ReportKey, report: Report) { @variety.add((report.trial_id, key.1)) }
 }
 
+// A remark's owner is the farm.
+pub type Step = query(Private<Remark>) | reply(Private<Remark>) | acceptance
+
+// One step in checking a plot. `report_id` is that of the plot's newest report at the time.
+pub data Check { step: Step, report_id: Text, author_id: Text, at: Moment }
+
+// The ids of the farm, the variety and the check.
+pub type CheckKey = (Text, Int, Text)
+
 // A farm was set aside, for a reason whose owner is the farm. If there's none, it was restored.
 pub data Aside { author_id: Text, at: Moment, reason: Private<Remark>? }
 
@@ -109,6 +118,7 @@ pub type State {
   // By farm id, which is also the row's owner.
   pub contacts: store.Table<Text, Private<Contact>> = store.Table(),
   pub reports: store.Table<ReportKey, Report, store.InMemory, ReportIndexes> = store.Table(),
+  pub checks: store.Table<CheckKey, Check> = store.Table(),
   pub asides: store.Table<AsideKey, Aside> = store.Table(),
 }
 
@@ -155,7 +165,7 @@ spec fn State.is_newest(self, key: ReportKey) -> Bool {
     and every id: Text { id <= key.2 or @reports.row((key.0, key.1, id)) is none }
 }
 
-fn State.newest_key(self, farm_id: Str, variety_id: Int) -> ReportKey? {
+pub fn State.newest_key(self, farm_id: Str, variety_id: Int) -> ReportKey? {
   claim if result is some(key) { key.0 == farm_id and key.1 == variety_id and @is_newest(key) }
   claim if result is none { @is_unreported(farm_id, variety_id) }
 
@@ -179,7 +189,40 @@ pub fn State.current_finding(self, reader: Reader, variety_id: Int) -> Finding {
   @reports.get(key)?.finding.read(reader) else panic("a finding's owner is its farm")
 }
 
-// ## Farms that are set aside
+// ## Checks
+
+pub fn State.newest_check(self, farm_id: Str, variety_id: Int) -> CheckKey? {
+  claim if result is some(key) {
+    key.0 == farm_id and key.1 == variety_id and @checks.row(key) is not none
+  }
+
+  claim every id: Text {
+    @checks.row((farm_id, variety_id, id)) is none or (result is some(key) and id <= key.2)
+  }
+
+  @checks.all().under((farm_id, variety_id)).reversed().limit(1).keys().first()
+}
+
+// How far a plot's checks have got.
+pub type Stage = unchecked | queried | answered | accepted
+
+pub fn State.stage(self, farm_id: Str, variety_id: Int) -> Stage {
+  key = @newest_check(farm_id, variety_id) else return :unchecked
+  check = @checks.get(key) else panic("it was just found")
+  stage_after(
+    check.step,
+    @newest_key(farm_id, variety_id) != (farm_id, variety_id, check.report_id),
+  )
+}
+
+// A new report answers a query, and isn't covered by an earlier acceptance.
+table stage_after(last: Step, is_reported_since: Bool) -> Stage {
+  :query(_)   | false => :queried
+  :query(_)   | true  => :answered
+  :reply(_)   | _     => :answered
+  :acceptance | false => :accepted
+  :acceptance | true  => :unchecked
+}
 
 pub fn State.newest_aside(self, farm_id: Str) -> AsideKey? {
   claim if result is some(key) { key.0 == farm_id and @asides.row(key) is not none }
@@ -198,5 +241,6 @@ pub fn State.is_set_aside(self, farm_id: Str) -> Bool {
 
 // Only for a farm that's being removed.
 pub fn State.remove_checks(edit self, farm_id: Str) {
+  for key in @checks.keys_in(:under(farm_id)) { @checks.remove(key) }
   for key in @asides.keys_in(:under(farm_id)) { @asides.remove(key) }
 }

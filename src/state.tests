@@ -224,6 +224,63 @@ fn aside_by(author_id: Str, at: Moment = Moment.epoch()) -> Aside {
   Aside { author_id, at, reason: Private("f", Remark("Flooded")) }
 }
 
+const question = Step.query(Private("f", Remark("Sure?")))
+const answer = Step.reply(Private("f", Remark("Yes")))
+
+fn check_by(author_id: Str, step: Step, report_id: Str = "r1") -> Check {
+  Check { step, report_id, author_id, at: Moment.epoch() }
+}
+
+// Bisi has queried Ada's report.
+fn queried_state() -> State {
+  var sample = reported_state()
+  sample.checks.insert(("f", 1, "c1"), check_by("bisi", question))
+  sample
+}
+
+fn checking(user_id: Str, before: State, check: Check, id: Str = "c2") -> Text? {
+  refusal(user_id, before, db => db.checks.put(("f", 1, id), check))
+}
+
+test "a trial's breeder checks a plot, and its officer replies" {
+  rule = some(Text("a trial's breeder checks a plot, and its officer replies"))
+  user_id = each("bisi", "admin", "chidi", "ada", "musa")
+  expect checking(user_id, reported_state(), check_by(user_id, each(question, :acceptance)))
+    == if user_id is "bisi" | "admin" { none } else { rule }
+  expect checking(user_id, queried_state(), check_by(user_id, answer))
+    == if user_id == "ada" { none } else { rule }
+}
+
+test "a check is of its plot's newest report" {
+  rule = "a check is of its plot's newest report"
+  var before = reported_state()
+  before.reports.insert(("f", 1, "r2"), report_by("ada"))
+  expect checking("bisi", before, check_by("bisi", :acceptance, report_id: "r2")) is none
+  expect checking("bisi", each(before, sample_state()), check_by("bisi", :acceptance)) == rule
+}
+
+test "a query waits for an answer, and a reply for a query" {
+  rule = "a query waits for an answer, and a reply for a query"
+  expect checking("bisi", queried_state(), check_by("bisi", question)) == rule
+  expect checking("ada", reported_state(), check_by("ada", answer)) == rule
+}
+
+test "a plot's check is signed, is its newest, and stays for as long as its farm" {
+  (before, acceptance) = (queried_state(), check_by("bisi", :acceptance))
+  expect checking("admin", before, acceptance) == "a check says who made it, and when"
+  expect checking("bisi", before, acceptance, id: "c0") == "a new check is the newest"
+  rule = "a check stays as it is for as long as its farm"
+  expect checking("bisi", before, acceptance, id: "c1") == rule
+  expect refusal("bisi", before, db => db.checks.remove(("f", 1, "c1"))) == rule
+}
+
+test "nothing is checked in a closed trial" {
+  var before = queried_state()
+  before.trials.put("t", Trial { ..trial_of("bisi"), is_closed: true })
+  (user_id, step) = each(("bisi", Step.acceptance), ("ada", answer))
+  expect checking(user_id, before, check_by(user_id, step)) == "nothing in a closed trial changes"
+}
+
 // Bisi has set the farm aside.
 fn set_aside_state() -> State {
   var sample = sample_state()

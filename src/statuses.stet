@@ -1,20 +1,33 @@
 // Where each plot stands in its breeder's checks.
 import ../share/oddness
+import ../share/plan { Variety }
 import ./access { FarmOutcomes }
+import ./state { Stage, State }
 
-// The Checks tab lists them in this order.
-pub table Status | label: Str {
-  answered       | "Answered"
-  odd            | "Odd"
-  queried        | "Queried"
+// The Checks tab has those that are listed, in this order.
+pub table Status | label: Str | is_listed: Bool {
+  answered       | "Answered" | true
+  odd            | "Odd"      | true
+  queried        | "Queried"  | true
+  accepted       | "Accepted" | false
+}
+
+table status_for(stage: Stage, is_odd: Bool, is_set_aside: Bool) -> Status? {
+  :answered  | _    | _     => :answered
+  :queried   | _    | _     => :queried
+  :accepted  | _    | _     => :accepted
+  :unchecked | true | false => :odd
+  :unchecked | _    | _     => none
 }
 
 // There's one for each of the farm's plots, which is none if there's nothing to say of it.
-pub fn of_farm(row: FarmOutcomes) -> List<Status?> {
-  List.filled_by(row.outcomes.size, position => {
+pub fn of_farm(db: State, varieties: [Variety], row: FarmOutcomes) -> List<Status?> {
+  List.filled_by(varieties.size, position => {
     is_odd = oddness.oddity(row.outcomes, position) is not none
-    if is_odd and not row.is_set_aside { some(Status.odd) } else { none }
+    status_for(db.stage(row.id, varieties[position].id), is_odd, row.is_set_aside)
   })
 }
 
-pub fn count_listed(row: FarmOutcomes) -> Int { of_farm(row).count(status => status is not none) }
+pub fn count_listed(db: State, varieties: [Variety], row: FarmOutcomes) -> Int {
+  of_farm(db, varieties, row).count(status => status?.is_listed == true)
+}

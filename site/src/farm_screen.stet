@@ -143,6 +143,9 @@ fn in_words(event: Event) -> (Text, Text) {
   match event {
     :reported(finding) if finding.outcome is :missing => ("Left unreported", finding.note)
     :reported(finding) => (describe(finding.outcome), finding.note)
+    :queried(question) => ("Queried", question)
+    :replied(answer) => ("Replied", answer)
+    :accepted => ("Accepted", "")
     :set_aside(reason) => ("Set aside", reason)
     :restored => ("Restored", "")
   }

@@ -74,6 +74,13 @@ fieldset[name=code] { display: contents }
 .plot-list small { display: inline }
 .plot-list dd { margin: 0; text-align: end; font-variant-numeric: tabular-nums }
 
+/* Checks */
+.checks p { margin: 0 }
+.checks .badge { flex: none }
+.question { display: grid; grid-template-columns: auto minmax(0, 1fr); gap: .3rem .75rem; margin: 0; padding: .6rem .75rem; border-radius: var(--radius); background: var(--muted); font-size: .9rem }
+.question > dt { font-weight: 400; color: var(--muted-foreground) }
+.question > dd { margin: 0 }
+
 /* The varieties' colors, by their position in the trial */
 .series-0 { --series: light-dark(#c4510a, #f58b45) }
 .series-1 { --series: light-dark(#1668b5, #62adf2) }

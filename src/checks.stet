@@ -23,6 +23,34 @@ pub fn revision_of(db: State, farm_id: Str, variety_id: Int) -> Revision {
   }
 }
 
+// A query that hasn't been ended by an acceptance. If it's answered but has no reply, a new report
+// answered it.
+pub data Question { text: Text, as_queried: Finding, is_answered: Bool, reply: Text? }
+
+pub fn question_on(db: State, user: User, farm_id: Str, variety_id: Int) -> Question? {
+  stage = db.stage(farm_id, variety_id)
+  if stage is :unchecked | :accepted { return none }
+  var reply: Text? = none
+  for row in db.checks.all().under((farm_id, variety_id)).reversed() {
+    match row.value().step {
+      :reply(answer) => reply = Text(access.open(db, user, farm_id, answer))
+      :query(question) => {
+        report = db.reports.get((farm_id, variety_id, row.value().report_id))
+          else panic("a check is of a report")
+        return Question {
+          text: access.open(db, user, farm_id, question),
+          as_queried: access.open(db, user, farm_id, report.finding),
+          is_answered: stage is :answered,
+          reply,
+        }
+      }
+      :acceptance => break
+    }
+  }
+
+  panic("a reply follows a query")
+}
+
 // `position` is the plot's place among the trial's varieties, and so among its farm's outcomes.
 pub data ListedPlot {
   farm: ListedFarm,
@@ -30,6 +58,7 @@ pub data ListedPlot {
   status: Status,
   finding: Finding,
   revision: Revision,
+  question: Question?,
 }
 
 pub data Checklist { varieties: List<Variety>, plots: List<ListedPlot>, may_change: Bool }
@@ -51,6 +80,7 @@ export query in_trial(breeder: Staff, db: State, trial_id: Text) -> Checklist {
         status,
         finding: access.finding(db, user, farm.id, variety_id),
         revision: revision_of(db, farm.id, variety_id),
+        question: question_on(db, user, farm.id, variety_id),
       })
     }
   }

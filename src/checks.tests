@@ -211,3 +211,29 @@ test "a sample is deleted with its checks" {
     expect bisi.send(Server.trials.list()).is_empty()
   })
 }
+
+// ## Deciding through the page
+
+test "a decision is stopped if the report changed under it, whether or not the screen kept up" {
+  play(() => {
+    Team { bisi, ada, trial_id, farm_id, .. } = trial_yielding(["10 12 41"])
+    tab = open_checks(bisi, trial_id)
+    (is_query, is_behind) = (each(true, false), each(true, false))
+    if is_query {
+      tab.click("Query C on Farm 1")
+      tab.type("Your question", "Was it 41?")
+    }
+
+    if is_behind { tab.set_network(:offline, optional: true) }
+    report_plot(ada, farm_id, 2, harvested(200, 800))
+    wait(5s)
+    tab.set_network(:ok)
+    button = if is_query { "Send query" } else { "Accept C on Farm 1" }
+    tab.click(button)
+    expect tab.screen().contains("report has changed")
+    expect cards(tab) == ["Farm 1: C Odd"] and tab.has_text(css(".checks .figure"), "40.0")
+
+    tab.click(button)
+    expect cards(tab).join("") == if is_query { "Farm 1: C Queried" } else { "" }
+  })
+}

@@ -2,6 +2,7 @@
 import icons { Icon }
 import ../../share/plan { Variety }
 import ../../src/checks { ListedPlot }
+import ./check_parts { CheckButtons, QuestionAndAnswer, may_be_queried }
 import ./plot_card { PlotSummary }
 import ./plot_parts { PlotYield, ProgressBadge }
 import ./trial_layout { TrialLayout }
@@ -21,18 +22,19 @@ view ChecksScreen(id: Text) at "/trials/{id}/checks" in TrialLayout {
     "A harvest is odd if it's over 60 t/ha, over three times every other harvest on its farm, or under a third of every other. Being listed here doesn't take a plot out of the chart."
   </p>
   <ul class="cards plots checks">
-    for plot in @list.plots key (plot.farm.id, @list.varieties[plot.position].id) {
-      <CheckCard plot={plot} varieties={@list.varieties}/>
+    for plot in @list.plots key (plot.farm.id, plot.revision.variety_id) {
+      <CheckCard plot={plot} varieties={@list.varieties} may_change={@list.may_change}/>
     }
   </ul>
 }
 
-view CheckCard(plot: ListedPlot, varieties: [Variety]) {
+view CheckCard(plot: ListedPlot, varieties: [Variety], may_change: Bool) {
   live farm = plot.farm
+  live variety_name = varieties[plot.position].name
 
   <li class="card stack plot">
     <header>
-      <h2><a href="/farms/{@farm.id}">{@farm.name}</a> ": {varieties[plot.position].name}"</h2>
+      <h2><a href="/farms/{@farm.id}">{@farm.name}</a> ": {@variety_name}"</h2>
       <span
         class="badge"
         class.warning={plot.status is :odd}
@@ -54,5 +56,14 @@ view CheckCard(plot: ListedPlot, varieties: [Variety]) {
         <dd><PlotYield outcome={outcome}/></dd>
       }
     </dl>
+    if plot.question is some(question) { <QuestionAndAnswer question={question}/> }
+    if may_change {
+      <CheckButtons
+        name="{@variety_name} on {@farm.name}"
+        revision={plot.revision}
+        may_query={may_be_queried(plot.finding.outcome, plot.question)}
+        may_accept={true}
+      />
+    }
   </li>
 }

@@ -1,0 +1,86 @@
+// A plot's query, and the buttons that check it, for the Checks tab and the farm's page.
+import calls
+import ../../share/harvest { Outcome }
+import ../../src/checks { Question, Revision }
+import ../../src/state { Remark }
+import ./figures { describe, tonnes }
+
+pub view QuestionAndAnswer(question: Question) {
+  <dl class="question">
+    <dt>"Question"</dt>
+    <dd class="typed">"“{question.text}”"</dd>
+    <dt>"As queried"</dt>
+    <dd>{with_yield(question.as_queried.outcome)}</dd>
+    <dt>"Answer"</dt>
+    <dd class="typed">
+      if question.reply is some(reply) {
+        "“{reply}”"
+      } else if question.is_answered {
+        "A new report"
+      } else {
+        "None yet"
+      }
+    </dd>
+  </dl>
+}
+
+fn with_yield(outcome: Outcome) -> Text {
+  :harvested(harvest) = outcome else return describe(outcome)
+  "{tonnes(harvest.per_hectare())} t/ha, {describe(outcome)}"
+}
+
+pub fn may_be_queried(outcome: Outcome, question: Question?) -> Bool {
+  outcome is not :missing and question?.is_answered != false
+}
+
+// `name` tells this plot's buttons from the others'.
+pub view CheckButtons(name: Str, revision: Revision, may_query: Bool, may_accept: Bool) {
+  live decision = calls.deciding_on(revision)
+  var is_asking = false
+  var known_report_id = revision.report_id
+
+  // Sends the question, or else accepts. `decision` can't say what it was that changed.
+  fn decide(question: Remark?) {
+    is_report_new = revision.report_id != @known_report_id
+    @known_report_id = revision.report_id
+    {
+      match question {
+        some(text) => await Server.checks.ask(@decision.seen, text)
+        none => await Server.checks.accept(@decision.seen)
+      }
+    } catch e {
+      if e.code != "changed_elsewhere" or not is_report_new { fail e }
+      fail calls.invalid("This plot's report has changed since you looked. Read it, and try again.")
+    }
+
+    @is_asking = false
+  }
+
+  if @is_asking and may_query {
+    <RemarkForm
+      label="Your question"
+      verb="Send query"
+      on.send={await decide(value)}
+      on.cancel={@is_asking = false}
+    />
+  } else if may_query or may_accept {
+    <div class="row">
+      if may_accept {
+        <button aria-label="Accept {name}" on.click={await decide(none)}>"Accept"</button>
+      }
+      if may_query {
+        <button aria-label="Query {name}" on.click={@is_asking = true}>"Query"</button>
+      }
+    </div>
+  }
+}
+
+view RemarkForm(label: Str, verb: Str, on.send: Remark, on.cancel) {
+  <form on.submit={await on.send(form)}>
+    <div><label>{label} <textarea name="value" autofocus></textarea></label></div>
+    <footer>
+      <button type="button" on.click={on.cancel()}>"Cancel"</button>
+      <button class="primary">{verb}</button>
+    </footer>
+  </form>
+}

@@ -1,15 +1,16 @@
 import tasks
 import test_tabs { BrowserTab, css, role }
-import server/scenarios { TestClient, wait }
+import server/scenarios { TestClient, kill, start, wait }
 import ../share/harvest { harvested }
 import ./account { signed_in }
 import ./asides { restore_farm, set_farm_aside, swayed_trial }
-import ./farms { Team, assign, move_farm, trial_yielding }
+import ./farms { Team, assign, farm_named, move_farm, trial_yielding }
 import ./main { play }
 import ./people { invited }
 import ./plots { report_plot }
 import ./sample
 import ./trials { as_seen }
+import ./results
 
 with scenarios, test_tabs
 
@@ -235,5 +236,144 @@ test "a decision is stopped if the report changed under it, whether or not the s
 
     tab.click(button)
     expect cards(tab).join("") == if is_query { "Farm 1: C Queried" } else { "" }
+  })
+}
+
+// The questions on someone's My farms, once the page has caught up.
+fn questions(tab: BrowserTab) -> List<Text> {
+  wait(5s)
+  tab.texts(css(".questions h3, .questions .typed"))
+}
+
+test "a slipped weight is queried, corrected and accepted, and the history has each step" {
+  play(() => {
+    Team { bisi, ada, trial_id, farm_id, .. } = trial_yielding(["12 14 -"])
+    (office, field) = (open_checks(bisi, trial_id), ada.open_tab("/farms/{farm_id}"))
+    field.click("Report C")
+    field.type("Area (m²)", "200")
+    field.type("Root weight (kg)", "2600")
+    expect field.has_text(css("output.warning"), "check both numbers")
+    field.click("Save")
+    expect cards(office) == ["Farm 1: C Odd"]
+
+    office.click("Query C on Farm 1")
+    office.click("Send query")
+    expect office.texts(css(".field-error")) == ["Enter 1 to 300 characters."]
+    office.type("Your question", "Was it 260 kg?")
+    office.click("Send query")
+    expect cards(office) == ["Farm 1: C Queried"] and not office.is_visible("Query C on Farm 1")
+    expect field.has_text(css(".standing"), "in the chart, with an average of 52.0 t/ha")
+    expect query_plot(bisi, farm_id, 2) fails e and e.kind is :invalid
+
+    field.click("My farms")
+    expect questions(field) == ["Farm 1: C", "“Was it 260 kg?”"]
+    expect field.texts(css("main h2")) == ["Questions for you", "Middle Belt"]
+    field.click("Farm 1: C")
+    field.click("Change C")
+    expect field.has_text(css(".question"), "Was it 260 kg?")
+    field.type("Root weight (kg)", "260")
+    field.click("Save")
+    expect field.has_text(css(".standing"), "average of 13.0 t/ha")
+    expect not field.is_visible("Reply on C")
+    field.click("My farms")
+    expect questions(field).is_empty() and not field.is_visible("Questions for you")
+
+    expect cards(office) == ["Farm 1: C Answered"]
+    expect office.texts(css(".checks .figure, .question dd"))
+      == ["13.0 t/ha", "“Was it 260 kg?”", "130.0 t/ha, 2600 kg from 200 m²", "A new report"]
+    office.reload()
+    office.click("Accept C on Farm 1")
+    expect cards(office).is_empty()
+
+    kill()
+    start([])
+    office.visit("/farms/{farm_id}")
+    expect office.count(css(".question")) == 0
+    expect office.texts(css(".history span, .history .typed"))[..5] == [
+      "C · Accepted",
+      "C · 260 kg from 200 m²",
+      "C · Queried",
+      "“Was it 260 kg?”",
+      "C · 2600 kg from 200 m²",
+    ]
+    expect office.texts(css(".history .muted"))[..4].map(it => Text(it.cut(',').0))
+      == ["bisi", "ada", "bisi", "ada"]
+  })
+}
+
+test "a question passes to the farm's new officer, whose reply changes no report" {
+  play(() => {
+    Team { bisi, ada, ada_id, trial_id, farm_id } = trial_yielding(["10 12 0"])
+    _ = bisi.send(Server.farms.add(trial_id, farm_named("Uromi", ada_id)))
+    (bola, bola_id) = invited("bola")
+    office = bisi.open_tab("/farms/{farm_id}")
+    office.click("Query C")
+    office.type("Your question", "Why did it fail?")
+    office.click("Send query")
+    expect not office.is_visible("Reply on C")
+
+    (former, field) = (ada.open_tab("/"), bola.open_tab("/"))
+    expect questions(former).size == 2
+    assign(bisi, farm_id, bola_id)
+    expect questions(former).is_empty() and questions(field) == ["Farm 1: C", "“Why did it fail?”"]
+
+    office.visit("/trials/{trial_id}/checks")
+    while_queried = plot_as_seen(bisi, farm_id, 2)
+    field.click("Farm 1: C")
+    field.click("Reply on C")
+    field.type("Your reply", "The plot was under water for a month")
+    field.click("Send reply")
+    expect bisi.send(Server.checks.accept(while_queried)) fails e and e.code == "changed_elsewhere"
+    expect cards(office) == ["Farm 1: C Answered"]
+    office.click("Accept C on Farm 1")  // The screen changed under the breeder, so this is stopped.
+    expect cards(office) == ["Farm 1: C Answered"]
+    expect office.texts(css(".summary p, .question dd")) == [
+      "0.0 t/ha",
+      "Failed: Flooding",
+      "“Why did it fail?”",
+      "Failed: Flooding",
+      "“The plot was under water for a month”",
+    ]
+    expect field.texts(css(".history span"))[..3]
+      == ["C · Replied", "C · Queried", "C · Failed: Flooding"]
+    expect field.count(css(".history li")) == 5
+
+    office.click("Query C on Farm 1")
+    office.type("Your question", "Were the others?")
+    office.click("Send query")
+    expect cards(office) == ["Farm 1: C Queried"]
+    expect office.texts(css(".question dd"))
+      == ["“Were the others?”", "Failed: Flooding", "None yet"]
+
+    onlooker = open_checks(invited("chidi", :breeder).0, trial_id)
+    expect cards(onlooker) == ["Farm 1: C Queried"] and onlooker.count(css(".checks button")) == 0
+    onlooker.click("Farm 1")
+    expect onlooker.count(css("main button")) == 0
+  })
+}
+
+test "a closed trial's checks read as before and take no steps, until it's reopened" {
+  play(() => {
+    Team { bisi, ada, trial_id, farm_id, .. } = trial_yielding(["10 12 40", "9 8 7", "20 22 24"])
+    ids = bisi.send(Server.farms.in_trial(trial_id)).map(farm => copy farm.id)
+    query_plot(bisi, ids[1], 0)
+    set_farm_aside(bisi, farm_id)
+    results = bisi.send(Server.results.of_trial(trial_id))
+    (office, field) = (open_checks(bisi, trial_id), ada.open_tab("/"))
+
+    bisi.send(Server.trials.close(as_seen(bisi, trial_id)))
+    expect cards(office) == ["Farm 1: C Odd", "Farm 2: A Queried"]
+    expect office.count(css(".checks button")) == 0 and questions(field).is_empty()
+    expect bisi.send(Server.results.of_trial(trial_id)) == results
+    expect query_plot(bisi, ids[0], 2) fails e and e.message.contains("closed")
+    expect accept_plot(bisi, ids[0], 2) fails e and e.message.contains("closed")
+    expect reply_on_plot(ada, ids[1], 0) fails e and e.message.contains("closed")
+    expect set_farm_aside(bisi, ids[0]) fails e and e.message.contains("closed")
+    expect restore_farm(bisi, farm_id) fails e and e.message.contains("closed")
+
+    bisi.send(Server.trials.reopen(as_seen(bisi, trial_id)))
+    expect questions(field) == ["Farm 2: A", "“Sure?”"]
+    reply_on_plot(ada, ids[1], 0)
+    expect cards(office) == ["Farm 2: A Answered", "Farm 1: C Odd"]
   })
 }

@@ -4,10 +4,11 @@ import server/backend { Staff, Tx, User }
 import server/private_rows { Private }
 import ../share/harvest { Outcome, Progress }
 import ../share/nigeria { Region }
-import ../share/plan { Plan }
+import ../share/plan { Plan, Variety }
 import ./access { FarmOutcomes }
 import ./account
 import ./asides { AsideState }
+import ./checks
 import ./state { Contact, Farm, FarmName, FarmerName, Phone, State }
 import ./statuses { Status }
 
@@ -45,13 +46,34 @@ export query in_trial(user: User, db: State, trial_id: Text) -> List<ListedFarm>
   access.farms_in(db, user, trial_id).map(row => listed(db, plan, row))
 }
 
+// A query that's waiting for its officer.
+pub data OpenQuery { farm_id: Text, farm: Text, variety: Variety, question: Text }
+
 // The farms that someone has in one trial.
-pub data Assignment { key trial_id: Text, plan: Plan, farms: List<ListedFarm> }
+pub data Assignment {
+  key trial_id: Text,
+  plan: Plan,
+  farms: List<ListedFarm>,
+  queries: List<OpenQuery>,
+}
 
 export query mine(user: User, db: State) -> List<Assignment> {
   access.trials_to_report_in(db, user).map(((trial_id, trial)) => {
     own = access.farms_in(db, user, trial_id).filter(row => access.is_assigned(user, row.farm))
-    Assignment { trial_id, plan: trial.plan, farms: own.map(row => listed(db, trial.plan, row)) }
+    Assignment {
+      trial_id,
+      plan: trial.plan,
+      farms: own.map(row => listed(db, trial.plan, row)),
+      queries: own.flat_map(row => open_queries(db, user, trial.plan, row)),
+    }
+  })
+}
+
+fn open_queries(db: State, user: User, plan: Plan, row: FarmOutcomes) -> List<OpenQuery> {
+  plan.varieties.filter_map(variety => {
+    question = try checks.question_on(db, user, row.id, variety.id)
+    if question.is_answered { return none }
+    OpenQuery { farm_id: row.id, farm: row.farm.name, variety, question: question.text }
   })
 }
 

@@ -6,10 +6,10 @@ import ../share/harvest { Finding }
 import ../share/plan { Variety }
 import ./access { OpenReport }
 import ./account
-import ./checks { Revision }
+import ./checks { Question, Revision }
 import ./state { Report, State }
 
-pub data Plot { variety: Variety, finding: Finding, revision: Revision }
+pub data Plot { variety: Variety, finding: Finding, revision: Revision, question: Question? }
 
 pub type Event =
   | reported(Finding)
@@ -64,6 +64,7 @@ export query field_book(user: User, db: State, farm_id: Text, before: Text? = no
       variety,
       finding: access.finding(db, user, farm_id, variety.id),
       revision: checks.revision_of(db, farm_id, variety.id),
+      question: checks.question_on(db, user, farm_id, variety.id),
     }),
     history,
     has_earlier: entries.size > history_page_size,

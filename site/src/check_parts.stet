@@ -75,6 +75,27 @@ pub view CheckButtons(name: Str, revision: Revision, may_query: Bool, may_accept
   }
 }
 
+pub view ReplyButton(name: Str, revision: Revision) {
+  live decision = calls.deciding_on(revision)
+  var is_replying = false
+
+  if @is_replying {
+    <RemarkForm
+      label="Your reply"
+      verb="Send reply"
+      on.send={await Server.checks.reply(@decision.seen, value)}
+      on.cancel={@is_replying = false}
+    />
+  } else {
+    <div class="row">
+      <button class="primary" aria-label="Reply on {name}" on.click={@is_replying = true}>
+        "Reply"
+      </button>
+      <small class="muted">"Changing the report answers it too."</small>
+    </div>
+  }
+}
+
 view RemarkForm(label: Str, verb: Str, on.send: Remark, on.cancel) {
   <form on.submit={await on.send(form)}>
     <div><label>{label} <textarea name="value" autofocus></textarea></label></div>

@@ -41,7 +41,13 @@ view FarmScreen(id: Text, before: Text? = none) at "/farms/{id}" in Shell {
   <ul class="cards plots">
     for plot in @book.plots key plot.variety.name {
       others = @book.plots.filter(it => it.variety != plot.variety).map(it => it.finding.outcome)
-      <PlotCard farm_id={id} plot={plot} others={others} may_report={@book.may_report}/>
+      <PlotCard
+        farm_id={id}
+        plot={plot}
+        others={others}
+        may_report={@book.may_report}
+        may_check={@farm.may_change}
+      />
     }
   </ul>
   if before is not none or not @book.history.is_empty() {

@@ -23,6 +23,9 @@ pub view MyFarms(assignments: [Assignment]) {
       <p>"Every plot is reported."</p>
     }
   </hgroup>
+  if assignments.any(trial => not trial.queries.is_empty()) {
+    <Questions assignments={assignments}/>
+  }
   if assignments.is_empty() {
     <div class="empty">
       <Icon name={icons.map_pin}/>
@@ -42,6 +45,29 @@ pub view MyFarms(assignments: [Assignment]) {
       </ul>
     </section>
   }
+}
+
+view Questions(assignments: [Assignment]) {
+  <section>
+    <h2>"Questions for you"</h2>
+    <ul class="cards questions">
+      for trial in assignments {
+        for query in trial.queries key (query.farm_id, query.variety.id) {
+          <li class="card stack">
+            <hgroup>
+              <h3>
+                <a class="card-link" href="/farms/{query.farm_id}">
+                  "{query.farm}: {query.variety.name}"
+                </a>
+              </h3>
+              <p>{trial.plan.name}</p>
+            </hgroup>
+            <p class="typed">"“{query.question}”"</p>
+          </li>
+        }
+      }
+    </ul>
+  </section>
 }
 
 fn plots_left(farm: ListedFarm) -> Int { farm.outcomes.count(outcome => outcome is :missing) }

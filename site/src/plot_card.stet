@@ -4,6 +4,7 @@ import editing { Draft }
 import ../../share/harvest { Cause, Finding, Harvest, Outcome }
 import ../../share/oddness { Oddity }
 import ../../src/plots { Plot }
+import ./check_parts { CheckButtons, QuestionAndAnswer, ReplyButton, may_be_queried }
 import ./figures { describe, tonnes }
 import ./layout { Field }
 
@@ -12,7 +13,13 @@ import ./layout { Field }
 fn draft_name(plot: Plot) -> Text { "plot of {plot.variety.name}" }
 
 // `others` has what became of the farm's other plots.
-pub view PlotCard(farm_id: Text, plot: Plot, others: List<Outcome>, may_report: Bool) {
+pub view PlotCard(
+  farm_id: Text,
+  plot: Plot,
+  others: List<Outcome>,
+  may_report: Bool,
+  may_check: Bool,
+) {
   var is_open = drafts.exists(draft_name(plot))
   live name = plot.variety.name
   live verb = if plot.finding.outcome is :missing { "Report" } else { "Change" }
@@ -34,6 +41,20 @@ pub view PlotCard(farm_id: Text, plot: Plot, others: List<Outcome>, may_report: 
       <PlotForm farm_id={farm_id} plot={plot} others={others} on.close={@is_open = false}/>
     } else {
       <PlotSummary finding={plot.finding}/>
+    }
+    if plot.question is some(question) {
+      <QuestionAndAnswer question={question}/>
+      if may_report and not question.is_answered {
+        <ReplyButton name={@name} revision={plot.revision}/>
+      }
+    }
+    if may_check {
+      <CheckButtons
+        name={@name}
+        revision={plot.revision}
+        may_query={may_be_queried(plot.finding.outcome, plot.question)}
+        may_accept={false}
+      />
     }
   </li>
 }

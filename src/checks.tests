@@ -377,3 +377,33 @@ test "a closed trial's checks read as before and take no steps, until it's reope
     expect cards(office) == ["Farm 2: A Answered", "Farm 1: C Odd"]
   })
 }
+
+// ## The spreadsheet
+
+// Each row's `check` and `set_aside`.
+fn last_columns(person: TestClient, trial_id: Str) -> List<Text> {
+  tab = person.open_tab("/trials/{trial_id}/farms")
+  tab.click("Download CSV")
+  sheet = tab.downloads().last()?.text() else panic("nothing was downloaded")
+  sheet.lines()[1..].map(line => line.split(',').list()[11..].join(","))
+}
+
+test "the spreadsheet says how far each plot has been checked" {
+  play(() => {
+    Team { bisi, ada, trial_id, farm_id, .. } = trial_yielding(["10 12 40", "70 75 80"])
+    accept_plot(bisi, farm_id, 0)
+    for position in 1..3 { query_plot(bisi, farm_id, position) }
+    reply_on_plot(ada, farm_id, 2)
+    expect last_columns(bisi, trial_id) == [",", ",", "odd,", "accepted,", "queried,", "answered,"]
+    report_plot(ada, farm_id, 0, harvested(200, 1_000))
+    expect last_columns(bisi, trial_id)[3] == ","
+  })
+}
+
+test "the spreadsheet keeps the plots of a farm that's set aside" {
+  play(() => {
+    Team { bisi, trial_id, farm_id, .. } = swayed_trial()
+    set_farm_aside(bisi, farm_id)
+    expect last_columns(bisi, trial_id) == List.filled(12, Text(",")) + [",yes", ",yes"]
+  })
+}

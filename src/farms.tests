@@ -235,11 +235,11 @@ test "the download has zero for a failed plot, and a blank for a missing one" wi
     file = copy tab.downloads()[0]
     expect file.name == "Middle Belt.csv" and file.body.starts_with("\u{feff}")
     expect file.text().lines() == [
-      "farm,state,zone,variety,outcome,cause,area_m2,weight_kg,yield_t_ha,farm_average_t_ha,variety_former_names",
-      "Otukpo,Benue,North Central,Hardy,harvested,,25.00,30.10,12.040,6.020,",
-      "Otukpo,Benue,North Central,Bounty,failed,Drought,,,0.000,6.020,",
-      "Uromi,Edo,South South,Hardy,missing,,,,,,",
-      "Uromi,Edo,South South,Bounty,harvested,,20.00,45.00,22.500,,",
+      "farm,state,zone,variety,outcome,cause,area_m2,weight_kg,yield_t_ha,farm_average_t_ha,variety_former_names,check,set_aside",
+      "Otukpo,Benue,North Central,Hardy,harvested,,25.00,30.10,12.040,6.020,,,",
+      "Otukpo,Benue,North Central,Bounty,failed,Drought,,,0.000,6.020,,,",
+      "Uromi,Edo,South South,Hardy,missing,,,,,,,,",
+      "Uromi,Edo,South South,Bounty,harvested,,20.00,45.00,22.500,,,,",
     ]
   })
 }

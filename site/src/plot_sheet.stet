@@ -6,11 +6,12 @@ import ../../src/farms { ListedFarm }
 
 const header: List<Text> = [
   "farm", "state", "zone", "variety", "outcome", "cause", "area_m2", "weight_kg", "yield_t_ha",
-  "farm_average_t_ha", "variety_former_names",
+  "farm_average_t_ha", "variety_former_names", "check", "set_aside",
 ]
 
 const formats: List<csv.ColumnFormat> = [
   :words, :words, :words, :words, :words, :words, :general, :general, :general, :general, :words,
+  :words, :words,
 ]
 
 // Excel needs this to read letters outside ASCII.
@@ -22,12 +23,14 @@ pub fn write(varieties: [Variety], former_names: [Variety], farms: [ListedFarm])
   sheet.write_row(header)
   for farm in farms {
     average = exact_tonnes(harvest.farm_yields(farm.outcomes)?.average)
+    set_aside = if farm.progress is :set_aside { "yes" } else { "" }
     for position, variety in varieties {
       outcome = farm.outcomes[position]
       plot: List<Text> = [farm.name, farm.region.label, farm.region.zone.label, variety.name]
       yields: List<Text> = [exact_tonnes(outcome.per_hectare()), average]
       former = variety.names_in(former_names).join("; ")
-      sheet.write_row(plot + cells_for(outcome) + yields + [former])
+      checking: List<Text> = [farm.statuses[position]?.name else "", set_aside]
+      sheet.write_row(plot + cells_for(outcome) + yields + [former] + checking)
     }
   }
 

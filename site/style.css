@@ -54,6 +54,7 @@ fieldset[name=code] { display: contents }
 
 /* A farm's plots */
 .back { display: inline-flex; align-items: center; gap: .25rem; justify-self: start; text-decoration: none }
+hgroup:has(.whereabouts), .coverage { overflow-wrap: anywhere }
 .whereabouts a { white-space: nowrap }
 .typed { white-space: pre-line; overflow-wrap: anywhere }
 .figure { font-size: 1.75rem; font-weight: 600; line-height: 1.1; font-variant-numeric: tabular-nums }
@@ -75,9 +76,10 @@ fieldset[name=code] { display: contents }
 .plot-list dd { margin: 0; text-align: end; font-variant-numeric: tabular-nums }
 
 /* Checks */
-.checks p { margin: 0 }
+.checks p, .questions p { margin: 0 }
+.questions > li { --gap: .5rem }
 .checks .badge { flex: none }
-.question { display: grid; grid-template-columns: auto minmax(0, 1fr); gap: .3rem .75rem; margin: 0; padding: .6rem .75rem; border-radius: var(--radius); background: var(--muted); font-size: .9rem }
+.question { display: grid; grid-template-columns: auto minmax(0, 1fr); align-items: baseline; gap: .3rem .75rem; margin: 0; padding: .6rem .75rem; border-radius: var(--radius); background: var(--muted); font-size: .9rem }
 .question > dt { font-weight: 400; color: var(--muted-foreground) }
 .question > dd { margin: 0 }
 

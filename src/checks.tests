@@ -378,6 +378,32 @@ test "a closed trial's checks read as before and take no steps, until it's reope
   })
 }
 
+test "checking fits a phone, however long the words are" {
+  set_time_limit(5m)
+  play(() => {
+    Team { bisi, ada, ada_id, trial_id, .. } = trial_yielding(["10 12 40", "20 22 24"])
+    farm_id = bisi.send(Server.farms.add(trial_id, farm_named("W".repeat(60), ada_id)))
+    for position in 0..2 {
+      report_plot(ada, farm_id, position, harvested(200, 2_600))
+      query_plot(bisi, farm_id, position, question: "W".repeat(300))
+    }
+
+    reply_on_plot(ada, farm_id, 0, answer: "W".repeat(300))
+    set_farm_aside(bisi, farm_id, reason: "W".repeat(300))
+    for (person, address) in [
+      (copy bisi, "/trials/{trial_id}/checks"),
+      (copy bisi, "/trials/{trial_id}"),
+      (copy bisi, "/farms/{farm_id}"),
+      (copy ada, "/farms/{farm_id}"),
+      (copy ada, Text("/")),
+    ] {
+      tab = person.open_tab(address)
+      tab.resize(320, 740)
+      expect tab.screen().contains("WWW") and not tab.overflows_horizontally(css("html"))
+    }
+  })
+}
+
 // ## The spreadsheet
 
 // Each row's `check` and `set_aside`.

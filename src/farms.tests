@@ -199,9 +199,25 @@ test "a breeder reassigns a farm, which leaves its old officer's screen" with te
     office.type("Field officer", "mus")
     office.click("musa (musa@example.com)")
     office.click("Save farm")
-    expect office.has_text(css(".whereabouts"), "Officer: musa · Farmer: Ene Ochai")
+    expect office.texts(css(".whereabouts"))
+      == ["Benue · Officer: musa · Farmer: Ene Ochai · 0803 555 0101"]
     wait(5s)
     expect field.is_visible("That farm doesn't exist, or it isn't assigned to you.")
+  })
+}
+
+test "no line of a farm's heading begins with a dot" with test_tabs {
+  set_time_limit(5m)
+  play(() => {
+    Team { bisi, ada_id, trial_id, .. } = team()
+    details = Details { ..farm_named("Uromi", ada_id), farmer: "Ene Oyiwe Ochai ", phone: "0803" }
+    tab = bisi.open_tab("/farms/{bisi.send(Server.farms.add(trial_id, details))}")
+    for width in 280..400 by 6 {
+      tab.resize(width, 740)
+      left = tab.bounding_box(css(".whereabouts")).x
+      dots = tab.bounding_boxes(css(".whereabouts .separator"))
+      expect dots.size == 3 and dots.all(dot => dot.x > left + 10.0)
+    }
   })
 }
 

@@ -96,13 +96,16 @@ view Whereabouts(farm: FarmCard) {
   live details = farm.setup.details
 
   <p class="whereabouts">
-    "{@details.region.label} · Officer: {farm.officer else "nobody yet"}"
-    if not @details.farmer.is_blank() { " · Farmer: {@details.farmer}" }
+    {@details.region.label} <Dot/> "Officer: {(farm.officer else "nobody yet").trim()}"
+    if not @details.farmer.is_blank() { <Dot/> "Farmer: {@details.farmer.trim()}" }
     if not @details.phone.is_blank() {
-      " · " <a href="tel:{@details.phone.replace(" ", "")}">{@details.phone}</a>
+      <Dot/> <a href="tel:{@details.phone.replace(" ", "")}">{@details.phone}</a>
     }
   </p>
 }
+
+// This stays with the word before it, so long as that doesn't end in a space of its own.
+view Dot() { <span class="separator">"\u{a0}·"</span> " " }
 
 // Says whether the farm is in the chart, or what it's waiting for.
 view Standing(plots: [Plot], set_aside_for: Text?) {

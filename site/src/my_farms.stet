@@ -49,7 +49,9 @@ pub view MyFarms(assignments: [Assignment]) {
 
 view Questions(assignments: [Assignment]) {
   <section>
-    <h2>"Questions for you"</h2>
+    <header>
+      <h2>"Questions for you"</h2>
+    </header>
     <ul class="cards questions">
       for trial in assignments {
         for query in trial.queries key (query.farm_id, query.variety.id) {

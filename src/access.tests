@@ -7,7 +7,7 @@ import ../share/harvest { harvested }
 import ../share/plan { Plan }
 import ./account { joined, signed_in }
 import ./asides { AsideState, restore_farm, set_farm_aside }
-import ./checks { accept_plot, query_plot, reply_on_plot }
+import ./checks { Revision, accept_plot, plot_as_seen, query_plot, reply_on_plot }
 import ./farms { Details, Team, assign, farm_named, team }
 import ./main { play }
 import ./people { invited }
@@ -104,6 +104,29 @@ test "another officer in the trial can't tell why a farm was set aside" with sce
   })
 }
 
+test "another officer in the trial can't tell that a plot was queried, answered or accepted"
+    with scenarios {
+  set_time_limit(5m)
+  step = each("query", "reply", "accept")
+  two_worlds.run(play, worlds => {
+    Team { bisi, ada, trial_id, farm_id, .. } = team()
+    (musa, musa_id) = invited("musa")
+    _ = bisi.send(Server.farms.add(trial_id, farm_named("Uromi", musa_id)))
+    for position in 0..2 { report_plot(ada, farm_id, position, harvested(20, 30)) }
+    if step != "query" { query_plot(bisi, farm_id, 0) }
+    seen = plot_as_seen(bisi, farm_id, 0)
+    (owner, call) = match step {
+      "query" => (copy bisi, Server.checks.ask(seen, "Sure?"))
+      "reply" => (copy ada, Server.checks.reply(seen, "Yes"))
+      else => (copy bisi, Server.checks.accept(seen))
+    }
+
+    _ = worlds.secretly(owner: owner, outsiders: [musa, anonymous()], () => owner.post_call(call))
+    try_breeders_calls([musa, anonymous()], trial_id, farm_id: farm_id)
+    expect musa.send(first_report(farm_id, :failed(:pests))) fails _
+  })
+}
+
 test "someone with no farm in a trial can't tell that it has any harvest" with scenarios {
   set_time_limit(5m)
   two_worlds.run(play, worlds => {
@@ -136,6 +159,7 @@ fn try_breeders_calls(outsiders: [TestClient], trial_id: Str, farm_id: Str = "")
   })
 
   aside = Seen.of(AsideState { farm_id, last_id: none, reason: none })
+  plot = Seen.of(Revision { farm_id, variety_id: 1, report_id: none, check_id: none })
   for outsider in outsiders {
     expect outsider.send(Server.trials.start(plan)) fails _
     expect outsider.send(Server.trials.change_plan(trial_id, Edit.of(plan, plan))) fails _
@@ -143,6 +167,8 @@ fn try_breeders_calls(outsiders: [TestClient], trial_id: Str, farm_id: Str = "")
     expect outsider.send(Server.trials.reopen(seen)) fails _
     expect outsider.send(Server.trials.delete(seen)) fails _
     expect outsider.send(Server.asides.restore(aside)) fails _
+    expect outsider.send(Server.checks.reply(plot, "Yes")) fails _
+    expect outsider.send(Server.checks.accept(plot)) fails _
   }
 }
 

@@ -4,6 +4,8 @@ import test_tabs { BrowserTab, css }
 import server/scenarios { TestClient, anonymous, kill, start, wait }
 import ../share/harvest { Outcome, harvested }
 import ./account { signed_in }
+import ./asides { restore_farm, set_farm_aside }
+import ./checks { query_plot, reply_on_plot }
 import ./farms { Team, assign, farm_named, team }
 import ./main { play }
 import ./people { invited }
@@ -400,6 +402,29 @@ test "the history's pages have every report once, newest first" with test_tabs {
     expect not tab.is_visible("Earlier reports")
     if count > 100 { tab.click("Newest reports") }
     expect tab.texts(css(".history .typed"))[0] == "“{count - 1}”"
+  })
+}
+
+test "the history's pages have every check once too, in order among the reports" with test_tabs {
+  set_time_limit(5m)
+  play(() => {
+    Team { bisi, ada, farm_id, .. } = team()
+    for i in 0..120 by 4 {
+      position = i / 4 % 2
+      report_plot(ada, farm_id, position, :failed(:pests), note: "{i}")
+      query_plot(bisi, farm_id, position, question: "{i + 1}")
+      set_farm_aside(bisi, farm_id, reason: "{i + 2}")
+      reply_on_plot(ada, farm_id, position, answer: "{i + 3}")
+      restore_farm(bisi, farm_id)
+    }
+
+    tab = ada.open_tab("/farms/{farm_id}")
+    var words = tab.texts(css(".history .typed"))
+    expect tab.count(css(".history li")) == 100
+    tab.click("Earlier reports")
+    words.append(tab.texts(css(".history .typed")))
+    expect tab.count(css(".history li")) == 50 and not tab.is_visible("Earlier reports")
+    expect words.reversed() == List.filled_by(120, i => "“{i}”")
   })
 }
 

@@ -4,6 +4,7 @@ import random
 import test_tabs { BrowserTab, css }
 import server/scenarios { kill, start, wait }
 import ../share/harvest { Measure, Outcome, harvested }
+import ./checks
 import ./farms { Details, Team, farm_named }
 import ./main { play }
 import ./people { invited }
@@ -587,6 +588,17 @@ test "nothing that a breeder or an officer presses breaks the page" {
     team = harvested_trial()
     open_results(team).run_random_steps(60)
     team.ada.open_tab("/farms/{team.farm_id}").run_random_steps(60)
+  })
+}
+
+test "nothing that's pressed while checking breaks the page" {
+  set_time_limit(5m)
+  play(() => {
+    team = farms.trial_yielding(["10 12 40", "70 0 -"])
+    checks.query_plot(team.bisi, team.farm_id, 0)
+    team.ada.open_tab("/farms/{team.farm_id}").run_random_steps(40)
+    team.bisi.open_tab(each("/trials/{team.trial_id}/checks", "/farms/{team.farm_id}"))
+      .run_random_steps(40)
   })
 }
 

@@ -46,6 +46,14 @@ pub fn oddity(outcomes: [Outcome], position: Size) -> Oddity? {
   if own.per_hectare() > unusual_yield { return :unusually_high }
   var others = List<Harvest>()
   for i, outcome in outcomes {
+    invariant every j in 0..i {
+      if j != position and outcomes[j] is :harvested(it) { others.has(it) }
+    }
+
+    invariant every it in others {
+      any j in 0..i { j != position and outcomes[j] == Outcome.harvested(it) }
+    }
+
     if i != position and outcome is :harvested(other) { others.push(other) }
   }
 

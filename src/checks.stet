@@ -14,7 +14,19 @@ import ./statuses { Status }
 // another id, so this shows whether someone has seen all that has been said of the plot.
 pub data Revision { farm_id: Text, variety_id: Int, report_id: Text?, check_id: Text? }
 
+// Whether the plot has no report or check that's later than these.
+pub spec fn Revision.is_latest(self, db: State) -> Bool {
+  every id: Text {
+    (db.reports.row((@farm_id, @variety_id, id)) is none
+        or (@report_id is some(last) and id <= last))
+      and (db.checks.row((@farm_id, @variety_id, id)) is none
+        or (@check_id is some(last) and id <= last))
+  }
+}
+
 pub fn revision_of(db: State, farm_id: Str, variety_id: Int) -> Revision {
+  claim result.farm_id == farm_id and result.variety_id == variety_id and result.is_latest(db)
+
   Revision {
     farm_id,
     variety_id,
@@ -106,6 +118,9 @@ export mutation ask(
   seen: Seen<Revision>,
   question: Remark,
 ) {
+  claim if succeeds { seen.value.is_latest(old db) }
+  claim identical(db.reports, old db.reports)
+
   Revision { farm_id, variety_id, .. } = seen.value
   _ = access.farm_to_change(db, tx, farm_id)
   check_unchanged(db, seen)
@@ -127,6 +142,9 @@ export mutation reply(
   seen: Seen<Revision>,
   answer: Remark,
 ) {
+  claim if succeeds { seen.value.is_latest(old db) }
+  claim identical(db.reports, old db.reports)
+
   Revision { farm_id, variety_id, .. } = seen.value
   _ = access.farm_to_report_on(db, user, farm_id, doing: "answer its queries")
   check_unchanged(db, seen)
@@ -138,6 +156,9 @@ export mutation reply(
 }
 
 export mutation accept(breeder: Staff, edit db: State, edit tx: Tx, seen: Seen<Revision>) {
+  claim if succeeds { seen.value.is_latest(old db) }
+  claim identical(db.reports, old db.reports)
+
   Revision { farm_id, variety_id, .. } = seen.value
   _ = access.farm_to_change(db, tx, farm_id)
   check_unchanged(db, seen)

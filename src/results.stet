@@ -56,10 +56,11 @@ export query of_trial(user: User, db: State, trial_id: Text) -> Results {
   pooled = access.pooled(db, user, trial_id)
   (set_aside, counted) =
     (pooled.filter(row => row.is_set_aside), pooled.filter(row => not row.is_set_aside))
+  proof set_aside_or_not(pooled)
   Results {
     varieties,
     farms: charted(counted),
-    waiting: counted.filter(row => not is_complete(row)).map(row => row.farm.region),
+    waiting: waiting(counted),
     set_aside: set_aside.map(row => SetAsideFarm { name: row.farm.name, region: row.farm.region }),
     if_restored: if set_aside.is_empty() { [] } else { charted(pooled) },
     to_check: if access.is_breeder(user) {
@@ -68,6 +69,21 @@ export query of_trial(user: User, db: State, trial_id: Text) -> Results {
       []
     },
   }
+}
+
+proof fn set_aside_or_not(rows: [FarmOutcomes]) {
+  claim rows.filter(row => row.is_set_aside).size + rows.filter(row => not row.is_set_aside).size
+    == rows.size
+
+  if rows.size > 0 { set_aside_or_not(rows[..rows.size - 1]) }
+}
+
+fn waiting(rows: [FarmOutcomes]) -> List<Region> {
+  proved require every row in rows { not row.outcomes.is_empty() }
+  claim result == rows.filter(row => has_missing_plot(row)).map(row => row.farm.region)
+  claim result.size + rows.count(is_complete) == rows.size
+
+  rows.filter(row => not is_complete(row)).map(row => row.farm.region)
 }
 
 fn plots_to_check(db: State, varieties: [Variety], rows: [FarmOutcomes]) -> List<Region> {
@@ -90,7 +106,8 @@ spec fn ChartedFarm.is_drawn_from(self, row: FarmOutcomes) -> Bool {
     and every i in 0..row.outcomes.size { @has_failed[i] == (row.outcomes[i] is :failed(_)) }
 }
 
-fn is_complete(row: FarmOutcomes) -> Bool { harvest.farm_yields(row.outcomes) is not none }
+// Whether every plot is reported, even if the farm is set aside.
+fn is_complete(row: FarmOutcomes) -> Bool { harvest.progress(row.outcomes, false) is :complete }
 
 fn charted(pooled: [FarmOutcomes]) -> List<ChartedFarm> {
   // Each farm in the chart has a report for every plot, and is drawn with its own yields.
@@ -112,6 +129,9 @@ fn charted(pooled: [FarmOutcomes]) -> List<ChartedFarm> {
 
   // It has its own region and failed plots too.
   claim are_drawn_from(result, pooled.filter(is_complete))
+  claim if pooled.all(row => not row.outcomes.is_empty()) {
+    are_drawn_from(result, pooled.filter(row => not has_missing_plot(row)))
+  }
 
   // A plot that's counted as failed adds nothing to its variety's yield.
   claim every farm in result {

@@ -160,7 +160,7 @@ spec fn State.is_unreported(self, farm_id: Str, variety_id: Int) -> Bool {
 }
 
 // Whether this is the key of a report, and its plot has no later one.
-spec fn State.is_newest(self, key: ReportKey) -> Bool {
+pub spec fn State.is_newest(self, key: ReportKey) -> Bool {
   @reports.row(key) is not none
     and every id: Text { id <= key.2 or @reports.row((key.0, key.1, id)) is none }
 }
@@ -207,6 +207,19 @@ pub fn State.newest_check(self, farm_id: Str, variety_id: Int) -> CheckKey? {
 pub type Stage = unchecked | queried | answered | accepted
 
 pub fn State.stage(self, farm_id: Str, variety_id: Int) -> Stage {
+  // An acceptance or an unanswered query is always of the report that counts.
+  claim if result is :accepted | :queried {
+    @newest_check(farm_id, variety_id) is some(last)
+      and @checks.row(last) is some(it)
+      and @is_newest((farm_id, variety_id, it.report_id))
+      and if result is :accepted { it.step is :acceptance } else { it.step is :query(_) }
+  }
+
+  // Only an acceptance ends a query.
+  claim (result is :queried | :answered)
+    == (@newest_check(farm_id, variety_id) is some(last)
+      and @checks.row(last)?.step is some(:query(_) | :reply(_)))
+
   key = @newest_check(farm_id, variety_id) else return :unchecked
   check = @checks.get(key) else panic("it was just found")
   stage_after(
@@ -241,6 +254,17 @@ pub fn State.is_set_aside(self, farm_id: Str) -> Bool {
 
 // Only for a farm that's being removed.
 pub fn State.remove_checks(edit self, farm_id: Str) {
-  for key in @checks.keys_in(:under(farm_id)) { @checks.remove(key) }
-  for key in @asides.keys_in(:under(farm_id)) { @asides.remove(key) }
+  claim identical(self, State { ..old self, checks: @checks, asides: @asides })
+  claim every key: CheckKey {
+    identical(@checks.row(key), (old self).checks.row(key))
+      or (key.0 == farm_id and @checks.row(key) is none)
+  }
+
+  claim every key: AsideKey {
+    identical(@asides.row(key), (old self).asides.row(key))
+      or (key.0 == farm_id and @asides.row(key) is none)
+  }
+
+  _ = @checks.remove_range(:under(farm_id))
+  _ = @asides.remove_range(:under(farm_id))
 }

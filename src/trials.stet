@@ -114,6 +114,20 @@ export mutation delete(breeder: Staff, edit db: State, edit tx: Tx, seen: Seen<S
   seen.check_unchanged(summary(db, User.of_staff(breeder), id, saved))
   if saved.is_sample { remove_reports(edit db, id, saved.plan.varieties) }
   for farm_id in db.farms.all_with_key(it => it.trial, id).keys() {
+    invariant every key: state.CheckKey {
+      identical(db.checks.row(key), (old db).checks.row(key))
+        or (db.checks.row(key) is none
+          and db.farms.row(key.0) is none
+          and (old db).farms.row(key.0)?.trial_id == id)
+    }
+
+    invariant every key: state.AsideKey {
+      identical(db.asides.row(key), (old db).asides.row(key))
+        or (db.asides.row(key) is none
+          and db.farms.row(key.0) is none
+          and (old db).farms.row(key.0)?.trial_id == id)
+    }
+
     db.contacts.remove(farm_id)
     db.remove_checks(farm_id)
     db.farms.remove(farm_id)

@@ -78,6 +78,8 @@ hgroup:has(.whereabouts), .coverage { overflow-wrap: anywhere }
 /* Checks */
 .checks p, .questions p { margin: 0 }
 .questions > li { --gap: .5rem }
+/* A unit that's wrong everywhere can put thousands of plots on the list. */
+.checks > li:nth-child(n + 50) { content-visibility: auto; contain-intrinsic-size: auto 22rem }
 .checks .badge { flex: none }
 .question { display: grid; grid-template-columns: auto minmax(0, 1fr); align-items: baseline; gap: .3rem .75rem; margin: 0; padding: .6rem .75rem; border-radius: var(--radius); background: var(--muted); font-size: .9rem }
 .question > dt { font-weight: 400; color: var(--muted-foreground) }

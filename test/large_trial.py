@@ -1,47 +1,13 @@
 #!/usr/bin/env python3
 """Reports 500 farms of 8 varieties to the built server, from several connections at once. It then
-kills the server, starts it again, and checks every farm in the results."""
-import contextlib, http.cookiejar, json, os, subprocess, time, urllib.error, urllib.request, uuid
+kills the server, starts it again, and checks every farm in the results. Last, it queries every odd
+plot, and sets some farms aside."""
+import time
 from concurrent.futures import ThreadPoolExecutor
+from support.client import LOGIN, call, server
 
-URL = os.environ["URL"]
 FARMS = 500
 VARIETIES = [{"id": n, "name": f"Clone {n}"} for n in range(8)]
-LOGIN = {"email": "admin@example.com", "password": "a-long-password"}
-
-cookies = urllib.request.HTTPCookieProcessor(http.cookiejar.CookieJar())
-browser = urllib.request.build_opener(urllib.request.ProxyHandler({}), cookies)
-
-
-def call(export, **arguments):
-    headers = {"Content-Type": "application/json", "Origin": URL, "Idempotency-Key": str(uuid.uuid4())}
-    request = urllib.request.Request(f"{URL}/_calls/{export}", json.dumps(arguments).encode(), headers)
-    try:
-        with browser.open(request, timeout=60) as reply:
-            return json.loads(reply.read() or "null")
-    except urllib.error.HTTPError as refusal:
-        raise SystemExit(f"{export}: {refusal.code} {refusal.read().decode()}")
-
-
-@contextlib.contextmanager
-def server():
-    settings = {"ADMIN_EMAIL": LOGIN["email"], "ADMIN_PASSWORD": LOGIN["password"]}
-    with open("server.log", "a") as log:
-        process = subprocess.Popen([os.environ["PROGRAM"]], env=os.environ | settings, stdout=log, stderr=log)
-    try:
-        wait_until_up()
-        yield
-    finally:
-        process.kill()
-        process.wait()
-
-
-def wait_until_up():
-    for _ in range(600):
-        with contextlib.suppress(OSError):
-            return browser.open(f"{URL}/healthz", timeout=5).close()
-        time.sleep(0.1)
-    raise SystemExit("the server didn't start")
 
 
 def weights(farm):
@@ -73,3 +39,34 @@ with server():
 expected = {f"Farm {n}": [kg * 500 for kg in weights(n)] for n in range(FARMS) if n % 10}
 assert {farm["name"]: farm["harvest"]["yields"] for farm in results["farms"]} == expected
 assert len(results["waiting"]) == FARMS // 10
+
+
+def is_odd(farm, plot):
+    """None is over 60 t/ha, and the plots are all the same size."""
+    own = weights(farm)[plot]
+    others = [kg for other, kg in enumerate(weights(farm)) if kg and other != plot]
+    return own > 3 * max(others) or 0 < 3 * own < min(others)
+
+
+def listed():
+    plots = call("checks/in_trial", trial_id=trial_id)["plots"]
+    return plots, [(plot["farm"]["name"], plot["position"], plot["status"]) for plot in plots]
+
+
+odd = [(f"Farm {n}", plot) for n in range(FARMS) for plot in range(len(weights(n))) if is_odd(n, plot)]
+with server():
+    plots, statuses = listed()
+    assert odd and statuses == [(*plot, "odd") for plot in odd]
+    with ThreadPoolExecutor(8) as pool:
+        list(pool.map(lambda plot: call("checks/ask", seen=plot["revision"], question="ọ" * 300), plots))
+    set_aside = {plot["farm"]["name"]: plot["farm"]["id"] for plot in plots[::2]}
+    for farm_id in set_aside.values():
+        call("asides/set_aside", seen=call("farms/one", id=farm_id)["aside"], reason="ọ" * 300)
+
+with server():
+    assert listed()[1] == [(*plot, "queried") for plot in odd]
+    later = call("results/of_trial", trial_id=trial_id)
+
+assert {farm["name"] for farm in later["farms"]} == expected.keys() - set_aside.keys()
+assert len(later["farms"]) + len(later["waiting"]) + len(later["set_aside"]) == FARMS
+assert later["if_restored"] == results["farms"]

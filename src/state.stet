@@ -207,18 +207,20 @@ pub fn State.newest_check(self, farm_id: Str, variety_id: Int) -> CheckKey? {
 pub type Stage = unchecked | queried | answered | accepted
 
 pub fn State.stage(self, farm_id: Str, variety_id: Int) -> Stage {
-  // An acceptance or an unanswered query is always of the report that counts.
-  claim if result is :accepted | :queried {
-    @newest_check(farm_id, variety_id) is some(last)
-      and @checks.row(last) is some(it)
-      and @is_newest((farm_id, variety_id, it.report_id))
-      and if result is :accepted { it.step is :acceptance } else { it.step is :query(_) }
+  // A plot is accepted, or waiting for an answer, just while its newest check is of that kind and
+  // is of the report that counts.
+  spec last = if @newest_check(farm_id, variety_id) is some(found) {
+    @checks.row(found)
+  } else {
+    none
   }
 
+  spec is_current = last is some(it) and @is_newest((farm_id, variety_id, it.report_id))
+  claim (result is :accepted) == (is_current and last?.step is some(:acceptance))
+  claim (result is :queried) == (is_current and last?.step is some(:query(_)))
+
   // Only an acceptance ends a query.
-  claim (result is :queried | :answered)
-    == (@newest_check(farm_id, variety_id) is some(last)
-      and @checks.row(last)?.step is some(:query(_) | :reply(_)))
+  claim (result is :queried | :answered) == (last?.step is some(:query(_) | :reply(_)))
 
   key = @newest_check(farm_id, variety_id) else return :unchecked
   check = @checks.get(key) else panic("it was just found")

@@ -1,11 +1,11 @@
 # Notes
 
 ## Open questions
-The ticket on checks leaves these open. Each says what the app does today.
+The ticket on hand-overs says that all of an officer's farms pass, "whichever trials they're in". That clashes with two rules below, which it doesn't name, so the rules are kept. Each question says what the app does today.
 
-- Should the spreadsheet say "odd" for an odd harvest on a farm that's set aside? Its `check` follows the Checks tab, so it's blank until the farm is restored.
-- Does a farm that's set aside count in "6 of 7 farms complete"? It doesn't, since its status reads "Set aside". That line adds "1 set aside".
-- Should having been set aside keep a farm from being removed? It doesn't. A farm with no reports can still be removed, and its history goes with it. So do a deleted sample's checks.
+- Should a hand-over move farms in a closed trial? It doesn't, since nothing in a closed trial changes. They stay with the officer, the dialog says so, and the rest pass. To move them, reopen the trial first.
+- Should a breeder's hand-over move farms in another breeder's trial? It doesn't, since only that breeder or an admin changes them. They stay with the officer, the dialog says who can move them, and the rest pass.
+- Should such farms stop the whole hand-over instead? They don't, or last season's closed trial would block this season's. "Whole or not at all" is taken to cover the farms that the dialog lists as passing.
 
 ## Rules that always hold
 
@@ -36,6 +36,10 @@ The ticket on checks leaves these open. Each says what the app does today.
 - A plot has one unanswered query at most.
 - An acceptance covers one report alone, so a later one is judged afresh.
 
+### Hand-overs
+- A hand-over happens whole or not at all, and moves only farms that its dialog listed.
+- It changes nothing about a farm but its officer, so every trial's results stay the same.
+
 ### The chart
 - A failed plot counts as zero yield.
 - An unreported plot is missing, and never counts as zero.
@@ -59,6 +63,7 @@ The ticket on checks leaves these open. Each says what the app does today.
 - A harvest that comes to over 200 t/ha is refused as a slip. An odd one gets a warning, and is saved.
 - A failed plot needs a cause, but no area. A harvest of 0 kg has to be reported as a failure.
 - A report can be withdrawn, by choosing Unknown, which makes the plot missing again.
+- My farms has each trial's unfinished farms first. Its farms and questions, and a hand-over's trials and farms, are ordered by name as on the Checks tab, so Farm 9 comes before Farm 10.
 - A farm's history is shown 100 entries at a time.
 - Yields are worked out to the nearest kg/ha, and shown in t/ha of fresh roots.
 - Lines are fitted by least squares, once two farms' averages differ by at least 0.1 t/ha.
@@ -88,6 +93,12 @@ The ticket on checks leaves these open. Each says what the app does today.
 - The spreadsheet has every plot. Its last columns are `check` (answered, odd, queried, accepted or blank) and `set_aside` (yes or blank).
 - A sample trial is loaded with one odd harvest.
 
+### Handing over farms
+- On People, the menu of each field officer who has farms has Hand over farms, even if they're disabled or only invited. Its dialog lists their farms by trial. Anyone else who isn't disabled can take them, whatever their role.
+- Confirming passes every farm of theirs that the breeder could have edited, and says how many passed and how many stay. If none can pass, there's nothing to confirm.
+- Unanswered questions go with their farms, and one that's set aside stays so. Reports and replies keep their authors, and no account changes.
+- It's refused if nobody is chosen, if that person has been disabled, or if the officer has gained or lost a farm since the list was shown. It's also refused if a listed farm can no longer pass, or now can, as when its trial is closed or reopened. A new report, a check or a new name doesn't stop it.
+
 ### Settled by the owner
 The brief is silent on these.
 
@@ -101,3 +112,6 @@ The brief is silent on these.
 - A farm that has reports may be renamed, or moved to another state. Its harvests go with it, into that zone's results, and nothing records the change.
 - An officer can't change a farm's details, such as the farmer's phone. "Changing a farm" means reporting on it.
 - Any breeder can disable or enable any officer, since officers don't belong to a trial.
+- The spreadsheet's `check` follows the Checks tab, so it's blank for an odd harvest on a farm that's set aside.
+- A farm that's set aside doesn't count in "6 of 7 farms complete". That line adds "1 set aside".
+- A farm with no reports can be removed even if it has been set aside, and its history goes with it. So do a deleted sample's checks.

@@ -1,5 +1,6 @@
 // A trial's farms, which its breeder sets up and assigns to officers.
 import calls { Edit, Seen }
+import extra/text_order
 import server/backend { Staff, Tx, User }
 import server/private_rows { Private }
 import ../share/harvest { Outcome, Progress }
@@ -49,7 +50,7 @@ export query in_trial(user: User, db: State, trial_id: Text) -> List<ListedFarm>
 // A query that's waiting for its officer.
 pub data OpenQuery { farm_id: Text, farm: Text, variety: Variety, question: Text }
 
-// The farms that someone has in one trial.
+// The farms that someone has in one trial, by name.
 pub data Assignment {
   key trial_id: Text,
   plan: Plan,
@@ -59,7 +60,8 @@ pub data Assignment {
 
 export query mine(user: User, db: State) -> List<Assignment> {
   access.trials_to_report_in(db, user).map(((trial_id, trial)) => {
-    own = access.farms_in(db, user, trial_id).filter(row => access.is_assigned(user, row.farm))
+    var own = access.farms_in(db, user, trial_id).filter(row => access.is_assigned(user, row.farm))
+    text_order.sort_by(edit own, row => copy row.farm.name)
     Assignment {
       trial_id,
       plan: trial.plan,

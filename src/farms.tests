@@ -3,6 +3,7 @@ import server/scenarios { TestClient, wait }
 import ../share/harvest { harvested }
 import ../share/oddness { farm_yielding }
 import ./account { joined, signed_in }
+import ./checks { query_plot }
 import ./main { play }
 import ./people { invited }
 import ./plots { report_plot }
@@ -185,6 +186,23 @@ test "an officer's first screen has their farms, with the unfinished ones first"
       == ["To report", "22.5 t/ha", "To report", "To report", "12.0 t/ha", "Failed"]
     expect bisi.open_tab("/farms").is_visible("No farms to report on")
     expect joined("musa").open_tab("/").is_visible("No farms to report on")
+  })
+}
+
+test "My farms orders names as the Checks tab does" with test_tabs {
+  play(() => {
+    Team { bisi, ada, ada_id, trial_id, .. } = team()
+    for name in ["Farm 10", "Zing", "farm 9", "Ẹdẹ"] {
+      id = bisi.send(Server.farms.add(trial_id, farm_named(name, ada_id)))
+      report_plot(ada, id, 0, :failed(:pests))
+      query_plot(bisi, id, 0)
+    }
+
+    tab = ada.open_tab("/")
+    expect tab.texts(css(".cards:not(.questions) h3"))
+      == ["Ẹdẹ", "farm 9", "Farm 10", "Otukpo", "Zing"]
+    expect tab.texts(css(".questions h3"))
+      == bisi.open_tab("/trials/{trial_id}/checks").texts(css(".checks h2"))
   })
 }
 

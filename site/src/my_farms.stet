@@ -39,7 +39,7 @@ pub view MyFarms(assignments: [Assignment]) {
         <h2>{trial.plan.name}</h2>
       </header>
       <ul class="cards">
-        for farm in trial.farms.sorted_by(it => (plots_left(it) == 0, it.name[..])) {
+        for farm in trial.farms.sorted_by(it => plots_left(it) == 0) {
           <FarmTile farm={farm} varieties={trial.plan.varieties}/>
         }
       </ul>

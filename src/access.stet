@@ -110,6 +110,12 @@ pub fn open<T: Copy + Owned>(db: State, user: User, farm_id: Str, stored: Privat
   stored.read(private_rows.read_as(farm_id)) else panic("its owner is its farm")
 }
 
+pub fn may_change_farm(db: State, user: User, id: Str) -> Bool {
+  db.farms.get(id) is some(it)
+    and db.trials.get(it.trial_id) is some(saved)
+    and may_change(user, saved)
+}
+
 pub fn farm_to_change(db: State, tx: Tx, id: Str) -> Farm {
   saved = db.farms.get(id) else fail calls.not_found("That farm has been removed.")
   _ = trial_to_change(db, tx, saved.trial_id)

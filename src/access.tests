@@ -9,6 +9,7 @@ import ./account { joined, signed_in }
 import ./asides { AsideState, restore_farm, set_farm_aside }
 import ./checks { Revision, accept_plot, plot_as_seen, query_plot, reply_on_plot }
 import ./farms { Details, Team, assign, farm_named, team }
+import ./handovers { Holdings, hand_over }
 import ./main { play }
 import ./people { invited }
 import ./plots { first_report, report_plot }
@@ -160,6 +161,7 @@ fn try_breeders_calls(outsiders: [TestClient], trial_id: Str, farm_id: Str = "")
 
   aside = Seen.of(AsideState { farm_id, last_id: none, reason: none })
   plot = Seen.of(Revision { farm_id, variety_id: 1, report_id: none, check_id: none })
+  holdings = Seen.of(Holdings { officer_id: "", passing: [farm_id], staying: [] })
   for outsider in outsiders {
     expect outsider.send(Server.trials.start(plan)) fails _
     expect outsider.send(Server.trials.change_plan(trial_id, Edit.of(plan, plan))) fails _
@@ -169,6 +171,7 @@ fn try_breeders_calls(outsiders: [TestClient], trial_id: Str, farm_id: Str = "")
     expect outsider.send(Server.asides.restore(aside)) fails _
     expect outsider.send(Server.checks.reply(plot, "Yes")) fails _
     expect outsider.send(Server.checks.accept(plot)) fails _
+    expect outsider.send(Server.handovers.confirm(holdings, none)) fails _
   }
 }
 
@@ -200,6 +203,7 @@ fn set_up_users(name: Str) -> Customer {
       "/_calls/trials/change_plan", "/_calls/trials/close", "/_calls/trials/reopen",
       "/_calls/sample/load", "/_calls/farms/add", "/_calls/farms/update", "/_calls/farms/remove",
       "/_calls/asides/*", "/_calls/checks/in_trial", "/_calls/checks/ask", "/_calls/checks/accept",
+      "/_calls/handovers/*",
     ],
     refused: [(signed_out, "/_calls/account/me"), (breeder, only_for_admins)],
     leavers: [(leaver, admin.new_call(Server.people.set_disabled(leaver_id, true)))],
@@ -231,5 +235,6 @@ fn set_up_for_search(name: Str) -> Customer {
   reply_on_plot(officer, reported_farm_id, 0)
   accept_plot(breeder, reported_farm_id, 0)
   _ = breeder.send(Server.trials.change_plan(reported_id, Edit.of(plan, plan_of(["D", "B"]))))
+  _ = hand_over(breeder, officer_id, invited("third-{name}").1)
   customer
 }

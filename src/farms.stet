@@ -173,7 +173,7 @@ export mutation remove(breeder: Staff, edit db: State, edit tx: Tx, seen: Seen<F
   db.remove_checks(id)
 }
 
-fn check_officer(tx: Tx, officer_id: Text?) {
+pub fn check_officer(tx: Tx, officer_id: Text?) {
   id = officer_id else return
   if tx.members.get(id)?.disabled != false {
     fail calls.invalid(

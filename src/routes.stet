@@ -6,6 +6,7 @@ import ./account_mail
 import ./asides
 import ./checks
 import ./farms
+import ./handovers
 import ./people
 import ./plots
 import ./reset
@@ -27,6 +28,7 @@ pub fn add(edit router: backend.Router) {
   asides.add_routes(edit router)
   checks.add_routes(edit router)
   farms.add_routes(edit router)
+  handovers.add_routes(edit router)
   people.add_routes(edit router)
   plots.add_routes(edit router)
   reset.add_routes(edit router)

@@ -1,0 +1,191 @@
+import tasks
+import server/scenarios { TestClient, kill, start }
+import ../share/harvest { harvested }
+import ../share/plan { Plan }
+import ./account { signed_in }
+import ./farms { assign, farm_named }
+import ./main { play }
+import ./people { invited }
+import ./plots { report_plot }
+import ./trials { as_seen, plan_of }
+import ./roles
+import ./checks
+import ./asides
+
+with scenarios
+
+pub fn holdings_as_seen(breeder: TestClient, officer_id: Str) -> Seen<Holdings> {
+  Seen.of(breeder.send(Server.handovers.preview(officer_id)).holdings)
+}
+
+pub fn hand_over(breeder: TestClient, giver_id: Str, taker_id: Text?) -> Receipt {
+  breeder.send(Server.handovers.confirm(holdings_as_seen(breeder, giver_id), taker_id))
+}
+
+data Someone { client: TestClient, id: Text }
+
+fn someone(name: Str, role: roles.Role = :officer) -> Someone {
+  (client, id) = invited(name, role)
+  Someone { client, id }
+}
+
+fn start_trial(breeder: TestClient, name: Str) -> Text {
+  breeder.send(Server.trials.start(Plan { ..plan_of(["A", "B"]), name }))
+}
+
+// Ada has Farm 2 and Farm 10 in Bisi's trial Middle Belt, and Uromi in her Delta. Musa has Farm 9
+// in Middle Belt, and Bola has none.
+data Season {
+  bisi: TestClient,
+  ada: Someone,
+  musa: Someone,
+  bola: Someone,
+  middle_belt: Text,
+  delta: Text,
+  farm_2: Text,
+  farm_9: Text,
+  farm_10: Text,
+  uromi: Text,
+}
+
+// Neither the trials nor the farms are added in the order of their names.
+fn season() -> Season {
+  (bisi, _) = invited("bisi", :breeder)
+  (ada, musa, bola) = (someone("ada"), someone("musa"), someone("bola"))
+  (middle_belt, delta) = (start_trial(bisi, "Middle Belt"), start_trial(bisi, "Delta"))
+  Season {
+    farm_10: bisi.send(Server.farms.add(middle_belt, farm_named("Farm 10", ada.id))),
+    farm_9: bisi.send(Server.farms.add(middle_belt, farm_named("Farm 9", musa.id))),
+    farm_2: bisi.send(Server.farms.add(middle_belt, farm_named("Farm 2", ada.id))),
+    uromi: bisi.send(Server.farms.add(delta, farm_named("Uromi", ada.id))),
+    bisi,
+    ada,
+    musa,
+    bola,
+    middle_belt,
+    delta,
+  }
+}
+
+// Goes by each trial's list of farms, so it doesn't rely on the preview.
+fn farms_of(breeder: TestClient, officer: Str) -> List<Text> {
+  breeder.send(Server.trials.list())
+    .flat_map(trial => breeder.send(Server.farms.in_trial(trial.id)))
+    .filter(farm => farm.officer == officer)
+    .map(farm => farm.name)
+    .sorted()
+}
+
+const adas_farms: List<Text> = ["Farm 10", "Farm 2", "Uromi"]
+
+test "a hand-over passes an officer's farms in every trial, and nobody else's" {
+  play(() => {
+    Season { bisi, ada, bola, .. } = season()
+    expect hand_over(each(copy bisi, signed_in("admin")), ada.id, bola.id)
+      == Receipt { giver: "ada", taker: "bola", passed_count: 3, staying_count: 0 }
+    kill()
+    start([])
+    expect farms_of(bisi, "bola") == adas_farms and farms_of(bisi, "musa") == ["Farm 9"]
+    expect hand_over(bisi, ada.id, bola.id) fails e
+      and e.message == "They have no farms that you can hand over."
+  })
+}
+
+test "a hand-over is refused if it's to nobody who could take it, or if an officer sends it" {
+  play(() => {
+    Season { bisi, ada, musa, bola, .. } = season()
+    seen = holdings_as_seen(bisi, ada.id)
+    bisi.send(Server.people.set_disabled(bola.id, true))
+    for (taker_id, reason) in [
+      (none, "Choose who takes the farms."),
+      (some(copy ada.id), "They have these farms already. Choose someone else."),
+      (some(copy bola.id), "That person can't sign in any more. Choose someone else."),
+      (some(Text("nobody")), "That person can't sign in any more. Choose someone else."),
+    ] {
+      expect bisi.send(Server.handovers.confirm(seen, taker_id)) fails e and e.message == reason
+    }
+
+    expect musa.client.send(Server.handovers.confirm(seen, musa.id)) fails e
+      and e.kind is :forbidden
+    expect musa.client.send(Server.handovers.preview(ada.id)) fails e and e.kind is :forbidden
+    expect farms_of(bisi, "ada") == adas_farms
+  })
+}
+
+test "a hand-over is refused if a farm was gained or lost, or its trial closed, since the list" {
+  play(() => {
+    Season { bisi, ada, musa, bola, delta, farm_9, farm_10, .. } = season()
+    seen = holdings_as_seen(bisi, ada.id)
+    change = each("gain", "loss", "swap", "addition", "removal", "closing")
+    if change is "gain" | "swap" { assign(bisi, farm_9, ada.id) }
+    if change is "loss" | "swap" { assign(bisi, farm_10, musa.id) }
+    if change == "addition" {
+      _ = bisi.send(Server.farms.add(delta, farm_named("Agbor", ada.id)))
+    }
+
+    if change == "removal" {
+      bisi.send(Server.farms.remove(Seen.of(bisi.send(Server.farms.one(farm_10)).setup)))
+    }
+
+    if change == "closing" { bisi.send(Server.trials.close(as_seen(bisi, delta))) }
+    expect bisi.send(Server.handovers.confirm(seen, bola.id)) fails e
+      and e.message.starts_with("ada's farms have changed")
+    expect farms_of(bisi, "bola").is_empty()
+  })
+}
+
+test "a report, a check or a new name doesn't stop a hand-over, and isn't undone by it" {
+  play(() => {
+    Season { bisi, ada, bola, farm_2, farm_10, .. } = season()
+    seen = holdings_as_seen(bisi, ada.id)
+    report_plot(ada.client, farm_2, 0, harvested(200, 200))
+    checks.query_plot(bisi, farm_2, 0)
+    asides.set_farm_aside(bisi, farm_10)
+    was = bisi.send(Server.farms.one(farm_10)).setup.details
+    _ = bisi.send(Server.farms.update(farm_10, calls.Edit.of(was, farm_named("Zing", ada.id))))
+    _ = bisi.send(Server.handovers.confirm(seen, bola.id))
+    expect farms_of(bisi, "bola") == ["Farm 2", "Uromi", "Zing"]
+  })
+}
+
+test "farms in a closed trial or another breeder's stay, even if a request lists them as passing" {
+  play(() => {
+    Season { bisi, ada, bola, delta, .. } = season()
+    (chidi, _) = invited("chidi", :breeder)
+    _ = chidi.send(Server.farms.add(start_trial(chidi, "Coast"), farm_named("Abak", ada.id)))
+    bisi.send(Server.trials.close(as_seen(bisi, delta)))
+    true_list = holdings_as_seen(bisi, ada.id).value
+    all = (true_list.passing + true_list.staying).sorted()
+    forged = Seen.of(Holdings { ..true_list, passing: all, staying: [] })
+    expect bisi.send(Server.handovers.confirm(forged, bola.id)) fails e
+      and e.code == "changed_elsewhere"
+
+    expect hand_over(bisi, ada.id, bola.id)
+      == Receipt { giver: "ada", taker: "bola", passed_count: 2, staying_count: 2 }
+    expect farms_of(bisi, "ada") == ["Abak", "Uromi"]
+    _ = hand_over(signed_in("admin"), ada.id, bola.id)
+    expect farms_of(bisi, "ada") == ["Uromi"]
+
+    while_closed = holdings_as_seen(bisi, ada.id)
+    bisi.send(Server.trials.reopen(as_seen(bisi, delta)))
+    expect bisi.send(Server.handovers.confirm(while_closed, bola.id)) fails e
+      and e.code == "changed_elsewhere"
+    _ = hand_over(bisi, ada.id, bola.id)
+    expect farms_of(bisi, "ada").is_empty()
+  })
+}
+
+test "of hand-overs that are sent at once, one takes every farm" {
+  play(() => {
+    Season { bisi, ada, musa, bola, .. } = season()
+    (admin, seen) = (signed_in("admin"), holdings_as_seen(bisi, ada.id))
+    statuses = tasks.map_index(2, i => match i {
+      0 => bisi.post_call(Server.handovers.confirm(seen, bola.id)).status()
+      else => admin.post_call(Server.handovers.confirm(seen, musa.id)).status()
+    })
+
+    expect statuses.sorted() == [200, 400]
+    expect (farms_of(bisi, "bola").size, farms_of(bisi, "musa").size)
+      == if statuses[0] == 200 { (3, 1) } else { (0, 4) }
+  })
+}

@@ -7,6 +7,7 @@ import ../share/plan { Variety }
 import ./asides { restore_farm, set_farm_aside }
 import ./checks { accept_plot, plot_as_seen, query_plot }
 import ./farms { assign, farm_named }
+import ./handovers { hand_over }
 import ./main { play }
 import ./people { invited }
 import ./plots { Event }
@@ -30,6 +31,7 @@ type Step =
   | report(Officer, Place, Slot, Crop)
   | report_all(Place, Crop)
   | reassign(Place, Officer)
+  | hand_over(Officer, Officer)
   | rename(Slot, Name)
   | swap_names
   | add_variety(Name)
@@ -89,7 +91,7 @@ fn Model.is_listed(self, place: Place, plot: Plot) -> Bool {
   @status(place, plot) is "answered" | "odd" | "queried"
 }
 
-// These three return whether the step is allowed.
+// These four return whether the step is allowed.
 
 fn Model.mark(edit self, place: Place, plot: Plot, mark: Mark) -> Bool {
   is_waiting = @status(place, plot) == "queried"
@@ -114,6 +116,12 @@ fn Model.report(edit self, officer: Officer, place: Place, plot: Plot, crop: Cro
     @marks[(place, plot.id)] = :answered
   }
 
+  true
+}
+
+fn Model.hand_over(edit self, giver: Officer, taker: Officer) -> Bool {
+  if @is_closed or giver == taker or not @officers.has(giver) { return false }
+  @officers = @officers.map(it => if it == giver { taker } else { it })
   true
 }
 
@@ -197,6 +205,11 @@ fn Running.take_step(self, edit model: Model, step: Step, new_id: Int) {
         == not model.is_closed
       if not model.is_closed { model.officers[Int(place)] = officer }
     }
+    :hand_over(giver, taker) => {
+      (giver_id, taker_id) = (@officers[Int(giver)].1, @officers[Int(taker)].1)
+      expect is_accepted(() => { _ = hand_over(@bisi, giver_id, taker_id) })
+        == model.hand_over(giver, taker)
+    }
     :rename(slot, name) => {
       plots[slot % plots.size].name = name
       @replan(edit model, plots)
@@ -275,6 +288,9 @@ fn Running.compare_with(self, model: Model) {
       expect farm.harvest.yields.map(kg => some(Int(kg))) == crops.map(it => it.kg_per_hectare)
       expect farm.has_failed == crops.map(it => it is :lost)
     }
+
+    expect @bisi.send(Server.farms.one(@farm_ids[Int(place)])).officer
+      == model.officers[Int(place)].name
 
     book = @bisi.send(Server.plots.field_book(@farm_ids[Int(place)]))
     expect book.plots.map(it => it.finding.outcome) == crops.map(it => it.outcome)

@@ -126,3 +126,12 @@ hgroup:has(.whereabouts), .coverage { overflow-wrap: anywhere }
   .beside { grid-template-columns: minmax(0, 3fr) minmax(0, 2fr) }
 }
 .person { display: grid; line-height: 1.3 }
+
+/* Handing over farms */
+dialog:has(.handover) { overflow-wrap: anywhere }
+dialog > h2:focus { outline: none }
+.farm-list { display: grid; gap: .25rem }
+.farm-list > h3 { margin: 0; font-size: 1rem }
+.farm-list > ul { columns: 7rem 2; margin: 0; padding: 0 }
+.farm-list li { margin: 0 0 .1rem 1.1rem; break-inside: avoid }
+.staying { --gap: .6rem; padding: .6rem .75rem; border-radius: var(--radius); background: var(--muted) }

@@ -1,5 +1,6 @@
 import tasks
-import server/scenarios { TestClient, kill, start }
+import test_tabs { BrowserTab, css, role }
+import server/scenarios { TestClient, kill, start, wait }
 import ../share/harvest { harvested }
 import ../share/plan { Plan }
 import ./account { signed_in }
@@ -12,7 +13,7 @@ import ./roles
 import ./checks
 import ./asides
 
-with scenarios
+with scenarios, test_tabs
 
 pub fn holdings_as_seen(breeder: TestClient, officer_id: Str) -> Seen<Holdings> {
   Seen.of(breeder.send(Server.handovers.preview(officer_id)).holdings)
@@ -187,5 +188,149 @@ test "of hand-overs that are sent at once, one takes every farm" {
     expect statuses.sorted() == [200, 400]
     expect (farms_of(bisi, "bola").size, farms_of(bisi, "musa").size)
       == if statuses[0] == 200 { (3, 1) } else { (0, 4) }
+  })
+}
+
+// ## Through the page
+
+fn open_dialog(breeder: TestClient, giver: Str) -> BrowserTab {
+  tab = breeder.open_tab("/people")
+  tab.click("Change {giver}@example.com")
+  tab.click("Hand over farms")
+  tab
+}
+
+fn pick(tab: BrowserTab, taker: Str) {
+  tab.type("Who takes them?", taker)
+  tab.click("{taker} ({taker}@example.com)")
+}
+
+// The trials and farms that are to pass, once the page has caught up.
+fn listed(tab: BrowserTab) -> List<Text> {
+  wait(5s)
+  tab.texts(css(".handover > .farm-list :is(h3, li)"))
+}
+
+fn menu_of(tab: BrowserTab, name: Str) -> List<Text> {
+  tab.click("Change {name}@example.com")
+  items = tab.texts(role(:menuitem))
+  tab.press("escape")
+  items
+}
+
+// The role and the number of farms in someone's row on People.
+fn row_of(tab: BrowserTab, name: Str) -> Text {
+  rows = tab.texts(css("tbody td")).chunks(4).map(row => row[..3].join("|"))
+  row = rows.first_where(it => it.starts_with(name)) else panic("not listed")
+  Text(row.cut('|').1 else panic("it has three cells"))
+}
+
+test "a breeder hands over an officer's farms, and only the new officer can report on them" {
+  play(() => {
+    Season { bisi, ada, bola, farm_2, farm_10, uromi, .. } = season()
+    field = ada.client.open_tab("/farms/{farm_2}")
+    field.click("Report A")
+    field.type("Area (m²)", "200")
+    field.type("Root weight (kg)", "200")
+    field.set_network(:offline)  // Otherwise the form would leave her screen with the farm.
+
+    expect menu_of(bisi.open_tab("/people"), "bola") == ["Disable"]
+    tab = open_dialog(bisi, "ada")
+    expect listed(tab) == ["Delta", "Uromi", "Middle Belt", "Farm 2", "Farm 10"]
+    tab.type("Who takes them?", "example")
+    expect tab.texts(css("dialog [role=option]")).map(option => Text(option.cut(' ').0))
+      == ["Admin", "bisi", "bola", "musa"]
+    pick(tab, "bola")
+    tab.click("Hand over")
+    expect tab.is_visible("3 farms passed from ada to bola.") and tab.count(css(".handover")) == 0
+    counts: List<Text> = ["Field officer|0", "Field officer|3", "Field officer|1"]
+    expect ["ada", "bola", "musa"].map(name => row_of(tab, name)) == counts
+
+    field.click("Save")
+    field.set_network(:ok)
+    wait(1m)
+    expect field.screen().contains("That farm doesn't exist, or it isn't assigned to you.")
+    expect bisi.send(Server.plots.field_book(farm_2)).history.is_empty()
+
+    kill()
+    start([])
+    tab.reload()
+    expect ["ada", "bola", "musa"].map(name => row_of(tab, name)) == counts
+    expect signed_in("ada").send(Server.trials.list()).is_empty()
+    for id in [farm_2, farm_10, uromi] { report_plot(bola.client, id, 0, harvested(200, 200)) }
+  })
+}
+
+test "a list that has changed is refused once, and can then be confirmed" {
+  play(() => {
+    Season { bisi, ada, musa, farm_9, farm_10, .. } = season()
+    tab = open_dialog(bisi, "ada")
+    pick(tab, "bola")
+    has_caught_up = each(true, false)
+    if not has_caught_up { tab.set_network(:offline) }
+    assign(bisi, farm_9, ada.id)
+    assign(bisi, farm_10, musa.id)
+    wait(5s)
+    tab.click("Hand over")
+    tab.set_network(:ok)
+    wait(20s)
+    expect tab.texts(css(".form-error"))
+      == ["ada's farms have changed since you looked. Read the list, and try again."]
+    expect farms_of(bisi, "bola").is_empty()
+    expect listed(tab) == ["Delta", "Uromi", "Middle Belt", "Farm 2", "Farm 9"]
+    tab.click("Hand over")
+    expect farms_of(bisi, "bola") == ["Farm 2", "Farm 9", "Uromi"]
+  })
+}
+
+test "a farm that's gained or lost stops a confirmation, but not once the dialog is reopened" {
+  play(() => {
+    Season { bisi, ada, farm_9, farm_10, .. } = season()
+    tab = open_dialog(bisi, "ada")
+    pick(tab, "bola")
+    (is_gain, is_reopened) = (each(true, false), each(true, false))
+    if is_reopened { tab.click("Cancel") }
+    if is_gain { assign(bisi, farm_9, ada.id) } else { assign(bisi, farm_10, none) }
+    wait(5s)
+    if is_reopened {
+      tab.click("Change ada@example.com")
+      tab.click("Hand over farms")
+      expect tab.value("Who takes them?") == ""
+      pick(tab, "bola")
+    }
+
+    tab.click("Hand over")
+    expect farms_of(bisi, "bola").size == if not is_reopened { 0 } else if is_gain { 4 } else { 2 }
+  })
+}
+
+test "a report while the dialog is open doesn't stop it, and nor does a lost reply" {
+  play(() => {
+    Season { bisi, ada, farm_2, .. } = season()
+    tab = open_dialog(bisi, "ada")
+    pick(tab, "bola")
+    report_plot(ada.client, farm_2, 0, harvested(200, 200))
+    wait(5s)
+    tab.set_network(each(:ok, :lost_reply(1)))
+    tab.click("Hand over")
+    expect test_tabs.becomes_true(30s, () => tab.is_visible("3 farms passed from ada to bola."))
+    expect farms_of(bisi, "bola") == adas_farms
+  })
+}
+
+test "the dialog says if nobody is chosen, or if that person has been disabled" {
+  play(() => {
+    Season { bisi, bola, .. } = season()
+    tab = open_dialog(bisi, "ada")
+    tab.click("Hand over")
+    expect tab.texts(css(".field-error")) == ["Choose who takes the farms."]
+    pick(tab, "bola")
+    bisi.send(Server.people.set_disabled(bola.id, true))
+    wait(5s)
+    tab.click("Hand over")
+    expect tab.texts(css(".field-error"))
+      == ["That person can't sign in any more. Choose someone else."]
+    tab.type("Who takes them?", "bol")
+    expect tab.texts(css("dialog [role=option]")).is_empty() and farms_of(bisi, "ada") == adas_farms
   })
 }

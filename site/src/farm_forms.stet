@@ -111,10 +111,17 @@ fn option_for(person: Person) -> Option {
   Option { value: person.id, label: "{person.name} ({person.email})" }
 }
 
+pub const no_such_officer = "Nobody has that name. You can invite them on the People screen."
+
+// Those who can be given a farm, and match what has been typed.
+pub fn officer_options(choices: [Person], typed: Str) -> List<Option> {
+  available = choices.filter(person => not person.is_disabled).map(option_for)
+  matches = available.filter(option => text_search.contains(option.label, typed))
+  matches.sorted_by(option => option.label.lower_ascii())
+}
+
 view OfficerField(edit draft: Draft<Text?>, choices: [Person]) {
   var typed = ""
-  live available = choices.filter(person => not person.is_disabled).map(option_for)
-  live matches = @available.filter(option => text_search.contains(option.label, @typed))
   live current =
     choices.first_where(person => person.id == @draft.value()).map(person => option_for(person))
 
@@ -124,9 +131,9 @@ view OfficerField(edit draft: Draft<Text?>, choices: [Person]) {
       id="officer"
       placeholder="Search by name, or leave it for later"
       value={edit @draft}
-      options={@matches.sorted_by(option => option.label.lower_ascii())}
+      options={officer_options(choices, @typed)}
       saved={@current}
-      no_options="Nobody has that name. You can invite them on the People screen."
+      no_options={no_such_officer}
       on.search={@typed = value}
     />
   </div>

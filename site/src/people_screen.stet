@@ -7,6 +7,7 @@ import widgets/toasts
 import ../../src/account
 import ../../src/people { Person }
 import ../../src/roles { Role }
+import ./handover_dialog { HandoverDialog }
 import ./layout { Field, Shell }
 
 view PeopleScreen() at "/people" in Shell {
@@ -19,6 +20,7 @@ view PeopleScreen() at "/people" in Shell {
     data_table.actions_column("Changes"),
   ]
   live table = data_table.table(@everyone, person => person.id, @columns, default_sort: "name")
+  var handing_over: Person? = none
 
   <title>"People"</title>
   <hgroup>
@@ -30,16 +32,19 @@ view PeopleScreen() at "/people" in Shell {
       <data_table.Search table={@table}/>
       <data_table.Table table={@table} label="People">
         view cell(person, field) {
-          <Cell person={person} field={field} is_admin={@me.is_admin}/>
+          <Cell person={person} field={field} is_admin={@me.is_admin} on.hand_over={@handing_over = person}/>
         }
       </data_table.Table>
       <data_table.Footer table={@table}/>
     </div>
     <InviteForm is_admin={@me.is_admin}/>
   </div>
+  if @handing_over is some(giver) {
+    <HandoverDialog key={giver.id} giver={giver} everyone={@everyone} on.close={@handing_over = none}/>
+  }
 }
 
-view Cell(person: Person, field: Str, is_admin: Bool) {
+view Cell(person: Person, field: Str, is_admin: Bool, on.hand_over) {
   match field {
     "name" => <div class="person">{person.name}<small class="muted">{person.email}</small></div>
     "role" => <span>
@@ -48,13 +53,16 @@ view Cell(person: Person, field: Str, is_admin: Bool) {
       if person.is_disabled { <span class="badge danger">"Disabled"</span> }
     </span>
     "farm_count" => "{person.farm_count}"
-    else => if person.may_change { <PersonMenu person={person} is_admin={is_admin}/> }
+    else => if person.may_change { <PersonMenu person={person} is_admin={is_admin} on.hand_over={on.hand_over()}/> }
   }
 }
 
-view PersonMenu(person: Person, is_admin: Bool) {
+view PersonMenu(person: Person, is_admin: Bool, on.hand_over) {
   <Menu class="ghost icon" aria-label="Change {person.email}">
     view label() { <Icon name={icons.ellipsis}/> }
+    if person.role is :officer and person.farm_count > 0 {
+      <MenuItem on.click={on.hand_over()}>"Hand over farms"</MenuItem>
+    }
     for role in Role.all.filter(it => is_admin and it != person.role) key role {
       <MenuItem on.click={await Server.people.set_role(person.id, role)}>
         "Make {role.label.lower_ascii()}"

@@ -12,6 +12,7 @@ import ./trials { as_seen, plan_of }
 import ./roles
 import ./checks
 import ./asides
+import ./results
 
 with scenarios, test_tabs
 
@@ -332,5 +333,139 @@ test "the dialog says if nobody is chosen, or if that person has been disabled" 
       == ["That person can't sign in any more. Choose someone else."]
     tab.type("Who takes them?", "bol")
     expect tab.texts(css("dialog [role=option]")).is_empty() and farms_of(bisi, "ada") == adas_farms
+  })
+}
+
+test "questions go with their farms, and the reports, results and farms set aside stay as they were" {
+  play(() => {
+    Season { bisi, ada, bola, middle_belt, farm_2, farm_10, .. } = season()
+    for position, kg in [200, 800] {
+      report_plot(ada.client, farm_2, position, harvested(200, harvest.Measure(kg)))
+    }
+
+    checks.query_plot(bisi, farm_2, 0)
+    checks.reply_on_plot(ada.client, farm_2, 0)
+    checks.query_plot(bisi, farm_2, 1, question: "Was it 80 kg?")
+    was = bisi.send(Server.farms.one(farm_10)).setup.details
+    details = farms.Details { ..was, farmer: "Ene Ochai", phone: "0803 555 0101" }
+    _ = bisi.send(Server.farms.update(farm_10, calls.Edit.of(was, details)))
+    asides.set_farm_aside(bisi, farm_10, reason: "Goats got in")
+    results = bisi.send(Server.results.of_trial(middle_belt))
+    history = bisi.send(Server.plots.field_book(farm_2)).history
+    accounts = bisi.send(Server.people.list()).map(it => people.Person { ..it, farm_count: 0 })
+
+    _ = hand_over(bisi, ada.id, bola.id)
+    expect bisi.send(Server.results.of_trial(middle_belt)) == results
+    expect results.farms.map(it => "{it.name} {it.harvest.average}") == ["Farm 2 25000"]
+    expect bola.client.send(Server.plots.field_book(farm_2)).history == history
+    expect history.map(it => it.author) == ["bisi", "ada", "bisi", "ada", "ada"]
+    expect bisi.send(Server.people.list()).map(it => people.Person { ..it, farm_count: 0 })
+      == accounts
+    card = bola.client.send(Server.farms.one(farm_10))
+    expect card.aside.reason == "Goats got in"
+    expect card.setup.details == farms.Details { ..details, officer_id: bola.id }
+
+    tab = bola.client.open_tab("/")
+    expect tab.texts(css(".questions :is(h3, .typed)")) == ["Farm 2: B", "“Was it 80 kg?”"]
+    tab.click("Farm 2: B")
+    tab.click("Reply on B")
+    tab.type("Your reply", "I'll weigh it again")
+    tab.click("Send reply")
+    expect bisi.send(Server.plots.field_book(farm_2)).history[0].author == "bola"
+  })
+}
+
+test "a disabled officer's farms join their new officer's, in the order of their names" {
+  play(() => {
+    Season { bisi, ada, musa, farm_2, .. } = season()
+    bisi.send(Server.people.set_disabled(ada.id, true))
+    tab = open_dialog(bisi, "ada")
+    pick(tab, "musa")
+    tab.click("Hand over")
+    expect row_of(tab, "ada") == "Field officer Disabled|0"
+      and row_of(tab, "musa") == "Field officer|4"
+
+    field = musa.client.open_tab("/")
+    expect field.texts(css("h2, h3"))
+      == ["Delta", "Uromi", "Middle Belt", "Farm 2", "Farm 9", "Farm 10"]
+    for position in 0..2 {
+      report_plot(musa.client, farm_2, position, harvested(200, 200))
+    }
+
+    wait(5s)
+    expect field.texts(css("h3")) == ["Uromi", "Farm 9", "Farm 10", "Farm 2"]
+  })
+}
+
+test "someone who is only invited can take farms, and a breeder can take theirs" {
+  play(() => {
+    Season { bisi, .. } = season()
+    bisi.send(Server.people.invite("ngozi", "ngozi@example.com", :officer))
+    tab = open_dialog(bisi, "musa")
+    pick(tab, "ngozi")
+    tab.click("Hand over")
+    expect tab.is_visible("1 farm passed from musa to ngozi.")
+    tab.click("Change ngozi@example.com")
+    tab.click("Withdraw invitation")
+    expect tab.screen().contains("They have farms.")
+
+    office = open_dialog(signed_in("admin"), "ngozi")
+    pick(office, "bisi")
+    office.click("Hand over")
+    expect office.is_visible("1 farm passed from ngozi to bisi.")
+    expect not menu_of(office, "bisi").has("Hand over farms")  // She isn't a field officer.
+    tab.click("Change ngozi@example.com")
+    tab.click("Withdraw invitation")
+    expect bisi.send(Server.people.list()).all(person => person.name != "ngozi")
+  })
+}
+
+test "the dialog says which farms stay and why, and keeps two trials of one name apart" {
+  play(() => {
+    Season { bisi, ada, delta, .. } = season()
+    (chidi, _) = invited("chidi", :breeder)
+    _ = chidi.send(Server.farms.add(start_trial(chidi, "Coast"), farm_named("Abak", ada.id)))
+    _ = bisi.send(Server.farms.add(start_trial(bisi, "Middle Belt"), farm_named("Farm 3", ada.id)))
+    bisi.send(Server.trials.close(as_seen(bisi, delta)))
+    tab = open_dialog(bisi, "ada")
+    expect listed(tab) == ["Middle Belt", "Farm 2", "Farm 10", "Middle Belt", "Farm 3"]
+    expect tab.texts(css(".staying :is(strong, h3, small, li)")) == [
+      "Staying with ada",
+      "Coast",
+      "Only its breeder, chidi, or an admin can hand these over.",
+      "Abak",
+      "Delta",
+      "This trial is closed, so its farms don't change.",
+      "Uromi",
+    ]
+
+    pick(tab, "bola")
+    tab.click("Hand over")
+    expect tab.is_visible("3 farms passed from ada to bola. 2 farms stay with ada.")
+    again = open_dialog(bisi, "ada")
+    expect again.is_visible("ada has no farms that you can hand over.")
+    expect again.texts(css("dialog button")) == ["Cancel"]
+  })
+}
+
+test "thirty farms with the longest names can be handed over on a phone" {
+  set_time_limit(5m)
+  play(() => {
+    Season { bisi, ada, .. } = season()
+    id = start_trial(bisi, "A".repeat(60))
+    for n in 10..37 {
+      _ = bisi.send(Server.farms.add(id, farm_named("{"W".repeat(58)}{n}", ada.id)))
+    }
+
+    tab = bisi.open_tab("/people")
+    tab.resize(320, 640)
+    tab.click("Change ada@example.com")
+    tab.click("Hand over farms")
+    expect listed(tab).size == 33 and tab.bounding_box(css("dialog h2")).y > 0.0
+    expect not tab.overflows_horizontally(css("html"))
+      and not tab.overflows_horizontally(css("dialog"))
+    pick(tab, "bola")
+    tab.click("Hand over")
+    expect tab.is_visible("30 farms passed from ada to bola.")
   })
 }

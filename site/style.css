@@ -131,7 +131,8 @@ hgroup:has(.whereabouts), .coverage { overflow-wrap: anywhere }
 dialog:has(.handover) { overflow-wrap: anywhere }
 dialog > h2:focus { outline: none }
 .farm-list { display: grid; gap: .25rem }
-.farm-list > h3 { margin: 0; font-size: 1rem }
+.farm-list > h3 { margin: 0; font-size: inherit }
 .farm-list > ul { columns: 7rem 2; margin: 0; padding: 0 }
 .farm-list li { margin: 0 0 .1rem 1.1rem; break-inside: avoid }
+.staying h3 { font-weight: 500 }
 .staying { --gap: .6rem; padding: .6rem .75rem; border-radius: var(--radius); background: var(--muted) }

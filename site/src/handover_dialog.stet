@@ -46,6 +46,19 @@ view HandoverForm(name: Str, preview: Preview, others: [Person], on.close) {
   <form class="handover" on.submit={await confirm(form)}>
     if not @may_confirm { <p>"{name} has no farms that you can hand over."</p> }
     for trial in preview.passing { <FarmList trial={trial}/> }
+    if @may_confirm {
+      <div class="officer-field">
+        <label for="taker">"Who takes them?"</label>
+        <combobox.SearchableSelect
+          id="taker"
+          name="officer_id"
+          placeholder="Search by name"
+          options={officer_options(others, @typed)}
+          no_options={no_such_officer}
+          on.search={@typed = value}
+        />
+      </div>
+    }
     if not preview.staying.is_empty() {
       <div class="staying stack">
         <strong>"Staying with {name}"</strong>
@@ -60,19 +73,6 @@ view HandoverForm(name: Str, preview: Preview, others: [Person], on.close) {
             </small>
           </FarmList>
         }
-      </div>
-    }
-    if @may_confirm {
-      <div class="officer-field">
-        <label for="taker">"Who takes them?"</label>
-        <combobox.SearchableSelect
-          id="taker"
-          name="officer_id"
-          placeholder="Search by name"
-          options={officer_options(others, @typed)}
-          no_options={no_such_officer}
-          on.search={@typed = value}
-        />
       </div>
     }
     <footer>

@@ -36,13 +36,16 @@ view HandoverForm(name: Str, preview: Preview, others: [Person], on.close) {
   fn confirm(officer_id: Text?) {
     receipt = await Server.handovers.confirm(@decision.seen, officer_id) catch e {
       if e.code != "changed_elsewhere" { fail e }
-      fail calls.invalid("{name}'s farms have changed since you looked. Read the list, and try again.")
+      fail calls.invalid(
+        "{name}'s farms have changed since you looked. Read the list, and try again."
+      )
     }
 
     toasts.show(describe(receipt), kind: :success)
     await on.close()
   }
 
+  // allow(unchecked-edit): the field starts empty, and `decision` covers what it replaces.
   <form class="handover" on.submit={await confirm(form)}>
     if not @may_confirm { <p>"{name} has no farms that you can hand over."</p> }
     for trial in preview.passing { <FarmList trial={trial}/> }

@@ -32,7 +32,12 @@ view PeopleScreen() at "/people" in Shell {
       <data_table.Search table={@table}/>
       <data_table.Table table={@table} label="People">
         view cell(person, field) {
-          <Cell person={person} field={field} is_admin={@me.is_admin} on.hand_over={@handing_over = person}/>
+          <Cell
+            person={person}
+            field={field}
+            is_admin={@me.is_admin}
+            on.hand_over={@handing_over = person}
+          />
         }
       </data_table.Table>
       <data_table.Footer table={@table}/>
@@ -40,7 +45,12 @@ view PeopleScreen() at "/people" in Shell {
     <InviteForm is_admin={@me.is_admin}/>
   </div>
   if @handing_over is some(giver) {
-    <HandoverDialog key={giver.id} giver={giver} everyone={@everyone} on.close={@handing_over = none}/>
+    <HandoverDialog
+      key={giver.id}
+      giver={giver}
+      everyone={@everyone}
+      on.close={@handing_over = none}
+    />
   }
 }
 
@@ -53,7 +63,9 @@ view Cell(person: Person, field: Str, is_admin: Bool, on.hand_over) {
       if person.is_disabled { <span class="badge danger">"Disabled"</span> }
     </span>
     "farm_count" => "{person.farm_count}"
-    else => if person.may_change { <PersonMenu person={person} is_admin={is_admin} on.hand_over={on.hand_over()}/> }
+    else => if person.may_change {
+      <PersonMenu person={person} is_admin={is_admin} on.hand_over={on.hand_over()}/>
+    }
   }
 }
 

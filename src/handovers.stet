@@ -71,6 +71,38 @@ export mutation confirm(
   seen: Seen<Holdings>,
   officer_id: Text?,
 ) -> Receipt {
+  // Every farm that was listed as passing has the new officer, and nothing else changes.
+  claim if succeeds {
+    every id: Text {
+      if seen.value.passing.has(id) {
+        (old db).farms.row(id) is some(was)
+          and was.officer_id == seen.value.officer_id
+          and db.farms.row(id) == Farm { ..was, officer_id }
+      } else {
+        db.farms.row(id) == (old db).farms.row(id)
+      }
+    }
+  }
+
+  claim identical(db, State { ..old db, farms: db.farms })
+
+  // No farm is left with nobody, or with someone who can't sign in.
+  claim if succeeds {
+    officer_id is some(id) and (old tx).members.get(id)?.disabled == false
+  }
+
+  // No farm is missed: any that the officer still has was listed as staying, and had to stay.
+  claim if succeeds {
+    every id: Text {
+      if db.farms.row(id) is some(kept) and kept.officer_id == seen.value.officer_id {
+        seen.value.staying.has(id)
+          and (db.trials.row(kept.trial_id) is not some(trial)
+            or trial.is_closed
+            or not access.runs(User.of_staff(breeder), trial))
+      }
+    }
+  }
+
   giver_id = seen.value.officer_id
   giver = account.name_of(db, giver_id)
   taker_id = officer_id else fail calls.invalid("Choose who takes the farms.", field: "officer_id")

@@ -1,7 +1,7 @@
 #!/usr/bin/env python3
 """Reports 500 farms of 8 varieties to the built server, from several connections at once. It then
 kills the server, starts it again, and checks every farm in the results. Last, it queries every odd
-plot, and sets some farms aside."""
+plot, sets some farms aside, and hands all 500 to another officer."""
 import time
 from concurrent.futures import ThreadPoolExecutor
 from support.client import LOGIN, call, server
@@ -70,3 +70,15 @@ with server():
 assert {farm["name"] for farm in later["farms"]} == expected.keys() - set_aside.keys()
 assert len(later["farms"]) + len(later["waiting"]) + len(later["set_aside"]) == FARMS
 assert later["if_restored"] == results["farms"]
+
+with server():
+    call("people/invite", name="Bola", email="bola@example.com", role="officer")
+    taker_id = call("people/list")[1]["id"]
+    preview = call("handovers/preview", officer_id=officer_id)
+    assert [farm["name"] for farm in preview["passing"][0]["farms"]] == [f"Farm {n}" for n in range(FARMS)]
+    assert call("handovers/confirm", seen=preview["holdings"], officer_id=taker_id)["passed_count"] == FARMS
+
+with server():
+    assert [person["farm_count"] for person in call("people/list")] == [0, FARMS]
+    assert call("results/of_trial", trial_id=trial_id) == later
+    assert listed()[1] == [(*plot, "queried") for plot in odd]

@@ -2,7 +2,7 @@
 
 Field officers pool cassava harvests from many farms, and the app shows which varieties hold up on poor land and which need good land.
 
-- **A breeder** chooses a trial's varieties, adds its farms, and assigns each to an officer.
+- **A breeder** chooses a trial's varieties, adds its farms, and assigns each to an officer. If an officer leaves, **Hand over farms** on People passes theirs to someone else.
 - **An officer** reports each plot's area and root weight from their phone, or says that it failed.
 - **The Checks tab** lists a trial's odd harvests. Its breeder can accept one, ask the officer about it, or set the farm aside.
 - **The results** plot each variety against its farm's average yield, with a fitted line (Finlay and Wilkinson's analysis). They show where the lines cross, who leads on the poorer and the richer farms, and how sure that lead is, for all of Nigeria or one zone. The plots can be downloaded as a spreadsheet.
@@ -45,6 +45,11 @@ For checking:
 - None of those changes a report, and nor does setting a farm aside or restoring it.
 - A plot's status is Queried or Accepted exactly when that's its newest check, and no report has come since. It's Answered after a reply, or a query and then a report. Otherwise it's Odd exactly when it's odd and its farm isn't set aside. Making the list, its counts and the spreadsheet from those is only tested.
 
+For a hand-over that's saved. That a fair one goes through, that the dialog shows the farms that its request lists, and that no account changes are only tested:
+- Every farm that its request lists as passing was the old officer's, and is now the chosen person's, who isn't disabled.
+- Nothing else about those farms changes, and nor does any other farm, or any trial, farmer's details, report or check, or what's set aside.
+- No farm is missed. Any that the old officer still has was listed as staying, and is in a closed trial or one that the breeder doesn't run.
+
 For the results that the server sends:
 - A harvest's yield is its weight over its area, a failed plot's is zero, and an unreported plot has none. A farm's average is the mean of its plots' yields. Both are to the nearest kg/ha.
 - The farms in the chart are exactly the trial's farms that have every plot reported and aren't set aside, each with its own yields, failed plots and state. Those that are set aside are named, and the rest are counted as waiting, in their own states. So every farm is counted once.
@@ -80,9 +85,10 @@ These aren't proved. The server tests them as it runs, and saves nothing if one 
 - That what an officer types stays with its variety's name, over generated changes of plan.
 - The page: its tables, headline, chart and spreadsheet are read back and compared. That covers putting the proved answers into words and names, a leader's share of the farms, that each listed crossing has its ring, and who would lead with no farm set aside.
 - That nothing is drawn over a line, and that the strip's figures are whole or hidden. How easy a crowded chart is to read was only judged from pictures.
+- The order of the names on My farms and in a hand-over's dialog.
 - Which zone each state is in, and that a farm's history has every report and check, in order.
 - That no query passes a secret on, by comparing an outsider's replies with and without it. That includes whether a plot on someone else's farm was queried, answered or accepted.
-- That other allowed changes go through, and that refusals say why. Generated runs of reports, checks, renames, reassignments and crashes are compared with a plain model, in src/routes.tests.
+- That other allowed changes go through, and that refusals say why. Generated runs of reports, checks, renames, reassignments, hand-overs and crashes are compared with a plain model, in src/routes.tests.
 - Out-of-date screens, changes that are sent at once, lost replies, crashes, and on the built server, 500 farms and a trial that was saved before there were checks.
 
 A margin treats the farms as independent and their averages as exact. It allows for how far single farms sway the lead, but that doesn't wholly make up for harvests scattering more on rich land. On 20 farms that average about 5 to 45 t/ha, with plots that scatter by a fifth of their yield, one of two equal varieties still gets a "clear lead" on richer farms in about 9% of trials, and not 5%. Nor is it widened for the number of rivals, so take a narrow "clear lead" as a reason to test further.
@@ -96,11 +102,11 @@ Saving needs a connection, though a half-typed report is kept on the phone.
 | share/ | The plan, a plot's outcome, the yields and which are odd, for both the server and the page |
 | src/state.stet, rules.stet, access.stet | What's saved, how it may change, and who may see it |
 | src/statuses.stet | Whether a plot is answered, odd, queried or accepted |
-| src/trials.stet, farms.stet, plots.stet, checks.stet, asides.stet, results.stet | What the page calls. The .tests files beside them also drive the page |
+| src/trials.stet, farms.stet, plots.stet, checks.stet, asides.stet, handovers.stet, results.stet | What the page calls. The .tests files beside them also drive the page |
 | site/src/analysis/ | The lines, crossings, leaders and margins |
 | site/src/results/ | The results screen and its chart |
 
-The page uses Stet's look, data tables, dialogs, tabs, menus, toasts, tooltips and combobox. Stet has no part for charts, so that's drawn here in SVG. The data table's editable grid is left out, since a plot's report is a choice with its own fields, and is mostly entered on a phone. The Checks tab has cards and not a data table, since its order is fixed, and each plot has a question, an answer and a form. A state or a zone is picked with the browser's own select, since those lists are short and fixed.
+The page uses Stet's look, data tables, dialogs, tabs, menus, toasts, tooltips and combobox. Stet has no part for charts, so that's drawn here in SVG. The data table's editable grid is left out, since a plot's report is a choice with its own fields, and is mostly entered on a phone. The Checks tab has cards and not a data table, since its order is fixed, and each plot has a question, an answer and a form. A hand-over's farms are plain lists under their trials, since they're only there to be read. A state or a zone is picked with the browser's own select, since those lists are short and fixed.
 
 ## Putting it online
 Stet's pages are experimental, and `stet doc KNOWN.pages` lists their known bugs.

@@ -235,6 +235,8 @@ fn set_up_for_search(name: Str) -> Customer {
   reply_on_plot(officer, reported_farm_id, 0)
   accept_plot(breeder, reported_farm_id, 0)
   _ = breeder.send(Server.trials.change_plan(reported_id, Edit.of(plan, plan_of(["D", "B"]))))
-  _ = hand_over(breeder, officer_id, invited("third-{name}").1)
+  (_, taker_id) = invited("third-{name}")
+  _ = hand_over(breeder, officer_id, taker_id)
+  customer.staff[0].send(Server.people.set_role(taker_id, :breeder))
   customer
 }

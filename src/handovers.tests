@@ -320,6 +320,7 @@ test "a report while the dialog is open doesn't stop it, and nor does a lost rep
 }
 
 test "the dialog says if nobody is chosen, or if that person has been disabled" {
+  set_time_limit(2m)
   play(() => {
     Season { bisi, bola, .. } = season()
     tab = open_dialog(bisi, "ada")

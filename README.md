@@ -23,52 +23,61 @@ The server also starts with no settings, but then everyone who joins is an offic
 
 ## What's proved
 
-The proofs take Stet's store at its word, and say nothing of a call that panics.
+The proofs take Stet's store and sign-in at their word, and say nothing of a call that panics. Three things that the rules below rely on are only tested:
+- **Roles.** The proofs take each person's role as given. They don't cover who may invite someone, disable them or change their role.
+- **The screens.** The proofs cover what the server does with a request, and the page's calculations. They don't cover that a screen sends what the person saw and chose, or calculates from the right farms and shows the answer. [REVIEWS.md](REVIEWS.md) lists known bugs there.
+- **That an allowed change goes through,** and is saved as it was asked, except where a rule says so.
 
-For every change that the server can make:
-- A report is added only by the officer who is assigned to that farm, in their own name, with the time and the name that its variety has then.
-- No report is changed, and none is erased except a breeder's own in their sample trial. A real trial never becomes a sample.
-- From a trial's first report on, no name passes to or from a variety that has reports, and none is forgotten, so that can't be done in steps either. That names match despite case, spacing and invisible characters is only tested. Nothing stops a rename to a name that the trial hasn't used, since it may be a new spelling. That the results then list the earlier names is only tested.
+### Every change
+- Only a farm's officer adds a report to it. The report has their name, the time, and the name that its variety has then.
+- No report is changed. None is erased, except a breeder's own in their sample trial, and a real trial never becomes a sample.
+- From a trial's first report on, no name passes from one variety to another if either has reports, even in several steps. A variety can still take a name that the trial hasn't used. That the results list its earlier names, and that names match despite case, spacing and invisible characters, is only tested.
 - Only a trial's own breeder or an admin changes the trial, its farms or their farmers' details. No farm moves to another trial.
 - A closed trial's plan, farms, reports and checks don't change.
-- Only a trial's own breeder or an admin queries or accepts a plot, or sets a farm aside or restores it. Only the farm's officer replies. Each step is in its author's name, with the time, and stays as it is unless its farm is removed.
-- A query, a reply or an acceptance is of its plot's newest report. No query is added while one is unanswered, and no reply unless one is.
 
-For reporting:
-- While a trial is open, an officer's report on one of its varieties at their own farm is accepted, if they saw what's on record. It's refused if they saw something else. What they entered is saved for that plot, and no other report is touched.
-- The chart, the farm's page and corrections all go by each plot's newest report, which is the one whose id sorts last.
+### Reports
+- While a trial is open, an officer's report on their own farm is saved if it starts from what's on record for that plot, and is refused if it doesn't. It's saved as they entered it, and no other report is touched.
+- The chart, the farm's page and corrections all go by each plot's newest report. That a new report counts as the newest is checked on every change.
 - A farm's page has at most 100 entries of its history.
 
-For checking:
+### Checks
 - A harvest is found odd exactly when NOTES.md says.
-- A query, a reply or an acceptance is saved only if its request names the plot's newest report and newest check. That the page names the ones that it showed is only tested.
-- None of those changes a report, and nor does setting a farm aside or restoring it.
-- A plot's status is Queried or Accepted exactly when that's its newest check, and no report has come since. It's Answered after a reply, or a query and then a report. Otherwise it's Odd exactly when it's odd and its farm isn't set aside. Making the list, its counts and the spreadsheet from those is only tested.
+- Only a trial's own breeder or an admin queries or accepts a plot, or sets a farm aside or restores it. Only the farm's officer replies.
+- Each of those steps has its author's name and the time, and stays as it is unless its farm is removed. None of them changes a report.
+- A query, a reply or an acceptance is refused if the plot has a newer report or check than the one that it was made on.
+- A plot has one unanswered query at most, and takes a reply only while it has one.
+- A plot is Queried or Accepted exactly when that's its newest check, and no report has come since. It's Answered after a reply, or after a query and then a report. Otherwise it's Odd exactly when its harvest is odd and its farm isn't set aside. Making the Checks tab, its counts and the spreadsheet from those statuses is only tested.
 
-For a hand-over that's saved. That a fair one goes through, that the dialog shows the farms that its request lists, and that no account changes are only tested:
-- Every farm that its request lists as passing was the old officer's, and is now the chosen person's, who isn't disabled.
-- Nothing else about those farms changes, and nor does any other farm, or any trial, farmer's details, report or check, or what's set aside.
-- No farm is missed. Any that the old officer still has was listed as staying, and is in a closed trial or one that the breeder doesn't run.
+### Hand-overs
+Whenever a hand-over is saved:
+- Every farm that it lists as passing was the old officer's, and is now the chosen person's, who isn't disabled.
+- Nothing else about those farms changes, and nor does any other farm, trial, report or check. That no account changes is only tested.
+- No farm is missed. Any that the old officer still has was listed as staying, and is in a closed trial or in another breeder's.
 
-For the results that the server sends:
+### Yields, and the farms in the chart
 - A harvest's yield is its weight over its area, a failed plot's is zero, and an unreported plot has none. A farm's average is the mean of its plots' yields. Both are to the nearest kg/ha.
-- The farms in the chart are exactly the trial's farms that have every plot reported and aren't set aside, each with its own yields, failed plots and state. Those that are set aside are named, and the rest are counted as waiting, in their own states. So every farm is counted once.
-- While any farm is set aside, the results also have the farms that the chart would have if none were.
-- An officer isn't sent how many plots are still to be checked.
+- A farm is in the chart exactly when every plot there is reported and it isn't set aside. It has its own yields, failed plots and state.
+- Every other farm is either named as set aside or counted as waiting, so each is counted once.
+- The farms used for "With no farm set aside" are exactly those that have every plot reported. Who would lead then is only tested.
+- A zone's results have just that zone's farms, and a variety's count of failed plots is its own.
+- An officer's results don't say how many plots are still to be checked.
 
-For what the page works out from those. Fitting the lines and their margins is only tested, so these proofs take both as given:
-- A zone's results have just that zone's farms, whether charted, waiting, set aside or to be checked, and a variety's count of failed plots is its own.
-- The lines run from the poorest farm to the richest. They're left out only if no two farms differ by 0.1 t/ha.
-- Each headline names exactly the varieties whose lines are highest at its end, including all that tie, and for just as far as they stay so. The ranges in the strip under the chart are exact in the same way.
-- A headline has a gap exactly when some rival's line is above zero there, and that gap is never larger than the leader's own figure.
+### Lines and leaders
+Fitting the lines and working out their margins are only tested. These rules start from those margins, and from the lines with their ends rounded to 1 kg/ha.
+- The lines run from the poorest farm to the richest. They're left out only if no two farms' averages differ by 0.1 t/ha.
+- Each headline names exactly the varieties whose lines are highest at its end, including all that tie, and says just how far that lasts. The strip under the chart does the same for every range of farms.
+- A headline gives a gap exactly when some rival's line is above zero there. That gap is never larger than the leader's own figure.
+- A lead is "clear" exactly when it isn't shared, and it's beyond its margin against every rival.
+- There's a margin against a rival exactly when five farms had some roots of one of the two varieties, and two farms' averages still differ by 0.1 t/ha whichever farm is left out. Without one, the headline has "Too few farms to be sure".
 - The slider's ranking has every variety once, from the highest line to the lowest.
-- Two lines are listed as crossing if they change places between the poorest and the richest farm, at zero or above. They aren't if they don't change places, or do so 0.05 t/ha or more below zero. In between is an allowance for rounding, whose size is only tested. Each crossing is listed once, in order, and is right to 1 kg/ha.
+- Two lines are listed as crossing if they change places at zero or above. They aren't if they never change places, or do so 0.05 t/ha or more below zero. Between those two is an allowance for rounding, which is only tested.
+- Each crossing is listed once, in order, and is within 1 kg/ha of where the two lines meet. If they're nearly parallel, rounding their ends can move that place by 0.1 t/ha or more.
 - Each of the five verdicts is given exactly when NOTES.md says. A variety that "does well throughout" is nowhere 0.05 t/ha below the average, and one that "trails throughout" is nowhere that far above it.
-- A lead is "clear" exactly when it isn't shared, and it has a margin against every rival that it's beyond. There's a margin exactly when five farms had some roots of one of the two varieties, and two averages differ by 0.1 t/ha whichever farm is left out. If they don't, both headlines have "too few farms".
 
-For privacy:
-- A farmer's details, a farm's full reports, and the words of its questions, replies and reasons can be opened by four functions, which refuse anyone but a breeder or that farm's officer.
-- A fifth gives a trial's outcomes without the notes, and refuses anyone but a breeder or an officer who has a farm in it.
+### Privacy
+- The server reads farmers' details, the notes on reports, and the words of questions, replies and reasons only for a breeder, or for the officer of the farm that's asked about.
+- The exception is in gathering a trial's harvests, which leaves the notes out. That's only for a breeder, or an officer who has a farm in the trial.
+- That an officer is then sent only their own farm's details and history, and that nothing private is passed on to anyone else, is only tested.
 
 ## What's checked on every change
 

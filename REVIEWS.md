@@ -35,3 +35,30 @@ NOTES.md or README.md allows each of these, but it could hurt someone.
 - The hand-over's dialog, with the list changing while it was open, hidden, offline or waiting on a restart, and with a late request, a double click and a half-typed name.
 - A half-typed report or reply through a reload, a hand-over and back, a closed trial and a rename. Double clicks and taps on Accept.
 - Numbers with commas, blank and invisible names, odd phone numbers and addresses of pages, and names like formulas or dates in the spreadsheet.
+
+## 2027-01-09, second review, of 5f37f2e
+
+This looked where the first didn't, and found one more bug. The code hasn't changed since, so the three above weren't tried again.
+
+### Bug
+
+**4. On a slow connection, Add farms goes back to an earlier farm's state and officer.**
+- Input: in one Add farms dialog, Bisi adds Uromi, in Edo, for Bola. She then fills in Bichi, in Kano, for Ada, presses Enter in Farm name, and starts typing the next name, Rano, before the reply has come. She adds its farmer's name and phone, and presses Enter.
+- Right: Rano is in Kano and is Ada's. The dialog keeps the last farm's state and officer, and does so here if she waits for the reply.
+- Seen: the two fields changed to Edo and Bola as she typed, with no message. Rano was saved that way, so it's in South South and not North West, and Bola gets its farmer's name and phone, while Ada doesn't have it. The wrong values are on the screen before she saves, but she has no reason to look at them again. It happened in all five tries in Chromium, on the built server, with delays of 0.3 to 2 s. If she types ahead after the dialog's first farm, both fields are emptied instead.
+
+### For the owner to decide
+No rule forbids these, but each could hurt someone.
+- **A variety that yields less on every farm can have a "Clear lead" on poorer farms.** On 20 farms, A gave 6, 8, 10 and so on to 44 t/ha. B gave 0.5 less, but never over 20. B is named as the leader on poorer farms, by 5.9 ± 5.7, and "Holds up on poor land", while A "Needs good land". At the poorest farm their lines give 8.7 and 2.8, where the harvests were 5.5 and 6. With 40 such farms it's 6.5 ± 3.6, so more farms don't help. A straight line does this to a variety that levels off, and only the chart's marks show it.
+- **The table's verdicts have no margin.** With just two farms, which gave 21 and 19 t/ha, and 19 and 21.2, A "Holds up on poor land" and B "Needs good land". Only the headlines say "Too few farms to be sure".
+- **A report that couldn't be sent shows only on its farm's page.** Ada corrected 5 kg to 15 with no signal, Save failed, and she closed the tab. My farms then said "Every plot is reported.", with no reminder. Once the farm had passed to Bola, she couldn't read what she had typed.
+- **A trial's tabs drop what's typed, with no notice.** Unsaved changes under Settings, or a question on Checks, are gone after a look at Farms. Leaving Settings by the top bar and pressing Back keeps them.
+- **Some names can't be told apart.** Two officers called Musa Bello are one choice in the Farms tab's filter. The lines of IITA-TMS-IBA980581, IITA-TMS-IBA980505 and IITA-TMS-IBA070593 are all labeled "IITA-TMS-IB…", so only their colors differ.
+
+### What was tried, and held
+- Accounts: inviting an address that's taken or outranks the inviter, joining with an invited one, links that had expired or whose owner was disabled or withdrawn, 120 invitations in a row, ADMIN_EMAIL set to a member's address, and a demotion or a disabling under an open screen.
+- A half-typed report through a sign-out, another person's sign-in, 40 days and another phone's report. Typing while it was being saved, and numbers in other languages and digits.
+- Two people editing one plan or one farm. New trial and the sample with double clicks, and lost, late and repeated requests.
+- The Farms tab's sorting, search, filters and download, and the results on a phone in the dark theme, with 8 varieties that had names such as `__proto__` and `</script>`.
+- The server's clock set back across a restart, its data file cut short, and a second server on the same folder. The last two refuse to start, and say why.
+- 100 officers each asking for changes about once a second, on four trials of 500 farms and 8 varieties. Saving a report and reading it back took under 10 ms.

@@ -391,6 +391,73 @@ fn figure_after(text: Str, words: Str) -> F64? {
   (figure.strip_suffix(".") else figure).to_float()
 }
 
+// ## Leads that the harvests don't bear out
+
+// On 20 farms, A gives 6, 8, 10 and so on to 44 t/ha. `b_for` gives B's yield from A's.
+fn results_beside_a(b_for: fn(F64) -> F64) -> BrowserTab {
+  yields_of_a = List.filled_by(20, i => F64(6 + 2 * i))
+  rows = yields_of_a.map(a => "{a.to_fixed(1)} {b_for(a).to_fixed(1)}")
+  open_results(farms.trial_yielding(rows.map(row => row[..])))
+}
+
+fn headline(tab: BrowserTab, end: Str) -> List<Text> {
+  card = if end == "poorer" { "first" } else { "last" }
+  tab.texts(css(".leaders > li:{card}-child :is(.badge, p)"))
+}
+
+test "a variety that yields less on every farm has no clear lead" {
+  set_time_limit(2m)
+  play(() => {
+    tab = results_beside_a(a => min(a - 0.5, 20.0))
+    for zone in ["", "north_central"] {
+      tab.type("Zone", zone)
+      expect headline(tab, "poorer") == [
+        "Harvests disagree",
+        "B",
+        "Highest where farms average under 12.2 t/ha: 4 of 20 farms.",
+        "At the poorest farm's average of 5.8 t/ha, its line gives 8.7. That's 5.9 ± 5.7 more than A.",
+        "On those farms A averaged 9.0 t/ha, and B 8.5.",
+      ]
+      expect headline(tab, "richer") == [
+        "Clear lead",
+        "A",
+        "Highest where farms average over 12.2 t/ha: 16 of 20 farms.",
+        "At the richest farm's average of 32.0 t/ha, its line gives 41.0. That's 18.0 ± 3.9 more than B.",
+      ]
+    }
+
+    expect tab.texts(css(".leaders .badge.warning")) == ["Harvests disagree"]
+    expect listed_crossings(tab) == ["A overtakes B at 12.2"]
+    expect tab.screen().contains("“Harvests disagree” means")
+  })
+}
+
+test "a lead isn't clear if a rival gave just as much on its farms, and is if it gave less" {
+  set_time_limit(2m)
+  play(() => {
+    extra = each(0.0, 0.5)
+    poorer = headline(results_beside_a(a => min(a + extra, 20.0)), "poorer")
+    if extra == 0.0 {
+      expect poorer[..2] == ["Harvests disagree", "B"]
+      expect poorer[4..] == ["On those farms A averaged 9.0 t/ha, and B 9.0."]
+    } else {
+      expect poorer[..2] == ["Clear lead", "B"] and poorer.size == 4
+      expect poorer[3].ends_with("That's 7.2 ± 6.0 more than A.")
+    }
+  })
+}
+
+test "harvests can disagree with the lead on richer farms too" {
+  set_time_limit(2m)
+  play(() => {
+    tab = results_beside_a(a => max(a + 0.5, 30.0))
+    (poorer, richer) = (headline(tab, "poorer"), headline(tab, "richer"))
+    expect richer[..2] == ["Harvests disagree", "A"] and richer[2].ends_with(": 4 of 20 farms.")
+    expect richer[4..] == ["On those farms B averaged 41.5 t/ha, and A 41.0."]
+    expect poorer[..2] == ["Clear lead", "B"] and poorer.size == 4
+  })
+}
+
 // ## The chart
 
 fn percent_of(tab: BrowserTab, selector: Str, attribute: Str, text: Str = "") -> F64 {

@@ -81,6 +81,12 @@ spec fn Lead.is_judged_fairly(self, farms: [FarmYields], variety_count: Int) -> 
   }
 }
 
+// All that a variety gave on the farms whose averages are in a stretch.
+spec fn total_in(farms: [FarmYields], stretch: Stretch, variety: Int) -> Int {
+  covered = farms.filter(farm => stretch.from <= farm.average <= stretch.to)
+  covered.sum(farm => Int(farm.yields.get(variety) else 0))
+}
+
 // Whichever farm is left out, two of the rest have averages that differ by 0.1 t/ha.
 spec fn can_spare_any(farms: [FarmYields]) -> Bool {
   every left_out in 0..farms.size {
@@ -132,6 +138,19 @@ pub fn analyze(farms: [FarmYields]) -> Analysis? {
   claim if result is some(found) {
     found.on_poorer.is_judged_fairly(farms, found.fits.size)
       and found.on_richer.is_judged_fairly(farms, found.fits.size)
+  }
+
+  // A variety never has a clear lead on farms where another gave as much.
+  claim if result is some(found) {
+    every lead in [found.on_poorer, found.on_richer] {
+      every leader in lead.stretch.leaders {
+        every other in 0..found.fits.size {
+          if lead.certainty is :clear and other != leader {
+            total_in(farms, lead.stretch, leader) > total_in(farms, lead.stretch, other)
+          }
+        }
+      }
+    }
   }
 
   // If the lines' slopes rest on one farm, neither headline has a margin or judges its lead.

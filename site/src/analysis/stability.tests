@@ -357,3 +357,48 @@ test "the rounding of two lines doesn't make a clear lead" {
     analyze(farms_with(rows) + [farm_yielding([13_000, 12_999, 2_000])]) else panic("no lines")
   expect found.on_richer.runner_up()?.size == 1 and found.on_richer.certainty is :close
 }
+
+// ## Leads and harvests
+
+// Each variety follows the land within a floor and a ceiling of its own. Yields are in half t/ha,
+// so that means are often equal.
+fn leveling_farms(edit rng: random.Rng) -> List<FarmYields> {
+  habits = List.filled_by(2 + rng.below(3), _ => {
+    (rng.below(3) - 1, 40 * rng.below(2), 40 + 25 * rng.below(3))
+  })
+
+  List.filled_by(15 + rng.below(15), _ => {
+    land = 12 + rng.below(77)
+    farm_yielding(
+      habits.map(((extra, floor, ceiling)) => 500 * (land + extra).clamp(floor, ceiling))
+    )
+  })
+}
+
+// Each variety's total, on the farms that a headline counts.
+fn totals_for(farms: [FarmYields], lead: Lead) -> List<Int> {
+  var totals = List.filled(farms[0].yields.size, 0)
+  for farm in farms {
+    if farm.average < lead.stretch.from or farm.average > lead.stretch.to { continue }
+    for variety, kg in farm.yields { totals[variety] += kg }
+  }
+
+  totals
+}
+
+test "however varieties level off, a clear leader gave the most on its farms" (seed: u32) {
+  set_time_limit(2m)
+  var rng = random.new(seed), clear = 0
+  for _ in 0..50 {
+    farms = leveling_farms(edit rng)
+    found = analyze(farms) else continue
+    for lead in [found.on_poorer, found.on_richer] {
+      if lead.certainty is not :clear { continue }
+      totals = totals_for(farms, lead)
+      expect totals.count(total => total >= totals[lead.stretch.leaders[0]]) == 1
+      clear += 1
+    }
+  }
+
+  expect clear > 0
+}

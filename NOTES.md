@@ -48,6 +48,7 @@ The ticket on hand-overs says that all of an officer's farms pass, "whichever tr
 - The variety that's named as leading has the highest line there. If several tie, all are named.
 - No line goes beyond the poorest and the richest farm in the chart.
 - A lead is clear only if it's beyond both margins against every rival, so leaving out any one farm never puts a rival's line ahead there.
+- A variety never has a clear lead on farms where a rival gave as much on average.
 - No headline gives a gap that's larger than the leader's own figure.
 - The crossings in the list are exactly those that have a ring on the chart, when no variety is picked out.
 
@@ -70,8 +71,9 @@ The ticket on hand-overs says that all of an officer's farms pass, "whichever tr
 - A line that dips below zero is cut off there, and its figure reads "below 0".
 - A variety "holds up on poor land" if its line is above the farm's average at the poorest farm and below it at the richest, and "needs good land" the other way round. Otherwise it does well throughout, trails throughout, or matches the average. Within 0.05 t/ha counts as level, so a line that's level at one end takes its verdict from the other.
 - Lines tie where they're exactly level, and a lead that would be shown as 0.0 t/ha reads "under 0.1". A farm that's right on a crossing is counted in neither leader's share of the farms.
-- A lead is "clear" if it isn't shared, and it's beyond its 95% margin against every rival. A margin takes five farms where one of the two varieties gave some roots, and only those count in its degrees of freedom. A farm where both failed still counts in their lines.
-- That margin is the larger of two, which have the same t value. One is the textbook's, from the scatter of the two varieties' differences. For the other, each farm of the chart is left out in turn, and it's the root of the sum of the squares of how far the gap moves at the headline's farm average.
+- A lead is "clear" if it isn't shared, it's beyond its 95% margin against every rival, and its variety has a higher mean yield than every rival on the farms that its headline counts. A margin takes five farms where one of the two varieties gave some roots, and only those count in its degrees of freedom. A farm where both failed still counts in their lines.
+- If only its mean stops a lead from being clear, its badge is the warning "Harvests disagree". The headline then gives the mean of the best rival there, or the first in the plan if several tie, and the leader's. Those are means of the plots' yields in kg/ha, with failed plots as zero, and are compared before they're rounded.
+- A lead's margin is the larger of two, which have the same t value. One is the textbook's, from the scatter of the two varieties' differences. For the other, each farm of the chart is left out in turn, and it's the root of the sum of the squares of how far the gap moves at the headline's farm average.
 - If leaving out some farm leaves no two averages that differ by 0.1 t/ha, there's no margin, and both headlines say "Too few farms to be sure", even if the lead is shared.
 - Where the nearest rival's line is at or below zero, to the nearest kg/ha, a headline has no gap and no ±, and says "No other line is above zero there." Its badge, and who "could come out ahead", still go by the full distance between the lines.
 - Lines that meet below zero aren't listed as crossing, and if that leaves none, the list says "No lines cross above zero." Meeting at zero counts. So does missing it by no more than the rounding of the lines' ends could explain, which is usually a few kg/ha, and always under 0.05 t/ha.

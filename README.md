@@ -67,7 +67,8 @@ Fitting the lines and working out their margins are only tested. These rules sta
 - The lines run from the poorest farm to the richest. They're left out only if no two farms' averages differ by 0.1 t/ha.
 - Each headline names exactly the varieties whose lines are highest at its end, including all that tie, and says just how far that lasts. The strip under the chart does the same for every range of farms.
 - A headline gives a gap exactly when some rival's line is above zero there. That gap is never larger than the leader's own figure.
-- A lead is "clear" exactly when it isn't shared, and it's beyond its margin against every rival.
+- A lead is "clear" exactly when it isn't shared, it's beyond its margin against every rival, and its variety gave more than every rival on the farms that it covers. So no variety has a clear lead on farms where another gave as much on average.
+- A lead has "Harvests disagree" exactly when only that last condition fails. It then has the rival that gave the most on those farms, or the first in the plan of those that tie, and the two varieties' means there.
 - There's a margin against a rival exactly when five farms had some roots of one of the two varieties, and two farms' averages still differ by 0.1 t/ha whichever farm is left out. Without one, the headline has "Too few farms to be sure".
 - The slider's ranking has every variety once, from the highest line to the lowest.
 - Two lines are listed as crossing if they change places at zero or above. They aren't if they never change places, or do so 0.05 t/ha or more below zero. Between those two is an allowance for rounding, which is only tested.
@@ -101,6 +102,8 @@ These aren't proved. The server tests them as it runs, and saves nothing if one 
 - Out-of-date screens, changes that are sent at once, lost replies, crashes, and on the built server, 500 farms and a trial that was saved before there were checks.
 
 A margin treats the farms as independent and their averages as exact. It allows for how far single farms sway the lead, but that doesn't wholly make up for harvests scattering more on rich land. On 20 farms that average about 5 to 45 t/ha, with plots that scatter by a fifth of their yield, one of two equal varieties still gets a "clear lead" on richer farms in about 9% of trials, and not 5%. Nor is it widened for the number of rivals, so take a narrow "clear lead" as a reason to test further.
+
+A straight line can flatter a variety that levels off, and "Harvests disagree" won't always catch that. It only compares means over all the farms that a headline counts, so a clear leader may have yielded less on some of them, and its figure may be well above anything that it gave there. The table's verdicts have no margin, and aren't checked against the harvests, so that same variety can still "hold up on poor land". Look at the chart's marks before recommending one.
 
 Saving needs a connection, though a half-typed report is kept on the phone.
 

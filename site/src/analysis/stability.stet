@@ -30,11 +30,18 @@ spec fn Verdict.describes(self, line: Line, span: Span) -> Bool {
 
 pub data Fit { line: Line, slope: F64, r_squared: F64?, verdict: Verdict }
 
-pub table Certainty | label: Str {
-  clear             | "Clear lead"
-  close             | "Too close to call"
-  few_farms         | "Too few farms to be sure"
+pub type Certainty = clear | disputed(Dispute) | close | few_farms
+
+pub table Certainty.label(self) -> Str {
+  :clear       => "Clear lead"
+  :disputed(_) => "Harvests disagree"
+  :close       => "Too close to call"
+  :few_farms   => "Too few farms to be sure"
 }
+
+// A rival that gave as much as the leader on the lead's own farms, and their means there. Those are
+// rounded down, so that showing one in t/ha doesn't round it up twice.
+pub data Dispute { rival: Size, rival_mean: Int, leader_mean: Int }
 
 // Who leads at one end of the span. `gaps` has every other variety, starting with the nearest.
 pub data Lead { stretch: Stretch, height: Int, gaps: List<Gap>, certainty: Certainty }
@@ -63,7 +70,8 @@ pub fn Lead.within_reach(self) -> List<Size> {
 }
 
 // No rival is overlooked, and the lead is clear exactly when it has five farms of which it can
-// spare any, isn't shared, and has a margin against each rival that it's beyond.
+// spare any, isn't shared, has a margin against each rival that it's beyond, and gave more than
+// each on its own farms. If only that last fails, it's disputed.
 spec fn Lead.is_judged_fairly(self, farms: [FarmYields], variety_count: Int) -> Bool {
   has_every_rival = every variety in 0..variety_count {
     @stretch.leaders.has(variety) != any gap in @gaps { gap.rival == variety }
@@ -74,9 +82,16 @@ spec fn Lead.is_judged_fairly(self, farms: [FarmYields], variety_count: Int) -> 
   has_enough_farms = farms.size >= 5
     and can_spare_any(farms)
     and every gap in @gaps { gap.margin is not none }
+  gave_most = every leader in @stretch.leaders {
+    every other in 0..variety_count {
+      other == leader or total_in(farms, @stretch, other) < total_in(farms, @stretch, leader)
+    }
+  }
+
   has_every_rival and match @certainty {
     :few_farms => not has_enough_farms
-    :clear => has_enough_farms and is_alone
+    :clear => has_enough_farms and is_alone and gave_most
+    :disputed(_) => has_enough_farms and is_alone and not gave_most
     :close => has_enough_farms and not is_alone
   }
 }
@@ -311,6 +326,10 @@ fn lead_at(
     }
   }
 
+  claim if result.certainty is :disputed(dispute) {
+    dispute_of(farms, stretch, fitted.size) == dispute
+  }
+
   claim every i in 1..result.gaps.size { result.gaps[i - 1].size <= result.gaps[i].size }
 
   // It gives a gap if any rival's line is above zero, and otherwise says that none is.
@@ -339,12 +358,53 @@ fn lead_at(
       and not rests_on_one_farm(farms)
       and gaps.all(gap => gap.margin is not none),
     stretch.leaders.size == 1 and not gaps.any(gap => gap.is_within_margin()),
+    dispute_of(farms, stretch, fitted.size),
   )
   Lead { stretch, height, gaps, certainty }
 }
 
-table certainty_for(has_enough_farms: Bool, is_alone: Bool) -> Certainty {
-  false | _     => :few_farms
-  true  | true  => :clear
-  true  | false => :close
+// The farms that a headline counts as its leader's.
+pub fn farms_in(farms: [FarmYields], stretch: Stretch) -> List<FarmYields> {
+  farms.filter(farm => stretch.from <= farm.average <= stretch.to)
+}
+
+// A straight line can flatter a variety that levels off, so this goes by the harvests themselves.
+fn dispute_of(farms: [FarmYields], stretch: Stretch, variety_count: Size) -> Dispute? {
+  spec first = stretch.leaders[0]
+  claim (result is none) == every other in 0..variety_count {
+    other == first or total_in(farms, stretch, other) < total_in(farms, stretch, first)
+  }
+
+  // It names the rival that gave the most, or the first in the plan of those that tie.
+  claim if result is some(found) {
+    most = total_in(farms, stretch, found.rival)
+    found.rival != first and found.rival < variety_count and every other in 0..variety_count {
+      total = total_in(farms, stretch, other)
+      other == first or total < most or (total == most and found.rival <= other)
+    }
+  }
+
+  claim if result is some(found) {
+    count = farms.count(farm => stretch.from <= farm.average <= stretch.to)
+    found.rival_mean == total_in(farms, stretch, found.rival) / count
+      and found.leader_mean == total_in(farms, stretch, first) / count
+  }
+
+  (leader, counted) = (stretch.leaders[0], farms_in(farms, stretch))
+  totals = List.filled_by(variety_count, variety => counted.sum(farm => Int(farm.yields[variety])))
+  rivals = List.filled_by(variety_count, variety => Size(variety)).filter(it => it != leader)
+  rival = try rivals.max_by(it => totals[it])
+  if totals[rival] < totals[leader] { return none }
+  Dispute {
+    rival,
+    rival_mean: totals[rival] / counted.size,
+    leader_mean: totals[leader] / counted.size,
+  }
+}
+
+table certainty_for(has_enough_farms: Bool, is_alone: Bool, dispute: Dispute?) -> Certainty {
+  false | _     | _           => :few_farms
+  true  | false | _           => :close
+  true  | true  | some(found) => :disputed(found)
+  true  | true  | none        => :clear
 }

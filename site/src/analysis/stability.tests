@@ -386,6 +386,23 @@ fn totals_for(farms: [FarmYields], lead: Lead) -> List<Int> {
   totals
 }
 
+// The ticket's rule, for a lead that its margins would make clear.
+fn model_certainty(farms: [FarmYields], lead: Lead) -> Certainty {
+  (totals, leader) = (totals_for(farms, lead), lead.stretch.leaders[0])
+  var rival = if leader == 0 { 1 } else { 0 }
+  for variety, total in totals {
+    if variety != leader and total > totals[rival] { rival = variety }
+  }
+
+  if totals[leader] > totals[rival] { return :clear }
+  count = farms.count(farm => lead.stretch.from <= farm.average <= lead.stretch.to)
+  :disputed(Dispute {
+    rival,
+    rival_mean: totals[rival] / count,
+    leader_mean: totals[leader] / count,
+  })
+}
+
 test "however varieties level off, a clear leader gave the most on its farms" (seed: u32) {
   set_time_limit(2m)
   var rng = random.new(seed), clear = 0
@@ -393,6 +410,8 @@ test "however varieties level off, a clear leader gave the most on its farms" (s
     farms = leveling_farms(edit rng)
     found = analyze(farms) else continue
     for lead in [found.on_poorer, found.on_richer] {
+      if lead.certainty is :close | :few_farms { continue }
+      expect lead.certainty == model_certainty(farms, lead)
       if lead.certainty is not :clear { continue }
       totals = totals_for(farms, lead)
       expect totals.count(total => total >= totals[lead.stretch.leaders[0]]) == 1
@@ -401,4 +420,36 @@ test "however varieties level off, a clear leader gave the most on its farms" (s
   }
 
   expect clear > 0
+}
+
+// On 20 farms, the land gives 6, 8, 10 and so on to 44 t/ha. `yields_on` has a farm's in kg/ha.
+fn poorer_lead_for(yields_on: fn(Int) -> List<Int>) -> Lead {
+  farms = List.filled_by(20, i => farm_yielding(yields_on(6_000 + 2_000 * i)))
+  analyze(farms)?.on_poorer else panic("no lines")
+}
+
+test "one kg/ha on one farm decides whether the harvests disagree" {
+  extra = each(-1, 0, 1)
+  lead =
+    poorer_lead_for(land => [land, if land == 6_000 { land + extra } else { min(land, 20_000) }])
+  expect lead.stretch.leaders == [1] and (lead.certainty is :clear) == (extra == 1)
+}
+
+test "a dispute names the rival with the highest mean, or the first of those that tie" {
+  (extra, named) = each((0, 1), (4, 2))
+  lead = poorer_lead_for(land => [min(land - 500, 20_000), land, land + extra])
+  expect lead.certainty is :disputed(dispute) and dispute.rival == named
+}
+
+// B gave 0.5 t/ha more on each of the other 16 farms that its headline counts.
+test "a failed plot counts as zero in the means that a lead is checked against" {
+  rows = List.filled_by(80, i => 6_000 + 2_000 * (i % 20))
+  farms = rows.map(land => farm_yielding([land, min(land + 500, 20_000)])) + farms_with([[10, 0]])
+  expect analyze(farms)?.on_poorer.certainty
+    == :disputed(Dispute { rival: 0, rival_mean: 154_000 / 17, leader_mean: 152_000 / 17 })
+}
+
+test "a mean that's just under a half isn't shown rounded up" {
+  lead = poorer_lead_for(land => [land, min(land - if land == 6_000 { 451 } else { 450 }, 20_000)])
+  expect lead.certainty == :disputed(Dispute { rival: 0, rival_mean: 9_000, leader_mean: 8_549 })
 }

@@ -1,7 +1,7 @@
 // The headline of the results: who leads on the poorer farms, and who on the richer.
 import ../../../src/results { Results }
 import ../analysis/lines { Span, Stretch }
-import ../analysis/stability { Analysis, Lead }
+import ../analysis/stability { Analysis, Dispute, Lead }
 import ../figures { gap_tonnes, tonnes }
 import ./series { VarietyTag, names_of }
 
@@ -54,7 +54,7 @@ view LeadCard(
         class.success={lead.certainty is :clear}
         class.warning={lead.certainty is not :clear}
       >
-        {lead.certainty.label}
+        {lead.certainty.label()}
       </span>
     </header>
     <p class="figure">
@@ -75,6 +75,11 @@ view LeadCard(
         " With more farms, {names_of(results.varieties, lead.within_reach(), conjunction: "or")} could come out ahead."
       }
     </p>
+    if lead.certainty is :disputed(Dispute { rival, rival_mean, leader_mean }) {
+      <p class="warning">
+        "On those farms {results.varieties[rival].name} averaged {tonnes(rival_mean)} t/ha, and {results.varieties[lead.stretch.leaders[0]].name} {tonnes(leader_mean)}."
+      </p>
+    }
     if if_restored is some(other) and other.stretch.leaders != lead.stretch.leaders {
       <p class="warning if-restored">
         "With no farm set aside, {names_of(results.varieties, other.stretch.leaders)} would lead."
@@ -85,7 +90,7 @@ view LeadCard(
 
 // Says how far a lead lasts. A farm that's right on a crossing is a tie, and counts for neither.
 fn reach(stretch: Stretch, span: Span, results: Results) -> Text {
-  count = results.farms.count(farm => stretch.from <= farm.harvest.average <= stretch.to)
+  count = stability.farms_in(results.farms.map(farm => farm.harvest), stretch).size
   share = "{count} of {results.farms.size} farms"
   if stretch.from == stretch.to {
     standing = if stretch.leaders.size > 1 { "Tied" } else { "Highest" }

@@ -63,7 +63,7 @@ pub view VarietyTable(results: Results, analysis: Analysis) {
       view cell(row, field) { <Cell row={row} field={field}/> }
     </data_table.Table>
     <small class="muted">
-      "Yields are in t/ha, and those for the poorest and the richest farm are read from the line. A slope above 1 gains more than the others do from better land, and loses more on worse. The nearer R² is to 1, the closer the harvests lie to the line. A lead's ± is its 95% margin, which allows for how far single farms sway the lead. A lead is clear if it's beyond that against every rival. That takes five farms where the two didn't both fail, and averages that still differ when any one farm is left out."
+      "Yields are in t/ha, and those for the poorest and the richest farm are read from the line. A slope above 1 gains more than the others do from better land, and loses more on worse. The nearer R² is to 1, the closer the harvests lie to the line. A lead's ± is its 95% margin, which allows for how far single farms sway the lead. A lead is clear if it's beyond that against every rival, and its variety averaged more than every rival on the farms that its headline counts. A margin takes five farms where the two didn't both fail, and averages that still differ when any one farm is left out. “Harvests disagree” means that a lead is beyond its margins, but a rival averaged as much or more on those farms. A straight line can flatter a variety that levels off, so look at the chart's marks."
     </small>
   </section>
 }

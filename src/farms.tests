@@ -1,4 +1,4 @@
-import test_tabs { css }
+import test_tabs { BrowserTab, css }
 import server/scenarios { TestClient, wait }
 import ../share/harvest { harvested }
 import ../share/oddness { farm_yielding }
@@ -275,5 +275,67 @@ test "the download has zero for a failed plot, and a blank for a missing one" wi
       "Uromi,Edo,South South,Hardy,missing,,,,,,,,",
       "Uromi,Edo,South South,Bounty,harvested,,20.00,45.00,22.500,,,,",
     ]
+  })
+}
+
+// ## Adding farms on a slow connection
+
+pub fn pick_person(tab: BrowserTab, field: Str, name: Str) {
+  tab.type(field, name)
+  tab.click(css("[role=option]", showing: "{name}@example.com"))
+}
+
+fn open_add_farms(team: Team) -> BrowserTab {
+  tab = team.bisi.open_tab("/trials/{team.trial_id}/farms")
+  tab.click("Add farms")
+  tab
+}
+
+fn fill_in(tab: BrowserTab, name: Str, state: Str, officer: Str, farmer: Str = "") {
+  tab.type("Farm name", name)
+  tab.type("State", state)
+  pick_person(tab, "Field officer", officer)
+  tab.type("Farmer's name", farmer)
+}
+
+// The farm's name, its state, its officer, its farmer and their phone.
+fn in_dialog(tab: BrowserTab) -> Text {
+  officer = tab.value("Field officer").cut('@').0.cut(' ').0
+  (farmer, phone) = (tab.value("Farmer's name"), tab.value("Farmer's phone"))
+  "{tab.value("Farm name")}|{tab.value("State")}|{officer}|{farmer}|{phone}"
+}
+
+// The same for each farm that has been added to the team's trial, once the server has caught up.
+fn added(team: Team) -> List<Text> {
+  wait(1m)
+  team.bisi.send(Server.farms.in_trial(team.trial_id))[1..].map(farm => {
+    Details { farmer, phone, .. } = team.bisi.send(Server.farms.one(farm.id)).setup.details
+    "{farm.name}|{farm.region.name}|{farm.officer else ""}|{farmer}|{phone}"
+  })
+}
+
+test "a late reply leaves the next farm's name, and the state and officer last chosen"
+    with test_tabs {
+  play(() => {
+    (bisis, _) = (team(), invited("bola"))
+    tab = open_add_farms(bisis)
+    (is_first, state) = (each(false, true), each("kano", "jigawa"))
+    var expected = List<Text>()
+    if not is_first {
+      fill_in(tab, "Uromi", "edo", "bola")
+      tab.press_in("Farm name", "enter")
+      expected.push("Uromi|edo|bola||")
+      wait(3s)
+    }
+
+    fill_in(tab, "Bichi", "kano", "ada", farmer: "Sani")
+    tab.set_network(:late_request(2s))
+    tab.press_in("Farm name", "enter")
+    for key in ["R", "a", "n", "o"] { tab.press(key) }
+    if state != "kano" { tab.type("State", state) }
+    wait(3s)
+    expect in_dialog(tab) == "Rano|{state}|ada||"
+    tab.press_in("Farm name", "enter")
+    expect added(bisis) == expected + ["Bichi|kano|ada|Sani|", "Rano|{state}|ada||"]
   })
 }

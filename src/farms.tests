@@ -1,3 +1,5 @@
+import random
+import test_server { NetworkMode }
 import test_tabs { BrowserTab, css }
 import server/scenarios { TestClient, wait }
 import ../share/harvest { harvested }
@@ -337,5 +339,51 @@ test "a late reply leaves the next farm's name, and the state and officer last c
     expect in_dialog(tab) == "Rano|{state}|ada||"
     tab.press_in("Farm name", "enter")
     expect added(bisis) == expected + ["Bichi|kano|ada|Sani|", "Rano|{state}|ada||"]
+  })
+}
+
+test "whenever replies come, the dialog has what was last entered, and each farm is saved so" (
+  seed: u32,
+) with test_tabs {
+  set_time_limit(5m)
+  play(() => {
+    (bisis, _) = (team(), invited("bola"))
+    tab = open_add_farms(bisis)
+    var rng = random.new(seed), expected = List<Text>()
+    var entered: List<Text> = ["", "", "", "", ""]
+    for n in 0..5 {
+      // She fills in the fields in any order, and often leaves the state or the officer as it is.
+      var fields: List<Size> = [0, 1, 2, 3, 4]
+      rng.shuffle(edit fields)
+      for field in fields {
+        if n > 0 and field > 0 and rng.below(2) == 0 { continue }
+        label = ["Farm name", "State", "Field officer", "Farmer's name", "Farmer's phone"][field]
+        entered[field] = match field {
+          1 => ["edo", "kano", "jigawa"][rng.below(3)]
+          2 => ["ada", "bola"][rng.below(2)]
+          else => "{n}{field}"
+        }
+
+        if field == 2 {
+          pick_person(tab, label, entered[2])
+        } else {
+          tab.type(label, entered[field])
+        }
+
+        wait(Duration.from_ms(100 + rng.below(900)))
+        expect in_dialog(tab) == entered.join("|")
+      }
+
+      delay = Duration.from_ms([1, 300, 2_000, 6_000][rng.below(4)])
+      mode: NetworkMode =
+        [NetworkMode.late_request(delay), :late_reply(delay), :lost_reply(1)][rng.below(3)]
+      tab.set_network(mode, optional: true)
+      if rng.below(2) == 0 { tab.click("Add farm") } else { tab.press_in("Farmer's name", "enter") }
+      expected.push(entered.join("|"))
+      for field in [0, 3, 4] { entered[field] = "" }
+      wait(500ms)
+    }
+
+    expect added(bisis) == expected and in_dialog(tab) == entered.join("|")
   })
 }

@@ -57,6 +57,8 @@ The ticket on hand-overs says that all of an officer's farms pass, "whichever tr
 - Adding a variety takes every farm out of the chart until that plot is reported too.
 - No two farms of a trial have the same name.
 - Names are the same if they differ only in case, in the kind or number of spaces between words, or in invisible characters. Accents count. If older data has two such names, one has to be changed at the next edit of that plan or farm.
+- Add farms is ready for the next farm as soon as one is sent, with the state and the officer that were last chosen. No reply changes what has been entered since.
+- A farm that isn't added comes back to its fields, with the reason. If the next has been begun, it's listed in the dialog instead, to edit once the name and the farmer's details are empty. Done waits for farms that are on their way, and doesn't close the dialog if one of those is refused.
 - A farm has at most one officer. An invitation can't be withdrawn while that person has farms.
 - A trial that has no reports can be deleted. A closed one is left off its officers' own lists of farms.
 - A sample trial's farms are assigned to the breeder who loaded it.

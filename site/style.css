@@ -46,6 +46,10 @@ fieldset[name=code] { display: contents }
 .field-pair { display: grid; grid-template-columns: repeat(auto-fit, minmax(min(9rem, 100%), 1fr)); gap: 1rem; align-items: start }
 .officer-field { display: grid; gap: .35rem }
 .officer-field input { width: 100% }
+.refused-farm { display: grid; grid-template-columns: minmax(0, 1fr) auto; align-items: center; gap: .75rem; overflow-wrap: anywhere }
+.refused-farm > p { margin: 0 }
+/* This comes and goes, so it mustn't move the fields. */
+.sending { position: absolute; inset-block-start: .5rem; inset-inline-end: 1rem }
 .meter { display: grid; gap: .35rem; min-width: 13rem }
 .meter progress { width: 100% }
 

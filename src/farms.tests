@@ -387,3 +387,85 @@ test "whenever replies come, the dialog has what was last entered, and each farm
     expect added(bisis) == expected and in_dialog(tab) == entered.join("|")
   })
 }
+
+test "a farm that's refused late comes back to its fields, unless the next has been begun"
+    with test_tabs {
+  play(() => {
+    bisis = team()
+    tab = open_add_farms(bisis)
+    fill_in(tab, "Otukpo", "kano", "ada", farmer: "Sani")
+    tab.set_network(:late_request(2s))
+    tab.press_in("Farmer's name", "enter")
+    (field, text, expected) = each(
+      ("", "", "Otukpo|kano|ada|Sani|"),
+      ("Farm name", "Rano", "Rano|kano|ada||"),
+      ("State", "edo", "|edo|ada||"),
+      ("Field officer", "", "|kano|||"),
+    )
+    if field != "" { tab.type(field, text) }
+    wait(3s)
+    expect in_dialog(tab) == expected
+    if field != "" {
+      expect tab.has_text(
+        css(".refused-farm"),
+        "Otukpo wasn't added. This trial already has a farm",
+      )
+      expect tab.is_disabled("Edit Otukpo") == (field == "Farm name")
+      tab.type("Farm name", "")
+      tab.click("Edit Otukpo")
+    }
+
+    expect tab.texts(css(".field-error, .refused-farm"))
+      == ["This trial already has a farm with that name."]
+    tab.type("Farm name", "Bichi")
+    tab.click("Add farm")
+    expect added(bisis) == ["Bichi|kano|ada|Sani|"] and tab.count(css(".field-error")) == 0
+  })
+}
+
+test "farms that are entered during an outage can all be sent again" with test_tabs {
+  play(() => {
+    bisis = team()
+    tab = open_add_farms(bisis)
+    fill_in(tab, "Bichi", "kano", "ada", farmer: "Sani")
+    tab.set_network(:offline)
+    tab.press_in("Farm name", "enter")
+    fill_in(tab, "Uromi", "edo", "bisi")
+    tab.press_in("Farm name", "enter")
+    wait(1m)
+    tab.set_network(:ok)
+    tab.click("Add farm")
+    wait(1s)
+    tab.click("Edit Bichi")
+    tab.click("Add farm")
+    expect added(bisis) == ["Uromi|edo|bisi||", "Bichi|kano|ada|Sani|"]
+  })
+}
+
+test "Done waits for a farm that's on its way, and the dialog stays if that's refused"
+    with test_tabs {
+  play(() => {
+    tab = open_add_farms(team())
+    is_taken = each(true, false)
+    fill_in(tab, if is_taken { "Otukpo" } else { "Bichi" }, "kano", "ada")
+    tab.set_network(:late_request(2s))
+    tab.press_in("Farm name", "enter")
+    tab.click("Done")
+    expect tab.is_visible("Sending…")
+    wait(3s)
+    expect tab.count(css("dialog form")) == tab.count(css(".field-error"))
+    expect tab.is_visible("Added Bichi.") != is_taken and tab.is_visible("Done") == is_taken
+  })
+}
+
+test "a double click adds one farm, and leaves nothing unsaved" with test_tabs {
+  play(() => {
+    bisis = team()
+    tab = open_add_farms(bisis)
+    fill_in(tab, "Bichi", "kano", "ada")
+    tab.double_click("Add farm")
+    expect added(bisis) == ["Bichi|kano|ada||"] and tab.count(css(".field-error")) == 0
+    tab.reload()
+    expect not tab.screen().contains("may not have been saved")
+  })
+}

@@ -1,5 +1,7 @@
 // The forms in which a breeder sets up a farm.
+import calls { CallError }
 import editing { Draft }
+import page
 import text_search
 import widgets/combobox { Option }
 import widgets/dialog
@@ -9,7 +11,11 @@ import ../../src/farms { Details, FarmSetup }
 import ../../src/people { Person }
 import ./layout { Field }
 
+// A farm that was sent, and what went wrong.
+data Refusal { key id: Text, details: Details, error: CallError }
+
 // This stays open, and keeps the state and the officer, since neighboring farms are added together.
+// The form is cleared as soon as a farm is sent, so that the next can be typed before the reply.
 pub view NewFarmDialog(trial_id: Text, on.close) {
   var previous: Details? = none
   var draft = Draft<Details>.blank().preset((edit new) => {
@@ -19,27 +25,89 @@ pub view NewFarmDialog(trial_id: Text, on.close) {
     }
   })
 
-  <dialog.AlertDialog aria-label="Add farms to this trial" on.close={on.close()}>
+  var is_untouched = true
+  var refusals: List<Refusal> = []
+  var correcting: Refusal? = none
+  live is_blank = [@draft.name.text(), @draft.farmer.text(), @draft.phone.text()].all(it => it.is_blank())
+
+  // The form would take no entries while it waited, if it were passed to `add` itself.
+  fn send(details: Details) {
+    @previous = details
+    @is_untouched = true
+    @correcting = none
+    add(details)
+  }
+
+  action add(details: Details) {
+    overlap if running
+
+    _ = await Server.farms.add(trial_id, details) catch error {
+      refusal = Refusal { id: page.uuid(), details, error }
+      if @is_untouched and @previous == details { correct(refusal) } else { @refusals.push(refusal) }
+      return
+    }
+
+    toasts.show("Added {details.name}.", kind: :success)
+  }
+
+  fn correct(refusal: Refusal) {
+    @draft.set(refusal.details)
+    @is_untouched = false
+    @correcting = refusal
+    @refusals.retain(it => it.id != refusal.id)
+    Window.focus("farm-name")
+  }
+
+  // If a farm that's still on its way is refused, the dialog stays open to say so.
+  action close() {
+    skip if running
+
+    seen = (@refusals, @correcting)
+    await until not add.running
+    if (@refusals, @correcting) == seen { on.close() }
+  }
+
+  <dialog.AlertDialog aria-label="Add farms to this trial" on.close={close()}>
     <h2>"Add farms to this trial"</h2>
+    if add.running { <small class="muted sending">"Sending…"</small> }
     <form
       edits={edit @draft}
       key={trial_id}
+      on.input={@is_untouched = false}
+      on.change={@is_untouched = false}
       on.submit={
-        added = @draft.value()
-        _ = await Server.farms.add(trial_id, form)
-        toasts.show("Added {added?.name else "the farm"}.", kind: :success)
-        @previous = added
+        send(form)
         form.reset()
         Window.focus("farm-name")
       }
     >
-      <FarmFields draft={edit @draft}/>
+      <FarmFields draft={edit @draft}>
+        if @correcting is some(refusal) {
+          <small class="field-error" role="alert">{refusal.error.message}</small>
+        }
+        for refusal in @refusals {
+          <RefusedFarm refusal={refusal} may_correct={@is_blank} on.correct={correct(refusal)}/>
+        }
+      </FarmFields>
       <footer>
-        <button type="button" on.click={on.close()}>"Done"</button>
+        <button type="button" aria-busy={close.running} on.click={close()}>"Done"</button>
         <button class="primary">"Add farm"</button>
       </footer>
     </form>
   </dialog.AlertDialog>
+}
+
+view RefusedFarm(refusal: Refusal, may_correct: Bool, on.correct) {
+  live name = refusal.details.name
+  live was_not = if refusal.error.kind is :uncertain { "may not have been" } else { "wasn't" }
+
+  <div class="alert danger refused-farm" role="alert">
+    <p>
+      "{@name} {@was_not} added. {refusal.error.message}"
+      if not may_correct { " You can edit it once you've added or cleared this one." }
+    </p>
+    <button type="button" aria-label="Edit {@name}" disabled={not may_correct} on.click={on.correct()}>"Edit"</button>
+  </div>
 }
 
 pub view EditFarmDialog(farm: FarmSetup, on.close) {
@@ -72,7 +140,7 @@ pub view EditFarmDialog(farm: FarmSetup, on.close) {
   </dialog.AlertDialog>
 }
 
-view FarmFields(edit draft: Draft<Details>) {
+view FarmFields(edit draft: Draft<Details>, children: view()) {
   live everyone = Server.people.list()
 
   <div class="field-pair">
@@ -94,6 +162,7 @@ view FarmFields(edit draft: Draft<Details>) {
       </label>
     </div>
   </div>
+  children()
   if @everyone is some(choices) {
     <OfficerField draft={edit @draft.officer_id} choices={choices}/>
   }

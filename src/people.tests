@@ -1,7 +1,7 @@
-import test_tabs { css }
+import test_tabs { BrowserTab, css }
 import server/scenarios { TestClient, anonymous, checkpoint }
-import ./account { mailed_code, signed_in }
-import ./farms { team }
+import ./account { join_as, mailed_code, signed_in }
+import ./farms { Team, team }
 import ./main { play }
 import ./people
 import ./reset
@@ -69,5 +69,61 @@ test "the list has each person's role and number of farms" with scenarios, test_
       == ["Field officer|1", "Admin|0", "Breeder|0"]
     expect tab.is_visible("Change ada@example.com")
       and not tab.is_visible("Change admin@example.com")
+  })
+}
+
+// ## Picking a person
+
+table Picker | field: Str {
+  hand_over  | "Who takes them?"
+  add_farms  | "Field officer"
+  edit_farm  | "Field officer"
+}
+
+// Opens it on a phone, for the team's farm or its officer.
+fn Picker.open(self, bisis: Team) -> BrowserTab {
+  (address, presses): (Text, List<Text>) = match self {
+    :hand_over => ("/people", ["Change ada@example.com", "Hand over farms"])
+    :add_farms => ("/trials/{bisis.trial_id}/farms", ["Add farms"])
+    :edit_farm => ("/farms/{bisis.farm_id}", ["Edit farm"])
+  }
+
+  tab = bisis.bisi.open_tab(address)
+  tab.resize(360, 740)
+  for button in presses { tab.click(button) }
+  tab
+}
+
+// Expects the whole address to be in the window, as an element of its own inside `place`.
+fn check_address_shows(tab: BrowserTab, place: Str, address: Str) {
+  expect not tab.overflows_horizontally(css(place))
+  shown = css("{place} *", text: address)
+  box = tab.bounding_box(shown)
+  expect box.x >= 0.0 and box.x + box.width <= 360.0 and not tab.overflows_horizontally(shown)
+  expect box.y >= 0.0 and box.y + box.height <= 740.0
+}
+
+test "a stranger's row has their own address, and so has the form once they're picked"
+    with scenarios, test_tabs {
+  set_time_limit(5m)
+  play(() => {
+    bisis = team()
+    join_as("Bola", "bola@example.com")
+    name: Text =
+      each("Bola  (bola@example.com){"\u{2003}".repeat(76)}", "bola@example.com", "Bola".repeat(25))
+    join_as(name, "stranger@example.org")
+    for picker in Picker.all {
+      tab = picker.open(bisis)
+      for (typed, address) in [
+        ("Bola", "stranger@example.org"),
+        ("Bola", "bola@example.com"),
+        ("bola@example.com", "bola@example.com"),
+      ] {
+        tab.type(picker.field, typed)
+        check_address_shows(tab, "dialog [role=listbox]", address)
+        tab.click(css("[role=option]", showing: address))
+        check_address_shows(tab, "dialog form", address)
+      }
+    }
   })
 }

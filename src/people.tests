@@ -1,3 +1,4 @@
+import random
 import test_tabs { BrowserTab, css }
 import server/scenarios { TestClient, anonymous, checkpoint }
 import ./account { join_as, mailed_code, signed_in }
@@ -125,5 +126,69 @@ test "a stranger's row has their own address, and so has the form once they're p
         check_address_shows(tab, "dialog form", address)
       }
     }
+  })
+}
+
+// What a name could use to push an address aside, turn it round, cover it or look like it.
+const tricks: List<Text> = [
+  "Bola",
+  "WWWWWWWWWW",
+  " (bola@example.com)",
+  "bola＠example.com",
+  "bola﹫example.com",
+  "\n",
+  "\u{2003}\u{2003}\u{2003}\u{2003}",
+  "\u{a0}\u{a0}",
+  "\u{2800}\u{3164}",
+  "\u{2028}",
+  "\u{202e}",
+  "\u{2067}",
+  "\u{2069}",
+  "\u{fdfd}",
+  "\u{489}\u{316}\u{316}\u{316}\u{316}\u{316}\u{316}",
+]
+
+fn tricky_name(edit rng: random.Rng) -> Text {
+  var name = "B"
+  for _ in 0..rng.below(20) {
+    longer = name + tricks[rng.below(tricks.size)]
+    if longer.char_count() <= 100 { name = longer }
+  }
+
+  name
+}
+
+// Each word in `place` that has any kind of at sign, and so could be taken for an address.
+fn addresses_in(tab: BrowserTab, place: Str) -> List<Text> {
+  words = tab.texts(place).flat_map(text => text.words().list().map(word => Text(word)))
+  words.filter(word => ["@", "＠", "﹫"].any(sign => word.contains(sign)))
+}
+
+test "whatever someone is called, their whole address shows, and nothing else looks like one" (
+  seed: u32,
+) with scenarios, test_tabs {
+  set_time_limit(5m)
+  play(() => {
+    bisis = team()
+    var rng = random.new(seed)
+    padding = ["", "{"w".repeat(60)}.", "{"w".repeat(60)}.".repeat(3)][rng.below(3)]
+    address = "bola@example.com.{padding}stranger.org"
+    join_as(tricky_name(edit rng), address)
+
+    people_tab = bisis.bisi.open_tab("/people")
+    people_tab.resize(360, 740)
+    people_tab.type("Search", "stranger")
+    check_address_shows(people_tab, "tbody td:first-child", address)
+    expect addresses_in(people_tab, css("tbody")) == [address]
+
+    picker = Picker.all[rng.below(3)]
+    tab = picker.open(bisis)
+    tab.type(picker.field, "stranger")
+    check_address_shows(tab, "dialog [role=listbox]", address)
+    expect addresses_in(tab, css("[role=option]")) == [address]
+    tab.click(css("[role=option]"))
+    check_address_shows(tab, "dialog form", address)
+    expect addresses_in(tab, css("dialog form")) == [address]
+    expect not ["@", "＠", "﹫"].any(sign => tab.value(picker.field).contains(sign))
   })
 }

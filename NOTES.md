@@ -18,6 +18,7 @@ The ticket on hand-overs says that all of an officer's farms pass, "whichever tr
 - An admin is a breeder who also gives out roles.
 - Only they query or accept a plot, or set a farm aside or restore it. Only the farm's present officer answers a query.
 - Nobody reports on a farm that isn't assigned to them, not even a breeder or an admin.
+- A farm goes only to the person whom the breeder last chose, and whose real address she could see. No name hides an address or passes for one.
 - A farmer's name and phone number, and a farm's notes and history, are seen only by breeders and the farm's officer. That includes its queries, replies and acceptances, and why it was set aside.
 
 ### Reports
@@ -59,6 +60,8 @@ The ticket on hand-overs says that all of an officer's farms pass, "whichever tr
 - Names are the same if they differ only in case, in the kind or number of spaces between words, or in invisible characters. Accents count. If older data has two such names, one has to be changed at the next edit of that plan or farm.
 - Add farms is ready for the next farm as soon as one is sent, with the state and the officer that were last chosen. No reply changes what has been entered since.
 - A farm that isn't added comes back to its fields, with the reason. If the next has been begun, it's listed in the dialog instead, to edit once the name and the farmer's details are empty. Done waits for farms that are on their way, and doesn't close the dialog if one of those is refused.
+- On People, and in each row where a breeder picks someone, a person's name is cut to one line, with their whole address under it. Once they're picked, their address is under the field. An at sign in a name is shown there as "at".
+- A person is found by name or by address, and has to be picked from the list.
 - A farm has at most one officer. An invitation can't be withdrawn while that person has farms.
 - A trial that has no reports can be deleted. A closed one is left off its officers' own lists of farms.
 - A sample trial's farms are assigned to the breeder who loaded it.

@@ -118,7 +118,7 @@ Saving needs a connection, though a half-typed report is kept on the phone.
 | site/src/analysis/ | The lines, crossings, leaders and margins |
 | site/src/results/ | The results screen and its chart |
 
-The page uses Stet's look, data tables, dialogs, tabs, menus, toasts, tooltips and combobox. Stet has no part for charts, so that's drawn here in SVG. The data table's editable grid is left out, since a plot's report is a choice with its own fields, and is mostly entered on a phone. The Checks tab has cards and not a data table, since its order is fixed, and each plot has a question, an answer and a form. A hand-over's farms are plain lists under their trials, since they're only there to be read. A state or a zone is picked with the browser's own select, since those lists are short and fixed.
+The page uses Stet's look, data tables, dialogs, tabs, menus, toasts, tooltips and combobox. Stet has no part for charts, so that's drawn here in SVG. The data table's editable grid is left out, since a plot's report is a choice with its own fields, and is mostly entered on a phone. The Checks tab has cards and not a data table, since its order is fixed, and each plot has a question, an answer and a form. A hand-over's farms are plain lists under their trials, since they're only there to be read. A person is picked with the plain combobox, and not its SelectField or SearchableSelect, whose rows have just one text, so that a name could push the address out of sight. A state or a zone is picked with the browser's own select, since those lists are short and fixed.
 
 ## Putting it online
 Stet's pages are experimental, and `stet doc KNOWN.pages` lists their known bugs.

@@ -24,7 +24,8 @@ pub fn join_as(name: Str, address: Str) {
   since = checkpoint()
   _ = anonymous().post_call(Server.account.join(name, address, "a-password", none))
   code = code_sent_to(address, since)
-  expect anonymous().post_call(Server.account.join(name, address, "a-password", code)).status() == 200
+  expect anonymous().post_call(Server.account.join(name, address, "a-password", code)).status()
+    == 200
 }
 
 // Returns the code in the newest mail to them, which starts with that or with a link that ends in

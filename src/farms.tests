@@ -125,6 +125,11 @@ test "an invitation isn't withdrawn while its officer has farms" {
 
 // ## Through the page
 
+// What the officer's field has, and the address that's under it.
+fn chosen_in(tab: BrowserTab) -> Text {
+  ([tab.value("Field officer")] + tab.texts(css(".officer-field > .address"))).join(" ").trim()
+}
+
 test "a breeder adds farms one after another, and is told of a name that's taken" with test_tabs {
   play(() => {
     Team { bisi, ada, trial_id, .. } = team()
@@ -133,13 +138,13 @@ test "a breeder adds farms one after another, and is told of a name that's taken
     tab.type("Farm name", "otukpo")
     tab.type("State", "edo")
     tab.type("Field officer", "AD")
-    tab.click("ada (ada@example.com)")
+    tab.click("ada ada@example.com")
     tab.click("Add farm")
     expect tab.texts(css(".field-error")) == ["This trial already has a farm with that name."]
 
     tab.type("Farm name", "Uromi")
     tab.click("Add farm")
-    expect tab.value("Farm name") == "" and tab.value("Field officer") == "ada (ada@example.com)"
+    expect tab.value("Farm name") == "" and chosen_in(tab) == "ada ada@example.com"
     tab.type("Farm name", "Auchi")  // The state and the officer are still chosen.
     tab.click("Add farm")
     tab.click("Done")
@@ -215,9 +220,9 @@ test "a breeder reassigns a farm, which leaves its old officer's screen" with te
     (office, field) = (bisi.open_tab("/farms/{farm_id}"), ada.open_tab("/farms/{farm_id}"))
     expect field.is_visible("Report Hardy") and not field.is_visible("Edit farm")
     office.click("Edit farm")
-    expect office.value("Field officer") == "ada (ada@example.com)"
+    expect chosen_in(office) == "ada ada@example.com"
     office.type("Field officer", "mus")
-    office.click("musa (musa@example.com)")
+    office.click("musa musa@example.com")
     office.click("Save farm")
     expect office.texts(css(".whereabouts"))
       == ["Benue · Officer: musa · Farmer: Ene Ochai · 0803 555 0101"]
@@ -302,7 +307,7 @@ fn fill_in(tab: BrowserTab, name: Str, state: Str, officer: Str, farmer: Str = "
 
 // The farm's name, its state, its officer, its farmer and their phone.
 fn in_dialog(tab: BrowserTab) -> Text {
-  officer = tab.value("Field officer").cut('@').0.cut(' ').0
+  officer = tab.value("Field officer")
   (farmer, phone) = (tab.value("Farmer's name"), tab.value("Farmer's phone"))
   "{tab.value("Farm name")}|{tab.value("State")}|{officer}|{farmer}|{phone}"
 }
@@ -390,6 +395,7 @@ test "whenever replies come, the dialog has what was last entered, and each farm
 
 test "a farm that's refused late comes back to its fields, unless the next has been begun"
     with test_tabs {
+  set_time_limit(2m)
   play(() => {
     bisis = team()
     tab = open_add_farms(bisis)
@@ -401,8 +407,16 @@ test "a farm that's refused late comes back to its fields, unless the next has b
       ("Farm name", "Rano", "Rano|kano|ada||"),
       ("State", "edo", "|edo|ada||"),
       ("Field officer", "", "|kano|||"),
+      ("Field officer", "bi", "|kano|bi||"),
+      ("the list", "bisi bisi@example.com", "|kano|bisi||"),
     )
-    if field != "" { tab.type(field, text) }
+    if field == "the list" {
+      tab.click("Field officer")
+      tab.click(text)
+    } else if field != "" {
+      tab.type(field, text)
+    }
+
     wait(3s)
     expect in_dialog(tab) == expected
     if field != "" {

@@ -203,7 +203,7 @@ fn open_dialog(breeder: TestClient, giver: Str) -> BrowserTab {
 
 fn pick(tab: BrowserTab, taker: Str) {
   tab.type("Who takes them?", taker)
-  tab.click("{taker} ({taker}@example.com)")
+  tab.click("{taker} {taker}@example.com")
 }
 
 // The trials and farms that are to pass, once the page has caught up.

@@ -192,3 +192,44 @@ test "whatever someone is called, their whole address shows, and nothing else lo
     expect not ["@", "＠", "﹫"].any(sign => tab.value(picker.field).contains(sign))
   })
 }
+
+test "the address comes into view if the field was at the dialog's foot" with scenarios, test_tabs {
+  set_time_limit(5m)
+  play(() => {
+    bisis = team()
+    for n in 10..40 {
+      details = farms.farm_named("{"W".repeat(30)}{n}", bisis.ada_id)
+      _ = bisis.bisi.send(Server.farms.add(bisis.trial_id, details))
+    }
+
+    tab = Picker.hand_over.open(bisis)
+    (field, frame) = (tab.bounding_box("Who takes them?"), tab.bounding_box(css("dialog")))
+    foot = frame.y + frame.height
+    tab.scroll_by(css("dialog"), 0.0, field.y + field.height + 2.0 - foot)
+    farms.pick_person(tab, "Who takes them?", "bisi")
+    address = tab.bounding_box(css(".officer-field > .address"))
+    expect address.y + address.height <= foot
+  })
+}
+
+test "words that name nobody stop a form, and Escape takes them back" with scenarios, test_tabs {
+  play(() => {
+    bisis = team()
+    tab = bisis.bisi.open_tab("/farms/{bisis.farm_id}")
+    tab.click("Edit farm")
+    tab.type("Field officer", "bisi")
+    tab.click("Save farm")
+    expect tab.texts(css(".field-error, .address")) == ["Choose one of the options."]
+    tab.click("Field officer")
+    tab.click("bisi bisi@example.com")
+    expect tab.texts(css(".field-error, .address")) == ["bisi@example.com"]
+
+    tab.type("Field officer", "ad")
+    for _ in 0..2 { tab.press("escape") }  // The first closes the list.
+    expect tab.value("Field officer") == "bisi" and tab.texts(css(".address")) == ["bisi@example.com"]
+
+    tab.type("Field officer", " ")
+    tab.click("Save farm")
+    expect tab.has_text(css(".whereabouts"), "Officer: nobody yet")
+  })
+}

@@ -2,14 +2,13 @@
 import calls { CallError }
 import editing { Draft }
 import page
-import text_search
-import widgets/combobox { Option }
 import widgets/dialog
 import widgets/toasts
 import ../../share/nigeria { Region }
 import ../../src/farms { Details, FarmSetup }
-import ../../src/people { Person }
+import ../../src/people
 import ./layout { Field }
+import ./person_parts { PersonField }
 
 // A farm that was sent, and what went wrong.
 data Refusal { key id: Text, details: Details, error: CallError }
@@ -25,15 +24,14 @@ pub view NewFarmDialog(trial_id: Text, on.close) {
     }
   })
 
-  var is_untouched = true
   var refusals: List<Refusal> = []
   var correcting: Refusal? = none
-  live is_blank = [@draft.name.text(), @draft.farmer.text(), @draft.phone.text()].all(it => it.is_blank())
+  live is_blank =
+    [@draft.name.text(), @draft.farmer.text(), @draft.phone.text()].all(it => it.is_blank())
 
   // The form would take no entries while it waited, if it were passed to `add` itself.
   fn send(details: Details) {
     @previous = details
-    @is_untouched = true
     @correcting = none
     add(details)
   }
@@ -43,16 +41,22 @@ pub view NewFarmDialog(trial_id: Text, on.close) {
 
     _ = await Server.farms.add(trial_id, details) catch error {
       refusal = Refusal { id: page.uuid(), details, error }
-      if @is_untouched and @previous == details { correct(refusal) } else { @refusals.push(refusal) }
+      if has_moved_on_from(details) { @refusals.push(refusal) } else { correct(refusal) }
       return
     }
 
     toasts.show("Added {details.name}.", kind: :success)
   }
 
+  fn has_moved_on_from(sent: Details) -> Bool {
+    @previous != sent
+      or not @is_blank
+      or @draft.region.value() != sent.region
+      or @draft.officer_id.text() != (sent.officer_id else "")
+  }
+
   fn correct(refusal: Refusal) {
     @draft.set(refusal.details)
-    @is_untouched = false
     @correcting = refusal
     @refusals.retain(it => it.id != refusal.id)
     Window.focus("farm-name")
@@ -73,8 +77,6 @@ pub view NewFarmDialog(trial_id: Text, on.close) {
     <form
       edits={edit @draft}
       key={trial_id}
-      on.input={@is_untouched = false}
-      on.change={@is_untouched = false}
       on.submit={
         send(form)
         form.reset()
@@ -106,7 +108,14 @@ view RefusedFarm(refusal: Refusal, may_correct: Bool, on.correct) {
       "{@name} {@was_not} added. {refusal.error.message}"
       if not may_correct { " You can edit it once you've added or cleared this one." }
     </p>
-    <button type="button" aria-label="Edit {@name}" disabled={not may_correct} on.click={on.correct()}>"Edit"</button>
+    <button
+      type="button"
+      aria-label="Edit {@name}"
+      disabled={not may_correct}
+      on.click={on.correct()}
+    >
+      "Edit"
+    </button>
   </div>
 }
 
@@ -164,7 +173,13 @@ view FarmFields(edit draft: Draft<Details>, children: view()) {
   </div>
   children()
   if @everyone is some(choices) {
-    <OfficerField draft={edit @draft.officer_id} choices={choices}/>
+    <PersonField
+      id="officer"
+      label="Field officer"
+      placeholder="Search by name, or leave it for later"
+      draft={edit @draft.officer_id}
+      choices={choices}
+    />
   }
   <div class="field-pair">
     <Field label="Farmer's name" value={edit @draft.farmer} autocomplete="off"/>
@@ -173,37 +188,4 @@ view FarmFields(edit draft: Draft<Details>, children: view()) {
   <small class="muted">
     "The farmer's details are optional. Only breeders and this farm's officer see them, but every officer in the trial sees the farm's name."
   </small>
-}
-
-// Anyone can join under any name, so this also shows the address that each has confirmed.
-fn option_for(person: Person) -> Option {
-  Option { value: person.id, label: "{person.name} ({person.email})" }
-}
-
-pub const no_such_officer = "Nobody has that name. You can invite them on the People screen."
-
-// Those who can be given a farm, and match what has been typed.
-pub fn officer_options(choices: [Person], typed: Str) -> List<Option> {
-  available = choices.filter(person => not person.is_disabled).map(option_for)
-  matches = available.filter(option => text_search.contains(option.label, typed))
-  matches.sorted_by(option => option.label.lower_ascii())
-}
-
-view OfficerField(edit draft: Draft<Text?>, choices: [Person]) {
-  var typed = ""
-  live current =
-    choices.first_where(person => person.id == @draft.value()).map(person => option_for(person))
-
-  <div class="officer-field">
-    <label for="officer">"Field officer"</label>
-    <combobox.SelectField
-      id="officer"
-      placeholder="Search by name, or leave it for later"
-      value={edit @draft}
-      options={officer_options(choices, @typed)}
-      saved={@current}
-      no_options={no_such_officer}
-      on.search={@typed = value}
-    />
-  </div>
 }

@@ -1,11 +1,11 @@
 // Where a breeder gives an officer's farms to someone else.
 import calls
-import widgets/combobox
+import editing { Draft }
 import widgets/dialog
 import widgets/toasts
 import ../../src/handovers { Preview, Receipt, TrialFarms }
 import ../../src/people { Person }
-import ./farm_forms { no_such_officer, officer_options }
+import ./person_parts { PersonField }
 
 pub view HandoverDialog(giver: Person, everyone: [Person], on.close) {
   live answer = Server.handovers.preview(giver.id)
@@ -27,14 +27,17 @@ pub view HandoverDialog(giver: Person, everyone: [Person], on.close) {
   </dialog.AlertDialog>
 }
 
+// The server's refusals name this field.
+data Choice { officer_id: Text? }
+
 view HandoverForm(name: Str, preview: Preview, others: [Person], on.close) {
   live decision = calls.deciding_on(preview.holdings)
   live may_confirm = not preview.passing.is_empty()
-  var typed = ""
+  var draft = Draft<Choice>.blank()
 
   // `decision` can't say what it was that changed.
-  fn confirm(officer_id: Text?) {
-    receipt = await Server.handovers.confirm(@decision.seen, officer_id) catch e {
+  fn confirm(choice: Choice) {
+    receipt = await Server.handovers.confirm(@decision.seen, choice.officer_id) catch e {
       if e.code != "changed_elsewhere" { fail e }
       fail calls.invalid(
         "{name}'s farms have changed since you looked. Read the list, and try again."
@@ -45,22 +48,22 @@ view HandoverForm(name: Str, preview: Preview, others: [Person], on.close) {
     await on.close()
   }
 
-  // allow(unchecked-edit): the field starts empty, and `decision` covers what it replaces.
-  <form class="handover" on.submit={await confirm(form)}>
+  <form
+    class="handover"
+    edits={edit @draft}
+    key={preview.holdings.officer_id}
+    on.submit={await confirm(form)}
+  >
     if not @may_confirm { <p>"{name} has no farms that you can hand over."</p> }
     for trial in preview.passing { <FarmList trial={trial}/> }
     if @may_confirm {
-      <div class="officer-field">
-        <label for="taker">"Who takes them?"</label>
-        <combobox.SearchableSelect
-          id="taker"
-          name="officer_id"
-          placeholder="Search by name"
-          options={officer_options(others, @typed)}
-          no_options={no_such_officer}
-          on.search={@typed = value}
-        />
-      </div>
+      <PersonField
+        id="taker"
+        label="Who takes them?"
+        placeholder="Search by name"
+        draft={edit @draft.officer_id}
+        choices={others}
+      />
     }
     if not preview.staying.is_empty() {
       <div class="staying stack">

@@ -9,6 +9,7 @@ import ../../src/people { Person }
 import ../../src/roles { Role }
 import ./handover_dialog { HandoverDialog }
 import ./layout { Field, Shell }
+import ./person_parts { PersonTag }
 
 view PeopleScreen() at "/people" in Shell {
   live everyone = await Server.people.list()
@@ -56,7 +57,7 @@ view PeopleScreen() at "/people" in Shell {
 
 view Cell(person: Person, field: Str, is_admin: Bool, on.hand_over) {
   match field {
-    "name" => <div class="person">{person.name}<small class="muted">{person.email}</small></div>
+    "name" => <PersonTag person={person}/>
     "role" => <span>
       "{person.role.label} "
       if person.is_invited { <span class="badge warning">"Invited"</span> }

@@ -1,5 +1,5 @@
 import tasks
-import test_tabs { BrowserTab, css, role }
+import test_tabs { BoundingBox, BrowserTab, becomes_true, css, role }
 import server/scenarios { TestClient, kill, start, wait }
 import ../share/harvest { harvested }
 import ./account { signed_in }
@@ -401,6 +401,67 @@ test "checking fits a phone, however long the words are" {
       tab.resize(320, 740)
       expect tab.screen().contains("WWW") and not tab.overflows_horizontally(css("html"))
     }
+  })
+}
+
+// ## A list that changes under the pointer
+
+fn click_at(tab: BrowserTab, box: BoundingBox) {
+  tab.point_at(css("html"), box.x + box.width / 2.0, box.y + box.height / 2.0)
+  tab.pointer_down()
+  tab.pointer_up()
+}
+
+fn farm_ids(team: Team) -> List<Text> {
+  team.bisi.send(Server.farms.in_trial(team.trial_id)).map(farm => copy farm.id)
+}
+
+const list_has_changed = "The list has changed, so nothing was accepted. Read it, and try again."
+
+test "a click doesn't accept a harvest whose card has just taken another's place" {
+  set_time_limit(2m)
+  play(() => {
+    team = trial_yielding(["18 19 -", "40 42 62"])
+    tab = open_checks(team.bisi, team.trial_id)
+    expect cards(tab) == ["Farm 2: C Odd"]
+    place = tab.bounding_box("Accept C on Farm 2")
+    report_plot(team.ada, farm_ids(team)[0], 2, harvested(200, 3_900))
+    expect becomes_true(5s, () => tab.is_visible("Accept C on Farm 1"))
+    wait(200ms)
+    click_at(tab, place)
+    expect cards(tab) == ["Farm 1: C Odd", "Farm 2: C Odd"] and tab.screen().contains(list_has_changed)
+    click_at(tab, place)
+    expect cards(tab) == ["Farm 2: C Odd"]
+  })
+}
+
+test "a click for a card that has just left doesn't accept the next" {
+  set_time_limit(2m)
+  play(() => {
+    team = trial_yielding(["10 12 40", "10 12 41", "10 12 42"])
+    tab = open_checks(team.bisi, team.trial_id)
+    place = tab.bounding_box("Accept C on Farm 1")
+    report_plot(team.ada, farm_ids(team)[0], 2, harvested(200, 220))
+    expect becomes_true(5s, () => not tab.is_visible("Accept C on Farm 1"))
+    wait(200ms)
+    click_at(tab, place)
+    expect cards(tab) == ["Farm 2: C Odd", "Farm 3: C Odd"] and tab.screen().contains(list_has_changed)
+  })
+}
+
+test "working down the list takes one press for each plot" {
+  set_time_limit(2m)
+  play(() => {
+    team = trial_yielding(["10 12 40", "10 12 41", "10 12 42"])
+    tab = open_checks(team.bisi, team.trial_id)
+    (pause, delay) = each((2s, 1ms), (2s, 1500ms), (600ms, 1ms))
+    for n in 1..=3 {
+      tab.set_network(:late_reply(delay))
+      tab.click("Accept C on Farm {n}")
+      wait(pause)
+    }
+
+    expect cards(tab).is_empty()
   })
 }
 

@@ -1,7 +1,9 @@
+import random
 import tasks
 import test_tabs { BoundingBox, BrowserTab, becomes_true, css, role }
 import server/scenarios { TestClient, kill, start, wait }
 import ../share/harvest { harvested }
+import ../share/plan
 import ./account { signed_in }
 import ./asides { restore_farm, set_farm_aside, swayed_trial }
 import ./farms { Team, assign, farm_named, move_farm, trial_yielding }
@@ -429,7 +431,8 @@ test "a click doesn't accept a harvest whose card has just taken another's place
     expect becomes_true(5s, () => tab.is_visible("Accept C on Farm 1"))
     wait(200ms)
     click_at(tab, place)
-    expect cards(tab) == ["Farm 1: C Odd", "Farm 2: C Odd"] and tab.screen().contains(list_has_changed)
+    expect cards(tab) == ["Farm 1: C Odd", "Farm 2: C Odd"]
+      and tab.screen().contains(list_has_changed)
     click_at(tab, place)
     expect cards(tab) == ["Farm 2: C Odd"]
   })
@@ -445,7 +448,85 @@ test "a click for a card that has just left doesn't accept the next" {
     expect becomes_true(5s, () => not tab.is_visible("Accept C on Farm 1"))
     wait(200ms)
     click_at(tab, place)
-    expect cards(tab) == ["Farm 2: C Odd", "Farm 3: C Odd"] and tab.screen().contains(list_has_changed)
+    expect cards(tab) == ["Farm 2: C Odd", "Farm 3: C Odd"]
+      and tab.screen().contains(list_has_changed)
+  })
+}
+
+type Meddling = report | note | query | acceptance | setting_aside | farm_name | trial_name
+
+// Someone else does this, to plot C if it's a plot's. It may be refused, and then changes nothing.
+fn Meddling.carry_out(self, team: Team, admin: TestClient, farm_id: Str, edit rng: random.Rng) {
+  name = "{rng.below(1_000)} {"long name ".repeat(rng.below(6))}"
+  {
+    match self {
+      :report => report_plot(
+        team.ada,
+        farm_id,
+        2,
+        harvested(200, harvest.Measure([220, 800, 3_900][rng.below(3)])),
+      )
+      :note => report_plot(team.ada, farm_id, 2, harvested(200, 800), note: name)
+      :query => query_plot(admin, farm_id, 2)
+      :acceptance => accept_plot(admin, farm_id, 2)
+      :setting_aside => set_farm_aside(admin, farm_id)
+      :farm_name => {
+        was = admin.send(Server.farms.one(farm_id)).setup.details
+        _ = admin.send(Server.farms.update(farm_id, calls.Edit.of(was, farms.Details {
+          ..was,
+          name,
+        })))
+      }
+      :trial_name => {
+        was = admin.send(Server.trials.one(team.trial_id)).plan
+        _ = admin.send(Server.trials.change_plan(team.trial_id, calls.Edit.of(was, plan.Plan {
+          ..was,
+          name,
+        })))
+      }
+    }
+  } catch e {
+    expect e.kind is :invalid
+  }
+}
+
+// Each Accept's farm, by its address, and where the button is.
+fn accept_buttons(tab: BrowserTab) -> List<(Text, BoundingBox)> {
+  List.filled_by(tab.count(css(".checks > li")), i => {
+    card = ".checks > li:nth-child({i + 1})"
+    (
+      tab.attribute(css("{card} a"), "href") else "",
+      tab.bounding_box(css("{card} button", text: "Accept")),
+    )
+  })
+}
+
+fn acceptances(team: Team) -> Int {
+  farm_ids(team).sum(
+    id => team.bisi.send(Server.plots.field_book(id)).history
+      .count(entry => entry.author == "bisi" and entry.event is :accepted)
+  )
+}
+
+test "whatever someone else does, an Accept that it has just moved accepts nothing" (seed: u32) {
+  set_time_limit(5m)
+  play(() => {
+    team = trial_yielding(["10 12 40", "10 12 -", "10 12 41", "10 12 42"])
+    (admin, ids, tab) = (signed_in("admin"), farm_ids(team), open_checks(team.bisi, team.trial_id))
+    var rng = random.new(seed), meddlings = Meddling.all.map(it => it)
+    tab.resize([360, 1_280][rng.below(2)], 2_400)
+    rng.shuffle(edit meddlings)
+    for meddling in meddlings {
+      before = accept_buttons(tab)
+      farm_id = ids[rng.below(ids.size)]
+      meddling.carry_out(team, admin, farm_id, edit rng)
+      if not becomes_true(3s, () => accept_buttons(tab) != before) { continue }
+      wait(Duration.from_ms(rng.below(800)))
+      moved = accept_buttons(tab).filter(button => not before.has(button))
+      if not moved.is_empty() { click_at(tab, moved[rng.below(moved.size)].1) }
+      wait(3s)
+      expect acceptances(team) == 0
+    }
   })
 }
 

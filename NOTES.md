@@ -33,6 +33,7 @@ The ticket on hand-overs says that all of an officer's farms pass, "whichever tr
 ### Checks
 - Each query, reply, acceptance, setting aside and restoring goes in the farm's history, with who and when, and is never changed.
 - Nobody accepts or queries a plot without having seen its newest report and answer.
+- Nobody accepts a harvest that they had no chance to see.
 - No check changes a report.
 - A plot has one unanswered query at most.
 - An acceptance covers one report alone, so a later one is judged afresh.
@@ -90,6 +91,8 @@ The ticket on hand-overs says that all of an officer's farms pass, "whichever tr
 - Questions, replies and reasons have 1 to 300 characters, and aren't blank.
 - Every breeder has a Checks tab on each trial, with a count. It lists the plots that are Answered (and not accepted since), then Odd (and not accepted), then Queried (and unanswered), each by farm name. An odd plot that's Answered or Queried is listed only as that.
 - Accepting takes a plot off the list, and ends any query. A plot that isn't listed can't be accepted.
+- For a second after someone else's change to the list, or to the trial's heading, Accept accepts nothing and says that the list has changed. That's so for every card, since any might have moved. A new count of farms in the heading stops nothing.
+- After the breeder's own acceptance or query, the card that takes its place can be accepted at once, and so can those before it. The later ones have moved up, and are stopped for a second too.
 - Any harvested or failed plot can be queried, even one that was accepted. The list and the plot show its latest question, and the history has the earlier ones.
 - The farm's officer sees an unanswered question at the top of My farms, unless the trial is closed, and on the plot.
 - A written reply answers a query, and so does any new report on that plot, even a withdrawal or a new note. Saving a report unchanged makes no new one.

@@ -530,6 +530,69 @@ test "whatever someone else does, an Accept that it has just moved accepts nothi
   })
 }
 
+test "a change that comes with the reply to the breeder's own step isn't taken for hers" {
+  play(() => {
+    team = trial_yielding(["10 12 40", "10 12 41", "10 12 42"])
+    (ids, tab) = (farm_ids(team), open_checks(team.bisi, team.trial_id))
+    tab.set_network(:late_request(3s))
+    tab.click("Accept C on Farm 1")
+
+    // The first of these gets her own acceptance refused.
+    (corrected, next) = each((0, 2), (1, 3))
+    report_plot(team.ada, ids[corrected], 2, harvested(200, 220))
+    expect becomes_true(10s, () => not tab.is_visible("Accept C on Farm 1"))
+    tab.click("Accept C on Farm {next}")
+    expect tab.screen().contains(list_has_changed) and cards(tab).has("Farm {next}: C Odd")
+  })
+}
+
+test "after a late reply to her own step, only the card that takes its place is accepted at once" {
+  play(() => {
+    team = trial_yielding(["10 12 40", "10 12 41", "10 12 42"])
+    tab = open_checks(team.bisi, team.trial_id)
+    tab.set_network(:late_reply(2s))
+    if each(true, false) {
+      tab.click("Accept C on Farm 1")
+    } else {
+      tab.click("Query C on Farm 1")
+      tab.type("Your question", "Sure?")
+      tab.click("Send query")
+    }
+
+    expect becomes_true(5s, () => tab.texts(css(".checks h2"))[0] == "Farm 2: C")
+    wait(200ms)
+    tab.click("Accept C on Farm 3")  // It's where Farm 2's was.
+    expect tab.screen().contains(list_has_changed)
+    tab.click("Accept C on Farm 2")
+    expect cards(tab).filter(card => card.ends_with("Odd")) == ["Farm 3: C Odd"]
+  })
+}
+
+test "a list that turns out to have changed after Back stops a press too" {
+  play(() => {
+    team = trial_yielding(["18 19 -", "40 42 62"])
+    tab = open_checks(team.bisi, team.trial_id)
+    tab.click("Farm 2")
+    report_plot(team.ada, farm_ids(team)[0], 2, harvested(200, 3_900))
+    wait(5s)
+    tab.back()
+    expect becomes_true(5s, () => tab.is_visible("Accept C on Farm 1"))
+    tab.click("Accept C on Farm 1")
+    expect tab.screen().contains(list_has_changed) and cards(tab).size == 2
+  })
+}
+
+test "reports that leave the list as it is don't stop a press" {
+  play(() => {
+    team = trial_yielding(["10 12 40", "10 12 -"])
+    tab = open_checks(team.bisi, team.trial_id)
+    report_plot(team.ada, team.farm_id, 2, harvested(200, 220))
+    expect becomes_true(5s, () => tab.is_visible("2 of 2 farms complete"))
+    tab.click("Accept C on Farm 1")
+    expect cards(tab).is_empty()
+  })
+}
+
 test "working down the list takes one press for each plot" {
   set_time_limit(2m)
   play(() => {

@@ -226,7 +226,8 @@ test "words that name nobody stop a form, and Escape takes them back" with scena
 
     tab.type("Field officer", "ad")
     for _ in 0..2 { tab.press("escape") }  // The first closes the list.
-    expect tab.value("Field officer") == "bisi" and tab.texts(css(".address")) == ["bisi@example.com"]
+    expect tab.value("Field officer") == "bisi"
+      and tab.texts(css(".address")) == ["bisi@example.com"]
 
     tab.type("Field officer", " ")
     tab.click("Save farm")

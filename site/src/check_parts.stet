@@ -4,6 +4,7 @@ import ../../share/harvest { Outcome }
 import ../../src/checks { Question, Revision }
 import ../../src/state { Remark }
 import ./figures { describe, tonnes }
+import ./moved_cards
 
 pub view QuestionAndAnswer(question: Question) {
   <dl class="question">
@@ -38,21 +39,32 @@ pub view CheckButtons(name: Str, revision: Revision, may_query: Bool, may_accept
   live decision = calls.deciding_on(revision)
   var is_asking = false
   var known_report_id = revision.report_id
+  var warned_of: Revision? = none
 
   // Sends the question, or else accepts. `decision` can't say what it was that changed.
   fn decide(question: Remark?) {
     is_report_new = revision.report_id != @known_report_id
     @known_report_id = revision.report_id
+    if question is none and moved_cards.may_have_just_moved(revision) {
+      @warned_of = revision
+      also = if is_report_new { " and this plot's report has changed too," } else { "" }
+      what_happened = "The list has changed,{also} so nothing was accepted."
+      fail calls.invalid("{what_happened} Read it, and try again.")
+    }
+
+    // allow(unchecked-edit): she was stopped above on this very revision, and once is enough.
+    seen = if @warned_of == revision { calls.Seen.of(revision) } else { @decision.seen }
     {
       match question {
-        some(text) => await Server.checks.ask(@decision.seen, text)
-        none => await Server.checks.accept(@decision.seen)
+        some(text) => await Server.checks.ask(seen, text)
+        none => await Server.checks.accept(seen)
       }
     } catch e {
       if e.code != "changed_elsewhere" or not is_report_new { fail e }
       fail calls.invalid("This plot's report has changed since you looked. Read it, and try again.")
     }
 
+    moved_cards.note_own_step(seen.value, if question is none { :acceptance } else { :query })
     @is_asking = false
   }
 

@@ -2,14 +2,19 @@
 import icons { Icon }
 import ../../share/plan { Variety }
 import ../../src/checks { ListedPlot }
+import ../../src/trials
 import ./check_parts { CheckButtons, QuestionAndAnswer, may_be_queried }
+import ./moved_cards { Arrangement }
 import ./plot_card { PlotSummary }
 import ./plot_parts { PlotYield, ProgressBadge }
 import ./trial_layout { TrialLayout }
 
 view ChecksScreen(id: Text) at "/trials/{id}/checks" in TrialLayout {
   live list = await Server.checks.in_trial(id)
+  live trial = await Server.trials.one(id)
+  live arrangement = Arrangement(@trial, @list)
 
+  <moved_cards.Watch arrangement={@arrangement}/>
   if @list.plots.is_empty() {
     <div class="empty">
       <Icon name={icons.circle_check}/>

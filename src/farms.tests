@@ -6,6 +6,7 @@ import ../share/harvest { harvested }
 import ../share/oddness { farm_yielding }
 import ./account { joined, signed_in }
 import ./checks { query_plot }
+import ./handovers
 import ./main { play }
 import ./people { invited }
 import ./plots { report_plot }
@@ -282,6 +283,42 @@ test "the download has zero for a failed plot, and a blank for a missing one" wi
       "Uromi,Edo,South South,Hardy,missing,,,,,,,,",
       "Uromi,Edo,South South,Bounty,harvested,,20.00,45.00,22.500,,,,",
     ]
+  })
+}
+
+// ## Editing a farm that someone else has changed
+
+test "Edit farm says who has the farm now, and the breeder chooses who keeps it" with test_tabs {
+  set_time_limit(2m)
+  play(() => {
+    Team { bisi, ada_id, farm_id, .. } = team()
+    ((_, bola_id), _) = (invited("bola"), invited("musa"))
+    tab = bisi.open_tab("/farms/{farm_id}")
+    tab.click("Edit farm")
+    pick_person(tab, "Field officer", "musa")
+    (is_handed_over, is_kept) = (each(true, false), each(true, false))
+    if is_handed_over {
+      _ = handovers.hand_over(signed_in("admin"), ada_id, bola_id)
+    } else {
+      assign(signed_in("admin"), farm_id, none)
+    }
+
+    wait(each(0s, 5s))
+    tab.click("Save farm")
+    expect not tab.screen().contains(bola_id)
+    news = if is_handed_over {
+      "now assigned to bola bola@example.com"
+    } else {
+      "now has no officer"
+    }
+
+    expect tab.has_text(css("dialog form"), news)
+
+    tab.click(if is_kept { "Keep mine" } else { "Use theirs" })
+    tab.click("Save farm")
+    officer = if is_kept { "musa" } else if is_handed_over { "bola" } else { "nobody yet" }
+    expect tab.has_text(css(".whereabouts"), "Officer: {officer}")
+      and not tab.is_visible("Save farm")
   })
 }
 

@@ -322,6 +322,54 @@ test "Edit farm says who has the farm now, and the breeder chooses who keeps it"
   })
 }
 
+test "however two people's choices of officer cross, the form shows people and never an id" (
+  seed: u32,
+) with test_tabs {
+  set_time_limit(5m)
+  play(() => {
+    Team { bisi, ada_id, farm_id, .. } = team()
+    (admin, names) = (signed_in("admin"), ["ada", "bola", "musa"])
+    ids = [ada_id, invited("bola").1, invited("musa").1]
+    tab = bisi.open_tab("/farms/{farm_id}")
+    var rng = random.new(seed)
+    for _ in 0..16 {
+      if not tab.is_visible("Save farm") { tab.click("Edit farm") }
+
+      // The fourth choice is nobody.
+      (hers, theirs) = (rng.below(4), rng.below(4))
+      if hers < 3 {
+        pick_person(tab, "Field officer", names[hers])
+      } else {
+        tab.type("Field officer", "")
+        tab.press("tab")
+      }
+
+      assign(admin, farm_id, ids.get(theirs))
+      wait(Duration.from_ms(1_000 + 4_000 * rng.below(2)))
+      tab.click("Save farm")
+      expect not ids.any(id => tab.screen().contains(id))
+      if tab.is_visible("Keep mine") {
+        news = if theirs < 3 {
+          "assigned to {names[theirs]} {names[theirs]}@example.com"
+        } else {
+          "no officer"
+        }
+
+        expect tab.has_text(css("dialog form"), news)
+        (button, kept) = [("Keep mine", hers), ("Use theirs", theirs)][rng.below(2)]
+        tab.click(button)
+        expect tab.value("Field officer") == (names.get(kept) else "")
+      }
+
+      // Now and then she goes on editing, so that the changes pile up.
+      if not tab.is_visible("Save farm") or rng.below(2) == 0 { continue }
+      shown = tab.value("Field officer")
+      tab.click("Save farm")
+      expect (bisi.send(Server.farms.one(farm_id)).officer else "") == shown
+    }
+  })
+}
+
 // ## Adding farms on a slow connection
 
 pub fn pick_person(tab: BrowserTab, field: Str, name: Str) {

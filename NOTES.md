@@ -63,6 +63,7 @@ The ticket on hand-overs says that all of an officer's farms pass, "whichever tr
 - A farm that isn't added comes back to its fields, with the reason. If the next has been begun, it's listed in the dialog instead, to edit once the name and the farmer's details are empty. Done waits for farms that are on their way, and doesn't close the dialog if one of those is refused.
 - On People, and in each row where a breeder picks someone, a person's name is cut to one line, with their whole address under it. Once they're picked, their address is under the field. An at sign in a name is shown there as "at".
 - A person is found by name or by address, and has to be picked from the list.
+- If a farm's officer changes while Edit farm is open, the form gives the new one's name and address, or says that it now has none. If the breeder had chosen too, saving asks whose choice to keep.
 - A farm has at most one officer. An invitation can't be withdrawn while that person has farms.
 - A trial that has no reports can be deleted. A closed one is left off its officers' own lists of farms.
 - A sample trial's farms are assigned to the breeder who loaded it.

@@ -48,6 +48,7 @@ fieldset[name=code] { display: contents }
 .officer-field input { width: 100% }
 .refused-farm { display: grid; grid-template-columns: minmax(0, 1fr) auto; align-items: center; gap: .75rem; overflow-wrap: anywhere }
 .refused-farm > p { margin: 0 }
+.reassigned { display: grid; grid-template-columns: minmax(0, 1fr); gap: .25rem }
 /* This comes and goes, so it mustn't move the fields. */
 .sending { position: absolute; inset-block-start: .5rem; inset-inline-end: 1rem }
 .meter { display: grid; gap: .35rem; min-width: 13rem }

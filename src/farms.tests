@@ -312,7 +312,7 @@ test "Edit farm says who has the farm now, and the breeder chooses who keeps it"
       "now has no officer"
     }
 
-    expect tab.has_text(css("dialog form"), news)
+    expect tab.texts(css("dialog form"))[0].contains(news)
 
     tab.click(if is_kept { "Keep mine" } else { "Use theirs" })
     tab.click("Save farm")
@@ -355,7 +355,7 @@ test "however two people's choices of officer cross, the form shows people and n
           "no officer"
         }
 
-        expect tab.has_text(css("dialog form"), news)
+        expect tab.texts(css("dialog form"))[0].contains(news)
         (button, kept) = [("Keep mine", hers), ("Use theirs", theirs)][rng.below(2)]
         tab.click(button)
         expect tab.value("Field officer") == (names.get(kept) else "")

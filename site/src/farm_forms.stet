@@ -8,7 +8,7 @@ import ../../share/nigeria { Region }
 import ../../src/farms { Details, FarmSetup }
 import ../../src/people
 import ./layout { Field }
-import ./person_parts { PersonField }
+import ./person_parts { PersonField, PersonTag }
 
 // A farm that was sent, and what went wrong.
 data Refusal { key id: Text, details: Details, error: CallError }
@@ -121,6 +121,14 @@ view RefusedFarm(refusal: Refusal, may_correct: Bool, on.correct) {
 
 pub view EditFarmDialog(farm: FarmSetup, on.close) {
   var draft = Draft.of(farm.details)
+  var first_officer_id = farm.details.officer_id
+  var was_reassigned = false
+
+  task notice_reassignment {
+    restart on farm
+
+    if farm.details.officer_id != @first_officer_id { @was_reassigned = true }
+  }
 
   <dialog.AlertDialog aria-label="Edit this farm" on.close={on.close()}>
     <h2>"Edit this farm"</h2>
@@ -132,7 +140,14 @@ pub view EditFarmDialog(farm: FarmSetup, on.close) {
         on.close()
       }
     >
-      <FarmFields draft={edit @draft}/>
+      <FarmFields draft={edit @draft}>
+        // This takes over the officer's messages, since at the field they would quote an id.
+        if @was_reassigned {
+          <div class="alert warning reassigned" role="status" form-part={edit @draft.officer_id}>
+            <PresentOfficer id={farm.details.officer_id}/>
+          </div>
+        }
+      </FarmFields>
       <footer>
         <button
           type="button"
@@ -147,6 +162,16 @@ pub view EditFarmDialog(farm: FarmSetup, on.close) {
       </footer>
     </form>
   </dialog.AlertDialog>
+}
+
+view PresentOfficer(id: Text?) {
+  live everyone = Server.people.list()
+
+  if id is none {
+    "This farm now has no officer."
+  } else if @everyone?.first_where(person => person.id == id) is some(officer) {
+    "This farm is now assigned to " <PersonTag person={officer}/>
+  }
 }
 
 view FarmFields(edit draft: Draft<Details>, children: view()) {

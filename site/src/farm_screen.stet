@@ -88,7 +88,7 @@ view FarmButtons(farm: FarmCard) {
     <button on.click={@is_editing = true}><Icon name={icons.pencil}/>"Edit farm"</button>
   </div>
   if @is_editing {
-    <EditFarmDialog farm={farm.setup} on.close={@is_editing = false}/>
+    <EditFarmDialog key={farm.setup.id} farm={farm.setup} on.close={@is_editing = false}/>
   }
 }
 

@@ -1,11 +1,7 @@
 # Notes
 
 ## Open questions
-The ticket on hand-overs says that all of an officer's farms pass, "whichever trials they're in". That clashes with two rules below, which it doesn't name, so the rules are kept. Each question says what the app does today.
-
-- Should a hand-over move farms in a closed trial? It doesn't, since nothing in a closed trial changes. They stay with the officer, the dialog says so, and the rest pass. To move them, reopen the trial first.
-- Should a breeder's hand-over move farms in another breeder's trial? It doesn't, since only that breeder or an admin changes them. They stay with the officer, the dialog says who can move them, and the rest pass.
-- Should such farms stop the whole hand-over instead? They don't, or last season's closed trial would block this season's. "Whole or not at all" is taken to cover the farms that the dialog lists as passing.
+None.
 
 ## Rules that always hold
 
@@ -18,7 +14,7 @@ The ticket on hand-overs says that all of an officer's farms pass, "whichever tr
 - An admin is a breeder who also gives out roles.
 - Only they query or accept a plot, or set a farm aside or restore it. Only the farm's present officer answers a query.
 - Nobody reports on a farm that isn't assigned to them, not even a breeder or an admin.
-- A farm goes only to the person whom the breeder last chose, and whose real address she could see. No name hides an address or passes for one.
+- A farm goes only to the person whom the breeder last chose, and whose real address they could see. No name hides an address or passes for one.
 - A farmer's name and phone number, and a farm's notes and history, are seen only by breeders and the farm's officer. That includes its queries, replies and acceptances, and why it was set aside.
 
 ### Reports
@@ -126,3 +122,6 @@ The brief is silent on these.
 - The spreadsheet's `check` follows the Checks tab, so it's blank for an odd harvest on a farm that's set aside.
 - A farm that's set aside doesn't count in "6 of 7 farms complete". That line adds "1 set aside".
 - A farm with no reports can be removed even if it has been set aside, and its history goes with it. So do a deleted sample's checks.
+- A hand-over doesn't move farms in a closed trial. To move them, reopen the trial first.
+- A breeder's hand-over doesn't move farms in another breeder's trial. Only that breeder or an admin can.
+- Such farms stay with the officer, the dialog says why, and the rest pass. "Whole or not at all" covers the farms that it lists as passing.

@@ -7,7 +7,7 @@ Field officers pool cassava harvests from many farms, and the app shows which va
 - **The Checks tab** lists a trial's odd harvests. Its breeder can accept one, ask the officer about it, or set the farm aside.
 - **The results** plot each variety against its farm's average yield, with a fitted line (Finlay and Wilkinson's analysis). They show where the lines cross, who leads on the poorer and the richer farms, and how sure that lead is, for all of Nigeria or one zone. The plots can be downloaded as a spreadsheet.
 
-[NOTES.md](NOTES.md) has the rules, including the owner's answers to what the brief leaves open.
+[NOTES.md](NOTES.md) has the rules, including the owner's answers to what the brief leaves open. [REVIEWS.md](REVIEWS.md) has what reviewers found.
 
 ## Starting it
 
@@ -25,7 +25,7 @@ The server also starts with no settings, but then everyone who joins is an offic
 
 The proofs take Stet's store and sign-in at their word, and say nothing of a call that panics. Three things that the rules below rely on are only tested:
 - **Roles.** The proofs take each person's role as given. They don't cover who may invite someone, disable them or change their role.
-- **The screens.** The proofs cover what the server does with a request, and the page's calculations. They don't cover that a screen sends what the person saw and chose, or calculates from the right farms and shows the answer. [REVIEWS.md](REVIEWS.md) lists known bugs there.
+- **The screens.** The proofs cover what the server does with a request, and the page's calculations. They don't cover that a screen sends what the person saw and chose, or calculates from the right farms and shows the answer.
 - **That an allowed change goes through,** and is saved as it was asked, except where a rule says so.
 
 ### Every change
@@ -92,9 +92,14 @@ These aren't proved. The server tests them as it runs, and saves nothing if one 
 
 - Fitting the lines and both 95% margins, against a whole-number model that fits again without each farm, on generated harvests. The slope and R² are compared with figures that were worked out separately. Seeded trials of two equal varieties check that chance seldom gives a clear lead.
 - That leaving out any one farm never puts a rival ahead of a clear leader, on generated trials.
+- That the farms which a headline counts are those that its harvests are compared on, and the wording of those means.
 - That what an officer types stays with its variety's name, over generated changes of plan.
 - The page: its tables, headline, chart and spreadsheet are read back and compared. That covers putting the proved answers into words and names, a leader's share of the farms, that each listed crossing has its ring, and who would lead with no farm set aside.
 - That nothing is drawn over a line, and that the strip's figures are whole or hidden. How easy a crowded chart is to read was only judged from pictures.
+- That Add farms holds what was last entered, and saves each farm as it stood, over generated entries with late and lost replies.
+- That a person's whole address is on a phone's screen wherever they're picked, and that no name there has an at sign, over generated names in Chromium.
+- That Edit farm names a farm's new officer, and never shows an id, when two people's choices cross.
+- That an Accept which someone else's change has just moved accepts nothing, over generated changes in Chromium.
 - The order of the names on My farms and in a hand-over's dialog.
 - Which zone each state is in, and that a farm's history has every report and check, in order.
 - That no query passes a secret on, by comparing an outsider's replies with and without it. That includes whether a plot on someone else's farm was queried, answered or accepted.
@@ -104,6 +109,8 @@ These aren't proved. The server tests them as it runs, and saves nothing if one 
 A margin treats the farms as independent and their averages as exact. It allows for how far single farms sway the lead, but that doesn't wholly make up for harvests scattering more on rich land. On 20 farms that average about 5 to 45 t/ha, with plots that scatter by a fifth of their yield, one of two equal varieties still gets a "clear lead" on richer farms in about 9% of trials, and not 5%. Nor is it widened for the number of rivals, so take a narrow "clear lead" as a reason to test further.
 
 A straight line can flatter a variety that levels off, and "Harvests disagree" won't always catch that. It only compares means over all the farms that a headline counts, so a clear leader may have yielded less on some of them, and its figure may be well above anything that it gave there. The table's verdicts have no margin, and aren't checked against the harvests, so that same variety can still "hold up on poor land". Look at the chart's marks before recommending one.
+
+Only an address says who someone is, and the app doesn't warn of one that looks like another, such as with a Cyrillic letter or a longer domain. Where nobody is being picked, as in a farm's heading or history, people go by their names alone.
 
 Saving needs a connection, though a half-typed report is kept on the phone.
 

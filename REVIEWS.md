@@ -1,5 +1,7 @@
 # Reviews
 
+Bugs 1 to 4 below have since been fixed, and the second review's false "Clear lead" now reads "Harvests disagree". The owner has left the other points as they are.
+
 ## 2027-01-09, of 91d0538
 
 Three bugs were found, all on the page. None loses data or gives a wrong result in the chart.

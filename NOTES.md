@@ -88,7 +88,7 @@ None.
 - Questions, replies and reasons have 1 to 300 characters, and aren't blank.
 - Every breeder has a Checks tab on each trial, with a count. It lists the plots that are Answered (and not accepted since), then Odd (and not accepted), then Queried (and unanswered), each by farm name. An odd plot that's Answered or Queried is listed only as that.
 - Accepting takes a plot off the list, and ends any query. A plot that isn't listed can't be accepted.
-- For a second after someone else's change to the list, or to the trial's heading, Accept accepts nothing and says that the list has changed. That's so for every card, since any might have moved. A new count of farms in the heading stops nothing.
+- For a second after someone else's change to the list, or to the trial's heading, Accept accepts nothing and says that the list has changed. That's so for every card, since any might have moved. A new count of farms in the heading stops nothing. If the pointer was already resting there, the words may be Stet's own: "That changed just as you pressed it".
 - After the breeder's own acceptance or query, the card that takes its place can be accepted at once, and so can those before it. The later ones have moved up, and are stopped for a second too.
 - Any harvested or failed plot can be queried, even one that was accepted. The list and the plot show its latest question, and the history has the earlier ones.
 - The farm's officer sees an unanswered question at the top of My farms, unless the trial is closed, and on the plot.

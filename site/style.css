@@ -135,10 +135,8 @@ hgroup:has(.whereabouts), .coverage { overflow-wrap: anywhere }
 .person { display: grid; grid-template-columns: minmax(0, 1fr); line-height: 1.35 }
 .person > .name { overflow: hidden; white-space: nowrap; text-overflow: ellipsis; text-align: left }
 .address { font-size: .9rem; font-weight: 600; white-space: normal; overflow-wrap: anywhere }
-.officer-field > .address:empty { display: none }
 .people-list .person { flex: 1; contain: inline-size }
-.people-list [role=option] { flex: none; padding-block: .45rem; border-radius: 0 }
-.people-list [role=option] + [role=option] { border-top: 1px solid var(--border) }
+.people-list [role=option] { flex: none; padding-block: .45rem; border-bottom: 1px solid var(--border); border-radius: 0 }
 
 /* Handing over farms */
 dialog:has(.handover) { overflow-wrap: anywhere }

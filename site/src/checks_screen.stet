@@ -12,9 +12,8 @@ import ./trial_layout { TrialLayout }
 view ChecksScreen(id: Text) at "/trials/{id}/checks" in TrialLayout {
   live list = await Server.checks.in_trial(id)
   live trial = await Server.trials.one(id)
-  live arrangement = Arrangement(@trial, @list)
+  live _watch = moved_cards.watch(Arrangement(@trial, @list))
 
-  <moved_cards.Watch arrangement={@arrangement}/>
   if @list.plots.is_empty() {
     <div class="empty">
       <Icon name={icons.circle_check}/>

@@ -24,8 +24,8 @@ var on_screen: Arrangement? = none
 var in_last_second: List<Arrangement> = []
 var own_steps = Map<Revision, OwnStep>()
 
-// The Checks tab draws this, to say what it's showing.
-pub view Watch(arrangement: Arrangement) {
+// The Checks tab uses this to say what it's showing.
+pub helper watch(arrangement: Arrangement) {
   task follow {
     restart on arrangement
 

@@ -68,7 +68,7 @@ pub view PersonField(
       form-value={@draft.text()}
       form-problem={if not @typed.is_empty() { "Choose one of the options." }}
       placeholder={placeholder}
-      aria-describedby="{id}-address"
+      aria-describedby={if @chosen is not none { "{id}-address" }}
       text={@chosen.map(person => shown_name(person)) else @typed}
       options={matching(choices, @typed)}
       no_options="Nobody has that name. You can invite them on the People screen."
@@ -78,6 +78,8 @@ pub view PersonField(
     >
       view row(person) { <PersonTag person={person}/> }
     </combobox.Combobox>
-    <span id="{id}-address" class="address">{@chosen?.email else ""}</span>
+    if @chosen is some(person) {
+      <span id="{id}-address" class="address">{person.email}</span>
+    }
   </div>
 }

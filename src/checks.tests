@@ -6,7 +6,7 @@ import ../share/harvest { harvested }
 import ../share/plan
 import ./account { signed_in }
 import ./asides { restore_farm, set_farm_aside, swayed_trial }
-import ./farms { Team, assign, farm_named, move_farm, trial_yielding }
+import ./farms { SceneSeed, Team, assign, farm_named, move_farm, trial_yielding }
 import ./main { play }
 import ./people { invited }
 import ./plots { report_plot }
@@ -508,12 +508,12 @@ fn acceptances(team: Team) -> Int {
   )
 }
 
-test "whatever someone else does, an Accept that it has just moved accepts nothing" (seed: u32) {
+test "whatever someone else does, an Accept that it has just moved accepts nothing" (seed: SceneSeed) {
   set_time_limit(5m)
   play(() => {
     team = trial_yielding(["10 12 40", "10 12 -", "10 12 41", "10 12 42"])
     (admin, ids, tab) = (signed_in("admin"), farm_ids(team), open_checks(team.bisi, team.trial_id))
-    var rng = random.new(seed), meddlings = Meddling.all.map(it => it)
+    var rng = random.new(u32(seed)), meddlings = Meddling.all.map(it => it)
     tab.resize([360, 1_280][rng.below(2)], 2_400)
     rng.shuffle(edit meddlings)
     for meddling in meddlings {

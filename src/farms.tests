@@ -126,6 +126,9 @@ test "an invitation isn't withdrawn while its officer has farms" {
 
 // ## Through the page
 
+// Each run of a drawn scene takes seconds, so there are only this many.
+pub type SceneSeed = Int where 0 <= it < 32
+
 // What the officer's field has, and the address that's under it.
 fn chosen_in(tab: BrowserTab) -> Text {
   ([tab.value("Field officer")] + tab.texts(css(".officer-field > .address"))).join(" ").trim()
@@ -323,7 +326,7 @@ test "Edit farm says who has the farm now, and the breeder chooses who keeps it"
 }
 
 test "however two people's choices of officer cross, the form shows people and never an id" (
-  seed: u32,
+  seed: SceneSeed,
 ) with test_tabs {
   set_time_limit(5m)
   play(() => {
@@ -331,7 +334,7 @@ test "however two people's choices of officer cross, the form shows people and n
     (admin, names) = (signed_in("admin"), ["ada", "bola", "musa"])
     ids = [ada_id, invited("bola").1, invited("musa").1]
     tab = bisi.open_tab("/farms/{farm_id}")
-    var rng = random.new(seed)
+    var rng = random.new(u32(seed))
     for _ in 0..16 {
       if not tab.is_visible("Save farm") { tab.click("Edit farm") }
 
@@ -433,13 +436,13 @@ test "a late reply leaves the next farm's name, and the state and officer last c
 }
 
 test "whenever replies come, the dialog has what was last entered, and each farm is saved so" (
-  seed: u32,
+  seed: SceneSeed,
 ) with test_tabs {
   set_time_limit(5m)
   play(() => {
     (bisis, _) = (team(), invited("bola"))
     tab = open_add_farms(bisis)
-    var rng = random.new(seed), expected = List<Text>()
+    var rng = random.new(u32(seed)), expected = List<Text>()
     var entered: List<Text> = ["", "", "", "", ""]
     for n in 0..5 {
       // She fills in the fields in any order, and often leaves the state or the officer as it is.

@@ -2,7 +2,7 @@ import random
 import test_tabs { BrowserTab, css }
 import server/scenarios { TestClient, anonymous, checkpoint }
 import ./account { join_as, mailed_code, signed_in }
-import ./farms { Team, team }
+import ./farms { SceneSeed, Team, team }
 import ./main { play }
 import ./people
 import ./reset
@@ -165,12 +165,12 @@ fn addresses_in(tab: BrowserTab, place: Str) -> List<Text> {
 }
 
 test "whatever someone is called, their whole address shows, and nothing else looks like one" (
-  seed: u32,
+  seed: SceneSeed,
 ) with scenarios, test_tabs {
   set_time_limit(5m)
   play(() => {
     bisis = team()
-    var rng = random.new(seed)
+    var rng = random.new(u32(seed))
     padding = ["", "{"w".repeat(60)}.", "{"w".repeat(60)}.".repeat(3)][rng.below(3)]
     address = "bola@example.com.{padding}stranger.org"
     join_as(tricky_name(edit rng), address)

@@ -7,7 +7,7 @@ Field officers pool cassava harvests from many farms, and the app shows which va
 - **The Checks tab** lists a trial's odd harvests. Its breeder can accept one, ask the officer about it, or set the farm aside.
 - **The results** plot each variety against its farm's average yield, with a fitted line (Finlay and Wilkinson's analysis). They show where the lines cross, who leads on the poorer and the richer farms, and how sure that lead is, for all of Nigeria or one zone. The plots can be downloaded as a spreadsheet.
 
-[NOTES.md](NOTES.md) has the rules, including the owner's answers to what the brief leaves open. [REVIEWS.md](REVIEWS.md) has what reviewers found.
+[NOTES.md](NOTES.md) has the rules, including the owner's answers to what the brief leaves open.
 
 ## Starting it
 

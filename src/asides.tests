@@ -167,6 +167,18 @@ test "a farm is marked as set aside wherever its status shows" {
   })
 }
 
+test "the results name the farms that are set aside in the order of their names" {
+  play(() => {
+    Team { bisi, trial_id, .. } = team()
+    for name in ["Farm 10", "Zing", "farm 9", "Ẹdẹ"] {
+      set_farm_aside(bisi, bisi.send(Server.farms.add(trial_id, farm_named(name))))
+    }
+
+    tab = bisi.open_tab("/trials/{trial_id}")
+    expect tab.has_text(css(".coverage"), "4 are set aside: Ẹdẹ, farm 9, Farm 10, Zing.")
+  })
+}
+
 // ## Headlines
 
 // The last farm's plots are both odd.

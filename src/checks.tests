@@ -453,6 +453,38 @@ test "a click for a card that has just left doesn't accept the next" {
   })
 }
 
+test "a press just after its own plot was corrected is told of both, and is stopped only once" {
+  play(() => {
+    team = trial_yielding(["10 12 41"])
+    tab = open_checks(team.bisi, team.trial_id)
+    report_plot(team.ada, team.farm_id, 2, harvested(200, 800))
+    expect becomes_true(5s, () => tab.has_text(css(".checks .figure"), "40.0"))
+    wait(200ms)
+    tab.click("Accept C on Farm 1")
+    expect tab.is_visible(
+      "The list has changed, and this plot's report has changed too, so nothing was accepted. Read it, and try again."
+    )
+    wait(2s)
+    expect acceptances(team) == 0
+    tab.click("Accept C on Farm 1")
+    expect cards(tab).is_empty() and acceptances(team) == 1
+  })
+}
+
+test "a query is sent even if its card has just moved" {
+  play(() => {
+    team = trial_yielding(["18 19 -", "40 42 62"])
+    tab = open_checks(team.bisi, team.trial_id)
+    tab.click("Query C on Farm 2")
+    tab.type("Your question", "Was it 62?")
+    report_plot(team.ada, farm_ids(team)[0], 2, harvested(200, 3_900))
+    expect becomes_true(5s, () => tab.is_visible("Accept C on Farm 1"))
+    wait(200ms)
+    tab.click("Send query")
+    expect cards(tab) == ["Farm 1: C Odd", "Farm 2: C Queried"]
+  })
+}
+
 type Meddling = report | note | query | acceptance | setting_aside | farm_name | trial_name
 
 // Someone else does this, to plot C if it's a plot's. It may be refused, and then changes nothing.
@@ -508,7 +540,9 @@ fn acceptances(team: Team) -> Int {
   )
 }
 
-test "whatever someone else does, an Accept that it has just moved accepts nothing" (seed: SceneSeed) {
+test "whatever someone else does, an Accept that it has just moved accepts nothing" (
+  seed: SceneSeed,
+) {
   set_time_limit(5m)
   play(() => {
     team = trial_yielding(["10 12 40", "10 12 -", "10 12 41", "10 12 42"])
@@ -606,6 +640,22 @@ test "working down the list takes one press for each plot" {
     }
 
     expect cards(tab).is_empty()
+  })
+}
+
+test "her own query on a farm's page doesn't stop a press when she goes back to the list" {
+  play(() => {
+    team = trial_yielding(["10 12 40", "10 12 41"])
+    tab = open_checks(team.bisi, team.trial_id)
+    tab.click("Farm 1")
+    wait(each(0s, 5s))
+    tab.click("Query C")
+    tab.type("Your question", "Sure?")
+    tab.click("Send query")
+    expect not tab.screen().contains("Accept")
+    tab.back()
+    tab.click("Accept C on Farm 2")
+    expect cards(tab) == ["Farm 1: C Queried"]
   })
 }
 

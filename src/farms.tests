@@ -289,6 +289,43 @@ test "the download has zero for a failed plot, and a blank for a missing one" wi
   })
 }
 
+test "an officer's table and download have only their own farms" with test_tabs {
+  play(() => {
+    Team { bisi, trial_id, farm_id, .. } = trial_yielding(["10 12 14", "10 12 40"])
+    (musa, musa_id) = invited("musa")
+    assign(bisi, farm_id, musa_id)
+    tab = musa.open_tab("/trials/{trial_id}/farms")
+    expect tab.is_visible("2 of 2 farms complete")
+    expect tab.screen().contains("Only the farms that are assigned to you are listed.")
+    expect tab.texts(css("tbody td")).join("|") == "Farm 2|Benue|musa|Complete|20.7|10.0|12.0|40.0"
+    tab.click("Download CSV")
+    expect tab.downloads()[0].text().lines()[1..] == [
+      "Farm 2,Benue,North Central,A,harvested,,200.00,200.00,10.000,20.667,,,",
+      "Farm 2,Benue,North Central,B,harvested,,200.00,240.00,12.000,20.667,,,",
+      "Farm 2,Benue,North Central,C,harvested,,200.00,800.00,40.000,20.667,,odd,",
+    ]
+  })
+}
+
+test "Edit farm keeps a disabled officer, but doesn't offer them" with test_tabs {
+  play(() => {
+    Team { bisi, ada_id, farm_id, .. } = team()
+    bisi.send(Server.people.set_disabled(ada_id, true))
+    tab = bisi.open_tab("/farms/{farm_id}")
+    tab.click("Edit farm")
+    expect chosen_in(tab) == "ada ada@example.com"
+    tab.type("Farmer's phone", "0803 555 0202")
+    tab.click("Save farm")
+    expect tab.texts(css(".whereabouts"))
+      == ["Benue · Officer: ada · Farmer: Ene Ochai · 0803 555 0202"]
+
+    tab.click("Edit farm")
+    tab.type("Field officer", "ada")
+    expect tab.count(css("dialog [role=option]")) == 0
+    expect tab.screen().contains("Nobody has that name.")
+  })
+}
+
 // ## Editing a farm that someone else has changed
 
 test "Edit farm says who has the farm now, and the breeder chooses who keeps it" with test_tabs {

@@ -428,6 +428,45 @@ test "the history's pages have every check once too, in order among the reports"
   })
 }
 
+test "the history gives a renamed variety's present name, and what it was reported as"
+    with test_tabs {
+  play(() => {
+    Team { bisi, ada, trial_id, farm_id, .. } = farms.trial_yielding(["10 12 40"])
+    query_plot(bisi, farm_id, 2)
+    reply_on_plot(ada, farm_id, 2)
+    set_varieties(bisi, trial_id, [(1, "A"), (2, "B"), (3, "Cee")])
+    checks.accept_plot(bisi, farm_id, 2)
+    set_farm_aside(bisi, farm_id)
+    expect bisi.open_tab("/farms/{farm_id}").texts(css(".history span")) == [
+      "This farm · Set aside",
+      "Cee · Accepted",
+      "Cee · Replied",
+      "Cee · Queried",
+      "Cee (reported as C) · 800 kg from 200 m²",
+      "B · 240 kg from 200 m²",
+      "A · 200 kg from 200 m²",
+    ]
+  })
+}
+
+test "a trial's instructions are on a farm's page for its officer, until the trial is closed"
+    with test_tabs {
+  play(() => {
+    Team { bisi, ada, trial_id, farm_id, .. } = team()
+    office = bisi.open_tab("/trials/{trial_id}/settings")
+    office.type("Instructions for officers", "Weigh at noon.")
+    office.click("Save changes")
+    office.visit("/farms/{farm_id}")
+    field = ada.open_tab("/farms/{farm_id}")
+    expect field.is_visible("From the breeder: Weigh at noon.")
+    expect office.is_visible("Otukpo") and not office.screen().contains("Weigh at noon.")
+
+    bisi.send(Server.trials.close(trials.as_seen(bisi, trial_id)))
+    wait(5s)
+    expect field.is_visible("Otukpo") and not field.screen().contains("Weigh at noon.")
+  })
+}
+
 test "a breeder sees a farm's plots, but no button to report on them" with test_tabs {
   play(() => {
     Team { bisi, farm_id, .. } = team()

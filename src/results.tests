@@ -4,6 +4,7 @@ import random
 import test_tabs { BrowserTab, css }
 import server/scenarios { kill, start, wait }
 import ../share/harvest { Measure, Outcome, harvested }
+import ./asides
 import ./checks
 import ./farms { Details, Team, farm_named }
 import ./main { play }
@@ -455,6 +456,31 @@ test "harvests can disagree with the lead on richer farms too" {
     expect richer[..2] == ["Harvests disagree", "A"] and richer[2].ends_with(": 4 of 20 farms.")
     expect richer[4..] == ["On those farms B averaged 41.5 t/ha, and A 41.0."]
     expect poorer[..2] == ["Clear lead", "B"] and poorer.size == 4
+  })
+}
+
+test "one farm in another zone can make a lead clear, until it's set aside" {
+  set_time_limit(2m)
+  play(() => {
+    rows = List.filled_by(20, i => "{6 + 2 * i} {min(5.5 + 2.0 * F64(i), 20.0).to_fixed(1)}")
+    team = farms.trial_yielding(rows.map(row => row[..]) + ["4 12"])
+    farms.move_farm(team.bisi, team.farm_id, :oyo)
+    tab = open_results(team)
+    poorer = headline(tab, "poorer")
+    expect poorer[..2] == ["Clear lead", "B"] and poorer.size == 4
+    expect poorer[2].ends_with(": 5 of 21 farms.")
+    expect poorer[3].ends_with("That's 6.6 ± 5.3 more than A.")
+
+    tab.type("Zone", "north_central")
+    in_zone = headline(tab, "poorer")
+    expect in_zone[..2] == ["Harvests disagree", "B"] and in_zone[2].ends_with(": 4 of 20 farms.")
+    expect in_zone[4..] == ["On those farms A averaged 9.0 t/ha, and B 8.5."]
+
+    tab.type("Zone", "")
+    asides.set_farm_aside(team.bisi, team.farm_id)
+    wait(5s)
+    expect headline(tab, "poorer") == in_zone
+      and not tab.screen().contains("With no farm set aside")
   })
 }
 

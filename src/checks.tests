@@ -241,6 +241,21 @@ test "a decision is stopped if the report changed under it, whether or not the s
   })
 }
 
+test "a question's form stays closed once it's sent, even after the answer has come" {
+  play(() => {
+    Team { bisi, ada, trial_id, farm_id, .. } = trial_yielding(["10 12 40"])
+    (address, button) =
+      each(("/trials/{trial_id}/checks", "Query C on Farm 1"), ("/farms/{farm_id}", "Query C"))
+    tab = bisi.open_tab(address)
+    tab.click(button)
+    tab.type("Your question", "Sure?")
+    tab.click("Send query")
+    reply_on_plot(ada, farm_id, 2)
+    wait(5s)
+    expect tab.is_visible(button) and not tab.is_visible("Send query")
+  })
+}
+
 // The questions on someone's My farms, once the page has caught up.
 fn questions(tab: BrowserTab) -> List<Text> {
   wait(5s)

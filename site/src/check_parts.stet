@@ -3,8 +3,8 @@ import calls
 import ../../share/harvest { Outcome }
 import ../../src/checks { Question, Revision }
 import ../../src/state { Remark }
+import ./check_steps { guarded_steps }
 import ./figures { describe, tonnes }
-import ./moved_cards
 
 pub view QuestionAndAnswer(question: Question) {
   <dl class="question">
@@ -34,57 +34,55 @@ pub fn may_be_queried(outcome: Outcome, question: Question?) -> Bool {
   outcome is not :missing and question?.is_answered != false
 }
 
-// `name` tells this plot's buttons from the others'.
-pub view CheckButtons(name: Str, revision: Revision, may_query: Bool, may_accept: Bool) {
-  live decision = calls.deciding_on(revision)
+// For a farm's page. Here and below, `name` tells this plot's buttons from the others'.
+pub view QueryButton(name: Str, revision: Revision, may_query: Bool) {
+  live steps = guarded_steps(revision)
   var is_asking = false
-  var known_report_id = revision.report_id
-  var warned_of: Revision? = none
-
-  // Sends the question, or else accepts. `decision` can't say what it was that changed.
-  fn decide(question: Remark?) {
-    is_report_new = revision.report_id != @known_report_id
-    @known_report_id = revision.report_id
-    if question is none and moved_cards.may_have_just_moved(revision) {
-      @warned_of = revision
-      also = if is_report_new { " and this plot's report has changed too," } else { "" }
-      what_happened = "The list has changed,{also} so nothing was accepted."
-      fail calls.invalid("{what_happened} Read it, and try again.")
-    }
-
-    // allow(unchecked-edit): she was stopped above on this very revision, and once is enough.
-    seen = if @warned_of == revision { calls.Seen.of(revision) } else { @decision.seen }
-    {
-      match question {
-        some(text) => await Server.checks.ask(seen, text)
-        none => await Server.checks.accept(seen)
-      }
-    } catch e {
-      if e.code != "changed_elsewhere" or not is_report_new { fail e }
-      fail calls.invalid("This plot's report has changed since you looked. Read it, and try again.")
-    }
-
-    moved_cards.note_own_step(seen.value, if question is none { :acceptance } else { :query })
-    @is_asking = false
-  }
 
   if @is_asking and may_query {
-    <RemarkForm
-      label="Your question"
-      verb="Send query"
-      on.send={await decide(value)}
-      on.cancel={@is_asking = false}
-    />
-  } else if may_query or may_accept {
+    <QuestionForm steps={@steps} on.close={@is_asking = false}/>
+  } else if may_query {
     <div class="row">
-      if may_accept {
-        <button aria-label="Accept {name}" on.click={await decide(none)}>"Accept"</button>
-      }
+      <button aria-label="Query {name}" on.click={@is_asking = true}>"Query"</button>
+    </div>
+  }
+}
+
+// For a card on the Checks tab.
+pub view AcceptOrQueryButtons(name: Str, revision: Revision, may_query: Bool) {
+  live steps = guarded_steps(revision)
+  var is_asking = false
+
+  if @is_asking and may_query {
+    <QuestionForm steps={@steps} on.close={@is_asking = false}/>
+  } else {
+    <div class="row">
+      <button
+        aria-label="Accept {name}"
+        on.click={
+          await @steps.accept()
+          @is_asking = false
+        }
+      >
+        "Accept"
+      </button>
       if may_query {
         <button aria-label="Query {name}" on.click={@is_asking = true}>"Query"</button>
       }
     </div>
   }
+}
+
+view QuestionForm(steps: guarded_steps, on.close) {
+  <RemarkForm
+    label="Your question"
+    verb="Send query"
+    on.send={
+      await steps.ask(value)
+      await on.close()
+    }
+    on.cancel={on.close()}
+  />
 }
 
 pub view ReplyButton(name: Str, revision: Revision) {

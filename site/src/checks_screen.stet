@@ -3,7 +3,7 @@ import icons { Icon }
 import ../../share/plan { Variety }
 import ../../src/checks { ListedPlot }
 import ../../src/trials
-import ./check_parts { CheckButtons, QuestionAndAnswer, may_be_queried }
+import ./check_parts { AcceptOrQueryButtons, QuestionAndAnswer, may_be_queried }
 import ./moved_cards { Arrangement }
 import ./plot_card { PlotSummary }
 import ./plot_parts { PlotYield, ProgressBadge }
@@ -12,7 +12,13 @@ import ./trial_layout { TrialLayout }
 view ChecksScreen(id: Text) at "/trials/{id}/checks" in TrialLayout {
   live list = await Server.checks.in_trial(id)
   live trial = await Server.trials.one(id)
-  live _watch = moved_cards.watch(Arrangement(@trial, @list))
+  live arrangement = Arrangement(@trial, @list)
+
+  task notice_moved_cards {
+    restart on @arrangement
+
+    await moved_cards.while_showing(@arrangement)
+  }
 
   if @list.plots.is_empty() {
     <div class="empty">
@@ -62,11 +68,10 @@ view CheckCard(plot: ListedPlot, varieties: [Variety], may_change: Bool) {
     </dl>
     if plot.question is some(question) { <QuestionAndAnswer question={question}/> }
     if may_change {
-      <CheckButtons
+      <AcceptOrQueryButtons
         name="{@variety_name} on {@farm.name}"
         revision={plot.revision}
         may_query={may_be_queried(plot.finding.outcome, plot.question)}
-        may_accept={true}
       />
     }
   </li>

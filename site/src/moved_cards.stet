@@ -24,16 +24,16 @@ var on_screen: Arrangement? = none
 var in_last_second: List<Arrangement> = []
 var own_steps = Map<Revision, OwnStep>()
 
-// The Checks tab uses this to say what it's showing.
-pub helper watch(arrangement: Arrangement) {
-  task follow {
-    restart on arrangement
+// The Checks tab keeps this running for as long as it shows this arrangement.
+pub fn while_showing(shown: Arrangement) {
+  @on_screen = shown
+  on_exit(() => remember(shown))
 
-    shown = arrangement
-    @on_screen = shown
-    on_exit(() => remember(shown))
-    await until false
-  }
+  // Once the list has settled, a step on a revision that has left it can't explain any change.
+  await next_draw()
+  await until @in_last_second.is_empty()
+  @own_steps.retain((revision, _) => shown.list.plots.any(plot => plot.revision == revision))
+  await until false
 }
 
 action remember(replaced: Arrangement) {
@@ -49,8 +49,7 @@ action remember(replaced: Arrangement) {
 pub fn note_own_step(revision: Revision, step: OwnStep) { @own_steps[revision] = step }
 
 pub fn may_have_just_moved(revision: Revision) -> Bool {
-  now = @on_screen else panic("only the Checks tab has an Accept")
-  @in_last_second.any(earlier => {
+  @on_screen is some(now) and @in_last_second.any(earlier => {
     not is_own_doing(earlier, now) or has_taken_anothers_place(revision, earlier, now)
   })
 }

@@ -4,7 +4,7 @@ import editing { Draft }
 import ../../share/harvest { Cause, Finding, Harvest, Outcome }
 import ../../share/oddness { Oddity }
 import ../../src/plots { Plot }
-import ./check_parts { CheckButtons, QuestionAndAnswer, ReplyButton, may_be_queried }
+import ./check_parts { QueryButton, QuestionAndAnswer, ReplyButton, may_be_queried }
 import ./figures { describe, tonnes }
 import ./layout { Field }
 
@@ -49,11 +49,10 @@ pub view PlotCard(
       }
     }
     if may_check {
-      <CheckButtons
+      <QueryButton
         name={@name}
         revision={plot.revision}
         may_query={may_be_queried(plot.finding.outcome, plot.question)}
-        may_accept={false}
       />
     }
   </li>

@@ -1,5 +1,17 @@
 pub fn harvested(area: Area, weight: Weight) -> Outcome { :harvested(Harvest { area, weight }) }
 
+// A plot of 200 m² that gave this yield in t/ha. One that gave 0 has failed.
+pub fn plot_yielding(tonnes: Measure) -> Outcome {
+  if tonnes == 0 { :failed(:flooding) } else { harvested(200, tonnes * 20) }
+}
+
+// Reads a farm's yields in t/ha, such as "12 0 -", where a dash is an unreported plot.
+pub fn plots_yielding(yields: Str) -> List<Outcome> {
+  yields.words().list().map(word => {
+    if word == "-" { :missing } else { plot_yielding(Measure.read(word) else panic("not a yield")) }
+  })
+}
+
 expect harvested(25, 50).per_hectare() == 20_000
 expect harvested(30, 50).per_hectare() == 16_667
 expect harvested(12.5, 0.75).per_hectare() == 600

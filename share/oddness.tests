@@ -1,14 +1,4 @@
-import ./harvest { Measure, harvested }
-
-// Reads a farm's yields in t/ha, such as "12 0 -". A 0 is a failed plot, and a dash is unreported.
-// Each plot is 200 m².
-pub fn farm_yielding(yields: Str) -> List<Outcome> {
-  yields.words().list().map(word => match word {
-    "-" => :missing
-    "0" => :failed(:flooding)
-    else => harvested(200, (Measure.read(word) else panic("not a yield")) * 20)
-  })
-}
+import ./harvest { harvested, plots_yielding }
 
 // The letters of the odd plots.
 fn odd_among(outcomes: [Outcome]) -> Text {
@@ -36,7 +26,7 @@ test "a harvest is odd if it's over 60 t/ha, or far from every other on its farm
     ("2 40 40", "A"),
     ("0 0 0", ""),
   )
-  expect odd_among(farm_yielding(yields)) == odd
+  expect odd_among(plots_yielding(yields)) == odd
 }
 
 test "exactly three times isn't odd, however the yields are rounded" {

@@ -8,8 +8,9 @@ import ../share/plan { Plan }
 import ./account { joined, signed_in }
 import ./asides { AsideState, restore_farm, set_farm_aside }
 import ./checks { Revision, accept_plot, plot_as_seen, query_plot, reply_on_plot }
-import ./farms { Details, Team, assign, farm_named, team }
+import ./farms { Details, assign }
 import ./handovers { Holdings, hand_over }
+import ./helpers { Team, farm_named, one_farm_trial }
 import ./main { play }
 import ./people { invited }
 import ./plots { first_report, report_plot }
@@ -50,7 +51,7 @@ test "only breeders can tell what someone's email address is" with scenarios {
 test "another officer in the trial can't tell who a farm's farmer is" with scenarios {
   set_time_limit(5m)
   two_worlds.run(play, worlds => {
-    Team { bisi, ada, trial_id, .. } = team()
+    Team { bisi, ada, trial_id, .. } = one_farm_trial()
     details = farm_named("Uromi")
     _ = worlds.secretly_either(
       owner: bisi,
@@ -73,7 +74,7 @@ test "another officer in the trial can't tell who a farm's farmer is" with scena
 test "another officer in the trial can't tell what's noted about a plot" with scenarios {
   set_time_limit(5m)
   two_worlds.run(play, worlds => {
-    Team { bisi, ada, trial_id, farm_id, .. } = team()
+    Team { bisi, ada, trial_id, farm_id, .. } = one_farm_trial()
     (musa, musa_id) = invited("musa")
     _ = bisi.send(Server.farms.add(trial_id, farm_named("Uromi", musa_id)))
     report_plot(ada, farm_id, 1, harvested(20, 30))
@@ -90,7 +91,7 @@ test "another officer in the trial can't tell what's noted about a plot" with sc
 test "another officer in the trial can't tell why a farm was set aside" with scenarios {
   set_time_limit(5m)
   two_worlds.run(play, worlds => {
-    Team { bisi, trial_id, farm_id, .. } = team()
+    Team { bisi, trial_id, farm_id, .. } = one_farm_trial()
     (musa, musa_id) = invited("musa")
     _ = bisi.send(Server.farms.add(trial_id, farm_named("Uromi", musa_id)))
     seen = asides.aside_as_seen(bisi, farm_id)
@@ -110,7 +111,7 @@ test "another officer in the trial can't tell that a plot was queried, answered 
   set_time_limit(5m)
   step = each("query", "reply", "accept")
   two_worlds.run(play, worlds => {
-    Team { bisi, ada, trial_id, farm_id, .. } = team()
+    Team { bisi, ada, trial_id, farm_id, .. } = one_farm_trial()
     (musa, musa_id) = invited("musa")
     _ = bisi.send(Server.farms.add(trial_id, farm_named("Uromi", musa_id)))
     for position in 0..2 { report_plot(ada, farm_id, position, harvested(20, 30)) }
@@ -131,7 +132,7 @@ test "another officer in the trial can't tell that a plot was queried, answered 
 test "someone with no farm in a trial can't tell that it has any harvest" with scenarios {
   set_time_limit(5m)
   two_worlds.run(play, worlds => {
-    (Team { ada, trial_id, farm_id, .. }, stranger) = (team(), joined("mal"))
+    (Team { ada, trial_id, farm_id, .. }, stranger) = (one_farm_trial(), joined("mal"))
     report_plot(ada, farm_id, 1, harvested(20, 30))
     _ = worlds.secretly(
       owner: ada,

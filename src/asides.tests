@@ -3,7 +3,8 @@ import test_tabs { BrowserTab, css, role }
 import server/scenarios { TestClient, kill, start, wait }
 import ../share/harvest { harvested }
 import ./account { signed_in }
-import ./farms { Team, assign, farm_named, move_farm, team, trial_yielding }
+import ./farms { assign, move_farm }
+import ./helpers { Team, farm_named, one_farm_trial, trial_yielding }
 import ./main { play }
 import ./people { invited }
 import ./plots { report_plot }
@@ -51,7 +52,7 @@ test "a farm that's set aside is neither in the chart nor waiting, even once it'
 
 test "only a trial's own breeder or an admin sets a farm aside or restores it" {
   play(() => {
-    Team { bisi, ada, farm_id, .. } = team()
+    Team { bisi, ada, farm_id, .. } = one_farm_trial()
     others = [ada, invited("chidi", :breeder).0]
     for person in others {
       expect set_farm_aside(person, farm_id) fails e and e.kind is :forbidden
@@ -68,7 +69,7 @@ test "only a trial's own breeder or an admin sets a farm aside or restores it" {
 
 test "a farm stays set aside through an edit and a restart" {
   play(() => {
-    Team { bisi, farm_id, .. } = team()
+    Team { bisi, farm_id, .. } = one_farm_trial()
     set_farm_aside(bisi, farm_id)
     assign(bisi, farm_id, none)
     kill()
@@ -79,7 +80,7 @@ test "a farm stays set aside through an edit and a restart" {
 
 test "a farm is set aside once, and a late request doesn't undo its restoring" {
   play(() => {
-    Team { bisi, farm_id, .. } = team()
+    Team { bisi, farm_id, .. } = one_farm_trial()
     expect restore_farm(bisi, farm_id) fails e and e.message == "This farm isn't set aside."
     call = Server.asides.set_aside(aside_as_seen(bisi, farm_id), "Flooded")
     senders = [copy bisi, signed_in("admin")]
@@ -92,7 +93,7 @@ test "a farm is set aside once, and a late request doesn't undo its restoring" {
 
 test "having been set aside doesn't keep a farm or its trial from being removed" {
   play(() => {
-    Team { bisi, trial_id, farm_id, .. } = team()
+    Team { bisi, trial_id, farm_id, .. } = one_farm_trial()
     set_farm_aside(bisi, farm_id)
     if each(true, false) {
       bisi.send(Server.farms.remove(Seen.of(bisi.send(Server.farms.one(farm_id)).setup)))
@@ -146,7 +147,7 @@ test "a breeder sets a farm aside with a reason and restores it, and its history
 
 test "a farm that has only been set aside still has a button to remove it" {
   play(() => {
-    Team { bisi, farm_id, .. } = team()
+    Team { bisi, farm_id, .. } = one_farm_trial()
     set_farm_aside(bisi, farm_id)
     expect bisi.open_tab("/farms/{farm_id}").is_visible("Remove farm")
   })
@@ -169,7 +170,7 @@ test "a farm is marked as set aside wherever its status shows" {
 
 test "the results name the farms that are set aside in the order of their names" {
   play(() => {
-    Team { bisi, trial_id, .. } = team()
+    Team { bisi, trial_id, .. } = one_farm_trial()
     for name in ["Farm 10", "Zing", "farm 9", "Ẹdẹ"] {
       set_farm_aside(bisi, bisi.send(Server.farms.add(trial_id, farm_named(name))))
     }
@@ -192,9 +193,9 @@ fn headlines(tab: BrowserTab) -> List<Text> {
 
 test "a headline says who would lead with no farm set aside, to other officers too" {
   play(() => {
-    Team { bisi, trial_id, farm_id, .. } = swayed_trial()
+    Team { bisi, trial_id, farm_ids, farm_id, .. } = swayed_trial()
     (musa, musa_id) = invited("musa")
-    assign(bisi, bisi.send(Server.farms.in_trial(trial_id))[0].id, musa_id)
+    assign(bisi, farm_ids[0], musa_id)
     tab = musa.open_tab("/trials/{trial_id}")
     expect headlines(tab) == ["Too close to call", "B", "Too close to call", "A"]
     at_first = tab.screen()
@@ -222,8 +223,8 @@ test "a headline says who would lead with no farm set aside, to other officers t
 
 test "a zone's results name only its own farms that are set aside" {
   play(() => {
-    Team { bisi, trial_id, farm_id, .. } = swayed_trial()
-    for farm in bisi.send(Server.farms.in_trial(trial_id))[..3] { move_farm(bisi, farm.id, :oyo) }
+    Team { bisi, trial_id, farm_ids, farm_id, .. } = swayed_trial()
+    for id in farm_ids[..3] { move_farm(bisi, id, :oyo) }
     set_farm_aside(bisi, farm_id)
     tab = bisi.open_tab("/trials/{trial_id}")
     tab.type("Zone", "south_west")
@@ -241,14 +242,13 @@ test "a zone's results name only its own farms that are set aside" {
 
 test "all that would tie are named, and a farm that's incomplete would change nothing" {
   play(() => {
-    Team { bisi, ada_id, trial_id, farm_id, .. } =
+    Team { bisi, ada_id, trial_id, farm_ids, .. } =
       trial_yielding(["12 8", "24 16", "8 12", "16 24"])
-    ids = bisi.send(Server.farms.in_trial(trial_id)).map(farm => copy farm.id)
     set_farm_aside(bisi, bisi.send(Server.farms.add(trial_id, farm_named("Empty", ada_id))))
     tab = bisi.open_tab("/trials/{trial_id}")
     expect tab.count(css(".if-restored")) == 0
 
-    for id in [copy ids[2], copy farm_id] { set_farm_aside(bisi, id) }
+    for id in farm_ids[2..] { set_farm_aside(bisi, id) }
     wait(5s)
     expect tab.texts(css(".coverage"))
       == ["2 farms are in the chart. 3 are set aside: Empty, Farm 3, Farm 4."]

@@ -6,7 +6,8 @@ import ../share/harvest { harvested }
 import ../share/plan
 import ./account { signed_in }
 import ./asides { restore_farm, set_farm_aside, swayed_trial }
-import ./farms { SceneSeed, Team, assign, farm_named, move_farm, trial_yielding }
+import ./farms { SceneSeed, assign, move_farm }
+import ./helpers { Team, farm_named, trial_yielding }
 import ./main { play }
 import ./people { invited }
 import ./plots { report_plot }
@@ -97,11 +98,11 @@ test "a farm's plots aren't listed as odd while it's set aside" {
 
 test "answered plots come first and queried ones last, and each is listed once" {
   play(() => {
-    Team { bisi, ada, trial_id, farm_id, .. } = trial_yielding(["10 12 40", "70 75 80", "10 0 12"])
-    ids = bisi.send(Server.farms.in_trial(trial_id)).map(farm => copy farm.id)
+    Team { bisi, ada, trial_id, farm_ids: ids, .. } =
+      trial_yielding(["10 12 40", "70 75 80", "10 0 12"])
     query_plot(bisi, ids[0], 2)
     accept_plot(bisi, ids[1], 0)
-    for (id, position) in [(copy ids[1], 2), (copy farm_id, 1)] {
+    for (id, position) in [(copy ids[1], 2), (copy ids[2], 1)] {
       query_plot(bisi, id, position)
       reply_on_plot(ada, id, position)
     }
@@ -320,7 +321,7 @@ test "a slipped weight is queried, corrected and accepted, and the history has e
 
 test "a question passes to the farm's new officer, whose reply changes no report" {
   play(() => {
-    Team { bisi, ada, ada_id, trial_id, farm_id } = trial_yielding(["10 12 0"])
+    Team { bisi, ada, ada_id, trial_id, farm_id, .. } = trial_yielding(["10 12 0"])
     _ = bisi.send(Server.farms.add(trial_id, farm_named("Uromi", ada_id)))
     (bola, bola_id) = invited("bola")
     office = bisi.open_tab("/farms/{farm_id}")
@@ -371,8 +372,8 @@ test "a question passes to the farm's new officer, whose reply changes no report
 
 test "a closed trial's checks read as before and take no steps, until it's reopened" {
   play(() => {
-    Team { bisi, ada, trial_id, farm_id, .. } = trial_yielding(["10 12 40", "9 8 7", "20 22 24"])
-    ids = bisi.send(Server.farms.in_trial(trial_id)).map(farm => copy farm.id)
+    Team { bisi, ada, trial_id, farm_id, farm_ids: ids, .. } =
+      trial_yielding(["10 12 40", "9 8 7", "20 22 24"])
     query_plot(bisi, ids[1], 0)
     set_farm_aside(bisi, farm_id)
     results = bisi.send(Server.results.of_trial(trial_id))
@@ -429,10 +430,6 @@ fn click_at(tab: BrowserTab, box: BoundingBox) {
   tab.pointer_up()
 }
 
-fn farm_ids(team: Team) -> List<Text> {
-  team.bisi.send(Server.farms.in_trial(team.trial_id)).map(farm => copy farm.id)
-}
-
 const list_has_changed = "The list has changed, so nothing was accepted. Read it, and try again."
 
 test "a click doesn't accept a harvest whose card has just taken another's place" {
@@ -442,7 +439,7 @@ test "a click doesn't accept a harvest whose card has just taken another's place
     tab = open_checks(team.bisi, team.trial_id)
     expect cards(tab) == ["Farm 2: C Odd"]
     place = tab.bounding_box("Accept C on Farm 2")
-    report_plot(team.ada, farm_ids(team)[0], 2, harvested(200, 3_900))
+    report_plot(team.ada, team.farm_ids[0], 2, harvested(200, 3_900))
     expect becomes_true(5s, () => tab.is_visible("Accept C on Farm 1"))
     wait(200ms)
     click_at(tab, place)
@@ -459,7 +456,7 @@ test "a click for a card that has just left doesn't accept the next" {
     team = trial_yielding(["10 12 40", "10 12 41", "10 12 42"])
     tab = open_checks(team.bisi, team.trial_id)
     place = tab.bounding_box("Accept C on Farm 1")
-    report_plot(team.ada, farm_ids(team)[0], 2, harvested(200, 220))
+    report_plot(team.ada, team.farm_ids[0], 2, harvested(200, 220))
     expect becomes_true(5s, () => not tab.is_visible("Accept C on Farm 1"))
     wait(200ms)
     click_at(tab, place)
@@ -492,7 +489,7 @@ test "a query is sent even if its card has just moved" {
     tab = open_checks(team.bisi, team.trial_id)
     tab.click("Query C on Farm 2")
     tab.type("Your question", "Was it 62?")
-    report_plot(team.ada, farm_ids(team)[0], 2, harvested(200, 3_900))
+    report_plot(team.ada, team.farm_ids[0], 2, harvested(200, 3_900))
     expect becomes_true(5s, () => tab.is_visible("Accept C on Farm 1"))
     wait(200ms)
     tab.click("Send query")
@@ -549,7 +546,7 @@ fn accept_buttons(tab: BrowserTab) -> List<(Text, BoundingBox)> {
 }
 
 fn acceptances(team: Team) -> Int {
-  farm_ids(team).sum(
+  team.farm_ids.sum(
     id => team.bisi.send(Server.plots.field_book(id)).history
       .count(entry => entry.author == "bisi" and entry.event is :accepted)
   )
@@ -561,7 +558,7 @@ test "whatever someone else does, an Accept that it has just moved accepts nothi
   set_time_limit(5m)
   play(() => {
     team = trial_yielding(["10 12 40", "10 12 -", "10 12 41", "10 12 42"])
-    (admin, ids, tab) = (signed_in("admin"), farm_ids(team), open_checks(team.bisi, team.trial_id))
+    (admin, ids, tab) = (signed_in("admin"), team.farm_ids, open_checks(team.bisi, team.trial_id))
     var rng = random.new(u32(seed)), meddlings = Meddling.all.map(it => it)
     tab.resize([360, 1_280][rng.below(2)], 2_400)
     rng.shuffle(edit meddlings)
@@ -582,7 +579,7 @@ test "whatever someone else does, an Accept that it has just moved accepts nothi
 test "a change that comes with the reply to the breeder's own step isn't taken for hers" {
   play(() => {
     team = trial_yielding(["10 12 40", "10 12 41", "10 12 42"])
-    (ids, tab) = (farm_ids(team), open_checks(team.bisi, team.trial_id))
+    (ids, tab) = (team.farm_ids, open_checks(team.bisi, team.trial_id))
     tab.set_network(:late_request(3s))
     tab.click("Accept C on Farm 1")
 
@@ -622,7 +619,7 @@ test "a list that turns out to have changed after Back stops a press too" {
     team = trial_yielding(["18 19 -", "40 42 62"])
     tab = open_checks(team.bisi, team.trial_id)
     tab.click("Farm 2")
-    report_plot(team.ada, farm_ids(team)[0], 2, harvested(200, 3_900))
+    report_plot(team.ada, team.farm_ids[0], 2, harvested(200, 3_900))
     wait(5s)
     tab.back()
     expect becomes_true(5s, () => tab.is_visible("Accept C on Farm 1"))

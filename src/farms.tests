@@ -3,45 +3,16 @@ import test_server { NetworkMode }
 import test_tabs { BrowserTab, css }
 import server/scenarios { TestClient, wait }
 import ../share/harvest { harvested }
-import ../share/oddness { farm_yielding }
 import ./account { joined, signed_in }
 import ./checks { query_plot }
 import ./handovers
+import ./helpers { Team, farm_named, one_farm_trial, trial_yielding }
 import ./main { play }
 import ./people { invited }
 import ./plots { report_plot }
 import ./trials { plan_of }
 
 with scenarios
-
-// Bisi's trial of Hardy and Bounty, with the farm Otukpo, which is assigned to Ada.
-pub data Team { bisi: TestClient, ada: TestClient, ada_id: Text, trial_id: Text, farm_id: Text }
-
-pub fn team() -> Team {
-  ((bisi, _), (ada, ada_id)) = (invited("bisi", :breeder), invited("ada"))
-  trial_id = bisi.send(Server.trials.start(plan_of(["Hardy", "Bounty"])))
-  details = Details { ..farm_named("Otukpo", ada_id), farmer: "Ene Ochai", phone: "0803 555 0101" }
-  farm_id = bisi.send(Server.farms.add(trial_id, details))
-  Team { bisi, ada, ada_id, trial_id, farm_id }
-}
-
-// Bisi's trial of varieties A, B and so on, whose farms are all Ada's. Each row has one farm's
-// yields, as `farm_yielding` reads them. They're called Farm 1 and up, and the team's is the last.
-pub fn trial_yielding(rows: [Str]) -> Team {
-  ((bisi, _), (ada, ada_id)) = (invited("bisi", :breeder), invited("ada"))
-  trial_id = bisi.send(Server.trials.start(plan_of(["A", "B", "C"][..farm_yielding(rows[0]).size])))
-  var farm_id = ""
-  for i, row in rows {
-    farm_id = bisi.send(Server.farms.add(trial_id, farm_named("Farm {i + 1}", ada_id)))
-    for position, outcome in farm_yielding(row) { report_plot(ada, farm_id, position, outcome) }
-  }
-
-  Team { bisi, ada, ada_id, trial_id, farm_id }
-}
-
-pub fn farm_named(name: Str, officer_id: Text? = none) -> Details {
-  Details { name, region: :benue, officer_id }
-}
 
 pub fn move_farm(breeder: TestClient, farm_id: Str, region: Region) {
   was = breeder.send(Server.farms.one(farm_id)).setup.details
@@ -55,7 +26,7 @@ pub fn assign(breeder: TestClient, farm_id: Str, officer_id: Text?) {
 
 test "an officer sees only their own farms, and loses one that's reassigned" {
   play(() => {
-    Team { bisi, ada, trial_id, farm_id, .. } = team()
+    Team { bisi, ada, trial_id, farm_id, .. } = one_farm_trial()
     (musa, musa_id) = invited("musa")
     expect musa.send(Server.trials.list()).is_empty()
     uromi = bisi.send(Server.farms.add(trial_id, farm_named("Uromi", musa_id)))
@@ -73,7 +44,7 @@ test "an officer sees only their own farms, and loses one that's reassigned" {
 
 test "an admin can change a breeder's farms, but an officer or another breeder can't" {
   play(() => {
-    Team { bisi, ada, trial_id, farm_id, .. } = team()
+    Team { bisi, ada, trial_id, farm_id, .. } = one_farm_trial()
     seen = bisi.send(Server.farms.one(farm_id)).setup
     renaming = Server.farms.update(farm_id, Edit.of(seen.details, farm_named("Mine")))
     for person in [ada, invited("chidi", :breeder).0] {
@@ -90,7 +61,7 @@ test "an admin can change a breeder's farms, but an officer or another breeder c
 
 test "a farm's name is used once in a trial, but can be used in another" {
   play(() => {
-    Team { bisi, trial_id, .. } = team()
+    Team { bisi, trial_id, .. } = one_farm_trial()
     expect bisi.send(Server.farms.add(trial_id, farm_named("OTUKPO "))) fails e
       and e.message == "This trial already has a farm with that name."
     other_id = bisi.send(Server.trials.start(plan_of(["A", "B"])))
@@ -100,7 +71,7 @@ test "a farm's name is used once in a trial, but can be used in another" {
 
 test "a farm isn't assigned to someone who can't sign in" {
   play(() => {
-    Team { bisi, ada_id, trial_id, farm_id, .. } = team()
+    Team { bisi, ada_id, trial_id, farm_id, .. } = one_farm_trial()
     bisi.send(Server.people.set_disabled(ada_id, true))
     for id in [copy ada_id, "nobody"] {
       expect bisi.send(Server.farms.add(trial_id, farm_named("Uromi", id))) fails e
@@ -113,7 +84,7 @@ test "a farm isn't assigned to someone who can't sign in" {
 
 test "an invitation isn't withdrawn while its officer has farms" {
   play(() => {
-    Team { bisi, farm_id, .. } = team()
+    Team { bisi, farm_id, .. } = one_farm_trial()
     bisi.send(Server.people.invite("musa", "musa@example.com", :officer))
     musa = bisi.send(Server.people.list()).first_where(it => it.is_invited) else panic("not listed")
     assign(bisi, farm_id, musa.id)
@@ -136,7 +107,7 @@ fn chosen_in(tab: BrowserTab) -> Text {
 
 test "a breeder adds farms one after another, and is told of a name that's taken" with test_tabs {
   play(() => {
-    Team { bisi, ada, trial_id, .. } = team()
+    Team { bisi, ada, trial_id, .. } = one_farm_trial()
     tab = bisi.open_tab("/trials/{trial_id}/farms")
     tab.click("Add farms")
     tab.type("Farm name", "otukpo")
@@ -160,7 +131,7 @@ test "a breeder adds farms one after another, and is told of a name that's taken
 test "the table tells a failed plot from a missing one, and averages only complete farms"
     with test_tabs {
   play(() => {
-    Team { bisi, ada, ada_id, trial_id, farm_id } = team()
+    Team { bisi, ada, ada_id, trial_id, farm_id, .. } = one_farm_trial()
     uromi = bisi.send(Server.farms.add(trial_id, farm_named("Uromi", ada_id)))
     _ = bisi.send(Server.farms.add(trial_id, farm_named("Auchi")))
     tab = bisi.open_tab("/trials/{trial_id}/farms")
@@ -183,7 +154,7 @@ test "the table tells a failed plot from a missing one, and averages only comple
 
 test "an officer's first screen has their farms, with the unfinished ones first" with test_tabs {
   play(() => {
-    Team { bisi, ada, ada_id, trial_id, farm_id } = team()
+    Team { bisi, ada, ada_id, trial_id, farm_id, .. } = one_farm_trial()
     uromi = bisi.send(Server.farms.add(trial_id, farm_named("Uromi", ada_id)))
     _ = bisi.send(Server.farms.add(trial_id, farm_named("Zaki Biam", ada_id)))
     _ = bisi.send(Server.farms.add(trial_id, farm_named("Auchi")))
@@ -202,7 +173,7 @@ test "an officer's first screen has their farms, with the unfinished ones first"
 
 test "My farms orders names as the Checks tab does" with test_tabs {
   play(() => {
-    Team { bisi, ada, ada_id, trial_id, .. } = team()
+    Team { bisi, ada, ada_id, trial_id, .. } = one_farm_trial()
     for name in ["Farm 10", "Zing", "farm 9", "Ẹdẹ"] {
       id = bisi.send(Server.farms.add(trial_id, farm_named(name, ada_id)))
       report_plot(ada, id, 0, :failed(:pests))
@@ -219,7 +190,7 @@ test "My farms orders names as the Checks tab does" with test_tabs {
 
 test "a breeder reassigns a farm, which leaves its old officer's screen" with test_tabs {
   play(() => {
-    Team { bisi, ada, farm_id, .. } = team()
+    Team { bisi, ada, farm_id, .. } = one_farm_trial()
     _ = invited("musa")
     (office, field) = (bisi.open_tab("/farms/{farm_id}"), ada.open_tab("/farms/{farm_id}"))
     expect field.is_visible("Report Hardy") and not field.is_visible("Edit farm")
@@ -238,7 +209,7 @@ test "a breeder reassigns a farm, which leaves its old officer's screen" with te
 test "no line of a farm's heading begins with a dot" with test_tabs {
   set_time_limit(5m)
   play(() => {
-    Team { bisi, ada_id, trial_id, .. } = team()
+    Team { bisi, ada_id, trial_id, .. } = one_farm_trial()
     details = Details { ..farm_named("Uromi", ada_id), farmer: "Ene Oyiwe Ochai ", phone: "0803" }
     tab = bisi.open_tab("/farms/{bisi.send(Server.farms.add(trial_id, details))}")
     for width in 280..400 by 6 {
@@ -252,7 +223,7 @@ test "no line of a farm's heading begins with a dot" with test_tabs {
 
 test "a breeder can remove a farm until it has a report" with test_tabs {
   play(() => {
-    Team { bisi, ada, trial_id, farm_id, .. } = team()
+    Team { bisi, ada, trial_id, farm_id, .. } = one_farm_trial()
     tab = bisi.open_tab("/farms/{bisi.send(Server.farms.add(trial_id, farm_named("Auchi")))}")
     tab.click("Remove farm")
     tab.click("Remove")
@@ -269,7 +240,7 @@ test "a breeder can remove a farm until it has a report" with test_tabs {
 
 test "the download has zero for a failed plot, and a blank for a missing one" with test_tabs {
   play(() => {
-    Team { bisi, ada, ada_id, trial_id, farm_id } = team()
+    Team { bisi, ada, ada_id, trial_id, farm_id, .. } = one_farm_trial()
     uromi =
       bisi.send(Server.farms.add(trial_id, Details { ..farm_named("Uromi", ada_id), region: :edo }))
     report_plot(ada, farm_id, 0, harvested(25, 30.1))
@@ -309,7 +280,7 @@ test "an officer's table and download have only their own farms" with test_tabs 
 
 test "Edit farm keeps a disabled officer, but doesn't offer them" with test_tabs {
   play(() => {
-    Team { bisi, ada_id, farm_id, .. } = team()
+    Team { bisi, ada_id, farm_id, .. } = one_farm_trial()
     bisi.send(Server.people.set_disabled(ada_id, true))
     tab = bisi.open_tab("/farms/{farm_id}")
     tab.click("Edit farm")
@@ -331,7 +302,7 @@ test "Edit farm keeps a disabled officer, but doesn't offer them" with test_tabs
 test "Edit farm says who has the farm now, and the breeder chooses who keeps it" with test_tabs {
   set_time_limit(2m)
   play(() => {
-    Team { bisi, ada_id, farm_id, .. } = team()
+    Team { bisi, ada_id, farm_id, .. } = one_farm_trial()
     ((_, bola_id), _) = (invited("bola"), invited("musa"))
     tab = bisi.open_tab("/farms/{farm_id}")
     tab.click("Edit farm")
@@ -367,7 +338,7 @@ test "however two people's choices of officer cross, the form shows people and n
 ) with test_tabs {
   set_time_limit(5m)
   play(() => {
-    Team { bisi, ada_id, farm_id, .. } = team()
+    Team { bisi, ada_id, farm_id, .. } = one_farm_trial()
     (admin, names) = (signed_in("admin"), ["ada", "bola", "musa"])
     ids = [ada_id, invited("bola").1, invited("musa").1]
     tab = bisi.open_tab("/farms/{farm_id}")
@@ -449,8 +420,8 @@ fn added(team: Team) -> List<Text> {
 test "a late reply leaves the next farm's name, and the state and officer last chosen"
     with test_tabs {
   play(() => {
-    (bisis, _) = (team(), invited("bola"))
-    tab = open_add_farms(bisis)
+    (team, _) = (one_farm_trial(), invited("bola"))
+    tab = open_add_farms(team)
     (is_first, state) = (each(false, true), each("kano", "jigawa"))
     var expected = List<Text>()
     if not is_first {
@@ -468,7 +439,7 @@ test "a late reply leaves the next farm's name, and the state and officer last c
     wait(3s)
     expect in_dialog(tab) == "Rano|{state}|ada||"
     tab.press_in("Farm name", "enter")
-    expect added(bisis) == expected + ["Bichi|kano|ada|Sani|", "Rano|{state}|ada||"]
+    expect added(team) == expected + ["Bichi|kano|ada|Sani|", "Rano|{state}|ada||"]
   })
 }
 
@@ -477,8 +448,8 @@ test "whenever replies come, the dialog has what was last entered, and each farm
 ) with test_tabs {
   set_time_limit(5m)
   play(() => {
-    (bisis, _) = (team(), invited("bola"))
-    tab = open_add_farms(bisis)
+    (team, _) = (one_farm_trial(), invited("bola"))
+    tab = open_add_farms(team)
     var rng = random.new(u32(seed)), expected = List<Text>()
     var entered: List<Text> = ["", "", "", "", ""]
     for n in 0..5 {
@@ -514,7 +485,7 @@ test "whenever replies come, the dialog has what was last entered, and each farm
       wait(500ms)
     }
 
-    expect added(bisis) == expected and in_dialog(tab) == entered.join("|")
+    expect added(team) == expected and in_dialog(tab) == entered.join("|")
   })
 }
 
@@ -522,8 +493,8 @@ test "a farm that's refused late comes back to its fields, unless the next has b
     with test_tabs {
   set_time_limit(2m)
   play(() => {
-    bisis = team()
-    tab = open_add_farms(bisis)
+    team = one_farm_trial()
+    tab = open_add_farms(team)
     fill_in(tab, "Otukpo", "kano", "ada", farmer: "Sani")
     tab.set_network(:late_request(2s))
     tab.press_in("Farmer's name", "enter")
@@ -558,14 +529,14 @@ test "a farm that's refused late comes back to its fields, unless the next has b
       == ["This trial already has a farm with that name."]
     tab.type("Farm name", "Bichi")
     tab.click("Add farm")
-    expect added(bisis) == ["Bichi|kano|ada|Sani|"] and tab.count(css(".field-error")) == 0
+    expect added(team) == ["Bichi|kano|ada|Sani|"] and tab.count(css(".field-error")) == 0
   })
 }
 
 test "farms that are entered during an outage can all be sent again" with test_tabs {
   play(() => {
-    bisis = team()
-    tab = open_add_farms(bisis)
+    team = one_farm_trial()
+    tab = open_add_farms(team)
     fill_in(tab, "Bichi", "kano", "ada", farmer: "Sani")
     tab.set_network(:offline)
     tab.press_in("Farm name", "enter")
@@ -577,14 +548,14 @@ test "farms that are entered during an outage can all be sent again" with test_t
     wait(1s)
     tab.click("Edit Bichi")
     tab.click("Add farm")
-    expect added(bisis) == ["Uromi|edo|bisi||", "Bichi|kano|ada|Sani|"]
+    expect added(team) == ["Uromi|edo|bisi||", "Bichi|kano|ada|Sani|"]
   })
 }
 
 test "Done waits for a farm that's on its way, and the dialog stays if that's refused"
     with test_tabs {
   play(() => {
-    tab = open_add_farms(team())
+    tab = open_add_farms(one_farm_trial())
     is_taken = each(true, false)
     fill_in(tab, if is_taken { "Otukpo" } else { "Bichi" }, "kano", "ada")
     tab.set_network(:late_request(2s))
@@ -599,11 +570,11 @@ test "Done waits for a farm that's on its way, and the dialog stays if that's re
 
 test "a double click adds one farm, and leaves nothing unsaved" with test_tabs {
   play(() => {
-    bisis = team()
-    tab = open_add_farms(bisis)
+    team = one_farm_trial()
+    tab = open_add_farms(team)
     fill_in(tab, "Bichi", "kano", "ada")
     tab.double_click("Add farm")
-    expect added(bisis) == ["Bichi|kano|ada||"] and tab.count(css(".field-error")) == 0
+    expect added(team) == ["Bichi|kano|ada||"] and tab.count(css(".field-error")) == 0
     tab.reload()
     expect not tab.screen().contains("may not have been saved")
   })

@@ -4,7 +4,8 @@ import server/scenarios { TestClient, kill, start, wait }
 import ../share/harvest { harvested }
 import ../share/plan { Plan }
 import ./account { signed_in }
-import ./farms { assign, farm_named }
+import ./farms { assign }
+import ./helpers { farm_named }
 import ./main { play }
 import ./people { invited }
 import ./plots { report_plot }

@@ -2,7 +2,8 @@ import random
 import test_tabs { BrowserTab, css }
 import server/scenarios { TestClient, anonymous, checkpoint }
 import ./account { join_as, mailed_code, signed_in }
-import ./farms { SceneSeed, Team, team }
+import ./farms { SceneSeed }
+import ./helpers { Team, farm_named, one_farm_trial }
 import ./main { play }
 import ./people
 import ./reset
@@ -65,7 +66,7 @@ test "an admin can disable another, even the first, but not themselves" with sce
 
 test "the list has each person's role and number of farms" with scenarios, test_tabs {
   play(() => {
-    tab = team().bisi.open_tab("/people")
+    tab = one_farm_trial().bisi.open_tab("/people")
     expect tab.texts(css("tbody td")).chunks(4).map(row => row[1..3].join("|"))
       == ["Field officer|1", "Admin|0", "Breeder|0"]
     expect tab.is_visible("Change ada@example.com")
@@ -82,14 +83,14 @@ table Picker | field: Str {
 }
 
 // Opens it on a phone, for the team's farm or its officer.
-fn Picker.open(self, bisis: Team) -> BrowserTab {
+fn Picker.open(self, team: Team) -> BrowserTab {
   (address, presses): (Text, List<Text>) = match self {
     :hand_over => ("/people", ["Change ada@example.com", "Hand over farms"])
-    :add_farms => ("/trials/{bisis.trial_id}/farms", ["Add farms"])
-    :edit_farm => ("/farms/{bisis.farm_id}", ["Edit farm"])
+    :add_farms => ("/trials/{team.trial_id}/farms", ["Add farms"])
+    :edit_farm => ("/farms/{team.farm_id}", ["Edit farm"])
   }
 
-  tab = bisis.bisi.open_tab(address)
+  tab = team.bisi.open_tab(address)
   tab.resize(360, 740)
   for button in presses { tab.click(button) }
   tab
@@ -108,13 +109,13 @@ test "a stranger's row has their own address, and so has the form once they're p
     with scenarios, test_tabs {
   set_time_limit(5m)
   play(() => {
-    bisis = team()
+    team = one_farm_trial()
     join_as("Bola", "bola@example.com")
     name: Text =
       each("Bola  (bola@example.com){"\u{2003}".repeat(76)}", "bola@example.com", "Bola".repeat(25))
     join_as(name, "stranger@example.org")
     for picker in Picker.all {
-      tab = picker.open(bisis)
+      tab = picker.open(team)
       for (typed, address) in [
         ("Bola", "stranger@example.org"),
         ("Bola", "bola@example.com"),
@@ -169,20 +170,20 @@ test "whatever someone is called, their whole address shows, and nothing else lo
 ) with scenarios, test_tabs {
   set_time_limit(5m)
   play(() => {
-    bisis = team()
+    team = one_farm_trial()
     var rng = random.new(u32(seed))
     padding = ["", "{"w".repeat(60)}.", "{"w".repeat(60)}.".repeat(3)][rng.below(3)]
     address = "bola@example.com.{padding}stranger.org"
     join_as(tricky_name(edit rng), address)
 
-    people_tab = bisis.bisi.open_tab("/people")
+    people_tab = team.bisi.open_tab("/people")
     people_tab.resize(360, 740)
     people_tab.type("Search", "stranger")
     check_address_shows(people_tab, "tbody td:first-child", address)
     expect addresses_in(people_tab, css("tbody")) == [address]
 
     picker = Picker.all[rng.below(3)]
-    tab = picker.open(bisis)
+    tab = picker.open(team)
     tab.type(picker.field, "stranger")
     check_address_shows(tab, "dialog [role=listbox]", address)
     expect addresses_in(tab, css("[role=option]")) == [address]
@@ -196,13 +197,13 @@ test "whatever someone is called, their whole address shows, and nothing else lo
 test "the address comes into view if the field was at the dialog's foot" with scenarios, test_tabs {
   set_time_limit(5m)
   play(() => {
-    bisis = team()
+    team = one_farm_trial()
     for n in 10..40 {
-      details = farms.farm_named("{"W".repeat(30)}{n}", bisis.ada_id)
-      _ = bisis.bisi.send(Server.farms.add(bisis.trial_id, details))
+      details = farm_named("{"W".repeat(30)}{n}", team.ada_id)
+      _ = team.bisi.send(Server.farms.add(team.trial_id, details))
     }
 
-    tab = Picker.hand_over.open(bisis)
+    tab = Picker.hand_over.open(team)
     (field, frame) = (tab.bounding_box("Who takes them?"), tab.bounding_box(css("dialog")))
     foot = frame.y + frame.height
     tab.scroll_by(css("dialog"), 0.0, field.y + field.height + 2.0 - foot)
@@ -214,8 +215,8 @@ test "the address comes into view if the field was at the dialog's foot" with sc
 
 test "words that name nobody stop a form, and Escape takes them back" with scenarios, test_tabs {
   play(() => {
-    bisis = team()
-    tab = bisis.bisi.open_tab("/farms/{bisis.farm_id}")
+    team = one_farm_trial()
+    tab = team.bisi.open_tab("/farms/{team.farm_id}")
     tab.click("Edit farm")
     tab.type("Field officer", "bisi")
     tab.click("Save farm")

@@ -6,7 +6,8 @@ import ../share/harvest { Outcome, harvested }
 import ./account { signed_in }
 import ./asides { restore_farm, set_farm_aside }
 import ./checks { query_plot, reply_on_plot }
-import ./farms { Team, assign, farm_named, team }
+import ./farms { assign }
+import ./helpers { Team, farm_named, one_farm_trial, trial_yielding }
 import ./main { play }
 import ./people { invited }
 import ./trials { plan_of, set_varieties }
@@ -46,7 +47,7 @@ fn history(reader: TestClient, farm_id: Str) -> List<Text> {
 
 test "the newest report counts, and the earlier ones stay in the history" {
   play(() => {
-    Team { bisi, ada, farm_id, .. } = team()
+    Team { bisi, ada, farm_id, .. } = one_farm_trial()
     report_plot(ada, farm_id, 0, harvested(25, 5))
     report_plot(ada, farm_id, 1, :failed(:drought))
     kill()
@@ -77,7 +78,7 @@ fn correct_many_times(officer: TestClient, farm_id: Str, positions: [Int]) {
 test "a farm's page doesn't grow with every correction" {
   set_time_limit(2m)
   play(() => {
-    Team { bisi, ada, farm_id, .. } = team()
+    Team { bisi, ada, farm_id, .. } = one_farm_trial()
     correct_many_times(ada, farm_id, List.filled(150, 0))
     expect bisi.send(Server.plots.field_book(farm_id)).history.size == 100
   })
@@ -85,7 +86,7 @@ test "a farm's page doesn't grow with every correction" {
 
 test "nobody but a farm's officer can report on it" {
   play(() => {
-    Team { bisi, ada, trial_id, farm_id, .. } = team()
+    Team { bisi, ada, trial_id, farm_id, .. } = one_farm_trial()
     (musa, musa_id) = invited("musa")
     unassigned = bisi.send(Server.farms.add(trial_id, farm_named("Gboko")))
     _ = bisi.send(Server.farms.add(trial_id, farm_named("Uromi", musa_id)))
@@ -106,7 +107,7 @@ test "nobody but a farm's officer can report on it" {
 
 test "a report for a variety that the trial doesn't have is refused" {
   play(() => {
-    Team { ada, farm_id, .. } = team()
+    Team { ada, farm_id, .. } = one_farm_trial()
     change = Edit.of(Finding {}, Finding { outcome: :failed(:pests) })
     for variety in [Variety { id: 3, name: "Hardy" }, Variety { id: 1, name: "Bounty" }] {
       expect ada.send(Server.plots.report(farm_id, variety, change)) fails e
@@ -117,7 +118,7 @@ test "a report for a variety that the trial doesn't have is refused" {
 
 test "of several reports that are sent at once for one plot, just one is saved" {
   play(() => {
-    Team { ada, farm_id, .. } = team()
+    Team { ada, farm_id, .. } = one_farm_trial()
     sent = [harvested(25, 40), harvested(25, 50), Outcome.failed(:pests)]
     replies = tasks.map_index(sent.size, i => ada.post_call(first_report(farm_id, sent[i])))
     expect replies.count(reply => reply.status() == 200) == 1
@@ -128,7 +129,7 @@ test "of several reports that are sent at once for one plot, just one is saved" 
 
 test "a farm is either removed or reported on, if both happen at once" {
   play(() => {
-    Team { bisi, ada, trial_id, farm_id, .. } = team()
+    Team { bisi, ada, trial_id, farm_id, .. } = one_farm_trial()
     removing = Server.farms.remove(Seen.of(bisi.send(Server.farms.one(farm_id)).setup))
     (removal_delay, report_delay) = each((0s, 0s), (0s, 1s), (1s, 0s))
     statuses = tasks.map_index(2, i => {
@@ -147,7 +148,7 @@ test "a farm is either removed or reported on, if both happen at once" {
 
 test "names are either swapped or reported under, if both happen at once" {
   play(() => {
-    Team { bisi, ada, trial_id, farm_id, .. } = team()
+    Team { bisi, ada, trial_id, farm_id, .. } = one_farm_trial()
     swapping = Server.trials.change_plan(
       trial_id,
       Edit.of(plan_of(["Hardy", "Bounty"]), plan_of(["Bounty", "Hardy"])),
@@ -170,7 +171,7 @@ test "names are either swapped or reported under, if both happen at once" {
 
 test "a report is saved once, even if the server crashes or its disk fails" {
   play(() => {
-    Team { ada, farm_id, .. } = team()
+    Team { ada, farm_id, .. } = one_farm_trial()
     same_call = ada.with_header("idempotency-key", "first-report")
     _ = simulate(() => same_call.post_call(first_report(farm_id, harvested(25, 50))))
     _ = same_call.send(first_report(farm_id, harvested(25, 50)))
@@ -188,7 +189,7 @@ fn enter_harvest(tab: BrowserTab, area: Str, weight: Str) {
 
 test "an officer reports a harvest and a failure, and then withdraws one" with test_tabs {
   play(() => {
-    Team { ada, farm_id, .. } = team()
+    Team { ada, farm_id, .. } = one_farm_trial()
     tab = ada.open_tab("/farms/{farm_id}")
     expect tab.texts(css(".whereabouts"))
       == ["Benue · Officer: ada · Farmer: Ene Ochai · 0803 555 0101"]
@@ -219,7 +220,7 @@ test "an officer reports a harvest and a failure, and then withdraws one" with t
 
 test "a slip in a harvest is explained, and isn't saved" with test_tabs {
   play(() => {
-    Team { ada, farm_id, .. } = team()
+    Team { ada, farm_id, .. } = one_farm_trial()
     tab = ada.open_tab("/farms/{farm_id}")
     tab.click("Report Hardy")
     for (area, weight, message) in [
@@ -246,7 +247,7 @@ test "a slip in a harvest is explained, and isn't saved" with test_tabs {
 
 test "an odd harvest gets a warning, and is saved" with test_tabs {
   play(() => {
-    Team { ada, farm_id, .. } = team()
+    Team { ada, farm_id, .. } = one_farm_trial()
     report_plot(ada, farm_id, 0, harvested(200, 10))  // A correction isn't compared with this.
     report_plot(ada, farm_id, 1, harvested(200, 240))
     tab = ada.open_tab("/farms/{farm_id}")
@@ -274,7 +275,7 @@ test "an odd harvest gets a warning, and is saved" with test_tabs {
 
 test "a harvest is saved once, whatever the network does" with test_tabs {
   play(() => {
-    Team { ada, farm_id, .. } = team()
+    Team { ada, farm_id, .. } = one_farm_trial()
     tab = ada.open_tab("/farms/{farm_id}")
     tab.click("Report Hardy")
     enter_harvest(tab, "25", "50")
@@ -287,7 +288,7 @@ test "a harvest is saved once, whatever the network does" with test_tabs {
 
 test "what's typed with no signal stays, and can be saved later" with test_tabs {
   play(() => {
-    Team { ada, farm_id, .. } = team()
+    Team { ada, farm_id, .. } = one_farm_trial()
     tab = ada.open_tab("/farms/{farm_id}")
     tab.click("Report Hardy")
     enter_harvest(tab, "25", "50")
@@ -303,7 +304,7 @@ test "what's typed with no signal stays, and can be saved later" with test_tabs 
 
 test "a reload brings back the plot that was being reported" with test_tabs {
   play(() => {
-    Team { ada, farm_id, .. } = team()
+    Team { ada, farm_id, .. } = one_farm_trial()
     tab = ada.open_tab("/farms/{farm_id}")
     tab.click("Report Bounty")
     enter_harvest(tab, "25", "50")
@@ -319,7 +320,7 @@ test "a reload brings back the plot that was being reported" with test_tabs {
 test "a harvest that was typed for Hardy is Hardy's, even if the names are swapped before it's saved"
     with test_tabs {
   play(() => {
-    Team { bisi, ada, trial_id, farm_id, .. } = team()
+    Team { bisi, ada, trial_id, farm_id, .. } = one_farm_trial()
     tab = ada.open_tab("/farms/{farm_id}")
     tab.click("Report Hardy")
     enter_harvest(tab, "25", "50")
@@ -344,7 +345,7 @@ test "however the plan changes, what's typed for a variety is saved for it alone
   set_time_limit(5m)
   if first.0 == second.0 or first.1 == second.1 { return }
   play(() => {
-    Team { bisi, ada, trial_id, farm_id, .. } = team()
+    Team { bisi, ada, trial_id, farm_id, .. } = one_farm_trial()
     set_varieties(bisi, trial_id, [(1, "hardy"), (2, "bounty")])
     tab = ada.open_tab("/farms/{farm_id}")
     tab.click("Report hardy")
@@ -371,7 +372,7 @@ test "however the plan changes, what's typed for a variety is saved for it alone
 
 test "a report from another phone isn't replaced unseen" with test_tabs {
   play(() => {
-    Team { ada, farm_id, .. } = team()
+    Team { ada, farm_id, .. } = one_farm_trial()
     tab = ada.open_tab("/farms/{farm_id}")
     tab.click("Report Hardy")
     enter_harvest(tab, "25", "50")
@@ -388,7 +389,7 @@ test "the history's pages have every report once, newest first" with test_tabs {
   set_time_limit(5m)
   (count, on_bounty_every) = each((100, 2), (101, 1), (230, 7))
   play(() => {
-    Team { bisi, ada, farm_id, .. } = team()
+    Team { bisi, ada, farm_id, .. } = one_farm_trial()
     positions = List.filled_by(count, i => if i % on_bounty_every == 0 { 1 } else { 0 })
     correct_many_times(ada, farm_id, positions)
     tab = bisi.open_tab("/farms/{farm_id}")
@@ -408,7 +409,7 @@ test "the history's pages have every report once, newest first" with test_tabs {
 test "the history's pages have every check once too, in order among the reports" with test_tabs {
   set_time_limit(5m)
   play(() => {
-    Team { bisi, ada, farm_id, .. } = team()
+    Team { bisi, ada, farm_id, .. } = one_farm_trial()
     for i in 0..120 by 4 {
       position = i / 4 % 2
       report_plot(ada, farm_id, position, :failed(:pests), note: "{i}")
@@ -431,7 +432,7 @@ test "the history's pages have every check once too, in order among the reports"
 test "the history gives a renamed variety's present name, and what it was reported as"
     with test_tabs {
   play(() => {
-    Team { bisi, ada, trial_id, farm_id, .. } = farms.trial_yielding(["10 12 40"])
+    Team { bisi, ada, trial_id, farm_id, .. } = trial_yielding(["10 12 40"])
     query_plot(bisi, farm_id, 2)
     reply_on_plot(ada, farm_id, 2)
     set_varieties(bisi, trial_id, [(1, "A"), (2, "B"), (3, "Cee")])
@@ -452,7 +453,7 @@ test "the history gives a renamed variety's present name, and what it was report
 test "a trial's instructions are on a farm's page for its officer, until the trial is closed"
     with test_tabs {
   play(() => {
-    Team { bisi, ada, trial_id, farm_id, .. } = team()
+    Team { bisi, ada, trial_id, farm_id, .. } = one_farm_trial()
     office = bisi.open_tab("/trials/{trial_id}/settings")
     office.type("Instructions for officers", "Weigh at noon.")
     office.click("Save changes")
@@ -469,7 +470,7 @@ test "a trial's instructions are on a farm's page for its officer, until the tri
 
 test "a breeder sees a farm's plots, but no button to report on them" with test_tabs {
   play(() => {
-    Team { bisi, farm_id, .. } = team()
+    Team { bisi, farm_id, .. } = one_farm_trial()
     tab = bisi.open_tab("/farms/{farm_id}")
     expect tab.texts(css(".summary")) == ["Not reported", "Not reported"]
     expect tab.count(css(".plot button")) == 0

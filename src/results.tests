@@ -3,10 +3,13 @@ import calls { Edit }
 import random
 import test_tabs { BrowserTab, css }
 import server/scenarios { kill, start, wait }
-import ../share/harvest { Measure, Outcome, harvested }
+import ../share/harvest { Measure, Outcome, harvested, plot_yielding, plots_yielding }
 import ./asides
 import ./checks
-import ./farms { Details, Team, farm_named }
+import ./farms { Details }
+import ./helpers {
+  Team, TrialFarm, farm_named, lettered_trial, one_farm_trial, trial_with, trial_yielding,
+}
 import ./main { play }
 import ./people { invited }
 import ./plots { report_plot }
@@ -14,9 +17,8 @@ import ./trials { plan_of, set_varieties }
 
 with scenarios, test_tabs
 
-// Gives a plot of 20 m² this yield in t/ha, or has it fail.
-fn plot_yielding(tonnes: Int) -> Outcome {
-  if tonnes == 0 { :failed(:drought) } else { harvested(20, Measure(tonnes * 2)) }
+fn farm_at(name: Str, region: Region, yields: Str) -> TrialFarm {
+  TrialFarm { details: Details { name, region }, outcomes: plots_yielding(yields) }
 }
 
 // Five farms are complete, with averages of 4, 9, 13, 16 and 23 t/ha. Wukari, which is the team's
@@ -25,27 +27,14 @@ fn harvested_trial() -> Team {
   trial_with(
     ["Bounty", "Hardy", "Local"],
     [
-      ("Gboko", :benue, [15, 12, 12]),
-      ("Ikom", :cross_river, [32, 17, 20]),
-      ("Zuru", :kebbi, [0, 8, 4]),
-      ("Agbor", :delta, [21, 15, 12]),
-      ("Mokwa", :niger, [8, 11, 8]),
-      ("Wukari", :taraba, [60, 0]),
+      farm_at("Gboko", :benue, "15 12 12"),
+      farm_at("Ikom", :cross_river, "32 17 20"),
+      farm_at("Zuru", :kebbi, "0 8 4"),
+      farm_at("Agbor", :delta, "21 15 12"),
+      farm_at("Mokwa", :niger, "8 11 8"),
+      farm_at("Wukari", :taraba, "60 0"),
     ],
   )
-}
-
-// Each farm has its name, its state and its yields in t/ha.
-fn trial_with(varieties: [Str], farms: List<(Text, Region, List<Int>)>) -> Team {
-  ((bisi, _), (ada, ada_id)) = (invited("bisi", :breeder), invited("ada"))
-  trial_id = bisi.send(Server.trials.start(plan_of(varieties)))
-  var farm_id = ""
-  for (name, region, yields) in farms {
-    farm_id = bisi.send(Server.farms.add(trial_id, Details { ..farm_named(name, ada_id), region }))
-    for position, tonnes in yields { report_plot(ada, farm_id, position, plot_yielding(tonnes)) }
-  }
-
-  Team { bisi, ada, ada_id, trial_id, farm_id }
 }
 
 fn open_results(team: Team) -> BrowserTab { team.bisi.open_tab("/trials/{team.trial_id}") }
@@ -73,7 +62,7 @@ test "the headline names the leader at each end, and says how far and how surely
 test "varieties that tie at the poorest farm are both named there" {
   play(() => {
     tab = open_results(
-      trial_with(["A", "B"], [("Zuru", :kebbi, [10, 10]), ("Ikom", :edo, [30, 20])])
+      trial_with(["A", "B"], [farm_at("Zuru", :kebbi, "10 10"), farm_at("Ikom", :edo, "30 20")])
     )
     expect tab.texts(css(".leaders .variety-tag")) == ["A", "B", "A"]
     expect tab.texts(css(".leaders p:not(.figure)")) == [
@@ -93,7 +82,7 @@ test "varieties that tie at the poorest farm are both named there" {
 
 test "a variety that's just ahead at the poorest farm is named there, and not as a tie" {
   play(() => {
-    team = trial_with(["A", "B"], [("Ikom", :edo, [30, 10]), ("Zuru", :kebbi, [10])])
+    team = trial_with(["A", "B"], [farm_at("Ikom", :edo, "30 10"), farm_at("Zuru", :kebbi, "10")])
     report_plot(team.ada, team.farm_id, 1, harvested(100, 100.01))
     tab = open_results(team)
     expect tab.texts(css(".leaders > li:first-child p")) == [
@@ -110,7 +99,10 @@ test "a farm that's right on a crossing counts for neither leader" {
     tab = open_results(
       trial_with(
         ["A", "B"],
-        [("Zuru", :kebbi, [15, 5]), ("Gboko", :benue, [20, 20]), ("Ikom", :edo, [25, 35])],
+        [
+          farm_at("Zuru", :kebbi, "15 5"), farm_at("Gboko", :benue, "20 20"),
+          farm_at("Ikom", :edo, "25 35"),
+        ],
       )
     )
     expect tab.texts(css(".leaders p:not(.muted)")) == [
@@ -151,23 +143,24 @@ test "a farm enters the results with its last report, and leaves if one is withd
 
 test "the chart and the farm's page both follow a correction, even after a restart" {
   play(() => {
-    Team { bisi, ada, trial_id, farm_id, .. } = trial_with(["A", "B"], [("Zuru", :kebbi, [0, 8])])
+    Team { bisi, ada, trial_id, farm_id, .. } =
+      trial_with(["A", "B"], [farm_at("Zuru", :kebbi, "0 8")])
     for tonnes in [30, 0, 12] {
       kill()
       start([])
-      report_plot(ada, farm_id, 0, plot_yielding(tonnes))
+      report_plot(ada, farm_id, 0, plot_yielding(Measure(tonnes)))
       charted = copy bisi.send(Server.results.of_trial(trial_id)).farms[0]
       expect charted.harvest.yields == [tonnes * 1_000, 8_000]
         and charted.has_failed == [tonnes == 0, false]
       expect bisi.send(Server.plots.field_book(farm_id)).plots[0].finding.outcome
-        == plot_yielding(tonnes)
+        == plot_yielding(Measure(tonnes))
     }
   })
 }
 
 test "a new trial says what its results are waiting for, and is hidden from other officers" {
   play(() => {
-    team = farms.team()
+    team = one_farm_trial()
     expect open_results(team).is_visible("No lines yet")
     expect invited("musa").0.send(Server.results.of_trial(team.trial_id)) fails e
       and e.kind is :not_found
@@ -176,7 +169,10 @@ test "a new trial says what its results are waiting for, and is hidden from othe
 
 test "the results say what a renamed variety used to be called" {
   play(() => {
-    team = trial_with(["Hardy", "Bounty"], [("Zuru", :kebbi, [15, 5]), ("Ikom", :edo, [25, 35])])
+    team = trial_with(
+      ["Hardy", "Bounty"],
+      [farm_at("Zuru", :kebbi, "15 5"), farm_at("Ikom", :edo, "25 35")],
+    )
     tab = open_results(team)
     expect tab.count(css(".renamed")) == 0
     set_varieties(team.bisi, team.trial_id, [(1, "Bounty."), (2, "Hardy.")])
@@ -197,12 +193,12 @@ test "the results and the download have every name that a variety was reported u
 ) {
   set_time_limit(5m)
   play(() => {
-    team = trial_with(["first", "Other"], [("Zuru", :kebbi, [15, 5])])
+    team = trial_with(["first", "Other"], [farm_at("Zuru", :kebbi, "15 5")])
     var reported_as: List<Text> = ["first"]
     for i, (name, is_corrected) in renames {
       set_varieties(team.bisi, team.trial_id, [(1, name.name), (2, "Other")])
       if not is_corrected { continue }
-      report_plot(team.ada, team.farm_id, 0, plot_yielding(20 + i))
+      report_plot(team.ada, team.farm_id, 0, plot_yielding(Measure(20 + i)))
       reported_as.push(name.name)
     }
 
@@ -221,9 +217,7 @@ test "the results and the download have every name that a variety was reported u
 
 // Each row has one farm's yields in t/ha, for varieties A, B and so on.
 fn results_of(rows: [List<Int>]) -> BrowserTab {
-  names = ["A", "B", "C", "D", "E", "F", "G", "H"]
-  farms = List.filled_by(rows.size, i => ("Farm {i}", Region.benue, copy rows[i]))
-  open_results(trial_with(names[..rows[0].size], farms))
+  open_results(lettered_trial(rows.map(row => row.map(tonnes => plot_yielding(Measure(tonnes))))))
 }
 
 // The badge, the leader and the figures, on poorer farms and then on richer.
@@ -395,10 +389,13 @@ fn figure_after(text: Str, words: Str) -> F64? {
 // ## Leads that the harvests don't bear out
 
 // On 20 farms, A gives 6, 8, 10 and so on to 44 t/ha. `b_for` gives B's yield from A's.
-fn results_beside_a(b_for: fn(F64) -> F64) -> BrowserTab {
-  yields_of_a = List.filled_by(20, i => F64(6 + 2 * i))
-  rows = yields_of_a.map(a => "{a.to_fixed(1)} {b_for(a).to_fixed(1)}")
-  open_results(farms.trial_yielding(rows.map(row => row[..])))
+fn plots_beside_a(b_for: fn(Measure) -> Measure) -> List<List<Outcome>> {
+  yields_of_a = List.filled_by(20, i => Measure(6 + 2 * i))
+  yields_of_a.map(a => [plot_yielding(a), plot_yielding(b_for(a))])
+}
+
+fn results_beside_a(b_for: fn(Measure) -> Measure) -> BrowserTab {
+  open_results(lettered_trial(plots_beside_a(b_for)))
 }
 
 fn headline(tab: BrowserTab, end: Str) -> List<Text> {
@@ -436,7 +433,7 @@ test "a variety that yields less on every farm has no clear lead" {
 test "a lead isn't clear if a rival gave just as much on its farms, and is if it gave less" {
   set_time_limit(2m)
   play(() => {
-    extra = each(0.0, 0.5)
+    extra: Measure = each(0.0, 0.5)
     poorer = headline(results_beside_a(a => min(a + extra, 20.0)), "poorer")
     if extra == 0.0 {
       expect poorer[..2] == ["Harvests disagree", "B"]
@@ -462,8 +459,7 @@ test "harvests can disagree with the lead on richer farms too" {
 test "one farm in another zone can make a lead clear, until it's set aside" {
   set_time_limit(2m)
   play(() => {
-    rows = List.filled_by(20, i => "{6 + 2 * i} {min(5.5 + 2.0 * F64(i), 20.0).to_fixed(1)}")
-    team = farms.trial_yielding(rows.map(row => row[..]) + ["4 12"])
+    team = lettered_trial(plots_beside_a(a => min(a - 0.5, 20.0)) + [plots_yielding("4 12")])
     farms.move_farm(team.bisi, team.farm_id, :oyo)
     tab = open_results(team)
     poorer = headline(tab, "poorer")
@@ -585,7 +581,7 @@ test "picking out a variety fades the others, and leaves only its own crossings"
 
 test "one complete farm has its marks, but no lines" {
   play(() => {
-    team = farms.team()
+    team = one_farm_trial()
     for position in 0..2 {
       report_plot(team.ada, team.farm_id, position, :failed(:drought))
     }
@@ -636,10 +632,10 @@ test "each zone counts its own failed plots, and a tiny harvest isn't one" {
     team = trial_with(
       ["A", "B"],
       [
-        ("Gboko", :benue, [0, 8]),
-        ("Mokwa", :niger, [0, 20]),
-        ("Ikom", :cross_river, [30, 0]),
-        ("Agbor", :delta, [12, 0]),
+        farm_at("Gboko", :benue, "0 8"),
+        farm_at("Mokwa", :niger, "0 20"),
+        farm_at("Ikom", :cross_river, "30 0"),
+        farm_at("Agbor", :delta, "12 0"),
       ],
     )
 
@@ -687,7 +683,7 @@ test "nothing that a breeder or an officer presses breaks the page" {
 test "nothing that's pressed while checking breaks the page" {
   set_time_limit(5m)
   play(() => {
-    team = farms.trial_yielding(["10 12 40", "70 0 -"])
+    team = trial_yielding(["10 12 40", "70 0 -"])
     checks.query_plot(team.bisi, team.farm_id, 0)
     team.ada.open_tab("/farms/{team.farm_id}").run_random_steps(40)
     team.bisi.open_tab(each("/trials/{team.trial_id}/checks", "/farms/{team.farm_id}"))

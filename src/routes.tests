@@ -6,8 +6,9 @@ import ../share/harvest { Finding, Outcome, harvested }
 import ../share/plan { Variety }
 import ./asides { restore_farm, set_farm_aside }
 import ./checks { accept_plot, plot_as_seen, query_plot }
-import ./farms { assign, farm_named }
+import ./farms { assign }
 import ./handovers { hand_over }
+import ./helpers { farm_named }
 import ./main { play }
 import ./people { invited }
 import ./plots { Event }

@@ -1,7 +1,8 @@
 import test_tabs { css }
 import server/scenarios
 import ./account { joined }
-import ./farms { Team, farm_named, team }
+import ./farms
+import ./helpers { Team, farm_named, one_farm_trial }
 import ./main { play }
 import ./people { invited }
 import ./plots { report_plot }
@@ -21,7 +22,7 @@ test "a breeder can load the sample, and an officer can't" with scenarios, test_
 
 test "a sample isn't deleted once an officer has reported in it" with scenarios, test_tabs {
   play(() => {
-    Team { bisi, ada, ada_id, .. } = team()
+    Team { bisi, ada, ada_id, .. } = one_farm_trial()
     sample_id = bisi.send(Server.sample.load())
     farm_id = bisi.send(Server.farms.add(sample_id, farm_named("Uromi", ada_id)))
     seen = as_seen(bisi, sample_id)

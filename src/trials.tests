@@ -3,7 +3,8 @@ import unicode
 import server/scenarios { TestClient, anonymous, wait }
 import ../share/plan { Varieties }
 import ./account { joined, signed_in }
-import ./farms { Team, farm_named, team }
+import ./farms
+import ./helpers { Team, farm_named, one_farm_trial }
 import ./main { play }
 import ./people { invited }
 import ./plots { first_report, report_plot }
@@ -59,7 +60,7 @@ pub fn as_seen(breeder: TestClient, id: Str) -> Seen<Summary> {
 test "a variety can be respelled or added at any time, but not removed once it's reported"
     with scenarios, test_tabs {
   play(() => {
-    Team { bisi, ada, trial_id, farm_id, .. } = team()
+    Team { bisi, ada, trial_id, farm_id, .. } = one_farm_trial()
     for position in 0..2 { report_plot(ada, farm_id, position, :failed(:pests)) }
     tab = bisi.open_tab("/trials/{trial_id}")
     expect tab.is_visible("1 of 1 farm complete")
@@ -96,7 +97,7 @@ pub fn set_varieties(breeder: TestClient, trial_id: Str, varieties: [(Int, Str)]
 
 test "two varieties can swap names until one of them is reported" with scenarios, test_tabs {
   play(() => {
-    Team { bisi, ada, trial_id, farm_id, .. } = team()
+    Team { bisi, ada, trial_id, farm_id, .. } = one_farm_trial()
     set_varieties(bisi, trial_id, [(1, "Bounty"), (2, "Hardy")])
     report_plot(ada, farm_id, each(0, 1), :failed(:pests))
     tab = bisi.open_tab("/trials/{trial_id}/settings")
@@ -110,7 +111,7 @@ test "two varieties can swap names until one of them is reported" with scenarios
 
 test "a harvest can't be moved to another variety's name in several steps" with scenarios {
   play(() => {
-    Team { bisi, ada, trial_id, farm_id, .. } = team()
+    Team { bisi, ada, trial_id, farm_id, .. } = one_farm_trial()
     report_plot(ada, farm_id, 0, :failed(:pests))
     set_varieties(bisi, trial_id, [(1, "Spare"), (3, "Local")])
     set_varieties(bisi, trial_id, [(1, "Other"), (3, "Local")])
@@ -135,7 +136,7 @@ test "a harvest can't be moved to another variety's name in several steps" with 
 
 test "names can't be swapped by typing another kind of space in them" with scenarios {
   play(() => {
-    Team { bisi, ada, trial_id, farm_id, .. } = team()
+    Team { bisi, ada, trial_id, farm_id, .. } = one_farm_trial()
     set_varieties(bisi, trial_id, [(1, "TME 419"), (2, "TMS 30572")])
     report_plot(ada, farm_id, 0, :failed(:pests))
     expect set_varieties(bisi, trial_id, [(1, "TMS  30572"), (2, "TME\u{a0}419")]) fails e
@@ -182,7 +183,7 @@ test "names that read the same are one name, for varieties and for farms" (
 ) with scenarios {
   set_time_limit(5m)
   play(() => {
-    Team { bisi, ada, trial_id, farm_id, .. } = team()
+    Team { bisi, ada, trial_id, farm_id, .. } = one_farm_trial()
     (name, twin) = (first.text(), second.text())
     expect bisi.send(Server.trials.start(plan_of([name, twin]))) fails e
       and e.message == "That variety is listed twice."
@@ -203,7 +204,7 @@ test "names that read the same are one name, for varieties and for farms" (
 test "only its own breeder or an admin can change, close or delete a trial"
     with scenarios, test_tabs {
   play(() => {
-    Team { bisi, ada, trial_id, .. } = team()
+    Team { bisi, ada, trial_id, .. } = one_farm_trial()
     change = Edit.of(plan_of(["Hardy", "Bounty"]), plan_of(["A", "B"]))
     for person in [ada, invited("chidi", :breeder).0] {
       tab = person.open_tab("/trials/{trial_id}/settings")
@@ -224,7 +225,7 @@ test "only its own breeder or an admin can change, close or delete a trial"
 
 test "a closed trial takes no changes until it's reopened" with scenarios, test_tabs {
   play(() => {
-    Team { bisi, ada, trial_id, farm_id, .. } = team()
+    Team { bisi, ada, trial_id, farm_id, .. } = one_farm_trial()
     (office, field) =
       (bisi.open_tab("/trials/{trial_id}/settings"), ada.open_tab("/farms/{farm_id}"))
     late_close = Server.trials.close(as_seen(bisi, trial_id))
@@ -249,7 +250,7 @@ test "a closed trial takes no changes until it's reopened" with scenarios, test_
 test "a trial isn't deleted if a report comes in while the breeder is deciding"
     with scenarios, test_tabs {
   play(() => {
-    Team { bisi, ada, trial_id, farm_id, .. } = team()
+    Team { bisi, ada, trial_id, farm_id, .. } = one_farm_trial()
     seen = as_seen(bisi, trial_id)
     tab = bisi.open_tab("/trials/{trial_id}/settings")
     expect tab.is_visible("Delete trial")
@@ -263,7 +264,7 @@ test "a trial isn't deleted if a report comes in while the breeder is deciding"
 
 test "a sample, or a trial with no reports, is deleted with its farms" with scenarios, test_tabs {
   play(() => {
-    Team { bisi, ada, trial_id, .. } = team()
+    Team { bisi, ada, trial_id, .. } = one_farm_trial()
     sample_id = bisi.send(Server.sample.load())
     tab = bisi.open_tab("/trials/{sample_id}/settings")
     tab.click("Delete trial")

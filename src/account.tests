@@ -8,24 +8,17 @@ import ./people { invited }
 
 // `Server.FILE.NAME(…)` makes the call that the page would. A client's `send` sends it and returns
 // the result, or fails as it would on the page. `post_call` returns the whole reply.
-pub fn joined(name: Str) -> TestClient {
+pub fn joined(name: Str, address: Text? = none) -> TestClient {
   if not anyone_may_join { return invited(name).0 }
-  since = checkpoint()
-  _ = post_join(name, none)
-  as_user(name).with_login(post_join(name, mailed_code(name, since)))
+  (email, since) = (address else "{name}@example.com", checkpoint())
+  _ = post_join(name, email, none)
+  reply = post_join(name, email, code_sent_to(email, since))
+  expect reply.status() == 200
+  as_user(name).with_login(reply)
 }
 
-fn post_join(name: Str, code: Text?) -> Reply {
-  anonymous().post_call(Server.account.join(name, "{name}@example.com", "a-password", code))
-}
-
-// Adds an account whose name has nothing to do with its address.
-pub fn join_as(name: Str, address: Str) {
-  since = checkpoint()
-  _ = anonymous().post_call(Server.account.join(name, address, "a-password", none))
-  code = code_sent_to(address, since)
-  expect anonymous().post_call(Server.account.join(name, address, "a-password", code)).status()
-    == 200
+fn post_join(name: Str, email: Str, code: Text?) -> Reply {
+  anonymous().post_call(Server.account.join(name, email, "a-password", code))
 }
 
 // Returns the code in the newest mail to them, which starts with that or with a link that ends in
@@ -86,10 +79,10 @@ test "signing in takes the right password, which its owner can change" with scen
 test "nobody joins without the code that was mailed to their address" with scenarios {
   play(() => {
     since = checkpoint()
-    _ = post_join("ann", none)
+    _ = post_join("ann", "ann@example.com", none)
     code = if anyone_may_join { mailed_code("ann", since) } else { "" }
     refusal = if anyone_may_join { "That code is wrong" } else { "You need an invitation" }
-    expect post_join("bo", code).contains(refusal)
+    expect post_join("bo", "bo@example.com", code).contains(refusal)
     expect anonymous().send(Server.account.sign_in("bo@example.com", "a-password")) fails _
   })
 }

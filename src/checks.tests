@@ -6,13 +6,13 @@ import ../share/harvest { harvested }
 import ../share/plan
 import ./account { signed_in }
 import ./asides { restore_farm, set_farm_aside, swayed_trial }
-import ./farms { SceneSeed, assign, move_farm }
-import ./helpers { Team, farm_named, trial_yielding }
+import ./farms { assign, edit_farm, move_farm }
+import ./helpers { SceneSeed, Team, farm_named, trial_yielding }
 import ./main { play }
 import ./people { invited }
 import ./plots { report_plot }
 import ./sample
-import ./trials { as_seen }
+import ./trials { as_seen, edit_plan }
 import ./results
 
 with scenarios, test_tabs
@@ -514,20 +514,8 @@ fn Meddling.carry_out(self, team: Team, admin: TestClient, farm_id: Str, edit rn
       :query => query_plot(admin, farm_id, 2)
       :acceptance => accept_plot(admin, farm_id, 2)
       :setting_aside => set_farm_aside(admin, farm_id)
-      :farm_name => {
-        was = admin.send(Server.farms.one(farm_id)).setup.details
-        _ = admin.send(Server.farms.update(farm_id, calls.Edit.of(was, farms.Details {
-          ..was,
-          name,
-        })))
-      }
-      :trial_name => {
-        was = admin.send(Server.trials.one(team.trial_id)).plan
-        _ = admin.send(Server.trials.change_plan(team.trial_id, calls.Edit.of(was, plan.Plan {
-          ..was,
-          name,
-        })))
-      }
+      :farm_name => edit_farm(admin, farm_id, was => farms.Details { ..was, name })
+      :trial_name => edit_plan(admin, team.trial_id, was => plan.Plan { ..was, name })
     }
   } catch e {
     expect e.kind is :invalid

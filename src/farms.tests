@@ -6,7 +6,7 @@ import ../share/harvest { harvested }
 import ./account { joined, signed_in }
 import ./checks { query_plot }
 import ./handovers
-import ./helpers { Team, farm_named, one_farm_trial, trial_yielding }
+import ./helpers { SceneSeed, Team, farm_named, one_farm_trial, pick_person, trial_yielding }
 import ./main { play }
 import ./people { invited }
 import ./plots { report_plot }
@@ -14,14 +14,18 @@ import ./trials { plan_of }
 
 with scenarios
 
-pub fn move_farm(breeder: TestClient, farm_id: Str, region: Region) {
+// Reads a farm, changes its details and saves them.
+pub fn edit_farm(breeder: TestClient, farm_id: Str, change: fn(Details) -> Details) {
   was = breeder.send(Server.farms.one(farm_id)).setup.details
-  _ = breeder.send(Server.farms.update(farm_id, Edit.of(was, Details { ..was, region })))
+  _ = breeder.send(Server.farms.update(farm_id, Edit.of(was, change(was))))
+}
+
+pub fn move_farm(breeder: TestClient, farm_id: Str, region: Region) {
+  edit_farm(breeder, farm_id, was => Details { ..was, region })
 }
 
 pub fn assign(breeder: TestClient, farm_id: Str, officer_id: Text?) {
-  was = breeder.send(Server.farms.one(farm_id)).setup.details
-  _ = breeder.send(Server.farms.update(farm_id, Edit.of(was, Details { ..was, officer_id })))
+  edit_farm(breeder, farm_id, was => Details { ..was, officer_id })
 }
 
 test "an officer sees only their own farms, and loses one that's reassigned" {
@@ -96,9 +100,6 @@ test "an invitation isn't withdrawn while its officer has farms" {
 }
 
 // ## Through the page
-
-// Each run of a drawn scene takes seconds, so there are only this many.
-pub type SceneSeed = Int where 0 <= it < 32
 
 // What the officer's field has, and the address that's under it.
 fn chosen_in(tab: BrowserTab) -> Text {
@@ -382,11 +383,6 @@ test "however two people's choices of officer cross, the form shows people and n
 }
 
 // ## Adding farms on a slow connection
-
-pub fn pick_person(tab: BrowserTab, field: Str, name: Str) {
-  tab.type(field, name)
-  tab.click(css("[role=option]", showing: "{name}@example.com"))
-}
 
 fn open_add_farms(team: Team) -> BrowserTab {
   tab = team.bisi.open_tab("/trials/{team.trial_id}/farms")

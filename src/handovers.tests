@@ -4,8 +4,8 @@ import server/scenarios { TestClient, kill, start, wait }
 import ../share/harvest { harvested }
 import ../share/plan { Plan }
 import ./account { signed_in }
-import ./farms { assign }
-import ./helpers { farm_named }
+import ./farms { Details, assign, edit_farm }
+import ./helpers { farm_named, pick_person }
 import ./main { play }
 import ./people { invited }
 import ./plots { report_plot }
@@ -144,8 +144,7 @@ test "a report, a check or a new name doesn't stop a hand-over, and isn't undone
     report_plot(ada.client, farm_2, 0, harvested(200, 200))
     checks.query_plot(bisi, farm_2, 0)
     asides.set_farm_aside(bisi, farm_10)
-    was = bisi.send(Server.farms.one(farm_10)).setup.details
-    _ = bisi.send(Server.farms.update(farm_10, calls.Edit.of(was, farm_named("Zing", ada.id))))
+    edit_farm(bisi, farm_10, was => Details { ..was, name: "Zing" })
     _ = bisi.send(Server.handovers.confirm(seen, bola.id))
     expect farms_of(bisi, "bola") == ["Farm 2", "Uromi", "Zing"]
   })
@@ -195,16 +194,13 @@ test "of hand-overs that are sent at once, one takes every farm" {
 
 // ## Through the page
 
+const taker_field = "Who takes them?"
+
 fn open_dialog(breeder: TestClient, giver: Str) -> BrowserTab {
   tab = breeder.open_tab("/people")
   tab.click("Change {giver}@example.com")
   tab.click("Hand over farms")
   tab
-}
-
-fn pick(tab: BrowserTab, taker: Str) {
-  tab.type("Who takes them?", taker)
-  tab.click("{taker} {taker}@example.com")
 }
 
 // The trials and farms that are to pass, once the page has caught up.
@@ -239,10 +235,10 @@ test "a breeder hands over an officer's farms, and only the new officer can repo
     expect menu_of(bisi.open_tab("/people"), "bola") == ["Disable"]
     tab = open_dialog(bisi, "ada")
     expect listed(tab) == ["Delta", "Uromi", "Middle Belt", "Farm 2", "Farm 10"]
-    tab.type("Who takes them?", "example")
+    tab.type(taker_field, "example")
     expect tab.texts(css("dialog [role=option]")).map(option => Text(option.cut(' ').0))
       == ["Admin", "bisi", "bola", "musa"]
-    pick(tab, "bola")
+    pick_person(tab, taker_field, "bola")
     tab.click("Hand over")
     expect tab.is_visible("3 farms passed from ada to bola.") and tab.count(css(".handover")) == 0
     counts: List<Text> = ["Field officer|0", "Field officer|3", "Field officer|1"]
@@ -267,7 +263,7 @@ test "a list that has changed is refused once, and can then be confirmed" {
   play(() => {
     Season { bisi, ada, musa, farm_9, farm_10, .. } = season()
     tab = open_dialog(bisi, "ada")
-    pick(tab, "bola")
+    pick_person(tab, taker_field, "bola")
     has_caught_up = each(true, false)
     if not has_caught_up { tab.set_network(:offline) }
     assign(bisi, farm_9, ada.id)
@@ -289,7 +285,7 @@ test "a farm that's gained or lost stops a confirmation, but not once the dialog
   play(() => {
     Season { bisi, ada, farm_9, farm_10, .. } = season()
     tab = open_dialog(bisi, "ada")
-    pick(tab, "bola")
+    pick_person(tab, taker_field, "bola")
     (is_gain, is_reopened) = (each(true, false), each(true, false))
     if is_reopened { tab.click("Cancel") }
     if is_gain { assign(bisi, farm_9, ada.id) } else { assign(bisi, farm_10, none) }
@@ -297,8 +293,8 @@ test "a farm that's gained or lost stops a confirmation, but not once the dialog
     if is_reopened {
       tab.click("Change ada@example.com")
       tab.click("Hand over farms")
-      expect tab.value("Who takes them?") == ""
-      pick(tab, "bola")
+      expect tab.value(taker_field) == ""
+      pick_person(tab, taker_field, "bola")
     }
 
     tab.click("Hand over")
@@ -310,7 +306,7 @@ test "a report while the dialog is open doesn't stop it, and nor does a lost rep
   play(() => {
     Season { bisi, ada, farm_2, .. } = season()
     tab = open_dialog(bisi, "ada")
-    pick(tab, "bola")
+    pick_person(tab, taker_field, "bola")
     report_plot(ada.client, farm_2, 0, harvested(200, 200))
     wait(5s)
     tab.set_network(each(:ok, :lost_reply(1)))
@@ -327,13 +323,13 @@ test "the dialog says if nobody is chosen, or if that person has been disabled" 
     tab = open_dialog(bisi, "ada")
     tab.click("Hand over")
     expect tab.texts(css(".field-error")) == ["Choose who takes the farms."]
-    pick(tab, "bola")
+    pick_person(tab, taker_field, "bola")
     bisi.send(Server.people.set_disabled(bola.id, true))
     wait(5s)
     tab.click("Hand over")
     expect tab.texts(css(".field-error"))
       == ["That person can't sign in any more. Choose someone else."]
-    tab.type("Who takes them?", "bol")
+    tab.type(taker_field, "bol")
     expect tab.texts(css("dialog [role=option]")).is_empty() and farms_of(bisi, "ada") == adas_farms
   })
 }
@@ -348,9 +344,13 @@ test "questions go with their farms, and the reports, results and farms set asid
     checks.query_plot(bisi, farm_2, 0)
     checks.reply_on_plot(ada.client, farm_2, 0)
     checks.query_plot(bisi, farm_2, 1, question: "Was it 80 kg?")
-    was = bisi.send(Server.farms.one(farm_10)).setup.details
-    details = farms.Details { ..was, farmer: "Ene Ochai", phone: "0803 555 0101" }
-    _ = bisi.send(Server.farms.update(farm_10, calls.Edit.of(was, details)))
+    details = Details {
+      ..farm_named("Farm 10", ada.id),
+      farmer: "Ene Ochai",
+      phone: "0803 555 0101",
+    }
+
+    edit_farm(bisi, farm_10, _ => details)
     asides.set_farm_aside(bisi, farm_10, reason: "Goats got in")
     results = bisi.send(Server.results.of_trial(middle_belt))
     history = bisi.send(Server.plots.field_book(farm_2)).history
@@ -365,7 +365,7 @@ test "questions go with their farms, and the reports, results and farms set asid
       == accounts
     card = bola.client.send(Server.farms.one(farm_10))
     expect card.aside.reason == "Goats got in"
-    expect card.setup.details == farms.Details { ..details, officer_id: bola.id }
+    expect card.setup.details == Details { ..details, officer_id: bola.id }
 
     tab = bola.client.open_tab("/")
     expect tab.texts(css(".questions :is(h3, .typed)")) == ["Farm 2: B", "“Was it 80 kg?”"]
@@ -382,7 +382,7 @@ test "a disabled officer's farms join their new officer's, in the order of their
     Season { bisi, ada, musa, farm_2, .. } = season()
     bisi.send(Server.people.set_disabled(ada.id, true))
     tab = open_dialog(bisi, "ada")
-    pick(tab, "musa")
+    pick_person(tab, taker_field, "musa")
     tab.click("Hand over")
     expect row_of(tab, "ada") == "Field officer Disabled|0"
       and row_of(tab, "musa") == "Field officer|4"
@@ -404,7 +404,7 @@ test "someone who is only invited can take farms, and a breeder can take theirs"
     Season { bisi, .. } = season()
     bisi.send(Server.people.invite("ngozi", "ngozi@example.com", :officer))
     tab = open_dialog(bisi, "musa")
-    pick(tab, "ngozi")
+    pick_person(tab, taker_field, "ngozi")
     tab.click("Hand over")
     expect tab.is_visible("1 farm passed from musa to ngozi.")
     tab.click("Change ngozi@example.com")
@@ -412,7 +412,7 @@ test "someone who is only invited can take farms, and a breeder can take theirs"
     expect tab.screen().contains("They have farms.")
 
     office = open_dialog(signed_in("admin"), "ngozi")
-    pick(office, "bisi")
+    pick_person(office, taker_field, "bisi")
     office.click("Hand over")
     expect office.is_visible("1 farm passed from ngozi to bisi.")
     expect not menu_of(office, "bisi").has("Hand over farms")  // She isn't a field officer.
@@ -441,7 +441,7 @@ test "the dialog says which farms stay and why, and keeps two trials of one name
       "Uromi",
     ]
 
-    pick(tab, "bola")
+    pick_person(tab, taker_field, "bola")
     tab.click("Hand over")
     expect tab.is_visible("3 farms passed from ada to bola. 2 farms stay with ada.")
     again = open_dialog(bisi, "ada")
@@ -466,7 +466,7 @@ test "thirty farms with the longest names can be handed over on a phone" {
     expect listed(tab).size == 33 and tab.bounding_box(css("dialog h2")).y > 0.0
     expect not tab.overflows_horizontally(css("html"))
       and not tab.overflows_horizontally(css("dialog"))
-    pick(tab, "bola")
+    pick_person(tab, taker_field, "bola")
     tab.click("Hand over")
     expect tab.is_visible("30 farms passed from ada to bola.")
   })

@@ -1,5 +1,6 @@
 // What many scenes share. A helper that only makes one export's call, such as `report_plot`, is in
 // the .tests file beside that export.
+import test_tabs { BrowserTab }
 import server/scenarios { TestClient }
 import ../share/harvest { Outcome, plots_yielding }
 import ./farms { Details }
@@ -55,4 +56,14 @@ pub fn trial_yielding(rows: [Str]) -> Team { lettered_trial(rows.map(row => plot
 
 pub fn farm_named(name: Str, officer_id: Text? = none) -> Details {
   Details { name, region: :benue, officer_id }
+}
+
+// ## Through the page
+
+// Each run of a drawn scene takes seconds, so there are only this many.
+pub type SceneSeed = Int where 0 <= it < 32
+
+pub fn pick_person(tab: BrowserTab, field: Str, name: Str) {
+  tab.type(field, name)
+  tab.click("{name} {name}@example.com")
 }

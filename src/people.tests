@@ -1,13 +1,13 @@
 import random
 import test_tabs { BrowserTab, css }
 import server/scenarios { TestClient, anonymous, checkpoint }
-import ./account { join_as, mailed_code, signed_in }
-import ./farms { SceneSeed }
-import ./helpers { Team, farm_named, one_farm_trial }
+import ./account { joined, mailed_code, signed_in }
+import ./helpers { SceneSeed, Team, farm_named, one_farm_trial, pick_person }
 import ./main { play }
 import ./people
 import ./reset
 import ./roles { Role }
+import ./farms
 
 // Returns someone whom the admin has invited, and their account's id.
 pub fn invited(name: Str, role: Role = :officer) -> (TestClient, Text) {
@@ -110,10 +110,10 @@ test "a stranger's row has their own address, and so has the form once they're p
   set_time_limit(5m)
   play(() => {
     team = one_farm_trial()
-    join_as("Bola", "bola@example.com")
+    _ = joined("Bola", address: "bola@example.com")
     name: Text =
       each("Bola  (bola@example.com){"\u{2003}".repeat(76)}", "bola@example.com", "Bola".repeat(25))
-    join_as(name, "stranger@example.org")
+    _ = joined(name, address: "stranger@example.org")
     for picker in Picker.all {
       tab = picker.open(team)
       for (typed, address) in [
@@ -174,7 +174,7 @@ test "whatever someone is called, their whole address shows, and nothing else lo
     var rng = random.new(u32(seed))
     padding = ["", "{"w".repeat(60)}.", "{"w".repeat(60)}.".repeat(3)][rng.below(3)]
     address = "bola@example.com.{padding}stranger.org"
-    join_as(tricky_name(edit rng), address)
+    _ = joined(tricky_name(edit rng), address: address)
 
     people_tab = team.bisi.open_tab("/people")
     people_tab.resize(360, 740)
@@ -207,7 +207,7 @@ test "the address comes into view if the field was at the dialog's foot" with sc
     (field, frame) = (tab.bounding_box("Who takes them?"), tab.bounding_box(css("dialog")))
     foot = frame.y + frame.height
     tab.scroll_by(css("dialog"), 0.0, field.y + field.height + 2.0 - foot)
-    farms.pick_person(tab, "Who takes them?", "bisi")
+    pick_person(tab, "Who takes them?", "bisi")
     address = tab.bounding_box(css(".officer-field > .address"))
     expect address.y + address.height <= foot
   })

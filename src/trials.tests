@@ -89,10 +89,15 @@ test "a variety can be respelled or added at any time, but not removed once it's
 const name_is_used =
   "Another variety in this trial has had that name, so using it would mix up their reports."
 
-pub fn set_varieties(breeder: TestClient, trial_id: Str, varieties: [(Int, Str)]) {
+// Reads a trial's plan, changes it and saves it.
+pub fn edit_plan(breeder: TestClient, trial_id: Str, change: fn(Plan) -> Plan) {
   was = breeder.send(Server.trials.one(trial_id)).plan
-  now = Plan { ..was, varieties: varieties.map(((id, name)) => Variety { id, name }) }
-  _ = breeder.send(Server.trials.change_plan(trial_id, Edit.of(was, now)))
+  _ = breeder.send(Server.trials.change_plan(trial_id, Edit.of(was, change(was))))
+}
+
+pub fn set_varieties(breeder: TestClient, trial_id: Str, named: [(Int, Str)]) {
+  varieties = named.map(((id, name)) => Variety { id, name })
+  edit_plan(breeder, trial_id, was => Plan { ..was, varieties })
 }
 
 test "two varieties can swap names until one of them is reported" with scenarios, test_tabs {

@@ -1,10 +1,10 @@
 import tasks
-import test_tabs { BrowserTab, css, role }
+import test_tabs { css, role }
 import server/scenarios { TestClient, kill, start, wait }
 import ../share/harvest { harvested }
 import ./account { signed_in }
 import ./farms { assign, move_farm }
-import ./helpers { Team, farm_named, one_farm_trial, trial_yielding }
+import ./helpers { Team, farm_named, headline, one_farm_trial, trial_yielding }
 import ./main { play }
 import ./people { invited }
 import ./plots { report_plot }
@@ -187,29 +187,31 @@ pub fn swayed_trial() -> Team {
   trial_yielding(["6 2", "9 7", "14 15", "19 22", "22 29", "26 34", "70 10"])
 }
 
-fn headlines(tab: BrowserTab) -> List<Text> {
-  tab.texts(css(".leaders .badge, .leaders .figure, .if-restored"))
-}
-
 test "a headline says who would lead with no farm set aside, to other officers too" {
   play(() => {
     Team { bisi, trial_id, farm_ids, farm_id, .. } = swayed_trial()
     (musa, musa_id) = invited("musa")
     assign(bisi, farm_ids[0], musa_id)
     tab = musa.open_tab("/trials/{trial_id}")
-    expect headlines(tab) == ["Too close to call", "B", "Too close to call", "A"]
+    expect headline(tab, :poorer)[..2] == ["Too close to call", "B"]
+    expect headline(tab, :richer)[..2] == ["Too close to call", "A"]
+    expect tab.count(css(".if-restored")) == 0
     at_first = tab.screen()
 
     set_farm_aside(bisi, farm_id)
     wait(5s)
     expect tab.texts(css(".coverage")) == ["6 farms are in the chart. 1 is set aside: Farm 7."]
-    expect tab.texts(css(".leaders .badge, .leaders .figure, .leaders .muted, .if-restored")) == [
+    expect headline(tab, :poorer) == [
       "Clear lead",
       "A",
+      "Highest where farms average under 12.5 t/ha: 2 of 6 farms.",
       "At the poorest farm's average of 4.0 t/ha, its line gives 6.0. That's 4.0 ± 1.2 more than B.",
       "With no farm set aside, B would lead.",
+    ]
+    expect headline(tab, :richer) == [
       "Clear lead",
       "B",
+      "Highest where farms average over 12.5 t/ha: 4 of 6 farms.",
       "At the richest farm's average of 30.0 t/ha, its line gives 34.1. That's 8.3 ± 1.6 more than A.",
       "With no farm set aside, A would lead.",
     ]

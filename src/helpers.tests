@@ -1,6 +1,6 @@
 // What many scenes share. A helper that only makes one export's call, such as `report_plot`, is in
 // the .tests file beside that export.
-import test_tabs { BrowserTab }
+import test_tabs { BrowserTab, css }
 import server/scenarios { TestClient }
 import ../share/harvest { Outcome, plots_yielding }
 import ./farms { Details }
@@ -66,4 +66,13 @@ pub type SceneSeed = Int where 0 <= it < 32
 pub fn pick_person(tab: BrowserTab, field: Str, name: Str) {
   tab.type(field, name)
   tab.click("{name} {name}@example.com")
+}
+
+pub type End = poorer | richer
+
+// All that the results say of who leads at one end: the badge, the leader, how far its lead lasts,
+// the figures, and then any warnings.
+pub fn headline(tab: BrowserTab, end: End) -> List<Text> {
+  card = if end is :poorer { "first" } else { "last" }
+  tab.texts(css(".leaders > li:{card}-child :is(.badge, p)"))
 }

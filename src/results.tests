@@ -8,7 +8,7 @@ import ./asides
 import ./checks
 import ./farms { Details }
 import ./helpers {
-  Team, TrialFarm, farm_named, lettered_trial, one_farm_trial, trial_with, trial_yielding,
+  Team, TrialFarm, farm_named, headline, lettered_trial, one_farm_trial, trial_with, trial_yielding,
 }
 import ./main { play }
 import ./people { invited }
@@ -220,11 +220,6 @@ fn results_of(rows: [List<Int>]) -> BrowserTab {
   open_results(lettered_trial(rows.map(row => row.map(tonnes => plot_yielding(Measure(tonnes))))))
 }
 
-// The badge, the leader and the figures, on poorer farms and then on richer.
-fn headlines(tab: BrowserTab) -> List<Text> {
-  tab.texts(css(".leaders .badge, .leaders .figure, .leaders .muted"))
-}
-
 fn listed_crossings(tab: BrowserTab) -> List<Text> {
   tab.texts(css(".crossings span")).chunks(2).map(row => row.join(" "))
 }
@@ -234,12 +229,16 @@ test "one rich farm doesn't make a clear lead, in the trial or in its zone" {
     tab = results_of([[5, 5], [8, 9], [10, 10], [12, 13], [15, 14], [16, 17], [36, 28]])
     for zone in ["", "north_central"] {
       tab.type("Zone", zone)
-      expect headlines(tab) == [
+      expect headline(tab, :poorer) == [
         "Too close to call",
         "B",
+        "Highest where farms average under 11.5 t/ha: 3 of 7 farms.",
         "At the poorest farm's average of 5.0 t/ha, its line gives 6.0. That's 2.1 ± 5.4 more than A. With more farms, A could come out ahead.",
+      ]
+      expect headline(tab, :richer) == [
         "Too close to call",
         "A",
+        "Highest where farms average over 11.5 t/ha: 4 of 7 farms.",
         "At the richest farm's average of 32.0 t/ha, its line gives 35.3. That's 6.6 ± 18.4 more than B. With more farms, B could come out ahead.",
       ]
     }
@@ -249,12 +248,16 @@ test "one rich farm doesn't make a clear lead, in the trial or in its zone" {
 test "a lead that the farms agree on stays clear, and has the larger of its two margins" {
   play(() => {
     tab = results_of([[6, 2], [9, 7], [14, 15], [19, 22], [22, 29], [26, 34]])
-    expect headlines(tab) == [
+    expect headline(tab, :poorer) == [
       "Clear lead",
       "A",
+      "Highest where farms average under 12.5 t/ha: 2 of 6 farms.",
       "At the poorest farm's average of 4.0 t/ha, its line gives 6.0. That's 4.0 ± 1.2 more than B.",
+    ]
+    expect headline(tab, :richer) == [
       "Clear lead",
       "B",
+      "Highest where farms average over 12.5 t/ha: 4 of 6 farms.",
       "At the richest farm's average of 30.0 t/ha, its line gives 34.1. That's 8.3 ± 1.6 more than A.",
     ]
     expect listed_crossings(tab) == ["B overtakes A at 12.5"]
@@ -264,12 +267,17 @@ test "a lead that the farms agree on stays clear, and has the larger of its two 
 
 test "there's no margin if the lines' slopes rest on one farm" {
   play(() => {
-    expect headlines(results_of([[10, 10], [11, 9], [9, 11], [10, 10], [11, 9], [25, 15]])) == [
+    tab = results_of([[10, 10], [11, 9], [9, 11], [10, 10], [11, 9], [25, 15]])
+    expect headline(tab, :poorer) == [
       "Too few farms to be sure",
       "A",
+      "Highest from the poorest farm to the richest.",
       "At the poorest farm's average of 10.0 t/ha, its line gives 10.2. That's 0.4 more than B.",
+    ]
+    expect headline(tab, :richer) == [
       "Too few farms to be sure",
       "A",
+      "Highest from the poorest farm to the richest.",
       "At the richest farm's average of 20.0 t/ha, its line gives 25.0. That's 10.0 more than B.",
     ]
   })
@@ -280,12 +288,16 @@ test "a headline gives no gap to a line that's below zero, but the lead is still
     tab = results_of([[4, 0], [6, 0], [8, 2], [10, 6], [12, 10], [14, 14], [16, 18], [18, 22]])
     for zone in ["", "north_central"] {
       tab.type("Zone", zone)
-      expect headlines(tab) == [
+      expect headline(tab, :poorer) == [
         "Clear lead",
         "A",
+        "Highest where farms average under 13.8 t/ha: 5 of 8 farms.",
         "At the poorest farm's average of 2.0 t/ha, its line gives 5.1. No other line is above zero there.",
+      ]
+      expect headline(tab, :richer) == [
         "Clear lead",
         "B",
+        "Highest where farms average over 13.8 t/ha: 3 of 8 farms.",
         "At the richest farm's average of 20.0 t/ha, its line gives 21.7. That's 3.3 ± 2.0 more than A.",
       ]
     }
@@ -295,9 +307,10 @@ test "a headline gives no gap to a line that's below zero, but the lead is still
 test "a rival whose line is below zero could still come out ahead" {
   play(() => {
     tab = results_of([[0, 0], [10, 0], [14, 6], [18, 12], [22, 18], [26, 24]])
-    expect headlines(tab)[..3] == [
+    expect headline(tab, :poorer) == [
       "Too close to call",
       "A",
+      "Highest from the poorest farm to the richest.",
       "At the poorest farm's average of 0.0 t/ha, its line gives 2.9. No other line is above zero there. With more farms, B could come out ahead.",
     ]
     expect tab.is_visible("No lines cross, so no variety overtakes another.")
@@ -306,12 +319,17 @@ test "a rival whose line is below zero could still come out ahead" {
 
 test "a headline gives no gap to a line that's right at zero" {
   play(() => {
-    expect headlines(results_of([[6, 0], [8, 0], [10, 0], [12, 0], [14, 0]])) == [
+    tab = results_of([[6, 0], [8, 0], [10, 0], [12, 0], [14, 0]])
+    expect headline(tab, :poorer) == [
       "Clear lead",
       "A",
+      "Highest from the poorest farm to the richest.",
       "At the poorest farm's average of 3.0 t/ha, its line gives 6.0. No other line is above zero there.",
+    ]
+    expect headline(tab, :richer) == [
       "Clear lead",
       "A",
+      "Highest from the poorest farm to the richest.",
       "At the richest farm's average of 7.0 t/ha, its line gives 14.0. No other line is above zero there.",
     ]
   })
@@ -324,9 +342,10 @@ test "lines that meet below zero aren't listed as crossing" {
       tab.type("Zone", zone)
       expect listed_crossings(tab) == ["C overtakes A at 13.2"] and tab.count(css(".crossing")) == 1
       expect not tab.screen().contains("No lines cross")
-      expect headlines(tab)[..3] == [
+      expect headline(tab, :poorer) == [
         "Clear lead",
         "A",
+        "Highest where farms average under 13.2 t/ha: 5 of 6 farms.",
         "At the poorest farm's average of 1.0 t/ha, its line gives 4.5. No other line is above zero there.",
       ]
     }
@@ -373,9 +392,9 @@ test "whatever fails, the list has just the crossings that have rings, and no ga
       expect percent_of(tab, ".crossing[data-tip='{tip} t/ha.']", "cy") <= 100.0
     }
 
-    for headline in tab.texts(css(".leaders .muted")) {
-      gap = figure_after(headline, "That's ") else continue
-      expect figure_after(headline.replace("lines give", "line gives"), "gives ") is some(own)
+    for figures in tab.texts(css(".leaders .muted")) {
+      gap = figure_after(figures, "That's ") else continue
+      expect figure_after(figures.replace("lines give", "line gives"), "gives ") is some(own)
         and gap <= own
     }
   })
@@ -398,25 +417,20 @@ fn results_beside_a(b_for: fn(Measure) -> Measure) -> BrowserTab {
   open_results(lettered_trial(plots_beside_a(b_for)))
 }
 
-fn headline(tab: BrowserTab, end: Str) -> List<Text> {
-  card = if end == "poorer" { "first" } else { "last" }
-  tab.texts(css(".leaders > li:{card}-child :is(.badge, p)"))
-}
-
 test "a variety that yields less on every farm has no clear lead" {
   set_time_limit(2m)
   play(() => {
     tab = results_beside_a(a => min(a - 0.5, 20.0))
     for zone in ["", "north_central"] {
       tab.type("Zone", zone)
-      expect headline(tab, "poorer") == [
+      expect headline(tab, :poorer) == [
         "Harvests disagree",
         "B",
         "Highest where farms average under 12.2 t/ha: 4 of 20 farms.",
         "At the poorest farm's average of 5.8 t/ha, its line gives 8.7. That's 5.9 ± 5.7 more than A.",
         "On those farms A averaged 9.0 t/ha, and B 8.5.",
       ]
-      expect headline(tab, "richer") == [
+      expect headline(tab, :richer) == [
         "Clear lead",
         "A",
         "Highest where farms average over 12.2 t/ha: 16 of 20 farms.",
@@ -434,7 +448,7 @@ test "a lead isn't clear if a rival gave just as much on its farms, and is if it
   set_time_limit(2m)
   play(() => {
     extra: Measure = each(0.0, 0.5)
-    poorer = headline(results_beside_a(a => min(a + extra, 20.0)), "poorer")
+    poorer = headline(results_beside_a(a => min(a + extra, 20.0)), :poorer)
     if extra == 0.0 {
       expect poorer[..2] == ["Harvests disagree", "B"]
       expect poorer[4..] == ["On those farms A averaged 9.0 t/ha, and B 9.0."]
@@ -449,7 +463,7 @@ test "harvests can disagree with the lead on richer farms too" {
   set_time_limit(2m)
   play(() => {
     tab = results_beside_a(a => max(a + 0.5, 30.0))
-    (poorer, richer) = (headline(tab, "poorer"), headline(tab, "richer"))
+    (poorer, richer) = (headline(tab, :poorer), headline(tab, :richer))
     expect richer[..2] == ["Harvests disagree", "A"] and richer[2].ends_with(": 4 of 20 farms.")
     expect richer[4..] == ["On those farms B averaged 41.5 t/ha, and A 41.0."]
     expect poorer[..2] == ["Clear lead", "B"] and poorer.size == 4
@@ -462,21 +476,20 @@ test "one farm in another zone can make a lead clear, until it's set aside" {
     team = lettered_trial(plots_beside_a(a => min(a - 0.5, 20.0)) + [plots_yielding("4 12")])
     farms.move_farm(team.bisi, team.farm_id, :oyo)
     tab = open_results(team)
-    poorer = headline(tab, "poorer")
+    poorer = headline(tab, :poorer)
     expect poorer[..2] == ["Clear lead", "B"] and poorer.size == 4
     expect poorer[2].ends_with(": 5 of 21 farms.")
     expect poorer[3].ends_with("That's 6.6 ± 5.3 more than A.")
 
     tab.type("Zone", "north_central")
-    in_zone = headline(tab, "poorer")
+    in_zone = headline(tab, :poorer)
     expect in_zone[..2] == ["Harvests disagree", "B"] and in_zone[2].ends_with(": 4 of 20 farms.")
     expect in_zone[4..] == ["On those farms A averaged 9.0 t/ha, and B 8.5."]
 
     tab.type("Zone", "")
     asides.set_farm_aside(team.bisi, team.farm_id)
     wait(5s)
-    expect headline(tab, "poorer") == in_zone
-      and not tab.screen().contains("With no farm set aside")
+    expect headline(tab, :poorer) == in_zone and not tab.screen().contains("With no farm set aside")
   })
 }
 

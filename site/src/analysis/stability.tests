@@ -386,7 +386,8 @@ fn totals_for(farms: [FarmYields], lead: Lead) -> List<Int> {
   totals
 }
 
-// The ticket's rule, for a lead that its margins would make clear.
+// For a lead that its margins would make clear. It's disputed unless the leader gave more than every
+// rival on the farms that its headline counts.
 fn model_certainty(farms: [FarmYields], lead: Lead) -> Certainty {
   (totals, leader) = (totals_for(farms, lead), lead.stretch.leaders[0])
   var rival = if leader == 0 { 1 } else { 0 }

@@ -1,5 +1,7 @@
 import random
 import ../../../share/harvest { Yield }
+import ./disputes { Dispute }
+import ./leads { Certainty, Gap }
 
 fn farm_yielding(kgs: [Int]) -> FarmYields {
   yields = kgs.map(kg => Yield(kg))
@@ -43,22 +45,6 @@ test "there are no lines until two farms' averages differ" {
 test "a variety that fails everywhere has a flat line, but doesn't hold up" {
   found = analysis_of([[0, 10], [0, 20], [0, 30]])
   expect found.fits[0].slope == 0.0 and found.fits.map(fit => fit.verdict) == [:trails, :does_well]
-}
-
-// The ends are how far the line is above the poorest farm's average, and the richest's.
-fn label_for(on_poorest: Int, on_richest: Int) -> Str {
-  line = Line { at_poorest: 5_000 + on_poorest, at_richest: 20_000 + on_richest }
-  verdict(line, Span { poorest: 5_000, richest: 20_000 }).label
-}
-
-test label_for {
-  50, -50 => "Holds up on poor land"
-  -50, 50 => "Needs good land"
-  50, -49 => "Does well throughout"
-  -49, 50 => "Does well throughout"
-  49, -49 => "Matches the average"
-  49, -50 => "Trails throughout"
-  -50, 49 => "Trails throughout"
 }
 
 test "a lead that's within the farms' scatter is too close to call" {
@@ -386,8 +372,8 @@ fn totals_for(farms: [FarmYields], lead: Lead) -> List<Int> {
   totals
 }
 
-// For a lead that its margins would make clear. It's disputed unless the leader gave more than every
-// rival on the farms that its headline counts.
+// For a lead that its margins would make clear. It's disputed unless the leader gave more than
+// every rival on the farms that its headline counts.
 fn model_certainty(farms: [FarmYields], lead: Lead) -> Certainty {
   (totals, leader) = (totals_for(farms, lead), lead.stretch.leaders[0])
   var rival = if leader == 0 { 1 } else { 0 }

@@ -1,7 +1,9 @@
 // The headline of the results: who leads on the poorer farms, and who on the richer.
 import ../../../src/results { Results }
+import ../analysis/disputes { Dispute }
+import ../analysis/leads { Lead }
 import ../analysis/lines { Span, Stretch }
-import ../analysis/stability { Analysis, Dispute, Lead }
+import ../analysis/stability { Analysis }
 import ../figures { gap_tonnes, tonnes }
 import ./series { VarietyTag, names_of }
 
@@ -90,7 +92,7 @@ view LeadCard(
 
 // Says how far a lead lasts. A farm that's right on a crossing is a tie, and counts for neither.
 fn reach(stretch: Stretch, span: Span, results: Results) -> Text {
-  count = stability.farms_in(results.farms.map(farm => farm.harvest), stretch).size
+  count = disputes.farms_covered(results.farms.map(farm => farm.harvest), stretch).size
   share = "{count} of {results.farms.size} farms"
   if stretch.from == stretch.to {
     standing = if stretch.leaders.size > 1 { "Tied" } else { "Highest" }

@@ -3,7 +3,8 @@ import fields
 import extra/data_table { Column }
 import ../../../share/harvest
 import ../../../src/results { Results }
-import ../analysis/stability { Analysis, Verdict }
+import ../analysis/stability { Analysis }
+import ../analysis/verdicts { Verdict }
 import ../figures { fitted_tonnes, tonnes }
 import ./series { VarietyTag }
 

@@ -2,8 +2,7 @@
 import ../../../share/harvest { FarmYields }
 import ./disputes { Dispute, dispute_of, total_in }
 import ./lines { Line, Span, Stretch }
-import ./margins { can_spare_any, margin_between, rests_on_one_farm }
-import ./regression
+import ./margins { can_judge_lead, can_spare_any, margin_between }
 
 // Who leads at one end of the span. `gaps` has every other variety, starting with the nearest.
 pub data Lead { stretch: Stretch, height: Int, gaps: List<Gap>, certainty: Certainty }
@@ -124,9 +123,7 @@ pub fn lead_at(
 
   gaps.sort_by(gap => gap.size)
   certainty = certainty_for(
-    farms.size >= regression.min_for_margin
-      and not rests_on_one_farm(farms)
-      and gaps.all(gap => gap.margin is not none),
+    can_judge_lead(farms, gaps.map(gap => gap.margin)),
     stretch.leaders.size == 1 and not gaps.any(gap => gap.is_within_margin()),
     dispute_of(farms, stretch, fitted.size),
   )

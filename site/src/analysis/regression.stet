@@ -42,15 +42,13 @@ pub fn Regression.r_squared(self) -> F64? {
   }
 }
 
-// With fewer points than this, their scatter says too little to give a margin.
-pub const min_for_margin = 5
-
 // Half the width of the 95% confidence interval for `at(x)`. It's the larger of two: one that takes
 // all the points to scatter alike, and one that goes by how far single points sway the line.
 // `measured` is how many of the points were free to scatter. Whichever is left out, two of the rest
 // need a different x.
-pub fn Regression.margin_at(self, x: F64, measured: Int) -> F64? {
-  if measured < min_for_margin { return none }
+pub fn Regression.margin_at(self, x: F64, measured: Int) -> F64 {
+  require measured - 2 >= 3  // `t_quantile` is only good from 3 degrees of freedom on.
+
   freedom = F64(measured - 2)
   by_scatter = @leftover_spread / freedom * @weight(x, x)
   by_sway = @points.sum(point => squared(@sway(point, x)))

@@ -156,51 +156,6 @@ pub fn finding(db: State, user: User, farm_id: Str, variety_id: Int) -> Finding 
   db.current_finding(private_rows.read_as(farm_id), variety_id)
 }
 
-pub data OpenReport {
-  id: Text,
-  variety_id: Int,
-  variety_name: Text?,
-  author_id: Text,
-  at: Moment,
-  finding: Finding,
-}
-
-// A farm's last `limit` reports, newest first. With `before`, it's those that precede that id.
-pub fn reports(
-  db: State,
-  user: User,
-  farm_id: Str,
-  before: Text?,
-  limit: Size,
-) -> List<OpenReport> {
-  claim if succeeds {
-    user.role >= Role.breeder.rank() or db.farms.row(farm_id)?.officer_id == user.id
-  }
-
-  varieties = trial(db, user, farm(db, user, farm_id).trial_id).plan.varieties
-  newest_of_each = varieties.flat_map(variety => {
-    on_plot = db.reports.all().under((farm_id, variety.id))
-    on_plot.before(before.map(id => (farm_id, variety.id, id))).reversed().limit(limit).to_list()
-  })
-
-  reader = private_rows.read_as(farm_id)
-  opened = newest_of_each.map((((_, variety_id, id), report)) => {
-    found = report.finding.read(reader) else panic("a finding's owner is its farm")
-    OpenReport {
-      id,
-      variety_id,
-      variety_name: report.variety_name,
-      author_id: report.author_id,
-      at: report.at,
-      finding: found,
-    }
-  })
-
-  var newest = opened.sorted_by(report => report.id[..]).reversed()
-  newest.truncate(limit)
-  newest
-}
-
 // A farm, and the outcome that counts for each of its plots, in the trial's order.
 pub data FarmOutcomes { id: Text, farm: Farm, outcomes: List<Outcome>, is_set_aside: Bool }
 

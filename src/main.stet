@@ -17,13 +17,13 @@ import ./people
 import ./routes
 import ./state { database }
 
-// Nothing else can look inside a farmer's details, a report or a check's words.
+// Nothing else can look inside a farmer's details, a report, a check's words or a reason for
+// setting a farm aside.
 claim never uses private_rows.read_as except [
   access.contact,
   access.finding,
   access.open,
   access.pooled,
-  access.reports,
 ]
 
 fn main() {

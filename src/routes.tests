@@ -9,9 +9,10 @@ import ./checks { accept_plot, plot_as_seen, query_plot }
 import ./farms { assign }
 import ./handovers { hand_over }
 import ./helpers { farm_named }
+import ./history { Event }
 import ./main { play }
 import ./people { invited }
-import ./plots { Event }
+import ./plots
 import ./trials { as_seen, plan_of, set_varieties }
 
 // There are few of each, so that steps often meet.

@@ -7,7 +7,8 @@ import widgets/dialog
 import widgets/relative_time { RelativeTime }
 import ../../share/harvest
 import ../../src/farms { FarmCard }
-import ../../src/plots { Entry, Event, Plot }
+import ../../src/history { Entry, Event }
+import ../../src/plots { Plot }
 import ./aside_parts { AsideButton }
 import ./farm_forms { EditFarmDialog }
 import ./figures { describe, tonnes }

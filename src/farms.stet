@@ -170,7 +170,7 @@ export mutation remove(breeder: Staff, edit db: State, edit tx: Tx, seen: Seen<F
 
   db.farms.remove(id)
   db.contacts.remove(id)
-  db.remove_checks(id)
+  db.remove_checks_and_asides(id)
 }
 
 pub fn check_officer(tx: Tx, officer_id: Text?) {

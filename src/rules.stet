@@ -13,16 +13,37 @@ pub State is saved_state.Stored {
     State { names, trials, farms, contacts, reports, checks, asides } = after
     author = Author { id: tx.user_id, rank: tx.role }
 
+    // ## People
+
     only_own_name = names.all_changes(before.names, (member_id, _, _) => member_id == author.id)
     tx.guard_rule(
       "only a breeder can set someone else's name",
       only_own_name or author.rank >= Role.breeder.rank(),
     )
 
+    // ## Trials
+
     only_own_trials = trials.all_old_rows(before.trials, trial => author.runs(trial))
       and trials.all_new_values(before.trials, trial => trial, trial => author.runs(trial))
     kept_trials = tx.keeps_rule("only its breeder or an admin changes a trial", only_own_trials)
     proved require kept_trials
+
+    stays_real = trials.all_changes(before.trials, (_, old_trial, new_trial) => {
+      old_trial?.is_sample != false or new_trial?.is_sample != true
+    })
+
+    kept_real = tx.keeps_rule("a real trial never becomes a sample", stays_real)
+    proved require kept_real
+
+    names_stay = trials.all_changes(before.trials, (id, old_trial, new_trial) => {
+      old_trial is not some(was) or new_trial is not some(now) or before.keeps_names(id, was, now)
+    })
+
+    kept_names =
+      tx.keeps_rule("a name never passes to or from a variety that has reports", names_stay)
+    proved require kept_names
+
+    // ## Farms
 
     only_own_farms = farms.all_old_rows(before.farms, farm => before.is_run_by(author, farm))
       and farms.all_new_values(before.farms, farm => farm, farm => after.is_run_by(author, farm))
@@ -45,6 +66,16 @@ pub State is saved_state.Stored {
 
     kept_in_trial = tx.keeps_rule("a farm never moves to another trial", stays_in_trial)
     proved require kept_in_trial
+
+    has_own_name = farms.all_new_values(
+      before.farms,
+      farm => (farm.trial_id, name_key(farm.name)),
+      key => farms.count_by(it => it.name, key) == 1,
+    )
+
+    tx.guard_rule("a trial's farms have different names", has_own_name)
+
+    // ## Reports
 
     only_assigned = reports.all_changes(before.reports, ((farm_id, _, _), _, report) => {
       report is none or farms.get(farm_id)?.officer_id == author.id
@@ -84,36 +115,7 @@ pub State is saved_state.Stored {
     kept_on_record = tx.keeps_rule("a real report is never changed or erased", stays_on_record)
     proved require kept_on_record
 
-    stays_real = trials.all_changes(before.trials, (_, old_trial, new_trial) => {
-      old_trial?.is_sample != false or new_trial?.is_sample != true
-    })
-
-    kept_real = tx.keeps_rule("a real trial never becomes a sample", stays_real)
-    proved require kept_real
-
-    names_stay = trials.all_changes(before.trials, (id, old_trial, new_trial) => {
-      old_trial is not some(was) or new_trial is not some(now) or before.keeps_names(id, was, now)
-    })
-
-    kept_names =
-      tx.keeps_rule("a name never passes to or from a variety that has reports", names_stay)
-    proved require kept_names
-
-    has_own_name = farms.all_new_values(
-      before.farms,
-      farm => (farm.trial_id, name_key(farm.name)),
-      key => farms.count_by(it => it.name, key) == 1,
-    )
-
-    tx.guard_rule("a trial's farms have different names", has_own_name)
-
-    only_own_asides = asides.all_changes(before.asides, ((farm_id, _), _, aside) => {
-      aside is none or (farms.get(farm_id) is some(farm) and after.is_run_by(author, farm))
-    })
-
-    kept_asides =
-      tx.keeps_rule("only a trial's breeder or an admin sets its farms aside", only_own_asides)
-    proved require kept_asides
+    // ## Checks: a plot's queries, replies and acceptances
 
     only_own_checks = checks.all_changes(before.checks, ((farm_id, _, _), _, new_check) => {
       new_check is not some(check)
@@ -148,11 +150,6 @@ pub State is saved_state.Stored {
       check => (check.author_id, check.at),
       signature => signature == (author.id, tx.now),
     )
-      and asides.all_new_values(
-        before.asides,
-        aside => (aside.author_id, aside.at),
-        signature => signature == (author.id, tx.now),
-      )
     kept_checks_signed = tx.keeps_rule("a check says who made it, and when", checks_are_signed)
     proved require kept_checks_signed
 
@@ -160,23 +157,47 @@ pub State is saved_state.Stored {
       old_check is none or (new_check is none and not farms.has(farm_id))
     })
 
-    asides_stay = asides.all_changes(before.asides, ((farm_id, _), old_aside, new_aside) => {
-      old_aside is none or (new_aside is none and not farms.has(farm_id))
-    })
-
-    kept_checks =
-      tx.keeps_rule("a check stays as it is for as long as its farm", checks_stay and asides_stay)
+    kept_checks = tx.keeps_rule("a check stays as it is for as long as its farm", checks_stay)
     proved require kept_checks
 
     checks_are_newest = checks.all_changes(before.checks, (key, old_check, _) => {
       old_check is not none or before.newest_check(key.0, key.1) is not some(newest) or newest < key
     })
 
+    tx.guard_rule("a new check is its plot's newest", checks_are_newest)
+
+    // ## Asides: setting a farm aside, and restoring it
+
+    only_own_asides = asides.all_changes(before.asides, ((farm_id, _), _, aside) => {
+      aside is none or (farms.get(farm_id) is some(farm) and after.is_run_by(author, farm))
+    })
+
+    kept_own_asides =
+      tx.keeps_rule("only a trial's breeder or an admin sets its farms aside", only_own_asides)
+    proved require kept_own_asides
+
+    asides_are_signed = asides.all_new_values(
+      before.asides,
+      aside => (aside.author_id, aside.at),
+      signature => signature == (author.id, tx.now),
+    )
+    kept_asides_signed = tx.keeps_rule("an aside says who made it, and when", asides_are_signed)
+    proved require kept_asides_signed
+
+    asides_stay = asides.all_changes(before.asides, ((farm_id, _), old_aside, new_aside) => {
+      old_aside is none or (new_aside is none and not farms.has(farm_id))
+    })
+
+    kept_asides = tx.keeps_rule("an aside stays as it is for as long as its farm", asides_stay)
+    proved require kept_asides
+
     asides_are_newest = asides.all_changes(before.asides, (key, old_aside, _) => {
       old_aside is not none or before.newest_aside(key.0) is not some(newest) or newest < key
     })
 
-    tx.guard_rule("a new check is the newest", checks_are_newest and asides_are_newest)
+    tx.guard_rule("a new aside is its farm's newest", asides_are_newest)
+
+    // ## Closed trials
 
     is_only_reopened = trials.all_changes(before.trials, (_, old_trial, new_trial) => {
       old_trial is not some(closed) or not closed.is_closed or new_trial == closed.reopened()
@@ -204,11 +225,12 @@ pub State is saved_state.Stored {
     proved require kept_closed
   }
 
-  fn invariants(before: State, after: State, edit checks: saved_state.Checks) {
-    checks.guard_rule("a farm's trial exists", farms_have_trials(before, after))
-    checks.guard_rule("a report's farm exists", reports_have_farms(before, after))
-    checks.guard_rule("a report's variety is in its trial", reports_have_varieties(before, after))
-    checks.guard_rule("a check's farm exists", checks_have_farms(before, after))
+  fn invariants(before: State, after: State, edit guards: saved_state.Checks) {
+    guards.guard_rule("a farm's trial exists", farms_have_trials(before, after))
+    guards.guard_rule("a report's farm exists", reports_have_farms(before, after))
+    guards.guard_rule("a report's variety is in its trial", reports_have_varieties(before, after))
+    guards.guard_rule("a check's farm exists", checks_have_farms(before, after))
+    guards.guard_rule("an aside's farm exists", asides_have_farms(before, after))
   }
 }
 
@@ -298,15 +320,23 @@ fn checks_have_farms(before: State, after: State) -> Bool {
     check is none or after.farms.has(farm_id)
   })
 
-  asides_are_found = after.asides.all_changes(before.asides, ((farm_id, _), _, aside) => {
+  are_kept = after.farms.all_changes(before.farms, (id, _, farm) => {
+    farm is not none or after.checks.count_under(id) == 0
+  })
+
+  are_found and are_kept
+}
+
+fn asides_have_farms(before: State, after: State) -> Bool {
+  are_found = after.asides.all_changes(before.asides, ((farm_id, _), _, aside) => {
     aside is none or after.farms.has(farm_id)
   })
 
   are_kept = after.farms.all_changes(before.farms, (id, _, farm) => {
-    farm is not none or (after.checks.count_under(id) == 0 and after.asides.count_under(id) == 0)
+    farm is not none or after.asides.count_under(id) == 0
   })
 
-  are_found and asides_are_found and are_kept
+  are_found and are_kept
 }
 
 fn reports_have_varieties(before: State, after: State) -> Bool {

@@ -239,6 +239,8 @@ table stage_after(last: Step, is_reported_since: Bool) -> Stage {
   :acceptance | true  => :unchecked
 }
 
+// ## Asides
+
 pub fn State.newest_aside(self, farm_id: Str) -> AsideKey? {
   claim if result is some(key) { key.0 == farm_id and @asides.row(key) is not none }
   claim every id: Text {
@@ -254,8 +256,10 @@ pub fn State.is_set_aside(self, farm_id: Str) -> Bool {
   @newest_aside(farm_id) is some(key) and @asides.get(key)?.reason is not none
 }
 
+// ## Removing a farm
+
 // Only for a farm that's being removed.
-pub fn State.remove_checks(edit self, farm_id: Str) {
+pub fn State.remove_checks_and_asides(edit self, farm_id: Str) {
   claim identical(self, State { ..old self, checks: @checks, asides: @asides })
   claim every key: CheckKey {
     identical(@checks.row(key), (old self).checks.row(key))

@@ -220,10 +220,6 @@ test "even a sample keeps its reports while it's closed" {
 
 // ## Checks
 
-fn aside_by(author_id: Str, at: Moment = Moment.epoch()) -> Aside {
-  Aside { author_id, at, reason: Private("f", Remark("Flooded")) }
-}
-
 const question = Step.query(Private("f", Remark("Sure?")))
 const answer = Step.reply(Private("f", Remark("Yes")))
 
@@ -268,10 +264,20 @@ test "a query waits for an answer, and a reply for a query" {
 test "a plot's check is signed, is its newest, and stays for as long as its farm" {
   (before, acceptance) = (queried_state(), check_by("bisi", :acceptance))
   expect checking("admin", before, acceptance) == "a check says who made it, and when"
-  expect checking("bisi", before, acceptance, id: "c0") == "a new check is the newest"
+  expect checking("bisi", before, acceptance, id: "c0") == "a new check is its plot's newest"
   rule = "a check stays as it is for as long as its farm"
   expect checking("bisi", before, acceptance, id: "c1") == rule
   expect refusal("bisi", before, db => db.checks.remove(("f", 1, "c1"))) == rule
+}
+
+test "a farm's checks go with the farm" {
+  var before = sample_state()
+  before.checks.insert(("f", 1, "c1"), check_by("bisi", question))
+  expect refusal("bisi", before, db => db.farms.remove("f")) == "a check's farm exists"
+  expect refusal("bisi", before, db => {
+    db.farms.remove("f")
+    db.remove_checks_and_asides("f")
+  }) is none
 }
 
 test "nothing is checked in a closed trial" {
@@ -279,6 +285,12 @@ test "nothing is checked in a closed trial" {
   before.trials.put("t", Trial { ..trial_of("bisi"), is_closed: true })
   (user_id, step) = each(("bisi", Step.acceptance), ("ada", answer))
   expect checking(user_id, before, check_by(user_id, step)) == "nothing in a closed trial changes"
+}
+
+// ## Asides
+
+fn aside_by(author_id: Str, at: Moment = Moment.epoch()) -> Aside {
+  Aside { author_id, at, reason: Private("f", Remark("Flooded")) }
 }
 
 // Bisi has set the farm aside.
@@ -298,18 +310,18 @@ test "only a trial's breeder or an admin sets its farms aside" {
 test "setting a farm aside is signed, and is the newest of its farm's steps" {
   forged = each(aside_by("admin"), aside_by("bisi", Moment.epoch() + 1h))
   expect refusal("bisi", db => db.asides.put(("f", "a1"), forged))
-    == "a check says who made it, and when"
+    == "an aside says who made it, and when"
   expect refusal("bisi", set_aside_state(), db => db.asides.put(("f", "a0"), aside_by("bisi")))
-    == "a new check is the newest"
+    == "a new aside is its farm's newest"
 }
 
 test "a farm's having been set aside stays on record, and goes with the farm" {
-  (before, rule) = (set_aside_state(), "a check stays as it is for as long as its farm")
+  (before, rule) = (set_aside_state(), "an aside stays as it is for as long as its farm")
   expect refusal("admin", before, db => db.asides.put(("f", "a1"), aside_by("admin"))) == rule
   expect refusal("bisi", before, db => db.asides.remove(("f", "a1"))) == rule
-  expect refusal("bisi", before, db => db.farms.remove("f")) == "a check's farm exists"
+  expect refusal("bisi", before, db => db.farms.remove("f")) == "an aside's farm exists"
   expect refusal("bisi", before, db => {
     db.farms.remove("f")
-    db.remove_checks("f")
+    db.remove_checks_and_asides("f")
   }) is none
 }

@@ -129,7 +129,7 @@ export mutation delete(breeder: Staff, edit db: State, edit tx: Tx, seen: Seen<S
     }
 
     db.contacts.remove(farm_id)
-    db.remove_checks(farm_id)
+    db.remove_checks_and_asides(farm_id)
     db.farms.remove(farm_id)
   }
 

@@ -84,6 +84,13 @@ pub fn average(yields: [Yield]) -> Yield {
   (yields.sum(it => Int(it)) + yields.size / 2) / yields.size
 }
 
+pub fn are_all_reported(outcomes: [Outcome]) -> Bool {
+  claim result == (farm_yields(outcomes) is not none)
+
+  not outcomes.is_empty() and not outcomes.any(outcome => outcome is :missing)
+}
+
+// "Complete" always means that a farm is in the chart: it's fully reported, and isn't set aside.
 pub table Progress | label: Str {
   not_started      | "Not started"
   under_way        | "Part reported"
@@ -98,5 +105,5 @@ pub fn progress(outcomes: [Outcome], is_set_aside: Bool) -> Progress {
 
   if is_set_aside { return :set_aside }
   if outcomes.all(outcome => outcome is :missing) { return :not_started }
-  if outcomes.any(outcome => outcome is :missing) { :under_way } else { :complete }
+  if are_all_reported(outcomes) { :complete } else { :under_way }
 }

@@ -4,7 +4,7 @@ import calls
 import server/backend { Tx, User }
 import server/private_rows { Private }
 import ../share/harvest { Finding, Outcome }
-import ../share/plan { Plan }
+import ../share/plan { Plan, Variety }
 import ./roles { Role }
 import ./state { Author, Contact, Farm, State, Trial }
 
@@ -171,6 +171,25 @@ pub spec fn FarmOutcomes.is_current(self, db: State, plan: Plan) -> Bool {
     }
 }
 
+// `finding_for` takes a variety's id, and is how the caller opens this farm's reports.
+fn gather_outcomes<E>(
+  db: State,
+  id: Str,
+  saved: Farm,
+  varieties: [Variety],
+  finding_for: fn(Int) -> Finding fails E,
+) -> FarmOutcomes fails E {
+  outcomes = varieties.map(variety => finding_for(variety.id).outcome)
+  FarmOutcomes { id, farm: saved, outcomes, is_set_aside: db.is_set_aside(id) }
+}
+
+// One farm that the user may open.
+pub fn farm_outcomes(db: State, user: User, id: Str) -> FarmOutcomes {
+  saved = farm(db, user, id)
+  varieties = trial(db, user, saved.trial_id).plan.varieties
+  gather_outcomes(db, id, saved, varieties, variety_id => finding(db, user, id, variety_id))
+}
+
 // Every farm of a trial, for its results. It has no notes, since the other officers get it too.
 pub fn pooled(db: State, user: User, trial_id: Str) -> List<FarmOutcomes> {
   claim if succeeds { may_see_trial(db, user, trial_id) }
@@ -196,8 +215,7 @@ pub fn pooled(db: State, user: User, trial_id: Str) -> List<FarmOutcomes> {
   varieties = trial(db, user, trial_id).plan.varieties
   db.farms.all_with_key(it => it.trial, trial_id).to_list().map(((id, saved)) => {
     reader = private_rows.read_as(id)
-    outcomes = varieties.map(variety => db.current_finding(reader, variety.id).outcome)
-    FarmOutcomes { id, farm: saved, outcomes, is_set_aside: db.is_set_aside(id) }
+    gather_outcomes(db, id, saved, varieties, variety_id => db.current_finding(reader, variety_id))
   })
 }
 

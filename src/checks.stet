@@ -5,7 +5,7 @@ import server/backend { Staff, Tx, User }
 import server/private_rows { Private }
 import ../share/harvest { Finding }
 import ../share/plan { Variety }
-import ./access { FarmOutcomes }
+import ./access
 import ./farms { ListedFarm }
 import ./state { Check, Remark, State, Step }
 import ./statuses { Status }
@@ -181,11 +181,9 @@ fn check_unchanged(db: State, seen: Seen<Revision>) {
 }
 
 fn is_listed(db: State, user: User, farm_id: Str, variety_id: Int) -> Bool {
-  farm = access.farm(db, user, farm_id)
-  varieties = access.trial(db, user, farm.trial_id).plan.varieties
+  row = access.farm_outcomes(db, user, farm_id)
+  varieties = access.trial(db, user, row.farm.trial_id).plan.varieties
   position = varieties.find_where(it => it.id == variety_id) else return false
-  outcomes = varieties.map(it => access.finding(db, user, farm_id, it.id).outcome)
-  row = FarmOutcomes { id: farm_id, farm, outcomes, is_set_aside: db.is_set_aside(farm_id) }
   statuses.of_farm(db, varieties, row)[position]?.is_listed == true
 }
 

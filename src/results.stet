@@ -64,7 +64,7 @@ export query of_trial(user: User, db: State, trial_id: Text) -> Results {
     set_aside: set_aside.map(row => SetAsideFarm { name: row.farm.name, region: row.farm.region }),
     if_restored: if set_aside.is_empty() { [] } else { charted(pooled) },
     to_check: if access.is_breeder(user) {
-      plots_to_check(db, varieties, counted.filter(is_complete))
+      plots_to_check(db, varieties, counted.filter(is_fully_reported))
     } else {
       []
     },
@@ -78,12 +78,16 @@ proof fn set_aside_or_not(rows: [FarmOutcomes]) {
   if rows.size > 0 { set_aside_or_not(rows[..rows.size - 1]) }
 }
 
+// A farm that's set aside can be fully reported, though it isn't in the chart and so isn't
+// complete.
+fn is_fully_reported(row: FarmOutcomes) -> Bool { harvest.are_all_reported(row.outcomes) }
+
 fn waiting(rows: [FarmOutcomes]) -> List<Region> {
   proved require every row in rows { not row.outcomes.is_empty() }
   claim result == rows.filter(row => has_missing_plot(row)).map(row => row.farm.region)
-  claim result.size + rows.count(is_complete) == rows.size
+  claim result.size + rows.count(is_fully_reported) == rows.size
 
-  rows.filter(row => not is_complete(row)).map(row => row.farm.region)
+  rows.filter(row => not is_fully_reported(row)).map(row => row.farm.region)
 }
 
 fn plots_to_check(db: State, varieties: [Variety], rows: [FarmOutcomes]) -> List<Region> {
@@ -106,29 +110,11 @@ spec fn ChartedFarm.is_drawn_from(self, row: FarmOutcomes) -> Bool {
     and every i in 0..row.outcomes.size { @has_failed[i] == (row.outcomes[i] is :failed(_)) }
 }
 
-// Whether every plot is reported, even if the farm is set aside.
-fn is_complete(row: FarmOutcomes) -> Bool { harvest.progress(row.outcomes, false) is :complete }
-
 fn charted(pooled: [FarmOutcomes]) -> List<ChartedFarm> {
-  // Each farm in the chart has a report for every plot, and is drawn with its own yields.
-  claim every farm in result {
-    any row in pooled {
-      row.farm.name == farm.name
-        and not row.outcomes.any(outcome => outcome is :missing)
-        and harvest.farm_yields(row.outcomes) == farm.harvest
-    }
-  }
+  // It has each farm whose plots are all reported, once, with its own yields, region and failures.
+  claim are_drawn_from(result, pooled.filter(is_fully_reported))
 
-  // No complete farm is left out, or counted twice.
-  claim result.size == pooled.count(is_complete)
-  claim every row in pooled {
-    if is_complete(row) {
-      any farm in result { farm.name == row.farm.name }
-    }
-  }
-
-  // It has its own region and failed plots too.
-  claim are_drawn_from(result, pooled.filter(is_complete))
+  // That's in the words of `of_trial`'s claims, for farms that have plots.
   claim if pooled.all(row => not row.outcomes.is_empty()) {
     are_drawn_from(result, pooled.filter(row => not has_missing_plot(row)))
   }

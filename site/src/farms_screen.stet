@@ -4,7 +4,6 @@ import fields
 import icons { Icon }
 import extra/data_table { Column, DataTable, FilterOption }
 import ../../share/harvest { Outcome, Progress }
-import ../../share/plan { Variety }
 import ../../src/farms { ListedFarm }
 import ../../src/trials
 import ./farm_forms { NewFarmDialog }
@@ -12,6 +11,7 @@ import ./figures { tonnes }
 import ./plot_parts { PlotYield, ProgressBadge }
 import ./plot_sheet
 import ./trial_layout { TrialLayout }
+import ./variety_columns
 
 data Row { id: Text, name: Text, state: Text, officer: Text, average: Int?, progress: Progress }
 
@@ -28,28 +28,22 @@ fn Row.new(farm: ListedFarm) -> Row {
   }
 }
 
-// A variety's column has its position for a field.
-fn columns_for(varieties: [Variety]) -> List<Column> {
+fn farm_columns() -> List<Column> {
   statuses = Progress.all.map(it => FilterOption { value: it.name, label: it.label })
-  var columns: List<Column> = [
+  [
     data_table.column("name", "Farm"),
     data_table.column("state", "State", filter: true),
     data_table.column("officer", "Officer", filter: true),
     data_table.column("progress", "Status", options: statuses),
     data_table.column("average", "Average", searchable: false),
   ]
-  for position, variety in varieties {
-    columns.push(data_table.column("{position}", variety.name, numeric: true, has_data: false))
-  }
-
-  columns
 }
 
 view FarmsScreen(id: Text) at "/trials/{id}/farms" in TrialLayout {
   live trial = await Server.trials.one(id)
   live listed = await Server.farms.in_trial(id)
   live outcomes = Map.of(@listed, farm => (farm.id, farm.outcomes))
-  live columns = columns_for(@trial.plan.varieties)
+  live columns = farm_columns() + variety_columns.columns_for(@trial.plan.varieties)
   live table =
     data_table.table(@listed.map(farm => Row(farm)), row => row.id, @columns, default_sort: "name")
   var is_adding = false
@@ -82,7 +76,7 @@ view FarmsScreen(id: Text) at "/trials/{id}/farms" in TrialLayout {
     empty="This trial has no farms yet."
   >
     view cell(row, field) {
-      <Cell row={row} field={field} outcomes={@outcomes.get(row.id) else []}/>
+      <FarmCell row={row} field={field} outcomes={@outcomes.get(row.id) else []}/>
     }
   </DataTable>
   if @is_adding {
@@ -90,7 +84,7 @@ view FarmsScreen(id: Text) at "/trials/{id}/farms" in TrialLayout {
   }
 }
 
-view Cell(row: Row, field: Str, outcomes: [Outcome]) {
+view FarmCell(row: Row, field: Str, outcomes: [Outcome]) {
   match field {
     "name" => <a class="row-link" href="/farms/{row.id}">{row.name}</a>
     "state" => "{row.state}"
@@ -101,8 +95,9 @@ view Cell(row: Row, field: Str, outcomes: [Outcome]) {
       <span class="muted">"–"</span>
     }
     "progress" => <ProgressBadge progress={row.progress}/>
-    else => if field.to_int() is some(position) and outcomes.get(position) is some(outcome) {
-      <PlotYield outcome={outcome}/>
+    else => {
+      position = variety_columns.position_of(field) else return
+      if outcomes.get(position) is some(outcome) { <PlotYield outcome={outcome}/> }
     }
   }
 }

@@ -1,9 +1,9 @@
 // What the chart's marks say, for someone who can't point at them.
 import fields
 import extra/data_table { Column, DataTable }
-import ../../../share/plan { Variety }
 import ../../../src/results { ChartedFarm, Results }
 import ../figures { tonnes }
+import ../variety_columns
 
 data Row { name: Text, state: Text, average: Int }
 
@@ -13,18 +13,12 @@ fn Row.new(farm: ChartedFarm) -> Row {
   Row { name: farm.name, state: farm.region.label, average: farm.harvest.average }
 }
 
-// A variety's column has its position for a field.
-fn columns_for(varieties: [Variety]) -> List<Column> {
-  var columns: List<Column> = [
+fn farm_columns() -> List<Column> {
+  [
     data_table.column("name", "Farm"),
     data_table.column("state", "State"),
     data_table.column("average", "Average", searchable: false),
   ]
-  for position, variety in varieties {
-    columns.push(data_table.column("{position}", variety.name, numeric: true, has_data: false))
-  }
-
-  columns
 }
 
 pub view FiguresTable(results: Results) {
@@ -41,22 +35,24 @@ pub view FiguresTable(results: Results) {
 view Figures(results: Results) {
   live by_name = Map.of(results.farms, farm => (farm.name, farm))
   live rows = results.farms.map(farm => Row(farm))
-  live columns = columns_for(results.varieties)
+  live columns = farm_columns() + variety_columns.columns_for(results.varieties)
   live table = data_table.table(@rows, row => row.name, @columns, default_sort: "average")
 
   <DataTable table={@table} label="Yields in t/ha" class="figures farm-table pin-first">
     view cell(row, field) {
-      if @by_name.get(row.name) is some(farm) { <Cell farm={farm} field={field}/> }
+      if @by_name.get(row.name) is some(farm) { <FigureCell farm={farm} field={field}/> }
     }
   </DataTable>
 }
 
-view Cell(farm: ChartedFarm, field: Str) {
+view FigureCell(farm: ChartedFarm, field: Str) {
   match field {
     "name" => "{farm.name}"
     "state" => "{farm.region.label}"
     "average" => <strong>{tonnes(farm.harvest.average)}</strong>
-    else => if field.to_int() is some(position) and farm.harvest.yields.get(position) is some(kg) {
+    else => {
+      position = variety_columns.position_of(field) else return
+      kg = farm.harvest.yields.get(position) else return
       if farm.has_failed[position] { <span class="danger">"Failed"</span> } else { "{tonnes(kg)}" }
     }
   }

@@ -44,8 +44,8 @@ fieldset[name=code] { display: contents }
 .card-link::after { content: ""; position: absolute; inset: 0 }
 .cards > li:has(.card-link):hover { border-color: var(--primary) }
 .field-pair { display: grid; grid-template-columns: repeat(auto-fit, minmax(min(9rem, 100%), 1fr)); gap: 1rem; align-items: start }
-.officer-field { display: grid; gap: .35rem }
-.officer-field input { width: 100% }
+.person-field { display: grid; gap: .35rem }
+.person-field input { width: 100% }
 .refused-farm { display: grid; grid-template-columns: minmax(0, 1fr) auto; align-items: center; gap: .75rem; overflow-wrap: anywhere }
 .refused-farm > p { margin: 0 }
 .reassigned { display: grid; grid-template-columns: minmax(0, 1fr); gap: .25rem }

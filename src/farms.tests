@@ -103,7 +103,7 @@ test "an invitation isn't withdrawn while its officer has farms" {
 
 // What the officer's field has, and the address that's under it.
 fn chosen_in(tab: BrowserTab) -> Text {
-  ([tab.value("Field officer")] + tab.texts(css(".officer-field > .address"))).join(" ").trim()
+  ([tab.value("Field officer")] + tab.texts(css(".person-field > .address"))).join(" ").trim()
 }
 
 test "a breeder adds farms one after another, and is told of a name that's taken" with test_tabs {

@@ -208,7 +208,7 @@ test "the address comes into view if the field was at the dialog's foot" with sc
     foot = frame.y + frame.height
     tab.scroll_by(css("dialog"), 0.0, field.y + field.height + 2.0 - foot)
     pick_person(tab, "Who takes them?", "bisi")
-    address = tab.bounding_box(css(".officer-field > .address"))
+    address = tab.bounding_box(css(".person-field > .address"))
     expect address.y + address.height <= foot
   })
 }

@@ -10,7 +10,7 @@ import ../../src/farms { FarmCard }
 import ../../src/history { Entry, Event }
 import ../../src/plots { Plot }
 import ./aside_parts { AsideButton }
-import ./farm_forms { EditFarmDialog }
+import ./edit_farm_dialog { EditFarmDialog }
 import ./figures { describe, tonnes }
 import ./layout { Shell }
 import ./plot_card { PlotCard }

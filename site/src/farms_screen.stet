@@ -6,8 +6,8 @@ import extra/data_table { Column, DataTable, FilterOption }
 import ../../share/harvest { Outcome, Progress }
 import ../../src/farms { ListedFarm }
 import ../../src/trials
-import ./farm_forms { NewFarmDialog }
 import ./figures { tonnes }
+import ./new_farm_dialog { NewFarmDialog }
 import ./plot_parts { PlotYield, ProgressBadge }
 import ./plot_sheet
 import ./trial_layout { TrialLayout }

@@ -54,7 +54,7 @@ pub view PersonField(
 
   // Escape only gets this far once the list is closed.
   <div
-    class="officer-field"
+    class="person-field"
     on.keydown.escape={
       if @typed.is_empty() { return }
       @draft.set(@before_typing)

@@ -28,7 +28,7 @@ None.
 A check is a query, a reply or an acceptance, on one plot.
 
 - Each check, setting aside and restoring goes in the farm's history, with who and when. It's never changed, and it changes no report.
-- Nobody accepts or queries a plot without having had the chance to see its newest report and answer. An acceptance covers that report alone, so a later one is judged afresh.
+- Nobody accepts or queries a plot without having seen its newest report and answer, or accepts a harvest that came under their press too late to be read. An acceptance covers that one report, so a later one is judged afresh.
 - A plot has one unanswered query at most.
 
 ### Hand-overs
@@ -54,7 +54,7 @@ Those that are marked (owner) are the owner's answers to what the brief leaves o
 - Names of varieties or of farms are the same if they differ only in case, in the kind or number of spaces between words, or in invisible characters. Accents count. If older data has two such names, one has to be changed at the next edit of that plan or farm.
 - A trial's instructions are on a farm's page only for its officer, and only while the trial is open.
 - A trial that has no reports can be deleted. A closed one is left off its officers' own lists of farms.
-- A sample trial has one odd harvest, and its farms are assigned to the breeder who loaded it. Once an officer has reported in it, it can only be closed, since their report may be real (owner).
+- A sample trial is loaded with one odd harvest, and its farms are assigned to the breeder who loaded it. Once an officer has reported in it, it can only be closed, since their report may be real (owner).
 
 ### Farms
 - No two farms of a trial have the same name, and a farm has at most one officer.

@@ -79,13 +79,13 @@ Stet's support for web pages is itself experimental.
 The proofs cover what the server does with a request, and the page's calculations. They take Stet's store, its sign-in and each person's role as given, and say nothing of a call that panics. Most say what can't happen, and not that an allowed change goes through.
 
 - **Who changes what.** Only a farm's officer reports on it or replies to a query. Only a trial's own breeder or an admin changes the trial, its farms or their farmers' details, queries or accepts a plot, or sets a farm aside or restores it. No farm moves to another trial, and nothing in a closed trial changes until it's reopened.
-- **The record.** Each report, check, setting aside and restoring has its author and its time, and is never changed. No report is erased, except a breeder's own in their sample, and a real trial never becomes a sample. A report keeps its variety's name, and from a trial's first report on, no name passes between two varieties if either has reports.
+- **The record.** Each report, check (a query, a reply or an acceptance), setting aside and restoring has its author and its time, and is never changed. No report is erased, except a breeder's own in their sample, and a real trial never becomes a sample. A report has the name that its variety had then, and from a trial's first report on, no name passes between two varieties if either has reports.
 - **Reports.** In an open trial, an officer's report on their own farm is saved as entered if it starts from what's on record, and is refused if it doesn't. The chart, the farm's page and corrections go by each plot's newest report.
 - **Checks.** A harvest is odd exactly when NOTES.md says, and a plot's status follows from that, its newest report and check, and whether its farm is set aside. A check is refused if the plot has a newer report or check than the one that it was made on. A plot has one unanswered query at most.
 - **Hand-overs.** One that's saved gives every farm that it lists as passing to the chosen person, who isn't disabled, and changes no other farm, trial, report or check. Any farm that stays was listed as staying, and is in a closed trial or another breeder's.
 - **The farms in the chart.** A yield is weight over area, or zero for a failed plot, and a farm's average is the mean of its yields, both to the nearest kg/ha. A farm is in the chart, with its own yields, exactly when every plot is reported and it isn't set aside. Every other farm is counted once, as waiting or set aside. A zone has just its own farms.
-- **Leaders.** Given the fitted lines and their margins, each headline names exactly the highest lines at its end, says how far that lasts, and gives no gap larger than the leader's own figure. Its badge, and each variety's verdict, follow the rules in NOTES.md. So no variety has a clear lead on farms where another gave as much on average.
-- **Crossings.** Given those lines, two that change places at zero or above are listed once, in order, within 1 kg/ha of where they meet. Two that never do, or that do so 0.05 t/ha or more below zero, aren't listed.
+- **Leaders.** Given the fitted lines, with their ends rounded to 1 kg/ha, and their margins, each headline names exactly the highest lines at its end, says how far that lasts, and gives no gap larger than the leader's own figure. Its badge, and each variety's verdict, follow the rules in NOTES.md. So no variety has a clear lead on farms where another gave as much on average.
+- **Crossings.** Of those lines, two that change places at zero or above are listed once, in order, within 1 kg/ha of where they meet. Two that never do, or that do so 0.05 t/ha or more below zero, aren't listed.
 - **Privacy.** The server opens farmers' details, notes, questions, replies and reasons only for a breeder, or for the officer of the farm that's asked about. The exception is in gathering a trial's harvests, which leaves the notes out, and is only for a breeder or an officer in that trial.
 
 A few more rules aren't proved, but are checked on every change, which isn't saved if one fails. A new report, check, setting aside or restoring counts as the newest. Nothing is left without its trial, its farm or its variety, which the proofs about names and closed trials rely on. A trial's farms have different names, and only a breeder sets someone else's name.

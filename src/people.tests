@@ -2,12 +2,12 @@ import random
 import test_tabs { BrowserTab, css }
 import server/scenarios { TestClient, anonymous, checkpoint }
 import ./account { joined, mailed_code, signed_in }
+import ./farms
 import ./helpers { SceneSeed, Team, farm_named, one_farm_trial, pick_person }
 import ./main { play }
 import ./people
 import ./reset
 import ./roles { Role }
-import ./farms
 
 // Returns someone whom the admin has invited, and their account's id.
 pub fn invited(name: Str, role: Role = :officer) -> (TestClient, Text) {
